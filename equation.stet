@@ -1,0 +1,66 @@
+// Parity equations: weighted sums of readings in which the motion cancels, leaving only errors.
+//
+// Any four directions in space are dependent, so any four sensors give one equation, in which each
+// is weighted by the volume of the other three. The weights are exact, so no motion leaks through.
+// Keeping every such equation, and not just a basis, makes the check as tight as it can be: a batch
+// is within all of their limits exactly when some motion puts every reading within its noise.
+import ./sensor { Sensor, Volume, volume }
+import ./sensor_set { SensorId, SensorSet, max_sensors }
+
+// One reading for each sensor, padded with zeros.
+pub type Batch = [i32; max_sensors]
+
+pub data Term { sensor: SensorId, weight: Volume }
+
+pub data Equation {
+  terms: [Term; 4],
+  involved: SensorSet,  // The sensors whose weight isn't 0.
+  noise_limit: i128,    // The largest residual that errors within the noise limits can give.
+}
+
+// Returns an equation for every four sensors, unless they lie in one plane.
+pub fn derive_equations(sensors: [Sensor]) -> List<Equation> {
+  require sensors.size <= max_sensors
+
+  var equations = List<Equation>()
+  for a in 0..sensors.size {
+    for b in a + 1..sensors.size {
+      for c in b + 1..sensors.size {
+        for d in c + 1..sensors.size {
+          equation = Equation.new(sensors, a, b, c, d)
+          if not equation.involved.is_empty() { equations.push(equation) }
+        }
+      }
+    }
+  }
+
+  equations
+}
+
+fn Equation.new(sensors: [Sensor], a: SensorId, b: SensorId, c: SensorId, d: SensorId) -> Equation {
+  require a < b < c < d < sensors.size
+
+  (p, q) = (sensors[a].direction, sensors[b].direction)
+  (r, s) = (sensors[c].direction, sensors[d].direction)
+  terms = [
+    Term { sensor: a, weight: volume(q, r, s) },
+    Term { sensor: b, weight: -volume(p, r, s) },
+    Term { sensor: c, weight: volume(p, q, s) },
+    Term { sensor: d, weight: -volume(p, q, r) },
+  ]
+
+  var involved = SensorSet {}, noise_limit: i128 = 0
+  for term in terms {
+    if term.weight != 0 { involved = involved.union(SensorSet.only(term.sensor)) }
+    noise_limit += i128(term.weight.abs()) * sensors[term.sensor].noise
+  }
+
+  Equation { terms, involved, noise_limit }
+}
+
+// The weighted sum of a batch's readings, which is 0 for ideal sensors.
+pub fn Equation.residual(self, batch: Batch) -> i128 {
+  var sum: i128 = 0
+  for term in @terms { sum += i128(term.weight) * batch[term.sensor] }
+  sum
+}

@@ -1,0 +1,23 @@
+// Arrangements of sensors that the tests share.
+import ./sensor { Direction, Sensor, one }
+
+pub const x_axis = Direction { x: one, y: 0, z: 0 }
+pub const y_axis = Direction { x: 0, y: one, z: 0 }
+pub const z_axis = Direction { x: 0, y: 0, z: one }
+
+// The faces of a dodecahedron, which is the usual arrangement of six sensors.
+pub const six: List<Direction> = [
+  Direction { x: 551_270, y: 0, z: 891_972 },
+  Direction { x: -551_270, y: 0, z: 891_972 },
+  Direction { x: 891_972, y: 551_270, z: 0 },
+  Direction { x: 891_972, y: -551_270, z: 0 },
+  Direction { x: 0, y: 891_972, z: 551_270 },
+  Direction { x: 0, y: 891_972, z: -551_270 },
+]
+
+// Two sensors on each axis.
+pub const pairs: List<Direction> = [x_axis, x_axis, y_axis, y_axis, z_axis, z_axis]
+
+pub fn with_noise(directions: [Direction], noise: u32) -> List<Sensor> {
+  directions.map(direction => Sensor { direction, noise })
+}

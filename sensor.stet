@@ -1,0 +1,28 @@
+// What a user declares about each sensor, and the geometry of their directions.
+
+// Directions are fixed-point numbers with 20 bits of fraction, which is the most for which the
+// volume of three of them always fits in an Int.
+pub const fraction_bits = 20
+pub const one = 1 << fraction_bits
+
+pub type Component = Int where -one <= it <= one
+
+// An ideal sensor reads (x * motion.x + y * motion.y + z * motion.z) / one. A direction is usually
+// `one` long, and is shorter for a sensor that gives fewer counts than the others.
+pub data Direction { x: Component, y: Component, z: Component }
+
+// All limits are in counts, which are the units of a reading. A reading's error is how far it is
+// from an ideal sensor's, for whatever reason: noise, rounding, scale or misalignment.
+pub data Sensor {
+  direction: Direction,
+  noise: u32,  // No reading's error is larger than this.
+}
+
+// Three directions at right angles enclose `unit_volume`, and three in a plane enclose nothing.
+pub const unit_volume = one * one * one
+pub type Volume = Int where -6 * unit_volume <= it <= 6 * unit_volume
+
+// The signed volume of the box that three directions enclose, which is their determinant.
+pub fn volume(a: Direction, b: Direction, c: Direction) -> Volume {
+  a.x * (b.y * c.z - b.z * c.y) + a.y * (b.z * c.x - b.x * c.z) + a.z * (b.x * c.y - b.y * c.x)
+}
