@@ -26,3 +26,12 @@ pub type Volume = Int where -6 * unit_volume <= it <= 6 * unit_volume
 pub fn volume(a: Direction, b: Direction, c: Direction) -> Volume {
   a.x * (b.y * c.z - b.z * c.y) + a.y * (b.z * c.x - b.x * c.z) + a.z * (b.x * c.y - b.y * c.x)
 }
+
+// The least volume at which three directions count as spanning all three axes, as a fraction of
+// `one`. Rounding alone can give three directions in a plane a volume of up to 3, so it's above
+// that.
+pub type MinVolume = Int where 16 <= it <= one
+
+pub fn is_solid(enclosed: Volume, min_volume: MinVolume) -> Bool {
+  enclosed.abs() >= min_volume * one * one
+}
