@@ -4,7 +4,7 @@
 // is weighted by the volume of the other three. The weights are exact, so no motion leaks through.
 // Keeping every such equation, and not just a basis, makes the check as tight as it can be: a batch
 // is within all of their limits exactly when some motion puts every reading within its noise.
-import ./sensor { Sensor, Volume, volume }
+import ./sensor { MinVolume, Sensor, Volume, is_solid, volume }
 import ./sensor_set { SensorId, SensorSet, max_sensors }
 
 // One reading for each sensor, padded with zeros.
@@ -15,11 +15,12 @@ pub data Term { sensor: SensorId, weight: Volume }
 pub data Equation {
   terms: [Term; 4],
   involved: SensorSet,  // The sensors whose weight isn't 0.
+  exposed: SensorSet,   // Those whose weight is large, since the other three span all three axes.
   noise_limit: i128,    // The largest residual that errors within the noise limits can give.
 }
 
 // Returns an equation for every four sensors, unless they lie in one plane.
-pub fn derive_equations(sensors: [Sensor]) -> List<Equation> {
+pub fn derive_equations(sensors: [Sensor], min_volume: MinVolume) -> List<Equation> {
   require sensors.size <= max_sensors
 
   var equations = List<Equation>()
@@ -27,7 +28,7 @@ pub fn derive_equations(sensors: [Sensor]) -> List<Equation> {
     for b in a + 1..sensors.size {
       for c in b + 1..sensors.size {
         for d in c + 1..sensors.size {
-          equation = Equation.new(sensors, a, b, c, d)
+          equation = Equation.new(sensors, [a, b, c, d], min_volume)
           if not equation.involved.is_empty() { equations.push(equation) }
         }
       }
@@ -37,9 +38,10 @@ pub fn derive_equations(sensors: [Sensor]) -> List<Equation> {
   equations
 }
 
-fn Equation.new(sensors: [Sensor], a: SensorId, b: SensorId, c: SensorId, d: SensorId) -> Equation {
-  require a < b < c < d < sensors.size
+fn Equation.new(sensors: [Sensor], ids: [SensorId; 4], min_volume: MinVolume) -> Equation {
+  require ids[0] < ids[1] < ids[2] < ids[3] < sensors.size
 
+  (a, b, c, d) = (ids[0], ids[1], ids[2], ids[3])
   (p, q) = (sensors[a].direction, sensors[b].direction)
   (r, s) = (sensors[c].direction, sensors[d].direction)
   terms = [
@@ -49,13 +51,14 @@ fn Equation.new(sensors: [Sensor], a: SensorId, b: SensorId, c: SensorId, d: Sen
     Term { sensor: d, weight: -volume(p, q, r) },
   ]
 
-  var involved = SensorSet {}, noise_limit: i128 = 0
+  var involved = SensorSet {}, exposed = SensorSet {}, noise_limit: i128 = 0
   for term in terms {
     if term.weight != 0 { involved = involved.union(SensorSet.only(term.sensor)) }
+    if is_solid(term.weight, min_volume) { exposed = exposed.union(SensorSet.only(term.sensor)) }
     noise_limit += i128(term.weight.abs()) * sensors[term.sensor].noise
   }
 
-  Equation { terms, involved, noise_limit }
+  Equation { terms, involved, exposed, noise_limit }
 }
 
 // The weighted sum of a batch's readings, which is 0 for ideal sensors.

@@ -1,20 +1,24 @@
 import ./layouts { pairs, six, with_noise, x_axis, y_axis }
 import ./sensor { Direction, one, unit_volume }
 
+fn derive(directions: [Direction], noise: u32) -> List<Equation> {
+  derive_equations(with_noise(directions, noise), one / 100)
+}
+
 test "six skewed sensors give an equation for every four of them" {
-  equations = derive_equations(with_noise(six, 1))
+  equations = derive(six, 1)
   expect equations.size == 15 and equations.all(equation => equation.involved.count() == 4)
 }
 
 test "parallel sensors are simply compared with each other" {
-  equation = derive_equations(with_noise(pairs, 5))[0]
+  equation = derive(pairs, 5)[0]
   expect equation.involved == SensorSet.of([0, 1])
   expect equation.residual([30, 23, 99, 99, 99, 99, 0, 0]).abs() == i128(unit_volume) * 7
   expect equation.noise_limit == i128(unit_volume) * 10
 }
 
 test "sensors in one plane give no equation" {
-  expect derive_equations(with_noise([x_axis, x_axis, y_axis, y_axis], 1)).is_empty()
+  expect derive([x_axis, x_axis, y_axis, y_axis], 1).is_empty()
 }
 
 test "the motion cancels exactly, for any directions" (
@@ -27,7 +31,7 @@ test "the motion cancels exactly, for any directions" (
     batch[id] = i32(d.x * motion[0] + d.y * motion[1] + d.z * motion[2])
   }
 
-  expect derive_equations(with_noise(directions, 0)).all(equation => equation.residual(batch) == 0)
+  expect derive(directions, 0).all(equation => equation.residual(batch) == 0)
 }
 
 test "the largest weights and readings don't overflow" {
@@ -38,6 +42,6 @@ test "the largest weights and readings don't overflow" {
     Direction { x: -one, y: -one, z: one },
   ]
 
-  equation = derive_equations(with_noise(corners, u32.max_value()))[0]
+  equation = derive(corners, u32.max_value())[0]
   expect equation.residual([i32.min_value(); max_sensors]).abs() == i128(1) << 95
 }
