@@ -1,0 +1,43 @@
+// Matches the pattern of broken equations to a culprit.
+import ./equation { Equation }
+import ./sensor_set { SensorSet }
+
+// What the equations have shown about one batch.
+pub data Findings {
+  implicated: SensorSet,   // In some broken equation.
+  explaining: SensorSet,   // In every broken equation, so that its fault alone would explain them.
+  vouched_for: SensorSet,  // Exposed in an equation that holds.
+}
+
+pub type Diagnosis =
+  | consistent
+  | culprit(SensorSet)         // Just this one sensor is to blame.
+  | unresolved(SensorSet)      // A fault in any one of these would explain the readings.
+  | several_faults(SensorSet)  // No one sensor explains the readings, and these are implicated.
+
+pub fn Findings.new(in_use: SensorSet) -> Findings {
+  Findings { implicated: SensorSet {}, explaining: in_use, vouched_for: SensorSet {} }
+}
+
+pub fn Findings.add(edit self, equation: Equation, is_broken: Bool) {
+  if is_broken {
+    @implicated = @implicated.union(equation.involved)
+    @explaining = @explaining.intersection(equation.involved)
+  } else {
+    @vouched_for = @vouched_for.union(equation.exposed)
+  }
+}
+
+pub fn Findings.diagnosis(self) -> Diagnosis {
+  if @implicated.is_empty() { return :consistent }
+  if @explaining.is_empty() { return :several_faults(@implicated) }
+
+  // Being the only explanation isn't enough, since small faults in two sensors can look like one in
+  // a third. That third sensor still agrees with the other good ones, so an equation vouches for
+  // it.
+  if @explaining.count() == 1 and not @vouched_for.has_all(@explaining) {
+    :culprit(@explaining)
+  } else {
+    :unresolved(@explaining)
+  }
+}
