@@ -1,4 +1,5 @@
 // Arrangements of sensors that the tests share.
+import ./estimator { Vector }
 import ./sensor { Direction, Sensor, one }
 
 pub const x_axis = Direction { x: one, y: 0, z: 0 }
@@ -20,4 +21,13 @@ pub const pairs: List<Direction> = [x_axis, x_axis, y_axis, y_axis, z_axis, z_ax
 
 pub fn with_noise(directions: [Direction], noise: u32) -> List<Sensor> {
   directions.map(direction => Sensor { direction, noise })
+}
+
+// What sensors read during a motion, rounded to whole counts, plus an error for each.
+pub fn readings(directions: [Direction], motion: Vector, errors: [Int]) -> List<i32> {
+  List.filled_by(directions.size, id => {
+    d = directions[id]
+    ideal = (d.x * motion.x + d.y * motion.y + d.z * motion.z + one / 2).floor_div(one)
+    i32(ideal + errors[id])
+  })
 }

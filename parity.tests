@@ -1,0 +1,99 @@
+import ./layouts { pairs, readings, six, with_noise, x_axis, y_axis, z_axis }
+
+const turn = Vector { x: 2_000_000, y: -350_000, z: 41 }
+
+fn is_near(a: Vector, b: Vector, distance: Int) -> Bool {
+  [a.x - b.x, a.y - b.y, a.z - b.z].all(gap => gap.abs() <= distance)
+}
+
+test "setup refuses sensors that don't span space, or too many" {
+  expect Monitor.new([]) fails :does_not_span
+  expect Monitor.new(with_noise(pairs[..4], 1)) fails :does_not_span
+  expect Monitor.new(with_noise(six + pairs[..3], 1)) fails :too_many_sensors
+  expect Monitor.new(with_noise(six + pairs[..2], 1)) succeeds
+}
+
+test "good sensors give a checked motion" {
+  var monitor = Monitor.new(with_noise(six, 10))
+  report = monitor.check(readings(six, turn, [0; 6]))
+  expect report.motion is :checked(motion) and is_near(motion, turn, 1)
+  expect report.healthy == SensorSet.first(6) and report.identifiable == report.healthy
+  expect report.status(5) == :healthy and report.status(6) is none
+}
+
+test "six sensors survive two failures, and then notice a third" {
+  var monitor = Monitor.new(with_noise(six, 10))
+  first = monitor.check(readings(six, turn, [0, 0, 5000, 0, 0, 0]))
+  expect first.status(2) == :removed and first.identifiable.list() == [0, 1, 3, 4, 5]
+  expect first.motion is :checked(motion) and is_near(motion, turn, 1)
+
+  second = monitor.check(readings(six, turn, [0, 0, 5000, 0, 0, -800]))
+  expect second.removed.list() == [2, 5] and second.identifiable.is_empty()
+  expect second.motion is :checked(rebuilt) and is_near(rebuilt, turn, 2)
+  expect monitor.outlook(0) is :detectable(_) and monitor.outlook(2) is :unchecked
+
+  third = monitor.check(readings(six, turn, [1_000_000, 0, 5000, 0, 0, -800]))
+  expect third.removed.list() == [2, 5] and third.suspects.list() == [0, 1, 3, 4]
+  expect third.motion == :unavailable
+}
+
+test "a removed sensor stays out when its readings recover, and a suspect is cleared" {
+  var monitor = Monitor.new(with_noise(six, 10))
+  expect monitor.check(readings(six, turn, [0, 35, 0, 0, 0, 0])).status(1) == :suspect
+  expect monitor.check(readings(six, turn, [0; 6])).status(1) == :healthy
+  expect monitor.check(readings(six, turn, [0, 5000, 0, 0, 0, 0])).status(1) == :removed
+  expect monitor.check(readings(six, turn, [0; 6])).status(1) == :removed
+}
+
+test "a fault that's too small to identify doesn't interrupt the motion" {
+  var monitor = Monitor.new(with_noise(six, 10))
+
+  // Sensor 1's error only breaks the equations in which sensor 2's noise adds to it.
+  report = monitor.check(readings(six, turn, [0, 28, 10, 0, 0, 0]))
+  expect report.suspects.count() > 1 and report.identifiable.is_empty()
+  expect report.motion is :degraded(motion) and is_near(motion, turn, 19)
+}
+
+test "when a parallel pair disagrees, neither is singled out" {
+  var monitor = Monitor.new(with_noise(pairs, 10))
+  expect monitor.check([0, 0, -10, 10, 0, 0]).suspects.is_empty()
+
+  report = monitor.check([0, 0, -10, each(11, i32.max_value()), 0, 0])
+  expect report.suspects.list() == [2, 3] and report.removed.is_empty()
+  expect report.motion == :unavailable
+}
+
+test "suspects are left out of the motion if the rest span space" {
+  directions = [x_axis, x_axis, x_axis, y_axis, z_axis]
+  var monitor = Monitor.new(with_noise(directions, 10))
+  report = monitor.check([115, 85, 100, 7, 8])
+  expect report.suspects.list() == [0, 1]
+  expect report.motion == :degraded(Vector { x: 100, y: 7, z: 8 })
+}
+
+test "two large faults at once remove nobody, and give no motion" {
+  var monitor = Monitor.new(with_noise(six, 10))
+  report = monitor.check(readings(six, turn, [9000, 0, 0, -4000, 0, 0]))
+  expect report.removed.is_empty() and report.suspects == SensorSet.first(6)
+  expect report.motion == :unavailable
+}
+
+test "three sensors give an unchecked motion" {
+  var monitor = Monitor.new(with_noise([x_axis, y_axis, z_axis], 10))
+  expect monitor.check([1, -2, 3]).motion == :unchecked(Vector { x: 1, y: -2, z: 3 })
+}
+
+test "the motion is unavailable if a removal leaves the rest nearly in a plane" {
+  // Sensors 1 to 4 see so little of z that it takes a huge error in sensor 0 to show.
+  directions = [
+    z_axis,
+    Direction { x: one, y: 0, z: 1000 },
+    Direction { x: 0, y: one, z: 1000 },
+    Direction { x: -one, y: 0, z: 1000 },
+    Direction { x: 0, y: -one, z: 1000 },
+  ]
+
+  var monitor = Monitor.new(with_noise(directions, 1))
+  report = monitor.check([1_000_000, 0, 0, 0, 0])
+  expect report.removed.list() == [0] and report.motion == :unavailable
+}

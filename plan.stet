@@ -1,0 +1,34 @@
+// All that depends only on which sensors are in use. It's worked out beforehand for every subset,
+// so that the batch that removes a sensor takes no longer than any other.
+import ./equation { Equation }
+import ./estimator { Estimator }
+import ./outlook { outlook_for }
+import ./sensor { MinVolume, Sensor }
+import ./sensor_set { SensorSet, max_sensors }
+
+pub data Plan {
+  estimator: Estimator?,  // This is none unless the sensors span all three axes.
+  identifiable: SensorSet,
+  unchecked: SensorSet,
+}
+
+pub fn Plan.new(
+  sensors: [Sensor],
+  equations: [Equation],
+  in_use: SensorSet,
+  min_volume: MinVolume,
+) -> Plan {
+  require sensors.size <= max_sensors
+
+  var identifiable = SensorSet {}, unchecked = SensorSet {}
+  for id in 0..sensors.size {
+    if not in_use.has(id) { continue }
+    match outlook_for(sensors, equations, in_use, id) {
+      :identifiable(_) => identifiable = identifiable.union(SensorSet.only(id))
+      :detectable(_) => {}
+      :unchecked => unchecked = unchecked.union(SensorSet.only(id))
+    }
+  }
+
+  Plan { estimator: Estimator.fit(sensors, in_use, min_volume), identifiable, unchecked }
+}
