@@ -12,11 +12,20 @@ pub type Batch = [i32; max_sensors]
 
 pub data Term { sensor: SensorId, weight: Volume }
 
+// Four weights below 2^63, times readings of 32 bits or limits of up to 2^56.
+pub type Residual = i128 where -(1 << 96) <= it <= 1 << 96
+pub type Limit = i128 where 0 <= it <= 1 << 121
+
 pub data Equation {
   terms: [Term; 4],
   involved: SensorSet,  // The sensors whose weight isn't 0.
   exposed: SensorSet,   // Those whose weight is large, since the other three span all three axes.
-  noise_limit: i128,    // The largest residual that errors within the noise limits can give.
+
+  // The sensors' limits, each times the size of its weight. The residuals of good sensors stay
+  // within these as their errors stay within their own.
+  noise_limit: Limit,
+  bias_limit: Limit,
+  wander_limit: Limit,
 }
 
 // Returns an equation for every four sensors, unless they lie in one plane.
@@ -51,18 +60,23 @@ fn Equation.new(sensors: [Sensor], ids: [SensorId; 4], min_volume: MinVolume) ->
     Term { sensor: d, weight: -volume(p, q, r) },
   ]
 
-  var involved = SensorSet {}, exposed = SensorSet {}, noise_limit: i128 = 0
+  var involved = SensorSet {}, exposed = SensorSet {}
+  var noise_limit: i128 = 0, bias_limit: i128 = 0, wander_limit: i128 = 0
   for term in terms {
     if term.weight != 0 { involved = involved.union(SensorSet.only(term.sensor)) }
     if is_solid(term.weight, min_volume) { exposed = exposed.union(SensorSet.only(term.sensor)) }
-    noise_limit += i128(term.weight.abs()) * sensors[term.sensor].noise
+    size = i128(term.weight.abs())
+    sensor = sensors[term.sensor]
+    noise_limit += size * sensor.noise
+    bias_limit += size * sensor.drift_limit().bias
+    wander_limit += size * sensor.drift_limit().wander
   }
 
-  Equation { terms, involved, exposed, noise_limit }
+  Equation { terms, involved, exposed, noise_limit, bias_limit, wander_limit }
 }
 
 // The weighted sum of a batch's readings, which is 0 for ideal sensors.
-pub fn Equation.residual(self, batch: Batch) -> i128 {
+pub fn Equation.residual(self, batch: Batch) -> Residual {
   var sum: i128 = 0
   for term in @terms { sum += i128(term.weight) * batch[term.sensor] }
   sum

@@ -1,6 +1,6 @@
 // Arrangements of sensors that the tests share.
 import ./estimator { Vector }
-import ./sensor { Direction, Sensor, one }
+import ./sensor { Direction, DriftLimit, Sensor, one }
 
 pub const x_axis = Direction { x: one, y: 0, z: 0 }
 pub const y_axis = Direction { x: 0, y: one, z: 0 }
@@ -21,6 +21,10 @@ pub const pairs: List<Direction> = [x_axis, x_axis, y_axis, y_axis, z_axis, z_ax
 
 pub fn with_noise(directions: [Direction], noise: u32) -> List<Sensor> {
   directions.map(direction => Sensor { direction, noise })
+}
+
+pub fn with_drift(directions: [Direction], noise: u32, drift: DriftLimit) -> List<Sensor> {
+  directions.map(direction => Sensor { direction, noise, drift })
 }
 
 // What sensors read during a motion, rounded to whole counts, plus an error for each.

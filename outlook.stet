@@ -7,6 +7,7 @@ import ./sensor_set { SensorId, SensorSet }
 // Smaller faults are often caught too.
 pub data FaultSize {
   error: Int,  // An error this large is caught in the batch that has it.
+  drift: Int,  // An error that stays this large on average, in one direction, is caught in the end.
 }
 
 // What happens if one sensor fails while the others stay within their limits.
@@ -24,7 +25,7 @@ pub fn outlook_for(
   require id < sensors.size
 
   // One broken equation detects a fault, and removal takes all those that expose the sensor.
-  var easiest: FaultSize? = none, hardest = FaultSize { error: 0 }, explaining = in_use
+  var easiest: FaultSize? = none, hardest = FaultSize { error: 0, drift: 0 }, explaining = in_use
   for equation in equations {
     if not (in_use.has_all(equation.involved) and equation.exposed.has(id)) { continue }
     size = size_that_breaks(equation, id, sensors[id])
@@ -39,7 +40,10 @@ pub fn outlook_for(
 
 fn size_that_breaks(equation: Equation, id: SensorId, sensor: Sensor) -> FaultSize {
   term = equation.terms.first_where(term => term.sensor == id) else panic("the sensor is exposed")
-  FaultSize { error: least_to_exceed(equation.noise_limit, term, sensor.noise) }
+  FaultSize {
+    error: least_to_exceed(equation.noise_limit, term, sensor.noise),
+    drift: least_to_exceed(equation.bias_limit, term, sensor.drift_limit().bias),
+  }
 }
 
 // The fault has to exceed the limit even when the other sensors pull against it with all of their
@@ -50,6 +54,10 @@ fn least_to_exceed(limit: i128, term: Term, own_limit: u32) -> Int {
   Int((limit + others) / weight) + 1
 }
 
-fn smaller(a: FaultSize, b: FaultSize) -> FaultSize { FaultSize { error: min(a.error, b.error) } }
+fn smaller(a: FaultSize, b: FaultSize) -> FaultSize {
+  FaultSize { error: min(a.error, b.error), drift: min(a.drift, b.drift) }
+}
 
-fn larger(a: FaultSize, b: FaultSize) -> FaultSize { FaultSize { error: max(a.error, b.error) } }
+fn larger(a: FaultSize, b: FaultSize) -> FaultSize {
+  FaultSize { error: max(a.error, b.error), drift: max(a.drift, b.drift) }
+}

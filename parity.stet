@@ -9,6 +9,7 @@ pub module
 import ./diagnosis { Diagnosis, Findings }
 import ./equation { Batch, Equation, derive_equations }
 import ./estimator
+import ./evidence { Evidence }
 import ./outlook
 import ./plan { Plan }
 import ./sensor
@@ -24,6 +25,8 @@ pub const max_sensors = sensor_set.max_sensors
 
 pub type Direction = sensor.Direction
 pub type Sensor = sensor.Sensor
+pub type DriftLimit = sensor.DriftLimit
+pub type Wander = sensor.Wander
 pub type MinVolume = sensor.MinVolume
 pub type SensorId = sensor_set.SensorId
 pub type SensorSet = sensor_set.SensorSet
@@ -60,13 +63,14 @@ pub fn Report.status(self, id: SensorId) -> Status? {
   if @removed.has(id) { :removed } else { none }
 }
 
-pub type SetupError = too_many_sensors | does_not_span
+pub type SetupError = too_many_sensors | does_not_span | drift_limit_too_tight(SensorId)
 
 SetupError is Shown {
   fn text(self) -> Text {
     match self {
       :too_many_sensors => "a monitor takes at most {max_sensors} sensors"
       :does_not_span => "no three sensors enclose min_volume, so they don't span all three axes"
+      :drift_limit_too_tight(id) => "sensor {id}'s bias and wander add up to less than its noise"
     }
   }
 }
@@ -74,10 +78,11 @@ SetupError is Shown {
 pub type Monitor {
   sensors: List<Sensor>,
   equations: List<Equation>,
-  plans: List<Plan>,  // One for each subset of the sensors, at the index of its bits.
+  evidence: List<Evidence>,  // One for each equation.
+  plans: List<Plan>,         // One for each subset of the sensors, at the index of its bits.
   in_use: SensorSet,
   removed: SensorSet = SensorSet {},
-} where sensors.size <= max_sensors
+} where sensors.size <= max_sensors, evidence.size == equations.size
 
 // Three sensors span all three axes if their directions enclose at least `min_volume`, where three
 // at right angles enclose `one`. The default lets them magnify noise by about 100 times.
@@ -87,12 +92,24 @@ pub fn Monitor.new(sensors: [Sensor], min_volume: MinVolume = one / 100) -> Moni
   all = SensorSet.first(sensors.size)
   if not estimator.spans(sensors, all, min_volume) { fail :does_not_span }
 
+  // Such a sensor could be removed for a single reading that's within its noise limit.
+  for id, declared in sensors {
+    drift = declared.drift_limit()
+    if drift.bias + drift.wander < declared.noise { fail :drift_limit_too_tight(id) }
+  }
+
   equations = derive_equations(sensors, min_volume)
   plans = List.filled_by(1 << sensors.size, bits => {
     Plan.new(sensors, equations, SensorSet { bits: u8(bits) }, min_volume)
   })
 
-  Monitor { sensors, equations, plans, in_use: all }
+  Monitor {
+    sensors,
+    equations,
+    evidence: List.filled(equations.size, Evidence {}),
+    plans,
+    in_use: all,
+  }
 }
 
 pub fn Monitor.sensor_count(self) -> Size { @sensors.size }
@@ -136,11 +153,11 @@ pub fn Monitor.outlook(self, id: SensorId) -> Outlook {
   outlook.outlook_for(@sensors, @equations, @in_use, id)
 }
 
-fn Monitor.diagnose(self, batch: Batch) -> Diagnosis {
+fn Monitor.diagnose(edit self, batch: Batch) -> Diagnosis {
   var findings = Findings.new(@in_use)
-  for equation in @equations {
+  for at, equation in @equations {
     if not @in_use.has_all(equation.involved) { continue }
-    findings.add(equation, equation.residual(batch).abs() > equation.noise_limit)
+    findings.add(equation, @evidence[at].add(equation, equation.residual(batch)))
   }
 
   findings.diagnosis()

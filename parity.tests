@@ -1,4 +1,4 @@
-import ./layouts { pairs, readings, six, with_noise, x_axis, y_axis, z_axis }
+import ./layouts { pairs, readings, six, with_drift, with_noise, x_axis, y_axis, z_axis }
 
 const turn = Vector { x: 2_000_000, y: -350_000, z: 41 }
 
@@ -96,4 +96,36 @@ test "the motion is unavailable if a removal leaves the rest nearly in a plane" 
   var monitor = Monitor.new(with_noise(directions, 1))
   report = monitor.check([1_000_000, 0, 0, 0, 0])
   expect report.removed.list() == [0] and report.motion == :unavailable
+}
+
+const steady = DriftLimit { bias: 2, wander: 400 }
+
+test "setup refuses a drift limit that one noisy reading would break" {
+  expect Monitor.new(with_drift(six, 403, steady)) fails :drift_limit_too_tight(0)
+  expect Monitor.new(with_drift(six, 402, steady)) succeeds
+}
+
+test "a drift far below the noise is identified, and the motion never stops" {
+  id = each(0..6)
+  var monitor = Monitor.new(with_drift(six, 100, steady))
+  expect monitor.outlook(id) is :identifiable(size) and size == FaultSize { error: 948, drift: 19 }
+
+  var batches = 0
+  loop {
+    batches += 1
+    var errors = List.filled_by(6, other => if (batches + other) % 2 == 0 { 80 } else { -80 })
+    errors[id] += 19
+    report = monitor.check(readings(six, turn, errors))
+    expect report.motion != :unavailable and batches < 300
+    if report.removed.is_empty() { continue }
+    expect report.removed.list() == [id] and batches > 100
+    break
+  }
+}
+
+test "without a drift limit, errors may sit at the noise limit for good" {
+  var monitor = Monitor.new(with_noise(six, 100))
+  signs = each(0..64)
+  batch = List.filled_by(6, id => if (signs >> id) & 1 == 1 { i32(100) } else { -100 })
+  for _ in 0..50 { expect monitor.check(batch).healthy.count() == 6 }
 }

@@ -15,8 +15,17 @@ pub data Direction { x: Component, y: Component, z: Component }
 // from an ideal sensor's, for whatever reason: noise, rounding, scale or misalignment.
 pub data Sensor {
   direction: Direction,
-  noise: u32,  // No reading's error is larger than this.
+  noise: u32,                 // No reading's error is larger than this.
+  drift: DriftLimit? = none,  // Without this, only `noise` limits a run of readings.
 }
+
+// The errors of any k readings in a row add up to no more than k * bias + wander, either way.
+// Noise mostly cancels in such a sum, so `bias` can be far below `noise`.
+pub data DriftLimit { bias: u32, wander: Wander }
+
+pub type Wander = Int where 0 <= it <= 1 << 56
+
+pub fn Sensor.drift_limit(self) -> DriftLimit { @drift else DriftLimit { bias: @noise, wander: 0 } }
 
 // Three directions at right angles enclose `unit_volume`, and three in a plane enclose nothing.
 pub const unit_volume = one * one * one
