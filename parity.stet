@@ -41,15 +41,17 @@ pub type Motion =
   | unavailable        // The sensors that can be trusted don't span all three axes.
 
 pub type Status =
-  | healthy  // In use, with no evidence against it.
-  | suspect  // In use, but it may be the cause of an unresolved fault.
-  | removed  // Identified as faulty, and no longer used.
+  | healthy   // In use, with no evidence against it.
+  | suspect   // In use, but it may be the cause of an unresolved fault.
+  | removed   // Identified as faulty, and no longer used.
+  | excluded  // Taken out of use by `Monitor.exclude`.
 
 pub data Report {
   motion: Motion,
   healthy: SensorSet,
   suspects: SensorSet,
   removed: SensorSet,
+  excluded: SensorSet,
 
   // The sensors whose failure could be identified if it came next. This is empty while there are
   // suspects, since that failure would be a second one at the same time.
@@ -60,7 +62,8 @@ pub data Report {
 pub fn Report.status(self, id: SensorId) -> Status? {
   if @healthy.has(id) { return :healthy }
   if @suspects.has(id) { return :suspect }
-  if @removed.has(id) { :removed } else { none }
+  if @removed.has(id) { return :removed }
+  if @excluded.has(id) { :excluded } else { none }
 }
 
 pub type SetupError = too_many_sensors | does_not_span | drift_limit_too_tight(SensorId)
@@ -138,6 +141,7 @@ pub fn Monitor.check(edit self, readings: [i32]) -> Report {
     healthy: @in_use.difference(suspects),
     suspects,
     removed: @removed,
+    excluded: SensorSet.first(@sensors.size).difference(@in_use).difference(@removed),
     identifiable: if suspects.is_empty() {
       @plans[@in_use.bits].identifiable
     } else {
@@ -151,6 +155,27 @@ pub fn Monitor.outlook(self, id: SensorId) -> Outlook {
   require id < @sensor_count()
 
   outlook.outlook_for(@sensors, @equations, @in_use, id)
+}
+
+// Stops using a sensor for a reason that the monitor can't see, such as a failed self-test or a
+// missing reading. A sensor that has been removed stays removed.
+pub fn Monitor.exclude(edit self, id: SensorId) {
+  require id < @sensor_count()
+
+  @in_use = @in_use.difference(SensorSet.only(id))
+}
+
+// Puts a removed or excluded sensor back in use, and forgets the evidence that involved it. It does
+// nothing to a sensor that's in use.
+pub fn Monitor.restore(edit self, id: SensorId) {
+  require id < @sensor_count()
+
+  if @in_use.has(id) { return }
+  @in_use = @in_use.union(SensorSet.only(id))
+  @removed = @removed.difference(SensorSet.only(id))
+  for at, equation in @equations {
+    if equation.involved.has(id) { @evidence[at] = Evidence {} }
+  }
 }
 
 fn Monitor.diagnose(edit self, batch: Batch) -> Diagnosis {

@@ -129,3 +129,43 @@ test "without a drift limit, errors may sit at the noise limit for good" {
   batch = List.filled_by(6, id => if (signs >> id) & 1 == 1 { i32(100) } else { -100 })
   for _ in 0..50 { expect monitor.check(batch).healthy.count() == 6 }
 }
+
+test "excluding sensors until the rest don't span space makes the motion unavailable" {
+  var monitor = Monitor.new(with_noise(pairs, 10))
+  monitor.exclude(4)
+  partial = monitor.check([1, 1, 2, 2, 999, 3])
+  expect partial.motion == :unchecked(Vector { x: 1, y: 2, z: 3 })
+  expect partial.status(4) == :excluded
+
+  monitor.exclude(5)
+  expect monitor.check([1, 1, 2, 2, 999, 3]).motion == :unavailable
+  monitor.restore(4)
+  expect monitor.check([1, 1, 2, 2, 999, 3]).motion == :unchecked(Vector { x: 1, y: 2, z: 999 })
+}
+
+test "excluding the right suspect settles a tie" {
+  var monitor = Monitor.new(with_drift(six[..4], 10, steady))
+  expect monitor.check(readings(six[..4], turn, [0, 5000, 0, 0])).motion == :unavailable
+  monitor.exclude(1)
+  report = monitor.check(readings(six[..4], turn, [0, 5000, 0, 0]))
+  expect report.motion is :unchecked(motion) and is_near(motion, turn, 2)
+}
+
+test "a restored sensor starts afresh, and can be removed again" {
+  var monitor = Monitor.new(with_drift(six, 10, steady))
+  faulty = readings(six, turn, [0, 0, 0, 9000, 0, 0])
+  expect monitor.check(faulty).status(3) == :removed
+  monitor.exclude(3)
+  expect monitor.check(faulty).status(3) == :removed
+
+  monitor.restore(3)
+  expect monitor.check(readings(six, turn, [0; 6])).healthy.count() == 6
+  expect monitor.check(faulty).status(3) == :removed
+}
+
+test "restoring a suspect doesn't wipe the evidence against it" {
+  var monitor = Monitor.new(with_drift(pairs, 10, steady))
+  _ = monitor.check([9000, 0, 0, 0, 0, 0])
+  monitor.restore(0)
+  expect monitor.check([0; 6]).suspects.list() == [0, 1]
+}
