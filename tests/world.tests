@@ -1,0 +1,98 @@
+// Random sensor assemblies, and errors that press against their limits.
+import parity { Direction, DriftLimit, Monitor, Sensor, one }
+import random { Rng }
+
+pub fn between(edit rng: Rng, low: Int, high: Int) -> Int { low + rng.below(high - low + 1) }
+
+// Half of the directions are on a coarse grid, so that parallel and coplanar ones are common.
+fn random_direction(edit rng: Rng) -> Direction {
+  steps = if rng.below(2) == 0 { 1 } else { one }
+  Direction {
+    x: between(edit rng, -steps, steps) * (one / steps),
+    y: between(edit rng, -steps, steps) * (one / steps),
+    z: between(edit rng, -steps, steps) * (one / steps),
+  }
+}
+
+fn random_sensor(edit rng: Rng, may_limit_drift: Bool) -> Sensor {
+  noise = rng.below(40)
+  var sensor = Sensor { direction: random_direction(edit rng), noise: u32(noise) }
+  if may_limit_drift and rng.below(4) > 0 {
+    sensor.drift = DriftLimit {
+      bias: u32(rng.below(4)),
+      wander: between(edit rng, noise, 3 * noise),
+    }
+  }
+
+  sensor
+}
+
+pub data World {
+  rng: Rng,
+  sensors: List<Sensor>,
+  monitor: Monitor,
+  motion: [Int; 3] = [0; 3],  // In units of `one`, so that ideal readings are whole numbers.
+  wandered: List<Int>,        // How far each sensor is through its wander.
+  is_rising: List<Bool>,
+}
+
+pub fn World.new(seed: u64, may_limit_drift: Bool = true) -> World {
+  var rng = random.new(seed)
+  loop {
+    count = between(edit rng, 3, parity.max_sensors)
+    sensors = List.filled_by(count, _ => random_sensor(edit rng, may_limit_drift))
+    monitor = Monitor.new(sensors) catch :does_not_span { continue }
+    is_rising = List.filled_by(count, _ => rng.below(2) == 0)
+    return World { rng, sensors, monitor, wandered: List.filled(count, 0), is_rising }
+  }
+}
+
+pub fn World.pick_sensor(edit self) -> Int { @rng.below(@sensors.size) }
+
+pub fn World.ideal(self, id: Int) -> Int {
+  d = @sensors[id].direction
+  d.x * @motion[0] + d.y * @motion[1] + d.z * @motion[2]
+}
+
+// Jerks the craft to a new motion, and returns readings whose errors are as large as their limits
+// allow. Each error keeps its sign for a while.
+pub fn World.good_batch(edit self) -> List<i32> {
+  for axis in 0..3 { @motion[axis] = between(edit @rng, -500, 500) }
+  List.filled_by(@sensors.size, id => i32(@ideal(id) + @next_error(id)))
+}
+
+fn World.next_error(edit self, id: Int) -> Int {
+  if @rng.below(12) == 0 { @is_rising[id] = not @is_rising[id] }
+  noise = Int(@sensors[id].noise)
+  drift = @sensors[id].drift else DriftLimit { bias: u32(noise), wander: 0 }
+  bias = min(Int(drift.bias), noise)
+  room = if @is_rising[id] { drift.wander - @wandered[id] } else { @wandered[id] }
+  step = min(room, noise - bias)
+  sign = if @is_rising[id] { 1 } else { -1 }
+  @wandered[id] += sign * step
+  sign * (bias + step)
+}
+
+// A fault of any order of size up to the given number of bits.
+pub fn World.fault(edit self, bits: Int) -> i32 {
+  size = 1 << between(edit @rng, 2, bits)
+  i32(between(edit @rng, -size, size))
+}
+
+pub fn floats(d: Direction) -> [F64; 3] {
+  [F64(d.x) / F64(one), F64(d.y) / F64(one), F64(d.z) / F64(one)]
+}
+
+pub fn determinant(p: [F64; 3], q: [F64; 3], r: [F64; 3]) -> F64 {
+  var sum = 0.0
+  for k in 0..3 {
+    sum += p[k] * (q[(k + 1) % 3] * r[(k + 2) % 3] - q[(k + 2) % 3] * r[(k + 1) % 3])
+  }
+
+  sum
+}
+
+// This is 1 for three unit directions at right angles.
+pub fn volume(a: Direction, b: Direction, c: Direction) -> F64 {
+  determinant(floats(a), floats(b), floats(c)).abs()
+}
