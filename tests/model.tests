@@ -1,0 +1,152 @@
+// Compares the monitor with a slow model that has no parity equations. The model asks directly
+// whether any motion puts some sensors' readings within their noise, by Fourier-Motzkin
+// elimination.
+import big { Integer }
+import parity { Sensor, Vector, one }
+import ./world { World, between, determinant, floats, volume }
+
+const min_volume = 10_485  // The default.
+
+// Says that row[0] * x + row[1] * y + row[2] * z <= row[3].
+type Row = [i128; 4]
+
+fn eliminate(rows: [Row], axis: Int) -> List<Row> {
+  var kept = rows.filter(row => row[axis] == 0)
+  for upper in rows.filter(row => row[axis] > 0) {
+    for lower in rows.filter(row => row[axis] < 0) {
+      var row: Row = [0; 4]
+      for k in 0..4 { row[k] = upper[k] * -lower[axis] + lower[k] * upper[axis] }
+      kept.push(row)
+    }
+  }
+
+  kept
+}
+
+// Whether the first row allows z less room than the second, in the direction that both limit.
+fn is_tighter(a: Row, b: Row) -> Bool {
+  product(a[3], b[2].abs()).compare(product(b[3], a[2].abs())) < 0
+}
+
+fn product(a: i128, b: i128) -> Integer { Integer.from_i128(a).mul(Integer.from_i128(b)) }
+
+fn tightest(rows: [Row]) -> Row? {
+  var best = try rows.first()
+  for row in rows {
+    if is_tighter(row, best) { best = row }
+  }
+
+  best
+}
+
+fn agree(sensors: [Sensor], batch: [i32], ids: [Int]) -> Bool {
+  var rows = List<Row>()
+  for id in ids {
+    d = sensors[id].direction
+    for sign in [i128(1), -1] {
+      rows.push([sign * d.x, sign * d.y, sign * d.z, sign * batch[id] + sensors[id].noise])
+    }
+  }
+
+  rows = eliminate(eliminate(rows, 0), 1)
+  if rows.any(row => row[2] == 0 and row[3] < 0) { return false }
+  upper = tightest(rows.filter(row => row[2] > 0)) else return true
+  lower = tightest(rows.filter(row => row[2] < 0)) else return true
+  product(upper[3], -lower[2]).add(product(lower[3], upper[2])).sign() >= 0
+}
+
+fn spanning_triples(sensors: [Sensor], ids: [Int]) -> List<List<Int>> {
+  var triples = List<List<Int>>()
+  for a in ids {
+    for b in ids.filter(id => id > a) {
+      for c in ids.filter(id => id > b) {
+        enclosed = volume(sensors[a].direction, sensors[b].direction, sensors[c].direction)
+        if enclosed * F64(one) >= F64(min_volume) { triples.push([a, b, c]) }
+      }
+    }
+  }
+
+  triples
+}
+
+// Solves the normal equations by Cramer's rule.
+fn is_least_squares(motion: Vector, sensors: [Sensor], batch: [i32], ids: [Int]) -> Bool {
+  var normal = [[0.0; 3]; 3], moments = [0.0; 3]
+  for id in ids {
+    d = floats(sensors[id].direction)
+    for row in 0..3 {
+      moments[row] += d[row] * F64(batch[id])
+      for column in 0..3 { normal[row][column] += d[row] * d[column] }
+    }
+  }
+
+  whole = determinant(normal[0], normal[1], normal[2])
+  gaps = [
+    F64(motion.x) - determinant(moments, normal[1], normal[2]) / whole,
+    F64(motion.y) - determinant(normal[0], moments, normal[2]) / whole,
+    F64(motion.z) - determinant(normal[0], normal[1], moments) / whole,
+  ]
+
+  gaps.all(gap => gap.abs() <= 0.51)
+}
+
+fn without(ids: [Int], left_out: [Int]) -> List<Int> { ids.filter(id => not left_out.has(id)) }
+
+test "each report is what the model concludes" (seed: u64) {
+  var world = World.new(seed, may_limit_drift: false)
+  sensors = copy world.sensors
+  var in_use = List.filled_by(sensors.size, id => id)
+  for _ in 0..6 {
+    // The motion is small, so that floats are precise enough to check it.
+    var batch = copy world.good_batch()
+    for id in 0..batch.size { batch[id] -= i32(world.ideal(id) - world.ideal(id) / 4096) }
+    for _ in 0..between(edit world.rng, 0, 2) {
+      bad = world.pick_sensor()
+      batch[bad] += world.fault(11)
+    }
+
+    report = world.monitor.check(batch)
+    var suspects = List<Int>(), has_explanation = true
+    if not agree(sensors, batch, in_use) {
+      suspects = in_use.filter(id => agree(sensors, batch, without(in_use, [id])))
+      has_explanation = not suspects.is_empty()
+      witnesses = spanning_triples(sensors, without(in_use, suspects))
+      if suspects.size == 1
+          and not witnesses.any(three => agree(sensors, batch, three + suspects)) {
+        in_use = without(in_use, suspects)
+        suspects.clear()
+      }
+    }
+
+    expect report.healthy.union(report.suspects).list() == in_use
+    if not has_explanation {
+      expect report.motion == :unavailable and not report.suspects.is_empty()
+      continue
+    }
+
+    expect report.suspects.list() == suspects
+    cleared = without(in_use, suspects)
+    do_cleared_span = not spanning_triples(sensors, cleared).is_empty()
+    is_small =
+      not suspects.is_empty() and suspects.all(id => world.monitor.outlook(id) is :identifiable(_))
+    match report.motion {
+      :checked(motion) | :unchecked(motion) => {
+        expect suspects.is_empty() and do_cleared_span
+        expect is_least_squares(motion, sensors, batch, in_use)
+        can_lose_any =
+          in_use.all(id => not spanning_triples(sensors, without(in_use, [id])).is_empty())
+        expect (report.motion is :checked(_)) == can_lose_any
+      }
+      :degraded(motion) => {
+        expect not suspects.is_empty() and (do_cleared_span or is_small)
+        expect is_least_squares(
+          motion,
+          sensors,
+          batch,
+          if do_cleared_span { cleared } else { in_use },
+        )
+      }
+      :unavailable => expect not do_cleared_span and not is_small
+    }
+  }
+}
