@@ -10,13 +10,23 @@ pub data Evidence { rise: Level = 0, fall: Level = 0 }
 
 // Adds a batch's residual, and returns whether the equation is broken, by this batch or by a run.
 pub fn Evidence.add(edit self, equation: Equation, residual: Residual) -> Bool {
-  rise = max(@rise + residual - equation.bias_limit, 0)
-  fall = max(@fall - residual - equation.bias_limit, 0)
+  rise = at_least_zero(@rise + residual - equation.bias_limit)
+  fall = at_least_zero(@fall - residual - equation.bias_limit)
+  if rise > equation.wander_limit or fall > equation.wander_limit {
+    // The cap stops a lasting fault from overflowing, and lets a passing one be forgotten. It's
+    // twice the limit so that the others' wander can't pull a lasting fault back under the limit.
+    cap = equation.wander_limit + equation.wander_limit
+    self = Evidence { rise: min(rise, cap), fall: min(fall, cap) }
+    return true
+  }
 
-  // The cap stops a lasting fault from overflowing, and lets a passing one be forgotten. It's twice
-  // the limit so that the other sensors' wander can't pull a lasting fault back under the limit.
-  @rise = min(rise, 2 * equation.wander_limit)
-  @fall = min(fall, 2 * equation.wander_limit)
+  self = Evidence { rise, fall }
+  residual > equation.noise_limit or -residual > equation.noise_limit
+}
 
-  (residual.abs() > equation.noise_limit) | (max(rise, fall) > equation.wander_limit)
+// On an i128, this takes far fewer instructions than `max` does.
+fn at_least_zero(n: i128) -> i128 {
+  claim result == max(n, 0)
+
+  n & ~(n >> 127)
 }
