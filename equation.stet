@@ -28,9 +28,14 @@ pub data Equation {
   wander_limit: Limit,
 }
 
+// The number of ways to choose four of `max_sensors`.
+pub const max_equations = 70
+
 // Returns an equation for every four sensors, unless they lie in one plane.
 pub fn derive_equations(sensors: [Sensor], min_volume: MinVolume) -> List<Equation> {
   require sensors.size <= max_sensors
+
+  claim result.size <= max_equations
 
   var equations = List<Equation>()
   for a in 0..sensors.size {

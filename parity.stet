@@ -6,8 +6,9 @@
 
 pub module
 
+import cost
 import ./diagnosis { Diagnosis, Findings }
-import ./equation { Batch, Equation, derive_equations }
+import ./equation { Batch, Equation, derive_equations, max_equations }
 import ./estimator
 import ./evidence { Evidence }
 import ./outlook
@@ -86,6 +87,8 @@ pub type Monitor {
   in_use: SensorSet,
   removed: SensorSet = SensorSet {},
 } where sensors.size <= max_sensors, evidence.size == equations.size
+  claim @equations.size <= max_equations
+  claim @plans.size == 1 << @sensors.size and @in_use.bits < @plans.size
 
 // Three sensors span all three axes if their directions enclose at least `min_volume`, where three
 // at right angles enclose `one`. The default lets them magnify noise by about 100 times.
@@ -121,6 +124,10 @@ pub fn Monitor.sensor_count(self) -> Size { @sensors.size }
 // from a sensor that isn't in use is ignored.
 pub fn Monitor.check(edit self, readings: [i32]) -> Report {
   require readings.size == @sensor_count()
+
+  claim never panics
+  claim never allocates
+  claim cost.steps() <= 500
 
   var batch: Batch = [0; max_sensors]
   for id, reading in readings { batch[id] = reading }
