@@ -1,6 +1,6 @@
 // Matches the pattern of broken equations to a culprit.
 import ./equation { Equation }
-import ./sensor_set { SensorSet }
+import ./sensor_set { SensorId, SensorSet }
 
 // What the equations have shown about one batch.
 pub data Findings {
@@ -29,6 +29,14 @@ pub fn Findings.add(edit self, equation: Equation, is_broken: Bool) {
 }
 
 pub fn Findings.diagnosis(self) -> Diagnosis {
+  claim if result is :culprit(culprit) {
+    every a: SensorId {
+      every b: SensorId {
+        if culprit.has(a) and culprit.has(b) { a == b }
+      }
+    }
+  }
+
   if @implicated.is_empty() { return :consistent }
   if @explaining.is_empty() { return :several_faults(@implicated) }
 

@@ -36,6 +36,7 @@ pub fn derive_equations(sensors: [Sensor], min_volume: MinVolume) -> List<Equati
   require sensors.size <= max_sensors
 
   claim result.size <= max_equations
+  claim every equation in result { not equation.involved.is_empty() }
 
   var equations = List<Equation>()
   for a in 0..sensors.size {
@@ -78,6 +79,14 @@ fn Equation.new(sensors: [Sensor], ids: [SensorId; 4], min_volume: MinVolume) ->
   }
 
   Equation { terms, involved, exposed, noise_limit, bias_limit, wander_limit }
+}
+
+pub fn pad(readings: [i32]) -> Batch {
+  require readings.size <= max_sensors
+
+  var batch: Batch = [0; max_sensors]
+  for id, reading in readings { batch[id] = reading }
+  batch
 }
 
 // The weighted sum of a batch's readings, which is 0 for ideal sensors.

@@ -1,7 +1,7 @@
 // Rebuilds the motion from some of the sensors, by least squares.
 import big { Integer }
 import ./equation { Batch }
-import ./sensor { Direction, MinVolume, Sensor, fraction_bits, is_solid, volume }
+import ./sensor { Direction, MinVolume, Sensor, fraction_bits, is_solid, one, volume }
 import ./sensor_set { SensorSet, max_sensors }
 
 // With this many bits of fraction, rounding the gains moves a result by at most 1/128 of a count.
@@ -16,8 +16,24 @@ type Gains = [Int; max_sensors]
 pub type Estimator { axes: [Gains; 3] }
 
 // Whether some three of the chosen sensors are far enough from lying in a plane.
+pub spec fn has_solid_triple(sensors: [Sensor], chosen: SensorSet, min_volume: MinVolume) -> Bool {
+  any a in 0..min(sensors.size, max_sensors) {
+    any b in 0..min(sensors.size, max_sensors) {
+      any c in 0..min(sensors.size, max_sensors) {
+        chosen.has(a)
+          and chosen.has(b)
+          and chosen.has(c)
+          and volume(sensors[a].direction, sensors[b].direction, sensors[c].direction).abs()
+            >= min_volume * one * one
+      }
+    }
+  }
+}
+
 pub fn spans(sensors: [Sensor], chosen: SensorSet, min_volume: MinVolume) -> Bool {
   require sensors.size <= max_sensors
+
+  claim if result { has_solid_triple(sensors, chosen, min_volume) }
 
   for a in 0..sensors.size {
     for b in a + 1..sensors.size {
@@ -37,6 +53,8 @@ pub fn spans(sensors: [Sensor], chosen: SensorSet, min_volume: MinVolume) -> Boo
 // sensors span all three axes.
 pub fn Estimator.fit(sensors: [Sensor], chosen: SensorSet, min_volume: MinVolume) -> Estimator? {
   require sensors.size <= max_sensors
+
+  claim if result is not none { has_solid_triple(sensors, chosen, min_volume) }
 
   if not spans(sensors, chosen, min_volume) { return none }
 

@@ -8,8 +8,17 @@ type Level = i128 where 0 <= it <= 1 << 122
 // a run of residuals that ends now has exceeded what the sensors' biases allow.
 pub data Evidence { rise: Level = 0, fall: Level = 0 }
 
+pub spec fn Evidence.is_broken_by(self, equation: Equation, residual: Residual) -> Bool {
+  residual > equation.noise_limit
+    or -residual > equation.noise_limit
+    or @rise + residual - equation.bias_limit > equation.wander_limit
+    or @fall - residual - equation.bias_limit > equation.wander_limit
+}
+
 // Adds a batch's residual, and returns whether the equation is broken, by this batch or by a run.
 pub fn Evidence.add(edit self, equation: Equation, residual: Residual) -> Bool {
+  claim result == (old self).is_broken_by(equation, residual)
+
   rise = at_least_zero(@rise + residual - equation.bias_limit)
   fall = at_least_zero(@fall - residual - equation.bias_limit)
   if rise > equation.wander_limit or fall > equation.wander_limit {

@@ -8,8 +8,8 @@ pub module
 
 import cost
 import ./diagnosis { Diagnosis, Findings }
-import ./equation { Batch, Equation, derive_equations, max_equations }
-import ./estimator
+import ./equation { Batch, Equation, derive_equations, max_equations, pad }
+import ./estimator { has_solid_triple }
 import ./evidence { Evidence }
 import ./outlook
 import ./plan { Plan }
@@ -81,6 +81,7 @@ SetupError is Shown {
 
 pub type Monitor {
   sensors: List<Sensor>,
+  min_volume: MinVolume,
   equations: List<Equation>,
   evidence: List<Evidence>,  // One for each equation.
   plans: List<Plan>,         // One for each subset of the sensors, at the index of its bits.
@@ -88,7 +89,13 @@ pub type Monitor {
   removed: SensorSet = SensorSet {},
 } where sensors.size <= max_sensors, evidence.size == equations.size
   claim @equations.size <= max_equations
+  claim every equation in @equations { not equation.involved.is_empty() }
   claim @plans.size == 1 << @sensors.size and @in_use.bits < @plans.size
+  claim every chosen: SensorSet {
+    if chosen.bits < @plans.size and @plans[chosen.bits].estimator is not none {
+      has_solid_triple(@sensors, chosen, @min_volume)
+    }
+  }
 
 // Three sensors span all three axes if their directions enclose at least `min_volume`, where three
 // at right angles enclose `one`. The default lets them magnify noise by about 100 times.
@@ -111,6 +118,7 @@ pub fn Monitor.new(sensors: [Sensor], min_volume: MinVolume = one / 100) -> Moni
 
   Monitor {
     sensors,
+    min_volume,
     equations,
     evidence: List.filled(equations.size, Evidence {}),
     plans,
@@ -129,10 +137,39 @@ pub fn Monitor.check(edit self, readings: [i32]) -> Report {
   claim never allocates
   claim cost.steps() <= 500
 
-  var batch: Batch = [0; max_sensors]
-  for id, reading in readings { batch[id] = reading }
+  // There's no motion unless the sensors that remain in use span all three axes.
+  claim result.motion == :unavailable or has_solid_triple(@sensors, @in_use, @min_volume)
+  claim result.healthy.union(result.suspects) == @in_use and result.removed == @removed
 
-  diagnosis = @diagnose(batch)
+  // Nobody is blamed unless an equation is broken.
+  spec sees_fault = (old self).sees_fault(pad(readings))
+  claim sees_fault or (result.suspects.is_empty() and @in_use == old @in_use)
+
+  // If one sensor explains the fault, no other is removed.
+  claim every id: SensorId {
+    every other: SensorId {
+      if (old self).explains(id, pad(readings)) and other != id {
+        @in_use.has(other) == (old @in_use).has(other)
+      }
+    }
+  }
+
+  // If two explain it, both are suspects, and nobody is removed.
+  claim every a: SensorId {
+    every b: SensorId {
+      if sees_fault
+          and a != b
+          and (old self).explains(a, pad(readings))
+          and (old self).explains(b, pad(readings)) {
+        result.suspects.has(a) and result.suspects.has(b) and @in_use == old @in_use
+      }
+    }
+  }
+
+  claim @removed == (old @removed).union((old @in_use).difference(@in_use))
+
+  batch = pad(readings)
+  diagnosis = @examine(batch).diagnosis()
   var suspects = SensorSet {}
   match diagnosis {
     :consistent => {}
@@ -185,17 +222,36 @@ pub fn Monitor.restore(edit self, id: SensorId) {
   }
 }
 
-fn Monitor.diagnose(edit self, batch: Batch) -> Diagnosis {
+fn Monitor.examine(edit self, batch: Batch) -> Findings {
+  claim identical(self, Monitor { ..old self, evidence: @evidence })
+  claim @in_use.has_all(result.implicated) and @in_use.has_all(result.explaining)
+  claim result.implicated.is_empty() == not (old self).sees_fault(batch)
+  claim every id: SensorId { result.explaining.has(id) == (old self).explains(id, batch) }
+
   var findings = Findings.new(@in_use)
   for at, equation in @equations {
+    invariant @evidence.size == @equations.size
+    invariant every later in at..@evidence.size { @evidence[later] == (old @evidence)[later] }
+    invariant @in_use.has_all(findings.implicated) and @in_use.has_all(findings.explaining)
+    invariant findings.implicated.is_empty()
+      == every done in 0..at { not (old self).breaks(done, batch) }
+    invariant every id: SensorId {
+      findings.explaining.has(id)
+        == (@in_use.has(id) and every done in 0..at {
+          if (old self).breaks(done, batch) { @equations[done].involved.has(id) }
+        })
+    }
+
     if not @in_use.has_all(equation.involved) { continue }
     findings.add(equation, @evidence[at].add(equation, equation.residual(batch)))
   }
 
-  findings.diagnosis()
+  findings
 }
 
 fn Monitor.motion(self, diagnosis: Diagnosis, batch: Batch) -> Motion {
+  claim result == :unavailable or has_solid_triple(@sensors, @in_use, @min_volume)
+
   plan = @plans[@in_use.bits]
   match diagnosis {
     // Every broken equation involved the culprit, so the sensors that are left agree.
@@ -214,5 +270,25 @@ fn Monitor.motion(self, diagnosis: Diagnosis, batch: Batch) -> Motion {
       :degraded(plan.estimator?.motion(batch) else return :unavailable)
     }
     :several_faults(_) => :unavailable
+  }
+}
+
+// The claims above are written in terms of these definitions, which are never compiled.
+
+// Whether the equation at this position has only sensors that are in use, and the batch breaks it.
+spec fn Monitor.breaks(self, at: Int, batch: Batch) -> Bool {
+  0 <= at < @equations.size
+    and @in_use.has_all(@equations[at].involved)
+    and @evidence[at].is_broken_by(@equations[at], @equations[at].residual(batch))
+}
+
+spec fn Monitor.sees_fault(self, batch: Batch) -> Bool {
+  any at in 0..@equations.size { @breaks(at, batch) }
+}
+
+// Whether the sensor is in use, and all the equations that leave it out hold.
+spec fn Monitor.explains(self, id: SensorId, batch: Batch) -> Bool {
+  @in_use.has(id) and every at in 0..@equations.size {
+    if @breaks(at, batch) { @equations[at].involved.has(id) }
   }
 }

@@ -1,7 +1,7 @@
 // All that depends only on which sensors are in use. It's worked out beforehand for every subset,
 // so that the batch that removes a sensor takes no longer than any other.
 import ./equation { Equation }
-import ./estimator { Estimator }
+import ./estimator { Estimator, has_solid_triple }
 import ./outlook { outlook_for }
 import ./sensor { MinVolume, Sensor }
 import ./sensor_set { SensorSet, max_sensors }
@@ -19,6 +19,8 @@ pub fn Plan.new(
   min_volume: MinVolume,
 ) -> Plan {
   require sensors.size <= max_sensors
+
+  claim if result.estimator is not none { has_solid_triple(sensors, in_use, min_volume) }
 
   var identifiable = SensorSet {}, unchecked = SensorSet {}
   for id in 0..sensors.size {

@@ -10,7 +10,11 @@ pub type SensorCount = Int where 0 <= it <= max_sensors
 
 pub data SensorSet { bits: u8 = 0 }
 
-pub fn SensorSet.only(id: SensorId) -> SensorSet { SensorSet { bits: u8(1) << id } }
+pub fn SensorSet.only(id: SensorId) -> SensorSet {
+  claim every other: SensorId { result.has(other) == (other == id) }
+
+  SensorSet { bits: u8(1) << id }
+}
 
 pub fn SensorSet.of(ids: [Int]) -> SensorSet {
   require every id in ids { 0 <= id < max_sensors }
@@ -25,21 +29,35 @@ pub fn SensorSet.first(count: SensorCount) -> SensorSet { SensorSet { bits: u8((
 
 pub fn SensorSet.has(self, id: SensorId) -> Bool { (@bits >> id) & 1 == 1 }
 
-pub fn SensorSet.has_all(self, other: SensorSet) -> Bool { other.bits & ~@bits == 0 }
+pub fn SensorSet.has_all(self, other: SensorSet) -> Bool {
+  claim result == every id: SensorId { not other.has(id) or @has(id) }
 
-pub fn SensorSet.is_empty(self) -> Bool { @bits == 0 }
+  other.bits & ~@bits == 0
+}
+
+pub fn SensorSet.is_empty(self) -> Bool {
+  claim result == every id: SensorId { not @has(id) }
+
+  @bits == 0
+}
 
 pub fn SensorSet.count(self) -> Int { @bits.count_ones() }
 
 pub fn SensorSet.union(self, other: SensorSet) -> SensorSet {
+  claim every id: SensorId { result.has(id) == (@has(id) or other.has(id)) }
+
   SensorSet { bits: @bits | other.bits }
 }
 
 pub fn SensorSet.intersection(self, other: SensorSet) -> SensorSet {
+  claim every id: SensorId { result.has(id) == (@has(id) and other.has(id)) }
+
   SensorSet { bits: @bits & other.bits }
 }
 
 pub fn SensorSet.difference(self, other: SensorSet) -> SensorSet {
+  claim every id: SensorId { result.has(id) == (@has(id) and not other.has(id)) }
+
   SensorSet { bits: @bits & ~other.bits }
 }
 
