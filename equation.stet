@@ -37,24 +37,39 @@ pub fn derive_equations(sensors: [Sensor], min_volume: MinVolume) -> List<Equati
 
   claim result.size <= max_equations
   claim every equation in result { not equation.involved.is_empty() }
+  claim every equation in result { equation.is_parity_of(sensors) }
 
   var equations = List<Equation>()
-  for a in 0..sensors.size {
-    for b in a + 1..sensors.size {
-      for c in b + 1..sensors.size {
-        for d in c + 1..sensors.size {
-          equation = Equation.new(sensors, [a, b, c, d], min_volume)
-          if not equation.involved.is_empty() { equations.push(equation) }
-        }
-      }
-    }
+  for ids in groups_of_four {
+    if ids[3] >= sensors.size { continue }
+    equation = Equation.new(sensors, ids, min_volume)
+    if not equation.involved.is_empty() { equations.push(equation) }
   }
 
   equations
 }
 
-fn Equation.new(sensors: [Sensor], ids: [SensorId; 4], min_volume: MinVolume) -> Equation {
-  require ids[0] < ids[1] < ids[2] < ids[3] < sensors.size
+type Group = [SensorId; 4] where it[0] < it[1] < it[2] < it[3]
+
+const groups_of_four: List<Group> = list_groups()
+
+fn list_groups() -> List<Group> {
+  var groups = List<Group>()
+  for a in 0..max_sensors {
+    for b in a + 1..max_sensors {
+      for c in b + 1..max_sensors {
+        for d in c + 1..max_sensors { groups.push([a, b, c, d]) }
+      }
+    }
+  }
+
+  groups
+}
+
+fn Equation.new(sensors: [Sensor], ids: Group, min_volume: MinVolume) -> Equation {
+  require ids[3] < sensors.size
+
+  claim result.is_parity_of(sensors)
 
   (a, b, c, d) = (ids[0], ids[1], ids[2], ids[3])
   (p, q) = (sensors[a].direction, sensors[b].direction)
@@ -84,6 +99,8 @@ fn Equation.new(sensors: [Sensor], ids: [SensorId; 4], min_volume: MinVolume) ->
 pub fn pad(readings: [i32]) -> Batch {
   require readings.size <= max_sensors
 
+  claim every id, reading in readings { result[id] == reading }
+
   var batch: Batch = [0; max_sensors]
   for id, reading in readings { batch[id] = reading }
   batch
@@ -91,7 +108,25 @@ pub fn pad(readings: [i32]) -> Batch {
 
 // The weighted sum of a batch's readings, which is 0 for ideal sensors.
 pub fn Equation.residual(self, batch: Batch) -> Residual {
+  claim result == @terms.sum(term => term.weight * batch[term.sensor])
+
   var sum: i128 = 0
   for term in @terms { sum += i128(term.weight) * batch[term.sensor] }
   sum
+}
+
+// Whether every motion cancels in this equation, and its limits are the weighted sums of the
+// sensors'.
+pub spec fn Equation.is_parity_of(self, sensors: [Sensor]) -> Bool {
+  (every term in @terms {
+    term.sensor < sensors.size and (term.weight == 0 or @involved.has(term.sensor))
+  })
+    and @terms.sum(term => term.weight * sensors[term.sensor].direction.x) == 0
+    and @terms.sum(term => term.weight * sensors[term.sensor].direction.y) == 0
+    and @terms.sum(term => term.weight * sensors[term.sensor].direction.z) == 0
+    and @noise_limit == @terms.sum(term => term.weight.abs() * sensors[term.sensor].noise)
+    and @bias_limit
+      == @terms.sum(term => term.weight.abs() * sensors[term.sensor].drift_limit().bias)
+    and @wander_limit
+      == @terms.sum(term => term.weight.abs() * sensors[term.sensor].drift_limit().wander)
 }

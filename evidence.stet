@@ -15,9 +15,21 @@ pub spec fn Evidence.is_broken_by(self, equation: Equation, residual: Residual) 
     or @fall - residual - equation.bias_limit > equation.wander_limit
 }
 
+// Whether this evidence is no more than the earlier evidence and one more residual justify.
+pub spec fn Evidence.follows(
+  self,
+  earlier: Evidence,
+  equation: Equation,
+  residual: Residual,
+) -> Bool {
+  @rise <= max(earlier.rise + residual - equation.bias_limit, 0)
+    and @fall <= max(earlier.fall - residual - equation.bias_limit, 0)
+}
+
 // Adds a batch's residual, and returns whether the equation is broken, by this batch or by a run.
 pub fn Evidence.add(edit self, equation: Equation, residual: Residual) -> Bool {
   claim result == (old self).is_broken_by(equation, residual)
+  claim @follows(old self, equation, residual)
 
   rise = at_least_zero(@rise + residual - equation.bias_limit)
   fall = at_least_zero(@fall - residual - equation.bias_limit)

@@ -6,9 +6,11 @@
 
 pub module
 
+part proved
+
 import cost
 import ./diagnosis { Diagnosis, Findings }
-import ./equation { Batch, Equation, derive_equations, max_equations, pad }
+import ./equation { Batch, Equation, Term, derive_equations, max_equations, pad }
 import ./estimator { has_solid_triple }
 import ./evidence { Evidence }
 import ./outlook
@@ -89,7 +91,9 @@ pub type Monitor {
   removed: SensorSet = SensorSet {},
 } where sensors.size <= max_sensors, evidence.size == equations.size
   claim @equations.size <= max_equations
-  claim every equation in @equations { not equation.involved.is_empty() }
+  claim every equation in @equations {
+    not equation.involved.is_empty() and equation.is_parity_of(@sensors)
+  }
   claim @plans.size == 1 << @sensors.size and @in_use.bits < @plans.size
   claim every chosen: SensorSet {
     if chosen.bits < @plans.size and @plans[chosen.bits].estimator is not none {
@@ -101,6 +105,15 @@ pub type Monitor {
 // at right angles enclose `one`. The default lets them magnify noise by about 100 times.
 pub fn Monitor.new(sensors: [Sensor], min_volume: MinVolume = one / 100) -> Monitor
     fails SetupError {
+  claim if succeeds {
+    result.sensors == sensors and result.in_use == SensorSet.first(sensors.size)
+  }
+
+  claim if succeeds { result.removed.is_empty() }
+  claim if succeeds {
+    every evidence in result.evidence { evidence == Evidence {} }
+  }
+
   if sensors.size > max_sensors { fail :too_many_sensors }
   all = SensorSet.first(sensors.size)
   if not estimator.spans(sensors, all, min_volume) { fail :does_not_span }
@@ -145,13 +158,8 @@ pub fn Monitor.check(edit self, readings: [i32]) -> Report {
   spec sees_fault = (old self).sees_fault(pad(readings))
   claim sees_fault or (result.suspects.is_empty() and @in_use == old @in_use)
 
-  // If one sensor explains the fault, no other is removed.
   claim every id: SensorId {
-    every other: SensorId {
-      if (old self).explains(id, pad(readings)) and other != id {
-        @in_use.has(other) == (old @in_use).has(other)
-      }
-    }
+    if (old self).clears(id, pad(readings)) { @in_use.has(id) == (old @in_use).has(id) }
   }
 
   // If two explain it, both are suspects, and nobody is removed.
@@ -167,6 +175,14 @@ pub fn Monitor.check(edit self, readings: [i32]) -> Report {
   }
 
   claim @removed == (old @removed).union((old @in_use).difference(@in_use))
+  claim identical(self, Monitor {
+    ..old self,
+    evidence: @evidence,
+    in_use: @in_use,
+    removed: @removed,
+  })
+
+  claim every at in 0..@equations.size { (old self).may_become(at, pad(readings), @evidence[at]) }
 
   batch = pad(readings)
   diagnosis = @examine(batch).diagnosis()
@@ -227,11 +243,21 @@ fn Monitor.examine(edit self, batch: Batch) -> Findings {
   claim @in_use.has_all(result.implicated) and @in_use.has_all(result.explaining)
   claim result.implicated.is_empty() == not (old self).sees_fault(batch)
   claim every id: SensorId { result.explaining.has(id) == (old self).explains(id, batch) }
+  claim every id: SensorId {
+    result.vouched_for.has(id) == (old self).vouches_for(id, batch)
+  }
+
+  claim every at in 0..@equations.size { (old self).may_become(at, batch, @evidence[at]) }
 
   var findings = Findings.new(@in_use)
   for at, equation in @equations {
     invariant @evidence.size == @equations.size
     invariant every later in at..@evidence.size { @evidence[later] == (old @evidence)[later] }
+    invariant every done in 0..at { (old self).may_become(done, batch, @evidence[done]) }
+    invariant every id: SensorId {
+      findings.vouched_for.has(id) == any done in 0..at { (old self).vouches_at(done, id, batch) }
+    }
+
     invariant @in_use.has_all(findings.implicated) and @in_use.has_all(findings.explaining)
     invariant findings.implicated.is_empty()
       == every done in 0..at { not (old self).breaks(done, batch) }
@@ -282,6 +308,13 @@ spec fn Monitor.breaks(self, at: Int, batch: Batch) -> Bool {
     and @evidence[at].is_broken_by(@equations[at], @equations[at].residual(batch))
 }
 
+// Whether the batch can leave the equation at this position with the given evidence.
+spec fn Monitor.may_become(self, at: Int, batch: Batch, next: Evidence) -> Bool {
+  0 <= at < @equations.size
+    and (not @in_use.has_all(@equations[at].involved)
+      or next.follows(@evidence[at], @equations[at], @equations[at].residual(batch)))
+}
+
 spec fn Monitor.sees_fault(self, batch: Batch) -> Bool {
   any at in 0..@equations.size { @breaks(at, batch) }
 }
@@ -291,4 +324,23 @@ spec fn Monitor.explains(self, id: SensorId, batch: Batch) -> Bool {
   @in_use.has(id) and every at in 0..@equations.size {
     if @breaks(at, batch) { @equations[at].involved.has(id) }
   }
+}
+
+// Whether the sensor is exposed in an equation that holds.
+spec fn Monitor.vouches_for(self, id: SensorId, batch: Batch) -> Bool {
+  any at in 0..@equations.size { @vouches_at(at, id, batch) }
+}
+
+spec fn Monitor.vouches_at(self, at: Int, id: SensorId, batch: Batch) -> Bool {
+  0 <= at < @equations.size
+    and @in_use.has_all(@equations[at].involved)
+    and not @breaks(at, batch)
+    and @equations[at].exposed.has(id)
+}
+
+// Whether there's no fault, another sensor explains it, or an equation vouches for this sensor.
+spec fn Monitor.clears(self, id: SensorId, batch: Batch) -> Bool {
+  not @sees_fault(batch)
+    or @vouches_for(id, batch)
+    or any other: SensorId { other != id and @explains(other, batch) }
 }
