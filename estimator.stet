@@ -17,9 +17,9 @@ pub type Estimator { axes: [Gains; 3] }
 
 // Whether some three of the chosen sensors are far enough from lying in a plane.
 pub spec fn has_solid_triple(sensors: [Sensor], chosen: SensorSet, min_volume: MinVolume) -> Bool {
-  any a in 0..min(sensors.size, max_sensors) {
-    any b in 0..min(sensors.size, max_sensors) {
-      any c in 0..min(sensors.size, max_sensors) {
+  any c in 0..min(sensors.size, max_sensors) {
+    any b in 0..c {
+      any a in 0..b {
         chosen.has(a)
           and chosen.has(b)
           and chosen.has(c)
@@ -33,11 +33,11 @@ pub spec fn has_solid_triple(sensors: [Sensor], chosen: SensorSet, min_volume: M
 pub fn spans(sensors: [Sensor], chosen: SensorSet, min_volume: MinVolume) -> Bool {
   require sensors.size <= max_sensors
 
-  claim if result { has_solid_triple(sensors, chosen, min_volume) }
+  claim result == has_solid_triple(sensors, chosen, min_volume)
 
-  for a in 0..sensors.size {
-    for b in a + 1..sensors.size {
-      for c in b + 1..sensors.size {
+  for c in 0..sensors.size {
+    for b in 0..c {
+      for a in 0..b {
         enclosed = volume(sensors[a].direction, sensors[b].direction, sensors[c].direction)
         if chosen.has(a) and chosen.has(b) and chosen.has(c) and is_solid(enclosed, min_volume) {
           return true
@@ -54,7 +54,7 @@ pub fn spans(sensors: [Sensor], chosen: SensorSet, min_volume: MinVolume) -> Boo
 pub fn Estimator.fit(sensors: [Sensor], chosen: SensorSet, min_volume: MinVolume) -> Estimator? {
   require sensors.size <= max_sensors
 
-  claim if result is not none { has_solid_triple(sensors, chosen, min_volume) }
+  claim (result is not none) == has_solid_triple(sensors, chosen, min_volume)
 
   if not spans(sensors, chosen, min_volume) { return none }
 

@@ -96,8 +96,8 @@ pub type Monitor {
   }
   claim @plans.size == 1 << @sensors.size and @in_use.bits < @plans.size
   claim every chosen: SensorSet {
-    if chosen.bits < @plans.size and @plans[chosen.bits].estimator is not none {
-      has_solid_triple(@sensors, chosen, @min_volume)
+    if chosen.bits < @plans.size {
+      (@plans[chosen.bits].estimator is not none) == has_solid_triple(@sensors, chosen, @min_volume)
     }
   }
 
@@ -105,11 +105,21 @@ pub type Monitor {
 // at right angles enclose `one`. The default lets them magnify noise by about 100 times.
 pub fn Monitor.new(sensors: [Sensor], min_volume: MinVolume = one / 100) -> Monitor
     fails SetupError {
+  claim succeeds
+    == (sensors.size <= max_sensors
+      and has_solid_triple(sensors, SensorSet.first(sensors.size), min_volume)
+      and every declared in sensors {
+        declared.drift_limit().bias + declared.drift_limit().wander >= declared.noise
+      })
+
   claim if succeeds {
     result.sensors == sensors and result.in_use == SensorSet.first(sensors.size)
   }
 
-  claim if succeeds { result.removed.is_empty() }
+  claim if succeeds {
+    result.removed.is_empty() and result.min_volume == min_volume
+  }
+
   claim if succeeds {
     every evidence in result.evidence { evidence == Evidence {} }
   }
@@ -152,6 +162,12 @@ pub fn Monitor.check(edit self, readings: [i32]) -> Report {
 
   // There's no motion unless the sensors that remain in use span all three axes.
   claim result.motion == :unavailable or has_solid_triple(@sensors, @in_use, @min_volume)
+
+  // If they do span them, only an unresolved fault can withhold it.
+  claim if result.suspects.is_empty() and has_solid_triple(@sensors, @in_use, @min_volume) {
+    result.motion != :unavailable
+  }
+
   claim result.healthy.union(result.suspects) == @in_use and result.removed == @removed
 
   // Nobody is blamed unless an equation is broken.
@@ -277,6 +293,10 @@ fn Monitor.examine(edit self, batch: Batch) -> Findings {
 
 fn Monitor.motion(self, diagnosis: Diagnosis, batch: Batch) -> Motion {
   claim result == :unavailable or has_solid_triple(@sensors, @in_use, @min_volume)
+  claim if diagnosis is :consistent | :culprit(_)
+      and has_solid_triple(@sensors, @in_use, @min_volume) {
+    result != :unavailable
+  }
 
   plan = @plans[@in_use.bits]
   match diagnosis {

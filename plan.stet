@@ -20,7 +20,7 @@ pub fn Plan.new(
 ) -> Plan {
   require sensors.size <= max_sensors
 
-  claim if result.estimator is not none { has_solid_triple(sensors, in_use, min_volume) }
+  claim (result.estimator is not none) == has_solid_triple(sensors, in_use, min_volume)
 
   var identifiable = SensorSet {}, unchecked = SensorSet {}
   for id in 0..sensors.size {
