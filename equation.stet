@@ -4,7 +4,7 @@
 // is weighted by the volume of the other three. The weights are exact, so no motion leaks through.
 // Keeping every such equation, and not just a basis, makes the check as tight as it can be: a batch
 // is within all of their limits exactly when some motion puts every reading within its noise.
-import ./sensor { MinVolume, Sensor, Volume, is_solid, volume }
+import ./sensor { MinVolume, Sensor, Volume, is_solid, one, volume }
 import ./sensor_set { SensorId, SensorSet, max_sensors }
 
 // One reading for each sensor, padded with zeros.
@@ -38,18 +38,22 @@ pub fn derive_equations(sensors: [Sensor], min_volume: MinVolume) -> List<Equati
   claim result.size <= max_equations
   claim every equation in result { not equation.involved.is_empty() }
   claim every equation in result { equation.is_parity_of(sensors) }
+  claim has_every_group(result, sensors, min_volume)
 
   var equations = List<Equation>()
-  for ids in groups_of_four {
+  for at, ids in groups_of_four {
+    invariant every done in groups_of_four[..at] { has_group(equations, sensors, done, min_volume) }
+
     if ids[3] >= sensors.size { continue }
     equation = Equation.new(sensors, ids, min_volume)
     if not equation.involved.is_empty() { equations.push(equation) }
   }
 
+  prove every ids: Group { groups_of_four.has(ids) }
   equations
 }
 
-type Group = [SensorId; 4] where it[0] < it[1] < it[2] < it[3]
+pub type Group = [SensorId; 4] where it[0] < it[1] < it[2] < it[3]
 
 const groups_of_four: List<Group> = list_groups()
 
@@ -69,7 +73,8 @@ fn list_groups() -> List<Group> {
 fn Equation.new(sensors: [Sensor], ids: Group, min_volume: MinVolume) -> Equation {
   require ids[3] < sensors.size
 
-  claim result.is_parity_of(sensors)
+  claim result.is_parity_of(sensors) and result.is_for(sensors, ids, min_volume)
+  claim result.involved.has_all(result.exposed)
 
   (a, b, c, d) = (ids[0], ids[1], ids[2], ids[3])
   (p, q) = (sensors[a].direction, sensors[b].direction)
@@ -129,4 +134,47 @@ pub spec fn Equation.is_parity_of(self, sensors: [Sensor]) -> Bool {
       == @terms.sum(term => term.weight.abs() * sensors[term.sensor].drift_limit().bias)
     and @wander_limit
       == @terms.sum(term => term.weight.abs() * sensors[term.sensor].drift_limit().wander)
+}
+
+// Whether three sensors exist and span all three axes.
+pub spec fn are_solid(sensors: [Sensor], a: Int, b: Int, c: Int, min_volume: MinVolume) -> Bool {
+  0 <= a < b < c < sensors.size
+    and volume(sensors[a].direction, sensors[b].direction, sensors[c].direction).abs()
+      >= min_volume * one * one
+}
+
+// Whether this equation has only the group's sensors, and exposes each whose fellows are solid.
+pub spec fn Equation.is_for(self, sensors: [Sensor], ids: Group, min_volume: MinVolume) -> Bool {
+  (a, b, c, d) = (ids[0], ids[1], ids[2], ids[3])
+  (every id: SensorId {
+    if @involved.has(id) { id == a or id == b or id == c or id == d }
+  })
+    and (@exposed.has(a) or not are_solid(sensors, b, c, d, min_volume))
+    and (@exposed.has(b) or not are_solid(sensors, a, c, d, min_volume))
+    and (@exposed.has(c) or not are_solid(sensors, a, b, d, min_volume))
+    and (@exposed.has(d) or not are_solid(sensors, a, b, c, min_volume))
+}
+
+// Whether the group has its equation, if it needs one.
+pub spec fn has_group(
+  equations: [Equation],
+  sensors: [Sensor],
+  ids: Group,
+  min_volume: MinVolume,
+) -> Bool {
+  (a, b, c, d) = (ids[0], ids[1], ids[2], ids[3])
+  needs_one = d < sensors.size
+    and (are_solid(sensors, b, c, d, min_volume)
+      or are_solid(sensors, a, c, d, min_volume)
+      or are_solid(sensors, a, b, d, min_volume)
+      or are_solid(sensors, a, b, c, min_volume))
+  not needs_one or any equation in equations { equation.is_for(sensors, ids, min_volume) }
+}
+
+pub spec fn has_every_group(
+  equations: [Equation],
+  sensors: [Sensor],
+  min_volume: MinVolume,
+) -> Bool {
+  every ids: Group { has_group(equations, sensors, ids, min_volume) }
 }

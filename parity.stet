@@ -10,7 +10,10 @@ part proved
 
 import cost
 import ./diagnosis { Diagnosis, Findings }
-import ./equation { Batch, Equation, Term, derive_equations, max_equations, pad }
+import ./equation {
+  Batch, Equation, Group, Term, are_solid, derive_equations, has_every_group, has_group,
+  max_equations, pad,
+}
 import ./estimator { has_solid_triple }
 import ./evidence { Evidence }
 import ./outlook
@@ -90,7 +93,7 @@ pub type Monitor {
   in_use: SensorSet,
   removed: SensorSet = SensorSet {},
 } where sensors.size <= max_sensors, evidence.size == equations.size
-  claim @equations.size <= max_equations
+  claim @equations.size <= max_equations and has_every_group(@equations, @sensors, @min_volume)
   claim every equation in @equations {
     not equation.involved.is_empty() and equation.is_parity_of(@sensors)
   }

@@ -52,6 +52,21 @@ spec fn is_complete(sensors: [Sensor], history: [Sample]) -> Bool {
   sensors.size <= max_sensors and every sample in history { sample.readings.size == sensors.size }
 }
 
+spec fn is_all_but_one(sensors: [Sensor], good: SensorSet) -> Bool {
+  sensors.size <= max_sensors and any bad: SensorId {
+    good.union(SensorSet.only(bad)).has_all(SensorSet.first(sensors.size))
+  }
+}
+
+// Whether the good sensors would span all three axes without any one of them.
+spec fn has_spare(sensors: [Sensor], good: SensorSet, min_volume: MinVolume) -> Bool {
+  every id: SensorId {
+    if good.has(id) {
+      has_solid_triple(sensors, good.difference(SensorSet.only(id)), min_volume)
+    }
+  }
+}
+
 // Sets up a monitor, checks each batch of the history, and returns the last report.
 internal fn run(
   sensors: [Sensor],
@@ -62,23 +77,25 @@ internal fn run(
   proved require is_complete(sensors, history) and are_good(sensors, good, history)
 
   spec all = SensorSet.first(sensors.size)
-  spec has_one_bad = any bad: SensorId { good.union(SensorSet.only(bad)).has_all(all) }
+  spec is_safe = is_all_but_one(sensors, good) or has_spare(sensors, good, min_volume)
 
   // If all the sensors are good, none is removed or suspected.
   claim if succeeds and result is some(report) and good == all {
     report.removed.is_empty() and report.suspects.is_empty()
   }
 
-  // If all but one are good, no good one is removed.
-  claim if succeeds and result is some(report) and has_one_bad {
+  // No good one is removed if there's just one other sensor, or the good ones have one to spare.
+  claim if succeeds and result is some(report) and is_safe {
     report.removed.intersection(good).is_empty()
   }
 
   var monitor = Monitor.new(sensors, min_volume), last: Report? = none
   proof starts_sound(monitor, good, history)
   for time in 0..history.size {
-    invariant monitor.sensors == sensors and all.has_all(monitor.in_use)
-    invariant if has_one_bad { is_sound(monitor, good, history, time) }
+    invariant monitor.sensors == sensors
+      and monitor.min_volume == min_volume
+      and all.has_all(monitor.in_use)
+    invariant if is_safe { is_sound(monitor, good, history, time) }
     invariant if last is some(report) { report.removed == monitor.removed }
     invariant if last is some(report) and good == all {
       report.suspects.is_empty() and report.removed.is_empty()
@@ -87,10 +104,10 @@ internal fn run(
     invariant if good == all { monitor.removed.is_empty() }
 
     spec before = monitor
-    proof if has_one_bad { good_equations_hold(monitor, good, history, time) }
-    proof if has_one_bad { good_are_cleared(monitor, good, pad(history[time].readings)) }
+    proof if is_safe { good_equations_hold(monitor, good, history, time) }
+    proof if is_safe { good_are_cleared(monitor, good, pad(history[time].readings)) }
     last = monitor.check(history[time].readings)
-    proof if has_one_bad { stays_sound(before, monitor, good, history, time) }
+    proof if is_safe { stays_sound(before, monitor, good, history, time) }
   }
 
   last
@@ -436,15 +453,99 @@ proof fn stays_sound(
 proof fn good_are_cleared(monitor: Monitor, good: SensorSet, batch: Batch) {
   require monitor.in_use.has_all(good),
     SensorSet.first(monitor.sensors.size).has_all(monitor.in_use)
-  require any bad: SensorId {
-    good.union(SensorSet.only(bad)).has_all(SensorSet.first(monitor.sensors.size))
-  }
-
+  require is_all_but_one(monitor.sensors, good)
+    or has_spare(monitor.sensors, good, monitor.min_volume)
   require every at in 0..monitor.equations.size {
     if good.has_all(monitor.equations[at].involved) { not monitor.breaks(at, batch) }
   }
 
   claim every id: SensorId {
     if good.has(id) { monitor.clears(id, batch) }
+  } by {
+    if good.has(id) {
+      if is_all_but_one(monitor.sensors, good) {
+        bad_sensor_explains(monitor, good, id, batch)
+      } else {
+        is_exposed_among_good(monitor, good, id)
+        good_equation_vouches(monitor, good, id, batch)
+      }
+    }
   }
+}
+
+proof fn bad_sensor_explains(monitor: Monitor, good: SensorSet, id: SensorId, batch: Batch) {
+  require is_all_but_one(monitor.sensors, good), good.has(id)
+  require SensorSet.first(monitor.sensors.size).has_all(monitor.in_use)
+  require every at in 0..monitor.equations.size {
+    if good.has_all(monitor.equations[at].involved) { not monitor.breaks(at, batch) }
+  }
+
+  claim monitor.clears(id, batch)
+}
+
+proof fn good_equation_vouches(monitor: Monitor, good: SensorSet, id: SensorId, batch: Batch) {
+  require monitor.in_use.has_all(good), exposes_among(monitor, good, id)
+  require every at in 0..monitor.equations.size {
+    if good.has_all(monitor.equations[at].involved) { not monitor.breaks(at, batch) }
+  }
+
+  claim monitor.vouches_for(id, batch)
+
+  prove every at in 0..monitor.equations.size {
+    if monitor.equations[at].exposed.has(id) and good.has_all(monitor.equations[at].involved) {
+      monitor.vouches_at(at, id, batch)
+    }
+  }
+}
+
+spec fn exposes_among(monitor: Monitor, good: SensorSet, id: SensorId) -> Bool {
+  any equation in monitor.equations { equation.exposed.has(id) and good.has_all(equation.involved) }
+}
+
+proof fn is_exposed_among_good(monitor: Monitor, good: SensorSet, id: SensorId) {
+  require good.has(id), id < monitor.sensors.size
+  require has_solid_triple(monitor.sensors, good.difference(SensorSet.only(id)), monitor.min_volume)
+  claim exposes_among(monitor, good, id)
+
+  others = good.difference(SensorSet.only(id))
+  prove every c in 0..monitor.sensors.size {
+    every b in 0..c {
+      every a in 0..b {
+        if others.has(a)
+            and others.has(b)
+            and others.has(c)
+            and are_solid(monitor.sensors, a, b, c, monitor.min_volume) {
+          exposes_among(monitor, good, id)
+        }
+      }
+    }
+  } by {
+    is_exposed_by(monitor, good, id, a, b, c)
+  }
+}
+
+proof fn is_exposed_by(
+  monitor: Monitor,
+  good: SensorSet,
+  id: SensorId,
+  a: SensorId,
+  b: SensorId,
+  c: SensorId,
+) {
+  require good.has(id) and good.has(a) and good.has(b) and good.has(c)
+  require id < monitor.sensors.size and id != a and id != b and id != c
+  require are_solid(monitor.sensors, a, b, c, monitor.min_volume)
+  claim exposes_among(monitor, good, id)
+
+  ids: Group = if id < a {
+    [id, a, b, c]
+  } else if id < b {
+    [a, id, b, c]
+  } else if id < c {
+    [a, b, id, c]
+  } else {
+    [a, b, c, id]
+  }
+
+  prove has_group(monitor.equations, monitor.sensors, ids, monitor.min_volume)
 }
