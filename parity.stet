@@ -6,7 +6,7 @@
 
 pub module
 
-part proved
+part proved, proofs/lemmas
 
 import cost
 import ./diagnosis { Diagnosis, Findings }
@@ -21,20 +21,18 @@ import ./plan { Plan }
 import ./sensor
 import ./sensor_set
 
-pub type SensorCount = sensor_set.SensorCount
-
-pub type Component = sensor.Component
-
 // The length of a unit direction.
 pub const one = sensor.one
 pub const max_sensors = sensor_set.max_sensors
 
+pub type Component = sensor.Component
 pub type Direction = sensor.Direction
 pub type Sensor = sensor.Sensor
 pub type DriftLimit = sensor.DriftLimit
 pub type Wander = sensor.Wander
 pub type MinVolume = sensor.MinVolume
 pub type SensorId = sensor_set.SensorId
+pub type SensorCount = sensor_set.SensorCount
 pub type SensorSet = sensor_set.SensorSet
 pub type Vector = estimator.Vector
 pub type Outlook = outlook.Outlook
@@ -115,6 +113,7 @@ pub fn Monitor.new(sensors: [Sensor], min_volume: MinVolume = one / 100) -> Moni
         declared.drift_limit().bias + declared.drift_limit().wander >= declared.noise
       })
 
+  // These give the proof in proved.stet its start.
   claim if succeeds {
     result.sensors == sensors and result.in_use == SensorSet.first(sensors.size)
   }
@@ -177,11 +176,12 @@ pub fn Monitor.check(edit self, readings: [i32]) -> Report {
   spec sees_fault = (old self).sees_fault(pad(readings))
   claim sees_fault or (result.suspects.is_empty() and @in_use == old @in_use)
 
+  // A sensor stays in use if another explains the fault, or if it agrees with three others.
   claim every id: SensorId {
     if (old self).clears(id, pad(readings)) { @in_use.has(id) == (old @in_use).has(id) }
   }
 
-  // If two explain it, both are suspects, and nobody is removed.
+  // If two sensors explain the fault, both are suspects, and nobody is removed.
   claim every a: SensorId {
     every b: SensorId {
       if sees_fault
@@ -193,6 +193,7 @@ pub fn Monitor.check(edit self, readings: [i32]) -> Report {
     }
   }
 
+  // These carry the proof in proved.stet from one batch to the next.
   claim @removed == (old @removed).union((old @in_use).difference(@in_use))
   claim identical(self, Monitor {
     ..old self,
@@ -270,22 +271,13 @@ fn Monitor.examine(edit self, batch: Batch) -> Findings {
 
   var findings = Findings.new(@in_use)
   for at, equation in @equations {
-    invariant @evidence.size == @equations.size
     invariant every later in at..@evidence.size { @evidence[later] == (old @evidence)[later] }
-    invariant every done in 0..at { (old self).may_become(done, batch, @evidence[done]) }
     invariant every id: SensorId {
       findings.vouched_for.has(id) == any done in 0..at { (old self).vouches_at(done, id, batch) }
     }
 
-    invariant @in_use.has_all(findings.implicated) and @in_use.has_all(findings.explaining)
     invariant findings.implicated.is_empty()
       == every done in 0..at { not (old self).breaks(done, batch) }
-    invariant every id: SensorId {
-      findings.explaining.has(id)
-        == (@in_use.has(id) and every done in 0..at {
-          if (old self).breaks(done, batch) { @equations[done].involved.has(id) }
-        })
-    }
 
     if not @in_use.has_all(equation.involved) { continue }
     findings.add(equation, @evidence[at].add(equation, equation.residual(batch)))
