@@ -13,7 +13,7 @@ pub type Diagnosis =
   | consistent
   | culprit(SensorSet)         // Just this one sensor is to blame.
   | unresolved(SensorSet)      // A fault in any one of these would explain the readings.
-  | several_faults(SensorSet)  // No one sensor explains the readings, and these are implicated.
+  | several_faults(SensorSet)  // No one sensor explains the readings, and these are suspected.
 
 pub fn Findings.new(in_use: SensorSet) -> Findings {
   Findings { implicated: SensorSet {}, explaining: in_use, vouched_for: SensorSet {} }
@@ -29,6 +29,16 @@ pub fn Findings.add(edit self, equation: Equation, is_broken: Bool) {
 }
 
 pub fn Findings.diagnosis(self) -> Diagnosis {
+  claim (result is :consistent) == @implicated.is_empty()
+  claim match result {
+    :consistent => true
+    :culprit(culprit) => culprit == @explaining
+      and every id: SensorId { not (culprit.has(id) and @vouched_for.has(id)) }
+    :unresolved(suspects) => suspects == @explaining and not suspects.is_empty()
+    :several_faults(suspects) =>
+      @explaining.is_empty() and @implicated.has_all(suspects) and not suspects.is_empty()
+  }
+
   claim if result is :culprit(culprit) {
     every a: SensorId {
       every b: SensorId {
@@ -38,7 +48,11 @@ pub fn Findings.diagnosis(self) -> Diagnosis {
   }
 
   if @implicated.is_empty() { return :consistent }
-  if @explaining.is_empty() { return :several_faults(@implicated) }
+  if @explaining.is_empty() {
+    // If every sensor agrees with some others, two faults may be canceling, so that clears nobody.
+    alone = @implicated.difference(@vouched_for)
+    return :several_faults(if alone.is_empty() { @implicated } else { alone })
+  }
 
   // Being the only explanation isn't enough, since small faults in two sensors can look like one in
   // a third. That third sensor still agrees with the other good ones, so an equation vouches for

@@ -30,7 +30,12 @@ test "the only explanation isn't the culprit while it agrees with three other se
   expect found == :unresolved(SensorSet.only(2))
 }
 
-test "two large faults have no one explanation" {
-  expect diagnose(involved => involved.has(0) or involved.has(1))
-    == :several_faults(SensorSet.first(6))
+test "two large faults have no one explanation, but the other four sensors agree" {
+  found = diagnose(involved => involved.has(0) or involved.has(1))
+  expect found == :several_faults(SensorSet.of([0, 1]))
+}
+
+test "when two pairs explain the faults equally well, every sensor is a suspect" {
+  holding = [SensorSet.of([0, 1, 2, 3]), SensorSet.of([2, 3, 4, 5])]
+  expect diagnose(involved => not holding.has(involved)) == :several_faults(SensorSet.first(6))
 }

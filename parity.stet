@@ -210,12 +210,19 @@ pub fn Monitor.check(edit self, readings: [i32]) -> Report {
   match diagnosis {
     :consistent => {}
     :culprit(culprit) => {
+      // The culprit is the only explanation, and no equation vouches for it.
+      prove every id: SensorId {
+        if culprit.has(id) { @in_use.has(id) and not (old self).clears(id, batch) }
+      }
+
       @in_use = @in_use.difference(culprit)
       @removed = @removed.union(culprit)
     }
     :unresolved(sensors) | :several_faults(sensors) => suspects = sensors
   }
 
+  // Only a sensor that's in use can be a suspect.
+  prove @in_use.has_all(suspects) and @in_use.difference(suspects).union(suspects) == @in_use
   Report {
     motion: @motion(diagnosis, batch),
     healthy: @in_use.difference(suspects),
@@ -300,17 +307,17 @@ fn Monitor.motion(self, diagnosis: Diagnosis, batch: Batch) -> Motion {
       motion = plan.estimator?.motion(batch) else return :unavailable
       if plan.unchecked.is_empty() { :checked(motion) } else { :unchecked(motion) }
     }
-    :unresolved(suspects) => {
+    :unresolved(suspects) | :several_faults(suspects) => {
       if @plans[@in_use.difference(suspects).bits].estimator is some(cleared) {
         return :degraded(cleared.motion(batch))
       }
 
-      // A large fault in an identifiable sensor would have been identified, so this one is small.
+      // A large fault in one identifiable sensor would have been identified, so this one is small.
       // Any other suspect could be wrong by any amount.
-      if not plan.identifiable.has_all(suspects) { return :unavailable }
+      is_small = diagnosis is :unresolved(_) and plan.identifiable.has_all(suspects)
+      if not is_small { return :unavailable }
       :degraded(plan.estimator?.motion(batch) else return :unavailable)
     }
-    :several_faults(_) => :unavailable
   }
 }
 

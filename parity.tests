@@ -1,3 +1,4 @@
+import random
 import ./layouts { pairs, readings, six, with_drift, with_noise, x_axis, y_axis, z_axis }
 
 const turn = Vector { x: 2_000_000, y: -350_000, z: 41 }
@@ -71,11 +72,47 @@ test "suspects are left out of the motion if the rest span space" {
   expect report.motion == :degraded(Vector { x: 100, y: 7, z: 8 })
 }
 
-test "two large faults at once remove nobody, and give no motion" {
+test "two large faults at once remove nobody, and the motion comes from the other four" {
   var monitor = Monitor.new(with_noise(six, 10))
   report = monitor.check(readings(six, turn, [9000, 0, 0, -4000, 0, 0]))
-  expect report.removed.is_empty() and report.suspects == SensorSet.first(6)
+  expect report.removed.is_empty() and report.suspects.list() == [0, 3]
+  expect report.motion is :degraded(motion) and is_near(motion, turn, 2)
+}
+
+test "a hard failure while a small fault is unresolved doesn't stop the motion" {
+  var monitor = Monitor.new(with_noise(six, 10))
+  report = monitor.check(readings(six, turn, [0, 35, 0, 0, 1_000_000, 0]))
+  expect report.removed.is_empty() and report.status(4) == :suspect
+  expect report.motion is :degraded(motion) and is_near(motion, turn, 35)
+}
+
+test "more faults at once than the rest can outvote remove nobody, and give no motion" {
+  (count, third_fault) = each((5, 0), (6, 23_000))
+  var monitor = Monitor.new(with_noise(six[..count], 10))
+  report = monitor.check(readings(six[..count], turn, [9000, 0, 0, -4000, third_fault, 0]))
+  expect report.removed.is_empty() and report.suspects == SensorSet.first(count)
   expect report.motion == :unavailable
+}
+
+// Two errors of just under 9.5 times the noise can both escape notice, and at worst they put the
+// motion off by about 10.7 times the noise. Larger faults must do no worse.
+test "no two faults in six sensors put a motion off by more than 11 times the noise" (seed: u64) {
+  var rng = random.new(seed), monitor = Monitor.new(with_noise(six, 100))
+  for _ in 0..300 {
+    // Faults in these ratios cancel in some equation, which hides them best.
+    first = rng.below(1 << (7 + rng.below(8)))
+    ratio = [0, 618, 1000, 1618, -618, -1000, -1618][rng.below(7)]
+    var errors = List.filled_by(6, _ => if rng.below(2) == 0 { 99 } else { -99 })
+    errors[rng.below(6)] += first
+    errors[rng.below(6)] += first * ratio / 1000
+    match monitor.check(readings(six, turn, errors)).motion {
+      :checked(motion) | :unchecked(motion) | :degraded(motion) =>
+        expect is_near(motion, turn, 1100)
+      :unavailable => {}
+    }
+
+    for id in 0..6 { monitor.restore(id) }
+  }
 }
 
 test "three sensors give an unchecked motion" {

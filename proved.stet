@@ -4,7 +4,7 @@ part of parity
 
 // A true motion has 20 bits of fraction, so an ideal reading has 40, and a count is this many
 // units.
-const count = one * one
+const whole_count = one * one
 
 data Sample { motion: [Int; 3], readings: List<i32> }
 
@@ -12,7 +12,7 @@ data Sample { motion: [Int; 3], readings: List<i32> }
 spec fn error(sensors: [Sensor], id: Int, sample: Sample) -> Int {
   if not (0 <= id < sensors.size and id < sample.readings.size) { return 0 }
   d = sensors[id].direction
-  sample.readings[id] * count
+  sample.readings[id] * whole_count
     - (d.x * sample.motion[0] + d.y * sample.motion[1] + d.z * sample.motion[2])
 }
 
@@ -28,13 +28,13 @@ spec fn run_error(sensors: [Sensor], id: Int, history: [Sample], from: Int, to: 
 spec fn is_good(sensors: [Sensor], id: Int, history: [Sample]) -> Bool {
   0 <= id < sensors.size
     and (every sample in history {
-      error(sensors, id, sample).abs() <= sensors[id].noise * count
+      error(sensors, id, sample).abs() <= sensors[id].noise * whole_count
     })
     and if sensors[id].drift is some(limit) {
       every from in 0..history.size {
         every to in from..=history.size {
           run_error(sensors, id, history, from, to).abs()
-            <= ((to - from) * limit.bias + limit.wander) * count
+            <= ((to - from) * limit.bias + limit.wander) * whole_count
         }
       }
     } else {

@@ -33,9 +33,9 @@ spec fn fits(
   time: Int,
   to: Int,
 ) -> Bool {
-  limit = ((to - time) * equation.bias_limit + equation.wander_limit) * count
+  limit = ((to - time) * equation.bias_limit + equation.wander_limit) * whole_count
   total = run_residual(equation, sensors, history, time, to)
-  evidence.rise * count + total <= limit and evidence.fall * count - total <= limit
+  evidence.rise * whole_count + total <= limit and evidence.fall * whole_count - total <= limit
 }
 
 spec fn has_room(
@@ -69,7 +69,7 @@ proof fn term_error(term: Term, sensors: [Sensor], sample: Sample) {
 
   spec d = sensors[term.sensor].direction
   claim term.weight * error(sensors, term.sensor, sample)
-    == term.weight * pad(sample.readings)[term.sensor] * count
+    == term.weight * pad(sample.readings)[term.sensor] * whole_count
       - term.weight * d.x * sample.motion[0]
       - term.weight * d.y * sample.motion[1]
       - term.weight * d.z * sample.motion[2]
@@ -78,7 +78,7 @@ proof fn term_error(term: Term, sensors: [Sensor], sample: Sample) {
 // The motion cancels, so a residual is the weighted sum of the errors.
 proof fn residual_is_errors(equation: Equation, sensors: [Sensor], sample: Sample) {
   require equation.is_parity_of(sensors), sample.readings.size == sensors.size <= max_sensors
-  claim equation.residual(pad(sample.readings)) * count
+  claim equation.residual(pad(sample.readings)) * whole_count
     == equation.terms.sum(term => term.weight * error(sensors, term.sensor, sample))
 
   term_error(equation.terms[0], sensors, sample)
@@ -125,27 +125,27 @@ proof fn residual_is_bounded(equation: Equation, sensors: [Sensor], history: [Sa
   weighted_bound(
     t[0].weight,
     error(sensors, t[0].sensor, history[time]),
-    sensors[t[0].sensor].noise * count,
+    sensors[t[0].sensor].noise * whole_count,
   )
   weighted_bound(
     t[1].weight,
     error(sensors, t[1].sensor, history[time]),
-    sensors[t[1].sensor].noise * count,
+    sensors[t[1].sensor].noise * whole_count,
   )
   weighted_bound(
     t[2].weight,
     error(sensors, t[2].sensor, history[time]),
-    sensors[t[2].sensor].noise * count,
+    sensors[t[2].sensor].noise * whole_count,
   )
   weighted_bound(
     t[3].weight,
     error(sensors, t[3].sensor, history[time]),
-    sensors[t[3].sensor].noise * count,
+    sensors[t[3].sensor].noise * whole_count,
   )
 }
 
 spec fn run_limit(declared: Sensor, length: Int) -> Int {
-  (length * declared.drift_limit().bias + declared.drift_limit().wander) * count
+  (length * declared.drift_limit().bias + declared.drift_limit().wander) * whole_count
 }
 
 proof fn term_is_bounded(term: Term, sensors: [Sensor], history: [Sample], from: Int, to: Int) {
@@ -155,7 +155,7 @@ proof fn term_is_bounded(term: Term, sensors: [Sensor], history: [Sample], from:
     <= (
       (to - from) * (term.weight.abs() * sensors[term.sensor].drift_limit().bias)
         + term.weight.abs() * sensors[term.sensor].drift_limit().wander
-    ) * count
+    ) * whole_count
 
   weighted_bound(
     term.weight,
@@ -200,7 +200,7 @@ proof fn run_starts_with_residual(
     equation.is_parity_of(sensors),
     0 <= time < to <= history.size
   claim run_residual(equation, sensors, history, time, to)
-    == equation.residual(pad(history[time].readings)) * count
+    == equation.residual(pad(history[time].readings)) * whole_count
       + run_residual(equation, sensors, history, time + 1, to)
 
   residual_is_errors(equation, sensors, history[time])

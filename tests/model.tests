@@ -55,13 +55,17 @@ fn agree(sensors: [Sensor], batch: [i32], ids: [Int]) -> Bool {
   product(upper[3], -lower[2]).add(product(lower[3], upper[2])).sign() >= 0
 }
 
-fn spanning_triples(sensors: [Sensor], ids: [Int]) -> List<List<Int>> {
+fn spanning_triples(
+  sensors: [Sensor],
+  ids: [Int],
+  least: F64 = F64(min_volume),
+) -> List<List<Int>> {
   var triples = List<List<Int>>()
   for a in ids {
     for b in ids.filter(id => id > a) {
       for c in ids.filter(id => id > b) {
         enclosed = volume(sensors[a].direction, sensors[b].direction, sensors[c].direction)
-        if enclosed * F64(one) >= F64(min_volume) { triples.push([a, b, c]) }
+        if enclosed * F64(one) >= least { triples.push([a, b, c]) }
       }
     }
   }
@@ -92,6 +96,16 @@ fn is_least_squares(motion: Vector, sensors: [Sensor], batch: [i32], ids: [Int])
 
 fn without(ids: [Int], left_out: [Int]) -> List<Int> { ids.filter(id => not left_out.has(id)) }
 
+fn agrees_with_three(sensors: [Sensor], batch: [i32], in_use: [Int], id: Int) -> Bool {
+  spanning_triples(sensors, without(in_use, [id])).any(three => agree(sensors, batch, three + [id]))
+}
+
+// Any three that aren't exactly in a plane can contradict a sensor.
+fn disagrees_with_three(sensors: [Sensor], batch: [i32], in_use: [Int], id: Int) -> Bool {
+  triples = spanning_triples(sensors, without(in_use, [id]), least: 1e-7)
+  triples.any(three => not agree(sensors, batch, three + [id]))
+}
+
 test "each report is what the model concludes" (seed: u64) {
   var world = World.new(seed, may_limit_drift: false)
   sensors = copy world.sensors
@@ -110,25 +124,23 @@ test "each report is what the model concludes" (seed: u64) {
     if not agree(sensors, batch, in_use) {
       suspects = in_use.filter(id => agree(sensors, batch, without(in_use, [id])))
       has_explanation = not suspects.is_empty()
-      witnesses = spanning_triples(sensors, without(in_use, suspects))
-      if suspects.size == 1
-          and not witnesses.any(three => agree(sensors, batch, three + suspects)) {
+      if not has_explanation {
+        implicated = in_use.filter(id => disagrees_with_three(sensors, batch, in_use, id))
+        alone = implicated.filter(id => not agrees_with_three(sensors, batch, in_use, id))
+        suspects = if alone.is_empty() { implicated } else { alone }
+      } else if suspects.size == 1 and not agrees_with_three(sensors, batch, in_use, suspects[0]) {
         in_use = without(in_use, suspects)
         suspects.clear()
       }
     }
 
     expect report.healthy.union(report.suspects).list() == in_use
-    if not has_explanation {
-      expect report.motion == :unavailable and not report.suspects.is_empty()
-      continue
-    }
-
     expect report.suspects.list() == suspects
     cleared = without(in_use, suspects)
     do_cleared_span = not spanning_triples(sensors, cleared).is_empty()
-    is_small =
-      not suspects.is_empty() and suspects.all(id => world.monitor.outlook(id) is :identifiable(_))
+    is_small = has_explanation
+      and not suspects.is_empty()
+      and suspects.all(id => world.monitor.outlook(id) is :identifiable(_))
     match report.motion {
       :checked(motion) | :unchecked(motion) => {
         expect suspects.is_empty() and do_cleared_span
