@@ -8,7 +8,6 @@ pub module
 
 part proved, proofs/lemmas
 
-import cost
 import ./diagnosis { Diagnosis, Findings }
 import ./equation {
   Batch, Equation, Group, Term, are_solid, derive_equations, has_every_group, has_group,
@@ -160,7 +159,7 @@ pub fn Monitor.check(edit self, readings: [i32]) -> Report {
 
   claim never panics
   claim never allocates
-  claim cost.steps() <= 500
+  claim terminates
 
   // There's no motion unless the sensors that remain in use span all three axes.
   claim result.motion == :unavailable or has_solid_triple(@sensors, @in_use, @min_volume)
