@@ -206,3 +206,24 @@ test "restoring a suspect doesn't wipe the evidence against it" {
   monitor.restore(0)
   expect monitor.check([0; 6]).suspects.list() == [0, 1]
 }
+
+test "a setup error says what's wrong" {
+  expect "{SetupError.too_many_sensors}" == "a monitor takes at most 8 sensors"
+  expect "{SetupError.does_not_span}".contains("min_volume")
+  expect "{SetupError.drift_limit_too_tight(3)}".starts_with("sensor 3's bias and wander")
+}
+
+test "setup and the outlook take any directions with the largest limits" (
+  directions: [Direction; 8],
+  min_volume: MinVolume,
+  batch: [i32; 8],
+) {
+  widest = DriftLimit { bias: u32.max_value(), wander: 1 << 56 }
+  sensors = with_drift(directions, u32.max_value(), widest)
+  var monitor = Monitor.new(sensors, min_volume) catch :does_not_span { return }
+  report = monitor.check(batch)
+  expect report.healthy.count() == 8
+  for id in 0..8 {
+    expect report.identifiable.has(id) == (monitor.outlook(id) is :identifiable(_))
+  }
+}
