@@ -1,14 +1,24 @@
 # Notes
 
 ## Open questions about the spec
-- **What are "the declared noise limits"?** With a limit on each reading alone, a drift below it could never be removed, and there would be no evidence to accumulate. So a sensor declares `noise`, for one reading, and `bias` and `wander`, for a run of readings. Setting `bias` to `noise` gives the one-limit reading of the spec.
+- **What are "the declared noise limits"?** With a limit on each reading alone, a drift below it could never be removed, and there would be no evidence to accumulate. So a sensor declares `noise`, for one reading, and `bias` and `wander`, for a run of readings. The last two are optional, and leaving them out gives the one-limit reading of the spec.
 - **Is a good sensor safe however many others fail?** No method can promise that: with five sensors, two faults can give exactly the readings of a fault in a third. Rule 2 is what's promised.
 - **What is a "batch"?** Here it's one reading from each sensor, all taken at the same time.
 
 ## Rules that must always hold
 1. While every sensor stays within its declared limits, none is removed or suspected, whatever the craft does.
-2. A good sensor isn't removed for another's fault. That holds if only one sensor in use is at fault, and for any number of faults if three other good sensors in use span all three axes.
+2. A good sensor isn't removed for another's fault. That holds if only one sensor in use is at fault, and for any number of faults if the good sensors would span all three axes without any one of them.
 3. When two sensors explain a fault equally well, neither is singled out.
 4. The motion comes from sensors that span all three axes, or else it's marked unavailable. A removed sensor has no effect on it.
 5. A failure that's reported as identifiable is identified, if it's as large as the report says.
 6. Checking a batch takes bounded time, allocates nothing and can't overflow, whatever the readings are.
+
+## Other rules
+- One large error is enough to remove a sensor, and it stays out until it's restored. A suspect is cleared as soon as the evidence fades.
+- Evidence of drift is capped at twice its limit, so it fades in about `wander / bias` batches however long the fault lasted. With every `bias` at 0 it doesn't fade, and excluding and restoring a sensor clears it.
+- A degraded motion leaves the suspects out if the rest span all three axes. Otherwise it includes them if each is identifiable and would explain the fault by itself, since the fault must then be small. Otherwise the motion is unavailable.
+- When no one sensor explains a fault, nobody is removed. The suspects are then the sensors in broken equations that agree with no three others, or all of those in broken equations if each agrees with some three.
+- While there are suspects, no further failure is reported as identifiable. `outlook` ignores suspects, and answers for a lone failure among the sensors in use.
+- The fit weights all sensors alike, whatever their noise, and is rounded to the nearest count.
+- Setup refuses more than eight sensors, sensors that don't span all three axes, and a sensor whose `bias + wander` is less than its `noise`.
+- A batch of the wrong size, or a sensor's number that's out of range, is the caller's bug and panics.
