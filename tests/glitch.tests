@@ -1,0 +1,87 @@
+// What follows a fault that no one sensor explains, with the sensors of README.md's example.
+import parity { Direction, DriftLimit, Monitor, Report, Sensor, SensorSet }
+
+const directions: List<Direction> = [
+  Direction { x: 551_270, y: 0, z: 891_972 },
+  Direction { x: -551_270, y: 0, z: 891_972 },
+  Direction { x: 891_972, y: 551_270, z: 0 },
+  Direction { x: 891_972, y: -551_270, z: 0 },
+  Direction { x: 0, y: 891_972, z: 551_270 },
+  Direction { x: 0, y: 891_972, z: -551_270 },
+]
+
+// The craft turns about z at 10,000 counts.
+const correct: List<i32> = [8507, 8507, 0, 0, 5257]
+const glitch: List<i32> = [1_000_000, 8507, 1_000_000, 0, 5257]
+
+fn monitor_of(count: Size) -> Monitor {
+  drift = DriftLimit { bias: 2, wander: 5000 }
+  Monitor.new(directions[..count].map(direction => Sensor { direction, noise: 50, drift }))
+}
+
+fn repeat(edit monitor: Monitor, batch: [i32], times: Size) -> List<Report> {
+  List.filled_by(times, _ => monitor.check(batch))
+}
+
+fn ever_removed(reports: [Report]) -> List<Int> {
+  SensorSet.first(6).list().filter(id => reports.any(report => report.removed.has(id)))
+}
+
+fn has_true_motion(report: Report) -> Bool {
+  report.motion is :checked(m) and [m.x, m.y, m.z - 10_000].all(gap => gap.abs() <= 1)
+}
+
+fn is_all_clear(report: Report, count: Size) -> Bool {
+  all = SensorSet.first(count)
+  report.healthy == all and report.identifiable == all and has_true_motion(report)
+}
+
+fn suspects_all_five(report: Report) -> Bool {
+  report.suspects == SensorSet.first(5) and report.motion == :unavailable
+}
+
+test "a passing glitch in two of five sensors removes nobody, and the suspects clear" {
+  var monitor = monitor_of(5)
+  first = each(glitch, [108_507, 8507, 0, 99_000, 5257])
+  reports = [monitor.check(first)] + repeat(edit monitor, correct, 10_000)
+  expect suspects_all_five(reports[0])
+  expect ever_removed(reports) == []
+  expect reports[3499..].all(report => is_all_clear(report, 5))
+}
+
+test "a passing glitch after a removal removes nobody else" {
+  var monitor = monitor_of(6)
+  expect monitor.check(correct + [30_000]).removed.list() == [5]
+  _ = monitor.check(glitch + [30_000])
+  expect ever_removed(repeat(edit monitor, correct + [30_000], 10_000)) == [5]
+}
+
+test "a passing glitch in three of six sensors removes nobody, and the suspects clear" {
+  var monitor = monitor_of(6)
+  first = monitor.check([100_000, 8507, 1_000_000, 1_000_000, 5257, -5257])
+  reports = [first] + repeat(edit monitor, correct + [-5257], 10_000)
+  expect ever_removed(reports) == []
+  expect reports[3499..].all(report => is_all_clear(report, 6))
+}
+
+test "a sensor that drifts or sticks after a glitch is the only one removed" {
+  (bad, reading) = each((3, i32(25)), (2, i32(1_000_000)))
+  var monitor = monitor_of(5), batch = copy correct
+  batch[bad] = reading
+  reports = [monitor.check(glitch)] + repeat(edit monitor, batch, 10_000)
+  expect ever_removed(reports) == [bad]
+  last = reports[10_000]
+  expect last.status(bad) == :removed and last.healthy.count() == 4 and has_true_motion(last)
+}
+
+test "a glitch that lasts is reported for as long as it lasts" {
+  var monitor = monitor_of(5)
+  expect repeat(edit monitor, glitch, 10_000).all(suspects_all_five)
+}
+
+test "once a glitch has faded, one large error removes a sensor at once" {
+  var monitor = monitor_of(5)
+  expect ever_removed([monitor.check(glitch)] + repeat(edit monitor, correct, 4999)) == []
+  report = monitor.check([8507, 9507, 0, 0, 5257])
+  expect report.removed.list() == [1] and has_true_motion(report)
+}
