@@ -95,6 +95,7 @@ pub type Monitor {
     not equation.involved.is_empty() and equation.is_parity_of(@sensors)
   }
   claim @plans.size == 1 << @sensors.size and @in_use.bits < @plans.size
+  claim @in_use.intersection(@removed).is_empty()
   claim every chosen: SensorSet {
     if chosen.bits < @plans.size {
       (@plans[chosen.bits].estimator is not none) == has_solid_triple(@sensors, chosen, @min_volume)
@@ -345,6 +346,11 @@ spec fn Monitor.explains(self, id: SensorId, batch: Batch) -> Bool {
   @in_use.has(id) and every at in 0..@equations.size {
     if @breaks(at, batch) { @equations[at].involved.has(id) }
   }
+}
+
+// Whether there's a fault that no one sensor explains.
+spec fn Monitor.is_unexplained(self, batch: Batch) -> Bool {
+  @sees_fault(batch) and every id: SensorId { not @explains(id, batch) }
 }
 
 // Whether the sensor is exposed in an equation that holds.

@@ -52,10 +52,12 @@ spec fn is_complete(sensors: [Sensor], history: [Sample]) -> Bool {
   sensors.size <= max_sensors and every sample in history { sample.readings.size == sensors.size }
 }
 
-spec fn is_all_but_one(sensors: [Sensor], good: SensorSet) -> Bool {
-  sensors.size <= max_sensors and any bad: SensorId {
-    good.union(SensorSet.only(bad)).has_all(SensorSet.first(sensors.size))
-  }
+spec fn is_scene(monitor: Monitor, good: SensorSet, history: [Sample]) -> Bool {
+  is_complete(monitor.sensors, history) and are_good(monitor.sensors, good, history)
+}
+
+spec fn is_all_but_one(in_use: SensorSet, good: SensorSet) -> Bool {
+  any bad: SensorId { good.union(SensorSet.only(bad)).has_all(in_use) }
 }
 
 // Whether the good sensors would span all three axes without any one of them.
@@ -77,7 +79,7 @@ internal fn run(
   proved require is_complete(sensors, history) and are_good(sensors, good, history)
 
   spec all = SensorSet.first(sensors.size)
-  spec is_safe = is_all_but_one(sensors, good) or has_spare(sensors, good, min_volume)
+  spec is_safe = is_all_but_one(all, good) or has_spare(sensors, good, min_volume)
 
   // If all the sensors are good, none is removed or suspected.
   claim if succeeds and result is some(report) and good == all {
@@ -108,4 +110,29 @@ internal fn run(
   }
 
   last
+}
+
+// Checks a batch whose fault no one sensor explains, and then each batch of the history. The
+// monitor may have been through anything, and the good sensors need only be good in the history.
+internal fn run_after_unexplained_fault(
+  edit monitor: Monitor,
+  first: [i32],
+  history: [Sample],
+  good: SensorSet,
+) {
+  proved require first.size == monitor.sensors.size and monitor.is_unexplained(pad(first))
+  proved require is_scene(monitor, good, history) and monitor.in_use.has_all(good)
+
+  spec start = old monitor
+  spec is_safe =
+    is_all_but_one(start.in_use, good) or has_spare(start.sensors, good, start.min_volume)
+
+  // If all the sensors in use are good from then on, nobody is removed.
+  claim if good == start.in_use { monitor.removed == start.removed }
+
+  // No good one is removed if there's just one other in use, or the good ones have one to spare.
+  claim if is_safe { monitor.in_use.has_all(good) and monitor.removed.intersection(good).is_empty() }
+
+  _ = monitor.check(first)
+  for time in 0..history.size { _ = monitor.check(history[time].readings) }
 }

@@ -243,10 +243,6 @@ proof fn room_is_kept(
   }
 }
 
-spec fn is_scene(monitor: Monitor, good: SensorSet, history: [Sample]) -> Bool {
-  is_complete(monitor.sensors, history) and are_good(monitor.sensors, good, history)
-}
-
 proof fn starts_sound(monitor: Monitor, good: SensorSet, history: [Sample]) {
   require is_scene(monitor, good, history), monitor.removed.is_empty()
   require monitor.in_use == SensorSet.first(monitor.sensors.size)
@@ -328,7 +324,7 @@ proof fn stays_sound(
 proof fn good_are_cleared(monitor: Monitor, good: SensorSet, batch: Batch) {
   require monitor.in_use.has_all(good),
     SensorSet.first(monitor.sensors.size).has_all(monitor.in_use)
-  require is_all_but_one(monitor.sensors, good)
+  require is_all_but_one(monitor.in_use, good)
     or has_spare(monitor.sensors, good, monitor.min_volume)
   require every at in 0..monitor.equations.size {
     if good.has_all(monitor.equations[at].involved) { not monitor.breaks(at, batch) }
@@ -338,7 +334,7 @@ proof fn good_are_cleared(monitor: Monitor, good: SensorSet, batch: Batch) {
     if good.has(id) { monitor.clears(id, batch) }
   } by {
     if good.has(id) {
-      if is_all_but_one(monitor.sensors, good) {
+      if is_all_but_one(monitor.in_use, good) {
         bad_sensor_explains(monitor, good, id, batch)
       } else {
         is_exposed_among_good(monitor, good, id)
@@ -349,8 +345,7 @@ proof fn good_are_cleared(monitor: Monitor, good: SensorSet, batch: Batch) {
 }
 
 proof fn bad_sensor_explains(monitor: Monitor, good: SensorSet, id: SensorId, batch: Batch) {
-  require is_all_but_one(monitor.sensors, good), good.has(id)
-  require SensorSet.first(monitor.sensors.size).has_all(monitor.in_use)
+  require is_all_but_one(monitor.in_use, good), good.has(id)
   require every at in 0..monitor.equations.size {
     if good.has_all(monitor.equations[at].involved) { not monitor.breaks(at, batch) }
   }
