@@ -1,9 +1,7 @@
 # Notes
 
 ## Open questions about the spec
-- **What are "the declared noise limits"?** With a limit on each reading alone, a drift below it could never be removed, and there would be no evidence to accumulate. So a sensor declares `noise`, for one reading, and `bias` and `wander`, for a run of readings. The last two are optional, and leaving them out gives the one-limit reading of the spec.
-- **Is a good sensor safe however many others fail?** No method can promise that: with five sensors, two faults can give exactly the readings of a fault in a third. Rule 2 is what's promised.
-- **What is a "batch"?** Here it's one reading from each sensor, all taken at the same time.
+- **How soon must suspects clear if the good sensors' errors don't cancel?** They clear in about `wander / bias` batches if the errors do. Noise can make that half as long again, a steady offset of half the `bias` can double it, and one of the whole `bias` can keep the suspects for good. Forgetting on a timer would fix that, but would drop the report of a lasting drift that's just over `bias`, which looks the same for a long time. So the fault stays reported.
 
 ## Rules that must always hold
 1. While every sensor stays within its declared limits, none is removed or suspected, whatever the craft does.
@@ -12,10 +10,14 @@
 4. The motion comes from sensors that span all three axes, or else it's marked unavailable. A removed sensor has no effect on it.
 5. A failure that's reported as identifiable is identified, if it's as large as the report says.
 6. Checking a batch takes bounded time, allocates nothing and can't overflow, whatever the readings are.
+7. After a fault that no one sensor explains, readings within the limits never get a sensor removed.
+8. If only one sensor is faulty after such a fault, no other is removed.
 
 ## Other rules
 - One large error is enough to remove a sensor, and it stays out until it's restored. A suspect is cleared as soon as the evidence fades.
 - Evidence of drift is capped at twice its limit, so it fades in about `wander / bias` batches however long the fault lasted. With every `bias` at 0 it doesn't fade, and excluding and restoring a sensor clears it.
+- After a fault that no one sensor explains, only the evidence that comes later can remove a sensor. The older evidence keeps the fault reported until it fades. Each batch in which no one sensor explains all of the evidence counts as such a fault, so a removal may have to wait for that.
+- Once one sensor would explain all of the evidence again, the suspects are those that explain the later part. If that part shows no fault, they're all the sensors in broken equations.
 - A degraded motion leaves the suspects out if the rest span all three axes. Otherwise it includes them if each is identifiable and would explain the fault by itself, since the fault must then be small. Otherwise the motion is unavailable.
 - When no one sensor explains a fault, nobody is removed. The suspects are then the sensors in broken equations that agree with no three others, or all of those in broken equations if each agrees with some three.
 - While there are suspects, no further failure is reported as identifiable. `outlook` ignores suspects, and answers for a lone failure among the sensors in use.

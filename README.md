@@ -58,19 +58,26 @@ Any four sensors give a parity equation: a weighted sum of their readings in whi
 
 So six skewed sensors identify two failures in turn, and detect a third. If two fail at once, the motion comes from the other four where that's clear, and the two stay suspects until you exclude one.
 
-On a server's Xeon, a check takes about 0.25 µs for six sensors and 1.1 µs for eight, with or without faults. Setup takes 0.1 ms and 1 ms. bench/main.stet measures these.
+A fault that no one sensor explains removes nobody, and its evidence can't remove anybody later. That evidence only keeps the fault reported until it fades, which takes about `wander / bias` batches, or longer if the sensors' own errors add to it. A sensor that stays faulty, or fails meanwhile, is removed on the evidence that comes afterward, though that may have to wait for the fading.
+
+Two faults that look like one in a third sensor from the start can't be told from it, and can get that good sensor removed. With five sensors in use, two faults can give exactly those readings.
+
+On a server's Xeon, a check takes about 0.25 µs for six sensors and 1.1 µs for eight, with or without faults. It can take twice that while the evidence of a fault that no one sensor explains is fading. Setup takes 0.1 ms and 1 ms. bench/main.stet measures these.
 
 ## What's proved
 - While all sensors stay within their limits, none is removed or suspected, whatever the craft does and however long it runs.
 - A sensor within its limits is never removed if just one other is faulty. Nor is it if the good sensors would span all three axes without any one of them, however many others are faulty. For six sensors of which any three span them, that covers any two faults.
+- After a batch whose fault no one sensor explains, the sensors only have to keep within their limits from then on, whatever came before. If all those in use do, nobody is removed. If all but one do, no other is removed. Nor is a good one if the good ones have one to spare, as above.
+- Whenever an equation is broken, the report has a suspect or a new removal.
 - If two sensors are each in every broken equation, both are suspects and nobody is removed.
 - There's no motion unless the sensors in use span all three axes, and there always is one if they do and none is a suspect.
-- Given one reading for each sensor, `check` never panics, overflows or allocates, and always ends. Its one long loop is over the equations, of which there are at most 70.
+- Given one reading for each sensor, `check` never panics, overflows or allocates, and always ends. Its only long loops are over the equations, of which there are at most 70.
 
-The first two are in proved.stet. They're for true motions in steps of 2⁻²⁰ counts, and for runs with no call of `exclude` or `restore`.
+The first three are in proved.stet. They're for true motions in steps of 2⁻²⁰ counts, and for runs with no call of `exclude` or `restore`, though the third allows those before the fault.
 
 ## What's only tested
 - That faults are caught at all, and at the sizes that `outlook` gives.
+- That a lasting fault stays reported, and how soon the suspects clear after a passing one.
 - The volume of three directions, which decides whether they span all three axes.
 - The motion's value, its label, and that sensors out of use have no effect on it.
 - That being in every broken equation is the same as explaining the readings. Without drift limits, reports are compared with a model that uses no parity equations.

@@ -15,15 +15,20 @@ pub spec fn Evidence.is_broken_by(self, equation: Equation, residual: Residual) 
     or @fall - residual - equation.bias_limit > equation.wander_limit
 }
 
-// Whether this evidence is no more than the earlier evidence and one more residual justify.
+pub spec fn Evidence.is_at_most(self, other: Evidence) -> Bool {
+  @rise <= other.rise and @fall <= other.fall
+}
+
+// Whether this evidence is what the earlier evidence and one more residual justify, up to the cap.
 pub spec fn Evidence.follows(
   self,
   earlier: Evidence,
   equation: Equation,
   residual: Residual,
 ) -> Bool {
-  @rise <= max(earlier.rise + residual - equation.bias_limit, 0)
-    and @fall <= max(earlier.fall - residual - equation.bias_limit, 0)
+  cap = 2 * equation.wander_limit
+  @rise == min(max(earlier.rise + residual - equation.bias_limit, 0), cap)
+    and @fall == min(max(earlier.fall - residual - equation.bias_limit, 0), cap)
 }
 
 // Adds a batch's residual, and returns whether the equation is broken, by this batch or by a run.

@@ -89,13 +89,22 @@ pub type Monitor {
   plans: List<Plan>,         // One for each subset of the sensors, at the index of its bits.
   in_use: SensorSet,
   removed: SensorSet = SensorSet {},
-} where sensors.size <= max_sensors, evidence.size == equations.size
+
+  // A fault that no one sensor explains leaves evidence that fades unevenly, and so can come to
+  // look like any one sensor's. So blame goes by the evidence since the last such fault. That's
+  // only kept apart while it differs from the whole.
+  recent: List<Evidence>,
+  has_older_evidence: Bool = false,
+} where sensors.size <= max_sensors, evidence.size == equations.size, recent.size == equations.size
   claim @equations.size <= max_equations and has_every_group(@equations, @sensors, @min_volume)
   claim every equation in @equations {
     not equation.involved.is_empty() and equation.is_parity_of(@sensors)
   }
   claim @plans.size == 1 << @sensors.size and @in_use.bits < @plans.size
   claim @in_use.intersection(@removed).is_empty()
+  claim if @has_older_evidence {
+    every at in 0..@equations.size { @recent[at].is_at_most(@evidence[at]) }
+  }
   claim every chosen: SensorSet {
     if chosen.bits < @plans.size {
       (@plans[chosen.bits].estimator is not none) == has_solid_triple(@sensors, chosen, @min_volume)
@@ -122,9 +131,7 @@ pub fn Monitor.new(sensors: [Sensor], min_volume: MinVolume = one / 100) -> Moni
     result.removed.is_empty() and result.min_volume == min_volume
   }
 
-  claim if succeeds {
-    every evidence in result.evidence { evidence == Evidence {} }
-  }
+  claim if succeeds { not result.has_older_evidence and result.lately().is_blank() }
 
   if sensors.size > max_sensors { fail :too_many_sensors }
   all = SensorSet.first(sensors.size)
@@ -148,6 +155,7 @@ pub fn Monitor.new(sensors: [Sensor], min_volume: MinVolume = one / 100) -> Moni
     evidence: List.filled(equations.size, Evidence {}),
     plans,
     in_use: all,
+    recent: List.filled(equations.size, Evidence {}),
   }
 }
 
@@ -172,13 +180,18 @@ pub fn Monitor.check(edit self, readings: [i32]) -> Report {
 
   claim result.healthy.union(result.suspects) == @in_use and result.removed == @removed
 
-  // Nobody is blamed unless an equation is broken.
-  spec sees_fault = (old self).sees_fault(pad(readings))
-  claim sees_fault or (result.suspects.is_empty() and @in_use == old @in_use)
+  // A fault is reported just when an equation is broken, however old the evidence is.
+  spec overall = (old self).overall()
+  spec lately = (old self).lately()
+  spec sees_fault = overall.sees_fault(pad(readings))
+  claim sees_fault != (result.suspects.is_empty() and @in_use == old @in_use)
 
-  // A sensor stays in use if another explains the fault, or if it agrees with three others.
+  // A sensor stays in use if another explains the fault, or if it agrees with three others, either
+  // by all of the evidence or by the recent evidence alone.
   claim every id: SensorId {
-    if (old self).clears(id, pad(readings)) { @in_use.has(id) == (old @in_use).has(id) }
+    if overall.clears(id, pad(readings)) or lately.clears(id, pad(readings)) {
+      @in_use.has(id) == (old @in_use).has(id)
+    }
   }
 
   // If two sensors explain the fault, both are suspects, and nobody is removed.
@@ -186,35 +199,43 @@ pub fn Monitor.check(edit self, readings: [i32]) -> Report {
     every b: SensorId {
       if sees_fault
           and a != b
-          and (old self).explains(a, pad(readings))
-          and (old self).explains(b, pad(readings)) {
+          and overall.explains(a, pad(readings))
+          and overall.explains(b, pad(readings)) {
         result.suspects.has(a) and result.suspects.has(b) and @in_use == old @in_use
       }
     }
   }
 
-  // These carry the proof in proved.stet from one batch to the next.
+  // A fault that no one sensor explains removes nobody, and nothing else makes evidence older.
+  claim if overall.is_unexplained(pad(readings)) {
+    @in_use == old @in_use and @lately().is_blank()
+  } else {
+    old @has_older_evidence or not @has_older_evidence
+  }
+
+  // These carry the proofs in proved.stet from one batch to the next.
+  claim (old @in_use).has_all(@in_use)
   claim @removed == (old @removed).union((old @in_use).difference(@in_use))
   claim identical(self, Monitor {
     ..old self,
     evidence: @evidence,
     in_use: @in_use,
     removed: @removed,
+    recent: @recent,
+    has_older_evidence: @has_older_evidence,
   })
 
-  claim every at in 0..@equations.size { (old self).may_become(at, pad(readings), @evidence[at]) }
+  claim every at in 0..@equations.size {
+    lately.may_become(at, pad(readings), @lately().evidence[at])
+  }
 
   batch = pad(readings)
-  diagnosis = @examine(batch).diagnosis()
+  proof recent_shows_no_more(self, batch)
+  diagnosis = @diagnose(batch)
   var suspects = SensorSet {}
   match diagnosis {
     :consistent => {}
     :culprit(culprit) => {
-      // The culprit is the only explanation, and no equation vouches for it.
-      prove every id: SensorId {
-        if culprit.has(id) { @in_use.has(id) and not (old self).clears(id, batch) }
-      }
-
       @in_use = @in_use.difference(culprit)
       @removed = @removed.union(culprit)
     }
@@ -261,36 +282,115 @@ pub fn Monitor.restore(edit self, id: SensorId) {
   @in_use = @in_use.union(SensorSet.only(id))
   @removed = @removed.difference(SensorSet.only(id))
   for at, equation in @equations {
-    if equation.involved.has(id) { @evidence[at] = Evidence {} }
+    if not equation.involved.has(id) { continue }
+    @evidence[at] = Evidence {}
+    @recent[at] = Evidence {}
   }
 }
 
-fn Monitor.examine(edit self, batch: Batch) -> Findings {
-  claim identical(self, Monitor { ..old self, evidence: @evidence })
-  claim @in_use.has_all(result.implicated) and @in_use.has_all(result.explaining)
-  claim result.implicated.is_empty() == not (old self).sees_fault(batch)
-  claim every id: SensorId { result.explaining.has(id) == (old self).explains(id, batch) }
-  claim every id: SensorId {
-    result.vouched_for.has(id) == (old self).vouches_for(id, batch)
+fn Monitor.diagnose(edit self, batch: Batch) -> Diagnosis {
+  spec overall = (old self).overall()
+  spec lately = (old self).lately()
+  claim identical(self, Monitor {
+    ..old self,
+    evidence: @evidence,
+    recent: @recent,
+    has_older_evidence: @has_older_evidence,
+  })
+
+  claim (result is :consistent) != overall.sees_fault(batch)
+  claim (result is :several_faults(_)) == overall.is_unexplained(batch)
+  claim if result is :culprit(named) | :unresolved(named) | :several_faults(named) {
+    not named.is_empty() and @in_use.has_all(named) and every id: SensorId {
+      if overall.explains(id, batch) { named.has(id) }
+    }
   }
 
-  claim every at in 0..@equations.size { (old self).may_become(at, batch, @evidence[at]) }
+  // A culprit is the only explanation, and no equation vouches for it.
+  claim if result is :culprit(culprit) {
+    every id: SensorId {
+      if culprit.has(id) { not lately.clears(id, batch) }
+    }
+  }
 
-  var findings = Findings.new(@in_use)
-  for at, equation in @equations {
-    invariant every later in at..@evidence.size { @evidence[later] == (old @evidence)[later] }
+  claim if result is :several_faults(_) {
+    @lately().is_blank()
+  } else {
+    old @has_older_evidence or not @has_older_evidence
+  }
+
+  claim every at in 0..@equations.size { lately.may_become(at, batch, @lately().evidence[at]) }
+
+  proof recent_shows_no_more(self, batch)
+  findings = examine(@equations, @in_use, edit @evidence, batch)
+  diagnosis = findings.diagnosis()
+  proof diagnosis_fits(overall, batch, findings)
+  if diagnosis is :several_faults(_) {
+    @recent.fill(Evidence {})
+    @has_older_evidence = true
+    return diagnosis
+  }
+
+  if not @has_older_evidence { return diagnosis }
+  recent = examine(@equations, @in_use, edit @recent, batch)
+  proof diagnosis_fits(lately, batch, recent)
+  @has_older_evidence = not are_alike(@equations, @in_use, @evidence, @recent)
+  if diagnosis is :consistent { return diagnosis }
+
+  // Older evidence shows that there may still be a fault, but not whose it is.
+  if recent.implicated.is_empty() { :unresolved(findings.implicated) } else { recent.diagnosis() }
+}
+
+// Adds the batch to the evidence of each equation whose sensors are all in use.
+fn examine(
+  equations: [Equation],
+  in_use: SensorSet,
+  edit evidence: [Evidence],
+  batch: Batch,
+) -> Findings {
+  require evidence.size == equations.size
+  proved require every equation in equations { not equation.involved.is_empty() }
+
+  spec ledger = Ledger { equations, in_use, evidence: old evidence }
+  claim ledger.finds(batch, result)
+  claim every at, equation in equations {
+    if in_use.has_all(equation.involved) {
+      evidence[at].follows((old evidence)[at], equation, equation.residual(batch))
+    } else {
+      evidence[at] == (old evidence)[at]
+    }
+  }
+
+  var findings = Findings.new(in_use)
+  for at, equation in equations {
+    invariant every later in at..evidence.size { evidence[later] == (old evidence)[later] }
     invariant every id: SensorId {
-      findings.vouched_for.has(id) == any done in 0..at { (old self).vouches_at(done, id, batch) }
+      findings.vouched_for.has(id) == any done in 0..at { ledger.vouches_at(done, id, batch) }
     }
 
     invariant findings.implicated.is_empty()
-      == every done in 0..at { not (old self).breaks(done, batch) }
+      == every done in 0..at { not ledger.breaks(done, batch) }
 
-    if not @in_use.has_all(equation.involved) { continue }
-    findings.add(equation, @evidence[at].add(equation, equation.residual(batch)))
+    if not in_use.has_all(equation.involved) { continue }
+    findings.add(equation, evidence[at].add(equation, equation.residual(batch)))
   }
 
   findings
+}
+
+// Whether the evidence is the same for each equation whose sensors are all in use.
+fn are_alike(equations: [Equation], in_use: SensorSet, a: [Evidence], b: [Evidence]) -> Bool {
+  require a.size == equations.size, b.size == equations.size
+
+  claim result == every at, equation in equations {
+    if in_use.has_all(equation.involved) { a[at] == b[at] }
+  }
+
+  for at, equation in equations {
+    if in_use.has_all(equation.involved) and a[at] != b[at] { return false }
+  }
+
+  true
 }
 
 fn Monitor.motion(self, diagnosis: Diagnosis, batch: Batch) -> Motion {
@@ -323,51 +423,78 @@ fn Monitor.motion(self, diagnosis: Diagnosis, batch: Batch) -> Motion {
 
 // The claims above are written in terms of these definitions, which are never compiled.
 
+// The equations and the sensors in use, with either all of the evidence or just the recent part.
+spec data Ledger { equations: [Equation], in_use: SensorSet, evidence: [Evidence] }
+
+spec fn Monitor.overall(self) -> Ledger {
+  Ledger { equations: @equations, in_use: @in_use, evidence: @evidence }
+}
+
+spec fn Monitor.lately(self) -> Ledger {
+  Ledger { ..@overall(), evidence: if @has_older_evidence { @recent } else { @evidence } }
+}
+
+spec fn Ledger.is_blank(self) -> Bool {
+  every evidence in @evidence { evidence == Evidence {} }
+}
+
 // Whether the equation at this position has only sensors that are in use, and the batch breaks it.
-spec fn Monitor.breaks(self, at: Int, batch: Batch) -> Bool {
-  0 <= at < @equations.size
+spec fn Ledger.breaks(self, at: Int, batch: Batch) -> Bool {
+  0 <= at < min(@equations.size, @evidence.size)
     and @in_use.has_all(@equations[at].involved)
     and @evidence[at].is_broken_by(@equations[at], @equations[at].residual(batch))
 }
 
 // Whether the batch can leave the equation at this position with the given evidence.
-spec fn Monitor.may_become(self, at: Int, batch: Batch, next: Evidence) -> Bool {
-  0 <= at < @equations.size
+spec fn Ledger.may_become(self, at: Int, batch: Batch, next: Evidence) -> Bool {
+  0 <= at < min(@equations.size, @evidence.size)
     and (not @in_use.has_all(@equations[at].involved)
+      or next == Evidence {}
       or next.follows(@evidence[at], @equations[at], @equations[at].residual(batch)))
 }
 
-spec fn Monitor.sees_fault(self, batch: Batch) -> Bool {
+spec fn Ledger.sees_fault(self, batch: Batch) -> Bool {
   any at in 0..@equations.size { @breaks(at, batch) }
 }
 
 // Whether the sensor is in use, and all the equations that leave it out hold.
-spec fn Monitor.explains(self, id: SensorId, batch: Batch) -> Bool {
+spec fn Ledger.explains(self, id: SensorId, batch: Batch) -> Bool {
   @in_use.has(id) and every at in 0..@equations.size {
     if @breaks(at, batch) { @equations[at].involved.has(id) }
   }
 }
 
 // Whether there's a fault that no one sensor explains.
-spec fn Monitor.is_unexplained(self, batch: Batch) -> Bool {
+spec fn Ledger.is_unexplained(self, batch: Batch) -> Bool {
   @sees_fault(batch) and every id: SensorId { not @explains(id, batch) }
 }
 
 // Whether the sensor is exposed in an equation that holds.
-spec fn Monitor.vouches_for(self, id: SensorId, batch: Batch) -> Bool {
+spec fn Ledger.vouches_for(self, id: SensorId, batch: Batch) -> Bool {
   any at in 0..@equations.size { @vouches_at(at, id, batch) }
 }
 
-spec fn Monitor.vouches_at(self, at: Int, id: SensorId, batch: Batch) -> Bool {
-  0 <= at < @equations.size
+spec fn Ledger.vouches_at(self, at: Int, id: SensorId, batch: Batch) -> Bool {
+  0 <= at < min(@equations.size, @evidence.size)
     and @in_use.has_all(@equations[at].involved)
     and not @breaks(at, batch)
     and @equations[at].exposed.has(id)
 }
 
 // Whether there's no fault, another sensor explains it, or an equation vouches for this sensor.
-spec fn Monitor.clears(self, id: SensorId, batch: Batch) -> Bool {
+spec fn Ledger.clears(self, id: SensorId, batch: Batch) -> Bool {
   not @sees_fault(batch)
     or @vouches_for(id, batch)
     or any other: SensorId { other != id and @explains(other, batch) }
+}
+
+// Whether these are the findings that the batch gives.
+spec fn Ledger.finds(self, batch: Batch, findings: Findings) -> Bool {
+  @in_use.has_all(findings.implicated)
+    and findings.implicated.is_empty() != @sees_fault(batch)
+    and (findings.implicated.is_empty() or findings.implicated.has_all(findings.explaining))
+    and every id: SensorId {
+      findings.explaining.has(id) == @explains(id, batch)
+        and findings.vouched_for.has(id) == @vouches_for(id, batch)
+    }
 }

@@ -207,6 +207,17 @@ test "restoring a suspect doesn't wipe the evidence against it" {
   expect monitor.check([0; 6]).suspects.list() == [0, 1]
 }
 
+test "once older evidence has faded, a check goes back to one pass over the equations" {
+  var monitor = Monitor.new(with_drift(six, 10, steady))
+  expect monitor.check([0, 0, 0, 0, 0, 9000]).removed.list() == [5]
+  expect not monitor.has_older_evidence
+  _ = monitor.check([9000, 0, 0, -4000, 0, 0])
+  expect monitor.has_older_evidence
+
+  for _ in 0..400 { _ = monitor.check([0; 6]) }
+  expect not monitor.has_older_evidence
+}
+
 test "a setup error says what's wrong" {
   expect "{SetupError.too_many_sensors}" == "a monitor takes at most 8 sensors"
   expect "{SetupError.does_not_span}".contains("min_volume")

@@ -100,7 +100,9 @@ internal fn run(
       report.suspects.is_empty() and report.removed.is_empty()
     }
 
-    invariant if good == all { monitor.removed.is_empty() }
+    invariant if good == all {
+      monitor.removed.is_empty() and not monitor.has_older_evidence
+    }
 
     spec before = monitor
     proof if is_safe { good_equations_hold(monitor, good, history, time) }
@@ -120,7 +122,7 @@ internal fn run_after_unexplained_fault(
   history: [Sample],
   good: SensorSet,
 ) {
-  proved require first.size == monitor.sensors.size and monitor.is_unexplained(pad(first))
+  proved require first.size == monitor.sensors.size and monitor.overall().is_unexplained(pad(first))
   proved require is_scene(monitor, good, history) and monitor.in_use.has_all(good)
 
   spec start = old monitor
@@ -131,8 +133,21 @@ internal fn run_after_unexplained_fault(
   claim if good == start.in_use { monitor.removed == start.removed }
 
   // No good one is removed if there's just one other in use, or the good ones have one to spare.
-  claim if is_safe { monitor.in_use.has_all(good) and monitor.removed.intersection(good).is_empty() }
+  claim if is_safe {
+    monitor.in_use.has_all(good) and monitor.removed.intersection(good).is_empty()
+  }
 
   _ = monitor.check(first)
-  for time in 0..history.size { _ = monitor.check(history[time].readings) }
+  proof starts_sound(monitor, good, history)
+  for time in 0..history.size {
+    invariant if is_safe { is_sound(monitor, good, history, time) }
+    invariant start.in_use.has_all(monitor.in_use)
+    invariant if good == start.in_use { monitor.removed == start.removed }
+
+    spec before = monitor
+    proof if is_safe { good_equations_hold(monitor, good, history, time) }
+    proof if is_safe { good_are_cleared(monitor, good, pad(history[time].readings)) }
+    _ = monitor.check(history[time].readings)
+    proof if is_safe { stays_sound(before, monitor, good, history, time) }
+  }
 }

@@ -9,9 +9,49 @@ spec fn is_sound(monitor: Monitor, good: SensorSet, history: [Sample], time: Int
     and monitor.removed.intersection(good).is_empty()
     and every at in 0..monitor.equations.size {
       if good.has_all(monitor.equations[at].involved) {
-        has_room(monitor.evidence[at], monitor.equations[at], monitor.sensors, history, time)
+        has_room(
+          monitor.lately().evidence[at],
+          monitor.equations[at],
+          monitor.sensors,
+          history,
+          time,
+        )
       }
     }
+}
+
+// Recent evidence is part of the whole, so it breaks no equation that the whole doesn't.
+proof fn recent_shows_no_more(monitor: Monitor, batch: Batch) {
+  spec overall = monitor.overall()
+  spec lately = monitor.lately()
+  claim if lately.sees_fault(batch) { overall.sees_fault(batch) }
+  claim if lately.is_unexplained(batch) { overall.is_unexplained(batch) }
+  claim every id: SensorId {
+    if overall.explains(id, batch) { lately.explains(id, batch) }
+  }
+
+  claim every id: SensorId {
+    if overall.vouches_for(id, batch) { lately.vouches_for(id, batch) }
+  }
+
+  claim every id: SensorId {
+    if overall.clears(id, batch) { lately.clears(id, batch) }
+  }
+
+  prove every at in 0..monitor.equations.size {
+    if lately.breaks(at, batch) { overall.breaks(at, batch) }
+  }
+}
+
+proof fn diagnosis_fits(ledger: Ledger, batch: Batch, findings: Findings) {
+  require ledger.finds(batch, findings)
+
+  claim (findings.diagnosis() is :several_faults(_)) == ledger.is_unexplained(batch)
+  claim if findings.diagnosis() is :culprit(culprit) {
+    every id: SensorId {
+      if culprit.has(id) { not ledger.clears(id, batch) }
+    }
+  }
 }
 
 spec fn run_residual(
@@ -232,7 +272,8 @@ proof fn room_is_kept(
 ) {
   require is_good_equation(equation, sensors, history), 0 <= time < history.size
   require has_room(before, equation, sensors, history, time)
-  require after.follows(before, equation, equation.residual(pad(history[time].readings)))
+  require after == Evidence {}
+    or after.follows(before, equation, equation.residual(pad(history[time].readings)))
   claim has_room(after, equation, sensors, history, time + 1)
 
   prove every to in time + 1..=history.size {
@@ -244,14 +285,13 @@ proof fn room_is_kept(
 }
 
 proof fn starts_sound(monitor: Monitor, good: SensorSet, history: [Sample]) {
-  require is_scene(monitor, good, history), monitor.removed.is_empty()
-  require monitor.in_use == SensorSet.first(monitor.sensors.size)
-  require every evidence in monitor.evidence { evidence == Evidence {} }
+  require is_scene(monitor, good, history), monitor.in_use.has_all(good)
+  require monitor.lately().is_blank()
   claim is_sound(monitor, good, history, 0)
 
   prove every at in 0..monitor.equations.size {
     if good.has_all(monitor.equations[at].involved) {
-      has_room(monitor.evidence[at], monitor.equations[at], monitor.sensors, history, 0)
+      has_room(monitor.lately().evidence[at], monitor.equations[at], monitor.sensors, history, 0)
     }
   } by {
     if good.has_all(monitor.equations[at].involved) {
@@ -270,12 +310,12 @@ proof fn good_equations_hold(monitor: Monitor, good: SensorSet, history: [Sample
     is_sound(monitor, good, history, time)
   claim every at in 0..monitor.equations.size {
     if good.has_all(monitor.equations[at].involved) {
-      not monitor.breaks(at, pad(history[time].readings))
+      not monitor.lately().breaks(at, pad(history[time].readings))
     }
   } by {
     if good.has_all(monitor.equations[at].involved) {
       good_equation_holds(
-        monitor.evidence[at],
+        monitor.lately().evidence[at],
         monitor.equations[at],
         monitor.sensors,
         history,
@@ -298,20 +338,20 @@ proof fn stays_sound(
   require after.sensors == before.sensors, after.equations == before.equations
   require after.in_use.has_all(good), after.removed.intersection(good).is_empty()
   require every at in 0..before.equations.size {
-    before.may_become(at, pad(history[time].readings), after.evidence[at])
+    before.lately().may_become(at, pad(history[time].readings), after.lately().evidence[at])
   }
 
   claim is_sound(after, good, history, time + 1)
 
   prove every at in 0..after.equations.size {
     if good.has_all(after.equations[at].involved) {
-      has_room(after.evidence[at], after.equations[at], after.sensors, history, time + 1)
+      has_room(after.lately().evidence[at], after.equations[at], after.sensors, history, time + 1)
     }
   } by {
     if good.has_all(after.equations[at].involved) {
       room_is_kept(
-        before.evidence[at],
-        after.evidence[at],
+        before.lately().evidence[at],
+        after.lately().evidence[at],
         before.equations[at],
         before.sensors,
         history,
@@ -327,11 +367,11 @@ proof fn good_are_cleared(monitor: Monitor, good: SensorSet, batch: Batch) {
   require is_all_but_one(monitor.in_use, good)
     or has_spare(monitor.sensors, good, monitor.min_volume)
   require every at in 0..monitor.equations.size {
-    if good.has_all(monitor.equations[at].involved) { not monitor.breaks(at, batch) }
+    if good.has_all(monitor.equations[at].involved) { not monitor.lately().breaks(at, batch) }
   }
 
   claim every id: SensorId {
-    if good.has(id) { monitor.clears(id, batch) }
+    if good.has(id) { monitor.lately().clears(id, batch) }
   } by {
     if good.has(id) {
       if is_all_but_one(monitor.in_use, good) {
@@ -347,19 +387,19 @@ proof fn good_are_cleared(monitor: Monitor, good: SensorSet, batch: Batch) {
 proof fn bad_sensor_explains(monitor: Monitor, good: SensorSet, id: SensorId, batch: Batch) {
   require is_all_but_one(monitor.in_use, good), good.has(id)
   require every at in 0..monitor.equations.size {
-    if good.has_all(monitor.equations[at].involved) { not monitor.breaks(at, batch) }
+    if good.has_all(monitor.equations[at].involved) { not monitor.lately().breaks(at, batch) }
   }
 
-  claim monitor.clears(id, batch)
+  claim monitor.lately().clears(id, batch)
 }
 
 proof fn good_equation_vouches(monitor: Monitor, good: SensorSet, id: SensorId, batch: Batch) {
   require monitor.in_use.has_all(good), exposes_among(monitor, good, id)
   require every at in 0..monitor.equations.size {
-    if good.has_all(monitor.equations[at].involved) { not monitor.breaks(at, batch) }
+    if good.has_all(monitor.equations[at].involved) { not monitor.lately().breaks(at, batch) }
   }
 
-  claim monitor.vouches_for(id, batch)
+  claim monitor.lately().vouches_for(id, batch)
 }
 
 spec fn exposes_among(monitor: Monitor, good: SensorSet, id: SensorId) -> Bool {

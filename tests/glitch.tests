@@ -1,5 +1,6 @@
 // What follows a fault that no one sensor explains, with the sensors of README.md's example.
 import parity { Direction, DriftLimit, Monitor, Report, Sensor, SensorSet }
+import random
 
 const directions: List<Direction> = [
   Direction { x: 551_270, y: 0, z: 891_972 },
@@ -84,4 +85,42 @@ test "once a glitch has faded, one large error removes a sensor at once" {
   expect ever_removed([monitor.check(glitch)] + repeat(edit monitor, correct, 4999)) == []
   report = monitor.check([8507, 9507, 0, 0, 5257])
   expect report.removed.list() == [1] and has_true_motion(report)
+}
+
+test "a glitch's evidence never leaves a good sensor as the only suspect" {
+  var monitor = monitor_of(5)
+  _ = monitor.check(glitch)
+  reports = repeat(edit monitor, [8507, 8507, 0, 25, 5257], 10_000)
+  expect reports.all(report => report.suspects.count() != 1 or report.suspects.has(3))
+}
+
+test "two drifts below the noise are reported while they last, and remove nobody when they stop" {
+  var monitor = monitor_of(6)
+  drift = each(i32(5), 25)
+  reports = repeat(edit monitor, [8507 + drift, 8507, 0, -drift, 5257, -5257], 20_000)
+  first = reports.find_where(report => not report.suspects.is_empty()) else panic("it's missed")
+  expect reports[first..].all(report => not report.suspects.is_empty())
+
+  later = repeat(edit monitor, correct + [-5257], 3500)
+  expect ever_removed(later) == [] and is_all_clear(later[3499], 6)
+}
+
+test "noisy runs lose no sensor to a glitch, and get their motion back" {
+  var rng = random.new(each(0..40)), monitor = monitor_of(5)
+  var last = monitor.check(glitch)
+
+  // The noise adds up in the evidence too, so it can take longer than `wander / bias` to fade.
+  for _ in 0..5000 {
+    last = monitor.check(correct.map(reading => reading + i32(rng.below(50) - rng.below(50))))
+  }
+
+  expect last.healthy == SensorSet.first(5) and last.motion is :checked(_)
+}
+
+test "excluding one of two suspects gets the other removed only if its fault goes on" {
+  var monitor = monitor_of(6)
+  expect monitor.check(glitch + [-5257]).suspects.list() == [0, 2]
+  monitor.exclude(0)
+  expect ever_removed(repeat(edit monitor, correct + [-5257], 100)) == []
+  expect monitor.check(glitch + [-5257]).removed.list() == [2]
 }
