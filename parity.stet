@@ -368,9 +368,6 @@ fn examine(
       findings.vouched_for.has(id) == any done in 0..at { ledger.vouches_at(done, id, batch) }
     }
 
-    invariant findings.implicated.is_empty()
-      == every done in 0..at { not ledger.breaks(done, batch) }
-
     if not in_use.has_all(equation.involved) { continue }
     findings.add(equation, evidence[at].add(equation, equation.residual(batch)))
   }

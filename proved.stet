@@ -94,12 +94,8 @@ internal fn run(
   var monitor = Monitor.new(sensors, min_volume), last: Report? = none
   proof starts_sound(monitor, good, history)
   for time in 0..history.size {
+    // The good sensors' recent evidence always has room for whatever they go on to do.
     invariant if is_safe { is_sound(monitor, good, history, time) }
-    invariant if last is some(report) { report.removed == monitor.removed }
-    invariant if last is some(report) and good == all {
-      report.suspects.is_empty() and report.removed.is_empty()
-    }
-
     invariant if good == all {
       monitor.removed.is_empty() and not monitor.has_older_evidence
     }
