@@ -58,7 +58,7 @@ Any four sensors give a parity equation: a weighted sum of their readings in whi
 
 So six skewed sensors identify two failures in turn, and detect a third. If two fail at once, the motion comes from the other four where that's clear, and the two stay suspects until you exclude one.
 
-A fault that no one sensor explains removes nobody, and its evidence can't remove anybody later. That evidence only keeps the fault reported until it fades, which takes about `wander / bias` batches, or longer if the sensors' own errors add to it. A sensor that stays faulty, or fails meanwhile, is removed on the evidence that comes afterward, though that may have to wait for the fading.
+A fault that no one sensor explains removes nobody, and its evidence can't remove anybody later. That evidence only keeps the fault reported until it fades, which takes about `wander / bias` batches, or longer if the sensors' own errors add to it. A sensor that stays faulty, or fails meanwhile, is removed on the evidence that comes afterward, though that may have to wait for the fading. A suspect isn't a culprit: while that evidence fades, even the only suspect may be a good sensor.
 
 Two faults that look like one in a third sensor from the start can't be told from it, and can get that good sensor removed. With five sensors in use, two faults can give exactly those readings.
 

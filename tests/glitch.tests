@@ -1,5 +1,5 @@
 // What follows a fault that no one sensor explains, with the sensors of README.md's example.
-import parity { Direction, DriftLimit, Monitor, Report, Sensor, SensorSet }
+import parity { Direction, DriftLimit, Monitor, Report, Sensor, SensorSet, Vector }
 import random
 
 const directions: List<Direction> = [
@@ -28,9 +28,9 @@ fn ever_removed(reports: [Report]) -> List<Int> {
   SensorSet.first(6).list().filter(id => reports.any(report => report.removed.has(id)))
 }
 
-fn has_true_motion(report: Report) -> Bool {
-  report.motion is :checked(m) and [m.x, m.y, m.z - 10_000].all(gap => gap.abs() <= 1)
-}
+fn is_true(m: Vector) -> Bool { [m.x, m.y, m.z - 10_000].all(gap => gap.abs() <= 1) }
+
+fn has_true_motion(report: Report) -> Bool { report.motion is :checked(m) and is_true(m) }
 
 fn is_all_clear(report: Report, count: Size) -> Bool {
   all = SensorSet.first(count)
@@ -87,11 +87,23 @@ test "once a glitch has faded, one large error removes a sensor at once" {
   expect report.removed.list() == [1] and has_true_motion(report)
 }
 
-test "a glitch's evidence never leaves a good sensor as the only suspect" {
+test "while one of five sensors drifts after a glitch, no other is the only suspect" {
   var monitor = monitor_of(5)
   _ = monitor.check(glitch)
   reports = repeat(edit monitor, [8507, 8507, 0, 25, 5257], 10_000)
   expect reports.all(report => report.suspects.count() != 1 or report.suspects.has(3))
+}
+
+// Sensor 1 is then the only one that agrees with no three others. It doesn't explain the fault.
+test "a glitch can leave a good sensor as the only suspect, which costs neither it nor the motion" {
+  var monitor = monitor_of(6)
+  _ = monitor.check([100_000, 8507, 1_000_000, 1_000_000, 5257, -5257])
+  for batch in 2..=3500 {
+    report = monitor.check(correct + [-5257])
+    expect (report.suspects.list() == [1]) == (2164 <= batch <= 2280)
+    expect report.removed.is_empty()
+    expect report.motion is :checked(m) | :degraded(m) and is_true(m)
+  }
 }
 
 test "two drifts below the noise are reported while they last, and remove nobody when they stop" {
