@@ -160,6 +160,34 @@ test "a drift far below the noise is identified, and the motion never stops" {
   }
 }
 
+// Sensor 0 drifts in bursts that no one batch shows, and each other sensor is off by all of its
+// bias, in the direction that its bit gives. Returns whether the drift was caught.
+fn catches_bursts(count: Size, mean: Int, signs: Int) -> Bool {
+  var monitor = Monitor.new(with_drift(six[..count], 100, DriftLimit { bias: 2, wander: 100 }))
+  var batch = List.filled_by(count, id => if (signs >> id) & 1 == 1 { i32(2) } else { -2 })
+  for at in 0..12_000 {
+    batch[0] = i32([4 * mean, 0, mean, -mean][at % 4])
+    report = monitor.check(batch)
+    if report.status(0) == if count == 4 { Status.suspect } else { :removed } { return true }
+  }
+
+  false
+}
+
+test "the outlook's drift is the least mean that no biases in the others can hide" {
+  count = each(4, 6)
+  monitor = Monitor.new(with_drift(six[..count], 100, steady))
+  drift = match monitor.outlook(0) {
+    :detectable(size) if count == 4 => size.drift
+    :identifiable(size) if count == 6 => size.drift
+    else => panic("four sensors detect a failure, and six identify it")
+  }
+
+  all_signs = List.filled_by(1 << (count - 1), bits => bits << 1)
+  expect all_signs.all(signs => catches_bursts(count, drift, signs))
+  expect not all_signs.all(signs => catches_bursts(count, drift - 1, signs))
+}
+
 test "without a drift limit, errors may sit at the noise limit for good" {
   var monitor = Monitor.new(with_noise(six, 100))
   signs = each(0..64)

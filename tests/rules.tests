@@ -1,6 +1,6 @@
 // The rules in NOTES.md, on random assemblies. Each test's seed gives it a new one.
 import parity { Outlook, SensorSet, Status }
-import ./world { World, volume }
+import ./world { World, between, volume }
 
 test "sensors within their limits are never removed or suspected" (seed: u64) {
   var world = World.new(seed)
@@ -90,6 +90,80 @@ test "a drift of the size in the outlook is identified in the end" (seed: u64, i
   }
 
   panic("the drift wasn't identified")
+}
+
+// Excludes sensors until one's failure could only be detected. Returns it, and its drift's size.
+fn make_detectable(edit world: World) -> (Int, Int)? {
+  for _ in 0..20 {
+    bad = world.pick_sensor()
+    match world.monitor.outlook(bad) {
+      :detectable(size) => return (bad, size.drift)
+      :identifiable(_) => world.monitor.exclude(world.pick_sensor())
+      :unchecked => {}
+    }
+  }
+
+  none
+}
+
+// Gives one sensor these errors over and over, until its status is one of those that are wanted.
+fn repeat_until(edit world: World, bad: Int, errors: [Int], wanted: [Status]) -> Bool {
+  for at in 0..20_000 {
+    var batch = world.good_batch()
+    batch[bad] = i32(world.ideal(bad) + errors[at % errors.size])
+    if world.monitor.check(batch).status(bad) is some(status) and wanted.has(status) { return true }
+  }
+
+  false
+}
+
+// A few errors that have exactly this mean, and may swing to the other side of zero.
+fn uneven(edit world: World, mean: Int) -> List<Int> {
+  var errors = List.filled(between(edit world.rng, 2, 12), mean)
+  for _ in 0..errors.size {
+    moved = between(edit world.rng, 0, mean.abs())
+    errors[world.rng.below(errors.size)] += moved
+    errors[world.rng.below(errors.size)] -= moved
+  }
+
+  errors
+}
+
+test "a drift of a detectable outlook's size is reported in the end" (
+  seed: u64,
+  is_negative: Bool,
+  is_steady: Bool,
+) {
+  var world = World.new(seed)
+  (bad, size) = make_detectable(edit world) else return
+  mean = if is_negative { -size } else { size }
+  errors = if is_steady { List.filled(1, mean) } else { uneven(edit world, mean) }
+  expect repeat_until(edit world, bad, errors, [:suspect, :removed])
+}
+
+test "a drift that's only the outlook's size on average is identified in the end" (
+  seed: u64,
+  is_negative: Bool,
+) {
+  var world = World.new(seed)
+  bad = world.pick_sensor()
+  :identifiable(size) = world.monitor.outlook(bad) else return
+  errors = uneven(edit world, if is_negative { -size.drift } else { size.drift })
+  expect repeat_until(edit world, bad, errors, [:removed])
+}
+
+test "a fault that shrinks to the outlook's drift is reported for as long as it lasts" (
+  seed: u64,
+  is_negative: Bool,
+) {
+  var world = World.new(seed)
+  (bad, size) = make_detectable(edit world) else return
+  for at in 0..300 {
+    error = if at == 0 { 1 << 28 } else { size }
+    var batch = world.good_batch()
+    batch[bad] = i32(world.ideal(bad) + if is_negative { -error } else { error })
+    expect world.monitor.check(batch).status(bad) is some(:suspect | :removed)
+  }
 }
 
 type Step = read([i32; 8]) | spike(u8, i32) | exclude(u8) | restore(u8)
