@@ -2,10 +2,10 @@
 // whether any motion puts some sensors' readings within their noise, by Fourier-Motzkin
 // elimination.
 import big { Integer }
-import parity { Sensor, SensorSet, Vector, one }
+import parity { Report, Sensor, SensorSet, Vector, one }
 import ./world { World, between, determinant, floats, volume }
 
-const min_volume = 10_485  // The default.
+pub const min_volume = 10_485  // The default.
 
 // Says that row[0] * x + row[1] * y + row[2] * z <= row[3].
 type Row = [i128; 4]
@@ -94,7 +94,7 @@ fn is_least_squares(motion: Vector, sensors: [Sensor], batch: [i32], ids: [Int])
   gaps.all(gap => gap.abs() <= 0.51)
 }
 
-fn without(ids: [Int], left_out: [Int]) -> List<Int> { ids.filter(id => not left_out.has(id)) }
+pub fn without(ids: [Int], left_out: [Int]) -> List<Int> { ids.filter(id => not left_out.has(id)) }
 
 fn agrees_with_three(sensors: [Sensor], batch: [i32], in_use: [Int], id: Int) -> Bool {
   spanning_triples(sensors, without(in_use, [id])).any(three => agree(sensors, batch, three + [id]))
@@ -106,14 +106,54 @@ fn disagrees_with_three(sensors: [Sensor], batch: [i32], in_use: [Int], id: Int)
   triples.any(three => not agree(sensors, batch, three + [id]))
 }
 
+// What a model makes of a batch. A fault has an explanation if one sensor could be its cause.
+pub data Verdict { in_use: List<Int>, suspects: List<Int>, has_explanation: Bool }
+
+// Checks the report's statuses, and that it has the motion that they call for.
+pub fn expect_report(report: Report, world: World, batch: [i32], verdict: Verdict) {
+  Verdict { in_use, suspects, has_explanation } = verdict
+  sensors = world.sensors
+  expect report.healthy.union(report.suspects).list() == in_use
+  expect report.suspects.list() == suspects
+  cleared = without(in_use, suspects)
+  do_cleared_span = not spanning_triples(sensors, cleared).is_empty()
+  is_small = has_explanation
+    and not suspects.is_empty()
+    and suspects.all(id => world.monitor.outlook(id) is :identifiable(_))
+  match report.motion {
+    :checked(motion) | :unchecked(motion) => {
+      expect suspects.is_empty() and do_cleared_span
+      expect is_least_squares(motion, sensors, batch, in_use)
+      can_lose_any =
+        in_use.all(id => not spanning_triples(sensors, without(in_use, [id])).is_empty())
+      expect (report.motion is :checked(_)) == can_lose_any
+    }
+    :degraded(motion) => {
+      expect not suspects.is_empty() and (do_cleared_span or is_small)
+      expect is_least_squares(
+        motion,
+        sensors,
+        batch,
+        if do_cleared_span { cleared } else { in_use },
+      )
+    }
+    :unavailable => expect not do_cleared_span and not is_small
+  }
+}
+
+// The motion is small, so that floats are precise enough to check it.
+pub fn slow_batch(edit world: World) -> List<i32> {
+  var batch = world.good_batch()
+  for id in 0..batch.size { batch[id] -= i32(world.ideal(id) - world.ideal(id) / 4096) }
+  batch
+}
+
 test "each report is what the model concludes" (seed: u64) {
   var world = World.new(seed, may_limit_drift: false)
   sensors = copy world.sensors
   var in_use = List.filled_by(sensors.size, id => id)
   for _ in 0..6 {
-    // The motion is small, so that floats are precise enough to check it.
-    var batch = copy world.good_batch()
-    for id in 0..batch.size { batch[id] -= i32(world.ideal(id) - world.ideal(id) / 4096) }
+    var batch = slow_batch(edit world)
     for _ in 0..between(edit world.rng, 0, 2) {
       bad = world.pick_sensor()
       batch[bad] += world.fault(11)
@@ -134,32 +174,7 @@ test "each report is what the model concludes" (seed: u64) {
       }
     }
 
-    expect report.healthy.union(report.suspects).list() == in_use
-    expect report.suspects.list() == suspects
-    cleared = without(in_use, suspects)
-    do_cleared_span = not spanning_triples(sensors, cleared).is_empty()
-    is_small = has_explanation
-      and not suspects.is_empty()
-      and suspects.all(id => world.monitor.outlook(id) is :identifiable(_))
-    match report.motion {
-      :checked(motion) | :unchecked(motion) => {
-        expect suspects.is_empty() and do_cleared_span
-        expect is_least_squares(motion, sensors, batch, in_use)
-        can_lose_any =
-          in_use.all(id => not spanning_triples(sensors, without(in_use, [id])).is_empty())
-        expect (report.motion is :checked(_)) == can_lose_any
-      }
-      :degraded(motion) => {
-        expect not suspects.is_empty() and (do_cleared_span or is_small)
-        expect is_least_squares(
-          motion,
-          sensors,
-          batch,
-          if do_cleared_span { cleared } else { in_use },
-        )
-      }
-      :unavailable => expect not do_cleared_span and not is_small
-    }
+    expect_report(report, world, batch, Verdict { in_use, suspects, has_explanation })
   }
 }
 

@@ -1,0 +1,199 @@
+// Compares the monitor with a slow model that has drift limits. The model keeps no evidence. It
+// keeps every reading, and looks back through them for a run that good sensors couldn't give.
+import parity { DriftLimit, Sensor, one }
+import ./model { Verdict, expect_report, min_volume, slow_batch, without }
+import ./world { World, between, volume }
+
+// A weighted sum of some sensors' readings in which the motion cancels.
+data Comparison {
+  weights: List<(Int, i128)>,  // Each sensor that takes part, and its weight.
+  exposed: List<Int>,          // Those that are compared with three that span all three axes.
+}
+
+fn Comparison.ids(self) -> List<Int> { @weights.map(((id, _)) => id) }
+
+fn Comparison.total(self, value_of: fn(Int) -> Int) -> i128 {
+  @weights.sum(((id, weight)) => weight * value_of(id))
+}
+
+// The most that the total can be, if each sensor's value is within its limit.
+fn Comparison.most(self, limit_of: fn(Int) -> Int) -> i128 {
+  @weights.sum(((id, weight)) => weight.abs() * limit_of(id))
+}
+
+// Eliminates x, y and z from four sensors' readings, by Bareiss's method. Each row has a direction,
+// and then the weights that gave it. Returns none if the four are in a plane.
+fn compare(sensors: [Sensor], group: [Int]) -> Comparison? {
+  var rows = List<[i128; 7]>(), divisor: i128 = 1
+  for at, id in group {
+    d = sensors[id].direction
+    rows.push([d.x, d.y, d.z, 0, 0, 0, 0])
+    rows[at][3 + at] = 1
+  }
+
+  for axis in 0..3 {
+    pivot = rows.remove(try rows.find_where(row => row[axis] != 0))
+    for edit row in rows {
+      factor = row[axis]
+      for k in 0..7 {
+        row[k] = (row[k] * pivot[axis] - pivot[k] * factor) / divisor
+      }
+    }
+
+    divisor = pivot[axis]
+  }
+
+  weights = List.filled_by(4, at => (group[at], rows[0][3 + at]))
+  Comparison {
+    weights: weights.filter(((_, weight)) => weight != 0),
+    exposed: group.filter(id => {
+      d = without(group, [id]).map(other => sensors[other].direction)
+      volume(d[0], d[1], d[2]) * F64(one) >= F64(min_volume)
+    }),
+  }
+}
+
+data Model {
+  sensors: List<Sensor>,
+  comparisons: List<Comparison>,
+  in_use: List<Int>,
+  removed: List<Int> = [],
+  history: List<List<i32>> = [],
+  in_use_since: List<Int>,  // For each sensor, the batch at which it last came into use.
+  blame_since: Int = 0,     // The batch after the last fault that no one sensor explained.
+}
+
+fn Model.new(sensors: [Sensor]) -> Model {
+  ids = List.filled_by(sensors.size, id => id)
+  groups = List.filled_by(1 << sensors.size, bits => ids.filter(id => (bits >> id) & 1 == 1))
+  comparisons = groups.filter(group => group.size == 4).filter_map(group => compare(sensors, group))
+  Model { sensors, comparisons, in_use: ids, in_use_since: List.filled(sensors.size, 0) }
+}
+
+fn Model.exclude(edit self, id: Int) { @in_use = without(@in_use, [id]) }
+
+fn Model.restore(edit self, id: Int) {
+  if @in_use.has(id) { return }
+  @in_use = (@in_use + [id]).sorted()
+  @removed = without(@removed, [id])
+  @in_use_since[id] = @history.size
+}
+
+fn Model.drift(self, id: Int) -> DriftLimit {
+  @sensors[id].drift else DriftLimit { bias: @sensors[id].noise, wander: 0 }
+}
+
+// Whether the last batch is beyond the limits, or else a run that ends with it and starts no
+// earlier than `since`.
+fn Model.is_beyond_limits(self, comparison: Comparison, since: Int) -> Bool {
+  last = comparison.total(id => @history[@history.size - 1][id])
+  if last.abs() > comparison.most(id => @sensors[id].noise) { return true }
+
+  start = max(since, comparison.ids().map(id => @in_use_since[id]).max() else 0)
+  bias = comparison.most(id => @drift(id).bias)
+  wander = comparison.most(id => @drift(id).wander)
+  for sign in [1, -1] {
+    var excess: i128 = 0
+    for from in reverse start..@history.size {
+      excess += sign * comparison.total(id => @history[from][id]) - bias
+      if excess > wander { return true }
+
+      // Whatever came before counts for at most twice the wander.
+      if excess + 2 * wander <= wander { break }
+    }
+  }
+
+  false
+}
+
+// The sensors in use that are in some failed comparison, in all of them, or exposed in a passed
+// one.
+data Pattern { in_some: List<Int>, in_all: List<Int>, agreeing: List<Int> }
+
+fn Model.usable(self) -> List<Comparison> {
+  @comparisons.filter(comparison => comparison.ids().all(id => @in_use.has(id)))
+}
+
+fn Model.pattern(self, since: Int) -> Pattern {
+  var failed = List<List<Int>>(), agreeing = List<Int>()
+  for comparison in @usable() {
+    if @is_beyond_limits(comparison, since) {
+      failed.push(comparison.ids())
+    } else {
+      agreeing.extend(comparison.exposed)
+    }
+  }
+
+  Pattern {
+    in_some: @in_use.filter(id => failed.any(ids => ids.has(id))),
+    in_all: @in_use.filter(id => failed.all(ids => ids.has(id))),
+    agreeing,
+  }
+}
+
+// This follows the rules in NOTES.md.
+fn Model.check(edit self, batch: [i32]) -> Verdict {
+  @history.push(batch)
+  whole = @pattern(since: 0)
+  if whole.in_some.is_empty() {
+    return Verdict { in_use: @in_use, suspects: [], has_explanation: true }
+  }
+
+  if whole.in_all.is_empty() {
+    @blame_since = @history.size
+    alone = without(whole.in_some, whole.agreeing)
+    suspects = if alone.is_empty() { whole.in_some } else { alone }
+    return Verdict { in_use: @in_use, suspects, has_explanation: false }
+  }
+
+  later = @pattern(since: @blame_since)
+  var suspects = if later.in_some.is_empty() { copy whole.in_some } else { copy later.in_all }
+  if not later.in_some.is_empty() and suspects is [only] and not later.agreeing.has(only) {
+    @exclude(only)
+    @removed = (@removed + [only]).sorted()
+    suspects = []
+  }
+
+  Verdict { in_use: @in_use, suspects, has_explanation: true }
+}
+
+// The sensors whose large error would fail comparisons that have no other sensor in common.
+fn Model.identifiable(self) -> List<Int> {
+  usable = @usable()
+  @in_use.filter(id => {
+    telling = usable.filter(comparison => comparison.exposed.has(id)).map(each => each.ids())
+    not telling.is_empty() and @in_use.filter(other => telling.all(ids => ids.has(other))) == [id]
+  })
+}
+
+test "each report is what the model concludes, while evidence builds and fades" (seed: u64) {
+  var world = World.new(seed)
+  var model = Model.new(world.sensors), offsets = List.filled(world.sensors.size, i32(0))
+  for _ in 0..120 {
+    var batch = slow_batch(edit world)
+    id = world.pick_sensor()
+    match world.rng.below(100) {
+      0..=3 => offsets[id] = world.fault(5)
+      4..=7 => offsets.fill(0)
+      8..=9 => for _ in 0..between(edit world.rng, 1, 3) {
+        batch[world.pick_sensor()] += world.fault(11)
+      }
+      10 => {
+        world.monitor.exclude(id)
+        model.exclude(id)
+      }
+      11..=30 => {
+        world.monitor.restore(id)
+        model.restore(id)
+      }
+      else => {}
+    }
+
+    for at, offset in offsets { batch[at] += offset }
+    report = world.monitor.check(batch)
+    expect_report(report, world, batch, model.check(batch))
+    expect report.removed.list() == model.removed
+    expect report.identifiable.list()
+      == if report.suspects.is_empty() { model.identifiable() } else { [] }
+  }
+}
