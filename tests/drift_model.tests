@@ -166,7 +166,7 @@ fn Model.identifiable(self) -> List<Int> {
   })
 }
 
-test "each report is what the model concludes, while evidence builds and fades" (seed: u64) {
+fn run_against_model(seed: u64) {
   var world = World.new(seed)
   var model = Model.new(world.sensors), offsets = List.filled(world.sensors.size, i32(0))
   for _ in 0..120 {
@@ -196,4 +196,12 @@ test "each report is what the model concludes, while evidence builds and fades" 
     expect report.identifiable.list()
       == if report.suspects.is_empty() { model.identifiable() } else { [] }
   }
+}
+
+test "each report is what the model concludes, while evidence builds and fades" (seed: u64) {
+  run_against_model(seed)
+}
+
+test "a small fault gives no motion if the sensors in use are in a plane" {
+  run_against_model(66_958_529_101)
 }

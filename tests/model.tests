@@ -119,6 +119,7 @@ pub fn expect_report(report: Report, world: World, batch: [i32], verdict: Verdic
   do_cleared_span = not spanning_triples(sensors, cleared).is_empty()
   is_small = has_explanation
     and not suspects.is_empty()
+    and not spanning_triples(sensors, in_use).is_empty()
     and suspects.all(id => world.monitor.outlook(id) is :identifiable(_))
   match report.motion {
     :checked(motion) | :unchecked(motion) => {
