@@ -20,7 +20,7 @@
 - Once one sensor would explain all of the evidence again, the suspects are those that explain the later part. If that part shows no fault, they're all the sensors in broken equations.
 - A degraded motion leaves the suspects out if the rest span all three axes. Otherwise it includes them if each is identifiable and would explain the fault by itself, since the fault must then be small. Otherwise the motion is unavailable.
 - When no one sensor explains a fault, nobody is removed. The suspects are then the sensors in broken equations that agree with no three others, or all of those in broken equations if each agrees with some three.
-- While there are suspects, no further failure is reported as identifiable. `outlook` ignores suspects, and answers for a lone failure among the sensors in use.
+- While there are suspects, no further failure is reported as identifiable. Nor is one while the evidence of a fault that no one sensor explained is so near a limit that one batch's noise could bring its suspects back. `outlook` ignores both, and answers for a lone failure among the sensors in use.
 - The fit weights all sensors alike, whatever their noise, and is rounded to the nearest count.
 - Setup refuses more than eight sensors, sensors that don't span all three axes, and a sensor whose `bias + wander` is less than its `noise`.
 - A batch of the wrong size, or a sensor's number that's out of range, is the caller's bug and panics.

@@ -50,6 +50,11 @@ pub fn Evidence.add(edit self, equation: Equation, residual: Residual) -> Bool {
   residual > equation.noise_limit or -residual > equation.noise_limit
 }
 
+// Whether one more residual could break the equation without being beyond the noise.
+pub fn Evidence.is_near_limit(self, equation: Equation) -> Bool {
+  max(@rise, @fall) + equation.noise_limit - equation.bias_limit > equation.wander_limit
+}
+
 // On an i128, this takes far fewer instructions than `max` does.
 fn at_least_zero(n: i128) -> i128 {
   claim result == max(n, 0)

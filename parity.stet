@@ -57,7 +57,8 @@ pub data Report {
   excluded: SensorSet,
 
   // The sensors whose failure could be identified if it came next. This is empty while there are
-  // suspects, since that failure would be a second one at the same time.
+  // suspects, or while noise could bring an old fault's suspects back in the next batch, since that
+  // failure would be a second one at the same time.
   identifiable: SensorSet,
 }
 
@@ -250,7 +251,7 @@ pub fn Monitor.check(edit self, readings: [i32]) -> Report {
     suspects,
     removed: @removed,
     excluded: SensorSet.first(@sensors.size).difference(@in_use).difference(@removed),
-    identifiable: if suspects.is_empty() {
+    identifiable: if suspects.is_empty() and not @could_relapse() {
       @plans[@in_use.bits].identifiable
     } else {
       SensorSet {}
@@ -388,6 +389,17 @@ fn are_alike(equations: [Equation], in_use: SensorSet, a: [Evidence], b: [Eviden
   }
 
   true
+}
+
+// Whether older evidence is so near a limit that good readings could break an equation again.
+fn Monitor.could_relapse(self) -> Bool {
+  if not @has_older_evidence { return false }
+  for at, equation in @equations {
+    if not @in_use.has_all(equation.involved) { continue }
+    if @evidence[at] != @recent[at] and @evidence[at].is_near_limit(equation) { return true }
+  }
+
+  false
 }
 
 fn Monitor.motion(self, diagnosis: Diagnosis, batch: Batch) -> Motion {

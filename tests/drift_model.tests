@@ -83,27 +83,39 @@ fn Model.drift(self, id: Int) -> DriftLimit {
   @sensors[id].drift else DriftLimit { bias: @sensors[id].noise, wander: 0 }
 }
 
-// Whether the last batch is beyond the limits, or else a run that ends with it and starts no
-// earlier than `since`.
-fn Model.is_beyond_limits(self, comparison: Comparison, since: Int) -> Bool {
-  last = comparison.total(id => @history[@history.size - 1][id])
-  if last.abs() > comparison.most(id => @sensors[id].noise) { return true }
-
+// The most by which a run of batches exceeds the biases, upward if the sign is 1 or downward if
+// it's -1. The run ends with the last batch, and starts no earlier than `since`.
+fn Model.worst_run(self, comparison: Comparison, since: Int, sign: Int) -> i128 {
   start = max(since, comparison.ids().map(id => @in_use_since[id]).max() else 0)
   bias = comparison.most(id => @drift(id).bias)
-  wander = comparison.most(id => @drift(id).wander)
-  for sign in [1, -1] {
-    var excess: i128 = 0
-    for from in reverse start..@history.size {
-      excess += sign * comparison.total(id => @history[from][id]) - bias
-      if excess > wander { return true }
+  var excess: i128 = 0, worst: i128 = 0, ceiling = i128(1) << 120
+  for from in reverse start..@history.size {
+    excess += sign * comparison.total(id => @history[from][id]) - bias
+    worst = max(worst, min(excess, ceiling))
 
-      // Whatever came before counts for at most twice the wander.
-      if excess + 2 * wander <= wander { break }
-    }
+    // Whatever came before counts for at most twice the wander.
+    ceiling = min(ceiling, excess + 2 * @wander(comparison))
+    if ceiling <= worst { break }
   }
 
-  false
+  worst
+}
+
+fn Model.wander(self, comparison: Comparison) -> i128 { comparison.most(id => @drift(id).wander) }
+
+fn Model.is_beyond_limits(self, comparison: Comparison, since: Int) -> Bool {
+  last = comparison.total(id => @history[@history.size - 1][id])
+  last.abs() > comparison.most(id => @sensors[id].noise)
+    or [1, -1].any(sign => @worst_run(comparison, since, sign) > @wander(comparison))
+}
+
+// Whether an unexplained fault still counts in this comparison, and one noisy batch could fail it.
+fn Model.could_relapse(self, comparison: Comparison) -> Bool {
+  wander = @wander(comparison)
+  whole = [1, -1].map(sign => min(@worst_run(comparison, 0, sign), 2 * wander))
+  later = [1, -1].map(sign => min(@worst_run(comparison, @blame_since, sign), 2 * wander))
+  step = comparison.most(id => Int(@sensors[id].noise) - @drift(id).bias)
+  whole != later and whole.any(excess => excess + step > wander)
 }
 
 // The sensors in use that are in some failed comparison, in all of them, or exposed in a passed
@@ -160,6 +172,7 @@ fn Model.check(edit self, batch: [i32]) -> Verdict {
 // The sensors whose large error would fail comparisons that have no other sensor in common.
 fn Model.identifiable(self) -> List<Int> {
   usable = @usable()
+  if usable.any(comparison => @could_relapse(comparison)) { return [] }
   @in_use.filter(id => {
     telling = usable.filter(comparison => comparison.exposed.has(id)).map(each => each.ids())
     not telling.is_empty() and @in_use.filter(other => telling.all(ids => ids.has(other))) == [id]

@@ -87,6 +87,19 @@ test "once a glitch has faded, one large error removes a sensor at once" {
   expect report.removed.list() == [1] and has_true_motion(report)
 }
 
+test "as a glitch fades, no failure is called identifiable until it would be identified" {
+  var monitor = monitor_of(5)
+  var report = monitor.check(glitch)
+  while report.identifiable.is_empty() { report = monitor.check(correct) }
+  expect report.identifiable == SensorSet.first(5)
+
+  // The other sensors' noise adds to what's left of the glitch's evidence.
+  (bad, signs) = (each(0..5), each(0..32))
+  var batch = List.filled_by(5, id => correct[id] + if (signs >> id) & 1 == 1 { 49 } else { -49 })
+  batch[bad] = 1_000_000
+  expect monitor.check(batch).removed.list() == [bad]
+}
+
 test "while one of five sensors drifts after a glitch, no other is the only suspect" {
   var monitor = monitor_of(5)
   _ = monitor.check(glitch)

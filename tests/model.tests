@@ -227,6 +227,23 @@ test "after a fault that no one sensor explains, one bad sensor gets no other re
   }
 }
 
+test "after a fault that no one sensor explains, an identifiable error is identified" (seed: u64) {
+  var world = World.new(seed)
+  if confuse(edit world) is none { return }
+  for _ in 0..200 {
+    report = world.monitor.check(world.good_batch())
+
+    // This tries a failure in the next batch, without making it part of the run.
+    var fork = copy world
+    bad = world.pick_sensor()
+    if not report.identifiable.has(bad) { continue }
+    :identifiable(size) = fork.monitor.outlook(bad) else panic("the report and the outlook differ")
+    var batch = fork.good_batch()
+    batch[bad] = i32(fork.ideal(bad) + size.error)
+    expect fork.monitor.check(batch).status(bad) == :removed
+  }
+}
+
 test "after a fault that no one sensor explains, a drift is still identified" (seed: u64) {
   var world = World.new(seed)
   if confuse(edit world) is none { return }
