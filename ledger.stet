@@ -1,0 +1,78 @@
+// The claims in parity.stet are written in terms of these definitions, which are never compiled.
+part of parity
+
+// The equations and the sensors in use, with either all of the evidence or just the recent part.
+spec data Ledger { equations: [Equation], in_use: SensorSet, evidence: [Evidence] }
+
+spec fn Monitor.overall(self) -> Ledger {
+  Ledger { equations: @equations, in_use: @in_use, evidence: @evidence }
+}
+
+spec fn Monitor.lately(self) -> Ledger {
+  Ledger { ..@overall(), evidence: if @has_older_evidence { @recent } else { @evidence } }
+}
+
+spec fn Ledger.is_blank(self) -> Bool {
+  every evidence in @evidence { evidence == Evidence {} }
+}
+
+// Whether the equation at this position has only sensors that are in use, and the batch breaks it.
+spec fn Ledger.breaks(self, at: Int, batch: Batch) -> Bool {
+  0 <= at < min(@equations.size, @evidence.size)
+    and @in_use.has_all(@equations[at].involved)
+    and @evidence[at].is_broken_by(@equations[at], @equations[at].residual(batch))
+}
+
+// Whether the batch can leave the equation at this position with the given evidence.
+spec fn Ledger.may_become(self, at: Int, batch: Batch, next: Evidence) -> Bool {
+  0 <= at < min(@equations.size, @evidence.size)
+    and (not @in_use.has_all(@equations[at].involved)
+      or next == Evidence {}
+      or next.follows(@evidence[at], @equations[at], @equations[at].residual(batch)))
+}
+
+spec fn Ledger.sees_fault(self, batch: Batch) -> Bool {
+  any at in 0..@equations.size { @breaks(at, batch) }
+}
+
+// Whether the sensor is in use, and all the equations that leave it out hold.
+spec fn Ledger.explains(self, id: SensorId, batch: Batch) -> Bool {
+  @in_use.has(id) and every at in 0..@equations.size {
+    if @breaks(at, batch) { @equations[at].involved.has(id) }
+  }
+}
+
+// Whether there's a fault that no one sensor explains.
+spec fn Ledger.is_unexplained(self, batch: Batch) -> Bool {
+  @sees_fault(batch) and every id: SensorId { not @explains(id, batch) }
+}
+
+// Whether the sensor is exposed in an equation that holds.
+spec fn Ledger.vouches_for(self, id: SensorId, batch: Batch) -> Bool {
+  any at in 0..@equations.size { @vouches_at(at, id, batch) }
+}
+
+spec fn Ledger.vouches_at(self, at: Int, id: SensorId, batch: Batch) -> Bool {
+  0 <= at < min(@equations.size, @evidence.size)
+    and @in_use.has_all(@equations[at].involved)
+    and not @breaks(at, batch)
+    and @equations[at].exposed.has(id)
+}
+
+// Whether there's no fault, another sensor explains it, or an equation vouches for this sensor.
+spec fn Ledger.clears(self, id: SensorId, batch: Batch) -> Bool {
+  not @sees_fault(batch)
+    or @vouches_for(id, batch)
+    or any other: SensorId { other != id and @explains(other, batch) }
+}
+
+// Whether these are the findings that the batch gives.
+spec fn Ledger.finds(self, batch: Batch, findings: Findings) -> Bool {
+  @in_use.has_all(findings.implicated)
+    and findings.implicated.is_empty() != @sees_fault(batch)
+    and (findings.implicated.is_empty() or findings.implicated.has_all(findings.explaining))
+    and every id: SensorId {
+      findings.explaining.has(id) == @explains(id, batch)
+        and findings.vouched_for.has(id) == @vouches_for(id, batch)
+    }
+}
