@@ -23,12 +23,15 @@ spec fn Ledger.breaks(self, at: Int, batch: Batch) -> Bool {
     and @evidence[at].is_broken_by(@equations[at], @equations[at].residual(batch))
 }
 
-// Whether the batch can leave the equation at this position with the given evidence.
-spec fn Ledger.may_become(self, at: Int, batch: Batch, next: Evidence) -> Bool {
-  0 <= at < min(@equations.size, @evidence.size)
-    and (not @in_use.has_all(@equations[at].involved)
-      or next == Evidence {}
-      or next.follows(@evidence[at], @equations[at], @equations[at].residual(batch)))
+// Whether the batch turns the evidence of each equation that's in use into the next evidence.
+spec fn Ledger.becomes(self, batch: Batch, next: [Evidence]) -> Bool {
+  @evidence.size == @equations.size
+    and next.size == @equations.size
+    and every at, equation in @equations {
+      if @in_use.has_all(equation.involved) {
+        next[at].follows(@evidence[at], equation, equation.residual(batch))
+      }
+    }
 }
 
 spec fn Ledger.sees_fault(self, batch: Batch) -> Bool {

@@ -207,11 +207,16 @@ pub fn Monitor.check(edit self, readings: [i32]) -> Report {
     }
   }
 
-  // A fault that no one sensor explains removes nobody, and nothing else makes evidence older.
+  // Every batch adds to the whole evidence, and none clears it.
+  claim overall.becomes(pad(readings), @evidence)
+
+  // A fault that no one sensor explains removes nobody, and clears the recent evidence. Any other
+  // batch adds to that too, and makes none of it older.
   claim if overall.is_unexplained(pad(readings)) {
     @in_use == old @in_use and @lately().is_blank()
   } else {
-    old @has_older_evidence or not @has_older_evidence
+    lately.becomes(pad(readings), @lately().evidence)
+      and (old @has_older_evidence or not @has_older_evidence)
   }
 
   // These carry the proofs in proved.stet from one batch to the next.
@@ -225,10 +230,6 @@ pub fn Monitor.check(edit self, readings: [i32]) -> Report {
     recent: @recent,
     has_older_evidence: @has_older_evidence,
   })
-
-  claim every at in 0..@equations.size {
-    lately.may_become(at, pad(readings), @lately().evidence[at])
-  }
 
   batch = pad(readings)
   proof recent_shows_no_more(self, batch)
@@ -271,6 +272,11 @@ pub fn Monitor.outlook(self, id: SensorId) -> Outlook {
 pub fn Monitor.exclude(edit self, id: SensorId) {
   require id < @sensor_count()
 
+  claim identical(self, Monitor { ..old self, in_use: @in_use })
+  claim every other: SensorId {
+    @in_use.has(other) == ((old @in_use).has(other) and other != id)
+  }
+
   @in_use = @in_use.difference(SensorSet.only(id))
 }
 
@@ -278,6 +284,29 @@ pub fn Monitor.exclude(edit self, id: SensorId) {
 // nothing to a sensor that's in use.
 pub fn Monitor.restore(edit self, id: SensorId) {
   require id < @sensor_count()
+
+  claim if (old @in_use).has(id) { identical(self, old self) }
+  claim identical(self, Monitor {
+    ..old self,
+    in_use: @in_use,
+    removed: @removed,
+    evidence: @evidence,
+    recent: @recent,
+  })
+
+  claim every other: SensorId {
+    @in_use.has(other) == ((old @in_use).has(other) or other == id)
+      and @removed.has(other) == ((old @removed).has(other) and other != id)
+  }
+
+  // The evidence of equations that leave it out is kept, so no other sensor's fault is forgotten.
+  claim every at, equation in @equations {
+    if equation.involved.has(id) and not (old @in_use).has(id) {
+      @evidence[at] == Evidence {} and @recent[at] == Evidence {}
+    } else {
+      @evidence[at] == (old @evidence)[at] and @recent[at] == (old @recent)[at]
+    }
+  }
 
   if @in_use.has(id) { return }
   @in_use = @in_use.union(SensorSet.only(id))
@@ -314,13 +343,13 @@ fn Monitor.diagnose(edit self, batch: Batch) -> Diagnosis {
     }
   }
 
+  claim overall.becomes(batch, @evidence)
   claim if result is :several_faults(_) {
     @lately().is_blank()
   } else {
-    old @has_older_evidence or not @has_older_evidence
+    lately.becomes(batch, @lately().evidence)
+      and (old @has_older_evidence or not @has_older_evidence)
   }
-
-  claim every at in 0..@equations.size { lately.may_become(at, batch, @lately().evidence[at]) }
 
   proof recent_shows_no_more(self, batch)
   findings = examine(@equations, @in_use, edit @evidence, batch)

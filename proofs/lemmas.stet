@@ -337,9 +337,8 @@ proof fn stays_sound(
     is_sound(before, good, history, time)
   require after.sensors == before.sensors, after.equations == before.equations
   require after.in_use.has_all(good), after.removed.intersection(good).is_empty()
-  require every at in 0..before.equations.size {
-    before.lately().may_become(at, pad(history[time].readings), after.lately().evidence[at])
-  }
+  require after.lately().is_blank()
+    or before.lately().becomes(pad(history[time].readings), after.lately().evidence)
 
   claim is_sound(after, good, history, time + 1)
 
