@@ -1,6 +1,6 @@
 // Matches the pattern of broken equations to a culprit.
 import ./equation { Equation }
-import ./sensor_set { SensorId, SensorSet }
+import ./sensor_set { SensorId, SensorSet, max_sensors }
 
 // What the equations have shown about one batch.
 pub data Findings {
@@ -14,6 +14,13 @@ pub type Diagnosis =
   | culprit(SensorSet)         // Just this one sensor is to blame.
   | unresolved(SensorSet)      // A fault in any one of these would explain the readings.
   | several_faults(SensorSet)  // No one sensor explains the readings, and these are suspected.
+
+pub spec fn Diagnosis.named(self) -> SensorSet {
+  match self {
+    :consistent => SensorSet {}
+    :culprit(named) | :unresolved(named) | :several_faults(named) => named
+  }
+}
 
 pub fn Findings.new(in_use: SensorSet) -> Findings {
   Findings { implicated: SensorSet {}, explaining: in_use, vouched_for: SensorSet {} }
@@ -37,6 +44,24 @@ pub fn Findings.diagnosis(self) -> Diagnosis {
     :unresolved(suspects) => suspects == @explaining and not suspects.is_empty()
     :several_faults(suspects) =>
       @explaining.is_empty() and @implicated.has_all(suspects) and not suspects.is_empty()
+  }
+
+  claim if result is :several_faults(suspects) {
+    suspects
+      == if @vouched_for.has_all(@implicated) {
+        @implicated
+      } else {
+        @implicated.difference(@vouched_for)
+      }
+  }
+
+  // A sensor that's the only explanation isn't left unresolved, unless an equation vouches for it.
+  claim if result is :unresolved(suspects) {
+    every id: SensorId {
+      if suspects.has(id) {
+        @vouched_for.has(id) or any other in 0..max_sensors { other != id and suspects.has(other) }
+      }
+    }
   }
 
   claim if result is :culprit(culprit) {

@@ -50,6 +50,11 @@ spec fn Ledger.is_unexplained(self, batch: Batch) -> Bool {
   @sees_fault(batch) and every id: SensorId { not @explains(id, batch) }
 }
 
+// Whether the sensor is in an equation that the batch breaks.
+spec fn Ledger.implicates(self, id: SensorId, batch: Batch) -> Bool {
+  any at in 0..@equations.size { @breaks(at, batch) and @equations[at].involved.has(id) }
+}
+
 // Whether the sensor is exposed in an equation that holds.
 spec fn Ledger.vouches_for(self, id: SensorId, batch: Batch) -> Bool {
   any at in 0..@equations.size { @vouches_at(at, id, batch) }
@@ -66,7 +71,24 @@ spec fn Ledger.vouches_at(self, at: Int, id: SensorId, batch: Batch) -> Bool {
 spec fn Ledger.clears(self, id: SensorId, batch: Batch) -> Bool {
   not @sees_fault(batch)
     or @vouches_for(id, batch)
-    or any other: SensorId { other != id and @explains(other, batch) }
+    or any other in 0..max_sensors { other != id and @explains(other, batch) }
+}
+
+// Whether the batch gets this sensor suspected or removed, by the rules in NOTES.md.
+spec fn is_named(overall: Ledger, lately: Ledger, id: SensorId, batch: Batch) -> Bool {
+  if overall.is_unexplained(batch) {
+    overall.stands_alone(id, batch)
+      or (overall.implicates(id, batch)
+        and every other in 0..max_sensors { not overall.stands_alone(other, batch) })
+  } else if lately.sees_fault(batch) {
+    lately.explains(id, batch)
+  } else {
+    overall.implicates(id, batch)
+  }
+}
+
+spec fn Ledger.stands_alone(self, id: SensorId, batch: Batch) -> Bool {
+  @implicates(id, batch) and not @vouches_for(id, batch)
 }
 
 // Whether these are the findings that the batch gives.
@@ -76,6 +98,7 @@ spec fn Ledger.finds(self, batch: Batch, findings: Findings) -> Bool {
     and (findings.implicated.is_empty() or findings.implicated.has_all(findings.explaining))
     and every id: SensorId {
       findings.explaining.has(id) == @explains(id, batch)
+        and findings.implicated.has(id) == @implicates(id, batch)
         and findings.vouched_for.has(id) == @vouches_for(id, batch)
     }
 }

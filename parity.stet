@@ -179,7 +179,10 @@ pub fn Monitor.check(edit self, readings: [i32]) -> Report {
     result.motion != :unavailable
   }
 
+  // Each sensor has one status.
   claim result.healthy.union(result.suspects) == @in_use and result.removed == @removed
+  claim result.healthy == @in_use.difference(result.suspects)
+  claim result.excluded == SensorSet.first(@sensors.size).difference(@in_use).difference(@removed)
 
   // A fault is reported just when an equation is broken, however old the evidence is.
   spec overall = (old self).overall()
@@ -193,6 +196,17 @@ pub fn Monitor.check(edit self, readings: [i32]) -> Report {
     if overall.clears(id, pad(readings)) or lately.clears(id, pad(readings)) {
       @in_use.has(id) == (old @in_use).has(id)
     }
+  }
+
+  // Any other is removed, unless no one sensor explains all of the evidence.
+  claim every id: SensorId {
+    if not (overall.is_unexplained(pad(readings)) or lately.clears(id, pad(readings))) {
+      not @in_use.has(id)
+    }
+  }
+
+  claim every id: SensorId {
+    result.suspects.has(id) == (@in_use.has(id) and is_named(overall, lately, id, pad(readings)))
   }
 
   // If two sensors explain the fault, both are suspects, and nobody is removed.
@@ -336,11 +350,21 @@ fn Monitor.diagnose(edit self, batch: Batch) -> Diagnosis {
     }
   }
 
+  claim every id: SensorId {
+    result.named().has(id) == is_named(overall, lately, id, batch)
+  }
+
   // A culprit is the only explanation, and no equation vouches for it.
   claim if result is :culprit(culprit) {
     every id: SensorId {
       if culprit.has(id) { not lately.clears(id, batch) }
     }
+  }
+
+  claim every id: SensorId {
+    overall.is_unexplained(batch)
+      or lately.clears(id, batch)
+      or (result is :culprit(culprit) and culprit.has(id))
   }
 
   claim overall.becomes(batch, @evidence)
@@ -396,6 +420,12 @@ fn examine(
     invariant every later in at..evidence.size { evidence[later] == (old evidence)[later] }
     invariant every id: SensorId {
       findings.vouched_for.has(id) == any done in 0..at { ledger.vouches_at(done, id, batch) }
+    }
+
+    invariant every id: SensorId {
+      findings.implicated.has(id) == any done in 0..at {
+        ledger.breaks(done, batch) and equations[done].involved.has(id)
+      }
     }
 
     if not in_use.has_all(equation.involved) { continue }

@@ -52,6 +52,16 @@ proof fn diagnosis_fits(ledger: Ledger, batch: Batch, findings: Findings) {
       if culprit.has(id) { not ledger.clears(id, batch) }
     }
   }
+
+  claim every id: SensorId {
+    ledger.is_unexplained(batch)
+      or ledger.clears(id, batch)
+      or (findings.diagnosis() is :culprit(culprit) and culprit.has(id))
+  }
+
+  claim every id: SensorId {
+    findings.diagnosis().named().has(id) == is_named(ledger, ledger, id, batch)
+  }
 }
 
 spec fn run_residual(
