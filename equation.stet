@@ -38,6 +38,7 @@ pub fn derive_equations(sensors: [Sensor], min_volume: MinVolume) -> List<Equati
   claim result.size <= max_equations
   claim every equation in result { not equation.involved.is_empty() }
   claim every equation in result { equation.is_parity_of(sensors) }
+  claim every equation in result { equation.is_well_formed() }
   claim has_every_group(result, sensors, min_volume)
 
   var equations = List<Equation>()
@@ -74,7 +75,7 @@ fn Equation.new(sensors: [Sensor], ids: Group, min_volume: MinVolume) -> Equatio
   require ids[3] < sensors.size
 
   claim result.is_parity_of(sensors) and result.is_for(sensors, ids, min_volume)
-  claim result.involved.has_all(result.exposed)
+  claim result.involved.has_all(result.exposed) and result.is_well_formed()
 
   (a, b, c, d) = (ids[0], ids[1], ids[2], ids[3])
   (p, q) = (sensors[a].direction, sensors[b].direction)
@@ -134,6 +135,22 @@ pub spec fn Equation.is_parity_of(self, sensors: [Sensor]) -> Bool {
       == @terms.sum(term => term.weight.abs() * sensors[term.sensor].drift_limit().bias)
     and @wander_limit
       == @terms.sum(term => term.weight.abs() * sensors[term.sensor].drift_limit().wander)
+}
+
+// Whether the terms are of four different sensors, and only those with a weight are involved.
+pub spec fn Equation.is_well_formed(self) -> Bool {
+  @terms[0].sensor < @terms[1].sensor < @terms[2].sensor < @terms[3].sensor
+    and @involved.has_all(@exposed)
+    and every id in 0..max_sensors { @involved.has(id) == (@weight_of(id) != 0) }
+}
+
+pub spec fn Equation.weight_of(self, id: Int) -> Int {
+  @terms.sum(term => if term.sensor == id { term.weight } else { 0 })
+}
+
+// Whether this equation is among sensors in use, and gives this one a large weight.
+pub spec fn Equation.exposes(self, in_use: SensorSet, id: SensorId) -> Bool {
+  in_use.has_all(@involved) and @exposed.has(id)
 }
 
 // Whether three sensors exist and span all three axes.

@@ -15,7 +15,7 @@ import ./equation {
 }
 import ./estimator { has_solid_triple }
 import ./evidence { Evidence }
-import ./outlook
+import ./outlook { is_identifiable, is_true_outlook }
 import ./plan { Plan }
 import ./sensor
 import ./sensor_set
@@ -101,6 +101,7 @@ pub type Monitor {
   claim every equation in @equations {
     not equation.involved.is_empty() and equation.is_parity_of(@sensors)
   }
+  claim every equation in @equations { equation.is_well_formed() }
   claim @plans.size == 1 << @sensors.size and @in_use.bits < @plans.size
   claim @in_use.intersection(@removed).is_empty()
   claim if @has_older_evidence {
@@ -109,6 +110,11 @@ pub type Monitor {
   claim every chosen: SensorSet {
     if chosen.bits < @plans.size {
       (@plans[chosen.bits].estimator is not none) == has_solid_triple(@sensors, chosen, @min_volume)
+    }
+  }
+  claim every chosen: SensorSet {
+    if chosen.bits < @plans.size {
+      @plans[chosen.bits].has_outlooks(@sensors.size, @equations, chosen)
     }
   }
 
@@ -221,6 +227,14 @@ pub fn Monitor.check(edit self, readings: [i32]) -> Report {
     }
   }
 
+  claim every id: SensorId {
+    result.identifiable.has(id)
+      == (result.suspects.is_empty()
+        and not @could_relapse()
+        and @in_use.has(id)
+        and is_identifiable(@equations, @in_use, id))
+  }
+
   // Every batch adds to the whole evidence, and none clears it.
   claim overall.becomes(pad(readings), @evidence)
 
@@ -277,6 +291,8 @@ pub fn Monitor.check(edit self, readings: [i32]) -> Report {
 // What would happen if this sensor failed while the others in use stayed within their limits.
 pub fn Monitor.outlook(self, id: SensorId) -> Outlook {
   require id < @sensor_count()
+
+  claim is_true_outlook(result, @sensors[id], @equations, @in_use, id)
 
   outlook.outlook_for(@sensors, @equations, @in_use, id)
 }
@@ -452,6 +468,13 @@ fn are_alike(equations: [Equation], in_use: SensorSet, a: [Evidence], b: [Eviden
 
 // Whether older evidence is so near a limit that good readings could break an equation again.
 fn Monitor.could_relapse(self) -> Bool {
+  claim result
+    == (@has_older_evidence and any at, equation in @equations {
+      @in_use.has_all(equation.involved)
+        and @evidence[at] != @recent[at]
+        and @evidence[at].is_near_limit(equation)
+    })
+
   if not @has_older_evidence { return false }
   for at, equation in @equations {
     if not @in_use.has_all(equation.involved) { continue }

@@ -2,7 +2,7 @@
 // so that the batch that removes a sensor takes no longer than any other.
 import ./equation { Equation }
 import ./estimator { Estimator, has_solid_triple }
-import ./outlook { outlook_for }
+import ./outlook { is_checked, is_identifiable, outlook_for }
 import ./sensor { MinVolume, Sensor }
 import ./sensor_set { SensorSet, max_sensors }
 
@@ -19,11 +19,15 @@ pub fn Plan.new(
   min_volume: MinVolume,
 ) -> Plan {
   require sensors.size <= max_sensors
+  proved require every equation in equations { equation.is_well_formed() }
 
+  claim result.has_outlooks(sensors.size, equations, in_use)
   claim (result.estimator is not none) == has_solid_triple(sensors, in_use, min_volume)
 
   var identifiable = SensorSet {}, unchecked = SensorSet {}
   for id in 0..sensors.size {
+    invariant Plan { estimator: none, identifiable, unchecked }.has_outlooks(id, equations, in_use)
+
     if not in_use.has(id) { continue }
     match outlook_for(sensors, equations, in_use, id) {
       :identifiable(_) => identifiable = identifiable.union(SensorSet.only(id))
@@ -33,4 +37,14 @@ pub fn Plan.new(
   }
 
   Plan { estimator: Estimator.fit(sensors, in_use, min_volume), identifiable, unchecked }
+}
+
+// Whether the sets hold just the sensors whose outlooks they stand for.
+pub spec fn Plan.has_outlooks(self, count: Int, equations: [Equation], in_use: SensorSet) -> Bool {
+  every id in 0..max_sensors {
+    @identifiable.has(id)
+        == (id < count and in_use.has(id) and is_identifiable(equations, in_use, id))
+      and @unchecked.has(id)
+        == (id < count and in_use.has(id) and not is_checked(equations, in_use, id))
+  }
 }
