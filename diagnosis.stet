@@ -22,6 +22,10 @@ pub spec fn Diagnosis.named(self) -> SensorSet {
   }
 }
 
+pub spec fn Diagnosis.suspects(self) -> SensorSet {
+  if self is :unresolved(suspects) | :several_faults(suspects) { suspects } else { SensorSet {} }
+}
+
 pub fn Findings.new(in_use: SensorSet) -> Findings {
   Findings { implicated: SensorSet {}, explaining: in_use, vouched_for: SensorSet {} }
 }

@@ -15,6 +15,13 @@ type Gains = [Int; max_sensors]
 
 pub type Estimator { axes: [Gains; 3] }
 
+// Whether every other sensor has no gain.
+pub spec fn Estimator.uses_only(self, chosen: SensorSet) -> Bool {
+  every axis in 0..3 {
+    every id in 0..max_sensors { chosen.has(id) or @axes[axis][id] == 0 }
+  }
+}
+
 // Whether some three of the chosen sensors are far enough from lying in a plane.
 pub spec fn has_solid_triple(sensors: [Sensor], chosen: SensorSet, min_volume: MinVolume) -> Bool {
   any c in 0..min(sensors.size, max_sensors) {
@@ -55,6 +62,7 @@ pub fn Estimator.fit(sensors: [Sensor], chosen: SensorSet, min_volume: MinVolume
   require sensors.size <= max_sensors
 
   claim (result is not none) == has_solid_triple(sensors, chosen, min_volume)
+  claim if result is some(estimator) { estimator.uses_only(chosen) }
 
   if not spans(sensors, chosen, min_volume) { return none }
 

@@ -102,3 +102,46 @@ spec fn Ledger.finds(self, batch: Batch, findings: Findings) -> Bool {
         and findings.vouched_for.has(id) == @vouches_for(id, batch)
     }
 }
+
+// Whether the chosen sensors span all three axes, and the motion comes from them alone.
+spec fn Monitor.is_fit_to(self, motion: Vector, chosen: SensorSet, batch: Batch) -> Bool {
+  has_solid_triple(@sensors, chosen, @min_volume)
+    and chosen.bits < @plans.size
+    and @plans[chosen.bits].estimator is some(estimator)
+    and estimator.uses_only(chosen)
+    and motion == estimator.motion(batch)
+}
+
+spec fn Monitor.are_all_checked(self) -> Bool {
+  every id in 0..max_sensors { not @in_use.has(id) or is_checked(@equations, @in_use, id) }
+}
+
+spec fn Monitor.are_identifiable(self, chosen: SensorSet) -> Bool {
+  every id in 0..max_sensors {
+    not chosen.has(id) or is_identifiable(@equations, @in_use, id)
+  }
+}
+
+// Whether this is the motion that NOTES.md calls for, given the suspects.
+spec fn Monitor.is_right_motion(
+  self,
+  motion: Motion,
+  suspects: SensorSet,
+  is_unexplained: Bool,
+  batch: Batch,
+) -> Bool {
+  opaque
+
+  healthy = @in_use.difference(suspects)
+  do_healthy_span = has_solid_triple(@sensors, healthy, @min_volume)
+  is_small = not suspects.is_empty() and not is_unexplained and @are_identifiable(suspects)
+  match motion {
+    :checked(fit) => suspects.is_empty() and @are_all_checked() and @is_fit_to(fit, @in_use, batch)
+    :unchecked(fit) =>
+      suspects.is_empty() and not @are_all_checked() and @is_fit_to(fit, @in_use, batch)
+    :degraded(fit) if do_healthy_span => not suspects.is_empty() and @is_fit_to(fit, healthy, batch)
+    :degraded(fit) => is_small and @is_fit_to(fit, @in_use, batch)
+    :unavailable =>
+      not do_healthy_span and not (is_small and has_solid_triple(@sensors, @in_use, @min_volume))
+  }
+}

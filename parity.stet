@@ -15,7 +15,7 @@ import ./equation {
 }
 import ./estimator { has_solid_triple }
 import ./evidence { Evidence }
-import ./outlook { is_identifiable, is_true_outlook }
+import ./outlook { is_checked, is_identifiable, is_true_outlook }
 import ./plan { Plan }
 import ./sensor
 import ./sensor_set
@@ -113,6 +113,11 @@ pub type Monitor {
     }
   }
   claim every chosen: SensorSet {
+    if chosen.bits < @plans.size and @plans[chosen.bits].estimator is some(estimator) {
+      estimator.uses_only(chosen)
+    }
+  }
+  claim every chosen: SensorSet {
     if chosen.bits < @plans.size {
       @plans[chosen.bits].has_outlooks(@sensors.size, @equations, chosen)
     }
@@ -184,6 +189,14 @@ pub fn Monitor.check(edit self, readings: [i32]) -> Report {
   claim if result.suspects.is_empty() and has_solid_triple(@sensors, @in_use, @min_volume) {
     result.motion != :unavailable
   }
+
+  // The motion is fitted to sensors that span all three axes themselves, and is rightly labeled.
+  claim @is_right_motion(
+    result.motion,
+    result.suspects,
+    (old self).overall().is_unexplained(pad(readings)),
+    pad(readings),
+  )
 
   // Each sensor has one status.
   claim result.healthy.union(result.suspects) == @in_use and result.removed == @removed
@@ -274,6 +287,8 @@ pub fn Monitor.check(edit self, readings: [i32]) -> Report {
 
   // Only a sensor that's in use can be a suspect.
   prove @in_use.has_all(suspects) and @in_use.difference(suspects).union(suspects) == @in_use
+  prove @plans[@in_use.bits].has_outlooks(@sensors.size, @equations, @in_use)
+  prove every id: SensorId { not @in_use.has(id) or id < @sensors.size }
   Report {
     motion: @motion(diagnosis, batch),
     healthy: @in_use.difference(suspects),
@@ -485,11 +500,16 @@ fn Monitor.could_relapse(self) -> Bool {
 }
 
 fn Monitor.motion(self, diagnosis: Diagnosis, batch: Batch) -> Motion {
+  proved require @in_use.has_all(diagnosis.suspects())
+  proved require diagnosis.suspects().is_empty() == (diagnosis is :consistent | :culprit(_))
+
   claim result == :unavailable or has_solid_triple(@sensors, @in_use, @min_volume)
   claim if diagnosis is :consistent | :culprit(_)
       and has_solid_triple(@sensors, @in_use, @min_volume) {
     result != :unavailable
   }
+
+  claim @is_right_motion(result, diagnosis.suspects(), diagnosis is :several_faults(_), batch)
 
   plan = @plans[@in_use.bits]
   match diagnosis {

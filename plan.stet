@@ -23,6 +23,7 @@ pub fn Plan.new(
 
   claim result.has_outlooks(sensors.size, equations, in_use)
   claim (result.estimator is not none) == has_solid_triple(sensors, in_use, min_volume)
+  claim if result.estimator is some(estimator) { estimator.uses_only(in_use) }
 
   var identifiable = SensorSet {}, unchecked = SensorSet {}
   for id in 0..sensors.size {
