@@ -96,6 +96,12 @@ pub fn Estimator.motion(self, batch: Batch) -> Vector {
   Vector { x: apply(@axes[0], batch), y: apply(@axes[1], batch), z: apply(@axes[2], batch) }
 }
 
+pub proof fn others_have_no_effect(estimator: Estimator, chosen: SensorSet, a: Batch, b: Batch) {
+  require estimator.uses_only(chosen)
+  require every id in 0..max_sensors { not chosen.has(id) or a[id] == b[id] }
+  claim estimator.motion(a) == estimator.motion(b)
+}
+
 // Rounds to the nearest count.
 fn apply(gains: Gains, batch: Batch) -> Int {
   var sum: i128 = 1 << (gain_bits - 1)

@@ -6,14 +6,14 @@
 
 pub module
 
-part ledger, proved, proofs/lemmas
+part ledger, proved, proofs/lemmas, proofs/twins
 
 import ./diagnosis { Diagnosis, Findings }
 import ./equation {
   Batch, Equation, Group, Term, are_solid, derive_equations, has_every_group, has_group,
   max_equations, pad,
 }
-import ./estimator { has_solid_triple }
+import ./estimator { has_solid_triple, others_have_no_effect }
 import ./evidence { Evidence }
 import ./outlook { is_checked, is_identifiable, is_true_outlook }
 import ./plan { Plan }

@@ -147,3 +147,66 @@ internal fn run_after_unexplained_fault(
     proof if is_safe { stays_sound(before, monitor, good, history, time) }
   }
 }
+
+// Whether two monitors differ only in the evidence of equations that are out of use. Restoring a
+// sensor clears that before it's used again.
+spec fn are_twins(a: Monitor, b: Monitor) -> Bool {
+  a.sensors == b.sensors
+    and a.min_volume == b.min_volume
+    and a.equations == b.equations
+    and a.plans == b.plans
+    and a.in_use == b.in_use
+    and a.removed == b.removed
+    and a.overall().is_like(b.overall())
+    and a.lately().is_like(b.lately())
+}
+
+spec fn Ledger.is_like(self, other: Ledger) -> Bool {
+  @equations == other.equations
+    and @in_use == other.in_use
+    and @evidence.size == @equations.size
+    and other.evidence.size == @equations.size
+    and every at, equation in @equations {
+      if @in_use.has_all(equation.involved) { @evidence[at] == other.evidence[at] }
+    }
+}
+
+spec fn agree_on(chosen: SensorSet, a: Batch, b: Batch) -> Bool {
+  every id in 0..max_sensors { not chosen.has(id) or a[id] == b[id] }
+}
+
+// What a sensor that's out of use reads has no effect on this report, or on a later one.
+internal fn check_twins(
+  edit a: Monitor,
+  edit b: Monitor,
+  of_a: [i32],
+  of_b: [i32],
+) -> (Report, Report) {
+  proved require are_twins(a, b) and of_a.size == a.sensors.size and of_b.size == b.sensors.size
+  proved require agree_on(a.in_use, pad(of_a), pad(of_b))
+
+  claim result.0 == result.1 and are_twins(a, b)
+
+  spec (overall, lately) = (a.overall(), a.lately())
+  spec (overall_b, lately_b) = (b.overall(), b.lately())
+  proof like_ledgers_agree(overall, overall_b, pad(of_a), pad(of_b))
+  proof like_ledgers_agree(lately, lately_b, pad(of_a), pad(of_b))
+  (first, second) = (a.check(of_a), b.check(of_b))
+  proof sets_are_equal(a.in_use, b.in_use)
+  proof sets_are_equal(first.suspects, second.suspects)
+  prove a.overall().is_like(b.overall())
+  prove a.lately().is_like(b.lately())
+  proof twins_relapse_alike(a, b)
+  proof sets_are_equal(first.identifiable, second.identifiable)
+  proof twins_move_alike(
+    a,
+    b,
+    first.motion,
+    second.motion,
+    first.suspects,
+    overall.is_unexplained(pad(of_a)),
+    pad(of_a),
+    pad(of_b),
+  )
+  (first, second)
+}

@@ -1,0 +1,61 @@
+// The steps of the proof that sensors out of use have no effect.
+part of parity
+
+proof fn sets_are_equal(a: SensorSet, b: SensorSet) {
+  require every id: SensorId { a.has(id) == b.has(id) }
+  claim a == b
+}
+
+proof fn residuals_agree(equation: Equation, in_use: SensorSet, a: Batch, b: Batch) {
+  require equation.is_well_formed(), in_use.has_all(equation.involved), agree_on(in_use, a, b)
+  claim equation.residual(a) == equation.residual(b)
+}
+
+proof fn like_ledgers_agree(a: Ledger, b: Ledger, of_a: Batch, of_b: Batch) {
+  require a.is_like(b), agree_on(a.in_use, of_a, of_b)
+  require every equation in a.equations { equation.is_well_formed() }
+
+  claim every equation in a.equations {
+    if a.in_use.has_all(equation.involved) { equation.residual(of_a) == equation.residual(of_b) }
+  } by {
+    if a.in_use.has_all(equation.involved) { residuals_agree(equation, a.in_use, of_a, of_b) }
+  }
+
+  claim every at in 0..a.equations.size { a.breaks(at, of_a) == b.breaks(at, of_b) }
+  claim a.sees_fault(of_a) == b.sees_fault(of_b)
+  claim every id: SensorId { a.explains(id, of_a) == b.explains(id, of_b) }
+  claim every id: SensorId { a.implicates(id, of_a) == b.implicates(id, of_b) }
+  claim every id: SensorId { a.vouches_for(id, of_a) == b.vouches_for(id, of_b) }
+  claim every id: SensorId { a.clears(id, of_a) == b.clears(id, of_b) }
+  claim a.is_unexplained(of_a) == b.is_unexplained(of_b)
+}
+
+proof fn twins_relapse_alike(a: Monitor, b: Monitor) {
+  require are_twins(a, b)
+  claim a.could_relapse() == b.could_relapse()
+}
+
+proof fn twins_move_alike(
+  a: Monitor,
+  b: Monitor,
+  first: Motion,
+  second: Motion,
+  suspects: SensorSet,
+  is_unexplained: Bool,
+  of_a: Batch,
+  of_b: Batch,
+) {
+  require are_twins(a, b), agree_on(a.in_use, of_a, of_b)
+  require a.is_right_motion(first, suspects, is_unexplained, of_a)
+  require b.is_right_motion(second, suspects, is_unexplained, of_b)
+  claim first == second
+
+  healthy = a.in_use.difference(suspects)
+  if a.plans[a.in_use.bits].estimator is some(fit) {
+    others_have_no_effect(fit, a.in_use, of_a, of_b)
+  }
+
+  if a.plans[healthy.bits].estimator is some(fit) {
+    others_have_no_effect(fit, healthy, of_a, of_b)
+  }
+}
