@@ -6,7 +6,7 @@
 
 pub module
 
-part ledger, proved, proofs/lemmas, proofs/twins
+part flight, ledger, proved, proofs/lemmas, proofs/replay, proofs/twins
 
 import ./diagnosis { Diagnosis, Findings }
 import ./equation {

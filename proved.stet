@@ -2,54 +2,10 @@
 // motion, which the monitor never sees. Only proofs use this file.
 part of parity
 
-// A true motion has 20 bits of fraction, so an ideal reading has 40, and a count is this many
-// units.
-const whole_count = one * one
-
-data Sample { motion: [Int; 3], readings: List<i32> }
-
-// How far a reading is from an ideal sensor's.
-spec fn error(sensors: [Sensor], id: Int, sample: Sample) -> Int {
-  if not (0 <= id < sensors.size and id < sample.readings.size) { return 0 }
-  d = sensors[id].direction
-  sample.readings[id] * whole_count
-    - (d.x * sample.motion[0] + d.y * sample.motion[1] + d.z * sample.motion[2])
-}
-
-// The sum of a sensor's errors in history[from..to].
-spec fn run_error(sensors: [Sensor], id: Int, history: [Sample], from: Int, to: Int) -> Int {
-  decreases to - from
-
-  if not (0 <= from < to <= history.size) { return 0 }
-  error(sensors, id, history[from]) + run_error(sensors, id, history, from + 1, to)
-}
-
-// Whether a sensor stays within the limits that were declared for it.
-spec fn is_good(sensors: [Sensor], id: Int, history: [Sample]) -> Bool {
-  0 <= id < sensors.size
-    and (every sample in history {
-      error(sensors, id, sample).abs() <= sensors[id].noise * whole_count
-    })
-    and if sensors[id].drift is some(limit) {
-      every from in 0..history.size {
-        every to in from..=history.size {
-          run_error(sensors, id, history, from, to).abs()
-            <= ((to - from) * limit.bias + limit.wander) * whole_count
-        }
-      }
-    } else {
-      true
-    }
-}
-
 spec fn are_good(sensors: [Sensor], good: SensorSet, history: [Sample]) -> Bool {
   every id: SensorId {
-    if good.has(id) { is_good(sensors, id, history) }
+    if good.has(id) { is_good(sensors, id, history, 0, history.size) }
   }
-}
-
-spec fn is_complete(sensors: [Sensor], history: [Sample]) -> Bool {
-  sensors.size <= max_sensors and every sample in history { sample.readings.size == sensors.size }
 }
 
 spec fn is_scene(monitor: Monitor, good: SensorSet, history: [Sample]) -> Bool {
@@ -67,6 +23,43 @@ spec fn has_spare(sensors: [Sensor], good: SensorSet, min_volume: MinVolume) -> 
       has_solid_triple(sensors, good.difference(SensorSet.only(id)), min_volume)
     }
   }
+}
+
+// Checks the next batch of any flight. It doesn't matter what a sensor read before it was last
+// restored.
+internal fn Flight.check_good_sensors(edit self, good: SensorSet) -> Report {
+  require @time < @history.size
+
+  spec start = old self
+  spec in_use = start.monitor.in_use
+
+  // If all the sensors in use are good, none is removed or suspected.
+  claim if good == in_use and start.are_good_throughout(good, @time) {
+    result.healthy == in_use
+      and result.suspects.is_empty()
+      and result.removed == start.monitor.removed
+  }
+
+  // No good one is removed if there's at most one other in use, or the good ones have one to spare.
+  claim if start.are_good_lately(good, @time)
+      and (is_all_but_one(in_use, good)
+        or has_spare(start.monitor.sensors, good, start.monitor.min_volume)) {
+    @monitor.in_use.has_all(good) and result.removed.intersection(good).is_empty()
+  }
+
+  spec batch = pad(@history[@time].readings)
+  proof good_equations_hold(@monitor, @monitor.overall(), good, @history, @since, 0, @time)
+  proof good_equations_hold(
+    @monitor,
+    @monitor.lately(),
+    good,
+    @history,
+    @since,
+    @blame_since,
+    @time,
+  )
+  proof good_are_cleared(@monitor, good, batch)
+  @check()
 }
 
 // Sets up a monitor, checks each batch of the history, and returns the last report.
@@ -91,20 +84,19 @@ internal fn run(
     report.removed.intersection(good).is_empty()
   }
 
-  var monitor = Monitor.new(sensors, min_volume), last: Report? = none
-  proof starts_sound(monitor, good, history)
+  var flight = Flight.new(sensors, min_volume, history), last: Report? = none
   for time in 0..history.size {
-    // The good sensors' recent evidence always has room for whatever they go on to do.
-    invariant if is_safe { is_sound(monitor, good, history, time) }
+    invariant flight.time == time and flight.history == history
+    invariant flight.monitor.sensors == sensors and flight.monitor.min_volume == min_volume
+    invariant all.has_all(flight.monitor.in_use)
+    invariant if is_safe { flight.monitor.in_use.has_all(good) }
     invariant if good == all {
-      monitor.removed.is_empty() and not monitor.has_older_evidence
+      flight.monitor.in_use == all and flight.monitor.removed.is_empty()
     }
 
-    spec before = monitor
-    proof if is_safe { good_equations_hold(monitor, good, history, time) }
-    proof if is_safe { good_are_cleared(monitor, good, pad(history[time].readings)) }
-    last = monitor.check(history[time].readings)
-    proof if is_safe { stays_sound(before, monitor, good, history, time) }
+    proof good_in_part(sensors, good, history, flight.since, 0, time)
+    proof good_in_part(sensors, good, history, flight.since, flight.blame_since, time)
+    last = flight.check_good_sensors(good)
   }
 
   last
@@ -134,17 +126,26 @@ internal fn run_after_unexplained_fault(
   }
 
   _ = monitor.check(first)
-  proof starts_sound(monitor, good, history)
+  spec since: Since = [0; max_sensors]
+  spec var floor = 0
   for time in 0..history.size {
-    invariant if is_safe { is_sound(monitor, good, history, time) }
+    // The recent evidence is only of batches in which the good sensors were good.
+    invariant 0 <= floor <= time and monitor.lately().is_replay(history, since, floor, time)
+    invariant if is_safe { monitor.in_use.has_all(good) }
     invariant start.in_use.has_all(monitor.in_use)
     invariant if good == start.in_use { monitor.removed == start.removed }
 
     spec before = monitor
-    proof if is_safe { good_equations_hold(monitor, good, history, time) }
-    proof if is_safe { good_are_cleared(monitor, good, pad(history[time].readings)) }
+    spec batch = pad(history[time].readings)
+    proof good_in_part(monitor.sensors, good, history, since, floor, time)
+    proof good_equations_hold(monitor, monitor.lately(), good, history, since, floor, time)
+    proof good_are_cleared(monitor, good, batch)
     _ = monitor.check(history[time].readings)
-    proof if is_safe { stays_sound(before, monitor, good, history, time) }
+    proof if not before.overall().is_unexplained(batch) {
+      replay_goes_on(before.lately(), monitor.lately(), history, since, floor, time)
+    }
+
+    spec floor = if before.overall().is_unexplained(batch) { time + 1 } else { floor }
   }
 }
 

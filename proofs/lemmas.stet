@@ -3,23 +3,6 @@
 // for each good sensor, or the one bad sensor is in every equation that does break.
 part of parity
 
-// Whether the good sensors are in use, and nothing that they go on to do can break their equations.
-spec fn is_sound(monitor: Monitor, good: SensorSet, history: [Sample], time: Int) -> Bool {
-  monitor.in_use.has_all(good)
-    and monitor.removed.intersection(good).is_empty()
-    and every at in 0..monitor.equations.size {
-      if good.has_all(monitor.equations[at].involved) {
-        has_room(
-          monitor.lately().evidence[at],
-          monitor.equations[at],
-          monitor.sensors,
-          history,
-          time,
-        )
-      }
-    }
-}
-
 // Recent evidence is part of the whole, so it breaks no equation that the whole doesn't.
 proof fn recent_shows_no_more(monitor: Monitor, batch: Batch) {
   spec overall = monitor.overall()
@@ -74,34 +57,18 @@ spec fn run_residual(
   equation.terms.sum(term => term.weight * run_error(sensors, term.sensor, history, from, to))
 }
 
-// Whether this evidence and the run of residuals from `time` to `to` stay within the limit.
-spec fn fits(
-  evidence: Evidence,
+spec fn is_good_equation(
   equation: Equation,
   sensors: [Sensor],
   history: [Sample],
-  time: Int,
-  to: Int,
+  start: Int,
+  end: Int,
 ) -> Bool {
-  limit = ((to - time) * equation.bias_limit + equation.wander_limit) * whole_count
-  total = run_residual(equation, sensors, history, time, to)
-  evidence.rise * whole_count + total <= limit and evidence.fall * whole_count - total <= limit
-}
-
-spec fn has_room(
-  evidence: Evidence,
-  equation: Equation,
-  sensors: [Sensor],
-  history: [Sample],
-  time: Int,
-) -> Bool {
-  every to in time..=history.size { fits(evidence, equation, sensors, history, time, to) }
-}
-
-spec fn is_good_equation(equation: Equation, sensors: [Sensor], history: [Sample]) -> Bool {
   is_complete(sensors, history)
     and equation.is_parity_of(sensors)
-    and every term in equation.terms { term.weight == 0 or is_good(sensors, term.sensor, history) }
+    and every term in equation.terms {
+      term.weight == 0 or is_good(sensors, term.sensor, history, start, end)
+    }
 }
 
 proof fn scales(factor: Int, a: Int, b: Int, c: Int, d: Int, total: Int) {
@@ -164,8 +131,15 @@ proof fn residual_is_errors(equation: Equation, sensors: [Sensor], sample: Sampl
   )
 }
 
-proof fn residual_is_bounded(equation: Equation, sensors: [Sensor], history: [Sample], time: Int) {
-  require is_good_equation(equation, sensors, history), 0 <= time < history.size
+proof fn residual_is_bounded(
+  equation: Equation,
+  sensors: [Sensor],
+  history: [Sample],
+  start: Int,
+  time: Int,
+) {
+  require is_good_equation(equation, sensors, history, start, time + 1),
+    0 <= start <= time < history.size
   claim -equation.noise_limit
     <= equation.residual(pad(history[time].readings))
     <= equation.noise_limit
@@ -198,14 +172,42 @@ spec fn run_limit(declared: Sensor, length: Int) -> Int {
   (length * declared.drift_limit().bias + declared.drift_limit().wander) * whole_count
 }
 
-proof fn term_is_bounded(term: Term, sensors: [Sensor], history: [Sample], from: Int, to: Int) {
-  require term.sensor < sensors.size, 0 <= from <= to <= history.size
-  require term.weight == 0 or is_good(sensors, term.sensor, history)
+proof fn good_run_is_bounded(
+  sensors: [Sensor],
+  id: Int,
+  history: [Sample],
+  start: Int,
+  from: Int,
+  to: Int,
+) {
+  require is_good(sensors, id, history, start, to), start <= from <= to
+  decreases to - from
+  claim run_error(sensors, id, history, from, to).abs() <= run_limit(sensors[id], to - from)
+
+  if from < to {
+    good_run_is_bounded(sensors, id, history, start, from + 1, to)
+  }
+}
+
+proof fn term_is_bounded(
+  term: Term,
+  sensors: [Sensor],
+  history: [Sample],
+  start: Int,
+  from: Int,
+  to: Int,
+) {
+  require term.sensor < sensors.size, 0 <= start <= from <= to <= history.size
+  require term.weight == 0 or is_good(sensors, term.sensor, history, start, to)
   claim (term.weight * run_error(sensors, term.sensor, history, from, to)).abs()
     <= (
       (to - from) * (term.weight.abs() * sensors[term.sensor].drift_limit().bias)
         + term.weight.abs() * sensors[term.sensor].drift_limit().wander
     ) * whole_count
+
+  if term.weight != 0 {
+    good_run_is_bounded(sensors, term.sensor, history, start, from, to)
+  }
 
   weighted_bound(
     term.weight,
@@ -214,20 +216,23 @@ proof fn term_is_bounded(term: Term, sensors: [Sensor], history: [Sample], from:
   )
 }
 
-proof fn no_evidence_fits(
+proof fn run_is_bounded(
   equation: Equation,
   sensors: [Sensor],
   history: [Sample],
+  start: Int,
   from: Int,
   to: Int,
 ) {
-  require is_good_equation(equation, sensors, history), 0 <= from <= to <= history.size
-  claim fits(Evidence {}, equation, sensors, history, from, to)
+  require is_good_equation(equation, sensors, history, start, to),
+    0 <= start <= from <= to <= history.size
+  claim run_residual(equation, sensors, history, from, to).abs()
+    <= ((to - from) * equation.bias_limit + equation.wander_limit) * whole_count
 
-  term_is_bounded(equation.terms[0], sensors, history, from, to)
-  term_is_bounded(equation.terms[1], sensors, history, from, to)
-  term_is_bounded(equation.terms[2], sensors, history, from, to)
-  term_is_bounded(equation.terms[3], sensors, history, from, to)
+  term_is_bounded(equation.terms[0], sensors, history, start, from, to)
+  term_is_bounded(equation.terms[1], sensors, history, start, from, to)
+  term_is_bounded(equation.terms[2], sensors, history, start, from, to)
+  term_is_bounded(equation.terms[3], sensors, history, start, from, to)
   t = equation.terms
   scales(
     to - from,
@@ -256,114 +261,168 @@ proof fn run_starts_with_residual(
   residual_is_errors(equation, sensors, history[time])
 }
 
+proof fn excess_is_errors(
+  equation: Equation,
+  sensors: [Sensor],
+  history: [Sample],
+  is_up: Bool,
+  from: Int,
+  to: Int,
+) {
+  require is_complete(sensors, history),
+    equation.is_parity_of(sensors),
+    0 <= from <= to <= history.size
+  decreases to - from
+  claim (excess(equation, history, is_up, from, to) + (to - from) * equation.bias_limit)
+      * whole_count
+    == signed(is_up, run_residual(equation, sensors, history, from, to))
+
+  if from < to {
+    run_starts_with_residual(equation, sensors, history, from, to)
+    excess_is_errors(equation, sensors, history, is_up, from + 1, to)
+  }
+}
+
+proof fn good_level_is_low(
+  equation: Equation,
+  sensors: [Sensor],
+  history: [Sample],
+  is_up: Bool,
+  start: Int,
+  time: Int,
+) {
+  require is_good_equation(equation, sensors, history, start, time + 1),
+    0 <= start <= time < history.size
+  claim level(equation, history, is_up, start, time) + step(equation, history, is_up, time)
+    <= equation.wander_limit
+
+  prove every from in start..=time + 1 {
+    excess(equation, history, is_up, from, time + 1) <= equation.wander_limit
+  } by {
+    run_is_bounded(equation, sensors, history, start, from, time + 1)
+    excess_is_errors(equation, sensors, history, is_up, from, time + 1)
+  }
+
+  level_stays_low(equation, history, is_up, start, time, time + 1)
+  prove excess(equation, history, is_up, time + 1, time + 1) == 0
+}
+
 proof fn good_equation_holds(
   evidence: Evidence,
   equation: Equation,
   sensors: [Sensor],
   history: [Sample],
+  start: Int,
   time: Int,
 ) {
-  require is_good_equation(equation, sensors, history), 0 <= time < history.size
-  require has_room(evidence, equation, sensors, history, time)
+  require is_good_equation(equation, sensors, history, start, time + 1),
+    0 <= start <= time < history.size
+  require is_left_by(evidence, equation, history, start, time)
   claim not evidence.is_broken_by(equation, equation.residual(pad(history[time].readings)))
 
-  residual_is_bounded(equation, sensors, history, time)
-  run_starts_with_residual(equation, sensors, history, time, time + 1)
-  prove run_residual(equation, sensors, history, time + 1, time + 1) == 0
+  residual_is_bounded(equation, sensors, history, start, time)
+  good_level_is_low(equation, sensors, history, true, start, time)
+  good_level_is_low(equation, sensors, history, false, start, time)
 }
 
-proof fn room_is_kept(
-  before: Evidence,
-  after: Evidence,
-  equation: Equation,
+proof fn good_within(
   sensors: [Sensor],
+  id: Int,
   history: [Sample],
-  time: Int,
+  start: Int,
+  end: Int,
+  from: Int,
+  to: Int,
 ) {
-  require is_good_equation(equation, sensors, history), 0 <= time < history.size
-  require has_room(before, equation, sensors, history, time)
-  require after == Evidence {}
-    or after.follows(before, equation, equation.residual(pad(history[time].readings)))
-  claim has_room(after, equation, sensors, history, time + 1)
-
-  prove every to in time + 1..=history.size {
-    fits(after, equation, sensors, history, time + 1, to)
-  } by {
-    run_starts_with_residual(equation, sensors, history, time, to)
-    no_evidence_fits(equation, sensors, history, time + 1, to)
+  claim if is_good(sensors, id, history, start, end) and start <= from <= to <= end {
+    is_good(sensors, id, history, from, to)
   }
 }
 
-proof fn starts_sound(monitor: Monitor, good: SensorSet, history: [Sample]) {
-  require is_scene(monitor, good, history), monitor.in_use.has_all(good)
-  require monitor.lately().is_blank()
-  claim is_sound(monitor, good, history, 0)
-
-  prove every at in 0..monitor.equations.size {
-    if good.has_all(monitor.equations[at].involved) {
-      has_room(monitor.lately().evidence[at], monitor.equations[at], monitor.sensors, history, 0)
-    }
-  } by {
-    if good.has_all(monitor.equations[at].involved) {
-      prove every to in 0..=history.size {
-        fits(Evidence {}, monitor.equations[at], monitor.sensors, history, 0, to)
-      } by {
-        no_evidence_fits(monitor.equations[at], monitor.sensors, history, 0, to)
-      }
-    }
-  }
-}
-
-proof fn good_equations_hold(monitor: Monitor, good: SensorSet, history: [Sample], time: Int) {
-  require is_scene(monitor, good, history),
-    0 <= time < history.size,
-    is_sound(monitor, good, history, time)
-  claim every at in 0..monitor.equations.size {
-    if good.has_all(monitor.equations[at].involved) {
-      not monitor.lately().breaks(at, pad(history[time].readings))
-    }
-  } by {
-    if good.has_all(monitor.equations[at].involved) {
-      good_equation_holds(
-        monitor.lately().evidence[at],
-        monitor.equations[at],
-        monitor.sensors,
-        history,
-        time,
-      )
-    }
-  }
-}
-
-proof fn stays_sound(
-  before: Monitor,
-  after: Monitor,
+proof fn good_in_part(
+  sensors: [Sensor],
   good: SensorSet,
   history: [Sample],
+  since: Since,
+  floor: Int,
   time: Int,
 ) {
-  require is_scene(before, good, history),
-    0 <= time < history.size,
-    is_sound(before, good, history, time)
-  require after.sensors == before.sensors, after.equations == before.equations
-  require after.in_use.has_all(good), after.removed.intersection(good).is_empty()
-  require after.lately().is_blank()
-    or before.lately().becomes(pad(history[time].readings), after.lately().evidence)
+  require are_good(sensors, good, history), 0 <= floor <= time < history.size
+  require every id: SensorId { since[id] <= time }
+  claim are_good_since(sensors, good, history, since, floor, time + 1)
+}
 
-  claim is_sound(after, good, history, time + 1)
+proof fn equation_is_good(
+  equation: Equation,
+  sensors: [Sensor],
+  good: SensorSet,
+  history: [Sample],
+  since: Since,
+  floor: Int,
+  time: Int,
+) {
+  require is_complete(sensors, history),
+    equation.is_parity_of(sensors),
+    good.has_all(equation.involved)
+  require are_good_since(sensors, good, history, since, floor, time + 1), 0 <= floor <= time
+  require every id: SensorId { since[id] <= time }
 
-  prove every at in 0..after.equations.size {
-    if good.has_all(after.equations[at].involved) {
-      has_room(after.lately().evidence[at], after.equations[at], after.sensors, history, time + 1)
-    }
+  spec start = start_of(equation, since, floor)
+  claim 0 <= start <= time and is_good_equation(equation, sensors, history, start, time + 1)
+
+  prove every term in equation.terms {
+    term.weight == 0 or is_good(sensors, term.sensor, history, start, time + 1)
   } by {
-    if good.has_all(after.equations[at].involved) {
-      room_is_kept(
-        before.lately().evidence[at],
-        after.lately().evidence[at],
-        before.equations[at],
-        before.sensors,
+    good_within(
+      sensors,
+      term.sensor,
+      history,
+      max(since[term.sensor], floor),
+      time + 1,
+      start,
+      time + 1,
+    )
+  }
+}
+
+// Whether the batch breaks no equation that has only these sensors.
+spec fn Ledger.holds_among(self, good: SensorSet, batch: Batch) -> Bool {
+  every at in 0..@equations.size {
+    if good.has_all(@equations[at].involved) { not @breaks(at, batch) }
+  }
+}
+
+proof fn good_equations_hold(
+  monitor: Monitor,
+  ledger: Ledger,
+  good: SensorSet,
+  history: [Sample],
+  since: Since,
+  floor: Int,
+  time: Int,
+) {
+  require is_complete(monitor.sensors, history), 0 <= floor <= time < history.size
+  require every id: SensorId { since[id] <= time }
+  require ledger.equations == monitor.equations, ledger.is_replay(history, since, floor, time)
+
+  spec batch = pad(history[time].readings)
+  claim if are_good_since(monitor.sensors, good, history, since, floor, time + 1) {
+    ledger.holds_among(good, batch)
+  }
+
+  if are_good_since(monitor.sensors, good, history, since, floor, time + 1) {
+    prove every at, equation in ledger.equations {
+      if good.has_all(equation.involved) and ledger.in_use.has_all(equation.involved) {
+        not ledger.breaks(at, batch)
+      }
+    } by {
+      equation_is_good(equation, monitor.sensors, good, history, since, floor, time)
+      good_equation_holds(
+        ledger.evidence[at],
+        equation,
+        monitor.sensors,
         history,
+        start_of(equation, since, floor),
         time,
       )
     }
@@ -371,20 +430,24 @@ proof fn stays_sound(
 }
 
 proof fn good_are_cleared(monitor: Monitor, good: SensorSet, batch: Batch) {
-  require monitor.in_use.has_all(good),
-    SensorSet.first(monitor.sensors.size).has_all(monitor.in_use)
-  require is_all_but_one(monitor.in_use, good)
-    or has_spare(monitor.sensors, good, monitor.min_volume)
-  require every at in 0..monitor.equations.size {
-    if good.has_all(monitor.equations[at].involved) { not monitor.lately().breaks(at, batch) }
-  }
-
-  claim every id: SensorId {
-    if good.has(id) { monitor.lately().clears(id, batch) }
+  spec lately = monitor.lately()
+  claim if monitor.in_use.has_all(good)
+      and lately.holds_among(good, batch)
+      and (is_all_but_one(monitor.in_use, good)
+        or has_spare(monitor.sensors, good, monitor.min_volume)) {
+    every id: SensorId {
+      if good.has(id) { lately.clears(id, batch) }
+    }
   } by {
-    if good.has(id) {
+    prove every id: SensorId {
+      if good.has(id) { lately.clears(id, batch) }
+    } by {
       if is_all_but_one(monitor.in_use, good) {
-        bad_sensor_explains(monitor, good, id, batch)
+        prove every bad: SensorId {
+          if good.union(SensorSet.only(bad)).has_all(monitor.in_use) { lately.clears(id, batch) }
+        } by {
+          bad_sensor_explains(lately, good, bad, batch)
+        }
       } else {
         is_exposed_among_good(monitor, good, id)
         good_equation_vouches(monitor, good, id, batch)
@@ -393,21 +456,22 @@ proof fn good_are_cleared(monitor: Monitor, good: SensorSet, batch: Batch) {
   }
 }
 
-proof fn bad_sensor_explains(monitor: Monitor, good: SensorSet, id: SensorId, batch: Batch) {
-  require is_all_but_one(monitor.in_use, good), good.has(id)
-  require every at in 0..monitor.equations.size {
-    if good.has_all(monitor.equations[at].involved) { not monitor.lately().breaks(at, batch) }
+proof fn bad_sensor_explains(ledger: Ledger, good: SensorSet, bad: SensorId, batch: Batch) {
+  require good.union(SensorSet.only(bad)).has_all(ledger.in_use), ledger.holds_among(good, batch)
+
+  claim every at in 0..ledger.equations.size {
+    if ledger.breaks(at, batch) {
+      ledger.equations[at].involved.has(bad) and ledger.in_use.has(bad) and not good.has(bad)
+    }
   }
 
-  claim monitor.lately().clears(id, batch)
+  claim if ledger.in_use.has(bad) { ledger.explains(bad, batch) }
+  claim if ledger.sees_fault(batch) { ledger.in_use.has(bad) and not good.has(bad) }
 }
 
 proof fn good_equation_vouches(monitor: Monitor, good: SensorSet, id: SensorId, batch: Batch) {
   require monitor.in_use.has_all(good), exposes_among(monitor, good, id)
-  require every at in 0..monitor.equations.size {
-    if good.has_all(monitor.equations[at].involved) { not monitor.lately().breaks(at, batch) }
-  }
-
+  require monitor.lately().holds_among(good, batch)
   claim monitor.lately().vouches_for(id, batch)
 }
 

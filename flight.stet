@@ -1,0 +1,145 @@
+// A monitor together with the truth, which it never sees: the craft's motion and each sensor's
+// errors. Only proofs use this file.
+part of parity
+
+// A true motion has 20 bits of fraction, so an ideal reading has 40, and a count is this many
+// units.
+const whole_count = one * one
+
+data Sample { motion: [Int; 3], readings: List<i32> }
+
+// How far a reading is from an ideal sensor's.
+spec fn error(sensors: [Sensor], id: Int, sample: Sample) -> Int {
+  if not (0 <= id < sensors.size and id < sample.readings.size) { return 0 }
+  d = sensors[id].direction
+  sample.readings[id] * whole_count
+    - (d.x * sample.motion[0] + d.y * sample.motion[1] + d.z * sample.motion[2])
+}
+
+// The sum of a sensor's errors in history[from..to].
+spec fn run_error(sensors: [Sensor], id: Int, history: [Sample], from: Int, to: Int) -> Int {
+  decreases to - from
+
+  if not (0 <= from < to <= history.size) { return 0 }
+  error(sensors, id, history[from]) + run_error(sensors, id, history, from + 1, to)
+}
+
+// Whether a sensor stays within the limits that were declared for it, in history[start..end].
+spec fn is_good(sensors: [Sensor], id: Int, history: [Sample], start: Int, end: Int) -> Bool {
+  0 <= id < sensors.size
+    and 0 <= start <= end <= history.size
+    and (every time in start..end {
+      error(sensors, id, history[time]).abs() <= sensors[id].noise * whole_count
+    })
+    and if sensors[id].drift is some(limit) {
+      every from in start..end {
+        every to in from..=end {
+          run_error(sensors, id, history, from, to).abs()
+            <= ((to - from) * limit.bias + limit.wander) * whole_count
+        }
+      }
+    } else {
+      true
+    }
+}
+
+// The batch at which each sensor last came into use.
+type Since = [Size; max_sensors]
+
+// Whether each of these sensors is good up to `end`, from when it last came into use or from
+// `floor`, whichever is later.
+spec fn are_good_since(
+  sensors: [Sensor],
+  good: SensorSet,
+  history: [Sample],
+  since: Since,
+  floor: Int,
+  end: Int,
+) -> Bool {
+  every id: SensorId {
+    if good.has(id) { is_good(sensors, id, history, max(since[id], floor), end) }
+  }
+}
+
+spec fn is_complete(sensors: [Sensor], history: [Sample]) -> Bool {
+  sensors.size <= max_sensors and every sample in history { sample.readings.size == sensors.size }
+}
+
+// A flight has a method for each call that changes a monitor. So what's proved of every Flight
+// holds after any mix of checks, exclusions and restorations, with any readings at all.
+type Flight {
+  monitor: Monitor,
+  history: List<Sample>,  // Every batch, including those that are still to come.
+  time: Size = 0,         // The next batch.
+  since: Since = [0; max_sensors],
+
+  // The batch after the last fault that no one sensor explained.
+  blame_since: ProofOnly<Size> = proof_only(0),
+}
+  claim is_complete(@monitor.sensors, @history) and @blame_since <= @time <= @history.size
+  claim every id: SensorId { @since[id] <= @time }
+
+  // The evidence is just what the readings since then add up to.
+  claim @monitor.overall().is_replay(@history, @since, 0, @time)
+  claim @monitor.lately().is_replay(@history, @since, @blame_since, @time)
+
+fn Flight.new(sensors: [Sensor], min_volume: MinVolume, history: [Sample]) -> Flight
+    fails SetupError {
+  proved require is_complete(sensors, history)
+
+  Flight { monitor: Monitor.new(sensors, min_volume), history }
+}
+
+internal fn Flight.exclude(edit self, id: SensorId) {
+  require id < @monitor.sensor_count()
+
+  @monitor.exclude(id)
+}
+
+internal fn Flight.restore(edit self, id: SensorId) {
+  require id < @monitor.sensor_count()
+
+  spec (before, was_since) = (@monitor, @since)
+  if not @monitor.in_use.has(id) { @since[id] = @time }
+  @monitor.restore(id)
+  proof if not before.in_use.has(id) {
+    replay_restarts(before.overall(), @monitor.overall(), id, @history, was_since, @since, 0, @time)
+    replay_restarts(
+      before.lately(),
+      @monitor.lately(),
+      id,
+      @history,
+      was_since,
+      @since,
+      @blame_since,
+      @time,
+    )
+  }
+}
+
+inline fn Flight.check(edit self) -> Report {
+  require @time < @history.size
+
+  spec before = @monitor
+  spec is_unexplained = before.overall().is_unexplained(pad(@history[@time].readings))
+  report = @monitor.check(@history[@time].readings)
+  proof replay_goes_on(before.overall(), @monitor.overall(), @history, @since, 0, @time)
+  proof if not is_unexplained {
+    replay_goes_on(before.lately(), @monitor.lately(), @history, @since, @blame_since, @time)
+  }
+
+  @time += 1
+  @blame_since = proof_only(if is_unexplained { @time } else { @blame_since })
+  report
+}
+
+// Whether these sensors are in use, and have been good ever since they came into use, up to `end`.
+spec fn Flight.are_good_throughout(self, good: SensorSet, end: Int) -> Bool {
+  @monitor.in_use.has_all(good) and are_good_since(@monitor.sensors, good, @history, @since, 0, end)
+}
+
+// The same, but forgiving whatever they did up to the last fault that no one sensor explained.
+spec fn Flight.are_good_lately(self, good: SensorSet, end: Int) -> Bool {
+  @monitor.in_use.has_all(good)
+    and are_good_since(@monitor.sensors, good, @history, @since, @blame_since, end)
+}

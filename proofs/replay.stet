@@ -1,0 +1,155 @@
+// An equation's evidence as a function of the readings, and what that says about their runs.
+part of parity
+
+spec fn residual_at(equation: Equation, history: [Sample], time: Int) -> Int {
+  if not (0 <= time < history.size and history[time].readings.size <= max_sensors) { return 0 }
+  equation.residual(pad(history[time].readings))
+}
+
+spec fn signed(is_up: Bool, n: Int) -> Int {
+  if is_up { n } else { -n }
+}
+
+// How far one batch's residual is beyond the biases, in one direction.
+spec fn step(equation: Equation, history: [Sample], is_up: Bool, time: Int) -> Int {
+  signed(is_up, residual_at(equation, history, time)) - equation.bias_limit
+}
+
+spec fn excess(equation: Equation, history: [Sample], is_up: Bool, from: Int, to: Int) -> Int {
+  decreases to - from
+
+  if from >= to { return 0 }
+  step(equation, history, is_up, from) + excess(equation, history, is_up, from + 1, to)
+}
+
+// One side of the evidence that history[start..time] leaves.
+spec fn level(equation: Equation, history: [Sample], is_up: Bool, start: Int, time: Int) -> Int {
+  decreases time - start
+  claim result >= 0
+
+  if start >= time { return 0 }
+  earlier = level(equation, history, is_up, start, time - 1)
+  min(max(earlier + step(equation, history, is_up, time - 1), 0), 2 * equation.wander_limit)
+}
+
+spec fn term_since(term: Term, since: Since) -> Int {
+  if term.weight == 0 { 0 } else { since[term.sensor] }
+}
+
+// When the last of the equation's sensors came into use, or `floor` if that's later.
+spec fn start_of(equation: Equation, since: Since, floor: Int) -> Int {
+  t = equation.terms
+  first = max(term_since(t[0], since), term_since(t[1], since))
+  max(floor, max(first, max(term_since(t[2], since), term_since(t[3], since))))
+}
+
+spec fn is_left_by(
+  evidence: Evidence,
+  equation: Equation,
+  history: [Sample],
+  start: Int,
+  time: Int,
+) -> Bool {
+  evidence.rise == level(equation, history, true, start, time)
+    and evidence.fall == level(equation, history, false, start, time)
+}
+
+spec fn Ledger.is_replay(self, history: [Sample], since: Since, floor: Int, time: Int) -> Bool {
+  @evidence.size == @equations.size and every at, equation in @equations {
+    if @in_use.has_all(equation.involved) {
+      is_left_by(@evidence[at], equation, history, start_of(equation, since, floor), time)
+    }
+  }
+}
+
+proof fn replay_goes_on(
+  before: Ledger,
+  after: Ledger,
+  history: [Sample],
+  since: Since,
+  floor: Int,
+  time: Int,
+) {
+  require 0 <= floor <= time < history.size, history[time].readings.size <= max_sensors
+  require every id: SensorId { since[id] <= time }
+  require before.is_replay(history, since, floor, time)
+  require before.becomes(pad(history[time].readings), after.evidence)
+  require after.equations == before.equations, before.in_use.has_all(after.in_use)
+  claim after.is_replay(history, since, floor, time + 1)
+}
+
+proof fn start_moves(
+  equation: Equation,
+  id: SensorId,
+  before: Since,
+  after: Since,
+  floor: Int,
+  time: Int,
+) {
+  require equation.is_well_formed(), floor <= time, after[id] == time
+  require every other: SensorId {
+    before[other] <= time and (other == id or after[other] == before[other])
+  }
+
+  claim start_of(equation, after, floor)
+    == if equation.involved.has(id) { time } else { start_of(equation, before, floor) }
+}
+
+proof fn replay_restarts(
+  before: Ledger,
+  after: Ledger,
+  id: SensorId,
+  history: [Sample],
+  was_since: Since,
+  since: Since,
+  floor: Int,
+  time: Int,
+) {
+  require before.is_replay(history, was_since, floor, time), floor <= time, since[id] == time
+  require every other: SensorId {
+    was_since[other] <= time
+      and (other == id
+        or (since[other] == was_since[other]
+          and after.in_use.has(other) == before.in_use.has(other)))
+  }
+
+  require after.equations == before.equations, after.evidence.size == after.equations.size
+  require every at, equation in after.equations {
+    equation.is_well_formed()
+      and after.evidence[at]
+        == if equation.involved.has(id) { Evidence {} } else { before.evidence[at] }
+  }
+
+  claim after.is_replay(history, since, floor, time)
+
+  prove every at, equation in after.equations {
+    if after.in_use.has_all(equation.involved) {
+      is_left_by(after.evidence[at], equation, history, start_of(equation, since, floor), time)
+    }
+  } by {
+    start_moves(equation, id, was_since, since, floor, time)
+  }
+}
+
+// If no run that ends at `end` passes the wander, nor does the evidence with the rest of that run.
+proof fn level_stays_low(
+  equation: Equation,
+  history: [Sample],
+  is_up: Bool,
+  start: Int,
+  time: Int,
+  end: Int,
+) {
+  require start <= time <= end
+  require every from in start..=end {
+    excess(equation, history, is_up, from, end) <= equation.wander_limit
+  }
+
+  decreases time - start
+  claim level(equation, history, is_up, start, time) + excess(equation, history, is_up, time, end)
+    <= equation.wander_limit
+
+  if start < time {
+    level_stays_low(equation, history, is_up, start, time - 1, end)
+  }
+}
