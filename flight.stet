@@ -72,12 +72,14 @@ type Flight {
   history: List<Sample>,  // Every batch, including those that are still to come.
   time: Size = 0,         // The next batch.
   since: Since = [0; max_sensors],
+  promised: SensorSet = SensorSet {},  // What the last report called identifiable.
 
   // The batch after the last fault that no one sensor explained.
   blame_since: ProofOnly<Size> = proof_only(0),
 }
   claim is_complete(@monitor.sensors, @history) and @blame_since <= @time <= @history.size
   claim every id: SensorId { @since[id] <= @time }
+  claim @promised.is_empty() or not @monitor.could_relapse()
 
   // The evidence is just what the readings since then add up to.
   claim @monitor.overall().is_replay(@history, @since, 0, @time)
@@ -129,6 +131,7 @@ inline fn Flight.check(edit self) -> Report {
   }
 
   @time += 1
+  @promised = report.identifiable
   @blame_since = proof_only(if is_unexplained { @time } else { @blame_since })
   report
 }
@@ -142,4 +145,13 @@ spec fn Flight.are_good_throughout(self, good: SensorSet, end: Int) -> Bool {
 spec fn Flight.are_good_lately(self, good: SensorSet, end: Int) -> Bool {
   @monitor.in_use.has_all(good)
     and are_good_since(@monitor.sensors, good, @history, @since, @blame_since, end)
+}
+
+// Whether the other sensors in use are good up to `end`. Their faults from before the last one that
+// no one sensor explained are forgiven once its evidence is gone, or if the last report promised to
+// identify this sensor's.
+spec fn Flight.are_others_good(self, id: SensorId, end: Int) -> Bool {
+  others = @monitor.in_use.difference(SensorSet.only(id))
+  @are_good_throughout(others, end)
+    or (@are_good_lately(others, end) and (@promised.has(id) or not @monitor.has_older_evidence))
 }

@@ -6,7 +6,7 @@
 
 pub module
 
-part flight, ledger, proved, proofs/lemmas, proofs/replay, proofs/twins
+part flight, ledger, proved, proofs/catching, proofs/lemmas, proofs/replay, proofs/twins
 
 import ./diagnosis { Diagnosis, Findings }
 import ./equation {
@@ -15,7 +15,7 @@ import ./equation {
 }
 import ./estimator { has_solid_triple, others_have_no_effect }
 import ./evidence { Evidence }
-import ./outlook { is_checked, is_identifiable, is_true_outlook }
+import ./outlook { error_breaks, is_checked, is_identifiable, is_told_from, is_true_outlook }
 import ./plan { Plan }
 import ./sensor
 import ./sensor_set

@@ -62,6 +62,45 @@ internal fn Flight.check_good_sensors(edit self, good: SensorSet) -> Report {
   @check()
 }
 
+// Checks the next batch of any flight, in which one sensor may have a large error.
+internal fn Flight.check_error(edit self, id: SensorId) -> Report {
+  require @time < @history.size, id < @monitor.sensor_count()
+
+  spec start = old self
+  spec outlook = start.monitor.outlook(id)
+  spec size_of_error = error(start.monitor.sensors, id, start.history[start.time]).abs()
+
+  // What a report calls identifiable has that outlook.
+  claim if result.identifiable.has(id) { @monitor.outlook(id) is :identifiable(_) }
+
+  // An error of the outlook's size is caught in the batch that has it.
+  claim if start.are_others_good(id, @time) {
+    match outlook {
+      :identifiable(size) if size_of_error >= size.error * whole_count => result.removed.has(id)
+      :detectable(size) if size_of_error >= size.error * whole_count =>
+        result.suspects.has(id) or result.removed.has(id)
+      else => true
+    }
+  }
+
+  _outlook = @monitor.outlook(id)
+  spec batch = pad(@history[@time].readings)
+  proof if start.are_others_good(id, @time + 1) {
+    only_fault_explains(self, id)
+    if outlook is :identifiable(size) | :detectable(size)
+        and size_of_error >= size.error * whole_count {
+      error_breaks_equations(self, id, size.error)
+      if outlook is :identifiable(_) { broken_equations_single_out(@monitor.lately(), id, batch) }
+      broken_equations_name(@monitor, id, batch)
+    }
+  }
+
+  report = @check()
+  _next_outlook = @monitor.outlook(id)
+  proof identifiable_is_checked(@monitor.equations, @monitor.in_use, id)
+  report
+}
+
 // Sets up a monitor, checks each batch of the history, and returns the last report.
 internal fn run(
   sensors: [Sensor],
