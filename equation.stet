@@ -137,11 +137,16 @@ pub spec fn Equation.is_parity_of(self, sensors: [Sensor]) -> Bool {
       == @terms.sum(term => term.weight.abs() * sensors[term.sensor].drift_limit().wander)
 }
 
-// Whether the terms are of four different sensors, and only those with a weight are involved.
+// Whether the terms are of four different sensors, and only those with a weight are involved. The
+// least MinVolume and the largest limits give the bounds, which keep a FaultSize within an Int.
 pub spec fn Equation.is_well_formed(self) -> Bool {
   @terms[0].sensor < @terms[1].sensor < @terms[2].sensor < @terms[3].sensor
     and @involved.has_all(@exposed)
-    and every id in 0..max_sensors { @involved.has(id) == (@weight_of(id) != 0) }
+    and (every id in 0..max_sensors { @involved.has(id) == (@weight_of(id) != 0) })
+    and (every id in 0..max_sensors {
+      not @exposed.has(id) or @weight_of(id).abs() >= 16 * one * one
+    })
+    and max(@noise_limit, @bias_limit) <= 1 << 97
 }
 
 pub spec fn Equation.weight_of(self, id: Int) -> Int {

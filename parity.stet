@@ -307,6 +307,8 @@ pub fn Monitor.check(edit self, readings: [i32]) -> Report {
 pub fn Monitor.outlook(self, id: SensorId) -> Outlook {
   require id < @sensor_count()
 
+  claim never panics
+  claim terminates
   claim is_true_outlook(result, @sensors[id], @equations, @in_use, id)
 
   outlook.outlook_for(@sensors, @equations, @in_use, id)

@@ -83,7 +83,6 @@ internal fn Flight.check_error(edit self, id: SensorId) -> Report {
     }
   }
 
-  _outlook = @monitor.outlook(id)
   spec batch = pad(@history[@time].readings)
   proof if start.are_others_good(id, @time + 1) {
     only_fault_explains(self, id)
@@ -96,7 +95,6 @@ internal fn Flight.check_error(edit self, id: SensorId) -> Report {
   }
 
   report = @check()
-  _next_outlook = @monitor.outlook(id)
   proof identifiable_is_checked(@monitor.equations, @monitor.in_use, id)
   report
 }
