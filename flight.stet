@@ -155,3 +155,62 @@ spec fn Flight.are_others_good(self, id: SensorId, end: Int) -> Bool {
   @are_good_throughout(others, end)
     or (@are_good_lately(others, end) and (@promised.has(id) or not @monitor.has_older_evidence))
 }
+
+// A run of one sensor's errors that lean one way, starting at the batch `from`.
+data Drift { id: SensorId, is_up: Bool, from: Size }
+
+spec fn signed(is_up: Bool, n: Int) -> Int {
+  if is_up { n } else { -n }
+}
+
+// How far the errors in history[from..to] add up to more than `rate` counts for each batch.
+spec fn Drift.surplus(
+  self,
+  sensors: [Sensor],
+  history: [Sample],
+  rate: Int,
+  from: Int,
+  to: Int,
+) -> Int {
+  signed(@is_up, run_error(sensors, @id, history, from, to)) - (to - from) * rate * whole_count
+}
+
+// Whether every stretch of the drift that ends at `end` averages at least `rate`.
+spec fn Drift.keeps_up(self, sensors: [Sensor], history: [Sample], rate: Int, end: Int) -> Bool {
+  @from < end and every later in @from..end { @surplus(sensors, history, rate, later, end) >= 0 }
+}
+
+// Whether the drift's total up to `end` is more than the equation's other sensors could hide.
+spec fn Drift.outlasts(
+  self,
+  equation: Equation,
+  sensors: [Sensor],
+  history: [Sample],
+  end: Int,
+) -> Bool {
+  length = end - @from
+  @id < sensors.size
+    and outweighs(
+      signed(@is_up, run_error(sensors, @id, history, @from, end)),
+      equation.weight_of(@id),
+      (length * equation.bias_limit + equation.wander_limit) * whole_count,
+      run_limit(sensors[@id], length),
+    )
+}
+
+spec fn run_limit(declared: Sensor, length: Int) -> Int {
+  (length * declared.drift_limit().bias + declared.drift_limit().wander) * whole_count
+}
+
+// Whether these sensors have been in use since the drift began, and up to the end of the next batch
+// it has kept up this rate for long enough to outlast their wander.
+spec fn Flight.has_lasted(self, drift: Drift, among: SensorSet, rate: Int) -> Bool {
+  @monitor.in_use.has_all(among)
+    and (every id: SensorId { not among.has(id) or @since[id] <= drift.from })
+    and drift.keeps_up(@monitor.sensors, @history, rate, @time + 1)
+    and every equation in @monitor.equations {
+      if equation.exposes(among, drift.id) {
+        drift.outlasts(equation, @monitor.sensors, @history, @time + 1)
+      }
+    }
+}

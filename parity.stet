@@ -15,7 +15,10 @@ import ./equation {
 }
 import ./estimator { has_solid_triple, others_have_no_effect }
 import ./evidence { Evidence }
-import ./outlook { error_breaks, is_checked, is_identifiable, is_told_from, is_true_outlook }
+import ./outlook {
+  drift_breaks, error_breaks, is_checked, is_identifiable, is_told_from, is_true_outlook,
+  outlook_for, outweighs,
+}
 import ./plan { Plan }
 import ./sensor
 import ./sensor_set
@@ -311,7 +314,7 @@ pub fn Monitor.outlook(self, id: SensorId) -> Outlook {
   claim terminates
   claim is_true_outlook(result, @sensors[id], @equations, @in_use, id)
 
-  outlook.outlook_for(@sensors, @equations, @in_use, id)
+  outlook_for(@sensors, @equations, @in_use, id)
 }
 
 // Stops using a sensor for a reason that the monitor can't see, such as a failed self-test or a

@@ -99,6 +99,85 @@ internal fn Flight.check_error(edit self, id: SensorId) -> Report {
   report
 }
 
+// Checks the next batch of any flight, in which one sensor may have been drifting.
+internal fn Flight.check_drift(edit self, drift: Drift) -> Report {
+  require @time < @history.size, drift.id < @monitor.sensor_count()
+
+  spec start = old self
+  spec id = drift.id
+  spec in_use = start.monitor.in_use
+  spec outlook = start.monitor.outlook(id)
+
+  // A drift that keeps up the outlook's size is caught in every batch once it has lasted.
+  claim if start.are_others_good(id, @time) and start.blame_since <= drift.from {
+    match outlook {
+      :identifiable(size) if start.has_lasted(drift, in_use, size.drift) => result.removed.has(id)
+      :detectable(size) if start.has_lasted(drift, in_use, size.drift) =>
+        result.suspects.has(id) or result.removed.has(id)
+      else => true
+    }
+  }
+
+  spec batch = pad(@history[@time].readings)
+  proof if start.are_others_good(id, @time + 1) and @blame_since <= drift.from {
+    only_fault_explains(self, id)
+    others_are_good_lately(self, id, @time + 1)
+    if outlook is :identifiable(size) | :detectable(size)
+        and @has_lasted(drift, in_use, size.drift) {
+      others = in_use.difference(SensorSet.only(id))
+      drift_breaks_equations(
+        self,
+        @monitor.lately(),
+        @blame_since,
+        drift,
+        others,
+        @blame_since,
+        in_use,
+        size.drift,
+      )
+      if outlook is :identifiable(_) { broken_equations_single_out(@monitor.lately(), id, batch) }
+      broken_equations_name(@monitor, id, batch)
+    }
+  }
+
+  @check()
+}
+
+// The same, but any number of other sensors may be faulty too, and only the good ones have to be
+// good, and only since the drift began.
+internal fn Flight.check_drift_among_faults(edit self, drift: Drift, good: SensorSet) -> Report {
+  require @time < @history.size, drift.id < @monitor.sensor_count()
+
+  spec start = old self
+  spec among = good.union(SensorSet.only(drift.id))
+  spec outlook = outlook_for(start.monitor.sensors, start.monitor.equations, among, drift.id)
+  spec is_witnessed = are_good_since(
+    start.monitor.sensors,
+    good,
+    start.history,
+    start.since,
+    drift.from,
+    start.time + 1,
+  )
+
+  // A drift that the good sensors alone would notice is reported for as long as it lasts.
+  claim if is_witnessed
+      and outlook is :identifiable(size) | :detectable(size)
+      and start.has_lasted(drift, among, size.drift) {
+    not result.suspects.is_empty() or result.removed != start.monitor.removed
+  }
+
+  proof if is_witnessed
+      and outlook is :identifiable(size) | :detectable(size)
+      and @has_lasted(drift, among, size.drift) {
+    drift_breaks_equations(self, @monitor.overall(), 0, drift, good, drift.from, among, size.drift)
+    identifiable_is_checked(@monitor.equations, among, drift.id)
+    prove @monitor.overall().sees_fault(pad(@history[@time].readings))
+  }
+
+  @check()
+}
+
 // Sets up a monitor, checks each batch of the history, and returns the last report.
 internal fn run(
   sensors: [Sensor],

@@ -243,3 +243,193 @@ proof fn broken_equations_single_out(ledger: Ledger, id: SensorId, batch: Batch)
 
   identifiable_is_checked(ledger.equations, ledger.in_use, id)
 }
+
+spec fn run_limit_of(sensors: [Sensor], id: Int, length: Int) -> Int {
+  if 0 <= id < sensors.size { run_limit(sensors[id], length) } else { 0 }
+}
+
+proof fn run_limits_add_up(equation: Equation, sensors: [Sensor], length: Int) {
+  require equation.is_parity_of(sensors)
+  claim equation.terms.sum(term => term.weight.abs() * run_limit_of(sensors, term.sensor, length))
+    == (length * equation.bias_limit + equation.wander_limit) * whole_count
+
+  t = equation.terms
+  scales(
+    length,
+    t[0].weight.abs() * sensors[t[0].sensor].drift_limit().bias,
+    t[1].weight.abs() * sensors[t[1].sensor].drift_limit().bias,
+    t[2].weight.abs() * sensors[t[2].sensor].drift_limit().bias,
+    t[3].weight.abs() * sensors[t[3].sensor].drift_limit().bias,
+    equation.bias_limit,
+  )
+}
+
+// The direction in which a drift moves an equation's residuals.
+spec fn raises(drift: Drift, equation: Equation) -> Bool {
+  drift.is_up == (equation.weight_of(drift.id) > 0)
+}
+
+proof fn excess_is_near_drift(
+  equation: Equation,
+  drift: Drift,
+  sensors: [Sensor],
+  history: [Sample],
+  from: Int,
+  end: Int,
+) {
+  require are_others_good(equation, drift.id, sensors, history, drift.from, end),
+    drift.from <= from < end
+
+  spec id = drift.id
+  spec length = end - from
+  spec weight = equation.weight_of(id).abs()
+  claim excess(equation, history, raises(drift, equation), from, end) * whole_count
+    >= weight * signed(drift.is_up, run_error(sensors, id, history, from, end))
+      + weight * run_limit(sensors[id], length)
+      - (2 * length * equation.bias_limit + equation.wander_limit) * whole_count
+
+  prove every term in equation.terms {
+    if term.weight != 0 and term.sensor != id {
+      run_error(sensors, term.sensor, history, from, end).abs()
+        <= run_limit_of(sensors, term.sensor, length)
+    }
+  } by {
+    good_run_is_bounded(sensors, term.sensor, history, drift.from, from, end)
+  }
+
+  sum_is_near_own_term(
+    equation,
+    id,
+    other => run_error(sensors, other, history, from, end),
+    other => run_limit_of(sensors, other, length),
+  )
+  run_limits_add_up(equation, sensors, length)
+  excess_is_errors(equation, sensors, history, raises(drift, equation), from, end)
+}
+
+// A stretch that keeps up the outlook's rate outweighs the biases, with the wander left aside.
+proof fn rate_outweighs(
+  total: Int,
+  rate: Int,
+  length: Int,
+  weight: Int,
+  limit: Int,
+  own_limit: Int,
+) {
+  require length > 0,
+    total >= length * rate * whole_count,
+    outweighs(rate, weight, limit, own_limit)
+  claim weight.abs() * total > length * (2 * limit - weight.abs() * own_limit) * whole_count
+
+  mul_monotonic(length * rate * whole_count, total, weight.abs())
+  mul_monotonic(2 * limit - weight.abs() * own_limit + 1, weight.abs() * rate, length)
+}
+
+proof fn stretch_keeps_evidence(
+  equation: Equation,
+  drift: Drift,
+  sensors: [Sensor],
+  history: [Sample],
+  rate: Int,
+  from: Int,
+  end: Int,
+) {
+  require are_others_good(equation, drift.id, sensors, history, drift.from, end),
+    drift.from <= from < end
+  require drift_breaks(rate, sensors[drift.id], equation, drift.id)
+  require drift.surplus(sensors, history, rate, from, end) >= 0
+  claim excess(equation, history, raises(drift, equation), from, end) > -equation.wander_limit
+
+  (weight, own) = (equation.weight_of(drift.id), sensors[drift.id].drift_limit())
+  total = signed(drift.is_up, run_error(sensors, drift.id, history, from, end))
+  excess_is_near_drift(equation, drift, sensors, history, from, end)
+  rate_outweighs(total, rate, end - from, weight, equation.bias_limit, own.bias)
+  mul_nonnegative(weight.abs(), own.wander)
+}
+
+proof fn drift_breaks_equation(
+  evidence: Evidence,
+  equation: Equation,
+  drift: Drift,
+  sensors: [Sensor],
+  history: [Sample],
+  rate: Int,
+  start: Int,
+  time: Int,
+) {
+  require are_others_good(equation, drift.id, sensors, history, drift.from, time + 1)
+  require start <= drift.from, is_left_by(evidence, equation, history, start, time)
+  require drift_breaks(rate, sensors[drift.id], equation, drift.id)
+  require drift.keeps_up(sensors, history, rate, time + 1),
+    drift.outlasts(equation, sensors, history, time + 1)
+  claim evidence.is_broken_by(equation, equation.residual(pad(history[time].readings)))
+
+  is_up = raises(drift, equation)
+  prove every later in drift.from..time + 1 {
+    excess(equation, history, is_up, later, time + 1) > -equation.wander_limit
+  } by {
+    stretch_keeps_evidence(equation, drift, sensors, history, rate, later, time + 1)
+  }
+
+  excess_is_near_drift(equation, drift, sensors, history, drift.from, time + 1)
+  level_stays_high(equation, history, is_up, start, drift.from, time, time + 1)
+  prove excess(equation, history, is_up, time + 1, time + 1) == 0
+}
+
+// The ledger is the flight's since `floor`, and the good sensors are good since `good_floor`.
+proof fn drift_breaks_equations(
+  flight: Flight,
+  ledger: Ledger,
+  floor: Int,
+  drift: Drift,
+  good: SensorSet,
+  good_floor: Int,
+  among: SensorSet,
+  rate: Int,
+) {
+  require flight.time < flight.history.size, flight.has_lasted(drift, among, rate)
+  require ledger.equations == flight.monitor.equations, ledger.in_use == flight.monitor.in_use
+  require 0 <= floor <= drift.from,
+    ledger.is_replay(flight.history, flight.since, floor, flight.time)
+  require 0 <= good_floor <= drift.from, good.union(SensorSet.only(drift.id)).has_all(among)
+  require are_good_since(
+    flight.monitor.sensors,
+    good,
+    flight.history,
+    flight.since,
+    good_floor,
+    flight.time + 1,
+  )
+  require drift.id < flight.monitor.sensors.size
+
+  spec sensors = flight.monitor.sensors
+  spec history = flight.history
+  claim every at, equation in ledger.equations {
+    if equation.exposes(among, drift.id)
+        and drift_breaks(rate, sensors[drift.id], equation, drift.id) {
+      ledger.breaks(at, pad(history[flight.time].readings))
+    }
+  } by {
+    others_are_good(
+      equation,
+      drift.id,
+      sensors,
+      good,
+      history,
+      flight.since,
+      good_floor,
+      drift.from,
+      flight.time + 1,
+    )
+    drift_breaks_equation(
+      ledger.evidence[at],
+      equation,
+      drift,
+      sensors,
+      history,
+      rate,
+      start_of(equation, flight.since, floor),
+      flight.time,
+    )
+  }
+}

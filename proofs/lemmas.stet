@@ -168,10 +168,6 @@ proof fn residual_is_bounded(
   )
 }
 
-spec fn run_limit(declared: Sensor, length: Int) -> Int {
-  (length * declared.drift_limit().bias + declared.drift_limit().wander) * whole_count
-}
-
 proof fn good_run_is_bounded(
   sensors: [Sensor],
   id: Int,

@@ -6,10 +6,6 @@ spec fn residual_at(equation: Equation, history: [Sample], time: Int) -> Int {
   equation.residual(pad(history[time].readings))
 }
 
-spec fn signed(is_up: Bool, n: Int) -> Int {
-  if is_up { n } else { -n }
-}
-
 // How far one batch's residual is beyond the biases, in one direction.
 spec fn step(equation: Equation, history: [Sample], is_up: Bool, time: Int) -> Int {
   signed(is_up, residual_at(equation, history, time)) - equation.bias_limit
@@ -151,5 +147,31 @@ proof fn level_stays_low(
 
   if start < time {
     level_stays_low(equation, history, is_up, start, time - 1, end)
+  }
+}
+
+// If the run from `from` to `end` passes the wander, so does the evidence with the rest of that
+// run, unless some later part of the run falls so far short that the cap has lost the difference.
+proof fn level_stays_high(
+  equation: Equation,
+  history: [Sample],
+  is_up: Bool,
+  start: Int,
+  from: Int,
+  time: Int,
+  end: Int,
+) {
+  require start <= from <= time < end,
+    excess(equation, history, is_up, from, end) > equation.wander_limit
+  require every later in from..end {
+    excess(equation, history, is_up, later, end) > -equation.wander_limit
+  }
+
+  decreases time - from
+  claim level(equation, history, is_up, start, time) + excess(equation, history, is_up, time, end)
+    > equation.wander_limit
+
+  if from < time {
+    level_stays_high(equation, history, is_up, start, from, time - 1, end)
   }
 }
