@@ -147,13 +147,18 @@ spec fn Flight.are_good_lately(self, good: SensorSet, end: Int) -> Bool {
     and are_good_since(@monitor.sensors, good, @history, @since, @blame_since, end)
 }
 
-// Whether the other sensors in use are good up to `end`. Their faults from before the last one that
-// no one sensor explained are forgiven once its evidence is gone, or if the last report promised to
-// identify this sensor's.
-spec fn Flight.are_others_good(self, id: SensorId, end: Int) -> Bool {
+// Whether the other sensors in use are good up to `end`. What they did up to the last fault that no
+// one sensor explained is forgiven once that fault's evidence is gone.
+spec fn Flight.are_others_lastingly_good(self, id: SensorId, end: Int) -> Bool {
   others = @monitor.in_use.difference(SensorSet.only(id))
   @are_good_throughout(others, end)
-    or (@are_good_lately(others, end) and (@promised.has(id) or not @monitor.has_older_evidence))
+    or (@are_good_lately(others, end) and not @monitor.has_older_evidence)
+}
+
+// For the next batch, it's also forgiven if the last report promised to identify this one's fault.
+spec fn Flight.are_others_good(self, id: SensorId, end: Int) -> Bool {
+  others = @monitor.in_use.difference(SensorSet.only(id))
+  @are_others_lastingly_good(id, end) or (@are_good_lately(others, end) and @promised.has(id))
 }
 
 // A run of one sensor's errors that lean one way, starting at the batch `from`.
@@ -213,4 +218,19 @@ spec fn Flight.has_lasted(self, drift: Drift, among: SensorSet, rate: Int) -> Bo
         drift.outlasts(equation, @monitor.sensors, @history, @time + 1)
       }
     }
+}
+
+// Whether a total this large is more than wander could hide in any equation that exposes the
+// sensor. It's to the sensors' wander what an outlook's error is to their noise.
+spec fn Monitor.is_allowance(self, id: SensorId, total: Int) -> Bool {
+  total > 0 and id < @sensors.size and every equation in @equations {
+    if equation.exposes(@in_use, id) {
+      outweighs(
+        total,
+        equation.weight_of(id),
+        equation.wander_limit,
+        @sensors[id].drift_limit().wander,
+      )
+    }
+  }
 }

@@ -16,8 +16,8 @@ import ./equation {
 import ./estimator { has_solid_triple, others_have_no_effect }
 import ./evidence { Evidence }
 import ./outlook {
-  drift_breaks, error_breaks, is_checked, is_identifiable, is_told_from, is_true_outlook,
-  outlook_for, outweighs,
+  breaks_all, drift_breaks, error_breaks, is_checked, is_identifiable, is_told_from,
+  is_true_outlook, outlook_for, outweighs,
 }
 import ./plan { Plan }
 import ./sensor

@@ -118,26 +118,8 @@ internal fn Flight.check_drift(edit self, drift: Drift) -> Report {
     }
   }
 
-  spec batch = pad(@history[@time].readings)
-  proof if start.are_others_good(id, @time + 1) and @blame_since <= drift.from {
-    only_fault_explains(self, id)
-    others_are_good_lately(self, id, @time + 1)
-    if outlook is :identifiable(size) | :detectable(size)
-        and @has_lasted(drift, in_use, size.drift) {
-      others = in_use.difference(SensorSet.only(id))
-      drift_breaks_equations(
-        self,
-        @monitor.lately(),
-        @blame_since,
-        drift,
-        others,
-        @blame_since,
-        in_use,
-        size.drift,
-      )
-      if outlook is :identifiable(_) { broken_equations_single_out(@monitor.lately(), id, batch) }
-      broken_equations_name(@monitor, id, batch)
-    }
+  proof if @are_others_good(id, @time + 1) and @blame_since <= drift.from {
+    lasting_drift_is_caught(self, drift, outlook)
   }
 
   @check()
@@ -176,6 +158,52 @@ internal fn Flight.check_drift_among_faults(edit self, drift: Drift, good: Senso
   }
 
   @check()
+}
+
+// Checks the batches of any flight up to `end`, or until the drifting sensor is removed. It is
+// removed if its errors add up to the outlook's drift for each batch and an allowance besides,
+// however unevenly they come.
+internal fn Flight.follow_drift(
+  edit self,
+  drift: Drift,
+  size: FaultSize,
+  allowance: Int,
+  end: Size,
+) {
+  require drift.from == @time <= end <= @history.size, drift.id < @monitor.sensor_count()
+  proved require @monitor.outlook(drift.id) == :identifiable(size)
+  proved require @are_others_lastingly_good(drift.id, end)
+    and @monitor.is_allowance(drift.id, allowance)
+  proved require drift.surplus(@monitor.sensors, @history, size.drift, @time, end)
+    >= allowance * whole_count
+
+  claim @monitor.removed.has(drift.id) and @time <= end
+
+  spec start = old self
+  spec sensors = start.monitor.sensors
+  while @time < end {
+    invariant drift.from <= @time <= end and @history == start.history
+    invariant @monitor.sensors == sensors and @monitor.equations == start.monitor.equations
+    invariant @monitor.in_use == start.monitor.in_use
+      and @since == start.since
+      and @blame_since == start.blame_since
+    invariant start.monitor.has_older_evidence or not @monitor.has_older_evidence
+
+    // So the batch that first reaches the allowance ends a stretch that has kept up the rate.
+    invariant every earlier in drift.from..=@time {
+      drift.surplus(sensors, start.history, size.drift, drift.from, earlier)
+        < allowance * whole_count
+    }
+
+    spec before = self
+    proof others_stay_good(start, self, drift.id, end)
+    proof first_surplus_has_lasted(self, drift, size, allowance)
+    proof lasting_drift_is_caught(self, drift, :identifiable(size))
+    proof lone_fault_spares_others(self, drift.id)
+    _ = @check()
+    if @monitor.removed.has(drift.id) { return }
+    proof sets_are_equal(@monitor.in_use, before.monitor.in_use)
+  }
 }
 
 // Sets up a monitor, checks each batch of the history, and returns the last report.

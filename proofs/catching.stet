@@ -433,3 +433,145 @@ proof fn drift_breaks_equations(
     )
   }
 }
+
+proof fn lasting_drift_is_caught(flight: Flight, drift: Drift, outlook: Outlook) {
+  spec monitor = flight.monitor
+  spec id = drift.id
+
+  require flight.time < flight.history.size,
+    id < monitor.sensors.size,
+    flight.blame_since <= drift.from
+  require flight.are_others_good(id, flight.time + 1)
+  require is_true_outlook(outlook, monitor.sensors[id], monitor.equations, monitor.in_use, id)
+
+  spec batch = pad(flight.history[flight.time].readings)
+  claim if outlook is :identifiable(size) | :detectable(size)
+      and flight.has_lasted(drift, monitor.in_use, size.drift) {
+    monitor.in_use.has(id)
+      and is_named(monitor.overall(), monitor.lately(), id, batch)
+      and not monitor.overall().is_unexplained(batch)
+      and (outlook is :detectable(_) or not monitor.lately().clears(id, batch))
+  }
+
+  if outlook is :identifiable(size) | :detectable(size)
+      and flight.has_lasted(drift, monitor.in_use, size.drift) {
+    others = monitor.in_use.difference(SensorSet.only(id))
+    only_fault_explains(flight, id)
+    others_are_good_lately(flight, id, flight.time + 1)
+    drift_breaks_equations(
+      flight,
+      monitor.lately(),
+      flight.blame_since,
+      drift,
+      others,
+      flight.blame_since,
+      monitor.in_use,
+      size.drift,
+    )
+    if outlook is :identifiable(_) { broken_equations_single_out(monitor.lately(), id, batch) }
+    broken_equations_name(monitor, id, batch)
+  }
+}
+
+proof fn lone_fault_spares_others(flight: Flight, id: SensorId) {
+  require flight.time < flight.history.size, flight.are_others_good(id, flight.time + 1)
+
+  spec overall = flight.monitor.overall()
+  spec batch = pad(flight.history[flight.time].readings)
+  claim not overall.is_unexplained(batch)
+  claim every other: SensorId { other == id or overall.clears(other, batch) }
+
+  only_fault_explains(flight, id)
+}
+
+proof fn others_stay_good(start: Flight, now: Flight, id: SensorId, end: Int) {
+  require start.are_others_lastingly_good(id, end), now.time < end
+  require now.history == start.history, now.monitor.sensors == start.monitor.sensors
+  require now.monitor.in_use == start.monitor.in_use,
+    now.since == start.since,
+    now.blame_since == start.blame_since
+  require start.monitor.has_older_evidence or not now.monitor.has_older_evidence
+  claim now.are_others_good(id, now.time + 1)
+}
+
+proof fn run_error_splits(
+  sensors: [Sensor],
+  id: Int,
+  history: [Sample],
+  from: Int,
+  middle: Int,
+  to: Int,
+) {
+  require 0 <= from <= middle <= to <= history.size
+  decreases middle - from
+  claim run_error(sensors, id, history, from, to)
+    == run_error(sensors, id, history, from, middle) + run_error(sensors, id, history, middle, to)
+
+  if from < middle { run_error_splits(sensors, id, history, from + 1, middle, to) }
+}
+
+proof fn surplus_outlasts(
+  equation: Equation,
+  drift: Drift,
+  sensors: [Sensor],
+  history: [Sample],
+  rate: Int,
+  allowance: Int,
+  end: Int,
+) {
+  require drift.id < sensors.size, drift.from < end
+  require drift_breaks(rate, sensors[drift.id], equation, drift.id)
+  require outweighs(
+    allowance,
+    equation.weight_of(drift.id),
+    equation.wander_limit,
+    sensors[drift.id].drift_limit().wander,
+  )
+  require drift.surplus(sensors, history, rate, drift.from, end) >= allowance * whole_count
+  claim drift.outlasts(equation, sensors, history, end)
+
+  total = signed(drift.is_up, run_error(sensors, drift.id, history, drift.from, end))
+  rate_outweighs(
+    total - allowance * whole_count,
+    rate,
+    end - drift.from,
+    equation.weight_of(drift.id),
+    equation.bias_limit,
+    sensors[drift.id].drift_limit().bias,
+  )
+}
+
+proof fn first_surplus_has_lasted(flight: Flight, drift: Drift, size: FaultSize, allowance: Int) {
+  spec monitor = flight.monitor
+  spec end = flight.time + 1
+
+  require drift.from < end <= flight.history.size, monitor.is_allowance(drift.id, allowance)
+  require every id: SensorId { flight.since[id] <= drift.from }
+  require breaks_all(size, monitor.sensors[drift.id], monitor.equations, monitor.in_use, drift.id)
+  require every earlier in drift.from..end {
+    drift.surplus(monitor.sensors, flight.history, size.drift, drift.from, earlier)
+      < allowance * whole_count
+  }
+
+  spec is_reached = drift.surplus(monitor.sensors, flight.history, size.drift, drift.from, end)
+    >= allowance * whole_count
+  claim if is_reached { flight.has_lasted(drift, monitor.in_use, size.drift) }
+
+  if is_reached {
+    prove every later in drift.from..end {
+      drift.surplus(monitor.sensors, flight.history, size.drift, later, end) >= 0
+    } by {
+      run_error_splits(monitor.sensors, drift.id, flight.history, drift.from, later, end)
+      prove drift.surplus(monitor.sensors, flight.history, size.drift, drift.from, later)
+        < allowance * whole_count
+    }
+
+    prove every equation in monitor.equations {
+      if equation.exposes(monitor.in_use, drift.id) {
+        drift.outlasts(equation, monitor.sensors, flight.history, end)
+      }
+    } by {
+      surplus_outlasts(equation, drift, monitor.sensors, flight.history, size.drift, allowance, end)
+    }
+  }
+}
