@@ -1,5 +1,5 @@
-// Proves that good sensors are safe over a whole run, from their true errors and the craft's true
-// motion, which the monitor never sees. Only proofs use this file.
+// Proves that good sensors are safe and that faults are caught, from the sensors' true errors and
+// the craft's true motion, which flight.stet defines. Only proofs use this file.
 part of parity
 
 spec fn are_good(sensors: [Sensor], good: SensorSet, history: [Sample]) -> Bool {
@@ -60,6 +60,28 @@ internal fn Flight.check_good_sensors(edit self, good: SensorSet) -> Report {
   )
   proof good_are_cleared(@monitor, good, batch)
   @check()
+}
+
+// The laws below hold of whatever an outlook promises, so this one says that it promises enough.
+internal fn outlook_in_use(monitor: Monitor, id: SensorId) -> Outlook {
+  require id < monitor.sensor_count(), monitor.in_use.has(id)
+
+  spec others = monitor.in_use.difference(SensorSet.only(id))
+  spec do_others_span = has_solid_triple(monitor.sensors, others, monitor.min_volume)
+
+  // A failure can be detected if the others span all three axes, and identified if they would
+  // without any one of them.
+  claim if do_others_span { result is :detectable(_) | :identifiable(_) }
+  claim if do_others_span and has_spare(monitor.sensors, others, monitor.min_volume) {
+    result is :identifiable(_)
+  }
+
+  proof if do_others_span {
+    is_exposed_among_good(monitor, monitor.in_use, id)
+    if has_spare(monitor.sensors, others, monitor.min_volume) { spare_tells_apart(monitor, id) }
+  }
+
+  monitor.outlook(id)
 }
 
 // Checks the next batch of any flight, in which one sensor may have a large error.

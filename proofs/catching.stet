@@ -233,6 +233,26 @@ proof fn identifiable_is_checked(equations: [Equation], in_use: SensorSet, id: S
   }
 }
 
+proof fn spare_tells_apart(monitor: Monitor, id: SensorId) {
+  spec others = monitor.in_use.difference(SensorSet.only(id))
+
+  require id < monitor.sensors.size, monitor.in_use.has(id)
+  require exposes_among(monitor, monitor.in_use, id),
+    has_spare(monitor.sensors, others, monitor.min_volume)
+
+  claim is_identifiable(monitor.equations, monitor.in_use, id)
+
+  prove every other in 0..max_sensors {
+    other == id or is_told_from(monitor.equations, monitor.in_use, id, other)
+  } by {
+    if others.has(other) {
+      rest = monitor.in_use.difference(SensorSet.only(other))
+      sets_are_equal(rest.difference(SensorSet.only(id)), others.difference(SensorSet.only(other)))
+      is_exposed_among_good(monitor, rest, id)
+    }
+  }
+}
+
 proof fn broken_equations_single_out(ledger: Ledger, id: SensorId, batch: Batch) {
   require is_identifiable(ledger.equations, ledger.in_use, id)
   require every at, equation in ledger.equations {
