@@ -2,6 +2,7 @@
 
 ## Open questions about the spec
 - **How soon must suspects clear if the good sensors' errors don't cancel?** They clear in about `wander / bias` batches if the errors do. Noise can make that half as long again, a steady offset of half the `bias` can double it, and one of the whole `bias` can keep the suspects for good. Forgetting on a timer would fix that, but would drop the report of a lasting drift that's just over `bias`, which looks the same for a long time. So the fault stays reported.
+- **May rule 5 wait for good on an old fault's evidence?** Once the suspects of a fault that no one sensor explains have cleared, the report calls failures identifiable again, though some of that evidence is left. A large error in the next batch is then identified. A drift takes longer, and if good sensors meanwhile push the old evidence back over its limit and stay at their whole `bias`, the drift is reported but never identified. Calling nothing identifiable until all of the old evidence is gone would close that, but takes twice as long, which is well past the 3,500 batches that were asked for with README.md's sensors. So it's left.
 
 ## Rules that must always hold
 1. While every sensor stays within its declared limits, none is removed or suspected, whatever the craft does.

@@ -100,6 +100,19 @@ test "as a glitch fades, no failure is called identifiable until it would be ide
   expect monitor.check(batch).removed.list() == [bad]
 }
 
+// This is the exception to rule 5 that NOTES.md asks about.
+test "a drift is only reported if good sensors keep a glitch's evidence from fading" {
+  var monitor = monitor_of(5)
+  var report = monitor.check([1_000_000, 0, 1_000_000, 0, 0])
+  while report.identifiable.is_empty() { report = monitor.check([0; 5]) }
+
+  // Sensor 0 drifts. The others use up half of their wander, and then stay at their whole bias.
+  _ = repeat(edit monitor, [25, 49, 49, -49, -49], 50)
+  reports = repeat(edit monitor, [25, 2, 2, -2, -2], 20_000)
+  expect reports.all(each => each.suspects.has(0)) and ever_removed(reports) == []
+  expect reports[5000..].all(suspects_all_five)
+}
+
 test "while one of five sensors drifts after a glitch, no other is the only suspect" {
   var monitor = monitor_of(5)
   _ = monitor.check(glitch)
