@@ -30,7 +30,6 @@ pub fn outlook_for(
   // One broken equation detects a fault, and removal takes all those that expose the sensor.
   var easiest: FaultSize? = none, hardest = FaultSize { error: 0, drift: 0 }, explaining = in_use
   for at, equation in equations {
-    invariant (easiest is not none) == is_checked(equations[..at], in_use, id)
     invariant every other in 0..max_sensors {
       explaining.has(other)
         == (in_use.has(other) and not is_told_from(equations[..at], in_use, id, other))

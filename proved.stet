@@ -204,13 +204,6 @@ internal fn Flight.follow_drift(
   spec start = old self
   spec sensors = start.monitor.sensors
   while @time < end {
-    invariant drift.from <= @time <= end and @history == start.history
-    invariant @monitor.sensors == sensors and @monitor.equations == start.monitor.equations
-    invariant @monitor.in_use == start.monitor.in_use
-      and @since == start.since
-      and @blame_since == start.blame_since
-    invariant start.monitor.has_older_evidence or not @monitor.has_older_evidence
-
     // So the batch that first reaches the allowance ends a stretch that has kept up the rate.
     invariant every earlier in drift.from..=@time {
       drift.surplus(sensors, start.history, size.drift, drift.from, earlier)

@@ -210,6 +210,8 @@ proof fn only_fault_explains(flight: Flight, id: SensorId) {
       flight.blame_since,
       flight.time,
     )
+
+    // This is why a report promises nothing while an old fault could relapse.
     older_evidence_is_quiet(monitor, batch)
   }
 
@@ -227,10 +229,6 @@ proof fn broken_equations_name(monitor: Monitor, id: SensorId, batch: Batch) {
 
 proof fn identifiable_is_checked(equations: [Equation], in_use: SensorSet, id: SensorId) {
   claim if is_identifiable(equations, in_use, id) { is_checked(equations, in_use, id) }
-
-  prove if is_identifiable(equations, in_use, id) {
-    is_told_from(equations, in_use, id, if id == 0 { 1 } else { 0 })
-  }
 }
 
 proof fn spare_tells_apart(monitor: Monitor, id: SensorId) {
@@ -260,8 +258,6 @@ proof fn broken_equations_single_out(ledger: Ledger, id: SensorId, batch: Batch)
   }
 
   claim not ledger.clears(id, batch)
-
-  identifiable_is_checked(ledger.equations, ledger.in_use, id)
 }
 
 spec fn run_limit_of(sensors: [Sensor], id: Int, length: Int) -> Int {
@@ -340,9 +336,6 @@ proof fn rate_outweighs(
     total >= length * rate * whole_count,
     outweighs(rate, weight, limit, own_limit)
   claim weight.abs() * total > length * (2 * limit - weight.abs() * own_limit) * whole_count
-
-  mul_monotonic(length * rate * whole_count, total, weight.abs())
-  mul_monotonic(2 * limit - weight.abs() * own_limit + 1, weight.abs() * rate, length)
 }
 
 proof fn stretch_keeps_evidence(
@@ -364,7 +357,6 @@ proof fn stretch_keeps_evidence(
   total = signed(drift.is_up, run_error(sensors, drift.id, history, from, end))
   excess_is_near_drift(equation, drift, sensors, history, from, end)
   rate_outweighs(total, rate, end - from, weight, equation.bias_limit, own.bias)
-  mul_nonnegative(weight.abs(), own.wander)
 }
 
 proof fn drift_breaks_equation(
@@ -477,7 +469,6 @@ proof fn lasting_drift_is_caught(flight: Flight, drift: Drift, outlook: Outlook)
       and flight.has_lasted(drift, monitor.in_use, size.drift) {
     others = monitor.in_use.difference(SensorSet.only(id))
     only_fault_explains(flight, id)
-    others_are_good_lately(flight, id, flight.time + 1)
     drift_breaks_equations(
       flight,
       monitor.lately(),
@@ -582,8 +573,6 @@ proof fn first_surplus_has_lasted(flight: Flight, drift: Drift, size: FaultSize,
       drift.surplus(monitor.sensors, flight.history, size.drift, later, end) >= 0
     } by {
       run_error_splits(monitor.sensors, drift.id, flight.history, drift.from, later, end)
-      prove drift.surplus(monitor.sensors, flight.history, size.drift, drift.from, later)
-        < allowance * whole_count
     }
 
     prove every equation in monitor.equations {

@@ -1,6 +1,6 @@
-// The steps of the proof in proved.stet. An equation among good sensors has only their errors in
-// its residuals, so no run of them fills its evidence, and it never breaks. Then either it vouches
-// for each good sensor, or the one bad sensor is in every equation that does break.
+// The steps of the proof that good sensors are safe. An equation among them has only their errors
+// in its residuals, so no run of them fills its evidence, and it never breaks. Then either it
+// vouches for each good sensor, or the one bad sensor is in every equation that does break.
 part of parity
 
 // Recent evidence is part of the whole, so it breaks no equation that the whole doesn't.
@@ -300,7 +300,6 @@ proof fn good_level_is_low(
   }
 
   level_stays_low(equation, history, is_up, start, time, time + 1)
-  prove excess(equation, history, is_up, time + 1, time + 1) == 0
 }
 
 proof fn good_equation_holds(
@@ -365,20 +364,6 @@ proof fn equation_is_good(
 
   spec start = start_of(equation, since, floor)
   claim 0 <= start <= time and is_good_equation(equation, sensors, history, start, time + 1)
-
-  prove every term in equation.terms {
-    term.weight == 0 or is_good(sensors, term.sensor, history, start, time + 1)
-  } by {
-    good_within(
-      sensors,
-      term.sensor,
-      history,
-      max(since[term.sensor], floor),
-      time + 1,
-      start,
-      time + 1,
-    )
-  }
 }
 
 // Whether the batch breaks no equation that has only these sensors.

@@ -74,23 +74,6 @@ proof fn replay_goes_on(
   claim after.is_replay(history, since, floor, time + 1)
 }
 
-proof fn start_moves(
-  equation: Equation,
-  id: SensorId,
-  before: Since,
-  after: Since,
-  floor: Int,
-  time: Int,
-) {
-  require equation.is_well_formed(), floor <= time, after[id] == time
-  require every other: SensorId {
-    before[other] <= time and (other == id or after[other] == before[other])
-  }
-
-  claim start_of(equation, after, floor)
-    == if equation.involved.has(id) { time } else { start_of(equation, before, floor) }
-}
-
 proof fn replay_restarts(
   before: Ledger,
   after: Ledger,
@@ -117,14 +100,6 @@ proof fn replay_restarts(
   }
 
   claim after.is_replay(history, since, floor, time)
-
-  prove every at, equation in after.equations {
-    if after.in_use.has_all(equation.involved) {
-      is_left_by(after.evidence[at], equation, history, start_of(equation, since, floor), time)
-    }
-  } by {
-    start_moves(equation, id, was_since, since, floor, time)
-  }
 }
 
 // If no run that ends at `end` passes the wander, nor does the evidence with the rest of that run.
