@@ -49,7 +49,7 @@ Limits are in counts, the units of a reading. They have to cover every kind of e
 | `check(readings)` | Takes one `i32` from each sensor, and returns a `Report`. |
 | `report.motion` | `checked`; `unchecked`, if too few sensors are left to check them all; `degraded`, while a fault is unresolved; or `unavailable`. |
 | `report.status(id)` | `healthy`, `suspect`, `removed` or `excluded`. The report also has each of these as a set. |
-| `report.identifiable` | The sensors whose failure could be identified if it came next. |
+| `report.identifiable` | The sensors whose failure could be identified if it came next. It's empty while there are suspects, and a little longer after a fault that no one sensor explains. |
 | `outlook(id)` | Whether that sensor's failure would be `identifiable`, only `detectable`, or `unchecked`, and how large an error or a drift is sure to be caught. |
 | `exclude(id)`, `restore(id)` | Take a sensor out of use, or put one back. |
 
@@ -60,25 +60,40 @@ So six skewed sensors identify two failures in turn, and detect a third. If two 
 
 A fault that no one sensor explains removes nobody, and its evidence can't remove anybody later. That evidence only keeps the fault reported until it fades, which takes about `wander / bias` batches, or longer if the sensors' own errors add to it. A sensor that stays faulty, or fails meanwhile, is removed on the evidence that comes afterward, though that may have to wait for the fading. A suspect isn't a culprit: while that evidence fades, even the only suspect may be a good sensor.
 
-Two faults that look like one in a third sensor from the start can't be told from it, and can get that good sensor removed. With five sensors in use, two faults can give exactly those readings.
+Two faults that look like one in a third sensor from the start can't be told from it, and can get that good sensor removed. With five sensors in use, two faults can give exactly those readings. With six, three faults can look like two in the same way, and then a degraded motion can be far off.
 
 On a server's Xeon, a check takes about 0.25 µs for six sensors and 1.1 µs for eight, with or without faults. It can take twice that while the evidence of a fault that no one sensor explains is fading. Setup takes 0.1 ms and 1 ms. bench/main.stet measures these.
 
 ## What's proved
-- While all sensors stay within their limits, none is removed or suspected, whatever the craft does and however long it runs.
-- A sensor within its limits is never removed if just one other is faulty. Nor is it if the good sensors would span all three axes without any one of them, however many others are faulty. For six sensors of which any three span them, that covers any two faults.
-- After a batch whose fault no one sensor explains, the sensors only have to keep within their limits from then on, whatever came before. If all those in use do, nobody is removed. If all but one do, no other is removed. Nor is a good one if the good ones have one to spare, as above.
-- Whenever an equation is broken, the report has a suspect or a new removal.
-- If two sensors are each in every broken equation, both are suspects and nobody is removed.
-- There's no motion unless the sensors in use span all three axes, and there always is one if they do and none is a suspect.
-- Given one reading for each sensor, `check` never panics, overflows or allocates, and always ends. Its only long loops are over the equations, of which there are at most 70.
+A good sensor is one that has kept within its limits since it last came into use. These hold for any motion and any length of run, with any calls of `exclude` and `restore` along the way. Those that speak of a sensor's errors are in proved.stet, and are for true motions in steps of 2⁻²⁰ counts.
 
-The first three are in proved.stet. They're for true motions in steps of 2⁻²⁰ counts, and for runs with no call of `exclude` or `restore`, though the third allows those before the fault.
+**Good sensors are safe.**
+- While all the sensors in use are good, none is removed or suspected.
+- A good sensor is never removed if just one other in use is faulty. Nor is it if the good ones would span all three axes without any one of them, however many others are faulty. For six sensors of which any three span them, that covers any two faults.
+- After a batch whose fault no one sensor explains, that protection only needs them to keep within their limits from then on, whatever came before. So if all those in use do, nobody is removed.
+- If two sensors are each in every broken equation, both are suspects and nobody is removed.
+
+**Faults are caught.** A sensor's outlook is at least `detectable` if the others in use span all three axes, and is `identifiable` if they would without any one of them. If those others are good, then:
+- An error of the outlook's size gets an identifiable sensor removed in the batch that has it, and a detectable one suspected or removed.
+- So does a drift, in each batch at which its total is more than the sensors' biases and wander could hide, if every stretch of it that ends there averages at least the outlook's size. It counts from no earlier than the last restoration of a sensor in use, or the last fault that no one sensor explained.
+- However uneven a drift is, an identifiable sensor is removed by the time that k of its errors in a row add up to `k * drift` and an allowance. The allowance is to the sensors' `wander` what the outlook's `error` is to their `noise`. In the example, a drift is 19 counts and the allowance is 47,361. This is for a drift during which nothing is excluded or restored.
+
+After a fault that no one sensor explains, the others only have to be good from then on, once its evidence is gone. Until then, the first two hold for a batch if the report before it called that sensor identifiable. A drift that isn't identified by then may have to wait, as NOTES.md says.
+
+A drift of the second kind is also reported for as long as it lasts, whatever else has failed or is fading, if it's as large as the outlook would be with just the sensors that stay within their limits meanwhile. No check clears the evidence that decides whether a fault is reported, and a broken equation always gives a suspect or a new removal.
+
+**The motion comes from sensors that span all three axes.**
+- Every motion, even a degraded one, is worked out from a set of sensors in use that spans them, and no other sensor has any weight in it. It leaves the suspects out if the rest span them.
+- There's always a motion if the healthy sensors span them. It's `degraded` only if there are suspects, and `checked` only if each sensor in use could have a failure detected.
+- What an excluded or removed sensor reads changes nothing in a report, or in the evidence for the sensors in use.
+
+**A check is bounded.** Given one reading for each sensor, `check` never panics, overflows or allocates, and always ends. Its only long loops are over the equations, of which there are at most 70. Given a sensor's number, `outlook` never panics or overflows either.
 
 ## What's only tested
-- That faults are caught at all, and at the sizes that `outlook` gives.
-- That a lasting fault stays reported, and how soon the suspects clear after a passing one.
+- The motion's value, which is compared with a least-squares fit in floating point.
 - The volume of three directions, which decides whether they span all three axes.
-- The motion's value, its label, and that sensors out of use have no effect on it.
-- That being in every broken equation is the same as explaining the readings. Without drift limits, reports are compared with a model that uses no parity equations.
-- `status`, `exclude`, `restore`, and that `Monitor.new` and `outlook` don't overflow, which is also checked at run time.
+- That an outlook's sizes are no larger than they need be, and that an uneven drift is caught if it's only detectable, or averages exactly the outlook's size.
+- That the evidence of a passing fault fades, and how soon the suspects clear.
+- That other lasting faults stay reported, such as two drifts that are smaller than the outlook's size.
+- That being in every broken equation is the same as explaining the readings. Without drift limits, reports are compared with a model that uses no parity equations. With them, they're compared with one that keeps every reading in place of evidence.
+- `status`, and that `Monitor.new` doesn't overflow, which is also checked at run time.
