@@ -16,6 +16,18 @@ pub const six: List<Direction> = [
   Direction { x: 0, y: 891_972, z: -551_270 },
 ]
 
+// Sensors spaced evenly around a cone, so that any three of them span all three axes.
+pub fn cone(count: Size) -> List<Direction> {
+  List.filled_by(count, id => {
+    angle = (360.0 * F64(id) / F64(count)).to_radians()
+    Direction { x: fixed(0.8 * angle.cos()), y: fixed(0.8 * angle.sin()), z: fixed(0.6) }
+  })
+}
+
+fn fixed(component: F64) -> Int {
+  (component * F64(one)).round().to_int() else panic("it's finite")
+}
+
 // Two sensors on each axis.
 pub const pairs: List<Direction> = [x_axis, x_axis, y_axis, y_axis, z_axis, z_axis]
 

@@ -1,5 +1,5 @@
 import random
-import ./layouts { pairs, readings, six, with_drift, with_noise, x_axis, y_axis, z_axis }
+import ./layouts { cone, pairs, readings, six, with_drift, with_noise, x_axis, y_axis, z_axis }
 
 const turn = Vector { x: 2_000_000, y: -350_000, z: 41 }
 
@@ -92,6 +92,15 @@ test "more faults at once than the rest can outvote remove nobody, and give no m
   report = monitor.check(readings(six[..count], turn, [9000, 0, 0, -4000, third_fault, 0]))
   expect report.removed.is_empty() and report.suspects == SensorSet.first(count)
   expect report.motion == :unavailable
+}
+
+test "two faults that cancel in an equation don't get into the motion when a third stands out" {
+  directions = cone(each(7, 8))
+  var monitor = Monitor.new(with_noise(directions, 50))
+  report =
+    monitor.check(readings(directions, turn, [1_000_000, 1_000_000, 0, 0, -300_000, 0, 0, 0]))
+  expect report.motion == :unavailable
+  expect report.suspects.has_all(SensorSet.of([0, 1, 4])) and report.removed.is_empty()
 }
 
 // Two errors of just under 9.5 times the noise can both escape notice, and at worst they put the
