@@ -103,6 +103,32 @@ spec fn Ledger.finds(self, batch: Batch, findings: Findings) -> Bool {
     }
 }
 
+// Whether this batch alone breaks an equation that has only the chosen sensors.
+spec fn contradicts(equation: Equation, chosen: SensorSet, batch: Batch) -> Bool {
+  chosen.has_all(equation.involved) and equation.residual(batch).abs() > equation.noise_limit
+}
+
+// Whether the chosen sensors' readings agree, or else would without one that still agrees with
+// three of the others. That one is then off by less than its outlook's error.
+spec fn nearly_agree(equations: [Equation], chosen: SensorSet, batch: Batch) -> Bool {
+  (every equation in equations { not contradicts(equation, chosen, batch) })
+    or any id in 0..max_sensors { is_small_fault(equations, chosen, id, batch) }
+}
+
+spec fn is_small_fault(
+  equations: [Equation],
+  chosen: SensorSet,
+  id: SensorId,
+  batch: Batch,
+) -> Bool {
+  (every equation in equations {
+    if contradicts(equation, chosen, batch) { equation.involved.has(id) }
+  })
+    and any equation in equations {
+      equation.exposes(chosen, id) and not contradicts(equation, chosen, batch)
+    }
+}
+
 // Whether the chosen sensors span all three axes, and the motion comes from them alone.
 spec fn Monitor.is_fit_to(self, motion: Vector, chosen: SensorSet, batch: Batch) -> Bool {
   has_solid_triple(@sensors, chosen, @min_volume)

@@ -201,6 +201,13 @@ pub fn Monitor.check(edit self, readings: [i32]) -> Report {
     pad(readings),
   )
 
+  // However many sensors are faulty, those that the motion is fitted to are never far apart.
+  claim nearly_agree(@equations, result.healthy, pad(readings))
+  claim if result.motion != :unavailable
+      and not has_solid_triple(@sensors, result.healthy, @min_volume) {
+    nearly_agree(@equations, @in_use, pad(readings))
+  }
+
   // Each sensor has one status.
   claim result.healthy.union(result.suspects) == @in_use and result.removed == @removed
   claim result.healthy == @in_use.difference(result.suspects)

@@ -124,6 +124,41 @@ test "no two faults in six sensors put a motion off by more than 11 times the no
   }
 }
 
+// On these cones, no error of 60 times the noise can hide in any equation.
+test "however many sensors fail, a motion fits the readings of those that are called healthy" (
+  seed: u64,
+) {
+  var rng = random.new(seed)
+  directions = cone(4 + rng.below(5))
+  sensors = if rng.below(2) == 0 {
+    with_noise(directions, 50)
+  } else {
+    with_drift(directions, 50, steady)
+  }
+
+  var monitor = Monitor.new(sensors)
+  for _ in 0..100 {
+    // A cone is symmetric, so faults of the same size often cancel in some equation.
+    common = rng.below(1 << (6 + rng.below(16)))
+    var errors = List.filled_by(directions.size, _ => rng.below(99) - 49)
+    for _ in 0..rng.below(6) {
+      errors[rng.below(errors.size)] += [common, common, -common, rng.below(1 << 20)][rng.below(4)]
+    }
+
+    batch = readings(directions, turn, errors)
+    report = monitor.check(batch)
+    if report.motion is :checked(motion) | :unchecked(motion) | :degraded(motion) {
+      ideal = readings(directions, motion, [0; 8])
+      expect report.healthy.list().all(id => (batch[id] - ideal[id]).abs() <= 60 * 50)
+    }
+
+    for id in 0..directions.size {
+      if rng.below(3) > 0 { monitor.exclude(id) }
+      monitor.restore(id)
+    }
+  }
+}
+
 test "three sensors give an unchecked motion" {
   var monitor = Monitor.new(with_noise([x_axis, y_axis, z_axis], 10))
   expect monitor.check([1, -2, 3]).motion == :unchecked(Vector { x: 1, y: -2, z: 3 })
