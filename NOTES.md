@@ -8,7 +8,7 @@
 1. While every sensor stays within its declared limits, none is removed or suspected, whatever the craft does.
 2. A good sensor isn't removed for another's fault. That holds if only one sensor in use is at fault, and for any number of faults if the good sensors would span all three axes without any one of them.
 3. When two sensors explain a fault equally well, neither is singled out.
-4. The motion comes from sensors that span all three axes, or else it's marked unavailable. A removed sensor has no effect on it.
+4. The motion comes from sensors that span all three axes, or else it's marked unavailable. A removed sensor has no effect on it. The sensors that it comes from agree, but for a fault in one that's too small to identify.
 5. A failure that's reported as identifiable is identified, if it's as large as the report says.
 6. Checking a batch takes bounded time, allocates nothing and can't overflow, whatever the readings are.
 7. After a fault that no one sensor explains, readings within the limits never get a sensor removed.
@@ -20,7 +20,7 @@
 - After a fault that no one sensor explains, only the evidence that comes later can remove a sensor. The older evidence keeps the fault reported until it fades. Each batch in which no one sensor explains all of the evidence counts as such a fault, so a removal may have to wait for that.
 - Once one sensor would explain all of the evidence again, the suspects are those that explain the later part. If that part shows no fault, they're all the sensors in broken equations.
 - A degraded motion leaves the suspects out if the rest span all three axes. Otherwise it includes them if each is identifiable and would explain the fault by itself, since the fault must then be small. Otherwise the motion is unavailable.
-- When no one sensor explains a fault, nobody is removed. The suspects are then the sensors in broken equations that agree with no three others, or all of those in broken equations if each agrees with some three.
+- When no one sensor explains a fault, nobody is removed. The suspects are then the sensors in broken equations that agree with no three others, if there are any and the rest agree in this batch but for a small fault in one. Otherwise they're all of those in broken equations.
 - While there are suspects, no further failure is reported as identifiable. Nor is one while the evidence of a fault that no one sensor explained is so near a limit that one batch's noise could bring its suspects back. `outlook` ignores both, and answers for a lone failure among the sensors in use.
 - The fit weights all sensors alike, whatever their noise, and is rounded to the nearest count.
 - Setup refuses more than eight sensors, sensors that don't span all three axes, and a sensor whose `bias + wander` is less than its `noise`.

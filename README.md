@@ -84,6 +84,7 @@ A drift of the second kind is also reported for as long as it lasts, whatever el
 
 **The motion comes from sensors that span all three axes.**
 - Every motion, even a degraded one, is worked out from a set of sensors in use that spans them, and no other sensor has any weight in it. It leaves the suspects out if the rest span them.
+- However many sensors are faulty, the readings of that set agree within their noise, or would without one sensor that still agrees with three of the others. Sensors that agree can still all be wrong.
 - There's always a motion if the healthy sensors span them. It's `degraded` only if there are suspects, and `checked` only if each sensor in use could have a failure detected.
 - What an excluded or removed sensor reads changes nothing in a report, or in the evidence for the sensors in use.
 

@@ -77,9 +77,10 @@ spec fn Ledger.clears(self, id: SensorId, batch: Batch) -> Bool {
 // Whether the batch gets this sensor suspected or removed, by the rules in NOTES.md.
 spec fn is_named(overall: Ledger, lately: Ledger, id: SensorId, batch: Batch) -> Bool {
   if overall.is_unexplained(batch) {
-    overall.stands_alone(id, batch)
-      or (overall.implicates(id, batch)
-        and every other in 0..max_sensors { not overall.stands_alone(other, batch) })
+    alone = overall.lone_sensors(batch, max_sensors)
+    is_enough = not alone.is_empty()
+      and nearly_agree(overall.equations, overall.in_use.difference(alone), batch)
+    if is_enough { alone.has(id) } else { overall.implicates(id, batch) }
   } else if lately.sees_fault(batch) {
     lately.explains(id, batch)
   } else {
@@ -87,8 +88,18 @@ spec fn is_named(overall: Ledger, lately: Ledger, id: SensorId, batch: Batch) ->
   }
 }
 
-spec fn Ledger.stands_alone(self, id: SensorId, batch: Batch) -> Bool {
-  @implicates(id, batch) and not @vouches_for(id, batch)
+// Those of the first `count` sensors that are in a broken equation, and that none vouches for.
+spec fn Ledger.lone_sensors(self, batch: Batch, count: SensorCount) -> SensorSet {
+  decreases count
+  claim every id: SensorId {
+    result.has(id) == (id < count and @implicates(id, batch) and not @vouches_for(id, batch))
+  }
+
+  if count == 0 { return SensorSet {} }
+  last = count - 1
+  earlier = @lone_sensors(batch, last)
+  is_alone = @implicates(last, batch) and not @vouches_for(last, batch)
+  if is_alone { earlier.union(SensorSet.only(last)) } else { earlier }
 }
 
 // Whether these are the findings that the batch gives.
@@ -111,6 +122,8 @@ spec fn contradicts(equation: Equation, chosen: SensorSet, batch: Batch) -> Bool
 // Whether the chosen sensors' readings agree, or else would without one that still agrees with
 // three of the others. That one is then off by less than its outlook's error.
 spec fn nearly_agree(equations: [Equation], chosen: SensorSet, batch: Batch) -> Bool {
+  opaque
+
   (every equation in equations { not contradicts(equation, chosen, batch) })
     or any id in 0..max_sensors { is_small_fault(equations, chosen, id, batch) }
 }

@@ -6,7 +6,14 @@
 
 pub module
 
-part flight, ledger, proved, proofs/catching, proofs/lemmas, proofs/replay, proofs/twins
+part flight
+part ledger
+part proved
+part proofs/agreement
+part proofs/catching
+part proofs/lemmas
+part proofs/replay
+part proofs/twins
 
 import ./diagnosis { Diagnosis, Findings }
 import ./equation {
@@ -47,7 +54,7 @@ pub type Motion =
   | unavailable        // The sensors that can be trusted don't span all three axes.
 
 pub type Status =
-  | healthy   // In use, with no evidence against it.
+  | healthy   // In use, and not a suspect.
   | suspect   // In use, but it may be the cause of an unresolved fault.
   | removed   // Identified as faulty, and no longer used.
   | excluded  // Taken out of use by `Monitor.exclude`.
@@ -285,6 +292,11 @@ pub fn Monitor.check(edit self, readings: [i32]) -> Report {
   batch = pad(readings)
   proof recent_shows_no_more(self, batch)
   diagnosis = @diagnose(batch)
+  proof unnamed_nearly_agree(old self, batch, diagnosis.named())
+  proof if diagnosis is :unresolved(named) and @are_identifiable(named) {
+    unresolved_fault_is_small(old self, batch, named)
+  }
+
   var suspects = SensorSet {}
   match diagnosis {
     :consistent => {}
@@ -422,10 +434,17 @@ fn Monitor.diagnose(edit self, batch: Batch) -> Diagnosis {
   findings = examine(@equations, @in_use, edit @evidence, batch)
   diagnosis = findings.diagnosis()
   proof diagnosis_fits(overall, batch, findings)
-  if diagnosis is :several_faults(_) {
+  if diagnosis is :several_faults(suspects) {
     @recent.fill(Evidence {})
     @has_older_evidence = true
-    return diagnosis
+
+    // Faults that cancel in an equation vouch for each other, so the rest may still be far apart.
+    proof sets_are_equal(
+      findings.implicated.difference(findings.vouched_for),
+      overall.lone_sensors(batch, max_sensors),
+    )
+    if are_close(@equations, @in_use.difference(suspects), batch) { return diagnosis }
+    return :several_faults(findings.implicated)
   }
 
   if not @has_older_evidence { return diagnosis }
@@ -476,6 +495,39 @@ fn examine(
   }
 
   findings
+}
+
+// Whether the chosen sensors agree in this batch, but for at most a small fault in one of them.
+fn are_close(equations: [Equation], chosen: SensorSet, batch: Batch) -> Bool {
+  proved require every equation in equations {
+    not equation.involved.is_empty() and equation.is_well_formed()
+  }
+
+  claim result == nearly_agree(equations, chosen, batch)
+
+  var findings = Findings.new(chosen)
+  for at, equation in equations {
+    invariant findings.implicated.is_empty()
+      == every done in equations[..at] { not contradicts(done, chosen, batch) }
+    invariant every id: SensorId {
+      findings.explaining.has(id)
+        == (chosen.has(id) and every done in equations[..at] {
+          if contradicts(done, chosen, batch) { done.involved.has(id) }
+        })
+    }
+
+    invariant every id: SensorId {
+      findings.vouched_for.has(id) == any done in equations[..at] {
+        done.exposes(chosen, id) and not contradicts(done, chosen, batch)
+      }
+    }
+
+    if not chosen.has_all(equation.involved) { continue }
+    findings.add(equation, equation.residual(batch).abs() > equation.noise_limit)
+  }
+
+  findings.implicated.is_empty()
+    or not findings.explaining.intersection(findings.vouched_for).is_empty()
 }
 
 // Whether the evidence is the same for each equation whose sensors are all in use.

@@ -351,6 +351,7 @@ internal fn check_twins(
   spec (overall_b, lately_b) = (b.overall(), b.lately())
   proof like_ledgers_agree(overall, overall_b, pad(of_a), pad(of_b))
   proof like_ledgers_agree(lately, lately_b, pad(of_a), pad(of_b))
+  proof like_ledgers_suspect_alike(overall, overall_b, pad(of_a), pad(of_b))
   (first, second) = (a.check(of_a), b.check(of_b))
   proof sets_are_equal(a.in_use, b.in_use)
   proof sets_are_equal(first.suspects, second.suspects)

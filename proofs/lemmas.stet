@@ -42,8 +42,10 @@ proof fn diagnosis_fits(ledger: Ledger, batch: Batch, findings: Findings) {
       or (findings.diagnosis() is :culprit(culprit) and culprit.has(id))
   }
 
-  claim every id: SensorId {
-    findings.diagnosis().named().has(id) == is_named(ledger, ledger, id, batch)
+  claim if not ledger.is_unexplained(batch) {
+    every id: SensorId {
+      findings.diagnosis().named().has(id) == is_named(ledger, ledger, id, batch)
+    }
   }
 }
 

@@ -30,6 +30,21 @@ proof fn like_ledgers_agree(a: Ledger, b: Ledger, of_a: Batch, of_b: Batch) {
   claim a.is_unexplained(of_a) == b.is_unexplained(of_b)
 }
 
+proof fn like_ledgers_suspect_alike(a: Ledger, b: Ledger, of_a: Batch, of_b: Batch) {
+  require a.is_like(b), agree_on(a.in_use, of_a, of_b)
+  require every equation in a.equations { equation.is_well_formed() }
+
+  spec rest = a.in_use.difference(a.lone_sensors(of_a, max_sensors))
+  claim a.lone_sensors(of_a, max_sensors) == b.lone_sensors(of_b, max_sensors)
+  claim nearly_agree(a.equations, rest, of_a) == nearly_agree(a.equations, rest, of_b)
+
+  like_ledgers_agree(a, b, of_a, of_b)
+  sets_are_equal(a.lone_sensors(of_a, max_sensors), b.lone_sensors(of_b, max_sensors))
+  prove every equation in a.equations {
+    contradicts(equation, rest, of_a) == contradicts(equation, rest, of_b)
+  }
+}
+
 proof fn twins_relapse_alike(a: Monitor, b: Monitor) {
   require are_twins(a, b)
   claim a.could_relapse() == b.could_relapse()

@@ -1,7 +1,7 @@
 // Compares the monitor with a slow model that has drift limits. The model keeps no evidence. It
 // keeps every reading, and looks back through them for a run that good sensors couldn't give.
 import parity { DriftLimit, Sensor, one }
-import ./model { Verdict, expect_report, min_volume, slow_batch, without }
+import ./model { Verdict, expect_report, min_volume, slow_batch, suspects_of_several, without }
 import ./world { World, between, volume }
 
 // A weighted sum of some sensors' readings in which the motion cancels.
@@ -154,7 +154,7 @@ fn Model.check(edit self, batch: [i32]) -> Verdict {
   if whole.in_all.is_empty() {
     @blame_since = @history.size
     alone = without(whole.in_some, whole.agreeing)
-    suspects = if alone.is_empty() { whole.in_some } else { alone }
+    suspects = suspects_of_several(@sensors, batch, @in_use, whole.in_some, alone)
     return Verdict { in_use: @in_use, suspects, has_explanation: false }
   }
 

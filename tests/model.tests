@@ -106,6 +106,36 @@ fn disagrees_with_three(sensors: [Sensor], batch: [i32], in_use: [Int], id: Int)
   triples.any(three => not agree(sensors, batch, three + [id]))
 }
 
+// Whether these sensors agree, or would without one that still agrees with three others. Of those
+// three, any that the comparison gives no weight needn't be among these.
+fn nearly_agree(sensors: [Sensor], batch: [i32], ids: [Int]) -> Bool {
+  all = SensorSet.first(sensors.size).list()
+  agree(sensors, batch, ids) or ids.any(id => {
+    agree(sensors, batch, without(ids, [id]))
+      and spanning_triples(sensors, without(all, [id])).any(three => {
+        weighted = three.filter(other => is_off_plane(sensors, without(three, [other]) + [id]))
+        weighted.all(other => ids.has(other)) and agree(sensors, batch, weighted + [id])
+      })
+  })
+}
+
+fn is_off_plane(sensors: [Sensor], three: [Int]) -> Bool {
+  not spanning_triples(sensors, three, least: 1e-7).is_empty()
+}
+
+// The suspects of a fault that no one sensor explains. Of the sensors that are implicated, those
+// that are alone agree with no three others.
+pub fn suspects_of_several(
+  sensors: [Sensor],
+  batch: [i32],
+  in_use: [Int],
+  implicated: [Int],
+  alone: [Int],
+) -> List<Int> {
+  is_enough = not alone.is_empty() and nearly_agree(sensors, batch, without(in_use, alone))
+  if is_enough { copy alone } else { copy implicated }
+}
+
 // What a model makes of a batch. A fault has an explanation if one sensor could be its cause.
 pub data Verdict { in_use: List<Int>, suspects: List<Int>, has_explanation: Bool }
 
@@ -160,6 +190,12 @@ test "each report is what the model concludes" (seed: u64) {
       batch[bad] += world.fault(11)
     }
 
+    // Two more faults of the same size often cancel in some equation.
+    if world.rng.below(4) == 0 {
+      common = world.fault(11)
+      for _ in 0..2 { batch[world.pick_sensor()] += common }
+    }
+
     report = world.monitor.check(batch)
     var suspects = List<Int>(), has_explanation = true
     if not agree(sensors, batch, in_use) {
@@ -168,7 +204,7 @@ test "each report is what the model concludes" (seed: u64) {
       if not has_explanation {
         implicated = in_use.filter(id => disagrees_with_three(sensors, batch, in_use, id))
         alone = implicated.filter(id => not agrees_with_three(sensors, batch, in_use, id))
-        suspects = if alone.is_empty() { implicated } else { alone }
+        suspects = suspects_of_several(sensors, batch, in_use, implicated, alone)
       } else if suspects.size == 1 and not agrees_with_three(sensors, batch, in_use, suspects[0]) {
         in_use = without(in_use, suspects)
         suspects.clear()
