@@ -1,4 +1,5 @@
-// What follows a fault that no one sensor explains, with the sensors of README.md's example.
+// What follows a passing fault, mostly one that no one sensor explains, with the sensors of
+// README.md's example.
 import parity { Direction, DriftLimit, Monitor, Report, Sensor, SensorSet, Vector }
 import random
 
@@ -98,6 +99,26 @@ test "as a glitch fades, no failure is called identifiable until it would be ide
   var batch = List.filled_by(5, id => correct[id] + if (signs >> id) & 1 == 1 { 49 } else { -49 })
   batch[bad] = 1_000_000
   expect monitor.check(batch).removed.list() == [bad]
+}
+
+test "as one sensor's drift fades, no failure is called identifiable until it would be identified" {
+  count = each(5, 6)
+  var monitor = monitor_of(count)
+  (drifting, still) = (copy [i32(25), 0, 0, 0, 0, 0][..count], List.filled(count, i32(0)))
+  var report = monitor.check(drifting)
+  while report.suspects.is_empty() { report = monitor.check(drifting) }
+  while report.identifiable.is_empty() { report = monitor.check(still) }
+  expect report.identifiable == SensorSet.first(count)
+
+  // The other sensors' noise adds to what's left of the drift's evidence.
+  for bad in 0..count {
+    for signs in 0..1 << count {
+      var fork = copy monitor
+      var batch = List.filled_by(count, id => if (signs >> id) & 1 == 1 { i32(49) } else { -49 })
+      batch[bad] = 1_000_000
+      expect fork.check(batch).removed.list() == [bad]
+    }
+  }
 }
 
 // This is the exception to rule 5 that NOTES.md asks about.
