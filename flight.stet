@@ -74,10 +74,14 @@ type Flight {
   since: Since = [0; max_sensors],
   promised: SensorSet = SensorSet {},  // What the last report called identifiable.
 
+  // The batch after the last report that had suspects.
+  quiet_since: Size = 0,
+
   // The batch after the last fault that no one sensor explained.
   blame_since: ProofOnly<Size> = proof_only(0),
 }
-  claim is_complete(@monitor.sensors, @history) and @blame_since <= @time <= @history.size
+  claim is_complete(@monitor.sensors, @history)
+    and @blame_since <= @quiet_since <= @time <= @history.size
   claim every id: SensorId { @since[id] <= @time }
   claim @promised.is_empty() or not @monitor.could_relapse()
 
@@ -132,6 +136,7 @@ inline fn Flight.check(edit self) -> Report {
 
   @time += 1
   @promised = report.identifiable
+  if not report.suspects.is_empty() { @quiet_since = @time }
   @blame_since = proof_only(if is_unexplained { @time } else { @blame_since })
   report
 }
@@ -159,6 +164,14 @@ spec fn Flight.are_others_lastingly_good(self, id: SensorId, end: Int) -> Bool {
 spec fn Flight.are_others_good(self, id: SensorId, end: Int) -> Bool {
   others = @monitor.in_use.difference(SensorSet.only(id))
   @are_others_lastingly_good(id, end) or (@are_good_lately(others, end) and @promised.has(id))
+}
+
+// Whether the last report called this sensor identifiable, and the others in use are good up to
+// `end`, whatever they did up to the last report that had suspects.
+spec fn Flight.is_promised(self, id: SensorId, end: Int) -> Bool {
+  others = @monitor.in_use.difference(SensorSet.only(id))
+  @promised.has(id)
+    and are_good_since(@monitor.sensors, others, @history, @since, @quiet_since, end)
 }
 
 // A run of one sensor's errors that lean one way, starting at the batch `from`.

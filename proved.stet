@@ -95,8 +95,9 @@ internal fn Flight.check_error(edit self, id: SensorId) -> Report {
   // What a report calls identifiable has that outlook.
   claim if result.identifiable.has(id) { @monitor.outlook(id) is :identifiable(_) }
 
-  // An error of the outlook's size is caught in the batch that has it.
-  claim if start.are_others_good(id, @time) {
+  // An error of the outlook's size is caught in the batch that has it. If the last report promised
+  // that, no fault that was reported earlier can get in the way.
+  claim if start.are_others_good(id, @time) or start.is_promised(id, @time) {
     match outlook {
       :identifiable(size) if size_of_error >= size.error * whole_count => result.removed.has(id)
       :detectable(size) if size_of_error >= size.error * whole_count =>

@@ -263,9 +263,8 @@ test "after a fault that no one sensor explains, one bad sensor gets no other re
   }
 }
 
-test "after a fault that no one sensor explains, an identifiable error is identified" (seed: u64) {
-  var world = World.new(seed)
-  if confuse(edit world) is none { return }
+// Runs good batches, and tries what each report promises.
+fn expect_promises_kept(edit world: World) {
   for _ in 0..200 {
     report = world.monitor.check(world.good_batch())
 
@@ -277,6 +276,27 @@ test "after a fault that no one sensor explains, an identifiable error is identi
     var batch = fork.good_batch()
     batch[bad] = i32(fork.ideal(bad) + size.error)
     expect fork.monitor.check(batch).status(bad) == :removed
+  }
+}
+
+test "after a fault that no one sensor explains, an identifiable error is identified" (seed: u64) {
+  var world = World.new(seed)
+  if confuse(edit world) is none { return }
+  expect_promises_kept(edit world)
+}
+
+test "after any faults that had suspects, an identifiable error is identified" (seed: u64) {
+  var world = World.new(seed)
+  var offsets = List.filled(world.sensors.size, i32(0))
+  for _ in 0..between(edit world.rng, 1, 3) { offsets[world.pick_sensor()] = world.fault(4) }
+
+  // The faults end with a batch that has suspects, though not always the first.
+  for _ in 0..200 {
+    var batch = world.good_batch()
+    for id, offset in offsets { batch[id] += offset }
+    if world.monitor.check(batch).suspects.is_empty() or world.rng.below(2) == 0 { continue }
+    expect_promises_kept(edit world)
+    return
   }
 }
 
