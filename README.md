@@ -49,7 +49,7 @@ Limits are in counts, the units of a reading. They have to cover every kind of e
 | `check(readings)` | Takes one `i32` from each sensor, and returns a `Report`. |
 | `report.motion` | `checked`; `unchecked`, if too few sensors are left to check them all; `degraded`, while a fault is unresolved; or `unavailable`. |
 | `report.status(id)` | `healthy`, `suspect`, `removed` or `excluded`. The report also has each of these as a set. |
-| `report.identifiable` | The sensors whose failure could be identified if it came next. It's empty while there are suspects, and a little longer after a fault that no one sensor explains. |
+| `report.identifiable` | The sensors whose failure could be identified if it came next. It's empty while there are suspects, and afterward while noise could bring them back. |
 | `outlook(id)` | Whether that sensor's failure would be `identifiable`, only `detectable`, or `unchecked`, and how large an error or a drift is sure to be caught. |
 | `exclude(id)`, `restore(id)` | Take a sensor out of use, or put one back. |
 
@@ -62,7 +62,7 @@ A fault that no one sensor explains removes nobody, and its evidence can't remov
 
 Two faults that look like one in a third sensor from the start can't be told from it, and can get that good sensor removed. With five sensors in use, two faults can give exactly those readings. With six, three faults can look like two in the same way, and then a degraded motion can be far off.
 
-On a server's Xeon, a check takes about 0.25 µs for six sensors and 1.1 µs for eight, with or without faults. It can take twice that while the evidence of a fault that no one sensor explains is fading. Setup takes 0.1 ms and 1 ms. bench/main.stet measures these.
+On a server's Xeon, a check takes about 0.25 µs for six sensors and 1.1 µs for eight, with or without faults. It can take twice that while a fault's evidence is fading, and three times if no one sensor explained the fault. Setup takes 0.1 ms and 1 ms. bench/main.stet measures these.
 
 ## What's proved
 A good sensor is one that has kept within its limits since it last came into use. These hold for any motion and any length of run, with any calls of `exclude` and `restore` along the way. Those that speak of a sensor's errors are in proved.stet, and are for true motions in steps of 2⁻²⁰ counts.
@@ -79,6 +79,8 @@ A good sensor is one that has kept within its limits since it last came into use
 - However uneven a drift is, an identifiable sensor is removed by the time that k of its errors in a row add up to `k * drift` and an allowance. The allowance is to the sensors' `wander` what the outlook's `error` is to their `noise`. In the example, a drift is 19 counts and the allowance is 47,361. This is for a drift during which nothing is excluded or restored.
 
 After a fault that no one sensor explains, the others only have to be good from then on, once its evidence is gone. Until then, the first two hold for a batch if the report before it called that sensor identifiable. A drift that isn't identified by then may have to wait, as NOTES.md says.
+
+If the last report called a sensor identifiable, an error of its outlook's size gets it removed whatever faults were reported before. The others only have to have been good since the last report that had suspects.
 
 A drift of the second kind is also reported for as long as it lasts, whatever else has failed or is fading, if it's as large as the outlook would be with just the sensors that stay within their limits meanwhile. No check clears the evidence that decides whether a fault is reported, and a broken equation always gives a suspect or a new removal.
 

@@ -88,6 +88,7 @@ type Flight {
   // The evidence is just what the readings since then add up to.
   claim @monitor.overall().is_replay(@history, @since, 0, @time)
   claim @monitor.lately().is_replay(@history, @since, @blame_since, @time)
+  claim @monitor.freshly().is_replay(@history, @since, @quiet_since, @time)
 
 fn Flight.new(sensors: [Sensor], min_volume: MinVolume, history: [Sample]) -> Flight
     fails SetupError {
@@ -120,6 +121,16 @@ internal fn Flight.restore(edit self, id: SensorId) {
       @blame_since,
       @time,
     )
+    replay_restarts(
+      before.freshly(),
+      @monitor.freshly(),
+      id,
+      @history,
+      was_since,
+      @since,
+      @quiet_since,
+      @time,
+    )
   }
 }
 
@@ -132,6 +143,10 @@ inline fn Flight.check(edit self) -> Report {
   proof replay_goes_on(before.overall(), @monitor.overall(), @history, @since, 0, @time)
   proof if not is_unexplained {
     replay_goes_on(before.lately(), @monitor.lately(), @history, @since, @blame_since, @time)
+  }
+
+  proof if report.suspects.is_empty() {
+    replay_goes_on(before.freshly(), @monitor.freshly(), @history, @since, @quiet_since, @time)
   }
 
   @time += 1

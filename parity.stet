@@ -106,7 +106,17 @@ pub type Monitor {
   // only kept apart while it differs from the whole.
   recent: List<Evidence>,
   has_older_evidence: Bool = false,
-} where sensors.size <= max_sensors, evidence.size == equations.size, recent.size == equations.size
+
+  // What's left of any fault that had suspects can break an equation again, and get in the way of
+  // identifying the next one. The evidence since the last report with suspects shows where some is
+  // left. It too is only kept apart while it differs from the whole.
+  fresh: List<Evidence>,
+  has_stale_evidence: Bool = false,
+}
+  where sensors.size <= max_sensors,
+    evidence.size == equations.size,
+    recent.size == equations.size,
+    fresh.size == equations.size
   claim @equations.size <= max_equations and has_every_group(@equations, @sensors, @min_volume)
   claim every equation in @equations {
     not equation.involved.is_empty() and equation.is_parity_of(@sensors)
@@ -154,6 +164,7 @@ pub fn Monitor.new(sensors: [Sensor], min_volume: MinVolume = one / 100) -> Moni
   }
 
   claim if succeeds { not result.has_older_evidence and result.lately().is_blank() }
+  claim if succeeds { not result.has_stale_evidence }
 
   if sensors.size > max_sensors { fail :too_many_sensors }
   all = SensorSet.first(sensors.size)
@@ -178,6 +189,7 @@ pub fn Monitor.new(sensors: [Sensor], min_volume: MinVolume = one / 100) -> Moni
     plans,
     in_use: all,
     recent: List.filled(equations.size, Evidence {}),
+    fresh: List.filled(equations.size, Evidence {}),
   }
 }
 
@@ -277,6 +289,15 @@ pub fn Monitor.check(edit self, readings: [i32]) -> Report {
       and (old @has_older_evidence or not @has_older_evidence)
   }
 
+  // A report with suspects clears the fresh evidence. Any other adds to that too, and makes none of
+  // it stale.
+  claim if result.suspects.is_empty() {
+    (old self).freshly().becomes(pad(readings), @freshly().evidence)
+      and (old @has_stale_evidence or not @has_stale_evidence)
+  } else {
+    @freshly().is_blank()
+  }
+
   // These carry the proofs in proved.stet from one batch to the next.
   claim (old @in_use).has_all(@in_use)
   claim @removed == (old @removed).union((old @in_use).difference(@in_use))
@@ -287,6 +308,8 @@ pub fn Monitor.check(edit self, readings: [i32]) -> Report {
     removed: @removed,
     recent: @recent,
     has_older_evidence: @has_older_evidence,
+    fresh: @fresh,
+    has_stale_evidence: @has_stale_evidence,
   })
 
   batch = pad(readings)
@@ -297,6 +320,7 @@ pub fn Monitor.check(edit self, readings: [i32]) -> Report {
     unresolved_fault_is_small(old self, batch, named)
   }
 
+  @update_fresh(diagnosis, batch)
   var suspects = SensorSet {}
   match diagnosis {
     :consistent => {}
@@ -361,6 +385,7 @@ pub fn Monitor.restore(edit self, id: SensorId) {
     removed: @removed,
     evidence: @evidence,
     recent: @recent,
+    fresh: @fresh,
   })
 
   claim every other: SensorId {
@@ -371,9 +396,11 @@ pub fn Monitor.restore(edit self, id: SensorId) {
   // The evidence of equations that leave it out is kept, so no other sensor's fault is forgotten.
   claim every at, equation in @equations {
     if equation.involved.has(id) and not (old @in_use).has(id) {
-      @evidence[at] == Evidence {} and @recent[at] == Evidence {}
+      @evidence[at] == Evidence {} and @recent[at] == Evidence {} and @fresh[at] == Evidence {}
     } else {
-      @evidence[at] == (old @evidence)[at] and @recent[at] == (old @recent)[at]
+      @evidence[at] == (old @evidence)[at]
+        and @recent[at] == (old @recent)[at]
+        and @fresh[at] == (old @fresh)[at]
     }
   }
 
@@ -384,6 +411,7 @@ pub fn Monitor.restore(edit self, id: SensorId) {
     if not equation.involved.has(id) { continue }
     @evidence[at] = Evidence {}
     @recent[at] = Evidence {}
+    @fresh[at] = Evidence {}
   }
 }
 
@@ -455,6 +483,31 @@ fn Monitor.diagnose(edit self, batch: Batch) -> Diagnosis {
 
   // Older evidence shows that there may still be a fault, but not whose it is.
   if recent.implicated.is_empty() { :unresolved(findings.implicated) } else { recent.diagnosis() }
+}
+
+// The whole evidence has to have the batch in it already.
+fn Monitor.update_fresh(edit self, diagnosis: Diagnosis, batch: Batch) {
+  claim identical(self, Monitor {
+    ..old self,
+    fresh: @fresh,
+    has_stale_evidence: @has_stale_evidence,
+  })
+
+  claim if diagnosis is :unresolved(_) | :several_faults(_) {
+    @freshly().is_blank()
+  } else if old @has_stale_evidence {
+    (old self).freshly().becomes(batch, @freshly().evidence)
+  } else {
+    not @has_stale_evidence
+  }
+
+  if diagnosis is :unresolved(_) | :several_faults(_) {
+    @fresh.fill(Evidence {})
+    @has_stale_evidence = true
+  } else if @has_stale_evidence {
+    _ = examine(@equations, @in_use, edit @fresh, batch)
+    @has_stale_evidence = not are_alike(@equations, @in_use, @evidence, @fresh)
+  }
 }
 
 // Adds the batch to the evidence of each equation whose sensors are all in use.
@@ -545,19 +598,19 @@ fn are_alike(equations: [Equation], in_use: SensorSet, a: [Evidence], b: [Eviden
   true
 }
 
-// Whether older evidence is so near a limit that good readings could break an equation again.
+// Whether stale evidence is so near a limit that good readings could break an equation again.
 fn Monitor.could_relapse(self) -> Bool {
   claim result
-    == (@has_older_evidence and any at, equation in @equations {
+    == (@has_stale_evidence and any at, equation in @equations {
       @in_use.has_all(equation.involved)
-        and @evidence[at] != @recent[at]
+        and @evidence[at] != @fresh[at]
         and @evidence[at].is_near_limit(equation)
     })
 
-  if not @has_older_evidence { return false }
+  if not @has_stale_evidence { return false }
   for at, equation in @equations {
     if not @in_use.has_all(equation.involved) { continue }
-    if @evidence[at] != @recent[at] and @evidence[at].is_near_limit(equation) { return true }
+    if @evidence[at] != @fresh[at] and @evidence[at].is_near_limit(equation) { return true }
   }
 
   false

@@ -282,12 +282,12 @@ test "restoring a suspect doesn't wipe the evidence against it" {
 test "once older evidence has faded, a check goes back to one pass over the equations" {
   var monitor = Monitor.new(with_drift(six, 10, steady))
   expect monitor.check([0, 0, 0, 0, 0, 9000]).removed.list() == [5]
-  expect not monitor.has_older_evidence
+  expect not monitor.has_older_evidence and not monitor.has_stale_evidence
   _ = monitor.check([9000, 0, 0, -4000, 0, 0])
-  expect monitor.has_older_evidence
+  expect monitor.has_older_evidence and monitor.has_stale_evidence
 
   for _ in 0..400 { _ = monitor.check([0; 6]) }
-  expect not monitor.has_older_evidence
+  expect not monitor.has_older_evidence and not monitor.has_stale_evidence
 }
 
 test "a setup error says what's wrong" {

@@ -107,7 +107,7 @@ internal fn Flight.check_error(edit self, id: SensorId) -> Report {
   }
 
   spec batch = pad(@history[@time].readings)
-  proof if start.are_others_good(id, @time + 1) {
+  proof if start.are_others_good(id, @time + 1) or start.is_promised(id, @time + 1) {
     only_fault_explains(self, id)
     if outlook is :identifiable(size) | :detectable(size)
         and size_of_error >= size.error * whole_count {
@@ -320,6 +320,7 @@ spec fn are_twins(a: Monitor, b: Monitor) -> Bool {
     and a.removed == b.removed
     and a.overall().is_like(b.overall())
     and a.lately().is_like(b.lately())
+    and a.freshly().is_like(b.freshly())
 }
 
 spec fn Ledger.is_like(self, other: Ledger) -> Bool {
@@ -358,6 +359,7 @@ internal fn check_twins(
   proof sets_are_equal(first.suspects, second.suspects)
   prove a.overall().is_like(b.overall())
   prove a.lately().is_like(b.lately())
+  prove a.freshly().is_like(b.freshly())
   proof twins_relapse_alike(a, b)
   proof sets_are_equal(first.identifiable, second.identifiable)
   proof twins_move_alike(

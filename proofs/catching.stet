@@ -140,14 +140,18 @@ proof fn error_breaks_equation(
   )
 }
 
-proof fn others_are_good_lately(flight: Flight, id: SensorId, end: Int) {
-  require flight.are_others_good(id, end), flight.time < end
-  claim flight.are_good_lately(flight.monitor.in_use.difference(SensorSet.only(id)), end)
+proof fn others_are_good_freshly(flight: Flight, id: SensorId, end: Int) {
+  require flight.are_others_good(id, end) or flight.is_promised(id, end), flight.time < end
+
+  spec others = flight.monitor.in_use.difference(SensorSet.only(id))
+  claim are_good_since(
+    flight.monitor.sensors, others, flight.history, flight.since, flight.quiet_since, end,
+  )
 }
 
 proof fn error_breaks_equations(flight: Flight, id: SensorId, size: Int) {
   require flight.time < flight.history.size, id < flight.monitor.sensors.size
-  require flight.are_others_good(id, flight.time + 1)
+  require flight.are_others_good(id, flight.time + 1) or flight.is_promised(id, flight.time + 1)
   require error(flight.monitor.sensors, id, flight.history[flight.time]).abs() >= size * whole_count
 
   spec monitor = flight.monitor
@@ -158,7 +162,7 @@ proof fn error_breaks_equations(flight: Flight, id: SensorId, size: Int) {
       monitor.lately().breaks(at, pad(flight.history[flight.time].readings))
     }
   } by {
-    others_are_good_lately(flight, id, flight.time + 1)
+    others_are_good_freshly(flight, id, flight.time + 1)
     others_are_good(
       equation,
       id,
@@ -166,7 +170,7 @@ proof fn error_breaks_equations(flight: Flight, id: SensorId, size: Int) {
       others,
       flight.history,
       flight.since,
-      flight.blame_since,
+      flight.quiet_since,
       flight.time,
       flight.time + 1,
     )
@@ -174,16 +178,17 @@ proof fn error_breaks_equations(flight: Flight, id: SensorId, size: Int) {
   }
 }
 
-// Older evidence that isn't near its limit breaks no equation that the recent evidence doesn't.
-proof fn older_evidence_is_quiet(monitor: Monitor, batch: Batch) {
+// Stale evidence that isn't near its limit breaks no equation that the fresh evidence doesn't.
+proof fn stale_evidence_is_quiet(monitor: Monitor, batch: Batch) {
   require not monitor.could_relapse()
   claim every at in 0..monitor.equations.size {
-    if monitor.overall().breaks(at, batch) { monitor.lately().breaks(at, batch) }
+    if monitor.overall().breaks(at, batch) { monitor.freshly().breaks(at, batch) }
   }
 }
 
 proof fn only_fault_explains(flight: Flight, id: SensorId) {
-  require flight.time < flight.history.size, flight.are_others_good(id, flight.time + 1)
+  require flight.time < flight.history.size
+  require flight.are_others_good(id, flight.time + 1) or flight.is_promised(id, flight.time + 1)
 
   spec monitor = flight.monitor
   spec batch = pad(flight.history[flight.time].readings)
@@ -200,7 +205,7 @@ proof fn only_fault_explains(flight: Flight, id: SensorId) {
       0,
       flight.time,
     )
-  } else {
+  } else if flight.are_others_lastingly_good(id, flight.time + 1) {
     good_equations_hold(
       monitor,
       monitor.lately(),
@@ -210,9 +215,20 @@ proof fn only_fault_explains(flight: Flight, id: SensorId) {
       flight.blame_since,
       flight.time,
     )
+  } else {
+    others_are_good_freshly(flight, id, flight.time + 1)
+    good_equations_hold(
+      monitor,
+      monitor.freshly(),
+      others,
+      flight.history,
+      flight.since,
+      flight.quiet_since,
+      flight.time,
+    )
 
     // This is why a report promises nothing while an old fault could relapse.
-    older_evidence_is_quiet(monitor, batch)
+    stale_evidence_is_quiet(monitor, batch)
   }
 
   bad_sensor_explains(monitor.overall(), others, id, batch)

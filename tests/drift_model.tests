@@ -61,6 +61,7 @@ data Model {
   history: List<List<i32>> = [],
   in_use_since: List<Int>,  // For each sensor, the batch at which it last came into use.
   blame_since: Int = 0,     // The batch after the last fault that no one sensor explained.
+  quiet_since: Int = 0,     // The batch after the last one that had suspects.
 }
 
 fn Model.new(sensors: [Sensor]) -> Model {
@@ -109,11 +110,11 @@ fn Model.is_beyond_limits(self, comparison: Comparison, since: Int) -> Bool {
     or [1, -1].any(sign => @worst_run(comparison, since, sign) > @wander(comparison))
 }
 
-// Whether an unexplained fault still counts in this comparison, and one noisy batch could fail it.
+// Whether a reported fault still counts in this comparison, and one noisy batch could fail it.
 fn Model.could_relapse(self, comparison: Comparison) -> Bool {
   wander = @wander(comparison)
   whole = [1, -1].map(sign => min(@worst_run(comparison, 0, sign), 2 * wander))
-  later = [1, -1].map(sign => min(@worst_run(comparison, @blame_since, sign), 2 * wander))
+  later = [1, -1].map(sign => min(@worst_run(comparison, @quiet_since, sign), 2 * wander))
   step = comparison.most(id => Int(@sensors[id].noise) - @drift(id).bias)
   whole != later and whole.any(excess => excess + step > wander)
 }
@@ -153,6 +154,7 @@ fn Model.check(edit self, batch: [i32]) -> Verdict {
 
   if whole.in_all.is_empty() {
     @blame_since = @history.size
+    @quiet_since = @history.size
     alone = without(whole.in_some, whole.agreeing)
     suspects = suspects_of_several(@sensors, batch, @in_use, whole.in_some, alone)
     return Verdict { in_use: @in_use, suspects, has_explanation: false }
@@ -166,6 +168,7 @@ fn Model.check(edit self, batch: [i32]) -> Verdict {
     suspects = []
   }
 
+  if not suspects.is_empty() { @quiet_since = @history.size }
   Verdict { in_use: @in_use, suspects, has_explanation: true }
 }
 
