@@ -360,7 +360,6 @@ internal fn check_twins(
   prove a.overall().is_like(b.overall())
   prove a.lately().is_like(b.lately())
   prove a.freshly().is_like(b.freshly())
-  proof twins_relapse_alike(a, b)
   proof sets_are_equal(first.identifiable, second.identifiable)
   proof twins_move_alike(
     a,

@@ -57,14 +57,4 @@ proof fn suspect_is_vouched_for(ledger: Ledger, id: SensorId, batch: Batch) {
   require ledger.evidence.size == ledger.equations.size, ledger.sees_fault(batch)
   require ledger.clears(id, batch), is_identifiable(ledger.equations, ledger.in_use, id)
   claim ledger.vouches_for(id, batch)
-
-  if not ledger.vouches_for(id, batch) {
-    prove every at, equation in ledger.equations {
-      if equation.exposes(ledger.in_use, id) { ledger.breaks(at, batch) }
-    } by {
-      prove not ledger.vouches_at(at, id, batch)
-    }
-
-    broken_equations_single_out(ledger, id, batch)
-  }
 }

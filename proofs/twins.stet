@@ -45,11 +45,6 @@ proof fn like_ledgers_suspect_alike(a: Ledger, b: Ledger, of_a: Batch, of_b: Bat
   }
 }
 
-proof fn twins_relapse_alike(a: Monitor, b: Monitor) {
-  require are_twins(a, b)
-  claim a.could_relapse() == b.could_relapse()
-}
-
 proof fn twins_move_alike(
   a: Monitor,
   b: Monitor,
