@@ -60,7 +60,7 @@ So six skewed sensors identify two failures in turn, and detect a third. If two 
 
 A fault that no one sensor explains removes nobody, and its evidence can't remove anybody later. That evidence only keeps the fault reported until it fades, which takes about `wander / bias` batches, or longer if the sensors' own errors add to it. A sensor that stays faulty, or fails meanwhile, is removed on the evidence that comes afterward, though that may have to wait for the fading. A suspect isn't a culprit: while that evidence fades, even the only suspect may be a good sensor.
 
-Two faults that look like one in a third sensor from the start can't be told from it, and can get that good sensor removed. With five sensors in use, two faults can give exactly those readings. With six, three faults can look like two in the same way, and then a degraded motion can be far off.
+Two faults that look like one in a third sensor can't be told from it, and can get that good sensor removed. With five sensors in use, two faults can give exactly those readings, from the start or after they've been reported, and the motion is then `checked` but wrong. Two slow drifts needn't match so closely, and more often than not cost a good sensor. So can a drift that starts before an earlier one's evidence has faded. With six sensors, three faults can look like two in the same way, and then a degraded motion can be far off.
 
 On a server's Xeon, a check takes about 0.25 µs for six sensors and 1.1 µs for eight, with or without faults. It can take twice that while a fault's evidence is fading, and three times if no one sensor explained the fault. Setup takes 0.1 ms and 1 ms. bench/main.stet measures these.
 
@@ -86,7 +86,7 @@ A drift of the second kind is also reported for as long as it lasts, whatever el
 
 **The motion comes from sensors that span all three axes.**
 - Every motion, even a degraded one, is worked out from a set of sensors in use that spans them, and no other sensor has any weight in it. It leaves the suspects out if the rest span them.
-- However many sensors are faulty, the readings of that set agree within their noise, or would without one sensor that still agrees with three of the others. Sensors that agree can still all be wrong.
+- However many sensors are faulty, the batch is within the noise limit of every equation among that set, or would be without one sensor that still agrees with three of the others. Sensors that agree can still all be wrong.
 - There's always a motion if the healthy sensors span them. It's `degraded` only if there are suspects, and `checked` only if each sensor in use could have a failure detected.
 - What an excluded or removed sensor reads changes nothing in a report, or in the evidence for the sensors in use.
 
@@ -98,5 +98,5 @@ A drift of the second kind is also reported for as long as it lasts, whatever el
 - That an outlook's sizes are no larger than they need be, and that an uneven drift is caught if it's only detectable, or averages exactly the outlook's size.
 - That the evidence of a passing fault fades, and how soon the suspects clear.
 - That other lasting faults stay reported, such as two drifts that are smaller than the outlook's size.
-- That being in every broken equation is the same as explaining the readings. Without drift limits, reports are compared with a model that uses no parity equations. With them, they're compared with one that keeps every reading in place of evidence.
+- That some motion fits the readings if no equation is beyond its noise limit, and that being in every broken equation is the same as explaining the readings. Without drift limits, reports are compared with a model that uses no parity equations. With them, they're compared with one that keeps every reading in place of evidence.
 - `status`, and that `Monitor.new` doesn't overflow, which is also checked at run time.

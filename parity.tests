@@ -272,6 +272,19 @@ test "a restored sensor starts afresh, and can be removed again" {
   expect monitor.check(faulty).status(3) == :removed
 }
 
+test "with no bias, evidence stays until a sensor in its equation is excluded and restored" {
+  var monitor = Monitor.new(with_drift(six[..5], 10, DriftLimit { bias: 0, wander: 400 }))
+  _ = monitor.check([9000, 0, 0, -4000, 0])
+  for _ in 0..5000 { expect monitor.check([0; 5]).suspects == SensorSet.first(5) }
+
+  monitor.exclude(0)
+  monitor.restore(0)
+  expect monitor.check([0; 5]).suspects.list() == [1, 2, 3, 4]
+  monitor.exclude(1)
+  monitor.restore(1)
+  expect monitor.check([0; 5]).identifiable == SensorSet.first(5)
+}
+
 test "restoring a suspect doesn't wipe the evidence against it" {
   var monitor = Monitor.new(with_drift(pairs, 10, steady))
   _ = monitor.check([9000, 0, 0, 0, 0, 0])

@@ -183,3 +183,17 @@ test "excluding one of two suspects gets the other removed only if its fault goe
   expect ever_removed(repeat(edit monitor, correct + [-5257], 100)) == []
   expect monitor.check(glitch + [-5257]).removed.list() == [2]
 }
+
+// The readings of these two tests are ones that a single fault in the removed sensor could give.
+test "with five sensors, two drifts at once can get a good one removed" {
+  var monitor = monitor_of(5)
+  expect ever_removed(repeat(edit monitor, [30, 0, 25, 0, 0], 5000)) == [3]
+}
+
+test "with five sensors, two faults that come to look like one can get a good one removed" {
+  var monitor = monitor_of(5)
+  expect suspects_all_five(monitor.check([100_000, 0, 20_000, 0, 0]))
+  reports = repeat(edit monitor, [100_000, 0, 61_803, 0, 0], 5000)
+  expect ever_removed(reports[..2400]) == [] and ever_removed(reports) == [3]
+  expect reports[4999].motion is :checked(m) and m.x > 90_000
+}
