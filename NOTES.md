@@ -1,20 +1,18 @@
 # Notes
 
 ## Open questions about the spec
-- **How soon must suspects clear if the good sensors' errors don't cancel?** They clear in about `wander / bias` batches if the errors do. Noise can make that half as long again, a steady offset of half the `bias` can double it, and one of the whole `bias` can keep the suspects for good. Forgetting on a timer would fix that, but would drop the report of a lasting drift that's just over `bias`, which looks the same for a long time. So the fault stays reported.
-- **May rule 5 wait for good on an old fault's evidence?** Once a fault's suspects have cleared, the report calls failures identifiable again, though some of that evidence is left. A large error in the next batch is then identified. A drift takes longer, and if good sensors meanwhile push the old evidence back over its limit and stay at their whole `bias`, the drift is reported but never identified. Calling nothing identifiable until all of the old evidence is gone would close that, but takes twice as long, which is well past the 3,500 batches that were asked for with README.md's sensors. So it's left.
-- **Should five sensors wait longer before they remove one for a drift?** Two drifts at once break the five equations one at a time, and when four are broken, one sensor explains them all. It's removed, and about two times in three it's a good one. A single fault could give the same readings, so rule 5 calls for the removal. Waiting for more evidence would spare some of those sensors, but would identify every lone drift later.
-- **Should a missing reading cost a sensor its evidence?** The only way to skip one is to exclude the sensor and restore it, which clears its evidence. With README.md's sensors, one that misses a reading in every 400 is never reported for a drift of 25. Keeping the evidence would catch that, but the drift limits would then have to cover runs with gaps in them.
+None.
 
 ## Rules that must always hold
-1. While every sensor stays within its declared limits, none is removed or suspected, whatever the craft does.
+1. While every sensor stays within its declared limits, none is removed or suspected, whatever the craft does and whichever readings are lost. The limits cover the lost readings too.
 2. A good sensor isn't removed for another's fault. That holds if only one sensor in use is at fault, and for any number of faults if the good sensors would span all three axes without any one of them.
 3. When two sensors explain a fault equally well, neither is singled out.
-4. The motion comes from sensors that span all three axes, or else it's marked unavailable. A removed sensor has no effect on it. The sensors that it comes from agree, but for a fault in one that's too small to identify.
-5. A failure that's reported as identifiable is identified, if it's as large as the report says and the other sensors have kept within their limits since the last report that had suspects.
+4. The motion comes from sensors that were read and span all three axes, or else it's marked unavailable. A removed sensor or a missing reading has no effect on it. The sensors that it comes from agree, but for a fault in one that's too small to identify.
+5. A failure that's reported as identifiable is identified in a run of full batches, if it's as large as the report says and the other sensors have kept within their limits since the last report that had suspects. Identifying a drift may wait, even for good, on an old fault's evidence, so long as the drift is reported.
 6. Checking a batch takes bounded time, allocates nothing and can't overflow, whatever the readings are.
 7. After a fault that no one sensor explains, readings within the limits never get a sensor removed.
 8. If only one sensor is faulty after such a fault, no other is removed.
+9. Lost readings never weaken rules 2, 3, 7 and 8.
 
 ## Other rules
 - One large error is enough to remove a sensor, and it stays out until it's restored. A suspect is cleared as soon as the evidence fades.
@@ -24,6 +22,8 @@
 - A degraded motion leaves the suspects out if the rest span all three axes. Otherwise it includes them if each is identifiable and some one sensor would explain the fault, since the fault must then be small. Otherwise the motion is unavailable.
 - When no one sensor explains a fault, nobody is removed. The suspects are then the sensors in broken equations that agree with no three others, if there are any and the rest agree in this batch but for a small fault in one. Otherwise they're all of those in broken equations.
 - While there are suspects, no further failure is reported as identifiable. Nor is one while evidence from up to the last report with suspects is so near a limit that one batch's noise could bring suspects back. With every `bias` at 0 that can last for good, even once the culprit is removed. `outlook` ignores both, and answers for a lone failure among the sensors in use.
-- The fit weights all sensors alike, whatever their noise, and is rounded to the nearest count.
+- A batch has a gap if a sensor in use has no reading in it. It's judged, and its motion is fitted and labeled, as if those sensors were excluded. But it calls no failure identifiable, and removes nobody: a sensor that would have been removed is a suspect, and is left out of the motion.
+- Evidence survives a gap. Each equation that lacks a reading is set back by as much as a batch within the noise limits could set it back.
+- The fit weights each reading by one over the square of its sensor's noise, where 0 counts as 1, and is rounded to the nearest count.
 - Setup refuses more than eight sensors, sensors that don't span all three axes, and a sensor whose `bias + wander` is less than its `noise`.
-- A batch of the wrong size, or a sensor's number that's out of range, is the caller's bug and panics.
+- A batch of the wrong size, or a sensor's number that's out of range, even among the missing, is the caller's bug and panics.
