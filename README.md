@@ -54,7 +54,9 @@ Limits are in counts, the units of a reading. They have to cover every kind of e
 | `exclude(id)`, `restore(id)` | Take a sensor out of use, or put one back. |
 
 ## How it works
-Any four sensors give a parity equation: a weighted sum of their readings in which the motion cancels exactly. An equation breaks when one batch, or a run of them, is further from zero than the declared limits allow. The suspects are the sensors that are in every broken equation. One is removed once it's the only suspect, and no longer agrees with any three others that span all three axes. The motion is the least-squares fit to the sensors in use.
+Any four sensors give a parity equation: a weighted sum of their readings in which the motion cancels exactly. An equation breaks when one batch, or a run of them, is further from zero than the declared limits allow. The suspects are the sensors that are in every broken equation. One is removed once it's the only suspect, and no longer agrees with any three others that span all three axes.
+
+Every motion is the least-squares fit in which each reading has a weight of one over the square of its sensor's `noise`, where a noise of 0 counts as 1. It's rounded to the nearest count. There's one fallback, for extreme noises on nearly flat directions: if those weights would let one count of some reading move the motion by 2²³ counts or more along an axis, that set of sensors is fitted with equal weights.
 
 So six skewed sensors identify two failures in turn, and detect a third. If two fail at once, the motion comes from the other four where that's clear, and the two stay suspects until you exclude one.
 
@@ -93,7 +95,7 @@ A drift of the second kind is also reported for as long as it lasts, whatever el
 **A check is bounded.** Given one reading for each sensor, `check` never panics, overflows or allocates, and always ends. Its only long loops are over the equations, of which there are at most 70. Given a sensor's number, `outlook` never panics or overflows either.
 
 ## What's only tested
-- The motion's value, which is compared with a least-squares fit in floating point.
+- The motion's value, which is compared with a weighted fit in floating point, and with an exact one for any noises.
 - The volume of three directions, which decides whether they span all three axes.
 - That an outlook's sizes are no larger than they need be, and that an uneven drift is caught if it's only detectable, or averages exactly the outlook's size.
 - That the evidence of a passing fault fades, and how soon the suspects clear.

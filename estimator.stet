@@ -1,4 +1,5 @@
-// Rebuilds the motion from some of the sensors, by least squares.
+// Rebuilds the motion from some of the sensors, by least squares, trusting each by its noise.
+import arrays
 import big { Integer }
 import ./equation { Batch }
 import ./sensor { Direction, MinVolume, Sensor, fraction_bits, is_solid, one, volume }
@@ -56,8 +57,7 @@ pub fn spans(sensors: [Sensor], chosen: SensorSet, min_volume: MinVolume) -> Boo
   false
 }
 
-// Solves the normal equations exactly, and rounds once at the end. Returns none unless the chosen
-// sensors span all three axes.
+// Returns none unless the chosen sensors span all three axes.
 pub fn Estimator.fit(sensors: [Sensor], chosen: SensorSet, min_volume: MinVolume) -> Estimator? {
   require sensors.size <= max_sensors
 
@@ -65,31 +65,73 @@ pub fn Estimator.fit(sensors: [Sensor], chosen: SensorSet, min_volume: MinVolume
   claim if result is some(estimator) { estimator.uses_only(chosen) }
 
   if not spans(sensors, chosen, min_volume) { return none }
+  if solve(sensors, chosen, weights_by_noise(sensors)) is some(weighted) { return weighted }
 
-  var normal = [[0; 3]; 3]
-  for id, sensor in sensors {
-    if not chosen.has(id) { continue }
-    direction = components(sensor.direction)
-    for row in 0..3 {
-      for column in 0..3 { normal[row][column] += direction[row] * direction[column] }
+  // Fine sensors that are nearly in a plane have outweighed the coarse ones that aren't. With equal
+  // weights, the least MinVolume keeps a gain below 2^18, and so below 2^58 with its fraction.
+  equal = List.filled(sensors.size, Integer.from_int(1))
+  solve(sensors, chosen, equal) else panic("a spanning set's gains are bounded")
+}
+
+// Whole numbers in proportion to one over the square of each sensor's noise, where 0 counts as 1.
+fn weights_by_noise(sensors: [Sensor]) -> List<Integer> {
+  claim result.size == sensors.size
+
+  var noises = List<Int>()
+  for sensor in sensors { noises.push_unique(max(sensor.noise, 1)) }
+  sensors.map(sensor => {
+    var weight = Integer.from_int(1)
+    for noise in noises {
+      if noise != max(sensor.noise, 1) { weight = weight.mul_int(noise).mul_int(noise) }
     }
-  }
 
+    weight
+  })
+}
+
+// Solves the normal equations exactly, and rounds once at the end. The chosen sensors have to span
+// all three axes. Returns none if a gain is too large for an Int.
+fn solve(sensors: [Sensor], chosen: SensorSet, weights: [Integer]) -> Estimator? {
+  require weights.size == sensors.size <= max_sensors
+
+  claim if result is some(estimator) { estimator.uses_only(chosen) }
+
+  normal = normal_matrix(sensors, chosen, weights)
   var axes = [[0; max_sensors]; 3]
   for axis in 0..3 {
     cofactors = cross(normal[(axis + 1) % 3], normal[(axis + 2) % 3])
     determinant = dot(cofactors, normal[axis])
     for id, sensor in sensors {
       if not chosen.has(id) { continue }
-      scaled = dot(cofactors, components(sensor.direction)).shl(fraction_bits + gain_bits)
-
-      // The least MinVolume keeps a gain below 2^18, and so below 2^58 with its fraction.
+      share = dot(cofactors, arrays.map(components(sensor.direction), n => weights[id].mul_int(n)))
+      scaled = share.shl(fraction_bits + gain_bits)
       gain = scaled.div_rounded(determinant, :half_even) else panic("the sensors span space")
-      axes[axis][id] = gain.to_int() else panic("a spanning set's gains are bounded")
+      axes[axis][id] = try gain.to_int()
     }
   }
 
   Estimator { axes }
+}
+
+type Row = [Integer; 3]
+
+fn normal_matrix(sensors: [Sensor], chosen: SensorSet, weights: [Integer]) -> [Row; 3] {
+  require weights.size == sensors.size <= max_sensors
+
+  zero = Integer.from_int(0)
+  var normal = [[zero, zero, zero], [zero, zero, zero], [zero, zero, zero]]
+  for id, sensor in sensors {
+    if not chosen.has(id) { continue }
+    direction = components(sensor.direction)
+    for row in 0..3 {
+      for column in 0..3 {
+        term = weights[id].mul_int(direction[row] * direction[column])
+        normal[row][column] = normal[row][column].add(term)
+      }
+    }
+  }
+
+  normal
 }
 
 pub fn Estimator.motion(self, batch: Batch) -> Vector {
@@ -111,17 +153,12 @@ fn apply(gains: Gains, batch: Batch) -> Int {
 
 fn components(direction: Direction) -> [Int; 3] { [direction.x, direction.y, direction.z] }
 
-fn cross(a: [Int; 3], b: [Int; 3]) -> [i128; 3] {
+fn cross(a: Row, b: Row) -> Row {
   [
-    i128(a[1]) * b[2] - i128(a[2]) * b[1],
-    i128(a[2]) * b[0] - i128(a[0]) * b[2],
-    i128(a[0]) * b[1] - i128(a[1]) * b[0],
+    a[1].mul(b[2]).sub(a[2].mul(b[1])),
+    a[2].mul(b[0]).sub(a[0].mul(b[2])),
+    a[0].mul(b[1]).sub(a[1].mul(b[0])),
   ]
 }
 
-// The normal matrix's determinant can be too large for an i128.
-fn dot(a: [i128; 3], b: [Int; 3]) -> Integer {
-  var sum = Integer.from_int(0)
-  for axis in 0..3 { sum = sum.add(Integer.from_i128(a[axis]).mul_int(b[axis])) }
-  sum
-}
+fn dot(a: Row, b: Row) -> Integer { a[0].mul(b[0]).add(a[1].mul(b[1])).add(a[2].mul(b[2])) }

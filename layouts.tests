@@ -35,6 +35,10 @@ pub fn with_noise(directions: [Direction], noise: u32) -> List<Sensor> {
   directions.map(direction => Sensor { direction, noise })
 }
 
+pub fn with_noises(directions: [Direction], noises: [u32]) -> List<Sensor> {
+  List.filled_by(directions.size, id => Sensor { direction: directions[id], noise: noises[id] })
+}
+
 pub fn with_drift(directions: [Direction], noise: u32, drift: DriftLimit) -> List<Sensor> {
   directions.map(direction => Sensor { direction, noise, drift })
 }

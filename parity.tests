@@ -1,5 +1,7 @@
 import random
-import ./layouts { cone, pairs, readings, six, with_drift, with_noise, x_axis, y_axis, z_axis }
+import ./layouts {
+  cone, pairs, readings, six, with_drift, with_noise, with_noises, x_axis, y_axis, z_axis,
+}
 
 const turn = Vector { x: 2_000_000, y: -350_000, z: 41 }
 
@@ -20,6 +22,23 @@ test "good sensors give a checked motion" {
   expect report.motion is :checked(motion) and is_near(motion, turn, 1)
   expect report.healthy == SensorSet.first(6) and report.identifiable == report.healthy
   expect report.status(5) == :healthy and report.status(6) is none
+}
+
+test "a coarse spare doesn't spoil the motion of five fine sensors" {
+  var monitor = Monitor.new(with_noises(six, [10, 10, 10, 10, 10, 10_000]))
+  report = monitor.check([8507, 8507, 0, 0, 5257, 3743])
+  expect report.healthy == SensorSet.first(6)
+  expect report.motion is :checked(motion) and is_near(motion, Vector { x: 0, y: 0, z: 10_000 }, 1)
+}
+
+test "each reading counts by one over the square of its sensor's noise" {
+  directions = [x_axis, y_axis, z_axis, x_axis]
+  var mild = Monitor.new(with_noises(directions, [10, 10, 10, 20]))
+  expect mild.check([1000, 0, 0, 1025]).motion == :unchecked(Vector { x: 1005, y: 0, z: 0 })
+
+  var extreme = Monitor.new(with_noises(directions, [0, 0, 0, 4_294_967_295]))
+  expect extreme.check([1000, 0, 0, 2_000_000_000]).motion
+    == :unchecked(Vector { x: 1000, y: 0, z: 0 })
 }
 
 test "six sensors survive two failures, and then notice a third" {

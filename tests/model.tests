@@ -73,14 +73,15 @@ fn spanning_triples(
   triples
 }
 
-// Solves the normal equations by Cramer's rule.
+// Solves the weighted normal equations by Cramer's rule.
 fn is_least_squares(motion: Vector, sensors: [Sensor], batch: [i32], ids: [Int]) -> Bool {
   var normal = [[0.0; 3]; 3], moments = [0.0; 3]
   for id in ids {
     d = floats(sensors[id].direction)
+    weight = 1.0 / F64(max(sensors[id].noise, 1)).powi(2)
     for row in 0..3 {
-      moments[row] += d[row] * F64(batch[id])
-      for column in 0..3 { normal[row][column] += d[row] * d[column] }
+      moments[row] += weight * d[row] * F64(batch[id])
+      for column in 0..3 { normal[row][column] += weight * d[row] * d[column] }
     }
   }
 
