@@ -37,7 +37,7 @@ removed [2], could still identify [0, 1, 3, 4, 5]
 demo/main.stet flies a longer mission, in which three gyros fail in turn.
 
 ## Declaring a sensor's limits
-Limits are in counts, the units of a reading. They have to cover every kind of error at the fastest motion that you expect, including rounding, scale and misalignment. A saturated sensor is a faulty one.
+Limits are in counts, the units of a reading, and cover all of a sensor's readings, even those that get lost. They have to cover every kind of error at the fastest motion that you expect, including rounding, scale and misalignment. A saturated sensor is a faulty one.
 
 - `noise` is the most that one reading is off.
 - `drift` is optional, and is what lets the monitor find a fault that's smaller than the noise. It says that the errors of any k readings in a row add up to at most `k * bias + wander`. For independent noise of deviation σ, with a true offset that's m counts inside `bias`, a `wander` of 14σ²/m is exceeded about once in 10¹² readings. A larger one only makes the monitor slower to notice.
@@ -47,11 +47,12 @@ Limits are in counts, the units of a reading. They have to cover every kind of e
 |-|-|
 | `Monitor.new(sensors, min_volume)` | Derives the equations. Three sensors span all three axes if their directions enclose at least `min_volume`, by default 1% of what three at right angles do. |
 | `check(readings)` | Takes one `i32` from each sensor, and returns a `Report`. |
+| `check(readings, missing: SensorSet.of([2, 5]))` | The same, for a batch that lacks those sensors' readings. Put any numbers in their places. |
 | `report.motion` | `checked`; `unchecked`, if too few sensors are left to check them all; `degraded`, while a fault is unresolved; or `unavailable`. |
-| `report.status(id)` | `healthy`, `suspect`, `removed` or `excluded`. The report also has each of these as a set. |
-| `report.identifiable` | The sensors whose failure could be identified if it came next. It's empty while there are suspects, and afterward while noise could bring them back. |
+| `report.status(id)` | `healthy`, `suspect`, `missing`, `removed` or `excluded`. The report also has each of these as a set. |
+| `report.identifiable` | The sensors whose failure could be identified if it came next. It's empty while there are suspects, and afterward while noise could bring them back. It's also empty if any sensor is `missing`. |
 | `outlook(id)` | Whether that sensor's failure would be `identifiable`, only `detectable`, or `unchecked`, and how large an error or a drift is sure to be caught. |
-| `exclude(id)`, `restore(id)` | Take a sensor out of use, or put one back. |
+| `exclude(id)`, `restore(id)` | Take a sensor out of use, or put one back with no evidence against it. |
 
 ## How it works
 Any four sensors give a parity equation: a weighted sum of their readings in which the motion cancels exactly. An equation breaks when one batch, or a run of them, is further from zero than the declared limits allow. The suspects are the sensors that are in every broken equation. One is removed once it's the only suspect, and no longer agrees with any three others that span all three axes.

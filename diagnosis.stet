@@ -12,18 +12,19 @@ pub data Findings {
 pub type Diagnosis =
   | consistent
   | culprit(SensorSet)         // Just this one sensor is to blame.
+  | spared(SensorSet)          // The same, but lost readings keep it from being removed.
   | unresolved(SensorSet)      // A fault in any one of these would explain the readings.
   | several_faults(SensorSet)  // No one sensor explains the readings, and these are suspected.
 
 pub spec fn Diagnosis.named(self) -> SensorSet {
   match self {
     :consistent => SensorSet {}
-    :culprit(named) | :unresolved(named) | :several_faults(named) => named
+    :culprit(named) | :spared(named) | :unresolved(named) | :several_faults(named) => named
   }
 }
 
 pub spec fn Diagnosis.suspects(self) -> SensorSet {
-  if self is :unresolved(suspects) | :several_faults(suspects) { suspects } else { SensorSet {} }
+  if self is :culprit(_) { SensorSet {} } else { @named() }
 }
 
 pub fn Findings.new(in_use: SensorSet) -> Findings {
@@ -45,6 +46,7 @@ pub fn Findings.diagnosis(self) -> Diagnosis {
     :consistent => true
     :culprit(culprit) => culprit == @explaining
       and every id: SensorId { not (culprit.has(id) and @vouched_for.has(id)) }
+    :spared(_) => false
     :unresolved(suspects) => suspects == @explaining and not suspects.is_empty()
     :several_faults(suspects) =>
       @explaining.is_empty() and @implicated.has_all(suspects) and not suspects.is_empty()

@@ -50,6 +50,22 @@ pub fn Evidence.add(edit self, equation: Equation, residual: Residual) -> Bool {
   residual > equation.noise_limit or -residual > equation.noise_limit
 }
 
+// Whether this evidence is the least that the earlier evidence could have become, on each side,
+// with one more residual that's within the noise.
+pub spec fn Evidence.is_set_back_from(self, earlier: Evidence, equation: Equation) -> Bool {
+  @rise == max(earlier.rise - equation.noise_limit - equation.bias_limit, 0)
+    and @fall == max(earlier.fall - equation.noise_limit - equation.bias_limit, 0)
+}
+
+// Allows for a residual that's unknown. The lost errors may have been the ones that cancel a good
+// sensor's others, so each side has to suppose that they did.
+pub fn Evidence.set_back(edit self, equation: Equation) {
+  claim @is_set_back_from(old self, equation)
+
+  most = equation.noise_limit + equation.bias_limit
+  self = Evidence { rise: at_least_zero(@rise - most), fall: at_least_zero(@fall - most) }
+}
+
 // Whether one more residual could break the equation without being beyond the noise.
 pub fn Evidence.is_near_limit(self, equation: Equation) -> Bool {
   max(@rise, @fall) + equation.noise_limit - equation.bias_limit > equation.wander_limit

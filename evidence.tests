@@ -28,6 +28,12 @@ test "a run breaks an equation just when it passes the bias and the wander" {
   expect broken_at(List.filled(102, 3 * sign)) == [100, 101]
 }
 
+test "a lost residual sets each side back by the noise and the bias, and no further than 0" {
+  var evidence = Evidence { rise: i128(unit_volume) * 100, fall: i128(unit_volume) * 21 }
+  evidence.set_back(comparison())
+  expect evidence == Evidence { rise: i128(unit_volume) * 78, fall: 0 }
+}
+
 test "a quiet time earns no credit against a later drift" {
   expect broken_at(List.filled(1000, 0) + List.filled(101, 3)) == [1100]
 }

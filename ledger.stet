@@ -16,6 +16,16 @@ spec fn Monitor.freshly(self) -> Ledger {
   Ledger { ..@overall(), evidence: if @has_stale_evidence { @fresh } else { @evidence } }
 }
 
+// The monitor as it would be if these sensors were excluded.
+spec fn Monitor.without(self, missing: SensorSet) -> Monitor {
+  Monitor { ..self, in_use: @in_use.difference(missing) }
+}
+
+// Whether a batch that lacks these readings lacks one from a sensor in use.
+spec fn Monitor.has_gap(self, missing: SensorSet) -> Bool {
+  not @in_use.intersection(missing).is_empty()
+}
+
 spec fn Ledger.is_blank(self) -> Bool {
   every evidence in @evidence { evidence == Evidence {} }
 }
@@ -28,12 +38,14 @@ spec fn Ledger.breaks(self, at: Int, batch: Batch) -> Bool {
 }
 
 // Whether the batch turns the evidence of each equation that's in use into the next evidence.
-spec fn Ledger.becomes(self, batch: Batch, next: [Evidence]) -> Bool {
+spec fn Ledger.becomes(self, batch: Batch, missing: SensorSet, next: [Evidence]) -> Bool {
   @evidence.size == @equations.size
     and next.size == @equations.size
     and every at, equation in @equations {
-      if @in_use.has_all(equation.involved) {
+      if @in_use.difference(missing).has_all(equation.involved) {
         next[at].follows(@evidence[at], equation, equation.residual(batch))
+      } else if @in_use.has_all(equation.involved) {
+        next[at].is_set_back_from(@evidence[at], equation)
       }
     }
 }
@@ -76,6 +88,11 @@ spec fn Ledger.clears(self, id: SensorId, batch: Batch) -> Bool {
   not @sees_fault(batch)
     or @vouches_for(id, batch)
     or any other in 0..max_sensors { other != id and @explains(other, batch) }
+}
+
+// Whether the fault could be of any size, since no one sensor explains it or one is singled out.
+spec fn Monitor.may_be_large(self, batch: Batch) -> Bool {
+  @overall().is_unexplained(batch) or any id in 0..max_sensors { not @lately().clears(id, batch) }
 }
 
 // Whether the batch gets this sensor suspected or removed, by the rules in NOTES.md.
@@ -170,14 +187,14 @@ spec fn Monitor.is_right_motion(
   self,
   motion: Motion,
   suspects: SensorSet,
-  is_unexplained: Bool,
+  may_be_large: Bool,
   batch: Batch,
 ) -> Bool {
   opaque
 
   healthy = @in_use.difference(suspects)
   do_healthy_span = has_solid_triple(@sensors, healthy, @min_volume)
-  is_small = not suspects.is_empty() and not is_unexplained and @are_identifiable(suspects)
+  is_small = not suspects.is_empty() and not may_be_large and @are_identifiable(suspects)
   match motion {
     :checked(fit) => suspects.is_empty() and @are_all_checked() and @is_fit_to(fit, @in_use, batch)
     :unchecked(fit) =>

@@ -56,6 +56,7 @@ pub type Motion =
 pub type Status =
   | healthy   // In use, and not a suspect.
   | suspect   // In use, but it may be the cause of an unresolved fault.
+  | missing   // In use, but its reading was missing from this batch.
   | removed   // Identified as faulty, and no longer used.
   | excluded  // Taken out of use by `Monitor.exclude`.
 
@@ -63,12 +64,13 @@ pub data Report {
   motion: Motion,
   healthy: SensorSet,
   suspects: SensorSet,
+  missing: SensorSet,
   removed: SensorSet,
   excluded: SensorSet,
 
   // The sensors whose failure could be identified if it came next. This is empty while there are
   // suspects, or while noise could bring an old fault's suspects back in the next batch, since that
-  // failure would be a second one at the same time.
+  // failure would be a second one at the same time. It's also empty if any sensor is missing.
   identifiable: SensorSet,
 }
 
@@ -76,6 +78,7 @@ pub data Report {
 pub fn Report.status(self, id: SensorId) -> Status? {
   if @healthy.has(id) { return :healthy }
   if @suspects.has(id) { return :suspect }
+  if @missing.has(id) { return :missing }
   if @removed.has(id) { return :removed }
   if @excluded.has(id) { :excluded } else { none }
 }
@@ -196,27 +199,32 @@ pub fn Monitor.new(sensors: [Sensor], min_volume: MinVolume = one / 100) -> Moni
 pub fn Monitor.sensor_count(self) -> Size { @sensors.size }
 
 // Checks one batch, which has a reading from each sensor, all taken at the same time. A reading
-// from a sensor that isn't in use is ignored.
-pub fn Monitor.check(edit self, readings: [i32]) -> Report {
-  require readings.size == @sensor_count()
+// from a sensor that isn't in use is ignored. So is one that's `missing`, which can be any number.
+pub fn Monitor.check(edit self, readings: [i32], missing: SensorSet = SensorSet {}) -> Report {
+  require readings.size == @sensor_count(), SensorSet.first(@sensor_count()).has_all(missing)
 
   claim never panics
   claim never allocates
   claim terminates
 
-  // There's no motion unless the sensors that remain in use span all three axes.
-  claim result.motion == :unavailable or has_solid_triple(@sensors, @in_use, @min_volume)
+  // The batch is judged as if the missing sensors were excluded.
+  spec judged = (old self).without(missing)
+  spec has_gap = (old self).has_gap(missing)
+
+  // There's no motion unless the sensors that were read and remain in use span all three axes.
+  claim result.motion == :unavailable or has_solid_triple(@sensors, @present(missing), @min_volume)
 
   // If they do span them, only an unresolved fault can withhold it.
-  claim if result.suspects.is_empty() and has_solid_triple(@sensors, @in_use, @min_volume) {
+  claim if result.suspects.is_empty()
+      and has_solid_triple(@sensors, @present(missing), @min_volume) {
     result.motion != :unavailable
   }
 
   // The motion is fitted to sensors that span all three axes themselves, and is rightly labeled.
-  claim @is_right_motion(
+  claim @without(missing).is_right_motion(
     result.motion,
     result.suspects,
-    (old self).overall().is_unexplained(pad(readings)),
+    judged.may_be_large(pad(readings)),
     pad(readings),
   )
 
@@ -224,19 +232,23 @@ pub fn Monitor.check(edit self, readings: [i32]) -> Report {
   claim nearly_agree(@equations, result.healthy, pad(readings))
   claim if result.motion != :unavailable
       and not has_solid_triple(@sensors, result.healthy, @min_volume) {
-    nearly_agree(@equations, @in_use, pad(readings))
+    nearly_agree(@equations, @present(missing), pad(readings))
   }
 
   // Each sensor has one status.
-  claim result.healthy.union(result.suspects) == @in_use and result.removed == @removed
-  claim result.healthy == @in_use.difference(result.suspects)
+  claim result.healthy.union(result.suspects) == @present(missing) and result.removed == @removed
+  claim result.healthy == @present(missing).difference(result.suspects)
+  claim result.missing == (old @in_use).intersection(missing)
   claim result.excluded == SensorSet.first(@sensors.size).difference(@in_use).difference(@removed)
 
   // A fault is reported just when an equation is broken, however old the evidence is.
-  spec overall = (old self).overall()
-  spec lately = (old self).lately()
+  spec overall = judged.overall()
+  spec lately = judged.lately()
   spec sees_fault = overall.sees_fault(pad(readings))
   claim sees_fault != (result.suspects.is_empty() and @in_use == old @in_use)
+
+  // A batch with a gap removes nobody.
+  claim if has_gap { @in_use == old @in_use }
 
   // A sensor stays in use if another explains the fault, or if it agrees with three others, either
   // by all of the evidence or by the recent evidence alone.
@@ -248,7 +260,7 @@ pub fn Monitor.check(edit self, readings: [i32]) -> Report {
 
   // Any other is removed, unless no one sensor explains all of the evidence.
   claim every id: SensorId {
-    if not (overall.is_unexplained(pad(readings)) or lately.clears(id, pad(readings))) {
+    if not (has_gap or overall.is_unexplained(pad(readings)) or lately.clears(id, pad(readings))) {
       not @in_use.has(id)
     }
   }
@@ -272,27 +284,29 @@ pub fn Monitor.check(edit self, readings: [i32]) -> Report {
   claim every id: SensorId {
     result.identifiable.has(id)
       == (result.suspects.is_empty()
+        and not has_gap
         and not @could_relapse()
         and @in_use.has(id)
         and is_identifiable(@equations, @in_use, id))
   }
 
-  // Every batch adds to the whole evidence, and none clears it.
-  claim overall.becomes(pad(readings), @evidence)
+  // Every batch adds to the whole evidence, or sets back what it lacks a reading for. None clears
+  // it.
+  claim (old self).overall().becomes(pad(readings), missing, @evidence)
 
   // A fault that no one sensor explains removes nobody, and clears the recent evidence. Any other
   // batch adds to that too, and makes none of it older.
   claim if overall.is_unexplained(pad(readings)) {
     @in_use == old @in_use and @lately().is_blank()
   } else {
-    lately.becomes(pad(readings), @lately().evidence)
+    (old self).lately().becomes(pad(readings), missing, @lately().evidence)
       and (old @has_older_evidence or not @has_older_evidence)
   }
 
   // A report with suspects clears the fresh evidence. Any other adds to that too, and makes none of
   // it stale.
   claim if result.suspects.is_empty() {
-    (old self).freshly().becomes(pad(readings), @freshly().evidence)
+    (old self).freshly().becomes(pad(readings), missing, @freshly().evidence)
       and (old @has_stale_evidence or not @has_stale_evidence)
   } else {
     @freshly().is_blank()
@@ -313,14 +327,18 @@ pub fn Monitor.check(edit self, readings: [i32]) -> Report {
   })
 
   batch = pad(readings)
-  proof recent_shows_no_more(self, batch)
-  diagnosis = @diagnose(batch)
-  proof unnamed_nearly_agree(old self, batch, diagnosis.named())
-  proof if diagnosis is :unresolved(named) and @are_identifiable(named) {
-    unresolved_fault_is_small(old self, batch, named)
+  lost = @in_use.intersection(missing)
+  proof recent_shows_no_more(judged, batch)
+  var diagnosis = @diagnose(batch, missing)
+  proof unnamed_nearly_agree(judged, batch, diagnosis.named())
+  proof if diagnosis is :unresolved(named) and judged.are_identifiable(named) {
+    unresolved_fault_is_small(judged, batch, named)
   }
 
-  @update_fresh(diagnosis, batch)
+  // The missing sensors might have vouched for the culprit, or shown that there are several faults.
+  if diagnosis is :culprit(culprit) and not lost.is_empty() { diagnosis = :spared(culprit) }
+
+  @update_fresh(diagnosis, batch, missing)
   var suspects = SensorSet {}
   match diagnosis {
     :consistent => {}
@@ -328,20 +346,22 @@ pub fn Monitor.check(edit self, readings: [i32]) -> Report {
       @in_use = @in_use.difference(culprit)
       @removed = @removed.union(culprit)
     }
-    :unresolved(sensors) | :several_faults(sensors) => suspects = sensors
+    :spared(sensors) | :unresolved(sensors) | :several_faults(sensors) => suspects = sensors
   }
 
-  // Only a sensor that's in use can be a suspect.
-  prove @in_use.has_all(suspects) and @in_use.difference(suspects).union(suspects) == @in_use
+  // Only a sensor that's in use and was read can be a suspect.
+  present = @present(missing)
+  prove present.has_all(suspects) and present.difference(suspects).union(suspects) == present
   prove @plans[@in_use.bits].has_outlooks(@sensors.size, @equations, @in_use)
   prove every id: SensorId { not @in_use.has(id) or id < @sensors.size }
   Report {
-    motion: @motion(diagnosis, batch),
-    healthy: @in_use.difference(suspects),
+    motion: @motion(diagnosis, batch, missing),
+    healthy: present.difference(suspects),
     suspects,
+    missing: lost,
     removed: @removed,
     excluded: SensorSet.first(@sensors.size).difference(@in_use).difference(@removed),
-    identifiable: if suspects.is_empty() and not @could_relapse() {
+    identifiable: if suspects.is_empty() and lost.is_empty() and not @could_relapse() {
       @plans[@in_use.bits].identifiable
     } else {
       SensorSet {}
@@ -361,7 +381,7 @@ pub fn Monitor.outlook(self, id: SensorId) -> Outlook {
 }
 
 // Stops using a sensor for a reason that the monitor can't see, such as a failed self-test or a
-// missing reading. A sensor that has been removed stays removed.
+// lasting silence. A sensor that has been removed stays removed.
 pub fn Monitor.exclude(edit self, id: SensorId) {
   require id < @sensor_count()
 
@@ -415,9 +435,13 @@ pub fn Monitor.restore(edit self, id: SensorId) {
   }
 }
 
-fn Monitor.diagnose(edit self, batch: Batch) -> Diagnosis {
-  spec overall = (old self).overall()
-  spec lately = (old self).lately()
+// The sensors in use that have a reading.
+fn Monitor.present(self, missing: SensorSet) -> SensorSet { @in_use.difference(missing) }
+
+fn Monitor.diagnose(edit self, batch: Batch, missing: SensorSet) -> Diagnosis {
+  spec judged = (old self).without(missing)
+  spec overall = judged.overall()
+  spec lately = judged.lately()
   claim identical(self, Monitor {
     ..old self,
     evidence: @evidence,
@@ -425,10 +449,10 @@ fn Monitor.diagnose(edit self, batch: Batch) -> Diagnosis {
     has_older_evidence: @has_older_evidence,
   })
 
-  claim (result is :consistent) != overall.sees_fault(batch)
+  claim (result is :consistent) != overall.sees_fault(batch) and result is not :spared(_)
   claim (result is :several_faults(_)) == overall.is_unexplained(batch)
   claim if result is :culprit(named) | :unresolved(named) | :several_faults(named) {
-    not named.is_empty() and @in_use.has_all(named) and every id: SensorId {
+    not named.is_empty() and judged.in_use.has_all(named) and every id: SensorId {
       if overall.explains(id, batch) { named.has(id) }
     }
   }
@@ -450,16 +474,16 @@ fn Monitor.diagnose(edit self, batch: Batch) -> Diagnosis {
       or (result is :culprit(culprit) and culprit.has(id))
   }
 
-  claim overall.becomes(batch, @evidence)
+  claim (old self).overall().becomes(batch, missing, @evidence)
   claim if result is :several_faults(_) {
     @lately().is_blank()
   } else {
-    lately.becomes(batch, @lately().evidence)
+    (old self).lately().becomes(batch, missing, @lately().evidence)
       and (old @has_older_evidence or not @has_older_evidence)
   }
 
-  proof recent_shows_no_more(self, batch)
-  findings = examine(@equations, @in_use, edit @evidence, batch)
+  proof recent_shows_no_more(judged, batch)
+  findings = examine(@equations, @in_use, missing, edit @evidence, batch)
   diagnosis = findings.diagnosis()
   proof diagnosis_fits(overall, batch, findings)
   if diagnosis is :several_faults(suspects) {
@@ -471,12 +495,12 @@ fn Monitor.diagnose(edit self, batch: Batch) -> Diagnosis {
       findings.implicated.difference(findings.vouched_for),
       overall.lone_sensors(batch, max_sensors),
     )
-    if are_close(@equations, @in_use.difference(suspects), batch) { return diagnosis }
+    if are_close(@equations, @present(missing).difference(suspects), batch) { return diagnosis }
     return :several_faults(findings.implicated)
   }
 
   if not @has_older_evidence { return diagnosis }
-  recent = examine(@equations, @in_use, edit @recent, batch)
+  recent = examine(@equations, @in_use, missing, edit @recent, batch)
   proof diagnosis_fits(lately, batch, recent)
   @has_older_evidence = not are_alike(@equations, @in_use, @evidence, @recent)
   if diagnosis is :consistent { return diagnosis }
@@ -486,51 +510,56 @@ fn Monitor.diagnose(edit self, batch: Batch) -> Diagnosis {
 }
 
 // The whole evidence has to have the batch in it already.
-fn Monitor.update_fresh(edit self, diagnosis: Diagnosis, batch: Batch) {
+fn Monitor.update_fresh(edit self, diagnosis: Diagnosis, batch: Batch, missing: SensorSet) {
   claim identical(self, Monitor {
     ..old self,
     fresh: @fresh,
     has_stale_evidence: @has_stale_evidence,
   })
 
-  claim if diagnosis is :unresolved(_) | :several_faults(_) {
+  claim if diagnosis is :spared(_) | :unresolved(_) | :several_faults(_) {
     @freshly().is_blank()
   } else if old @has_stale_evidence {
-    (old self).freshly().becomes(batch, @freshly().evidence)
+    (old self).freshly().becomes(batch, missing, @freshly().evidence)
   } else {
     not @has_stale_evidence
   }
 
-  if diagnosis is :unresolved(_) | :several_faults(_) {
+  if diagnosis is :spared(_) | :unresolved(_) | :several_faults(_) {
     @fresh.fill(Evidence {})
     @has_stale_evidence = true
   } else if @has_stale_evidence {
-    _ = examine(@equations, @in_use, edit @fresh, batch)
+    _ = examine(@equations, @in_use, missing, edit @fresh, batch)
     @has_stale_evidence = not are_alike(@equations, @in_use, @evidence, @fresh)
   }
 }
 
-// Adds the batch to the evidence of each equation whose sensors are all in use.
+// Adds the batch to the evidence of each equation whose sensors are all in use, or sets it back if
+// one of them is missing.
 fn examine(
   equations: [Equation],
   in_use: SensorSet,
+  missing: SensorSet,
   edit evidence: [Evidence],
   batch: Batch,
 ) -> Findings {
   require evidence.size == equations.size
   proved require every equation in equations { not equation.involved.is_empty() }
 
-  spec ledger = Ledger { equations, in_use, evidence: old evidence }
+  spec ledger = Ledger { equations, in_use: in_use.difference(missing), evidence: old evidence }
   claim ledger.finds(batch, result)
   claim every at, equation in equations {
-    if in_use.has_all(equation.involved) {
+    if ledger.in_use.has_all(equation.involved) {
       evidence[at].follows((old evidence)[at], equation, equation.residual(batch))
+    } else if in_use.has_all(equation.involved) {
+      evidence[at].is_set_back_from((old evidence)[at], equation)
     } else {
       evidence[at] == (old evidence)[at]
     }
   }
 
-  var findings = Findings.new(in_use)
+  present = in_use.difference(missing)
+  var findings = Findings.new(present)
   for at, equation in equations {
     invariant every later in at..evidence.size { evidence[later] == (old evidence)[later] }
     invariant every id: SensorId {
@@ -543,8 +572,11 @@ fn examine(
       }
     }
 
-    if not in_use.has_all(equation.involved) { continue }
-    findings.add(equation, evidence[at].add(equation, equation.residual(batch)))
+    if present.has_all(equation.involved) {
+      findings.add(equation, evidence[at].add(equation, equation.residual(batch)))
+    } else if in_use.has_all(equation.involved) {
+      evidence[at].set_back(equation)
+    }
   }
 
   findings
@@ -616,27 +648,34 @@ fn Monitor.could_relapse(self) -> Bool {
   false
 }
 
-fn Monitor.motion(self, diagnosis: Diagnosis, batch: Batch) -> Motion {
-  proved require @in_use.has_all(diagnosis.suspects())
+fn Monitor.motion(self, diagnosis: Diagnosis, batch: Batch, missing: SensorSet) -> Motion {
+  proved require @present(missing).has_all(diagnosis.suspects())
   proved require diagnosis.suspects().is_empty() == (diagnosis is :consistent | :culprit(_))
 
-  claim result == :unavailable or has_solid_triple(@sensors, @in_use, @min_volume)
+  spec judged = @without(missing)
+  claim result == :unavailable or has_solid_triple(@sensors, judged.in_use, @min_volume)
   claim if diagnosis is :consistent | :culprit(_)
-      and has_solid_triple(@sensors, @in_use, @min_volume) {
+      and has_solid_triple(@sensors, judged.in_use, @min_volume) {
     result != :unavailable
   }
 
-  claim @is_right_motion(result, diagnosis.suspects(), diagnosis is :several_faults(_), batch)
+  claim judged.is_right_motion(
+    result,
+    diagnosis.suspects(),
+    diagnosis is :culprit(_) | :spared(_) | :several_faults(_),
+    batch,
+  )
 
-  plan = @plans[@in_use.bits]
+  present = @present(missing)
+  plan = @plans[present.bits]
   match diagnosis {
     // Every broken equation involved the culprit, so the sensors that are left agree.
     :consistent | :culprit(_) => {
       motion = plan.estimator?.motion(batch) else return :unavailable
       if plan.unchecked.is_empty() { :checked(motion) } else { :unchecked(motion) }
     }
-    :unresolved(suspects) | :several_faults(suspects) => {
-      if @plans[@in_use.difference(suspects).bits].estimator is some(cleared) {
+    :spared(suspects) | :unresolved(suspects) | :several_faults(suspects) => {
+      if @plans[present.difference(suspects).bits].estimator is some(cleared) {
         return :degraded(cleared.motion(batch))
       }
 

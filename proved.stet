@@ -350,6 +350,7 @@ internal fn check_twins(
   claim result.0 == result.1 and are_twins(a, b)
 
   spec (overall, lately) = (a.overall(), a.lately())
+  spec may_be_large = a.may_be_large(pad(of_a))
   spec (overall_b, lately_b) = (b.overall(), b.lately())
   proof like_ledgers_agree(overall, overall_b, pad(of_a), pad(of_b))
   proof like_ledgers_agree(lately, lately_b, pad(of_a), pad(of_b))
@@ -367,7 +368,7 @@ internal fn check_twins(
     first.motion,
     second.motion,
     first.suspects,
-    overall.is_unexplained(pad(of_a)),
+    may_be_large,
     pad(of_a),
     pad(of_b),
   )

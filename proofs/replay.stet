@@ -69,7 +69,7 @@ proof fn replay_goes_on(
   require 0 <= floor <= time < history.size, history[time].readings.size <= max_sensors
   require every id: SensorId { since[id] <= time }
   require before.is_replay(history, since, floor, time)
-  require before.becomes(pad(history[time].readings), after.evidence)
+  require before.becomes(pad(history[time].readings), SensorSet {}, after.evidence)
   require after.equations == before.equations, before.in_use.has_all(after.in_use)
   claim after.is_replay(history, since, floor, time + 1)
 }

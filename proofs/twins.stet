@@ -51,13 +51,13 @@ proof fn twins_move_alike(
   first: Motion,
   second: Motion,
   suspects: SensorSet,
-  is_unexplained: Bool,
+  may_be_large: Bool,
   of_a: Batch,
   of_b: Batch,
 ) {
   require are_twins(a, b), agree_on(a.in_use, of_a, of_b)
-  require a.is_right_motion(first, suspects, is_unexplained, of_a)
-  require b.is_right_motion(second, suspects, is_unexplained, of_b)
+  require a.is_right_motion(first, suspects, may_be_large, of_a)
+  require b.is_right_motion(second, suspects, may_be_large, of_b)
   claim first == second
 
   healthy = a.in_use.difference(suspects)

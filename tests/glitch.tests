@@ -16,24 +16,24 @@ const directions: List<Direction> = [
 const correct: List<i32> = [8507, 8507, 0, 0, 5257]
 const glitch: List<i32> = [1_000_000, 8507, 1_000_000, 0, 5257]
 
-fn monitor_of(count: Size) -> Monitor {
+pub fn monitor_of(count: Size) -> Monitor {
   drift = DriftLimit { bias: 2, wander: 5000 }
   Monitor.new(directions[..count].map(direction => Sensor { direction, noise: 50, drift }))
 }
 
-fn repeat(edit monitor: Monitor, batch: [i32], times: Size) -> List<Report> {
+pub fn repeat(edit monitor: Monitor, batch: [i32], times: Size) -> List<Report> {
   List.filled_by(times, _ => monitor.check(batch))
 }
 
-fn ever_removed(reports: [Report]) -> List<Int> {
+pub fn ever_removed(reports: [Report]) -> List<Int> {
   SensorSet.first(6).list().filter(id => reports.any(report => report.removed.has(id)))
 }
 
-fn is_true(m: Vector) -> Bool { [m.x, m.y, m.z - 10_000].all(gap => gap.abs() <= 1) }
+pub fn is_true(m: Vector) -> Bool { [m.x, m.y, m.z - 10_000].all(gap => gap.abs() <= 1) }
 
-fn has_true_motion(report: Report) -> Bool { report.motion is :checked(m) and is_true(m) }
+pub fn has_true_motion(report: Report) -> Bool { report.motion is :checked(m) and is_true(m) }
 
-fn is_all_clear(report: Report, count: Size) -> Bool {
+pub fn is_all_clear(report: Report, count: Size) -> Bool {
   all = SensorSet.first(count)
   report.healthy == all and report.identifiable == all and has_true_motion(report)
 }

@@ -1,0 +1,94 @@
+// Batches that lack readings, with the sensors of README.md's example.
+import parity { Monitor, Report, SensorSet }
+import ./glitch { ever_removed, has_true_motion, is_all_clear, is_true, monitor_of }
+
+// The craft turns about z at 10,000 counts.
+const correct: List<i32> = [8507, 8507, 0, 0, 5257, -5257]
+
+fn with_errors(errors: [(Int, Int)]) -> List<i32> {
+  var batch = copy correct
+  for (id, error) in errors { batch[id] += i32(error) }
+  batch
+}
+
+// Checks a batch with nonsense in place of the readings that are missing.
+fn check_without(edit monitor: Monitor, batch: [i32], missing: [Int]) -> Report {
+  readings =
+    List.filled_by(batch.size, id => if missing.has(id) { i32(777_777) } else { batch[id] })
+  monitor.check(readings, missing: SensorSet.of(missing))
+}
+
+// Checks the same batch many times. One reading is missing whenever the batch's number, counting
+// from 1, is a multiple of the period.
+fn repeat_with_gaps(batch: [i32], times: Size, missing: Int, period: Int) -> List<Report> {
+  var monitor = monitor_of(6)
+  List.filled_by(times, at => {
+    if (at + 1) % period == 0 {
+      check_without(edit monitor, batch, [missing])
+    } else {
+      monitor.check(batch)
+    }
+  })
+}
+
+test "the motion comes from the readings that arrive, and the next batch uses them all again" {
+  var monitor = monitor_of(6)
+  gaps: List<List<Int>> = [[2], [0, 1, 2], [0, 1, 2, 3], [0, 1, 2, 3, 4, 5]]
+  reports = gaps.map(missing => check_without(edit monitor, correct, missing))
+  expect has_true_motion(reports[0])
+  expect reports[1].motion is :unchecked(motion) and is_true(motion)
+  expect reports[2].motion == :unavailable and reports[3].motion == :unavailable
+  for at, report in reports {
+    expect report.missing.list() == gaps[at] and report.identifiable.is_empty()
+    for id in 0..6 {
+      expect report.status(id) == if gaps[at].has(id) { :missing } else { :healthy }
+    }
+  }
+
+  expect is_all_clear(monitor.check(correct), 6)
+}
+
+test "a drift is identified in spite of a gap in every 400 of its readings" {
+  reports = repeat_with_gaps(with_errors([(2, 25)]), 10_000, missing: 2, period: 400)
+  expect reports[2199].status(2) == :removed and ever_removed(reports) == [2]
+}
+
+test "a batch with a gap only suspects a culprit, and the next full one removes it" {
+  var monitor = monitor_of(6)
+  faulty = with_errors([(2, 3000)])
+  first = check_without(edit monitor, faulty, [0])
+  expect first.suspects.list() == [2] and first.removed.is_empty()
+  expect first.motion is :degraded(motion) and is_true(motion)
+
+  second = monitor.check(faulty)
+  expect second.removed.list() == [2] and second.healthy.list() == [0, 1, 3, 4, 5]
+  expect has_true_motion(second)
+}
+
+test "the errors that arrive needn't cancel" {
+  for report in repeat_with_gaps(with_errors([(2, 50)]), 10_000, missing: 2, period: 2) {
+    expect report.suspects.is_empty() and report.removed.is_empty()
+    expect report.motion is :checked(_)
+  }
+}
+
+test "with two slow drifts in six sensors, gaps cost no good one" {
+  reports = repeat_with_gaps(with_errors([(0, 25), (3, 40)]), 10_000, missing: 5, period: 10)
+  expect ever_removed(reports).all(id => id == 0 or id == 3)
+}
+
+test "marking a removed sensor as missing changes nothing" {
+  var monitor = monitor_of(6)
+  expect monitor.check(with_errors([(2, 3000)])).removed.list() == [2]
+  report = check_without(edit monitor, with_errors([(4, 4000)]), [2])
+  expect report.removed.list() == [2, 4] and report.status(2) == :removed
+  expect report.missing.is_empty() and has_true_motion(report)
+}
+
+test "marking an excluded sensor as missing changes nothing" {
+  var monitor = monitor_of(6)
+  monitor.exclude(2)
+  report = check_without(edit monitor, correct, [2])
+  expect report.status(2) == :excluded and report.missing.is_empty()
+  expect report.identifiable.list() == [0, 1, 3, 4, 5]
+}
