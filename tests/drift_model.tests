@@ -1,6 +1,6 @@
 // Compares the monitor with a slow model that has drift limits. The model keeps no evidence. It
 // keeps every reading, and looks back through them for a run that good sensors couldn't give.
-import parity { DriftLimit, Sensor, one }
+import parity { DriftLimit, Sensor, SensorSet, one }
 import ./model { Verdict, expect_report, min_volume, slow_batch, suspects_of_several, without }
 import ./world { World, between, volume }
 
@@ -59,9 +59,10 @@ data Model {
   in_use: List<Int>,
   removed: List<Int> = [],
   history: List<List<i32>> = [],
-  in_use_since: List<Int>,  // For each sensor, the batch at which it last came into use.
-  blame_since: Int = 0,     // The batch after the last fault that no one sensor explained.
-  quiet_since: Int = 0,     // The batch after the last one that had suspects.
+  missing: List<SensorSet> = [],  // For each batch, the readings that were lost.
+  in_use_since: List<Int>,        // For each sensor, the batch at which it last came into use.
+  blame_since: Int = 0,           // The batch after the last fault that no one sensor explained.
+  quiet_since: Int = 0,           // The batch after the last one that had suspects.
 }
 
 fn Model.new(sensors: [Sensor]) -> Model {
@@ -85,13 +86,17 @@ fn Model.drift(self, id: Int) -> DriftLimit {
 }
 
 // The most by which a run of batches exceeds the biases, upward if the sign is 1 or downward if
-// it's -1. The run ends with the last batch, and starts no earlier than `since`.
+// it's -1. The run ends with the last batch, and starts no earlier than `since`. A batch
+// that lacks one of the readings counts as far against the run as the noise allows.
 fn Model.worst_run(self, comparison: Comparison, since: Int, sign: Int) -> i128 {
   start = max(since, comparison.ids().map(id => @in_use_since[id]).max() else 0)
   bias = comparison.most(id => @drift(id).bias)
+  noise = comparison.most(id => @sensors[id].noise)
   var excess: i128 = 0, worst: i128 = 0, ceiling = i128(1) << 120
   for from in reverse start..@history.size {
-    excess += sign * comparison.total(id => @history[from][id]) - bias
+    is_lost = comparison.weights.any(((id, _)) => @missing[from].has(id))
+    total = if is_lost { -noise } else { sign * comparison.total(id => @history[from][id]) }
+    excess += total - bias
     worst = max(worst, min(excess, ceiling))
 
     // Whatever came before counts for at most twice the wander.
@@ -119,12 +124,21 @@ fn Model.could_relapse(self, comparison: Comparison) -> Bool {
   whole != later and whole.any(excess => excess + step > wander)
 }
 
-// The sensors in use that are in some failed comparison, in all of them, or exposed in a passed
-// one.
+// The sensors that were read and are in some failed comparison, in all of them, or exposed in a
+// passed one.
 data Pattern { in_some: List<Int>, in_all: List<Int>, agreeing: List<Int> }
 
+fn Pattern.culprit(self) -> Int? {
+  [only] = @in_all else return none
+  if @in_some.is_empty() or @agreeing.has(only) { none } else { only }
+}
+
+// The sensors in use that have a reading in the last batch.
+fn Model.read(self) -> List<Int> { without(@in_use, @missing[@missing.size - 1].list()) }
+
 fn Model.usable(self) -> List<Comparison> {
-  @comparisons.filter(comparison => comparison.ids().all(id => @in_use.has(id)))
+  ids = @read()
+  @comparisons.filter(comparison => comparison.ids().all(id => ids.has(id)))
 }
 
 fn Model.pattern(self, since: Int) -> Pattern {
@@ -138,51 +152,54 @@ fn Model.pattern(self, since: Int) -> Pattern {
   }
 
   Pattern {
-    in_some: @in_use.filter(id => failed.any(ids => ids.has(id))),
-    in_all: @in_use.filter(id => failed.all(ids => ids.has(id))),
+    in_some: @read().filter(id => failed.any(ids => ids.has(id))),
+    in_all: @read().filter(id => failed.all(ids => ids.has(id))),
     agreeing,
   }
 }
 
 // This follows the rules in NOTES.md.
-fn Model.check(edit self, batch: [i32]) -> Verdict {
+fn Model.check(edit self, batch: [i32], missing: SensorSet) -> Verdict {
   @history.push(batch)
+  @missing.push(missing)
   whole = @pattern(since: 0)
   if whole.in_some.is_empty() {
-    return Verdict { in_use: @in_use, suspects: [], has_explanation: true }
+    return Verdict { in_use: @read(), suspects: [], has_explanation: true }
   }
 
   if whole.in_all.is_empty() {
     @blame_since = @history.size
     @quiet_since = @history.size
     alone = without(whole.in_some, whole.agreeing)
-    suspects = suspects_of_several(@sensors, batch, @in_use, whole.in_some, alone)
-    return Verdict { in_use: @in_use, suspects, has_explanation: false }
+    suspects = suspects_of_several(@sensors, batch, @read(), whole.in_some, alone)
+    return Verdict { in_use: @read(), suspects, has_explanation: false }
   }
 
   later = @pattern(since: @blame_since)
   var suspects = if later.in_some.is_empty() { copy whole.in_some } else { copy later.in_all }
-  if not later.in_some.is_empty() and suspects is [only] and not later.agreeing.has(only) {
+  is_singled_out = later.culprit() is not none
+  if later.culprit() is some(only) and @read() == @in_use {
     @exclude(only)
     @removed = (@removed + [only]).sorted()
     suspects = []
   }
 
   if not suspects.is_empty() { @quiet_since = @history.size }
-  Verdict { in_use: @in_use, suspects, has_explanation: true }
+  Verdict { in_use: @read(), suspects, has_explanation: true, is_singled_out }
 }
 
 // The sensors whose large error would fail comparisons that have no other sensor in common.
 fn Model.identifiable(self) -> List<Int> {
   usable = @usable()
-  if usable.any(comparison => @could_relapse(comparison)) { return [] }
+  if @read() != @in_use or usable.any(comparison => @could_relapse(comparison)) { return [] }
   @in_use.filter(id => {
     telling = usable.filter(comparison => comparison.exposed.has(id)).map(each => each.ids())
     not telling.is_empty() and @in_use.filter(other => telling.all(ids => ids.has(other))) == [id]
   })
 }
 
-fn run_against_model(seed: u64) {
+// About one batch in `gap_period` may lack readings.
+fn run_against_model(seed: u64, gap_period: Int? = none) {
   var world = World.new(seed)
   var model = Model.new(world.sensors), offsets = List.filled(world.sensors.size, i32(0))
   for _ in 0..120 {
@@ -206,8 +223,11 @@ fn run_against_model(seed: u64) {
     }
 
     for at, offset in offsets { batch[at] += offset }
-    report = world.monitor.check(batch)
-    expect_report(report, world, batch, model.check(batch))
+    has_gap = gap_period is some(period) and world.rng.below(period) == 0
+    missing = if has_gap { world.lose_some() } else { SensorSet {} }
+    report = world.check_without(batch, missing)
+    expect_report(report, world, batch, model.check(batch, missing))
+    expect report.missing.list() == without(model.in_use, model.read())
     expect report.removed.list() == model.removed
     expect report.identifiable.list()
       == if report.suspects.is_empty() { model.identifiable() } else { [] }
@@ -216,6 +236,10 @@ fn run_against_model(seed: u64) {
 
 test "each report is what the model concludes, while evidence builds and fades" (seed: u64) {
   run_against_model(seed)
+}
+
+test "each report is what the model concludes, whichever readings are lost" (seed: u64) {
+  run_against_model(seed, gap_period: 1 + Int(seed % 5))
 }
 
 test "a small fault gives no motion if the sensors in use are in a plane" {

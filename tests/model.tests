@@ -138,20 +138,28 @@ pub fn suspects_of_several(
 }
 
 // What a model makes of a batch. A fault has an explanation if one sensor could be its cause.
-pub data Verdict { in_use: List<Int>, suspects: List<Int>, has_explanation: Bool }
+pub data Verdict {
+  in_use: List<Int>,  // This leaves out the sensors whose readings are missing.
+  suspects: List<Int>,
+  has_explanation: Bool,
+  is_singled_out: Bool = false,  // Whether the suspect would be removed, but for lost readings.
+}
 
 // Checks the report's statuses, and that it has the motion that they call for.
 pub fn expect_report(report: Report, world: World, batch: [i32], verdict: Verdict) {
-  Verdict { in_use, suspects, has_explanation } = verdict
+  Verdict { in_use, suspects, has_explanation, is_singled_out } = verdict
   sensors = world.sensors
   expect report.healthy.union(report.suspects).list() == in_use
   expect report.suspects.list() == suspects
   cleared = without(in_use, suspects)
   do_cleared_span = not spanning_triples(sensors, cleared).is_empty()
+  var reduced = copy world.monitor
+  for id in report.missing.list() { reduced.exclude(id) }
   is_small = has_explanation
+    and not is_singled_out
     and not suspects.is_empty()
     and not spanning_triples(sensors, in_use).is_empty()
-    and suspects.all(id => world.monitor.outlook(id) is :identifiable(_))
+    and suspects.all(id => reduced.outlook(id) is :identifiable(_))
   match report.motion {
     :checked(motion) | :unchecked(motion) => {
       expect suspects.is_empty() and do_cleared_span
@@ -181,6 +189,7 @@ pub fn slow_batch(edit world: World) -> List<i32> {
 }
 
 test "each report is what the model concludes" (seed: u64) {
+  has_gaps = each(false, true)
   var world = World.new(seed, may_limit_drift: false)
   sensors = copy world.sensors
   var in_use = List.filled_by(sensors.size, id => id)
@@ -197,8 +206,13 @@ test "each report is what the model concludes" (seed: u64) {
       for _ in 0..2 { batch[world.pick_sensor()] += common }
     }
 
-    report = world.monitor.check(batch)
-    var suspects = List<Int>(), has_explanation = true
+    missing = if has_gaps { world.lose_some() } else { SensorSet {} }
+    report = world.check_without(batch, missing)
+    lost = in_use.filter(id => missing.has(id))
+    expect report.missing.list() == lost
+
+    in_use = without(in_use, lost)
+    var suspects = List<Int>(), has_explanation = true, is_singled_out = false
     if not agree(sensors, batch, in_use) {
       suspects = in_use.filter(id => agree(sensors, batch, without(in_use, [id])))
       has_explanation = not suspects.is_empty()
@@ -207,12 +221,18 @@ test "each report is what the model concludes" (seed: u64) {
         alone = implicated.filter(id => not agrees_with_three(sensors, batch, in_use, id))
         suspects = suspects_of_several(sensors, batch, in_use, implicated, alone)
       } else if suspects.size == 1 and not agrees_with_three(sensors, batch, in_use, suspects[0]) {
-        in_use = without(in_use, suspects)
-        suspects.clear()
+        is_singled_out = true
       }
     }
 
-    expect_report(report, world, batch, Verdict { in_use, suspects, has_explanation })
+    if is_singled_out and lost.is_empty() {
+      in_use = without(in_use, suspects)
+      suspects.clear()
+    }
+
+    verdict = Verdict { in_use, suspects, has_explanation, is_singled_out }
+    expect_report(report, world, batch, verdict)
+    in_use = (in_use + lost).sorted()
   }
 }
 
@@ -316,4 +336,18 @@ test "after a fault that no one sensor explains, a drift is still identified" (s
   }
 
   panic("the drift wasn't identified")
+}
+
+test "after a fault that no one sensor explains, lost readings get no good one removed" (
+  seed: u64,
+) {
+  var world = World.new(seed)
+  in_use = confuse(edit world) else return
+  (bad, offset) = (world.pick_sensor(), each(0, world.fault(7)))
+  good = if offset == 0 { in_use } else { in_use.difference(SensorSet.only(bad)) }
+  for _ in 0..200 {
+    var batch = world.good_batch()
+    batch[bad] += offset
+    expect world.check_without(batch, world.lose_some()).removed.intersection(good).is_empty()
+  }
 }

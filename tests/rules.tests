@@ -26,6 +26,7 @@ test "with one bad sensor, no other is removed, and the bad one is always a susp
 const solid = 0.0101  // Just over the default min_volume.
 
 test "four good sensors in general position are safe from any faults in the rest" (seed: u64) {
+  has_gaps = each(false, true)
   var world = World.new(seed)
   if world.sensors.size < 6 { return }
   d = world.sensors.map(sensor => sensor.direction)
@@ -35,7 +36,8 @@ test "four good sensors in general position are safe from any faults in the rest
   for at in 0..200 {
     var batch = world.good_batch()
     for bad in 4..batch.size { batch[bad] += world.fault(4 + at / 25) }
-    expect world.monitor.check(batch).removed.intersection(SensorSet.first(4)).is_empty()
+    missing = if has_gaps { world.lose_some() } else { SensorSet {} }
+    expect world.check_without(batch, missing).removed.intersection(SensorSet.first(4)).is_empty()
   }
 }
 
@@ -201,5 +203,52 @@ test "whatever happens, each sensor has one status, and those out of use have no
     expect out_of_use == report.removed.union(report.excluded)
     groups = [report.healthy, report.suspects, report.removed, report.excluded]
     expect groups.flat_map(group => group.list()).sorted() == SensorSet.first(count).list()
+  }
+}
+
+test "whichever readings are lost, sensors within their limits are never suspected" (seed: u64) {
+  var world = World.new(seed)
+  for _ in 0..200 {
+    missing = world.lose_some()
+    report = world.check_without(world.good_batch(), missing)
+    expect report.healthy == SensorSet.first(world.sensors.size).difference(missing)
+  }
+}
+
+test "whichever readings are lost, one bad sensor gets no other removed" (seed: u64) {
+  var world = World.new(seed)
+  bad = world.pick_sensor()
+  for at in 0..200 {
+    var batch = world.good_batch()
+    batch[bad] += world.fault(2 + at / 8)
+    expect SensorSet.only(bad).has_all(world.check_without(batch, world.lose_some()).removed)
+  }
+}
+
+test "a batch with a gap is judged as if those sensors were excluded, but removes nobody" (
+  seed: u64,
+) {
+  var world = World.new(seed)
+  var offsets = List.filled(world.sensors.size, i32(0)), removed = SensorSet {}
+  for _ in 0..100 {
+    if world.rng.below(20) == 0 { offsets[world.pick_sensor()] = world.fault(7) }
+    var batch = world.good_batch(), twin = copy world.monitor
+    for id, offset in offsets { batch[id] += offset }
+    missing = world.lose_some()
+    report = world.check_without(batch, missing)
+    if not report.missing.is_empty() {
+      for id in missing.list() { twin.exclude(id) }
+      expected = twin.check(batch)
+      culprit = expected.removed.difference(removed)
+      expect report.removed == removed and report.identifiable.is_empty()
+      expect report.healthy == expected.healthy
+      expect report.suspects == expected.suspects.union(culprit)
+      expect report.motion == match expected.motion {
+        :checked(motion) | :unchecked(motion) if not culprit.is_empty() => :degraded(motion)
+        else => expected.motion
+      }
+    }
+
+    removed = report.removed
   }
 }

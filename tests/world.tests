@@ -1,5 +1,5 @@
 // Random sensor assemblies, and errors that press against their limits.
-import parity { Direction, DriftLimit, Monitor, Sensor, one }
+import parity { Direction, DriftLimit, Monitor, Report, Sensor, SensorSet, one }
 import random { Rng }
 
 pub fn between(edit rng: Rng, low: Int, high: Int) -> Int { low + rng.below(high - low + 1) }
@@ -48,6 +48,21 @@ pub fn World.new(seed: u64, may_limit_drift: Bool = true) -> World {
 }
 
 pub fn World.pick_sensor(edit self) -> Int { @rng.below(@sensors.size) }
+
+// The readings that a bus loses: often none, usually one or two, and now and then any number.
+pub fn World.lose_some(edit self) -> SensorSet {
+  match @rng.below(8) {
+    0..=3 => SensorSet {}
+    4..=6 => SensorSet.of(List.filled_by(between(edit @rng, 1, 2), _ => @pick_sensor()))
+    else => SensorSet { bits: u8(@rng.below(1 << @sensors.size)) }
+  }
+}
+
+// Checks a batch, with nonsense in place of the readings that are missing.
+pub fn World.check_without(edit self, take batch: List<i32>, missing: SensorSet) -> Report {
+  for id in missing.list() { batch[id] = @fault(30) }
+  @monitor.check(batch, missing)
+}
 
 pub fn World.ideal(self, id: Int) -> Int {
   d = @sensors[id].direction
