@@ -24,6 +24,7 @@ None.
 - While there are suspects, no further failure is reported as identifiable. Nor is one while evidence from up to the last report with suspects is so near a limit that one batch's noise could bring suspects back. With every `bias` at 0 that can last for good, even once the culprit is removed. `outlook` ignores both, and answers for a lone failure among the sensors in use.
 - A batch has a gap if a sensor in use has no reading in it. It's judged, and its motion is fitted and labeled, as if those sensors were excluded. But it calls no failure identifiable, and removes nobody: a sensor that would have been removed is a suspect, and is left out of the motion.
 - Evidence survives a gap. Each equation that lacks a reading is set back by as much as a batch within the noise limits could set it back.
+- A batch with a gap that shows an error beyond the noise may hide a fault that no one sensor explains. Its evidence keeps the fault reported, but a sensor is only removed if it still would be had all of that batch's readings been lost. Until then it's a suspect, and is left out of the motion.
 - The fit weights each reading by one over the square of its sensor's noise, where 0 counts as 1, and is rounded to the nearest count.
 - Setup refuses more than eight sensors, sensors that don't span all three axes, and a sensor whose `bias + wander` is less than its `noise`.
 - A batch of the wrong size, or a sensor's number that's out of range, even among the missing, is the caller's bug and panics.

@@ -40,6 +40,12 @@ pub fn Findings.add(edit self, equation: Equation, is_broken: Bool) {
   }
 }
 
+// Whether there's no fault, an equation vouches for the culprit, or another sensor would explain
+// it.
+pub fn Findings.clears(self, culprit: SensorSet) -> Bool {
+  @implicated.is_empty() or @vouched_for.has_all(culprit) or not culprit.has_all(@explaining)
+}
+
 pub fn Findings.diagnosis(self) -> Diagnosis {
   claim (result is :consistent) == @implicated.is_empty()
   claim match result {

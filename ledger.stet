@@ -1,7 +1,7 @@
 // The claims in parity.stet are written in terms of these definitions, which are never compiled.
 part of parity
 
-// The equations and the sensors in use, with all of the evidence or just its recent or fresh part.
+// The equations and the sensors in use, with all of the evidence or its recent, firm or fresh part.
 spec data Ledger { equations: [Equation], in_use: SensorSet, evidence: [Evidence] }
 
 spec fn Monitor.overall(self) -> Ledger {
@@ -10,6 +10,10 @@ spec fn Monitor.overall(self) -> Ledger {
 
 spec fn Monitor.lately(self) -> Ledger {
   Ledger { ..@overall(), evidence: if @has_older_evidence { @recent } else { @evidence } }
+}
+
+spec fn Monitor.firmly(self) -> Ledger {
+  Ledger { ..@overall(), evidence: if @has_doubtful_evidence { @firm } else { @lately().evidence } }
 }
 
 spec fn Monitor.freshly(self) -> Ledger {

@@ -110,6 +110,12 @@ pub type Monitor {
   recent: List<Evidence>,
   has_older_evidence: Bool = false,
 
+  // A large error in a batch with a gap may be such a fault too, though the readings that would
+  // show it were lost. So a removal also has to follow from the firm evidence, which counts all of
+  // that batch's readings as lost. It's only kept apart while it differs from the recent evidence.
+  firm: List<Evidence>,
+  has_doubtful_evidence: Bool = false,
+
   // What's left of any fault that had suspects can break an equation again, and get in the way of
   // identifying the next one. The evidence since the last report with suspects shows where some is
   // left. It too is only kept apart while it differs from the whole.
@@ -119,6 +125,7 @@ pub type Monitor {
   where sensors.size <= max_sensors,
     evidence.size == equations.size,
     recent.size == equations.size,
+    firm.size == equations.size,
     fresh.size == equations.size
   claim @equations.size <= max_equations and has_every_group(@equations, @sensors, @min_volume)
   claim every equation in @equations {
@@ -167,7 +174,9 @@ pub fn Monitor.new(sensors: [Sensor], min_volume: MinVolume = one / 100) -> Moni
   }
 
   claim if succeeds { not result.has_older_evidence and result.lately().is_blank() }
-  claim if succeeds { not result.has_stale_evidence }
+  claim if succeeds {
+    not result.has_doubtful_evidence and not result.has_stale_evidence
+  }
 
   if sensors.size > max_sensors { fail :too_many_sensors }
   all = SensorSet.first(sensors.size)
@@ -192,6 +201,7 @@ pub fn Monitor.new(sensors: [Sensor], min_volume: MinVolume = one / 100) -> Moni
     plans,
     in_use: all,
     recent: List.filled(equations.size, Evidence {}),
+    firm: List.filled(equations.size, Evidence {}),
     fresh: List.filled(equations.size, Evidence {}),
   }
 }
@@ -244,23 +254,29 @@ pub fn Monitor.check(edit self, readings: [i32], missing: SensorSet = SensorSet 
   // A fault is reported just when an equation is broken, however old the evidence is.
   spec overall = judged.overall()
   spec lately = judged.lately()
+  spec firmly = judged.firmly()
   spec sees_fault = overall.sees_fault(pad(readings))
   claim sees_fault != (result.suspects.is_empty() and @in_use == old @in_use)
 
   // A batch with a gap removes nobody.
   claim if has_gap { @in_use == old @in_use }
 
-  // A sensor stays in use if another explains the fault, or if it agrees with three others, either
-  // by all of the evidence or by the recent evidence alone.
+  // A sensor stays in use if another explains the fault, or if it agrees with three others, whether
+  // by all of the evidence, or by the recent or the firm evidence alone.
   claim every id: SensorId {
-    if overall.clears(id, pad(readings)) or lately.clears(id, pad(readings)) {
+    if overall.clears(id, pad(readings))
+        or lately.clears(id, pad(readings))
+        or firmly.clears(id, pad(readings)) {
       @in_use.has(id) == (old @in_use).has(id)
     }
   }
 
   // Any other is removed, unless no one sensor explains all of the evidence.
   claim every id: SensorId {
-    if not (has_gap or overall.is_unexplained(pad(readings)) or lately.clears(id, pad(readings))) {
+    if not (has_gap
+        or overall.is_unexplained(pad(readings))
+        or lately.clears(id, pad(readings))
+        or firmly.clears(id, pad(readings))) {
       not @in_use.has(id)
     }
   }
@@ -303,6 +319,19 @@ pub fn Monitor.check(edit self, readings: [i32], missing: SensorSet = SensorSet 
       and (old @has_older_evidence or not @has_older_evidence)
   }
 
+  // The firm evidence does the same, but takes nothing from a doubtful batch.
+  spec uncounted = if (old self).is_doubtful(pad(readings), missing) {
+    old @in_use
+  } else {
+    missing
+  }
+
+  claim if overall.is_unexplained(pad(readings)) {
+    @firmly().is_blank()
+  } else {
+    (old self).firmly().becomes(pad(readings), uncounted, @firmly().evidence)
+  }
+
   // A report with suspects clears the fresh evidence. Any other adds to that too, and makes none of
   // it stale.
   claim if result.suspects.is_empty() {
@@ -322,12 +351,17 @@ pub fn Monitor.check(edit self, readings: [i32], missing: SensorSet = SensorSet 
     removed: @removed,
     recent: @recent,
     has_older_evidence: @has_older_evidence,
+    firm: @firm,
+    has_doubtful_evidence: @has_doubtful_evidence,
     fresh: @fresh,
     has_stale_evidence: @has_stale_evidence,
   })
 
   batch = pad(readings)
   lost = @in_use.intersection(missing)
+  is_doubtful = @is_doubtful(batch, missing)
+  if is_doubtful { @keep_firm_apart() }
+
   proof recent_shows_no_more(judged, batch)
   var diagnosis = @diagnose(batch, missing)
   proof unnamed_nearly_agree(judged, batch, diagnosis.named())
@@ -335,8 +369,11 @@ pub fn Monitor.check(edit self, readings: [i32], missing: SensorSet = SensorSet 
     unresolved_fault_is_small(judged, batch, named)
   }
 
-  // The missing sensors might have vouched for the culprit, or shown that there are several faults.
-  if diagnosis is :culprit(culprit) and not lost.is_empty() { diagnosis = :spared(culprit) }
+  // Lost readings might have vouched for the culprit, or shown that there are several faults.
+  is_cleared = @update_firm(diagnosis, batch, if is_doubtful { @in_use } else { missing })
+  if diagnosis is :culprit(culprit) and (is_cleared or not lost.is_empty()) {
+    diagnosis = :spared(culprit)
+  }
 
   @update_fresh(diagnosis, batch, missing)
   var suspects = SensorSet {}
@@ -405,6 +442,7 @@ pub fn Monitor.restore(edit self, id: SensorId) {
     removed: @removed,
     evidence: @evidence,
     recent: @recent,
+    firm: @firm,
     fresh: @fresh,
   })
 
@@ -416,10 +454,14 @@ pub fn Monitor.restore(edit self, id: SensorId) {
   // The evidence of equations that leave it out is kept, so no other sensor's fault is forgotten.
   claim every at, equation in @equations {
     if equation.involved.has(id) and not (old @in_use).has(id) {
-      @evidence[at] == Evidence {} and @recent[at] == Evidence {} and @fresh[at] == Evidence {}
+      @evidence[at] == Evidence {}
+        and @recent[at] == Evidence {}
+        and @firm[at] == Evidence {}
+        and @fresh[at] == Evidence {}
     } else {
       @evidence[at] == (old @evidence)[at]
         and @recent[at] == (old @recent)[at]
+        and @firm[at] == (old @firm)[at]
         and @fresh[at] == (old @fresh)[at]
     }
   }
@@ -431,6 +473,7 @@ pub fn Monitor.restore(edit self, id: SensorId) {
     if not equation.involved.has(id) { continue }
     @evidence[at] = Evidence {}
     @recent[at] = Evidence {}
+    @firm[at] = Evidence {}
     @fresh[at] = Evidence {}
   }
 }
@@ -507,6 +550,60 @@ fn Monitor.diagnose(edit self, batch: Batch, missing: SensorSet) -> Diagnosis {
 
   // Older evidence shows that there may still be a fault, but not whose it is.
   if recent.implicated.is_empty() { :unresolved(findings.implicated) } else { recent.diagnosis() }
+}
+
+// Whether the batch has a gap, and an error that's beyond the noise.
+fn Monitor.is_doubtful(self, batch: Batch, missing: SensorSet) -> Bool {
+  claim result
+    == (@has_gap(missing)
+      and any equation in @equations { contradicts(equation, @present(missing), batch) })
+
+  present = @present(missing)
+  present != @in_use and @equations.any(equation => {
+    present.has_all(equation.involved) and equation.residual(batch).abs() > equation.noise_limit
+  })
+}
+
+fn Monitor.keep_firm_apart(edit self) {
+  claim identical(self, Monitor { ..old self, firm: @firm, has_doubtful_evidence: true })
+  claim @firm == (old self).firmly().evidence
+
+  if @has_doubtful_evidence { return }
+  for at in 0..@firm.size {
+    @firm[at] = if @has_older_evidence { @recent[at] } else { @evidence[at] }
+  }
+
+  @has_doubtful_evidence = true
+}
+
+// Returns whether the firm evidence clears the diagnosis's culprit. The recent evidence has to have
+// the batch in it already.
+fn Monitor.update_firm(edit self, diagnosis: Diagnosis, batch: Batch, missing: SensorSet) -> Bool {
+  spec firmly = (old self).firmly()
+  claim identical(self, Monitor {
+    ..old self,
+    firm: @firm,
+    has_doubtful_evidence: @has_doubtful_evidence,
+  })
+
+  claim if old @has_doubtful_evidence and diagnosis is not :several_faults(_) {
+    firmly.becomes(batch, missing, @firmly().evidence)
+  } else {
+    not @has_doubtful_evidence and not result
+  }
+
+  claim every id: SensorId {
+    if old @has_doubtful_evidence and diagnosis == :culprit(SensorSet.only(id)) {
+      result == (old self).without(missing).firmly().clears(id, batch)
+    }
+  }
+
+  if diagnosis is :several_faults(_) { @has_doubtful_evidence = false }
+  if not @has_doubtful_evidence { return false }
+  findings = examine(@equations, @in_use, missing, edit @firm, batch)
+  recent = if @has_older_evidence { @recent[..] } else { @evidence[..] }
+  @has_doubtful_evidence = not are_alike(@equations, @in_use, recent, @firm)
+  diagnosis is :culprit(culprit) and findings.clears(culprit)
 }
 
 // The whole evidence has to have the batch in it already.

@@ -60,6 +60,7 @@ data Model {
   removed: List<Int> = [],
   history: List<List<i32>> = [],
   missing: List<SensorSet> = [],  // For each batch, the readings that were lost.
+  doubtful: List<Int> = [],       // The batches that had a gap, and an error beyond the noise.
   in_use_since: List<Int>,        // For each sensor, the batch at which it last came into use.
   blame_since: Int = 0,           // The batch after the last fault that no one sensor explained.
   quiet_since: Int = 0,           // The batch after the last one that had suspects.
@@ -87,14 +88,21 @@ fn Model.drift(self, id: Int) -> DriftLimit {
 
 // The most by which a run of batches exceeds the biases, upward if the sign is 1 or downward if
 // it's -1. The run ends with the last batch, and starts no earlier than `since`. A batch
-// that lacks one of the readings counts as far against the run as the noise allows.
-fn Model.worst_run(self, comparison: Comparison, since: Int, sign: Int) -> i128 {
+// that lacks one of the readings, or is to be ignored, counts as far against the run as the noise
+// allows.
+fn Model.worst_run(
+  self,
+  comparison: Comparison,
+  since: Int,
+  sign: Int,
+  ignored: [Int] = [],
+) -> i128 {
   start = max(since, comparison.ids().map(id => @in_use_since[id]).max() else 0)
   bias = comparison.most(id => @drift(id).bias)
   noise = comparison.most(id => @sensors[id].noise)
   var excess: i128 = 0, worst: i128 = 0, ceiling = i128(1) << 120
   for from in reverse start..@history.size {
-    is_lost = comparison.weights.any(((id, _)) => @missing[from].has(id))
+    is_lost = ignored.has(from) or comparison.weights.any(((id, _)) => @missing[from].has(id))
     total = if is_lost { -noise } else { sign * comparison.total(id => @history[from][id]) }
     excess += total - bias
     worst = max(worst, min(excess, ceiling))
@@ -109,10 +117,14 @@ fn Model.worst_run(self, comparison: Comparison, since: Int, sign: Int) -> i128 
 
 fn Model.wander(self, comparison: Comparison) -> i128 { comparison.most(id => @drift(id).wander) }
 
-fn Model.is_beyond_limits(self, comparison: Comparison, since: Int) -> Bool {
+fn Model.is_beyond_noise(self, comparison: Comparison) -> Bool {
   last = comparison.total(id => @history[@history.size - 1][id])
   last.abs() > comparison.most(id => @sensors[id].noise)
-    or [1, -1].any(sign => @worst_run(comparison, since, sign) > @wander(comparison))
+}
+
+fn Model.is_beyond_limits(self, comparison: Comparison, since: Int, ignored: [Int]) -> Bool {
+  @is_beyond_noise(comparison)
+    or [1, -1].any(sign => @worst_run(comparison, since, sign, ignored) > @wander(comparison))
 }
 
 // Whether a reported fault still counts in this comparison, and one noisy batch could fail it.
@@ -133,6 +145,10 @@ fn Pattern.culprit(self) -> Int? {
   if @in_some.is_empty() or @agreeing.has(only) { none } else { only }
 }
 
+fn Pattern.clears(self, id: Int) -> Bool {
+  @in_some.is_empty() or @agreeing.has(id) or @in_all.any(other => other != id)
+}
+
 // The sensors in use that have a reading in the last batch.
 fn Model.read(self) -> List<Int> { without(@in_use, @missing[@missing.size - 1].list()) }
 
@@ -141,10 +157,10 @@ fn Model.usable(self) -> List<Comparison> {
   @comparisons.filter(comparison => comparison.ids().all(id => ids.has(id)))
 }
 
-fn Model.pattern(self, since: Int) -> Pattern {
+fn Model.pattern(self, since: Int, ignored: [Int] = []) -> Pattern {
   var failed = List<List<Int>>(), agreeing = List<Int>()
   for comparison in @usable() {
-    if @is_beyond_limits(comparison, since) {
+    if @is_beyond_limits(comparison, since, ignored) {
       failed.push(comparison.ids())
     } else {
       agreeing.extend(comparison.exposed)
@@ -162,6 +178,10 @@ fn Model.pattern(self, since: Int) -> Pattern {
 fn Model.check(edit self, batch: [i32], missing: SensorSet) -> Verdict {
   @history.push(batch)
   @missing.push(missing)
+  if @read() != @in_use and @usable().any(comparison => @is_beyond_noise(comparison)) {
+    @doubtful.push(@history.size - 1)
+  }
+
   whole = @pattern(since: 0)
   if whole.in_some.is_empty() {
     return Verdict { in_use: @read(), suspects: [], has_explanation: true }
@@ -178,7 +198,9 @@ fn Model.check(edit self, batch: [i32], missing: SensorSet) -> Verdict {
   later = @pattern(since: @blame_since)
   var suspects = if later.in_some.is_empty() { copy whole.in_some } else { copy later.in_all }
   is_singled_out = later.culprit() is not none
-  if later.culprit() is some(only) and @read() == @in_use {
+  if later.culprit() is some(only)
+      and @read() == @in_use
+      and not @pattern(@blame_since, ignored: @doubtful).clears(only) {
     @exclude(only)
     @removed = (@removed + [only]).sorted()
     suspects = []

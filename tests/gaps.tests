@@ -1,6 +1,7 @@
 // Batches that lack readings, with the sensors of README.md's example.
 import parity { Monitor, Report, SensorSet }
-import ./glitch { ever_removed, has_true_motion, is_all_clear, is_true, monitor_of }
+import random
+import ./glitch { ever_removed, has_true_motion, is_all_clear, is_true, monitor_of, repeat }
 
 // The craft turns about z at 10,000 counts.
 const correct: List<i32> = [8507, 8507, 0, 0, 5257, -5257]
@@ -91,4 +92,46 @@ test "marking an excluded sensor as missing changes nothing" {
   report = check_without(edit monitor, correct, [2])
   expect report.status(2) == :excluded and report.missing.is_empty()
   expect report.identifiable.list() == [0, 1, 3, 4, 5]
+}
+
+// Among four sensors, a fault in two looks the same as a fault in one.
+const two_wild: List<i32> = [1_000_000, 0, 1_000_000, 0, 0]
+
+test "a gap that hides a glitch in two of five sensors doesn't let a drift cost a good one" {
+  (missing, bad) = (each(0..5), each(0..5))
+  var rng = random.new(1), monitor = monitor_of(5)
+  _ = check_without(edit monitor, two_wild, [missing])
+  reports = List.filled_by(6000, _ => {
+    var batch = List.filled_by(5, _ => i32(rng.below(20) - rng.below(20)))
+    batch[bad] += 25
+    monitor.check(batch)
+  })
+
+  expect ever_removed(reports) == [bad]
+}
+
+test "a glitch in two of five sensors removes nobody if each of its batches has another gap" {
+  var monitor = monitor_of(5)
+  always_read = each(0..5)
+  for missing in 0..5 {
+    if missing != always_read { _ = check_without(edit monitor, two_wild, [missing]) }
+  }
+
+  reports = repeat(edit monitor, correct[..5], 3500)
+  expect ever_removed(reports) == [] and is_all_clear(reports[3499], 5)
+}
+
+test "a drift that's beyond the noise in some equations is identified in spite of gaps" {
+  reports = repeat_with_gaps(with_errors([(2, 200)]), 200, missing: each(0..6), period: 10)
+  expect ever_removed(reports) == [2]
+}
+
+test "a large error in a batch with a gap keeps its sensor suspected until the evidence fades" {
+  var monitor = monitor_of(6)
+  _ = check_without(edit monitor, [0, 0, 1_000_000, 0, 0, 0], [0])
+
+  // A craft at rest has no rounding errors, so the evidence fades in just `wander / bias` batches.
+  reports = repeat(edit monitor, [0; 6], 2500)
+  expect reports[..2499].all(report => report.suspects.list() == [2])
+  expect reports[2499].healthy == SensorSet.first(6)
 }
