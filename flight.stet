@@ -6,7 +6,8 @@ part of parity
 // units.
 const whole_count = one * one
 
-data Sample { motion: [Int; 3], readings: List<i32> }
+// Every sensor has a reading, and so an error, even if it's one of those that go missing.
+data Sample { motion: [Int; 3], readings: List<i32>, missing: SensorSet }
 
 // How far a reading is from an ideal sensor's.
 spec fn error(sensors: [Sensor], id: Int, sample: Sample) -> Int {
@@ -62,11 +63,14 @@ spec fn are_good_since(
 }
 
 spec fn is_complete(sensors: [Sensor], history: [Sample]) -> Bool {
-  sensors.size <= max_sensors and every sample in history { sample.readings.size == sensors.size }
+  sensors.size <= max_sensors and every sample in history {
+    sample.readings.size == sensors.size and SensorSet.first(sensors.size).has_all(sample.missing)
+  }
 }
 
 // A flight has a method for each call that changes a monitor. So what's proved of every Flight
-// holds after any mix of checks, exclusions and restorations, with any readings at all.
+// holds after any mix of checks, exclusions and restorations, with any readings at all, and
+// whichever of them are lost.
 type Flight {
   monitor: Monitor,
   history: List<Sample>,  // Every batch, including those that are still to come.
@@ -77,18 +81,29 @@ type Flight {
   // The batch after the last report that had suspects.
   quiet_since: Size = 0,
 
+  // The batch after the last one that had a gap.
+  full_since: Size = 0,
+
   // The batch after the last fault that no one sensor explained.
   blame_since: ProofOnly<Size> = proof_only(0),
 }
   claim is_complete(@monitor.sensors, @history)
     and @blame_since <= @quiet_since <= @time <= @history.size
+    and @full_since <= @time
   claim every id: SensorId { @since[id] <= @time }
   claim @promised.is_empty() or not @monitor.could_relapse()
 
-  // The evidence is just what the readings since then add up to.
-  claim @monitor.overall().is_replay(@history, @since, 0, @time)
-  claim @monitor.lately().is_replay(@history, @since, @blame_since, @time)
-  claim @monitor.freshly().is_replay(@history, @since, @quiet_since, @time)
+  // The evidence is no more than all of the readings since then add up to, lost or not.
+  claim @monitor.overall().is_at_most_replay(@history, @since, 0, @time)
+  claim @monitor.lately().is_at_most_replay(@history, @since, @blame_since, @time)
+  claim @monitor.freshly().is_at_most_replay(@history, @since, @quiet_since, @time)
+
+  // It's at least what those since the last gap add up to.
+  claim @monitor.overall().is_at_least_replay(@history, @since, @full_since, @time)
+  claim @monitor.lately()
+    .is_at_least_replay(@history, @since, max(@blame_since, @full_since), @time)
+  claim @monitor.firmly()
+    .is_at_least_replay(@history, @since, max(@blame_since, @full_since), @time)
 
 fn Flight.new(sensors: [Sensor], min_volume: MinVolume, history: [Sample]) -> Flight
     fails SetupError {
@@ -110,27 +125,15 @@ internal fn Flight.restore(edit self, id: SensorId) {
   if not @monitor.in_use.has(id) { @since[id] = @time }
   @monitor.restore(id)
   proof if not before.in_use.has(id) {
-    replay_restarts(before.overall(), @monitor.overall(), id, @history, was_since, @since, 0, @time)
-    replay_restarts(
-      before.lately(),
-      @monitor.lately(),
-      id,
-      @history,
-      was_since,
-      @since,
-      @blame_since,
-      @time,
-    )
-    replay_restarts(
-      before.freshly(),
-      @monitor.freshly(),
-      id,
-      @history,
-      was_since,
-      @since,
-      @quiet_since,
-      @time,
-    )
+    (after, history, since, time) = (@monitor, @history, @since, @time)
+    (full, blame, quiet) = (@full_since, @blame_since, @quiet_since)
+    both = max(blame, full)
+    replay_restarts(before.overall(), after.overall(), id, history, was_since, since, 0, time)
+    replay_restarts(before.overall(), after.overall(), id, history, was_since, since, full, time)
+    replay_restarts(before.lately(), after.lately(), id, history, was_since, since, blame, time)
+    replay_restarts(before.lately(), after.lately(), id, history, was_since, since, both, time)
+    replay_restarts(before.firmly(), after.firmly(), id, history, was_since, since, both, time)
+    replay_restarts(before.freshly(), after.freshly(), id, history, was_since, since, quiet, time)
   }
 }
 
@@ -138,22 +141,74 @@ inline fn Flight.check(edit self) -> Report {
   require @time < @history.size
 
   spec before = @monitor
-  spec is_unexplained = before.overall().is_unexplained(pad(@history[@time].readings))
-  report = @monitor.check(@history[@time].readings)
-  proof replay_goes_on(before.overall(), @monitor.overall(), @history, @since, 0, @time)
+  spec batch = pad(@history[@time].readings)
+  missing = @history[@time].missing
+  spec is_unexplained = before.without(missing).overall().is_unexplained(batch)
+  proof full_batch_excludes_nobody(before, missing)
+  report = @monitor.check(@history[@time].readings, missing)
+  proof stays_at_most_replay(
+    before.overall(),
+    @monitor.overall(),
+    batch,
+    missing,
+    @history,
+    @since,
+    0,
+    @time,
+  )
   proof if not is_unexplained {
-    replay_goes_on(before.lately(), @monitor.lately(), @history, @since, @blame_since, @time)
+    stays_at_most_replay(
+      before.lately(),
+      @monitor.lately(),
+      batch,
+      missing,
+      @history,
+      @since,
+      @blame_since,
+      @time,
+    )
   }
 
   proof if report.suspects.is_empty() {
-    replay_goes_on(before.freshly(), @monitor.freshly(), @history, @since, @quiet_since, @time)
+    stays_at_most_replay(
+      before.freshly(),
+      @monitor.freshly(),
+      batch,
+      missing,
+      @history,
+      @since,
+      @quiet_since,
+      @time,
+    )
+  }
+
+  proof if report.missing.is_empty() {
+    stays_at_least_replay(
+      before.overall(),
+      @monitor.overall(),
+      @history,
+      @since,
+      @full_since,
+      @time,
+    )
+    if not is_unexplained {
+      floor = max(@blame_since, @full_since)
+      stays_at_least_replay(before.lately(), @monitor.lately(), @history, @since, floor, @time)
+      stays_at_least_replay(before.firmly(), @monitor.firmly(), @history, @since, floor, @time)
+    }
   }
 
   @time += 1
   @promised = report.identifiable
   if not report.suspects.is_empty() { @quiet_since = @time }
+  if not report.missing.is_empty() { @full_since = @time }
   @blame_since = proof_only(if is_unexplained { @time } else { @blame_since })
   report
+}
+
+// Whether the next batch has a reading from each sensor in use.
+spec fn Flight.is_next_full(self) -> Bool {
+  @time < @history.size and not @monitor.has_gap(@history[@time].missing)
 }
 
 // Whether these sensors are in use, and have been good ever since they came into use, up to `end`.
@@ -236,9 +291,11 @@ spec fn run_limit(declared: Sensor, length: Int) -> Int {
 }
 
 // Whether these sensors have been in use since the drift began, and up to the end of the next batch
-// it has kept up this rate for long enough to outlast their wander.
+// it has had no gap, and has kept up this rate for long enough to outlast their wander.
 spec fn Flight.has_lasted(self, drift: Drift, among: SensorSet, rate: Int) -> Bool {
   @monitor.in_use.has_all(among)
+    and @full_since <= drift.from
+    and @is_next_full()
     and (every id: SensorId { not among.has(id) or @since[id] <= drift.from })
     and drift.keeps_up(@monitor.sensors, @history, rate, @time + 1)
     and every equation in @monitor.equations {

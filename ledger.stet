@@ -30,6 +30,11 @@ spec fn Monitor.has_gap(self, missing: SensorSet) -> Bool {
   not @in_use.intersection(missing).is_empty()
 }
 
+// The sensors whose readings in this batch the firm evidence counts as lost.
+spec fn Monitor.uncounted(self, batch: Batch, missing: SensorSet) -> SensorSet {
+  if @is_doubtful(batch, missing) { @in_use } else { missing }
+}
+
 spec fn Ledger.is_blank(self) -> Bool {
   every evidence in @evidence { evidence == Evidence {} }
 }

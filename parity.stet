@@ -320,12 +320,7 @@ pub fn Monitor.check(edit self, readings: [i32], missing: SensorSet = SensorSet 
   }
 
   // The firm evidence does the same, but takes nothing from a doubtful batch.
-  spec uncounted = if (old self).is_doubtful(pad(readings), missing) {
-    old @in_use
-  } else {
-    missing
-  }
-
+  spec uncounted = (old self).uncounted(pad(readings), missing)
   claim if overall.is_unexplained(pad(readings)) {
     @firmly().is_blank()
   } else {
@@ -359,22 +354,9 @@ pub fn Monitor.check(edit self, readings: [i32], missing: SensorSet = SensorSet 
 
   batch = pad(readings)
   lost = @in_use.intersection(missing)
-  is_doubtful = @is_doubtful(batch, missing)
-  if is_doubtful { @keep_firm_apart() }
-
   proof recent_shows_no_more(judged, batch)
-  var diagnosis = @diagnose(batch, missing)
-  proof unnamed_nearly_agree(judged, batch, diagnosis.named())
-  proof if diagnosis is :unresolved(named) and judged.are_identifiable(named) {
-    unresolved_fault_is_small(judged, batch, named)
-  }
-
-  // Lost readings might have vouched for the culprit, or shown that there are several faults.
-  is_cleared = @update_firm(diagnosis, batch, if is_doubtful { @in_use } else { missing })
-  if diagnosis is :culprit(culprit) and (is_cleared or not lost.is_empty()) {
-    diagnosis = :spared(culprit)
-  }
-
+  proof full_batch_excludes_nobody(self, missing)
+  diagnosis = @judge(batch, missing)
   @update_fresh(diagnosis, batch, missing)
   var suspects = SensorSet {}
   match diagnosis {
@@ -390,7 +372,9 @@ pub fn Monitor.check(edit self, readings: [i32], missing: SensorSet = SensorSet 
   present = @present(missing)
   prove present.has_all(suspects) and present.difference(suspects).union(suspects) == present
   prove @plans[@in_use.bits].has_outlooks(@sensors.size, @equations, @in_use)
-  prove every id: SensorId { not @in_use.has(id) or id < @sensors.size }
+  proof only_sensors_are_in_use(self)
+  proof sets_are_equal(present.difference(suspects), judged.in_use.difference(diagnosis.named()))
+  proof sets_are_equal(@removed, (old @removed).union((old @in_use).difference(@in_use)))
   Report {
     motion: @motion(diagnosis, batch, missing),
     healthy: present.difference(suspects),
@@ -481,6 +465,71 @@ pub fn Monitor.restore(edit self, id: SensorId) {
 // The sensors in use that have a reading.
 fn Monitor.present(self, missing: SensorSet) -> SensorSet { @in_use.difference(missing) }
 
+// Diagnoses the batch, but spares a culprit that lost readings might have cleared. They could have
+// vouched for it, or shown that there are several faults.
+fn Monitor.judge(edit self, batch: Batch, missing: SensorSet) -> Diagnosis {
+  spec judged = (old self).without(missing)
+  spec overall = judged.overall()
+  spec lately = judged.lately()
+  claim identical(self, Monitor {
+    ..old self,
+    evidence: @evidence,
+    recent: @recent,
+    has_older_evidence: @has_older_evidence,
+    firm: @firm,
+    has_doubtful_evidence: @has_doubtful_evidence,
+  })
+
+  claim (result is :consistent) != overall.sees_fault(batch)
+  claim (result is :consistent) == result.named().is_empty()
+    and judged.in_use.has_all(result.named())
+  claim (result is :culprit(_) | :spared(_) | :several_faults(_)) == judged.may_be_large(batch)
+  claim every id: SensorId {
+    result.named().has(id) == is_named(overall, lately, id, batch)
+  }
+
+  claim every id: SensorId {
+    (result is :culprit(culprit) and culprit.has(id))
+      != ((old self).has_gap(missing)
+        or overall.is_unexplained(batch)
+        or lately.clears(id, batch)
+        or judged.firmly().clears(id, batch))
+  }
+
+  claim every id: SensorId {
+    if overall.sees_fault(batch) and overall.explains(id, batch) { result.named().has(id) }
+  }
+
+  claim nearly_agree(@equations, judged.in_use.difference(result.named()), batch)
+  claim if result is :unresolved(named) and judged.are_identifiable(named) {
+    nearly_agree(@equations, judged.in_use, batch)
+  }
+
+  claim (old self).overall().becomes(batch, missing, @evidence)
+  claim if overall.is_unexplained(batch) {
+    @lately().is_blank() and @firmly().is_blank()
+  } else {
+    (old self).lately().becomes(batch, missing, @lately().evidence)
+      and (old self).firmly()
+        .becomes(batch, (old self).uncounted(batch, missing), @firmly().evidence)
+      and (old @has_older_evidence or not @has_older_evidence)
+  }
+
+  proof full_batch_excludes_nobody(self, missing)
+  is_doubtful = @is_doubtful(batch, missing)
+  if is_doubtful { @keep_firm_apart() }
+
+  diagnosis = @diagnose(batch, missing)
+  proof unnamed_nearly_agree(judged, batch, diagnosis.named())
+  proof if diagnosis is :unresolved(named) and judged.are_identifiable(named) {
+    unresolved_fault_is_small(judged, batch, named)
+  }
+
+  is_cleared = @update_firm(diagnosis, batch, if is_doubtful { @in_use } else { missing })
+  :culprit(culprit) = diagnosis else return diagnosis
+  if is_cleared or @present(missing) != @in_use { :spared(culprit) } else { diagnosis }
+}
+
 fn Monitor.diagnose(edit self, batch: Batch, missing: SensorSet) -> Diagnosis {
   spec judged = (old self).without(missing)
   spec overall = judged.overall()
@@ -507,7 +556,7 @@ fn Monitor.diagnose(edit self, batch: Batch, missing: SensorSet) -> Diagnosis {
   // A culprit is the only explanation, and no equation vouches for it.
   claim if result is :culprit(culprit) {
     every id: SensorId {
-      if culprit.has(id) { not lately.clears(id, batch) }
+      if culprit.has(id) { culprit.is_only(id) and not lately.clears(id, batch) }
     }
   }
 
@@ -593,7 +642,7 @@ fn Monitor.update_firm(edit self, diagnosis: Diagnosis, batch: Batch, missing: S
   }
 
   claim every id: SensorId {
-    if old @has_doubtful_evidence and diagnosis == :culprit(SensorSet.only(id)) {
+    if old @has_doubtful_evidence and diagnosis is :culprit(culprit) and culprit.is_only(id) {
       result == (old self).without(missing).firmly().clears(id, batch)
     }
   }
@@ -765,6 +814,13 @@ fn Monitor.motion(self, diagnosis: Diagnosis, batch: Batch, missing: SensorSet) 
 
   present = @present(missing)
   plan = @plans[present.bits]
+  proof more_sensors_still_span(
+    @sensors,
+    present.difference(diagnosis.suspects()),
+    present,
+    @min_volume,
+  )
+  prove plan.has_outlooks(@sensors.size, @equations, present)
   match diagnosis {
     // Every broken equation involved the culprit, so the sensors that are left agree.
     :consistent | :culprit(_) => {

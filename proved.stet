@@ -26,7 +26,7 @@ spec fn has_spare(sensors: [Sensor], good: SensorSet, min_volume: MinVolume) -> 
 }
 
 // Checks the next batch of any flight. It doesn't matter what a sensor read before it was last
-// restored.
+// restored, or which readings have been lost.
 internal fn Flight.check_good_sensors(edit self, good: SensorSet) -> Report {
   require @time < @history.size
 
@@ -35,7 +35,7 @@ internal fn Flight.check_good_sensors(edit self, good: SensorSet) -> Report {
 
   // If all the sensors in use are good, none is removed or suspected.
   claim if good == in_use and start.are_good_throughout(good, @time) {
-    result.healthy == in_use
+    result.healthy == in_use.difference(start.history[start.time].missing)
       and result.suspects.is_empty()
       and result.removed == start.monitor.removed
   }
@@ -58,7 +58,8 @@ internal fn Flight.check_good_sensors(edit self, good: SensorSet) -> Report {
     @blame_since,
     @time,
   )
-  proof good_are_cleared(@monitor, good, batch)
+  proof good_are_cleared(@monitor, @monitor.lately(), good, batch)
+  proof gap_shows_no_more(@monitor, @history[@time].missing, batch)
   @check()
 }
 
@@ -95,9 +96,10 @@ internal fn Flight.check_error(edit self, id: SensorId) -> Report {
   // What a report calls identifiable has that outlook.
   claim if result.identifiable.has(id) { @monitor.outlook(id) is :identifiable(_) }
 
-  // An error of the outlook's size is caught in the batch that has it. If the last report promised
-  // that, no fault that was reported earlier can get in the way.
-  claim if start.are_others_good(id, @time) or start.is_promised(id, @time) {
+  // An error of the outlook's size is caught in the batch that has it, if that's a full one. If
+  // the last report promised that, no fault that was reported earlier can get in the way.
+  claim if start.is_next_full()
+      and (start.are_others_good(id, @time) or start.is_promised(id, @time)) {
     match outlook {
       :identifiable(size) if size_of_error >= size.error * whole_count => result.removed.has(id)
       :detectable(size) if size_of_error >= size.error * whole_count =>
@@ -112,7 +114,11 @@ internal fn Flight.check_error(edit self, id: SensorId) -> Report {
     if outlook is :identifiable(size) | :detectable(size)
         and size_of_error >= size.error * whole_count {
       error_breaks_equations(self, id, size.error)
-      if outlook is :identifiable(_) { broken_equations_single_out(@monitor.lately(), id, batch) }
+      if outlook is :identifiable(_) {
+        broken_equations_single_out(@monitor.lately(), id, batch)
+        broken_equations_single_out(@monitor.firmly(), id, batch)
+      }
+
       broken_equations_name(@monitor, id, batch)
     }
   }
@@ -175,7 +181,16 @@ internal fn Flight.check_drift_among_faults(edit self, drift: Drift, good: Senso
   proof if is_witnessed
       and outlook is :identifiable(size) | :detectable(size)
       and @has_lasted(drift, among, size.drift) {
-    drift_breaks_equations(self, @monitor.overall(), 0, drift, good, drift.from, among, size.drift)
+    drift_breaks_equations(
+      self,
+      @monitor.overall(),
+      @full_since,
+      drift,
+      good,
+      drift.from,
+      among,
+      size.drift,
+    )
     identifiable_is_checked(@monitor.equations, among, drift.id)
     prove @monitor.overall().sees_fault(pad(@history[@time].readings))
   }
@@ -185,7 +200,7 @@ internal fn Flight.check_drift_among_faults(edit self, drift: Drift, good: Senso
 
 // Checks the batches of any flight up to `end`, or until the drifting sensor is removed. It is
 // removed if its errors add up to the outlook's drift for each batch and an allowance besides,
-// however unevenly they come.
+// however unevenly they come, so long as those batches are full.
 internal fn Flight.follow_drift(
   edit self,
   drift: Drift,
@@ -195,6 +210,7 @@ internal fn Flight.follow_drift(
 ) {
   require drift.from == @time <= end <= @history.size, drift.id < @monitor.sensor_count()
   proved require @monitor.outlook(drift.id) == :identifiable(size)
+  proved require every time in @time..end { not @monitor.has_gap(@history[time].missing) }
   proved require @are_others_lastingly_good(drift.id, end)
     and @monitor.is_allowance(drift.id, allowance)
   proved require drift.surplus(@monitor.sensors, @history, size.drift, @time, end)
@@ -210,6 +226,8 @@ internal fn Flight.follow_drift(
       drift.surplus(sensors, start.history, size.drift, drift.from, earlier)
         < allowance * whole_count
     }
+
+    invariant @full_since <= drift.from
 
     spec before = self
     proof others_stay_good(start, self, drift.id, end)
@@ -267,10 +285,12 @@ internal fn run(
 internal fn run_after_unexplained_fault(
   edit monitor: Monitor,
   first: [i32],
+  missing: SensorSet,
   history: [Sample],
   good: SensorSet,
 ) {
-  proved require first.size == monitor.sensors.size and monitor.overall().is_unexplained(pad(first))
+  proved require first.size == monitor.sensors.size and SensorSet.first(first.size).has_all(missing)
+  proved require monitor.without(missing).overall().is_unexplained(pad(first))
   proved require is_scene(monitor, good, history) and monitor.in_use.has_all(good)
 
   spec start = old monitor
@@ -285,12 +305,12 @@ internal fn run_after_unexplained_fault(
     monitor.in_use.has_all(good) and monitor.removed.intersection(good).is_empty()
   }
 
-  _ = monitor.check(first)
+  _ = monitor.check(first, missing)
   spec since: Since = [0; max_sensors]
   spec var floor = 0
   for time in 0..history.size {
     // The recent evidence is only of batches in which the good sensors were good.
-    invariant 0 <= floor <= time and monitor.lately().is_replay(history, since, floor, time)
+    invariant 0 <= floor <= time and monitor.lately().is_at_most_replay(history, since, floor, time)
     invariant if is_safe { monitor.in_use.has_all(good) }
     invariant start.in_use.has_all(monitor.in_use)
     invariant if good == start.in_use { monitor.removed == start.removed }
@@ -299,14 +319,88 @@ internal fn run_after_unexplained_fault(
     spec batch = pad(history[time].readings)
     proof good_in_part(monitor.sensors, good, history, since, floor, time)
     proof good_equations_hold(monitor, monitor.lately(), good, history, since, floor, time)
-    proof good_are_cleared(monitor, good, batch)
-    _ = monitor.check(history[time].readings)
-    proof if not before.overall().is_unexplained(batch) {
-      replay_goes_on(before.lately(), monitor.lately(), history, since, floor, time)
+    proof good_are_cleared(monitor, monitor.lately(), good, batch)
+    lost = history[time].missing
+    spec is_unexplained = monitor.without(lost).overall().is_unexplained(batch)
+    proof full_batch_excludes_nobody(monitor, lost)
+    _ = monitor.check(history[time].readings, lost)
+    proof if good == start.in_use { sets_are_equal(monitor.in_use, before.in_use) }
+    proof if not is_unexplained {
+      stays_at_most_replay(
+        before.lately(),
+        monitor.lately(),
+        batch,
+        lost,
+        history,
+        since,
+        floor,
+        time,
+      )
     }
 
-    spec floor = if before.overall().is_unexplained(batch) { time + 1 } else { floor }
+    spec floor = if is_unexplained { time + 1 } else { floor }
   }
+}
+
+// Sets up a monitor, checks each batch of the history, and returns the sensors that were removed.
+// But where a glitch would make a doubtful batch, the monitor gets that instead. A glitch can be in
+// any number of sensors, and the good ones need only be good in the history.
+internal fn run_with_glitches_in_gaps(
+  sensors: [Sensor],
+  min_volume: MinVolume,
+  history: [Sample],
+  glitches: [List<i32>],
+  good: SensorSet,
+) -> SensorSet fails SetupError {
+  proved require is_complete(sensors, history) and are_good(sensors, good, history)
+  proved require glitches.size == history.size
+    and every glitch in glitches { glitch.size == sensors.size }
+
+  spec all = SensorSet.first(sensors.size)
+  spec is_safe = is_all_but_one(all, good) or has_spare(sensors, good, min_volume)
+
+  // No good one is removed if there's at most one other sensor, or the good ones have one to spare.
+  claim if succeeds and is_safe { result.intersection(good).is_empty() }
+
+  var monitor = Monitor.new(sensors, min_volume)
+  spec since: Since = [0; max_sensors]
+  spec var floor = 0
+  for time in 0..history.size {
+    // The firm evidence has nothing from the glitches.
+    invariant 0 <= floor <= time and monitor.firmly().is_at_most_replay(history, since, floor, time)
+    invariant monitor.sensors == sensors and monitor.min_volume == min_volume
+    invariant all.has_all(monitor.in_use)
+    invariant if is_safe { monitor.in_use.has_all(good) }
+
+    lost = history[time].missing
+    is_glitch = monitor.is_doubtful(pad(glitches[time]), lost)
+    readings = if is_glitch { glitches[time][..] } else { history[time].readings[..] }
+    spec before = monitor
+    spec batch = pad(readings)
+    spec is_unexplained = monitor.without(lost).overall().is_unexplained(batch)
+    spec uncounted = monitor.uncounted(batch, lost)
+    proof good_in_part(sensors, good, history, since, floor, time)
+    proof good_equations_hold(monitor, monitor.firmly(), good, history, since, floor, time)
+    proof good_are_cleared(monitor, monitor.firmly(), good, batch)
+    proof full_batch_excludes_nobody(monitor, lost)
+    _ = monitor.check(readings, lost)
+    proof if not is_unexplained {
+      stays_at_most_replay(
+        before.firmly(),
+        monitor.firmly(),
+        batch,
+        uncounted,
+        history,
+        since,
+        floor,
+        time,
+      )
+    }
+
+    spec floor = if is_unexplained { time + 1 } else { floor }
+  }
+
+  monitor.removed
 }
 
 // Whether two monitors differ only in the evidence of equations that are out of use. Restoring a
@@ -320,6 +414,7 @@ spec fn are_twins(a: Monitor, b: Monitor) -> Bool {
     and a.removed == b.removed
     and a.overall().is_like(b.overall())
     and a.lately().is_like(b.lately())
+    and a.firmly().is_like(b.firmly())
     and a.freshly().is_like(b.freshly())
 }
 
@@ -337,34 +432,97 @@ spec fn agree_on(chosen: SensorSet, a: Batch, b: Batch) -> Bool {
   every id in 0..max_sensors { not chosen.has(id) or a[id] == b[id] }
 }
 
-// What a sensor that's out of use reads has no effect on this report, or on a later one.
+// What a sensor that's missing or out of use reads has no effect on this report, or on a later one.
 internal fn check_twins(
   edit a: Monitor,
   edit b: Monitor,
   of_a: [i32],
   of_b: [i32],
+  missing: SensorSet,
 ) -> (Report, Report) {
   proved require are_twins(a, b) and of_a.size == a.sensors.size and of_b.size == b.sensors.size
-  proved require agree_on(a.in_use, pad(of_a), pad(of_b))
+  proved require SensorSet.first(a.sensors.size).has_all(missing)
+  proved require agree_on(a.present(missing), pad(of_a), pad(of_b))
 
   claim result.0 == result.1 and are_twins(a, b)
 
-  spec (overall, lately) = (a.overall(), a.lately())
-  spec may_be_large = a.may_be_large(pad(of_a))
-  spec (overall_b, lately_b) = (b.overall(), b.lately())
-  proof like_ledgers_agree(overall, overall_b, pad(of_a), pad(of_b))
-  proof like_ledgers_agree(lately, lately_b, pad(of_a), pad(of_b))
-  proof like_ledgers_suspect_alike(overall, overall_b, pad(of_a), pad(of_b))
-  (first, second) = (a.check(of_a), b.check(of_b))
+  spec (was_a, was_b) = (a, b)
+  spec may_be_large = a.without(missing).may_be_large(pad(of_a))
+  proof twins_are_judged_alike(a, b, pad(of_a), pad(of_b), missing)
+  proof like_ledgers_agree(
+    a.without(missing).overall(),
+    b.without(missing).overall(),
+    pad(of_a),
+    pad(of_b),
+  )
+  proof like_ledgers_agree(
+    a.without(missing).lately(),
+    b.without(missing).lately(),
+    pad(of_a),
+    pad(of_b),
+  )
+  proof like_ledgers_agree(
+    a.without(missing).firmly(),
+    b.without(missing).firmly(),
+    pad(of_a),
+    pad(of_b),
+  )
+  proof like_ledgers_suspect_alike(
+    a.without(missing).overall(),
+    b.without(missing).overall(),
+    pad(of_a),
+    pad(of_b),
+  )
+  (first, second) = (a.check(of_a, missing), b.check(of_b, missing))
   proof sets_are_equal(a.in_use, b.in_use)
   proof sets_are_equal(first.suspects, second.suspects)
+  proof sets_are_equal(a.removed, b.removed)
+  proof twins_stay_alike(
+    was_a.overall(),
+    was_b.overall(),
+    a.overall(),
+    b.overall(),
+    pad(of_a),
+    pad(of_b),
+    missing,
+  )
+  proof twins_stay_alike(
+    was_a.lately(),
+    was_b.lately(),
+    a.lately(),
+    b.lately(),
+    pad(of_a),
+    pad(of_b),
+    missing,
+  )
+  proof twins_stay_alike(
+    was_a.firmly(),
+    was_b.firmly(),
+    a.firmly(),
+    b.firmly(),
+    pad(of_a),
+    pad(of_b),
+    was_a.uncounted(pad(of_a), missing),
+  )
+  proof twins_stay_alike(
+    was_a.freshly(),
+    was_b.freshly(),
+    a.freshly(),
+    b.freshly(),
+    pad(of_a),
+    pad(of_b),
+    missing,
+  )
   prove a.overall().is_like(b.overall())
   prove a.lately().is_like(b.lately())
+  prove a.firmly().is_like(b.firmly())
   prove a.freshly().is_like(b.freshly())
+  proof twins_relapse_alike(a, b)
+  proof twins_are_judged_alike(a, b, pad(of_a), pad(of_b), missing)
   proof sets_are_equal(first.identifiable, second.identifiable)
   proof twins_move_alike(
-    a,
-    b,
+    a.without(missing),
+    b.without(missing),
     first.motion,
     second.motion,
     first.suspects,

@@ -41,6 +41,10 @@ pub fn SensorSet.is_empty(self) -> Bool {
   @bits == 0
 }
 
+pub spec fn SensorSet.is_only(self, id: SensorId) -> Bool {
+  every other: SensorId { @has(other) == (other == id) }
+}
+
 pub fn SensorSet.count(self) -> Int { @bits.count_ones() }
 
 pub fn SensorSet.union(self, other: SensorSet) -> SensorSet {

@@ -160,6 +160,7 @@ proof fn error_breaks_equations(flight: Flight, id: SensorId, size: Int) {
     if equation.exposes(monitor.in_use, id)
         and error_breaks(size, monitor.sensors[id], equation, id) {
       monitor.lately().breaks(at, pad(flight.history[flight.time].readings))
+        and monitor.firmly().breaks(at, pad(flight.history[flight.time].readings))
     }
   } by {
     others_are_good_freshly(flight, id, flight.time + 1)
@@ -386,7 +387,7 @@ proof fn drift_breaks_equation(
   time: Int,
 ) {
   require are_others_good(equation, drift.id, sensors, history, drift.from, time + 1)
-  require start <= drift.from, is_left_by(evidence, equation, history, start, time)
+  require start <= drift.from, has_counted(evidence, equation, history, start, time)
   require drift_breaks(rate, sensors[drift.id], equation, drift.id)
   require drift.keeps_up(sensors, history, rate, time + 1),
     drift.outlasts(equation, sensors, history, time + 1)
@@ -404,7 +405,8 @@ proof fn drift_breaks_equation(
   prove excess(equation, history, is_up, time + 1, time + 1) == 0
 }
 
-// The ledger is the flight's since `floor`, and the good sensors are good since `good_floor`.
+// The ledger has counted every batch since `floor`, and the good sensors are good since
+// `good_floor`.
 proof fn drift_breaks_equations(
   flight: Flight,
   ledger: Ledger,
@@ -418,7 +420,7 @@ proof fn drift_breaks_equations(
   require flight.time < flight.history.size, flight.has_lasted(drift, among, rate)
   require ledger.equations == flight.monitor.equations, ledger.in_use == flight.monitor.in_use
   require 0 <= floor <= drift.from,
-    ledger.is_replay(flight.history, flight.since, floor, flight.time)
+    ledger.is_at_least_replay(flight.history, flight.since, floor, flight.time)
   require 0 <= good_floor <= drift.from, good.union(SensorSet.only(drift.id)).has_all(among)
   require are_good_since(
     flight.monitor.sensors,
@@ -478,24 +480,41 @@ proof fn lasting_drift_is_caught(flight: Flight, drift: Drift, outlook: Outlook)
     monitor.in_use.has(id)
       and is_named(monitor.overall(), monitor.lately(), id, batch)
       and not monitor.overall().is_unexplained(batch)
-      and (outlook is :detectable(_) or not monitor.lately().clears(id, batch))
+      and (outlook is :detectable(_)
+        or not (monitor.lately().clears(id, batch) or monitor.firmly().clears(id, batch)))
   }
 
   if outlook is :identifiable(size) | :detectable(size)
       and flight.has_lasted(drift, monitor.in_use, size.drift) {
     others = monitor.in_use.difference(SensorSet.only(id))
     only_fault_explains(flight, id)
+    (blame, in_use) = (flight.blame_since, monitor.in_use)
+    floor = max(blame, flight.full_since)
     drift_breaks_equations(
       flight,
       monitor.lately(),
-      flight.blame_since,
+      floor,
       drift,
       others,
-      flight.blame_since,
-      monitor.in_use,
+      blame,
+      in_use,
       size.drift,
     )
-    if outlook is :identifiable(_) { broken_equations_single_out(monitor.lately(), id, batch) }
+    drift_breaks_equations(
+      flight,
+      monitor.firmly(),
+      floor,
+      drift,
+      others,
+      blame,
+      in_use,
+      size.drift,
+    )
+    if outlook is :identifiable(_) {
+      broken_equations_single_out(monitor.lately(), id, batch)
+      broken_equations_single_out(monitor.firmly(), id, batch)
+    }
+
     broken_equations_name(monitor, id, batch)
   }
 }
@@ -574,6 +593,7 @@ proof fn first_surplus_has_lasted(flight: Flight, drift: Drift, size: FaultSize,
 
   require drift.from < end <= flight.history.size, monitor.is_allowance(drift.id, allowance)
   require every id: SensorId { flight.since[id] <= drift.from }
+  require flight.full_since <= drift.from, flight.is_next_full()
   require breaks_all(size, monitor.sensors[drift.id], monitor.equations, monitor.in_use, drift.id)
   require every earlier in drift.from..end {
     drift.surplus(monitor.sensors, flight.history, size.drift, drift.from, earlier)

@@ -26,6 +26,39 @@ proof fn recent_shows_no_more(monitor: Monitor, batch: Batch) {
   }
 }
 
+proof fn full_batch_excludes_nobody(monitor: Monitor, missing: SensorSet) {
+  claim monitor.has_gap(missing) == (monitor.present(missing) != monitor.in_use)
+  claim if not monitor.has_gap(missing) { identical(monitor.without(missing), monitor) }
+}
+
+proof fn only_sensors_are_in_use(monitor: Monitor) {
+  claim every id: SensorId { not monitor.in_use.has(id) or id < monitor.sensors.size }
+}
+
+proof fn more_sensors_still_span(
+  sensors: [Sensor],
+  some_of: SensorSet,
+  all: SensorSet,
+  min_volume: MinVolume,
+) {
+  require all.has_all(some_of)
+  claim if has_solid_triple(sensors, some_of, min_volume) {
+    has_solid_triple(sensors, all, min_volume)
+  }
+}
+
+// An equation that holds among all the sensors in use still does if some are missing.
+proof fn gap_shows_no_more(monitor: Monitor, missing: SensorSet, batch: Batch) {
+  spec judged = monitor.without(missing)
+  claim if monitor.overall().holds_among(monitor.in_use, batch) {
+    not judged.overall().sees_fault(batch)
+  }
+
+  prove every at in 0..monitor.equations.size {
+    if judged.overall().breaks(at, batch) { monitor.overall().breaks(at, batch) }
+  }
+}
+
 proof fn diagnosis_fits(ledger: Ledger, batch: Batch, findings: Findings) {
   require ledger.finds(batch, findings)
 
@@ -139,9 +172,10 @@ proof fn residual_is_bounded(
   history: [Sample],
   start: Int,
   time: Int,
+  end: Int,
 ) {
-  require is_good_equation(equation, sensors, history, start, time + 1),
-    0 <= start <= time < history.size
+  require is_good_equation(equation, sensors, history, start, end),
+    0 <= start <= time < end <= history.size
   claim -equation.noise_limit
     <= equation.residual(pad(history[time].readings))
     <= equation.noise_limit
@@ -314,10 +348,15 @@ proof fn good_equation_holds(
 ) {
   require is_good_equation(equation, sensors, history, start, time + 1),
     0 <= start <= time < history.size
-  require is_left_by(evidence, equation, history, start, time)
+  require is_justified(evidence, equation, history, start, time)
   claim not evidence.is_broken_by(equation, equation.residual(pad(history[time].readings)))
 
-  residual_is_bounded(equation, sensors, history, start, time)
+  prove every earlier in start..=time {
+    residual_at(equation, history, earlier).abs() <= equation.noise_limit
+  } by {
+    residual_is_bounded(equation, sensors, history, start, earlier, time + 1)
+  }
+
   good_level_is_low(equation, sensors, history, true, start, time)
   good_level_is_low(equation, sensors, history, false, start, time)
 }
@@ -386,7 +425,8 @@ proof fn good_equations_hold(
 ) {
   require is_complete(monitor.sensors, history), 0 <= floor <= time < history.size
   require every id: SensorId { since[id] <= time }
-  require ledger.equations == monitor.equations, ledger.is_replay(history, since, floor, time)
+  require ledger.equations == monitor.equations,
+    ledger.is_at_most_replay(history, since, floor, time)
 
   spec batch = pad(history[time].readings)
   claim if are_good_since(monitor.sensors, good, history, since, floor, time + 1) {
@@ -412,28 +452,29 @@ proof fn good_equations_hold(
   }
 }
 
-proof fn good_are_cleared(monitor: Monitor, good: SensorSet, batch: Batch) {
-  spec lately = monitor.lately()
+proof fn good_are_cleared(monitor: Monitor, ledger: Ledger, good: SensorSet, batch: Batch) {
+  require ledger.equations == monitor.equations, ledger.in_use == monitor.in_use
+  require ledger.evidence.size == ledger.equations.size
   claim if monitor.in_use.has_all(good)
-      and lately.holds_among(good, batch)
+      and ledger.holds_among(good, batch)
       and (is_all_but_one(monitor.in_use, good)
         or has_spare(monitor.sensors, good, monitor.min_volume)) {
     every id: SensorId {
-      if good.has(id) { lately.clears(id, batch) }
+      if good.has(id) { ledger.clears(id, batch) }
     }
   } by {
     prove every id: SensorId {
-      if good.has(id) { lately.clears(id, batch) }
+      if good.has(id) { ledger.clears(id, batch) }
     } by {
       if is_all_but_one(monitor.in_use, good) {
         prove every bad: SensorId {
-          if good.union(SensorSet.only(bad)).has_all(monitor.in_use) { lately.clears(id, batch) }
+          if good.union(SensorSet.only(bad)).has_all(monitor.in_use) { ledger.clears(id, batch) }
         } by {
-          bad_sensor_explains(lately, good, bad, batch)
+          bad_sensor_explains(ledger, good, bad, batch)
         }
       } else {
         is_exposed_among_good(monitor, good, id)
-        good_equation_vouches(monitor, good, id, batch)
+        good_equation_vouches(monitor, ledger, good, id, batch)
       }
     }
   }
@@ -452,10 +493,18 @@ proof fn bad_sensor_explains(ledger: Ledger, good: SensorSet, bad: SensorId, bat
   claim if ledger.sees_fault(batch) { ledger.in_use.has(bad) and not good.has(bad) }
 }
 
-proof fn good_equation_vouches(monitor: Monitor, good: SensorSet, id: SensorId, batch: Batch) {
+proof fn good_equation_vouches(
+  monitor: Monitor,
+  ledger: Ledger,
+  good: SensorSet,
+  id: SensorId,
+  batch: Batch,
+) {
+  require ledger.equations == monitor.equations, ledger.in_use == monitor.in_use
+  require ledger.evidence.size == ledger.equations.size
   require monitor.in_use.has_all(good), exposes_among(monitor, good, id)
-  require monitor.lately().holds_among(good, batch)
-  claim monitor.lately().vouches_for(id, batch)
+  require ledger.holds_among(good, batch)
+  claim ledger.vouches_for(id, batch)
 }
 
 spec fn exposes_among(monitor: Monitor, good: SensorSet, id: SensorId) -> Bool {

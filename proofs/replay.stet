@@ -39,26 +39,132 @@ spec fn start_of(equation: Equation, since: Since, floor: Int) -> Int {
   max(floor, max(first, max(term_since(t[2], since), term_since(t[3], since))))
 }
 
-spec fn is_left_by(
+spec fn stays_within_noise(equation: Equation, history: [Sample], start: Int, end: Int) -> Bool {
+  every time in start..end {
+    residual_at(equation, history, time).abs() <= equation.noise_limit
+  }
+}
+
+// Whether the evidence is no more than history[start..time] would leave if no reading were lost.
+// A lost residual that's beyond the noise might have taken more from it than its gap did.
+spec fn is_justified(
   evidence: Evidence,
   equation: Equation,
   history: [Sample],
   start: Int,
   time: Int,
 ) -> Bool {
-  evidence.rise == level(equation, history, true, start, time)
-    and evidence.fall == level(equation, history, false, start, time)
+  not stays_within_noise(equation, history, start, time)
+    or (evidence.rise <= level(equation, history, true, start, time)
+      and evidence.fall <= level(equation, history, false, start, time))
 }
 
-spec fn Ledger.is_replay(self, history: [Sample], since: Since, floor: Int, time: Int) -> Bool {
+// Whether the evidence is at least what history[start..time] leaves.
+spec fn has_counted(
+  evidence: Evidence,
+  equation: Equation,
+  history: [Sample],
+  start: Int,
+  time: Int,
+) -> Bool {
+  evidence.rise >= level(equation, history, true, start, time)
+    and evidence.fall >= level(equation, history, false, start, time)
+}
+
+spec fn Ledger.is_at_most_replay(
+  self,
+  history: [Sample],
+  since: Since,
+  floor: Int,
+  time: Int,
+) -> Bool {
   @evidence.size == @equations.size and every at, equation in @equations {
     if @in_use.has_all(equation.involved) {
-      is_left_by(@evidence[at], equation, history, start_of(equation, since, floor), time)
+      is_justified(@evidence[at], equation, history, start_of(equation, since, floor), time)
     }
   }
 }
 
-proof fn replay_goes_on(
+spec fn Ledger.is_at_least_replay(
+  self,
+  history: [Sample],
+  since: Since,
+  floor: Int,
+  time: Int,
+) -> Bool {
+  @evidence.size == @equations.size and every at, equation in @equations {
+    if @in_use.has_all(equation.involved) {
+      has_counted(@evidence[at], equation, history, start_of(equation, since, floor), time)
+    }
+  }
+}
+
+proof fn stays_justified(
+  before: Evidence,
+  after: Evidence,
+  equation: Equation,
+  history: [Sample],
+  start: Int,
+  time: Int,
+) {
+  require 0 <= start <= time < history.size, history[time].readings.size <= max_sensors
+  require is_justified(before, equation, history, start, time)
+  require after.is_set_back_from(before, equation)
+    or after.follows(before, equation, equation.residual(pad(history[time].readings)))
+  claim is_justified(after, equation, history, start, time + 1)
+
+  prove level(equation, history, true, start, time) <= 2 * equation.wander_limit
+  prove level(equation, history, false, start, time) <= 2 * equation.wander_limit
+
+  if stays_within_noise(equation, history, start, time + 1) {
+    prove residual_at(equation, history, time).abs() <= equation.noise_limit
+    prove stays_within_noise(equation, history, start, time)
+  }
+}
+
+// The batch is the history's, unless all of its readings count as lost.
+proof fn stays_at_most_replay(
+  before: Ledger,
+  after: Ledger,
+  batch: Batch,
+  missing: SensorSet,
+  history: [Sample],
+  since: Since,
+  floor: Int,
+  time: Int,
+) {
+  require 0 <= floor <= time < history.size, history[time].readings.size <= max_sensors
+  require every id: SensorId { since[id] <= time }
+  require every equation in before.equations { not equation.involved.is_empty() }
+  require before.is_at_most_replay(history, since, floor, time)
+  require batch == pad(history[time].readings) or missing == before.in_use
+  require before.becomes(batch, missing, after.evidence)
+  require after.equations == before.equations, before.in_use.has_all(after.in_use)
+  claim after.is_at_most_replay(history, since, floor, time + 1)
+
+  prove every at, equation in after.equations {
+    if before.in_use.has_all(equation.involved) {
+      is_justified(
+        after.evidence[at],
+        equation,
+        history,
+        start_of(equation, since, floor),
+        time + 1,
+      )
+    }
+  } by {
+    stays_justified(
+      before.evidence[at],
+      after.evidence[at],
+      equation,
+      history,
+      start_of(equation, since, floor),
+      time,
+    )
+  }
+}
+
+proof fn stays_at_least_replay(
   before: Ledger,
   after: Ledger,
   history: [Sample],
@@ -68,10 +174,24 @@ proof fn replay_goes_on(
 ) {
   require 0 <= floor <= time < history.size, history[time].readings.size <= max_sensors
   require every id: SensorId { since[id] <= time }
-  require before.is_replay(history, since, floor, time)
-  require before.becomes(pad(history[time].readings), SensorSet {}, after.evidence)
+  require before.is_at_least_replay(history, since, floor, time)
+  require before.in_use.difference(history[time].missing) == before.in_use
+  require before.becomes(pad(history[time].readings), history[time].missing, after.evidence)
   require after.equations == before.equations, before.in_use.has_all(after.in_use)
-  claim after.is_replay(history, since, floor, time + 1)
+  claim after.is_at_least_replay(history, since, floor, time + 1)
+}
+
+// Whether the second ledger is the first, with this sensor restored.
+spec fn Ledger.restarts(self, id: SensorId, after: Ledger) -> Bool {
+  after.equations == @equations
+    and @evidence.size == @equations.size
+    and after.evidence.size == @equations.size
+    and (every other: SensorId { other == id or after.in_use.has(other) == @in_use.has(other) })
+    and every at, equation in @equations {
+      equation.is_well_formed()
+        and after.evidence[at]
+          == if equation.involved.has(id) { Evidence {} } else { @evidence[at] }
+    }
 }
 
 proof fn replay_restarts(
@@ -84,22 +204,23 @@ proof fn replay_restarts(
   floor: Int,
   time: Int,
 ) {
-  require before.is_replay(history, was_since, floor, time), floor <= time, since[id] == time
+  require before.restarts(id, after), floor <= time, since[id] == time
   require every other: SensorId {
-    was_since[other] <= time
-      and (other == id
-        or (since[other] == was_since[other]
-          and after.in_use.has(other) == before.in_use.has(other)))
+    was_since[other] <= time and (other == id or since[other] == was_since[other])
   }
 
-  require after.equations == before.equations, after.evidence.size == after.equations.size
-  require every at, equation in after.equations {
-    equation.is_well_formed()
-      and after.evidence[at]
-        == if equation.involved.has(id) { Evidence {} } else { before.evidence[at] }
+  claim if before.is_at_most_replay(history, was_since, floor, time) {
+    after.is_at_most_replay(history, since, floor, time)
   }
 
-  claim after.is_replay(history, since, floor, time)
+  claim if before.is_at_least_replay(history, was_since, floor, time) {
+    after.is_at_least_replay(history, since, floor, time)
+  }
+
+  prove every equation in before.equations {
+    start_of(equation, since, floor)
+      == if equation.involved.has(id) { time } else { start_of(equation, was_since, floor) }
+  }
 }
 
 // If no run that ends at `end` passes the wander, nor does the evidence with the rest of that run.

@@ -1,4 +1,4 @@
-// The steps of the proof that sensors out of use have no effect.
+// The steps of the proof that sensors which are missing or out of use have no effect.
 part of parity
 
 proof fn sets_are_equal(a: SensorSet, b: SensorSet) {
@@ -43,6 +43,58 @@ proof fn like_ledgers_suspect_alike(a: Ledger, b: Ledger, of_a: Batch, of_b: Bat
   prove every equation in a.equations {
     contradicts(equation, rest, of_a) == contradicts(equation, rest, of_b)
   }
+}
+
+proof fn twins_are_judged_alike(
+  a: Monitor,
+  b: Monitor,
+  of_a: Batch,
+  of_b: Batch,
+  missing: SensorSet,
+) {
+  require are_twins(a, b), agree_on(a.present(missing), of_a, of_b)
+
+  spec judged_a = a.without(missing)
+  spec judged_b = b.without(missing)
+  claim are_twins(judged_a, judged_b)
+  claim a.is_doubtful(of_a, missing) == b.is_doubtful(of_b, missing)
+  claim judged_a.may_be_large(of_a) == judged_b.may_be_large(of_b)
+
+  like_ledgers_agree(judged_a.overall(), judged_b.overall(), of_a, of_b)
+  like_ledgers_agree(judged_a.lately(), judged_b.lately(), of_a, of_b)
+  prove every equation in a.equations {
+    contradicts(equation, judged_a.in_use, of_a) == contradicts(equation, judged_a.in_use, of_b)
+  }
+}
+
+proof fn twins_stay_alike(
+  a: Ledger,
+  b: Ledger,
+  next_a: Ledger,
+  next_b: Ledger,
+  of_a: Batch,
+  of_b: Batch,
+  missing: SensorSet,
+) {
+  require a.is_like(b), agree_on(a.in_use.difference(missing), of_a, of_b)
+  require every equation in a.equations { equation.is_well_formed() }
+  require next_a.equations == a.equations, next_b.equations == a.equations
+  require next_a.in_use == next_b.in_use, a.in_use.has_all(next_a.in_use)
+  claim if a.becomes(of_a, missing, next_a.evidence) and b.becomes(of_b, missing, next_b.evidence) {
+    next_a.is_like(next_b)
+  }
+
+  present = a.in_use.difference(missing)
+  prove every equation in a.equations {
+    if present.has_all(equation.involved) { equation.residual(of_a) == equation.residual(of_b) }
+  } by {
+    residuals_agree(equation, present, of_a, of_b)
+  }
+}
+
+proof fn twins_relapse_alike(a: Monitor, b: Monitor) {
+  require are_twins(a, b)
+  claim a.could_relapse() == b.could_relapse()
 }
 
 proof fn twins_move_alike(
