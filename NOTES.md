@@ -1,7 +1,7 @@
 # Notes
 
 ## Open questions about the spec
-None.
+- **Should a fault that a gap may be hiding forgive the evidence from before it, as rules 7 and 8 do?** A batch with a gap only counts as a fault that no one sensor explains if the sensors that were read show that. If it merely could be one, its own errors remove nobody, but an earlier drift's evidence still can. Clearing that too would let regular gaps keep a large drift from ever being identified, and evidence is meant to survive a gap. So it's kept.
 
 ## Rules that must always hold
 1. While every sensor stays within its declared limits, none is removed or suspected, whatever the craft does and whichever readings are lost. The limits cover the lost readings too.

@@ -61,44 +61,58 @@ Every motion is the least-squares fit in which each reading has a weight of one 
 
 So six skewed sensors identify two failures in turn, and detect a third. If two fail at once, the motion comes from the other four where that's clear, and the two stay suspects until you exclude one.
 
-A fault that no one sensor explains removes nobody, and its evidence can't remove anybody later. That evidence only keeps the fault reported until it fades, which takes about `wander / bias` batches, or longer if the sensors' own errors add to it. A sensor that stays faulty, or fails meanwhile, is removed on the evidence that comes afterward, though that may have to wait for the fading. A suspect isn't a culprit: while that evidence fades, even the only suspect may be a good sensor.
+Suspects clear when their evidence fades, and never on a timer. That takes about `wander / bias` batches if the sensors' errors cancel. Noise can make it half as long again, a steady offset of half the `bias` can double it, and one of the whole `bias` can keep the suspects for good.
 
-Two faults that look like one in a third sensor can't be told from it, and can get that good sensor removed. With five sensors in use, two faults can give exactly those readings, from the start or after they've been reported, and the motion is then `checked` but wrong. Two slow drifts needn't match so closely, and more often than not cost a good sensor. So can a drift that starts before an earlier one's evidence has faded. With six sensors, three faults can look like two in the same way, and then a degraded motion can be far off.
+A fault that no one sensor explains removes nobody, and its evidence can't remove anybody later. That evidence only keeps the fault reported until it fades. A sensor that stays faulty, or fails meanwhile, is removed on the evidence that comes afterward, though that may have to wait for the fading. If good sensors keep the old evidence over its limit, by staying at their whole `bias`, a drift is reported but never identified, even one that an earlier report called identifiable. A suspect isn't a culprit: while that evidence fades, even the only suspect may be a good sensor.
 
-On a server's Xeon, a check takes about 0.25 µs for six sensors and 1.1 µs for eight, with or without faults. It can take twice that while a fault's evidence is fading, and three times if no one sensor explained the fault. Setup takes 0.1 ms and 1 ms. bench/main.stet measures these.
+Two faults that look like one in a third sensor can't be told from it, and can get that good sensor removed. With five sensors in use, two faults can give exactly those readings, from the start or after they've been reported, and the motion is then `checked` but wrong. Two slow drifts needn't match so closely, and about two times in three cost a good sensor. So can a drift that starts before an earlier one's evidence has faded. Waiting for more evidence would spare some of those sensors, but would identify every lone drift later, so the monitor doesn't. With six sensors, three faults can look like two in the same way, and then a degraded motion can be far off.
+
+On a server's Xeon, a check takes about 0.25 µs for six sensors and 1.1 µs for eight, with or without faults. It can take twice that while a fault's evidence is fading, three times if no one sensor explained the fault, and up to four if a large error came in a batch with a gap. Setup takes 0.2 ms and 1.5 ms. bench/main.stet measures these.
+
+## Lost readings
+A batch has a gap if a sensor in use is `missing` from it. Any number can be, and the next batch uses them again. Marking a removed or excluded sensor changes nothing.
+
+Such a batch is judged, and its motion is fitted and labeled, as if those sensors were excluded. But it calls no failure identifiable, and it removes nobody: a sensor that would have been removed is a suspect, and is left out of the motion. **So exclude a sensor that stays silent,** or no faulty one will ever be removed.
+
+Evidence survives a gap, but a gap costs a drift time. The lost errors might have canceled the others, so each equation that lacks a reading is set back as far as a batch within the noise limits could set it back. In the example, that costs a drift of 25 about 22 batches for each gap, whichever sensor is missing. It's removed at batch 2,031 with no gaps, and at 2,142 with one in every 400. With one in every 22 it's suspected but never removed, and if one in every 9 of its own readings is lost, it isn't even reported. Smaller drifts can afford fewer gaps.
+
+An error beyond the noise in a batch with a gap may be several faults that the lost readings would have told apart. It's reported like any other, but toward a removal, all of that batch's readings count as lost. If the fault goes on, full batches identify it. The evidence from before that batch is kept, unless no one sensor explains the fault among those that were read. A fault that shows only in readings that were lost is never seen.
 
 ## What's proved
-A good sensor is one that has kept within its limits since it last came into use. These hold for any motion and any length of run, with any calls of `exclude` and `restore` along the way. Those that speak of a sensor's errors are in proved.stet, and are for true motions in steps of 2⁻²⁰ counts.
+A good sensor is one that has kept within its limits since it last came into use, in its lost readings too. These hold for any motion and any length of run, with any lost readings and any calls of `exclude` and `restore` along the way, except where they say otherwise. Those that speak of a sensor's errors are in proved.stet, and are for true motions in steps of 2⁻²⁰ counts.
 
 **Good sensors are safe.**
 - While all the sensors in use are good, none is removed or suspected.
 - A good sensor is never removed if just one other in use is faulty. Nor is it if the good ones would span all three axes without any one of them, however many others are faulty. For six sensors of which any three span them, that covers any two faults.
-- After a batch whose fault no one sensor explains, that protection only needs them to keep within their limits from then on, whatever came before. So if all those in use do, nobody is removed.
+- After a batch whose fault no one sensor explains, going by the sensors that were read, that protection only needs them to keep within their limits from then on, whatever came before. So if all those in use do, nobody is removed.
 - If two sensors are each in every broken equation, both are suspects and nobody is removed.
+- A batch with a gap removes nobody.
+- Nor does such a batch cost a sensor its protection from removal later, if it shows an error beyond the noise. Any number of sensors can be wrong in it, so long as other readings in its place would have kept them good. This is for a run from setup in which nothing is excluded or restored.
 
-**Faults are caught.** A sensor's outlook is at least `detectable` if the others in use span all three axes, and is `identifiable` if they would without any one of them. If those others are good, then:
+**Faults are caught in full batches.** A sensor's outlook is at least `detectable` if the others in use span all three axes, and is `identifiable` if they would without any one of them. If those others are good, then:
 - An error of the outlook's size gets an identifiable sensor removed in the batch that has it, and a detectable one suspected or removed.
-- So does a drift, in each batch at which its total is more than the sensors' biases and wander could hide, if every stretch of it that ends there averages at least the outlook's size. It counts from no earlier than the last restoration of a sensor in use, or the last fault that no one sensor explained.
-- However uneven a drift is, an identifiable sensor is removed by the time that k of its errors in a row add up to `k * drift` and an allowance. The allowance is to the sensors' `wander` what the outlook's `error` is to their `noise`. In the example, a drift is 19 counts and the allowance is 47,361. This is for a drift during which nothing is excluded or restored.
+- So does a drift, in each batch at which its total is more than the sensors' biases and wander could hide, if every stretch of it that ends there averages at least the outlook's size. It counts from no earlier than the last gap, the last restoration of a sensor in use, or the last fault that no one sensor explained.
+- However uneven a drift is, an identifiable sensor is removed by the time that k of its errors in a row add up to `k * drift` and an allowance. The allowance is to the sensors' `wander` what the outlook's `error` is to their `noise`. In the example, a drift is 19 counts and the allowance is 47,361. This is for a drift during which there's no gap, and nothing is excluded or restored.
 
-After a fault that no one sensor explains, the others only have to be good from then on, once its evidence is gone. Until then, the first two hold for a batch if the report before it called that sensor identifiable. A drift that isn't identified by then may have to wait, as NOTES.md says.
+After a fault that no one sensor explains, the others only have to be good from then on, once its evidence is gone. Until then, the first two hold for a batch if the report before it called that sensor identifiable. A drift that isn't identified by then may have to wait, even for good.
 
-If the last report called a sensor identifiable, an error of its outlook's size gets it removed whatever faults were reported before. The others only have to have been good since the last report that had suspects.
+If the last report called a sensor identifiable, an error of its outlook's size in a full batch gets it removed, whatever faults were reported before. The others only have to have been good since the last report that had suspects.
 
-A drift of the second kind is also reported for as long as it lasts, whatever else has failed or is fading, if it's as large as the outlook would be with just the sensors that stay within their limits meanwhile. No check clears the evidence that decides whether a fault is reported, and a broken equation always gives a suspect or a new removal.
+A drift of the second kind is also reported for as long as it lasts with no gap, whatever else has failed or is fading, if it's as large as the outlook would be with just the sensors that stay within their limits meanwhile. No check clears the evidence that decides whether a fault is reported, and a gap takes no more from it than a batch within the noise could. A broken equation among the sensors that were read always gives a suspect or a new removal.
 
 **The motion comes from sensors that span all three axes.**
-- Every motion, even a degraded one, is worked out from a set of sensors in use that spans them, and no other sensor has any weight in it. It leaves the suspects out if the rest span them.
+- Every motion, even a degraded one, is worked out from a set of sensors in use that were read and span them, and no other sensor has any weight in it. It leaves the suspects out if the rest span them.
 - However many sensors are faulty, the batch is within the noise limit of every equation among that set, or would be without one sensor that still agrees with three of the others. Sensors that agree can still all be wrong.
-- There's always a motion if the healthy sensors span them. It's `degraded` only if there are suspects, and `checked` only if each sensor in use could have a failure detected.
-- What an excluded or removed sensor reads changes nothing in a report, or in the evidence for the sensors in use.
+- There's always a motion if the healthy sensors span them. It's `degraded` only if there are suspects, and `checked` only if each sensor in use that was read could have a failure detected.
+- What a missing, excluded or removed sensor reads changes nothing in a report, or in the evidence for the sensors in use.
 
-**A check is bounded.** Given one reading for each sensor, `check` never panics, overflows or allocates, and always ends. Its only long loops are over the equations, of which there are at most 70. Given a sensor's number, `outlook` never panics or overflows either.
+**A check is bounded.** Given one reading for each sensor, and a `missing` set that has only the monitor's sensors, `check` never panics, overflows or allocates, and always ends. Its only long loops are over the equations, of which there are at most 70. Given a sensor's number, `outlook` never panics or overflows either.
 
 ## What's only tested
-- The motion's value, which is compared with a weighted fit in floating point, and with an exact one for any noises.
+- The motion's value, which is compared with a weighted fit in floating point, and with an exact one for any noises. That includes the fallback to equal weights.
 - The volume of three directions, which decides whether they span all three axes.
 - That an outlook's sizes are no larger than they need be, and that an uneven drift is caught if it's only detectable, or averages exactly the outlook's size.
+- That a drift is still caught across gaps, and how much later.
 - That the evidence of a passing fault fades, and how soon the suspects clear.
 - That other lasting faults stay reported, such as two drifts that are smaller than the outlook's size.
 - That some motion fits the readings if no equation is beyond its noise limit, and that being in every broken equation is the same as explaining the readings. Without drift limits, reports are compared with a model that uses no parity equations. With them, they're compared with one that keeps every reading in place of evidence.

@@ -1,5 +1,5 @@
 // Times setup and the check of one batch.
-import parity { Direction, DriftLimit, Monitor, Sensor, one }
+import parity { Direction, DriftLimit, Monitor, Sensor, SensorSet, one }
 import random
 import extra/timing
 
@@ -44,6 +44,13 @@ fn main() {
           "check {count} {name}",
           timing.inputs(noise(count, size)),
           batch => monitor.check(batch),
+        )
+
+        var lossy = Monitor.new(sensors)
+        bench.time(
+          "check {count} {name} with a gap",
+          timing.inputs(noise(count, size)),
+          batch => lossy.check(batch, missing: SensorSet.only(0)),
         )
       }
     }

@@ -54,6 +54,42 @@ test "a drift is identified in spite of a gap in every 400 of its readings" {
   expect reports[2199].status(2) == :removed and ever_removed(reports) == [2]
 }
 
+// README.md gives these figures.
+test "each gap costs a drift of 25 about 22 batches, so frequent ones hide it" {
+  drifting = with_errors([(2, 25)])
+  for (period, removed_at) in [(10_000, 2031), (400, 2142)] {
+    reports = repeat_with_gaps(drifting, 2200, missing: 2, period: period)
+    expect reports.find_where(report => report.removed.has(2)) == removed_at - 1
+  }
+
+  frequent = repeat_with_gaps(drifting, 20_000, missing: each(0, 2), period: 22)
+  expect ever_removed(frequent) == [] and frequent[19_999].suspects.has(2)
+  constant = repeat_with_gaps(drifting, 20_000, missing: 2, period: 9)
+  expect constant.all(report => report.suspects.is_empty())
+}
+
+test "a silent sensor keeps a faulty one from being removed until it's excluded" {
+  var monitor = monitor_of(6)
+  faulty = with_errors([(2, 3000)])
+  for _ in 0..100 {
+    expect check_without(edit monitor, faulty, [0]).suspects.list() == [2]
+  }
+
+  monitor.exclude(0)
+  expect check_without(edit monitor, faulty, [0]).removed.list() == [2]
+}
+
+test "a gap keeps a sensor's evidence, and restoring it doesn't" {
+  var monitor = monitor_of(6)
+  _ = repeat(edit monitor, with_errors([(2, 25)]), 2000)
+  expect check_without(edit monitor, correct, [2]).suspects.is_empty()
+  expect monitor.check(correct).suspects.has(2)
+
+  monitor.exclude(2)
+  monitor.restore(2)
+  expect monitor.check(correct).healthy == SensorSet.first(6)
+}
+
 test "a batch with a gap only suspects a culprit, and the next full one removes it" {
   var monitor = monitor_of(6)
   faulty = with_errors([(2, 3000)])

@@ -121,7 +121,7 @@ test "as one sensor's drift fades, no failure is called identifiable until it wo
   }
 }
 
-// This is the exception to rule 5 that NOTES.md asks about.
+// This is the wait that rule 5 allows.
 test "a drift is only reported if good sensors keep a glitch's evidence from fading" {
   var monitor = monitor_of(5)
   var report = monitor.check([1_000_000, 0, 1_000_000, 0, 0])
