@@ -371,7 +371,6 @@ pub fn Monitor.check(edit self, readings: [i32], missing: SensorSet = SensorSet 
   // Only a sensor that's in use and was read can be a suspect.
   present = @present(missing)
   prove present.has_all(suspects) and present.difference(suspects).union(suspects) == present
-  prove @plans[@in_use.bits].has_outlooks(@sensors.size, @equations, @in_use)
   proof only_sensors_are_in_use(self)
   proof sets_are_equal(present.difference(suspects), judged.in_use.difference(diagnosis.named()))
   proof sets_are_equal(@removed, (old @removed).union((old @in_use).difference(@in_use)))
@@ -710,12 +709,6 @@ fn examine(
     invariant every later in at..evidence.size { evidence[later] == (old evidence)[later] }
     invariant every id: SensorId {
       findings.vouched_for.has(id) == any done in 0..at { ledger.vouches_at(done, id, batch) }
-    }
-
-    invariant every id: SensorId {
-      findings.implicated.has(id) == any done in 0..at {
-        ledger.breaks(done, batch) and equations[done].involved.has(id)
-      }
     }
 
     if present.has_all(equation.involved) {

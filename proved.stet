@@ -227,8 +227,6 @@ internal fn Flight.follow_drift(
         < allowance * whole_count
     }
 
-    invariant @full_since <= drift.from
-
     spec before = self
     proof others_stay_good(start, self, drift.id, end)
     proof first_surplus_has_lasted(self, drift, size, allowance)
@@ -476,7 +474,6 @@ internal fn check_twins(
   (first, second) = (a.check(of_a, missing), b.check(of_b, missing))
   proof sets_are_equal(a.in_use, b.in_use)
   proof sets_are_equal(first.suspects, second.suspects)
-  proof sets_are_equal(a.removed, b.removed)
   proof twins_stay_alike(
     was_a.overall(),
     was_b.overall(),
@@ -513,10 +510,8 @@ internal fn check_twins(
     pad(of_b),
     missing,
   )
-  prove a.overall().is_like(b.overall())
   prove a.lately().is_like(b.lately())
   prove a.firmly().is_like(b.firmly())
-  prove a.freshly().is_like(b.freshly())
   proof twins_relapse_alike(a, b)
   proof twins_are_judged_alike(a, b, pad(of_a), pad(of_b), missing)
   proof sets_are_equal(first.identifiable, second.identifiable)

@@ -41,8 +41,6 @@ proof fn others_are_good(
 
   prove every term in equation.terms {
     term.weight == 0 or term.sensor == id or is_good(sensors, term.sensor, history, from, end)
-  } by {
-    good_within(sensors, term.sensor, history, max(since[term.sensor], floor), end, from, end)
   }
 }
 

@@ -361,20 +361,6 @@ proof fn good_equation_holds(
   good_level_is_low(equation, sensors, history, false, start, time)
 }
 
-proof fn good_within(
-  sensors: [Sensor],
-  id: Int,
-  history: [Sample],
-  start: Int,
-  end: Int,
-  from: Int,
-  to: Int,
-) {
-  claim if is_good(sensors, id, history, start, end) and start <= from <= to <= end {
-    is_good(sensors, id, history, from, to)
-  }
-}
-
 proof fn good_in_part(
   sensors: [Sensor],
   good: SensorSet,

@@ -112,14 +112,6 @@ proof fn stays_justified(
   require after.is_set_back_from(before, equation)
     or after.follows(before, equation, equation.residual(pad(history[time].readings)))
   claim is_justified(after, equation, history, start, time + 1)
-
-  prove level(equation, history, true, start, time) <= 2 * equation.wander_limit
-  prove level(equation, history, false, start, time) <= 2 * equation.wander_limit
-
-  if stays_within_noise(equation, history, start, time + 1) {
-    prove residual_at(equation, history, time).abs() <= equation.noise_limit
-    prove stays_within_noise(equation, history, start, time)
-  }
 }
 
 // The batch is the history's, unless all of its readings count as lost.

@@ -62,9 +62,6 @@ proof fn twins_are_judged_alike(
 
   like_ledgers_agree(judged_a.overall(), judged_b.overall(), of_a, of_b)
   like_ledgers_agree(judged_a.lately(), judged_b.lately(), of_a, of_b)
-  prove every equation in a.equations {
-    contradicts(equation, judged_a.in_use, of_a) == contradicts(equation, judged_a.in_use, of_b)
-  }
 }
 
 proof fn twins_stay_alike(
