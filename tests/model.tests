@@ -97,26 +97,31 @@ fn is_least_squares(motion: Vector, sensors: [Sensor], batch: [i32], ids: [Int])
 
 pub fn without(ids: [Int], left_out: [Int]) -> List<Int> { ids.filter(id => not left_out.has(id)) }
 
+// The groups of these sensors that one can be compared with. Each comes from three that enclose at
+// least this volume. Of those three, any that the comparison gives no weight needn't be among
+// these.
+fn peers(sensors: [Sensor], ids: [Int], id: Int, least: F64 = F64(min_volume)) -> List<List<Int>> {
+  others = without(SensorSet.first(sensors.size).list(), [id])
+  groups = spanning_triples(sensors, others, least).map(three => {
+    three.filter(other => is_off_plane(sensors, without(three, [other]) + [id]))
+  })
+
+  groups.filter(group => group.all(other => ids.has(other)))
+}
+
 fn agrees_with_three(sensors: [Sensor], batch: [i32], in_use: [Int], id: Int) -> Bool {
-  spanning_triples(sensors, without(in_use, [id])).any(three => agree(sensors, batch, three + [id]))
+  peers(sensors, in_use, id).any(group => agree(sensors, batch, group + [id]))
 }
 
 // Any three that aren't exactly in a plane can contradict a sensor.
 fn disagrees_with_three(sensors: [Sensor], batch: [i32], in_use: [Int], id: Int) -> Bool {
-  triples = spanning_triples(sensors, without(in_use, [id]), least: 1e-7)
-  triples.any(three => not agree(sensors, batch, three + [id]))
+  peers(sensors, in_use, id, least: 1e-7).any(group => not agree(sensors, batch, group + [id]))
 }
 
-// Whether these sensors agree, or would without one that still agrees with three others. Of those
-// three, any that the comparison gives no weight needn't be among these.
+// Whether these sensors agree, or would without one that still agrees with three others.
 fn nearly_agree(sensors: [Sensor], batch: [i32], ids: [Int]) -> Bool {
-  all = SensorSet.first(sensors.size).list()
   agree(sensors, batch, ids) or ids.any(id => {
-    agree(sensors, batch, without(ids, [id]))
-      and spanning_triples(sensors, without(all, [id])).any(three => {
-        weighted = three.filter(other => is_off_plane(sensors, without(three, [other]) + [id]))
-        weighted.all(other => ids.has(other)) and agree(sensors, batch, weighted + [id])
-      })
+    agree(sensors, batch, without(ids, [id])) and agrees_with_three(sensors, batch, ids, id)
   })
 }
 
@@ -188,8 +193,7 @@ pub fn slow_batch(edit world: World) -> List<i32> {
   batch
 }
 
-test "each report is what the model concludes" (seed: u64) {
-  has_gaps = each(false, true)
+fn run_against_model(seed: u64, has_gaps: Bool) {
   var world = World.new(seed, may_limit_drift: false)
   sensors = copy world.sensors
   var in_use = List.filled_by(sensors.size, id => id)
@@ -234,6 +238,14 @@ test "each report is what the model concludes" (seed: u64) {
     expect_report(report, world, batch, verdict)
     in_use = (in_use + lost).sorted()
   }
+}
+
+test "each report is what the model concludes" (seed: u64) {
+  run_against_model(seed, each(false, true))
+}
+
+test "parallel sensors that disagree are suspects even if those that were read are in a plane" {
+  run_against_model(5_625_976_513_616_414_042, has_gaps: true)
 }
 
 // Gives the monitor glitches until the model finds one that no one sensor explains. Returns the
