@@ -1,5 +1,4 @@
 // Rebuilds the motion from some of the sensors, by least squares, trusting each by its noise.
-import arrays
 import big { Integer }
 import ./equation { Batch }
 import ./sensor { Direction, MinVolume, Sensor, fraction_bits, is_solid, one, volume }
@@ -103,7 +102,8 @@ fn solve(sensors: [Sensor], chosen: SensorSet, weights: [Integer]) -> Estimator?
     determinant = dot(cofactors, normal[axis])
     for id, sensor in sensors {
       if not chosen.has(id) { continue }
-      share = dot(cofactors, arrays.map(components(sensor.direction), n => weights[id].mul_int(n)))
+      (d, weight) = (sensor.direction, weights[id])
+      share = dot(cofactors, [weight.mul_int(d.x), weight.mul_int(d.y), weight.mul_int(d.z)])
       scaled = share.shl(fraction_bits + gain_bits)
       gain = scaled.div_rounded(determinant, :half_even) else panic("the sensors span space")
       axes[axis][id] = try gain.to_int()
