@@ -67,7 +67,7 @@ A fault that no one sensor explains removes nobody, and its evidence can't remov
 
 Two faults that look like one in a third sensor can't be told from it, and can get that good sensor removed. With five sensors in use, two faults can give exactly those readings, from the start or after they've been reported, and the motion is then `checked` but wrong. Two slow drifts needn't match so closely, and about two times in three cost a good sensor. So can a drift that starts before an earlier one's evidence has faded. Waiting for more evidence would spare some of those sensors, but would identify every lone drift later, so the monitor doesn't. With six sensors, three faults can look like two in the same way, and then a degraded motion can be far off.
 
-On a server's Xeon, a check takes about 0.25 µs for six sensors and 1.1 µs for eight, with or without faults. It can take twice that while a fault's evidence is fading, three times if no one sensor explained the fault, and up to four if a large error came in a batch with a gap. Setup takes 0.2 ms and 1.5 ms. bench/main.stet measures these.
+On a server's Xeon, a check takes about 0.25 µs for six sensors and 1.1 µs for eight, with or without faults. It can take twice that while a fault's evidence is fading, three times if no one sensor explained the fault, and up to four if a large error came in a batch with a gap. Setup takes 0.2 ms and 1.5 ms, or about twice that if the noises are all large and different. bench/main.stet measures these.
 
 ## Lost readings
 A batch has a gap if a sensor in use is `missing` from it. Any number can be, and the next batch uses them again. Marking a removed or excluded sensor changes nothing.
