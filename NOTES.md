@@ -1,7 +1,7 @@
 # Notes
 
 ## Open questions about the spec
-- **Should a fault that a gap may be hiding forgive the evidence from before it, as rules 7 and 8 do?** A batch with a gap only counts as a fault that no one sensor explains if the sensors that were read show that. If it merely could be one, its own errors remove nobody, but an earlier drift's evidence still can. Clearing that too would let regular gaps keep a large drift from ever being identified, and evidence is meant to survive a gap. So it's kept.
+None.
 
 ## Rules that must always hold
 1. While every sensor stays within its declared limits, none is removed or suspected, whatever the craft does and whichever readings are lost. The limits cover the lost readings too.
@@ -13,9 +13,12 @@
 7. After a fault that no one sensor explains, readings within the limits never get a sensor removed.
 8. If only one sensor is faulty after such a fault, no other is removed.
 9. Lost readings never weaken rules 2, 3, 7 and 8.
+10. A glitch that's ridden out leaves no mark but on the strikes and their counts. Those aside, the monitor goes on as if that whole batch had been lost, and it counts as such a batch for rules 5, 7 and 8.
+11. A lasting jump can't hide. Say that a report calls a sensor identifiable, and in the full batches that follow it's off by at least its outlook's error, while the others are as good as rule 5 asks. It's left out of the motion from the first of them, and is removed within `strikes` + 1.
+12. A tolerance never weakens the rules that keep a good sensor from being removed.
 
 ## Other rules
-- One large error is enough to remove a sensor, and it stays out until it's restored. A suspect is cleared as soon as the evidence fades.
+- One large error is enough to remove a sensor, unless it's ridden out, and the sensor stays out until it's restored. A suspect is cleared as soon as the evidence fades.
 - Evidence of drift is capped at twice its limit, so it fades in about `wander / bias` batches however long the fault lasted. With every `bias` at 0 it doesn't fade, and excluding and restoring a sensor clears only that of the equations which have that sensor.
 - After a fault that no one sensor explains, only the evidence that comes later can remove a sensor. The older evidence keeps the fault reported until it fades. Each batch in which no one sensor explains all of the evidence counts as such a fault, so a removal may have to wait for that.
 - Once one sensor would explain all of the evidence again, the suspects are those that explain the later part. If that part shows no fault, they're all the sensors in broken equations.
@@ -23,8 +26,12 @@
 - When no one sensor explains a fault, nobody is removed. The suspects are then the sensors in broken equations that agree with no three others, if there are any and the rest agree in this batch but for a small fault in one. Otherwise they're all of those in broken equations.
 - While there are suspects, no further failure is reported as identifiable. Nor is one while evidence from up to the last report with suspects is so near a limit that one batch's noise could bring suspects back. With every `bias` at 0 that can last for good, even once the culprit is removed. `outlook` ignores both, and answers for a lone failure among the sensors in use.
 - A batch has a gap if a sensor in use has no reading in it. It's judged, and its motion is fitted and labeled, as if those sensors were excluded. But it calls no failure identifiable, and removes nobody: a sensor that would have been removed is a suspect, and is left out of the motion.
-- Evidence survives a gap. Each equation that lacks a reading is set back by as much as a batch within the noise limits could set it back.
+- Evidence survives a gap, or a glitch that's ridden out, even one that may be hiding several faults. Each equation that lacks a reading is set back by as much as a batch within the noise limits could set it back.
 - A batch with a gap that shows an error beyond the noise may hide a fault that no one sensor explains. Its evidence keeps the fault reported, but a sensor is only removed if it still would be had all of that batch's readings been lost. Until then it's a suspect, and is left out of the motion.
+- A glitch is a batch, with or without a gap, in which an equation among the sensors in use that were read is beyond its noise limit. Its own suspects are those that it would get with no earlier evidence, counting a sensor that it would have removed.
+- A glitch is ridden out if each of its own suspects holds fewer than the tolerance's `strikes`, and each then gets one. Its report is that of the batch alone, but it removes nobody and calls no failure identifiable. Any other glitch is judged with all of the evidence, and gives nobody a strike.
+- The report of a glitch that's ridden out doesn't count as "the last report with suspects" in any rule here.
+- A sensor loses one strike each time that it has been `healthy` in `calm` reports. That count starts again then, and at any report in which it's a suspect. It pauses while the sensor is missing or out of use. Putting a removed or excluded sensor back in use clears its strikes and its count.
 - The fit weights each reading by one over the square of its sensor's noise, where 0 counts as 1, and is rounded to the nearest count.
 - Setup refuses more than eight sensors, sensors that don't span all three axes, and a sensor whose `bias + wander` is less than its `noise`.
-- A batch of the wrong size, or a sensor's number that's out of range, even among the missing, is the caller's bug and panics.
+- A batch of the wrong size, a `calm` of 0, or a sensor's number that's out of range, even among the missing, is the caller's bug and panics.
