@@ -16,7 +16,7 @@ pub type Diagnosis =
   | unresolved(SensorSet)      // A fault in any one of these would explain the readings.
   | several_faults(SensorSet)  // No one sensor explains the readings, and these are suspected.
 
-pub spec fn Diagnosis.named(self) -> SensorSet {
+pub fn Diagnosis.named(self) -> SensorSet {
   match self {
     :consistent => SensorSet {}
     :culprit(named) | :spared(named) | :unresolved(named) | :several_faults(named) => named

@@ -29,6 +29,7 @@ import ./outlook {
 import ./plan { Plan }
 import ./sensor
 import ./sensor_set
+import ./strikes { Standing, Tally, no_tolerance }
 
 // The length of a unit direction.
 pub const one = sensor.one
@@ -46,6 +47,8 @@ pub type SensorSet = sensor_set.SensorSet
 pub type Vector = estimator.Vector
 pub type Outlook = outlook.Outlook
 pub type FaultSize = outlook.FaultSize
+pub type Tolerance = strikes.Tolerance
+pub type Calm = strikes.Calm
 
 pub type Motion =
   | checked(Vector)    // Every sensor in use was checked against others, and they agree.
@@ -72,6 +75,10 @@ pub data Report {
   // suspects, or while noise could bring an old fault's suspects back in the next batch, since that
   // failure would be a second one at the same time. It's also empty if any sensor is missing.
   identifiable: SensorSet,
+
+  // Whether the batch was a glitch that the tolerance let pass. The rest of the report is then of
+  // that batch alone, and each suspect has been given a strike.
+  rode_out: Bool = false,
 }
 
 // Returns none if the monitor has no such sensor.
@@ -103,6 +110,7 @@ pub type Monitor {
   plans: List<Plan>,         // One for each subset of the sensors, at the index of its bits.
   in_use: SensorSet,
   removed: SensorSet = SensorSet {},
+  tally: Tally,
 
   // A fault that no one sensor explains leaves evidence that fades unevenly, and so can come to
   // look like any one sensor's. So blame goes by the evidence since the last such fault. That's
@@ -155,8 +163,12 @@ pub type Monitor {
 
 // Three sensors span all three axes if their directions enclose at least `min_volume`, where three
 // at right angles enclose `one`. The default lets them magnify noise by about 100 times.
-pub fn Monitor.new(sensors: [Sensor], min_volume: MinVolume = one / 100) -> Monitor
-    fails SetupError {
+// With a `tolerance`, the monitor acts on a jump only if it lasts or keeps coming back.
+pub fn Monitor.new(
+  sensors: [Sensor],
+  min_volume: MinVolume = one / 100,
+  tolerance: Tolerance = no_tolerance,
+) -> Monitor fails SetupError {
   claim succeeds
     == (sensors.size <= max_sensors
       and has_solid_triple(sensors, SensorSet.first(sensors.size), min_volume)
@@ -200,6 +212,7 @@ pub fn Monitor.new(sensors: [Sensor], min_volume: MinVolume = one / 100) -> Moni
     evidence: List.filled(equations.size, Evidence {}),
     plans,
     in_use: all,
+    tally: Tally.new(tolerance),
     recent: List.filled(equations.size, Evidence {}),
     firm: List.filled(equations.size, Evidence {}),
     fresh: List.filled(equations.size, Evidence {}),
@@ -356,8 +369,14 @@ pub fn Monitor.check(edit self, readings: [i32], missing: SensorSet = SensorSet 
   lost = @in_use.intersection(missing)
   proof recent_shows_no_more(judged, batch)
   proof full_batch_excludes_nobody(self, missing)
-  diagnosis = @judge(batch, missing)
-  @update_fresh(diagnosis, batch, missing)
+
+  // For the evidence, all the readings of a glitch that's ridden out are lost.
+  glitch = @tolerated_glitch(batch, missing)
+  rode_out = glitch is not none
+  unread = if rode_out { @in_use } else { missing }
+  judgment = @judge(batch, unread)
+  @update_fresh(judgment, batch, unread)
+  diagnosis = glitch else judgment
   var suspects = SensorSet {}
   match diagnosis {
     :consistent => {}
@@ -374,9 +393,11 @@ pub fn Monitor.check(edit self, readings: [i32], missing: SensorSet = SensorSet 
   proof only_sensors_are_in_use(self)
   proof sets_are_equal(present.difference(suspects), judged.in_use.difference(diagnosis.named()))
   proof sets_are_equal(@removed, (old @removed).union((old @in_use).difference(@in_use)))
+  healthy = present.difference(suspects)
+  @tally.record(healthy, suspects, rode_out)
   Report {
     motion: @motion(diagnosis, batch, missing),
-    healthy: present.difference(suspects),
+    healthy,
     suspects,
     missing: lost,
     removed: @removed,
@@ -386,7 +407,15 @@ pub fn Monitor.check(edit self, readings: [i32], missing: SensorSet = SensorSet 
     } else {
       SensorSet {}
     },
+    rode_out,
   }
+}
+
+// How many strikes this sensor holds.
+pub fn Monitor.strikes(self, id: SensorId) -> u32 {
+  require id < @sensor_count()
+
+  @tally.standings[id].strikes
 }
 
 // What would happen if this sensor failed while the others in use stayed within their limits.
@@ -413,8 +442,8 @@ pub fn Monitor.exclude(edit self, id: SensorId) {
   @in_use = @in_use.difference(SensorSet.only(id))
 }
 
-// Puts a removed or excluded sensor back in use, and forgets the evidence that involved it. It does
-// nothing to a sensor that's in use.
+// Puts a removed or excluded sensor back in use, and forgets its strikes and the evidence that
+// involved it. It does nothing to a sensor that's in use.
 pub fn Monitor.restore(edit self, id: SensorId) {
   require id < @sensor_count()
 
@@ -452,6 +481,7 @@ pub fn Monitor.restore(edit self, id: SensorId) {
   if @in_use.has(id) { return }
   @in_use = @in_use.union(SensorSet.only(id))
   @removed = @removed.difference(SensorSet.only(id))
+  @tally.clear(id)
   for at, equation in @equations {
     if not equation.involved.has(id) { continue }
     @evidence[at] = Evidence {}
@@ -463,6 +493,22 @@ pub fn Monitor.restore(edit self, id: SensorId) {
 
 // The sensors in use that have a reading.
 fn Monitor.present(self, missing: SensorSet) -> SensorSet { @in_use.difference(missing) }
+
+// Diagnoses the batch alone, if it's a glitch that's to be ridden out. That spares any culprit.
+fn Monitor.tolerated_glitch(self, batch: Batch, missing: SensorSet) -> Diagnosis? {
+  if @tally.tolerance.strikes == 0 { return none }
+  present = @present(missing)
+  findings = examine_alone(@equations, present, batch)
+  diagnosis: Diagnosis = match findings.diagnosis() {
+    :consistent => return none
+    :culprit(culprit) | :spared(culprit) => :spared(culprit)
+    :unresolved(suspects) => :unresolved(suspects)
+    :several_faults(suspects) =>
+      :several_faults(widen(@equations, present, suspects, findings.implicated, batch))
+  }
+
+  if @tally.has_room_for(diagnosis.named()) { diagnosis } else { none }
+}
 
 // Diagnoses the batch, but spares a culprit that lost readings might have cleared. They could have
 // vouched for it, or shown that there are several faults.
@@ -580,14 +626,13 @@ fn Monitor.diagnose(edit self, batch: Batch, missing: SensorSet) -> Diagnosis {
   if diagnosis is :several_faults(suspects) {
     @recent.fill(Evidence {})
     @has_older_evidence = true
-
-    // Faults that cancel in an equation vouch for each other, so the rest may still be far apart.
     proof sets_are_equal(
       findings.implicated.difference(findings.vouched_for),
       overall.lone_sensors(batch, max_sensors),
     )
-    if are_close(@equations, @present(missing).difference(suspects), batch) { return diagnosis }
-    return :several_faults(findings.implicated)
+    return :several_faults(
+      widen(@equations, @present(missing), suspects, findings.implicated, batch)
+    )
   }
 
   if not @has_older_evidence { return diagnosis }
@@ -721,6 +766,22 @@ fn examine(
   findings
 }
 
+// The suspects of a fault that no one sensor explains. Faults that cancel in an equation vouch for
+// each other, so if the rest are still far apart, it's every sensor that's implicated.
+fn widen(
+  equations: [Equation],
+  present: SensorSet,
+  suspects: SensorSet,
+  implicated: SensorSet,
+  batch: Batch,
+) -> SensorSet {
+  proved require every equation in equations {
+    not equation.involved.is_empty() and equation.is_well_formed()
+  }
+
+  if are_close(equations, present.difference(suspects), batch) { suspects } else { implicated }
+}
+
 // Whether the chosen sensors agree in this batch, but for at most a small fault in one of them.
 fn are_close(equations: [Equation], chosen: SensorSet, batch: Batch) -> Bool {
   proved require every equation in equations {
@@ -729,6 +790,13 @@ fn are_close(equations: [Equation], chosen: SensorSet, batch: Batch) -> Bool {
 
   claim result == nearly_agree(equations, chosen, batch)
 
+  findings = examine_alone(equations, chosen, batch)
+  findings.implicated.is_empty()
+    or not findings.explaining.intersection(findings.vouched_for).is_empty()
+}
+
+// What the batch shows about the chosen sensors, with no earlier evidence.
+fn examine_alone(equations: [Equation], chosen: SensorSet, batch: Batch) -> Findings {
   var findings = Findings.new(chosen)
   for at, equation in equations {
     invariant findings.implicated.is_empty()
@@ -750,8 +818,7 @@ fn are_close(equations: [Equation], chosen: SensorSet, batch: Batch) -> Bool {
     findings.add(equation, equation.residual(batch).abs() > equation.noise_limit)
   }
 
-  findings.implicated.is_empty()
-    or not findings.explaining.intersection(findings.vouched_for).is_empty()
+  findings
 }
 
 // Whether the evidence is the same for each equation whose sensors are all in use.
@@ -787,7 +854,8 @@ fn Monitor.could_relapse(self) -> Bool {
   false
 }
 
-fn Monitor.motion(self, diagnosis: Diagnosis, batch: Batch, missing: SensorSet) -> Motion {
+// Left to itself, the compiler makes this a call, which adds about 100 instructions to a check.
+inline fn Monitor.motion(self, diagnosis: Diagnosis, batch: Batch, missing: SensorSet) -> Motion {
   proved require @present(missing).has_all(diagnosis.suspects())
   proved require diagnosis.suspects().is_empty() == (diagnosis is :consistent | :culprit(_))
 

@@ -20,7 +20,10 @@ pub type Tally {
   pub readonly standings: [Standing; max_sensors],
 }
   claim every id in 0..max_sensors {
-    @standings[id].strikes <= @tolerance.strikes and @standings[id].calm_reports < @tolerance.calm
+    Standing { strikes, calm_reports } = @standings[id]
+    strikes <= @tolerance.strikes
+      and calm_reports < @tolerance.calm
+      and (strikes > 0 or calm_reports == 0)
   }
 
 pub fn Tally.new(tolerance: Tolerance) -> Tally {
@@ -49,6 +52,8 @@ pub fn Tally.record(edit self, healthy: SensorSet, suspects: SensorSet, rode_out
 
   claim @follows(old self, healthy, suspects, rode_out)
 
+  // This only saves time, since nobody holds a strike.
+  if @tolerance.strikes == 0 { return }
   for id in 0..max_sensors {
     Standing { strikes, calm_reports } = @standings[id]
     if suspects.has(id) {

@@ -4,16 +4,16 @@ import random
 import ./glitch { ever_removed, has_true_motion, is_all_clear, is_true, monitor_of, repeat }
 
 // The craft turns about z at 10,000 counts.
-const correct: List<i32> = [8507, 8507, 0, 0, 5257, -5257]
+pub const correct: List<i32> = [8507, 8507, 0, 0, 5257, -5257]
 
-fn with_errors(errors: [(Int, Int)]) -> List<i32> {
+pub fn with_errors(errors: [(Int, Int)]) -> List<i32> {
   var batch = copy correct
   for (id, error) in errors { batch[id] += i32(error) }
   batch
 }
 
 // Checks a batch with nonsense in place of the readings that are missing.
-fn check_without(edit monitor: Monitor, batch: [i32], missing: [Int]) -> Report {
+pub fn check_without(edit monitor: Monitor, batch: [i32], missing: [Int]) -> Report {
   readings =
     List.filled_by(batch.size, id => if missing.has(id) { i32(777_777) } else { batch[id] })
   monitor.check(readings, missing: SensorSet.of(missing))

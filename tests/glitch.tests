@@ -16,10 +16,12 @@ const directions: List<Direction> = [
 const correct: List<i32> = [8507, 8507, 0, 0, 5257]
 const glitch: List<i32> = [1_000_000, 8507, 1_000_000, 0, 5257]
 
-pub fn monitor_of(count: Size) -> Monitor {
+pub fn sensors_of(count: Size) -> List<Sensor> {
   drift = DriftLimit { bias: 2, wander: 5000 }
-  Monitor.new(directions[..count].map(direction => Sensor { direction, noise: 50, drift }))
+  directions[..count].map(direction => Sensor { direction, noise: 50, drift })
 }
+
+pub fn monitor_of(count: Size) -> Monitor { Monitor.new(sensors_of(count)) }
 
 pub fn repeat(edit monitor: Monitor, batch: [i32], times: Size) -> List<Report> {
   List.filled_by(times, _ => monitor.check(batch))

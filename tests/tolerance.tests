@@ -1,0 +1,147 @@
+// Glitches that are ridden out, with the sensors of README.md's example.
+import parity { Monitor, Report, SensorSet, Tolerance }
+import ./gaps { check_without, correct, with_errors }
+import ./glitch { ever_removed, has_true_motion, is_all_clear, is_true, repeat, sensors_of }
+
+fn tolerant(strikes: u32 = 3) -> Monitor {
+  Monitor.new(sensors_of(6), tolerance: Tolerance { strikes, calm: 100 })
+}
+
+fn all_strikes(monitor: Monitor) -> List<u32> { List.filled_by(6, id => monitor.strikes(id)) }
+
+fn has_degraded_true_motion(report: Report) -> Bool {
+  report.motion is :degraded(motion) and is_true(motion)
+}
+
+// Whether the report rode out a glitch with just these suspects, and has the true motion.
+fn rides_out(report: Report, suspects: [Int]) -> Bool {
+  report.rode_out
+    and report.suspects == SensorSet.of(suspects)
+    and report.removed.is_empty()
+    and report.identifiable.is_empty()
+    and has_degraded_true_motion(report)
+}
+
+const spike: List<i32> = [8507, 8507, 3000, 0, 5257, -5257]
+
+test "one spike is ridden out, and is forgiven after a calm" {
+  var monitor = tolerant()
+  expect rides_out(monitor.check(spike), [2])
+  for batch in 2..=3000 {
+    report = monitor.check(correct)
+    expect is_all_clear(report, 6) and not report.rode_out
+    expect monitor.strikes(2) == if batch <= 100 { 1 } else { 0 }
+  }
+}
+
+test "with 0 strikes, one spike removes its sensor" {
+  var monitor = tolerant(strikes: 0)
+  report = monitor.check(spike)
+  expect report.removed.list() == [2] and not report.rode_out and has_true_motion(report)
+  expect all_strikes(monitor) == [0; 6]
+}
+
+test "a jump that lasts is removed once its sensor holds all its strikes" {
+  var monitor = tolerant()
+  expect repeat(edit monitor, spike, 3).all(report => rides_out(report, [2]))
+  fourth = monitor.check(spike)
+  expect not fourth.rode_out and fourth.removed.list() == [2] and has_true_motion(fourth)
+  expect all_strikes(monitor) == [0, 0, 3, 0, 0, 0]
+
+  monitor.restore(2)
+  expect monitor.strikes(2) == 0
+  expect rides_out(monitor.check(spike), [2])
+}
+
+test "a glitch in two sensors is gone by the next batch" {
+  var monitor = tolerant()
+  expect rides_out(monitor.check([1_000_000, 8507, 1_000_000, 0, 5257, -5257]), [0, 2])
+  expect all_strikes(monitor) == [1, 0, 1, 0, 0, 0]
+  expect is_all_clear(monitor.check(correct), 6)
+}
+
+test "among four sensors, a glitch gives each a strike and costs one motion" {
+  var monitor = tolerant()
+  monitor.exclude(0)
+  monitor.exclude(1)
+  first = monitor.check(with_errors([(2, 100_000)]))
+  expect first.rode_out and first.suspects.list() == [2, 3, 4, 5] and first.motion == :unavailable
+  expect all_strikes(monitor) == [0, 0, 1, 1, 1, 1]
+
+  second = monitor.check(correct)
+  expect second.healthy.list() == [2, 3, 4, 5] and has_true_motion(second)
+}
+
+test "spikes with a whole calm between them never add up" {
+  var monitor = tolerant()
+  for batch in 1..=10_000 {
+    expect monitor.check(if batch % 101 == 0 { spike } else { correct }).removed.is_empty()
+    expect monitor.strikes(2) <= 1
+  }
+}
+
+test "spikes that come any sooner get their sensor removed" {
+  var monitor = tolerant()
+  for batch in 1..=400 {
+    report = monitor.check(if batch % 100 == 0 { spike } else { correct })
+    expect report.removed.list() == if batch < 400 { [] } else { [2] }
+  }
+}
+
+test "another sensor's glitches delay a drift's removal just as lost batches would" {
+  var monitor = tolerant(), lossy = tolerant(), reports = List<Report>()
+  drifting = with_errors([(2, 25)])
+  for batch in 1..=3000 {
+    if batch % 400 == 0 {
+      reports.push(monitor.check(with_errors([(2, 25), (4, 4000)])))
+      _ = lossy.check(drifting, missing: SensorSet.first(6))
+    } else {
+      reports.push(monitor.check(drifting))
+      expect reports[batch - 1] == lossy.check(drifting)
+    }
+
+    expect monitor.strikes(2) == 0
+  }
+
+  expect reports[1198].suspects.list() == [2] and reports[1200].suspects.list() == [2]
+  expect reports[1199].rode_out and reports[1199].suspects.list() == [4]
+  expect reports.find_where(report => report.removed.has(2)) == 2141
+  expect ever_removed(reports) == [2]
+}
+
+test "a glitch with a gap is ridden out, and a missing sensor's count pauses" {
+  var monitor = tolerant()
+  first = check_without(edit monitor, spike, [0])
+  expect rides_out(first, [2]) and first.missing.list() == [0]
+  for _ in 2..=51 { _ = check_without(edit monitor, correct, [2]) }
+  for _ in 52..=150 { _ = monitor.check(correct) }
+  expect monitor.strikes(2) == 1
+
+  _ = monitor.check(correct)
+  expect monitor.strikes(2) == 0
+}
+
+test "a glitch is judged with all of the evidence if any of its suspects has no room" {
+  var monitor = tolerant()
+  _ = repeat(edit monitor, spike, 3)
+  expect rides_out(monitor.check(with_errors([(4, 4000)])), [4])
+
+  fifth = monitor.check(with_errors([(2, 3000), (4, 40_000)]))
+  expect not fifth.rode_out and fifth.suspects.list() == [2, 4] and fifth.removed.is_empty()
+  expect has_degraded_true_motion(fifth) and all_strikes(monitor) == [0, 0, 3, 0, 1, 0]
+  expect monitor.check(correct).suspects == SensorSet.first(6)
+}
+
+test "a sensor keeps its strikes while it's in use or excluded, until it's put back" {
+  var monitor = tolerant()
+  _ = monitor.check([1_000_000, 8507, 1_000_000, 0, 5257, -5257])
+  monitor.restore(0)
+  monitor.exclude(2)
+  _ = repeat(edit monitor, correct, 99)
+  expect all_strikes(monitor) == [1, 0, 1, 0, 0, 0]
+
+  _ = monitor.check(correct)
+  expect all_strikes(monitor) == [0, 0, 1, 0, 0, 0]
+  monitor.restore(2)
+  expect all_strikes(monitor) == [0; 6]
+}
