@@ -1,6 +1,6 @@
 // Compares the monitor with a slow model that has drift limits. The model keeps no evidence. It
 // keeps every reading, and looks back through them for a run that good sensors couldn't give.
-import parity { DriftLimit, Sensor, SensorSet, one }
+import parity { DriftLimit, Sensor, SensorSet, Tolerance, one }
 import ./model { Verdict, expect_report, min_volume, slow_batch, suspects_of_several, without }
 import ./world { World, between, volume }
 
@@ -64,13 +64,26 @@ data Model {
   in_use_since: List<Int>,        // For each sensor, the batch at which it last came into use.
   blame_since: Int = 0,           // The batch after the last fault that no one sensor explained.
   quiet_since: Int = 0,           // The batch after the last one that had suspects.
+  tolerance: Tolerance,
+  ridden_out: List<Int> = [],  // The glitches that were ridden out.
+  strikes: List<Int>,
+  times_healthy: List<Int>,  // For each sensor, since its count last started.
 }
 
-fn Model.new(sensors: [Sensor]) -> Model {
+fn Model.new(sensors: [Sensor], tolerance: Tolerance) -> Model {
   ids = List.filled_by(sensors.size, id => id)
   groups = List.filled_by(1 << sensors.size, bits => ids.filter(id => (bits >> id) & 1 == 1))
   comparisons = groups.filter(group => group.size == 4).filter_map(group => compare(sensors, group))
-  Model { sensors, comparisons, in_use: ids, in_use_since: List.filled(sensors.size, 0) }
+  zeros = List.filled(sensors.size, 0)
+  Model {
+    sensors,
+    comparisons,
+    in_use: ids,
+    in_use_since: zeros,
+    tolerance,
+    strikes: zeros,
+    times_healthy: zeros,
+  }
 }
 
 fn Model.exclude(edit self, id: Int) { @in_use = without(@in_use, [id]) }
@@ -80,6 +93,8 @@ fn Model.restore(edit self, id: Int) {
   @in_use = (@in_use + [id]).sorted()
   @removed = without(@removed, [id])
   @in_use_since[id] = @history.size
+  @strikes[id] = 0
+  @times_healthy[id] = 0
 }
 
 fn Model.drift(self, id: Int) -> DriftLimit {
@@ -88,8 +103,8 @@ fn Model.drift(self, id: Int) -> DriftLimit {
 
 // The most by which a run of batches exceeds the biases, upward if the sign is 1 or downward if
 // it's -1. The run ends with the last batch, and starts no earlier than `since`. A batch
-// that lacks one of the readings, or is to be ignored, counts as far against the run as the noise
-// allows.
+// that lacks one of the readings, was ridden out or is to be ignored counts as far against the run
+// as the noise allows.
 fn Model.worst_run(
   self,
   comparison: Comparison,
@@ -102,7 +117,9 @@ fn Model.worst_run(
   noise = comparison.most(id => @sensors[id].noise)
   var excess: i128 = 0, worst: i128 = 0, ceiling = i128(1) << 120
   for from in reverse start..@history.size {
-    is_lost = ignored.has(from) or comparison.weights.any(((id, _)) => @missing[from].has(id))
+    is_lost = ignored.has(from)
+      or @ridden_out.has(from)
+      or comparison.weights.any(((id, _)) => @missing[from].has(id))
     total = if is_lost { -noise } else { sign * comparison.total(id => @history[from][id]) }
     excess += total - bias
     worst = max(worst, min(excess, ceiling))
@@ -178,6 +195,38 @@ fn Model.pattern(self, since: Int, ignored: [Int] = []) -> Pattern {
 fn Model.check(edit self, batch: [i32], missing: SensorSet) -> Verdict {
   @history.push(batch)
   @missing.push(missing)
+  verdict = @ride_out(batch) else @judge(batch)
+  for id in verdict.in_use {
+    @times_healthy[id] = if verdict.suspects.has(id) { 0 } else { @times_healthy[id] + 1 }
+    if @times_healthy[id] == @tolerance.calm {
+      @strikes[id] = max(@strikes[id] - 1, 0)
+      @times_healthy[id] = 0
+    }
+  }
+
+  verdict
+}
+
+// Returns none unless the last batch is a glitch whose own suspects can each take a strike.
+fn Model.ride_out(edit self, batch: [i32]) -> Verdict? {
+  if not @usable().any(comparison => @is_beyond_noise(comparison)) { return none }
+  own = @pattern(since: @history.size - 1)
+  has_explanation = not own.in_all.is_empty()
+  suspects = if has_explanation {
+    copy own.in_all
+  } else {
+    suspects_of_several(@sensors, batch, @read(), own.in_some, without(own.in_some, own.agreeing))
+  }
+
+  if not suspects.all(id => @strikes[id] < @tolerance.strikes) { return none }
+  for id in suspects { @strikes[id] += 1 }
+  @ridden_out.push(@history.size - 1)
+  is_singled_out = own.culprit() is not none
+  Verdict { in_use: @read(), suspects, has_explanation, is_singled_out, rode_out: true }
+}
+
+// Judges the last batch with all of the evidence.
+fn Model.judge(edit self, batch: [i32]) -> Verdict {
   if @read() != @in_use and @usable().any(comparison => @is_beyond_noise(comparison)) {
     @doubtful.push(@history.size - 1)
   }
@@ -221,9 +270,10 @@ fn Model.identifiable(self) -> List<Int> {
 }
 
 // About one batch in `gap_period` may lack readings.
-fn run_against_model(seed: u64, gap_period: Int? = none) {
+fn run_against_model(seed: u64, gap_period: Int? = none, is_tolerant: Bool = false) {
   var world = World.new(seed)
-  var model = Model.new(world.sensors), offsets = List.filled(world.sensors.size, i32(0))
+  tolerance = if is_tolerant { world.tolerate() } else { Tolerance { strikes: 0, calm: 1 } }
+  var model = Model.new(world.sensors, tolerance), offsets = List.filled(world.sensors.size, i32(0))
   for _ in 0..120 {
     var batch = slow_batch(edit world)
     id = world.pick_sensor()
@@ -253,6 +303,7 @@ fn run_against_model(seed: u64, gap_period: Int? = none) {
     expect report.removed.list() == model.removed
     expect report.identifiable.list()
       == if report.suspects.is_empty() { model.identifiable() } else { [] }
+    expect List.filled_by(batch.size, at => Int(world.monitor.strikes(at))) == model.strikes
   }
 }
 
@@ -262,6 +313,10 @@ test "each report is what the model concludes, while evidence builds and fades" 
 
 test "each report is what the model concludes, whichever readings are lost" (seed: u64) {
   run_against_model(seed, gap_period: 1 + Int(seed % 5))
+}
+
+test "each report and strike is what the model concludes, with a tolerance" (seed: u64) {
+  run_against_model(seed, gap_period: 1 + Int(seed % 20), is_tolerant: true)
 }
 
 test "a small fault gives no motion if the sensors in use are in a plane" {

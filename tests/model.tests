@@ -2,7 +2,7 @@
 // whether any motion puts some sensors' readings within their noise, by Fourier-Motzkin
 // elimination.
 import big { Integer }
-import parity { Report, Sensor, SensorSet, Vector, one }
+import parity { Report, Monitor, Sensor, SensorSet, Tolerance, Vector, one }
 import ./world { World, between, determinant, floats, volume }
 
 pub const min_volume = 10_485  // The default.
@@ -148,12 +148,14 @@ pub data Verdict {
   suspects: List<Int>,
   has_explanation: Bool,
   is_singled_out: Bool = false,  // Whether the suspect would be removed, but for lost readings.
+  rode_out: Bool = false,
 }
 
 // Checks the report's statuses, and that it has the motion that they call for.
 pub fn expect_report(report: Report, world: World, batch: [i32], verdict: Verdict) {
-  Verdict { in_use, suspects, has_explanation, is_singled_out } = verdict
+  Verdict { in_use, suspects, has_explanation, is_singled_out, rode_out } = verdict
   sensors = world.sensors
+  expect report.rode_out == rode_out
   expect report.healthy.union(report.suspects).list() == in_use
   expect report.suspects.list() == suspects
   cleared = without(in_use, suspects)
@@ -193,9 +195,13 @@ pub fn slow_batch(edit world: World) -> List<i32> {
   batch
 }
 
-fn run_against_model(seed: u64, has_gaps: Bool) {
+fn run_against_model(seed: u64, has_gaps: Bool, rides_out_all: Bool = false) {
   var world = World.new(seed, may_limit_drift: false)
   sensors = copy world.sensors
+  if rides_out_all {
+    world.monitor = Monitor.new(sensors, tolerance: Tolerance { strikes: u32.max_value(), calm: 1 })
+  }
+
   var in_use = List.filled_by(sensors.size, id => id)
   for _ in 0..6 {
     var batch = slow_batch(edit world)
@@ -229,12 +235,13 @@ fn run_against_model(seed: u64, has_gaps: Bool) {
       }
     }
 
-    if is_singled_out and lost.is_empty() {
+    rode_out = rides_out_all and not suspects.is_empty()
+    if is_singled_out and lost.is_empty() and not rode_out {
       in_use = without(in_use, suspects)
       suspects.clear()
     }
 
-    verdict = Verdict { in_use, suspects, has_explanation, is_singled_out }
+    verdict = Verdict { in_use, suspects, has_explanation, is_singled_out, rode_out }
     expect_report(report, world, batch, verdict)
     in_use = (in_use + lost).sorted()
   }
@@ -242,6 +249,10 @@ fn run_against_model(seed: u64, has_gaps: Bool) {
 
 test "each report is what the model concludes" (seed: u64) {
   run_against_model(seed, each(false, true))
+}
+
+test "the report of a glitch that's ridden out is what the model concludes" (seed: u64) {
+  run_against_model(seed, each(false, true), rides_out_all: true)
 }
 
 test "parallel sensors that disagree are suspects even if those that were read are in a plane" {

@@ -1,5 +1,5 @@
 // Random sensor assemblies, and errors that press against their limits.
-import parity { Direction, DriftLimit, Monitor, Report, Sensor, SensorSet, one }
+import parity { Direction, DriftLimit, Monitor, Report, Sensor, SensorSet, Tolerance, one }
 import random { Rng }
 
 pub fn between(edit rng: Rng, low: Int, high: Int) -> Int { low + rng.below(high - low + 1) }
@@ -45,6 +45,17 @@ pub fn World.new(seed: u64, may_limit_drift: Bool = true) -> World {
     is_rising = List.filled_by(count, _ => rng.below(2) == 0)
     return World { rng, sensors, monitor, wandered: List.filled(count, 0), is_rising }
   }
+}
+
+// Sets the monitor up again, with a tolerance that's small enough for a short run to reach.
+pub fn World.tolerate(edit self) -> Tolerance {
+  tolerance = Tolerance {
+    strikes: u32(between(edit @rng, 1, 4)),
+    calm: u32(between(edit @rng, 1, 12)),
+  }
+
+  @monitor = Monitor.new(@sensors, tolerance: tolerance)
+  tolerance
 }
 
 pub fn World.pick_sensor(edit self) -> Int { @rng.below(@sensors.size) }
