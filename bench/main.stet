@@ -1,5 +1,5 @@
 // Times setup and the check of one batch.
-import parity { Direction, DriftLimit, Monitor, Sensor, SensorSet, one }
+import parity { Direction, DriftLimit, Monitor, Sensor, SensorSet, Tolerance, one }
 import random
 import extra/timing
 
@@ -51,6 +51,15 @@ fn main() {
           "check {count} {name} with a gap",
           timing.inputs(noise(count, size)),
           batch => lossy.check(batch, missing: SensorSet.only(0)),
+        )
+
+        // With this many strikes, every wild batch is ridden out.
+        tolerance = Tolerance { strikes: u32.max_value(), calm: 100 }
+        var tolerant = Monitor.new(sensors, tolerance: tolerance)
+        bench.time(
+          "check {count} {name} with a tolerance",
+          timing.inputs(noise(count, size)),
+          batch => tolerant.check(batch),
         )
       }
     }

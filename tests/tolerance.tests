@@ -1,5 +1,6 @@
 // Glitches that are ridden out, with the sensors of README.md's example.
 import parity { Monitor, Report, SensorSet, Tolerance }
+import random
 import ./gaps { check_without, correct, with_errors }
 import ./glitch { ever_removed, has_true_motion, is_all_clear, is_true, repeat, sensors_of }
 
@@ -144,4 +145,48 @@ test "a sensor keeps its strikes while it's in use or excluded, until it's put b
   expect all_strikes(monitor) == [0, 0, 1, 0, 0, 0]
   monitor.restore(2)
   expect all_strikes(monitor) == [0; 6]
+}
+
+// Sensor 2 drifts by 25, and the other five take turns to glitch, one in every `period` batches.
+fn drift_among_glitches(period: Int, calm: u32) -> List<Report> {
+  var monitor = Monitor.new(sensors_of(6), tolerance: Tolerance { strikes: 3, calm })
+  List.filled_by(20_000, at => {
+    glitch = if (at + 1) % period == 0 { 4000 } else { 0 }
+    monitor.check(with_errors([(2, 25), ([0, 1, 3, 4, 5][at / period % 5], glitch)]))
+  })
+}
+
+// README.md gives the figures in this test and those below.
+test "each glitch that's ridden out costs a drift what a gap does, so frequent ones hide it" {
+  rare = drift_among_glitches(101, calm: 100)
+  expect not rare[2582].removed.has(2) and rare[2583].removed.list() == [2]
+
+  frequent = drift_among_glitches(22, calm: 100)
+  expect ever_removed(frequent) == [] and frequent[19_999].suspects.has(2)
+  constant = drift_among_glitches(9, calm: 20)
+  expect constant.all(report => report.removed.is_empty() and not report.suspects.has(2))
+}
+
+test "with a calm of 1, a sensor that's wrong in every other batch is never removed" {
+  var monitor = Monitor.new(sensors_of(6), tolerance: Tolerance { strikes: 1, calm: 1 })
+  for _ in 0..5000 {
+    expect rides_out(monitor.check(spike), [2]) and is_all_clear(monitor.check(correct), 6)
+  }
+}
+
+test "a glitch in about every 1,500 batches costs no sensor, and no other batch its motion" {
+  var rng = random.new(1), monitor = tolerant(), ridden_out = 0
+  for _ in 0..300_000 {
+    var batch = correct.map(reading => reading + i32(rng.below(50) - rng.below(50)))
+    if rng.below(1500) == 0 {
+      for _ in 0..=rng.below(2) { batch[rng.below(6)] = 1_000_000 }
+      expect monitor.check(batch).rode_out
+      ridden_out += 1
+    } else {
+      report = monitor.check(batch)
+      expect report.healthy == SensorSet.first(6) and report.motion is :checked(_)
+    }
+  }
+
+  expect ridden_out > 150
 }
