@@ -70,7 +70,8 @@ spec fn is_complete(sensors: [Sensor], history: [Sample]) -> Bool {
 
 // A flight has a method for each call that changes a monitor. So what's proved of every Flight
 // holds after any mix of checks, exclusions and restorations, with any readings at all, and
-// whichever of them are lost.
+// whichever of them are lost. A glitch that's ridden out counts as a batch that was lost whole, so
+// "the last report" and "a gap" below go by that.
 type Flight {
   monitor: Monitor,
   history: List<Sample>,  // Every batch, including those that are still to come.
@@ -105,11 +106,15 @@ type Flight {
   claim @monitor.firmly()
     .is_at_least_replay(@history, @since, max(@blame_since, @full_since), @time)
 
-fn Flight.new(sensors: [Sensor], min_volume: MinVolume, history: [Sample]) -> Flight
-    fails SetupError {
+fn Flight.new(
+  sensors: [Sensor],
+  min_volume: MinVolume,
+  tolerance: Tolerance,
+  history: [Sample],
+) -> Flight fails SetupError {
   proved require is_complete(sensors, history)
 
-  Flight { monitor: Monitor.new(sensors, min_volume), history }
+  Flight { monitor: Monitor.new(sensors, min_volume, tolerance), history }
 }
 
 internal fn Flight.exclude(edit self, id: SensorId) {
@@ -143,14 +148,15 @@ inline fn Flight.check(edit self) -> Report {
   spec before = @monitor
   spec batch = pad(@history[@time].readings)
   missing = @history[@time].missing
-  spec is_unexplained = before.without(missing).overall().is_unexplained(batch)
+  spec ignored = before.ignored(batch, missing)
+  spec is_unexplained = before.finds_unexplained(batch, missing)
   proof full_batch_excludes_nobody(before, missing)
   report = @monitor.check(@history[@time].readings, missing)
   proof stays_at_most_replay(
     before.overall(),
     @monitor.overall(),
     batch,
-    missing,
+    ignored,
     @history,
     @since,
     0,
@@ -161,7 +167,7 @@ inline fn Flight.check(edit self) -> Report {
       before.lately(),
       @monitor.lately(),
       batch,
-      missing,
+      ignored,
       @history,
       @since,
       @blame_since,
@@ -169,12 +175,12 @@ inline fn Flight.check(edit self) -> Report {
     )
   }
 
-  proof if report.suspects.is_empty() {
+  proof if report.suspects.is_empty() or report.rode_out {
     stays_at_most_replay(
       before.freshly(),
       @monitor.freshly(),
       batch,
-      missing,
+      ignored,
       @history,
       @since,
       @quiet_since,
@@ -182,7 +188,8 @@ inline fn Flight.check(edit self) -> Report {
     )
   }
 
-  proof if report.missing.is_empty() {
+  proof if report.rode_out { lost_batch_brings_no_relapse(before, @monitor, batch) }
+  proof if report.missing.is_empty() and not report.rode_out {
     stays_at_least_replay(
       before.overall(),
       @monitor.overall(),
@@ -199,16 +206,46 @@ inline fn Flight.check(edit self) -> Report {
   }
 
   @time += 1
-  @promised = report.identifiable
-  if not report.suspects.is_empty() { @quiet_since = @time }
-  if not report.missing.is_empty() { @full_since = @time }
+  if not report.rode_out { @promised = report.identifiable }
+  if not report.suspects.is_empty() and not report.rode_out { @quiet_since = @time }
+  if not report.missing.is_empty() or report.rode_out { @full_since = @time }
   @blame_since = proof_only(if is_unexplained { @time } else { @blame_since })
   report
+}
+
+// Gives the monitor a glitch that it rides out, in place of the next batch. Sensors are good or not
+// by the history's readings, so such a glitch costs none of them what's proved of good sensors.
+internal fn Flight.ride_out(edit self, glitch: [i32], missing: SensorSet) {
+  require @time < @history.size, glitch.size == @monitor.sensor_count()
+  require SensorSet.first(glitch.size).has_all(missing)
+  proved require @monitor.rides_out(pad(glitch), missing)
+
+  claim @monitor.in_use == old @monitor.in_use and @monitor.removed == old @monitor.removed
+
+  spec (before, batch, all) = (@monitor, pad(glitch), @monitor.in_use)
+  _ = @monitor.check(glitch, missing)
+  proof {
+    (after, history, since, time) = (@monitor, @history, @since, @time)
+    (blame, quiet) = (@blame_since, @quiet_since)
+    stays_at_most_replay(before.overall(), after.overall(), batch, all, history, since, 0, time)
+    stays_at_most_replay(before.lately(), after.lately(), batch, all, history, since, blame, time)
+    stays_at_most_replay(before.freshly(), after.freshly(), batch, all, history, since, quiet, time)
+    lost_batch_brings_no_relapse(before, after, batch)
+    sets_are_equal(after.removed, before.removed)
+  }
+
+  @time += 1
+  @full_since = @time
 }
 
 // Whether the next batch has a reading from each sensor in use.
 spec fn Flight.is_next_full(self) -> Bool {
   @time < @history.size and not @monitor.has_gap(@history[@time].missing)
+}
+
+// Whether it also isn't a glitch that will be ridden out, so that all of it counts as evidence.
+spec fn Flight.is_next_counted(self) -> Bool {
+  @is_next_full() and not @monitor.rides_out(pad(@history[@time].readings), @history[@time].missing)
 }
 
 // Whether these sensors are in use, and have been good ever since they came into use, up to `end`.
@@ -295,7 +332,7 @@ spec fn run_limit(declared: Sensor, length: Int) -> Int {
 spec fn Flight.has_lasted(self, drift: Drift, among: SensorSet, rate: Int) -> Bool {
   @monitor.in_use.has_all(among)
     and @full_since <= drift.from
-    and @is_next_full()
+    and @is_next_counted()
     and (every id: SensorId { not among.has(id) or @since[id] <= drift.from })
     and drift.keeps_up(@monitor.sensors, @history, rate, @time + 1)
     and every equation in @monitor.equations {

@@ -25,6 +25,42 @@ spec fn Monitor.without(self, missing: SensorSet) -> Monitor {
   Monitor { ..self, in_use: @in_use.difference(missing) }
 }
 
+// The monitor as it would be with no earlier evidence.
+spec fn Monitor.without_evidence(self) -> Monitor {
+  Monitor {
+    ..self,
+    evidence: @evidence.map(_ => Evidence {}),
+    has_older_evidence: false,
+    has_doubtful_evidence: false,
+    has_stale_evidence: false,
+  }
+}
+
+// Whether the batch is a glitch, and each of its own suspects has room for a strike.
+spec fn Monitor.rides_out(self, batch: Batch, missing: SensorSet) -> Bool {
+  opaque
+
+  alone = @without(missing).without_evidence().overall()
+  (any equation in @equations { contradicts(equation, @present(missing), batch) })
+    and every id in 0..max_sensors {
+      if is_named(alone, alone, id, batch) { @has_room(id) }
+    }
+}
+
+spec fn Monitor.has_room(self, id: SensorId) -> Bool {
+  @tally.standings[id].strikes < @tally.tolerance.strikes
+}
+
+// The sensors whose readings in this batch all of the evidence counts as lost.
+spec fn Monitor.ignored(self, batch: Batch, missing: SensorSet) -> SensorSet {
+  if @rides_out(batch, missing) { @in_use } else { missing }
+}
+
+// Whether the batch isn't ridden out, and no one sensor that was read explains the evidence.
+spec fn Monitor.finds_unexplained(self, batch: Batch, missing: SensorSet) -> Bool {
+  not @rides_out(batch, missing) and @without(missing).overall().is_unexplained(batch)
+}
+
 // Whether a batch that lacks these readings lacks one from a sensor in use.
 spec fn Monitor.has_gap(self, missing: SensorSet) -> Bool {
   not @in_use.intersection(missing).is_empty()
@@ -147,6 +183,27 @@ spec fn Ledger.finds(self, batch: Batch, findings: Findings) -> Bool {
 // Whether this batch alone breaks an equation that has only the chosen sensors.
 spec fn contradicts(equation: Equation, chosen: SensorSet, batch: Batch) -> Bool {
   chosen.has_all(equation.involved) and equation.residual(batch).abs() > equation.noise_limit
+}
+
+// Whether these are the findings that the batch gives among the chosen sensors, by the noise alone.
+spec fn are_findings_alone(
+  equations: [Equation],
+  chosen: SensorSet,
+  batch: Batch,
+  findings: Findings,
+) -> Bool {
+  every id: SensorId {
+    findings.implicated.has(id) == (any equation in equations {
+      contradicts(equation, chosen, batch) and equation.involved.has(id)
+    })
+      and findings.explaining.has(id)
+        == (chosen.has(id) and every equation in equations {
+          if contradicts(equation, chosen, batch) { equation.involved.has(id) }
+        })
+      and findings.vouched_for.has(id) == any equation in equations {
+        equation.exposes(chosen, id) and not contradicts(equation, chosen, batch)
+      }
+  }
 }
 
 // Whether the chosen sensors' readings agree, or else would without one that still agrees with

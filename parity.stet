@@ -11,6 +11,7 @@ part ledger
 part proved
 part proofs/agreement
 part proofs/catching
+part proofs/glitches
 part proofs/lemmas
 part proofs/replay
 part proofs/twins
@@ -140,6 +141,9 @@ pub type Monitor {
     not equation.involved.is_empty() and equation.is_parity_of(@sensors)
   }
   claim every equation in @equations { equation.is_well_formed() }
+  claim every equation in @equations {
+    equation.noise_limit <= equation.bias_limit + equation.wander_limit
+  }
   claim @plans.size == 1 << @sensors.size and @in_use.bits < @plans.size
   claim @in_use.intersection(@removed).is_empty()
   claim if @has_older_evidence {
@@ -190,6 +194,8 @@ pub fn Monitor.new(
     not result.has_doubtful_evidence and not result.has_stale_evidence
   }
 
+  claim if succeeds { result.tally == Tally.new(tolerance) }
+
   if sensors.size > max_sensors { fail :too_many_sensors }
   all = SensorSet.first(sensors.size)
   if not estimator.spans(sensors, all, min_volume) { fail :does_not_span }
@@ -201,6 +207,12 @@ pub fn Monitor.new(
   }
 
   equations = derive_equations(sensors, min_volume)
+  prove every equation in equations {
+    equation.noise_limit <= equation.bias_limit + equation.wander_limit
+  } by {
+    noise_is_within_drift(equation, sensors)
+  }
+
   plans = List.filled_by(1 << sensors.size, bits => {
     Plan.new(sensors, equations, SensorSet { bits: u8(bits) }, min_volume)
   })
@@ -234,6 +246,15 @@ pub fn Monitor.check(edit self, readings: [i32], missing: SensorSet = SensorSet 
   spec judged = (old self).without(missing)
   spec has_gap = (old self).has_gap(missing)
 
+  // A glitch is ridden out just if its own suspects have room for a strike, and then it's reported
+  // as if there were no earlier evidence.
+  spec reported = if result.rode_out { judged.without_evidence() } else { judged }
+  claim result.rode_out == (old self).rides_out(pad(readings), missing)
+  claim @tally.follows(old @tally, result.healthy, result.suspects, result.rode_out)
+  claim if result.rode_out {
+    not result.suspects.is_empty() and @tally.tolerance.strikes > 0
+  }
+
   // There's no motion unless the sensors that were read and remain in use span all three axes.
   claim result.motion == :unavailable or has_solid_triple(@sensors, @present(missing), @min_volume)
 
@@ -247,7 +268,7 @@ pub fn Monitor.check(edit self, readings: [i32], missing: SensorSet = SensorSet 
   claim @without(missing).is_right_motion(
     result.motion,
     result.suspects,
-    judged.may_be_large(pad(readings)),
+    reported.may_be_large(pad(readings)),
     pad(readings),
   )
 
@@ -271,8 +292,8 @@ pub fn Monitor.check(edit self, readings: [i32], missing: SensorSet = SensorSet 
   spec sees_fault = overall.sees_fault(pad(readings))
   claim sees_fault != (result.suspects.is_empty() and @in_use == old @in_use)
 
-  // A batch with a gap removes nobody.
-  claim if has_gap { @in_use == old @in_use }
+  // A batch with a gap removes nobody, and nor does a glitch that's ridden out.
+  claim if has_gap or result.rode_out { @in_use == old @in_use }
 
   // A sensor stays in use if another explains the fault, or if it agrees with three others, whether
   // by all of the evidence, or by the recent or the firm evidence alone.
@@ -287,6 +308,7 @@ pub fn Monitor.check(edit self, readings: [i32], missing: SensorSet = SensorSet 
   // Any other is removed, unless no one sensor explains all of the evidence.
   claim every id: SensorId {
     if not (has_gap
+        or result.rode_out
         or overall.is_unexplained(pad(readings))
         or lately.clears(id, pad(readings))
         or firmly.clears(id, pad(readings))) {
@@ -295,7 +317,8 @@ pub fn Monitor.check(edit self, readings: [i32], missing: SensorSet = SensorSet 
   }
 
   claim every id: SensorId {
-    result.suspects.has(id) == (@in_use.has(id) and is_named(overall, lately, id, pad(readings)))
+    result.suspects.has(id)
+      == (@in_use.has(id) and is_named(reported.overall(), reported.lately(), id, pad(readings)))
   }
 
   // If two sensors explain the fault, both are suspects, and nobody is removed.
@@ -320,21 +343,23 @@ pub fn Monitor.check(edit self, readings: [i32], missing: SensorSet = SensorSet 
   }
 
   // Every batch adds to the whole evidence, or sets back what it lacks a reading for. None clears
-  // it.
-  claim (old self).overall().becomes(pad(readings), missing, @evidence)
+  // it. From here on, a glitch that's ridden out counts as a batch whose readings were all lost.
+  spec ignored = (old self).ignored(pad(readings), missing)
+  spec is_unexplained = (old self).finds_unexplained(pad(readings), missing)
+  claim (old self).overall().becomes(pad(readings), ignored, @evidence)
 
   // A fault that no one sensor explains removes nobody, and clears the recent evidence. Any other
   // batch adds to that too, and makes none of it older.
-  claim if overall.is_unexplained(pad(readings)) {
+  claim if is_unexplained {
     @in_use == old @in_use and @lately().is_blank()
   } else {
-    (old self).lately().becomes(pad(readings), missing, @lately().evidence)
+    (old self).lately().becomes(pad(readings), ignored, @lately().evidence)
       and (old @has_older_evidence or not @has_older_evidence)
   }
 
   // The firm evidence does the same, but takes nothing from a doubtful batch.
-  spec uncounted = (old self).uncounted(pad(readings), missing)
-  claim if overall.is_unexplained(pad(readings)) {
+  spec uncounted = (old self).uncounted(pad(readings), ignored)
+  claim if is_unexplained {
     @firmly().is_blank()
   } else {
     (old self).firmly().becomes(pad(readings), uncounted, @firmly().evidence)
@@ -342,8 +367,8 @@ pub fn Monitor.check(edit self, readings: [i32], missing: SensorSet = SensorSet 
 
   // A report with suspects clears the fresh evidence. Any other adds to that too, and makes none of
   // it stale.
-  claim if result.suspects.is_empty() {
-    (old self).freshly().becomes(pad(readings), missing, @freshly().evidence)
+  claim if result.suspects.is_empty() or result.rode_out {
+    (old self).freshly().becomes(pad(readings), ignored, @freshly().evidence)
       and (old @has_stale_evidence or not @has_stale_evidence)
   } else {
     @freshly().is_blank()
@@ -357,6 +382,7 @@ pub fn Monitor.check(edit self, readings: [i32], missing: SensorSet = SensorSet 
     evidence: @evidence,
     in_use: @in_use,
     removed: @removed,
+    tally: @tally,
     recent: @recent,
     has_older_evidence: @has_older_evidence,
     firm: @firm,
@@ -374,6 +400,7 @@ pub fn Monitor.check(edit self, readings: [i32], missing: SensorSet = SensorSet 
   glitch = @tolerated_glitch(batch, missing)
   rode_out = glitch is not none
   unread = if rode_out { @in_use } else { missing }
+  proof lost_batch_shows_nothing(self, batch)
   judgment = @judge(batch, unread)
   @update_fresh(judgment, batch, unread)
   diagnosis = glitch else judgment
@@ -389,12 +416,18 @@ pub fn Monitor.check(edit self, readings: [i32], missing: SensorSet = SensorSet 
 
   // Only a sensor that's in use and was read can be a suspect.
   present = @present(missing)
-  prove present.has_all(suspects) and present.difference(suspects).union(suspects) == present
+  prove present.has_all(suspects)
+  proof sets_are_equal(present.difference(suspects).union(suspects), present)
   proof only_sensors_are_in_use(self)
   proof sets_are_equal(present.difference(suspects), judged.in_use.difference(diagnosis.named()))
   proof sets_are_equal(@removed, (old @removed).union((old @in_use).difference(@in_use)))
   healthy = present.difference(suspects)
   @tally.record(healthy, suspects, rode_out)
+  prove if diagnosis is :unresolved(named) and @without(missing).are_identifiable(named) {
+    nearly_agree(@equations, present, batch)
+  }
+
+  prove @plans[@in_use.bits].has_outlooks(@sensors.size, @equations, @in_use)
   Report {
     motion: @motion(diagnosis, batch, missing),
     healthy,
@@ -452,6 +485,7 @@ pub fn Monitor.restore(edit self, id: SensorId) {
     ..old self,
     in_use: @in_use,
     removed: @removed,
+    tally: @tally,
     evidence: @evidence,
     recent: @recent,
     firm: @firm,
@@ -461,6 +495,16 @@ pub fn Monitor.restore(edit self, id: SensorId) {
   claim every other: SensorId {
     @in_use.has(other) == ((old @in_use).has(other) or other == id)
       and @removed.has(other) == ((old @removed).has(other) and other != id)
+  }
+
+  // Its strikes and its count are cleared, and nobody else's are.
+  claim @tally.tolerance == old @tally.tolerance and every other: SensorId {
+    @tally.standings[other]
+      == if other == id and not (old @in_use).has(id) {
+        Standing {}
+      } else {
+        (old @tally).standings[other]
+      }
   }
 
   // The evidence of equations that leave it out is kept, so no other sensor's fault is forgotten.
@@ -496,15 +540,59 @@ fn Monitor.present(self, missing: SensorSet) -> SensorSet { @in_use.difference(m
 
 // Diagnoses the batch alone, if it's a glitch that's to be ridden out. That spares any culprit.
 fn Monitor.tolerated_glitch(self, batch: Batch, missing: SensorSet) -> Diagnosis? {
+  spec judged = @without(missing)
+  spec alone = judged.without_evidence()
+  claim (result is not none) == @rides_out(batch, missing)
+  claim if result is some(diagnosis) {
+    diagnosis is :spared(_) | :unresolved(_) | :several_faults(_)
+      and not diagnosis.named().is_empty()
+      and judged.in_use.has_all(diagnosis.named())
+      and @tally.has_room_for(diagnosis.named())
+      and judged.overall().sees_fault(batch)
+      and (diagnosis is :spared(_) | :several_faults(_)) == alone.may_be_large(batch)
+  }
+
+  claim if result is some(diagnosis) {
+    every id: SensorId {
+      diagnosis.named().has(id) == is_named(alone.overall(), alone.lately(), id, batch)
+        and (diagnosis.named().has(id) or not judged.overall().explains(id, batch))
+    }
+  }
+
+  claim if result is some(diagnosis) {
+    nearly_agree(@equations, judged.in_use.difference(diagnosis.named()), batch)
+  }
+
+  claim if result is some(:unresolved(named)) and judged.are_identifiable(named) {
+    nearly_agree(@equations, judged.in_use, batch)
+  }
+
+  proof batch_alone_shows_no_more(judged, batch)
+  proof fault_has_a_name(alone.overall(), batch)
   if @tally.tolerance.strikes == 0 { return none }
   present = @present(missing)
   findings = examine_alone(@equations, present, batch)
+  proof batch_alone_finds(judged, batch, findings)
+  proof diagnosis_fits(alone.overall(), batch, findings)
+  proof sets_are_equal(
+    findings.implicated.difference(findings.vouched_for),
+    alone.overall().lone_sensors(batch, max_sensors),
+  )
   diagnosis: Diagnosis = match findings.diagnosis() {
     :consistent => return none
     :culprit(culprit) | :spared(culprit) => :spared(culprit)
     :unresolved(suspects) => :unresolved(suspects)
     :several_faults(suspects) =>
       :several_faults(widen(@equations, present, suspects, findings.implicated, batch))
+  }
+
+  prove every id: SensorId {
+    diagnosis.named().has(id) == is_named(alone.overall(), alone.lately(), id, batch)
+  }
+
+  proof unnamed_nearly_agree(alone, batch, diagnosis.named())
+  proof if diagnosis is :unresolved(named) and judged.are_identifiable(named) {
+    unresolved_fault_is_small(alone, batch, named)
   }
 
   if @tally.has_room_for(diagnosis.named()) { diagnosis } else { none }
@@ -797,22 +885,11 @@ fn are_close(equations: [Equation], chosen: SensorSet, batch: Batch) -> Bool {
 
 // What the batch shows about the chosen sensors, with no earlier evidence.
 fn examine_alone(equations: [Equation], chosen: SensorSet, batch: Batch) -> Findings {
+  claim are_findings_alone(equations, chosen, batch, result)
+
   var findings = Findings.new(chosen)
   for at, equation in equations {
-    invariant findings.implicated.is_empty()
-      == every done in equations[..at] { not contradicts(done, chosen, batch) }
-    invariant every id: SensorId {
-      findings.explaining.has(id)
-        == (chosen.has(id) and every done in equations[..at] {
-          if contradicts(done, chosen, batch) { done.involved.has(id) }
-        })
-    }
-
-    invariant every id: SensorId {
-      findings.vouched_for.has(id) == any done in equations[..at] {
-        done.exposes(chosen, id) and not contradicts(done, chosen, batch)
-      }
-    }
+    invariant are_findings_alone(equations[..at], chosen, batch, findings)
 
     if not chosen.has_all(equation.involved) { continue }
     findings.add(equation, equation.residual(batch).abs() > equation.noise_limit)
@@ -864,6 +941,16 @@ inline fn Monitor.motion(self, diagnosis: Diagnosis, batch: Batch, missing: Sens
   claim if diagnosis is :consistent | :culprit(_)
       and has_solid_triple(@sensors, judged.in_use, @min_volume) {
     result != :unavailable
+  }
+
+  // A suspect only has a part in the motion if its fault must be small.
+  claim if result != :unavailable
+      and not has_solid_triple(
+        @sensors,
+        judged.in_use.difference(diagnosis.suspects()),
+        @min_volume,
+      ) {
+    diagnosis is :unresolved(named) and judged.are_identifiable(named)
   }
 
   claim judged.is_right_motion(

@@ -47,6 +47,13 @@ internal fn Flight.check_good_sensors(edit self, good: SensorSet) -> Report {
     @monitor.in_use.has_all(good) and result.removed.intersection(good).is_empty()
   }
 
+  // These carry the proof of `run` from one batch to the next.
+  claim @time == start.time + 1 and @history == start.history
+  claim @monitor.sensors == start.monitor.sensors
+    and @monitor.min_volume == start.monitor.min_volume
+  claim in_use.has_all(@monitor.in_use) and result.removed == @monitor.removed
+  claim if result.removed == start.monitor.removed { @monitor.in_use == in_use }
+
   spec batch = pad(@history[@time].readings)
   proof good_equations_hold(@monitor, @monitor.overall(), good, @history, @since, 0, @time)
   proof good_equations_hold(
@@ -97,32 +104,32 @@ internal fn Flight.check_error(edit self, id: SensorId) -> Report {
   claim if result.identifiable.has(id) { @monitor.outlook(id) is :identifiable(_) }
 
   // An error of the outlook's size is caught in the batch that has it, if that's a full one. If
-  // the last report promised that, no fault that was reported earlier can get in the way.
+  // the last report promised that, no fault that was reported earlier can get in the way. An
+  // identifiable sensor is only a suspect if it has room for a strike, and is otherwise removed.
   claim if start.is_next_full()
       and (start.are_others_good(id, @time) or start.is_promised(id, @time)) {
     match outlook {
-      :identifiable(size) if size_of_error >= size.error * whole_count => result.removed.has(id)
+      :identifiable(size) if size_of_error >= size.error * whole_count => if start.monitor.has_room(
+        id
+      ) {
+        result.suspects.has(id)
+      } else {
+        result.removed.has(id)
+      }
       :detectable(size) if size_of_error >= size.error * whole_count =>
         result.suspects.has(id) or result.removed.has(id)
       else => true
     }
   }
 
-  spec batch = pad(@history[@time].readings)
-  proof if start.are_others_good(id, @time + 1) or start.is_promised(id, @time + 1) {
-    only_fault_explains(self, id)
-    if outlook is :identifiable(size) | :detectable(size)
-        and size_of_error >= size.error * whole_count {
-      error_breaks_equations(self, id, size.error)
-      if outlook is :identifiable(_) {
-        broken_equations_single_out(@monitor.lately(), id, batch)
-        broken_equations_single_out(@monitor.firmly(), id, batch)
-      }
-
-      broken_equations_name(@monitor, id, batch)
-    }
+  proof if @is_next_full()
+      and (@are_others_good(id, @time + 1) or @is_promised(id, @time + 1))
+      and outlook is :identifiable(size) | :detectable(size)
+      and size_of_error >= size.error * whole_count {
+    error_is_caught(self, id, outlook)
   }
 
+  proof full_batch_excludes_nobody(@monitor, @history[@time].missing)
   report = @check()
   proof identifiable_is_checked(@monitor.equations, @monitor.in_use, id)
   report
@@ -200,7 +207,7 @@ internal fn Flight.check_drift_among_faults(edit self, drift: Drift, good: Senso
 
 // Checks the batches of any flight up to `end`, or until the drifting sensor is removed. It is
 // removed if its errors add up to the outlook's drift for each batch and an allowance besides,
-// however unevenly they come, so long as those batches are full.
+// however unevenly they come, so long as those batches are full and none is ridden out.
 internal fn Flight.follow_drift(
   edit self,
   drift: Drift,
@@ -216,7 +223,8 @@ internal fn Flight.follow_drift(
   proved require drift.surplus(@monitor.sensors, @history, size.drift, @time, end)
     >= allowance * whole_count
 
-  claim @monitor.removed.has(drift.id) and @time <= end
+  claim @time <= end
+  claim @monitor.removed.has(drift.id) or (@time < end and not @is_next_counted())
 
   spec start = old self
   spec sensors = start.monitor.sensors
@@ -226,6 +234,9 @@ internal fn Flight.follow_drift(
       drift.surplus(sensors, start.history, size.drift, drift.from, earlier)
         < allowance * whole_count
     }
+
+    next = @history[@time]
+    if @monitor.tolerated_glitch(pad(next.readings), next.missing) is not none { return }
 
     spec before = self
     proof others_stay_good(start, self, drift.id, end)
@@ -242,6 +253,7 @@ internal fn Flight.follow_drift(
 internal fn run(
   sensors: [Sensor],
   min_volume: MinVolume,
+  tolerance: Tolerance,
   history: [Sample],
   good: SensorSet,
 ) -> Report? fails SetupError {
@@ -260,7 +272,7 @@ internal fn run(
     report.removed.intersection(good).is_empty()
   }
 
-  var flight = Flight.new(sensors, min_volume, history), last: Report? = none
+  var flight = Flight.new(sensors, min_volume, tolerance, history), last: Report? = none
   for time in 0..history.size {
     invariant flight.time == time and flight.history == history
     invariant flight.monitor.sensors == sensors and flight.monitor.min_volume == min_volume
@@ -270,6 +282,12 @@ internal fn run(
       flight.monitor.in_use == all and flight.monitor.removed.is_empty()
     }
 
+    invariant if last is some(report) and good == all {
+      report.removed.is_empty() and report.suspects.is_empty()
+    }
+
+    invariant if last is some(report) and is_safe { report.removed.intersection(good).is_empty() }
+
     proof good_in_part(sensors, good, history, flight.since, 0, time)
     proof good_in_part(sensors, good, history, flight.since, flight.blame_since, time)
     last = flight.check_good_sensors(good)
@@ -278,8 +296,9 @@ internal fn run(
   last
 }
 
-// Checks a batch whose fault no one sensor explains, and then each batch of the history. The
-// monitor may have been through anything, and the good sensors need only be good in the history.
+// Checks a batch whose fault no one sensor explains and isn't ridden out, and then each batch of
+// the history. The monitor may have been through anything, and the good sensors need only be good
+// in the history.
 internal fn run_after_unexplained_fault(
   edit monitor: Monitor,
   first: [i32],
@@ -288,7 +307,7 @@ internal fn run_after_unexplained_fault(
   good: SensorSet,
 ) {
   proved require first.size == monitor.sensors.size and SensorSet.first(first.size).has_all(missing)
-  proved require monitor.without(missing).overall().is_unexplained(pad(first))
+  proved require monitor.finds_unexplained(pad(first), missing)
   proved require is_scene(monitor, good, history) and monitor.in_use.has_all(good)
 
   spec start = old monitor
@@ -319,7 +338,8 @@ internal fn run_after_unexplained_fault(
     proof good_equations_hold(monitor, monitor.lately(), good, history, since, floor, time)
     proof good_are_cleared(monitor, monitor.lately(), good, batch)
     lost = history[time].missing
-    spec is_unexplained = monitor.without(lost).overall().is_unexplained(batch)
+    spec ignored = monitor.ignored(batch, lost)
+    spec is_unexplained = monitor.finds_unexplained(batch, lost)
     proof full_batch_excludes_nobody(monitor, lost)
     _ = monitor.check(history[time].readings, lost)
     proof if good == start.in_use { sets_are_equal(monitor.in_use, before.in_use) }
@@ -328,7 +348,7 @@ internal fn run_after_unexplained_fault(
         before.lately(),
         monitor.lately(),
         batch,
-        lost,
+        ignored,
         history,
         since,
         floor,
@@ -341,11 +361,12 @@ internal fn run_after_unexplained_fault(
 }
 
 // Sets up a monitor, checks each batch of the history, and returns the sensors that were removed.
-// But where a glitch would make a doubtful batch, the monitor gets that instead. A glitch can be in
-// any number of sensors, and the good ones need only be good in the history.
-internal fn run_with_glitches_in_gaps(
+// But where a glitch would make a doubtful batch or be ridden out, the monitor gets that instead. A
+// glitch can be in any number of sensors, and the good ones need only be good in the history.
+internal fn run_with_glitches(
   sensors: [Sensor],
   min_volume: MinVolume,
+  tolerance: Tolerance,
   history: [Sample],
   glitches: [List<i32>],
   good: SensorSet,
@@ -360,7 +381,7 @@ internal fn run_with_glitches_in_gaps(
   // No good one is removed if there's at most one other sensor, or the good ones have one to spare.
   claim if succeeds and is_safe { result.intersection(good).is_empty() }
 
-  var monitor = Monitor.new(sensors, min_volume)
+  var monitor = Monitor.new(sensors, min_volume, tolerance)
   spec since: Since = [0; max_sensors]
   spec var floor = 0
   for time in 0..history.size {
@@ -372,11 +393,13 @@ internal fn run_with_glitches_in_gaps(
 
     lost = history[time].missing
     is_glitch = monitor.is_doubtful(pad(glitches[time]), lost)
+      or monitor.tolerated_glitch(pad(glitches[time]), lost) is not none
     readings = if is_glitch { glitches[time][..] } else { history[time].readings[..] }
     spec before = monitor
     spec batch = pad(readings)
-    spec is_unexplained = monitor.without(lost).overall().is_unexplained(batch)
-    spec uncounted = monitor.uncounted(batch, lost)
+    spec ignored = monitor.ignored(batch, lost)
+    spec is_unexplained = monitor.finds_unexplained(batch, lost)
+    spec uncounted = monitor.uncounted(batch, ignored)
     proof good_in_part(sensors, good, history, since, floor, time)
     proof good_equations_hold(monitor, monitor.firmly(), good, history, since, floor, time)
     proof good_are_cleared(monitor, monitor.firmly(), good, batch)
@@ -401,8 +424,8 @@ internal fn run_with_glitches_in_gaps(
   monitor.removed
 }
 
-// Whether two monitors differ only in the evidence of equations that are out of use. Restoring a
-// sensor clears that before it's used again.
+// Whether two monitors differ only in their tallies, and in the evidence of equations that are out
+// of use. Restoring a sensor clears that before it's used again.
 spec fn are_twins(a: Monitor, b: Monitor) -> Bool {
   a.sensors == b.sensors
     and a.min_volume == b.min_volume
@@ -431,6 +454,7 @@ spec fn agree_on(chosen: SensorSet, a: Batch, b: Batch) -> Bool {
 }
 
 // What a sensor that's missing or out of use reads has no effect on this report, or on a later one.
+// Nor has the tally, except on whether a glitch is ridden out.
 internal fn check_twins(
   edit a: Monitor,
   edit b: Monitor,
@@ -441,11 +465,22 @@ internal fn check_twins(
   proved require are_twins(a, b) and of_a.size == a.sensors.size and of_b.size == b.sensors.size
   proved require SensorSet.first(a.sensors.size).has_all(missing)
   proved require agree_on(a.present(missing), pad(of_a), pad(of_b))
+  proved require a.tally == b.tally
+    or a.rides_out(pad(of_a), missing) == b.rides_out(pad(of_b), missing)
 
   claim result.0 == result.1 and are_twins(a, b)
+  claim if old a.tally == old b.tally { a.tally == b.tally }
 
   spec (was_a, was_b) = (a, b)
-  spec may_be_large = a.without(missing).may_be_large(pad(of_a))
+  spec ignored = a.ignored(pad(of_a), missing)
+  spec may_be_large = if a.rides_out(pad(of_a), missing) {
+    a.without(missing).without_evidence().may_be_large(pad(of_a))
+  } else {
+    a.without(missing).may_be_large(pad(of_a))
+  }
+
+  proof twins_ride_out_alike(a, b, pad(of_a), pad(of_b), missing)
+  proof twins_are_judged_alike(a, b, pad(of_a), pad(of_b), ignored)
   proof twins_are_judged_alike(a, b, pad(of_a), pad(of_b), missing)
   proof like_ledgers_agree(
     a.without(missing).overall(),
@@ -481,7 +516,7 @@ internal fn check_twins(
     b.overall(),
     pad(of_a),
     pad(of_b),
-    missing,
+    ignored,
   )
   proof twins_stay_alike(
     was_a.lately(),
@@ -490,7 +525,7 @@ internal fn check_twins(
     b.lately(),
     pad(of_a),
     pad(of_b),
-    missing,
+    ignored,
   )
   proof twins_stay_alike(
     was_a.firmly(),
@@ -499,7 +534,7 @@ internal fn check_twins(
     b.firmly(),
     pad(of_a),
     pad(of_b),
-    was_a.uncounted(pad(of_a), missing),
+    was_a.uncounted(pad(of_a), ignored),
   )
   proof twins_stay_alike(
     was_a.freshly(),
@@ -508,7 +543,7 @@ internal fn check_twins(
     b.freshly(),
     pad(of_a),
     pad(of_b),
-    missing,
+    ignored,
   )
   prove a.lately().is_like(b.lately())
   prove a.firmly().is_like(b.firmly())

@@ -157,7 +157,8 @@ proof fn error_breaks_equations(flight: Flight, id: SensorId, size: Int) {
   claim every at, equation in monitor.equations {
     if equation.exposes(monitor.in_use, id)
         and error_breaks(size, monitor.sensors[id], equation, id) {
-      monitor.lately().breaks(at, pad(flight.history[flight.time].readings))
+      contradicts(equation, monitor.in_use, pad(flight.history[flight.time].readings))
+        and monitor.lately().breaks(at, pad(flight.history[flight.time].readings))
         and monitor.firmly().breaks(at, pad(flight.history[flight.time].readings))
     }
   } by {
@@ -591,7 +592,7 @@ proof fn first_surplus_has_lasted(flight: Flight, drift: Drift, size: FaultSize,
 
   require drift.from < end <= flight.history.size, monitor.is_allowance(drift.id, allowance)
   require every id: SensorId { flight.since[id] <= drift.from }
-  require flight.full_since <= drift.from, flight.is_next_full()
+  require flight.full_since <= drift.from, flight.is_next_counted()
   require breaks_all(size, monitor.sensors[drift.id], monitor.equations, monitor.in_use, drift.id)
   require every earlier in drift.from..end {
     drift.surplus(monitor.sensors, flight.history, size.drift, drift.from, earlier)

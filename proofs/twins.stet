@@ -118,3 +118,26 @@ proof fn twins_move_alike(
     others_have_no_effect(fit, healthy, of_a, of_b)
   }
 }
+
+proof fn twins_ride_out_alike(
+  a: Monitor,
+  b: Monitor,
+  of_a: Batch,
+  of_b: Batch,
+  missing: SensorSet,
+) {
+  require are_twins(a, b), agree_on(a.present(missing), of_a, of_b)
+
+  spec alone_a = a.without(missing).without_evidence()
+  spec alone_b = b.without(missing).without_evidence()
+  claim alone_a.may_be_large(of_a) == alone_b.may_be_large(of_b)
+  claim every id: SensorId {
+    is_named(alone_a.overall(), alone_a.lately(), id, of_a)
+      == is_named(alone_b.overall(), alone_b.lately(), id, of_b)
+  }
+
+  claim if a.tally == b.tally { a.rides_out(of_a, missing) == b.rides_out(of_b, missing) }
+
+  like_ledgers_agree(alone_a.overall(), alone_b.overall(), of_a, of_b)
+  like_ledgers_suspect_alike(alone_a.overall(), alone_b.overall(), of_a, of_b)
+}

@@ -1,0 +1,125 @@
+// The steps of the proofs about glitches that are ridden out.
+part of parity
+
+// One reading that's within its sensor's noise is within its drift limit too, and so is a residual.
+proof fn noise_is_within_drift(equation: Equation, sensors: [Sensor]) {
+  require equation.is_parity_of(sensors)
+  require every declared in sensors {
+    declared.drift_limit().bias + declared.drift_limit().wander >= declared.noise
+  }
+
+  claim equation.noise_limit <= equation.bias_limit + equation.wander_limit
+
+  t = equation.terms
+  term_is_within_drift(t[0].weight.abs(), sensors[t[0].sensor])
+  term_is_within_drift(t[1].weight.abs(), sensors[t[1].sensor])
+  term_is_within_drift(t[2].weight.abs(), sensors[t[2].sensor])
+  term_is_within_drift(t[3].weight.abs(), sensors[t[3].sensor])
+}
+
+proof fn term_is_within_drift(size: Int, declared: Sensor) {
+  spec drift = declared.drift_limit()
+
+  require size >= 0, drift.bias + drift.wander >= declared.noise
+
+  claim size * declared.noise <= size * drift.bias + size * drift.wander
+}
+
+// So with no evidence, a batch breaks just the equations in which it's beyond the noise.
+proof fn only_contradictions_break(monitor: Monitor, batch: Batch) {
+  claim every at, equation in monitor.equations {
+    monitor.without_evidence().overall().breaks(at, batch)
+      == contradicts(equation, monitor.in_use, batch)
+  }
+}
+
+proof fn batch_alone_finds(monitor: Monitor, batch: Batch, findings: Findings) {
+  require are_findings_alone(monitor.equations, monitor.in_use, batch, findings)
+  claim monitor.without_evidence().overall().finds(batch, findings)
+
+  only_contradictions_break(monitor, batch)
+}
+
+proof fn batch_alone_shows_no_more(monitor: Monitor, batch: Batch) {
+  spec alone = monitor.without_evidence().overall()
+  claim alone.sees_fault(batch)
+    == any equation in monitor.equations { contradicts(equation, monitor.in_use, batch) }
+  claim if alone.sees_fault(batch) { monitor.overall().sees_fault(batch) }
+  claim every id: SensorId {
+    if monitor.overall().explains(id, batch) { alone.explains(id, batch) }
+  }
+
+  only_contradictions_break(monitor, batch)
+  contradictions_break(monitor.overall(), monitor.in_use, batch)
+}
+
+proof fn lost_batch_shows_nothing(monitor: Monitor, batch: Batch) {
+  claim not monitor.without(monitor.in_use).overall().sees_fault(batch)
+  claim not monitor.is_doubtful(batch, monitor.in_use)
+}
+
+proof fn fault_has_a_name(ledger: Ledger, batch: Batch) {
+  require every equation in ledger.equations { not equation.involved.is_empty() }
+  claim if ledger.sees_fault(batch) {
+    any id in 0..max_sensors { is_named(ledger, ledger, id, batch) }
+  }
+}
+
+// Setting evidence back brings none of it nearer to its limit, and makes none of it stale.
+proof fn lost_batch_brings_no_relapse(before: Monitor, after: Monitor, batch: Batch) {
+  require after.equations == before.equations, after.in_use == before.in_use
+  require before.overall().becomes(batch, before.in_use, after.evidence)
+  require before.freshly().becomes(batch, before.in_use, after.freshly().evidence)
+  require before.has_stale_evidence or not after.has_stale_evidence
+  claim before.could_relapse() or not after.could_relapse()
+}
+
+// A large error is the fault of its sensor alone, with or without the earlier evidence.
+proof fn error_is_caught(flight: Flight, id: SensorId, outlook: Outlook) {
+  spec monitor = flight.monitor
+
+  require flight.is_next_full(), id < monitor.sensors.size
+  require flight.are_others_good(id, flight.time + 1) or flight.is_promised(id, flight.time + 1)
+  require is_true_outlook(outlook, monitor.sensors[id], monitor.equations, monitor.in_use, id)
+  require outlook is :identifiable(size) | :detectable(size)
+    and error(monitor.sensors, id, flight.history[flight.time]).abs() >= size.error * whole_count
+
+  spec batch = pad(flight.history[flight.time].readings)
+  spec alone = monitor.without_evidence()
+  claim monitor.in_use.has(id) and not monitor.overall().is_unexplained(batch)
+  claim is_named(monitor.overall(), monitor.lately(), id, batch)
+  claim is_named(alone.overall(), alone.lately(), id, batch)
+  claim if outlook is :identifiable(_) {
+    not (monitor.lately().clears(id, batch) or monitor.firmly().clears(id, batch))
+  }
+
+  claim if outlook is :identifiable(_) {
+    alone.may_be_large(batch) and every other: SensorId {
+      other == id
+        or (monitor.overall().clears(other, batch)
+          and not is_named(monitor.overall(), monitor.lately(), other, batch)
+          and not is_named(alone.overall(), alone.lately(), other, batch))
+    }
+  }
+
+  claim if outlook is :identifiable(_) {
+    monitor.rides_out(batch, flight.history[flight.time].missing) == monitor.has_room(id)
+  }
+
+  only_fault_explains(flight, id)
+  only_contradictions_break(monitor, batch)
+  batch_alone_shows_no_more(monitor, batch)
+  full_batch_excludes_nobody(monitor, flight.history[flight.time].missing)
+  if outlook is :identifiable(size) | :detectable(size) {
+    error_breaks_equations(flight, id, size.error)
+  }
+
+  if outlook is :identifiable(_) {
+    broken_equations_single_out(monitor.lately(), id, batch)
+    broken_equations_single_out(monitor.firmly(), id, batch)
+    broken_equations_single_out(alone.overall(), id, batch)
+  }
+
+  broken_equations_name(monitor, id, batch)
+  broken_equations_name(alone, id, batch)
+}
