@@ -238,6 +238,14 @@ spec fn Monitor.is_fit_to(self, motion: Vector, chosen: SensorSet, batch: Batch)
     and motion == estimator.motion(batch)
 }
 
+// Whether the motion comes from the chosen sensors, or is unavailable because they don't span.
+spec fn Monitor.is_motion_of(self, chosen: SensorSet, motion: Motion, batch: Batch) -> Bool {
+  match motion {
+    :checked(fit) | :unchecked(fit) | :degraded(fit) => @is_fit_to(fit, chosen, batch)
+    :unavailable => not has_solid_triple(@sensors, chosen, @min_volume)
+  }
+}
+
 spec fn Monitor.are_all_checked(self) -> Bool {
   every id in 0..max_sensors { not @in_use.has(id) or is_checked(@equations, @in_use, id) }
 }

@@ -400,7 +400,7 @@ pub fn Monitor.check(edit self, readings: [i32], missing: SensorSet = SensorSet 
   glitch = @tolerated_glitch(batch, missing)
   rode_out = glitch is not none
   unread = if rode_out { @in_use } else { missing }
-  proof lost_batch_shows_nothing(self, batch)
+  proof lost_batch_shows_nothing(self, batch, @in_use)
   judgment = @judge(batch, unread)
   @update_fresh(judgment, batch, unread)
   diagnosis = glitch else judgment

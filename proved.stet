@@ -135,6 +135,103 @@ internal fn Flight.check_error(edit self, id: SensorId) -> Report {
   report
 }
 
+// Checks the batches of any flight up to `end`, or until the sensor is removed, and returns their
+// motions. The last report called that sensor identifiable, and it has now jumped.
+internal fn Flight.follow_jump(
+  edit self,
+  id: SensorId,
+  size: FaultSize,
+  end: Size,
+) -> List<Motion> {
+  require @time <= end <= @history.size, id < @monitor.sensor_count()
+  proved require @is_promised(id, end) and @monitor.outlook(id) == :identifiable(size)
+  proved require every time in @time..end {
+    not @monitor.has_gap(@history[time].missing)
+      and error(@monitor.sensors, id, @history[time]).abs() >= size.error * whole_count
+  }
+
+  spec start = old self
+  spec others = start.monitor.in_use.difference(SensorSet.only(id))
+  spec room = Int(start.monitor.tally.tolerance.strikes) - start.monitor.strikes(id)
+
+  // It's removed in the batch after it runs out of room, so within `strikes` + 1.
+  claim @time == min(start.time + room + 1, end) and result.size == @time - start.time
+  claim @monitor.removed.has(id) or result.size <= room
+
+  // Every motion, from the first, is that of all the others.
+  claim every at, motion in result {
+    start.monitor.is_motion_of(others, motion, pad(start.history[start.time + at].readings))
+  }
+
+  var motions = List<Motion>()
+  while @time < end {
+    invariant start.time <= @time <= end and motions.size == @time - start.time
+    invariant @monitor.strikes(id) == start.monitor.strikes(id) + motions.size
+    invariant @monitor.tally.tolerance == start.monitor.tally.tolerance
+    invariant @history == start.history and @monitor.in_use == start.monitor.in_use
+    invariant @monitor.sensors == start.monitor.sensors
+      and @monitor.equations == start.monitor.equations
+    invariant @monitor.plans == start.monitor.plans
+      and @monitor.min_volume == start.monitor.min_volume
+    invariant @promised == start.promised
+      and @since == start.since
+      and @quiet_since == start.quiet_since
+    invariant every at, motion in motions {
+      start.monitor.is_motion_of(others, motion, pad(start.history[start.time + at].readings))
+    }
+
+    prove @is_promised(id, @time + 1)
+    report = @check_jump(id, size)
+    motions.push(report.motion)
+    if not report.rode_out { break }
+  }
+
+  motions
+}
+
+// One batch of that jump.
+fn Flight.check_jump(edit self, id: SensorId, size: FaultSize) -> Report {
+  proved require @is_next_full() and id < @monitor.sensors.size and @is_promised(id, @time + 1)
+  proved require is_true_outlook(
+    :identifiable(size),
+    @monitor.sensors[id],
+    @monitor.equations,
+    @monitor.in_use,
+    id,
+  )
+  proved require error(@monitor.sensors, id, @history[@time]).abs() >= size.error * whole_count
+
+  spec start = old self
+  spec others = start.monitor.in_use.difference(SensorSet.only(id))
+  claim result.healthy == others and result.rode_out == start.monitor.has_room(id)
+  claim start.monitor.is_motion_of(others, result.motion, pad(start.history[start.time].readings))
+  claim if result.rode_out {
+    @monitor.strikes(id) == start.monitor.strikes(id) + 1
+      and @monitor.in_use == start.monitor.in_use
+      and @promised == start.promised
+      and @quiet_since == start.quiet_since
+  } else {
+    @monitor.removed.has(id)
+  }
+
+  claim @time == start.time + 1 and @history == start.history and @since == start.since
+  claim @monitor.tally.tolerance == start.monitor.tally.tolerance
+  claim @monitor.sensors == start.monitor.sensors and @monitor.equations == start.monitor.equations
+  claim @monitor.plans == start.monitor.plans and @monitor.min_volume == start.monitor.min_volume
+
+  missing = @history[@time].missing
+  proof error_is_caught(self, id, :identifiable(size))
+  proof full_batch_excludes_nobody(@monitor, missing)
+  report = @check()
+  proof sets_are_equal(report.healthy, others)
+  proof if not report.rode_out {
+    sets_are_equal(@monitor.present(missing), others)
+    prove report.suspects.is_empty()
+  }
+
+  report
+}
+
 // Checks the next batch of any flight, in which one sensor may have been drifting.
 internal fn Flight.check_drift(edit self, drift: Drift) -> Report {
   require @time < @history.size, drift.id < @monitor.sensor_count()
@@ -561,4 +658,27 @@ internal fn check_twins(
     pad(of_b),
   )
   (first, second)
+}
+
+// A glitch that's ridden out leaves no mark but on the tally. The monitor is still the twin of one
+// that lost that whole batch, so by check_twins it goes on in the same way.
+internal fn ride_out_or_lose(edit a: Monitor, edit b: Monitor, glitch: [i32], missing: SensorSet) {
+  proved require are_twins(a, b) and glitch.size == a.sensors.size
+  proved require SensorSet.first(glitch.size).has_all(missing) and a.rides_out(pad(glitch), missing)
+
+  claim are_twins(a, b)
+
+  spec (was_a, was_b, batch) = (a, b, pad(glitch))
+  all = SensorSet.first(glitch.size)
+  proof only_sensors_are_in_use(b)
+  proof lost_batch_shows_nothing(b, batch, all)
+  _ = a.check(glitch, missing)
+  _ = b.check(glitch, all)
+  proof {
+    sets_are_equal(a.removed, b.removed)
+    lost_batches_are_alike(was_a.overall(), was_b.overall(), a.overall(), b.overall(), batch, all)
+    lost_batches_are_alike(was_a.lately(), was_b.lately(), a.lately(), b.lately(), batch, all)
+    lost_batches_are_alike(was_a.firmly(), was_b.firmly(), a.firmly(), b.firmly(), batch, all)
+    lost_batches_are_alike(was_a.freshly(), was_b.freshly(), a.freshly(), b.freshly(), batch, all)
+  }
 }

@@ -53,9 +53,26 @@ proof fn batch_alone_shows_no_more(monitor: Monitor, batch: Batch) {
   contradictions_break(monitor.overall(), monitor.in_use, batch)
 }
 
-proof fn lost_batch_shows_nothing(monitor: Monitor, batch: Batch) {
-  claim not monitor.without(monitor.in_use).overall().sees_fault(batch)
-  claim not monitor.is_doubtful(batch, monitor.in_use)
+proof fn lost_batch_shows_nothing(monitor: Monitor, batch: Batch, missing: SensorSet) {
+  require missing.has_all(monitor.in_use)
+  claim not monitor.without(missing).overall().sees_fault(batch)
+  claim not monitor.is_doubtful(batch, missing) and not monitor.rides_out(batch, missing)
+}
+
+proof fn lost_batches_are_alike(
+  a: Ledger,
+  b: Ledger,
+  next_a: Ledger,
+  next_b: Ledger,
+  batch: Batch,
+  missing: SensorSet,
+) {
+  require a.is_like(b), missing.has_all(a.in_use)
+  require every equation in a.equations { not equation.involved.is_empty() }
+  require next_a.equations == a.equations, next_b.equations == a.equations
+  require next_a.in_use == a.in_use, next_b.in_use == a.in_use
+  require a.becomes(batch, a.in_use, next_a.evidence), b.becomes(batch, missing, next_b.evidence)
+  claim next_a.is_like(next_b)
 }
 
 proof fn fault_has_a_name(ledger: Ledger, batch: Batch) {
