@@ -45,14 +45,16 @@ Limits are in counts, the units of a reading, and cover all of a sensor's readin
 ## Calls
 | Call | What it does |
 |-|-|
-| `Monitor.new(sensors, min_volume)` | Derives the equations. Three sensors span all three axes if their directions enclose at least `min_volume`, by default 1% of what three at right angles do. |
+| `Monitor.new(sensors, min_volume, tolerance)` | Derives the equations. Three sensors span all three axes if their directions enclose at least `min_volume`, by default 1% of what three at right angles do. A `tolerance` lets it ride out passing glitches, and by default there's none. |
 | `check(readings)` | Takes one `i32` from each sensor, and returns a `Report`. |
 | `check(readings, missing: SensorSet.of([2, 5]))` | The same, for a batch that lacks those sensors' readings. Put any numbers in their places. |
 | `report.motion` | `checked`; `unchecked`, if too few sensors are left to check them all; `degraded`, while a fault is unresolved; or `unavailable`. |
 | `report.status(id)` | `healthy`, `suspect`, `missing`, `removed` or `excluded`. The report also has each of these as a set. |
 | `report.identifiable` | The sensors whose failure could be identified if it came next. It's empty while there are suspects, and afterward while noise could bring them back. It's also empty if any sensor is `missing`. |
+| `report.rode_out` | Whether the batch was a glitch that was ridden out. |
+| `strikes(id)` | How many strikes that sensor holds. |
 | `outlook(id)` | Whether that sensor's failure would be `identifiable`, only `detectable`, or `unchecked`, and how large an error or a drift is sure to be caught. |
-| `exclude(id)`, `restore(id)` | Take a sensor out of use, or put one back with no evidence against it. |
+| `exclude(id)`, `restore(id)` | Take a sensor out of use, or put one back with no evidence or strikes against it. |
 
 ## How it works
 Any four sensors give a parity equation: a weighted sum of their readings in which the motion cancels exactly. An equation breaks when one batch, or a run of them, is further from zero than the declared limits allow. The suspects are the sensors that are in every broken equation. One is removed once it's the only suspect, and no longer agrees with any three others that span all three axes.
@@ -67,7 +69,7 @@ A fault that no one sensor explains removes nobody, and its evidence can't remov
 
 Two faults that look like one in a third sensor can't be told from it, and can get that good sensor removed. With five sensors in use, two faults can give exactly those readings, from the start or after they've been reported, and the motion is then `checked` but wrong. Two slow drifts needn't match so closely, and about two times in three cost a good sensor. So can a drift that starts before an earlier one's evidence has faded. Waiting for more evidence would spare some of those sensors, but would identify every lone drift later, so the monitor doesn't. With six sensors, three faults can look like two in the same way, and then a degraded motion can be far off.
 
-On a server's Xeon, a check takes about 0.25 µs for six sensors and 1.1 µs for eight, with or without faults. It can take twice that while a fault's evidence is fading, three times if no one sensor explained the fault, and up to four if a large error came in a batch with a gap. Setup takes 0.2 ms and 1.5 ms, or about twice that if the noises are all large and different. bench/main.stet measures these.
+On a server's Xeon, a check takes about 0.25 µs for six sensors and 1.1 µs for eight, with or without faults. It can take twice that while a fault's evidence is fading, three times if no one sensor explained the fault, and up to four if a large error came in a batch with a gap. A tolerance adds about 70% of an ordinary check. Setup takes 0.2 ms and 1.5 ms, or about twice that if the noises are all large and different. bench/main.stet measures these.
 
 ## Lost readings
 A batch has a gap if a sensor in use is `missing` from it. Any number can be, and the next batch uses them again. Marking a removed or excluded sensor changes nothing.
@@ -78,33 +80,65 @@ Evidence survives a gap, but a gap costs a drift time. The lost errors might hav
 
 An error beyond the noise in a batch with a gap may be several faults that the lost readings would have told apart. It's reported like any other, but toward a removal, all of that batch's readings count as lost. If the fault goes on, full batches identify it. The evidence from before that batch is kept, unless no one sensor explains the fault among those that were read. A fault that shows only in readings that were lost is never seen.
 
+## Riding out glitches
+By default, one spike costs a sensor for good, and one bad batch in two sensors can withhold the motion until its evidence fades. With a tolerance, the monitor acts on a jump only if it lasts or keeps coming back.
+
+```stet
+var monitor = Monitor.new(sensors, tolerance: parity.Tolerance { strikes: 3, calm: 100 })
+```
+
+Each number can be up to 4,294,967,295, and `calm` is at least 1. With 0 strikes, it's the same as having no tolerance.
+
+A glitch is a batch in which an equation among the sensors that were read is beyond its noise limit. Its own suspects are those that it would get with no earlier evidence, counting one that it would have removed. If each of them holds fewer than `strikes`, it's ridden out, and each gets a strike:
+- Its report is that of the batch alone, so a sensor that's only suspected of drifting is `healthy` in it. It removes nobody: a sensor that would have been removed is a suspect, and is left out of the motion. It calls no failure identifiable.
+- For the evidence, all of its readings count as lost. It adds nothing, and what was there survives, even if no one sensor explains the glitch.
+
+Any other glitch is judged with all of the evidence, as it would be with no tolerance, and gives nobody a strike.
+
+A sensor loses one strike each time that it has been `healthy` in `calm` reports. That count starts again whenever it's a suspect, and pauses while it's missing or out of use. Restoring a removed or excluded sensor clears its strikes and its count.
+
+**Choosing the numbers.**
+- Make `strikes` at least the longest burst that you want to survive, in batches, and add one or two for bursts that come close together.
+- Make `calm` much shorter than the usual time between one sensor's glitches. If single glitches come at random, one in every T batches, about (`calm` / T)^`strikes` of them aren't ridden out. For 3 and 100, with six sensors that share a glitch in every 1,500 batches, T is 9,000, and that's about one in 700,000. Count every glitch that a sensor is suspected of: with four in use, that's all of them.
+- Within that, make `calm` long. A sensor whose spikes are more than `calm` batches apart keeps being forgiven, so with a `calm` of 1, one that's wrong in every other batch is never removed.
+
+**What they cost.**
+- A later removal. A sensor that jumps for good is removed up to `strikes` batches later. Meanwhile the motion is `degraded`, and no further failure is called identifiable.
+- A drift that frequent glitches can hide. Each glitch that's ridden out costs a drift as much as a gap, whichever sensor it's in, and nothing in it counts against the drift. In the example, with 3 and 100, a drift of 25 is removed at batch 2,142 if another sensor glitches in every 400 batches, and at 2,584 if one does in every 101. If the other five take turns to glitch in every 22, it's suspected but never removed. A `calm` of 20 lets them do so in every 9, and then it isn't even reported. A longer `calm` limits this, since in the long run a sensor can have only one glitch ridden out for each `calm` reports.
+
 ## What's proved
-A good sensor is one that has kept within its limits since it last came into use, in its lost readings too. These hold for any motion and any length of run, with any lost readings and any calls of `exclude` and `restore` along the way, except where they say otherwise. Those that speak of a sensor's errors are in proved.stet, and are for true motions in steps of 2⁻²⁰ counts.
+A good sensor is one that has kept within its limits since it last came into use, in its lost readings too. These hold for any motion, any tolerance and any length of run, with any lost readings and any calls of `exclude` and `restore` along the way, except where they say otherwise. Those that speak of a sensor's errors are in proved.stet, and are for true motions in steps of 2⁻²⁰ counts.
+
+In what's said of earlier batches, a glitch that was ridden out counts as a batch whose readings were all lost. So it's a gap, and isn't "the last report" or a fault that no one sensor explains. Any number of sensors can be wrong in it and still count as good afterward, so long as other readings in its place would have kept them good.
 
 **Good sensors are safe.**
 - While all the sensors in use are good, none is removed or suspected.
 - A good sensor is never removed if just one other in use is faulty. Nor is it if the good ones would span all three axes without any one of them, however many others are faulty. For six sensors of which any three span them, that covers any two faults.
-- After a batch whose fault no one sensor explains, going by the sensors that were read, that protection only needs them to keep within their limits from then on, whatever came before. So if all those in use do, nobody is removed.
+- After a batch whose fault no one sensor explains, going by the sensors that were read, and which isn't ridden out, that protection only needs them to keep within their limits from then on, whatever came before. So if all those in use do, nobody is removed.
 - If two sensors are each in every broken equation, both are suspects and nobody is removed.
-- A batch with a gap removes nobody.
-- Nor does such a batch cost a sensor its protection from removal later, if it shows an error beyond the noise. Any number of sensors can be wrong in it, so long as other readings in its place would have kept them good. This is for a run from setup in which nothing is excluded or restored.
+- A batch with a gap removes nobody, and nor does a glitch that's ridden out.
+- Nor does a batch with a gap cost a sensor its protection from removal later, if it shows an error beyond the noise. Any number of sensors can be wrong in it, so long as other readings in its place would have kept them good. This is for a run from setup in which nothing is excluded or restored.
 
 **Faults are caught in full batches.** A sensor's outlook is at least `detectable` if the others in use span all three axes, and is `identifiable` if they would without any one of them. If those others are good, then:
-- An error of the outlook's size gets an identifiable sensor removed in the batch that has it, and a detectable one suspected or removed.
-- So does a drift, in each batch at which its total is more than the sensors' biases and wander could hide, if every stretch of it that ends there averages at least the outlook's size. It counts from no earlier than the last gap, the last restoration of a sensor in use, or the last fault that no one sensor explained.
-- However uneven a drift is, an identifiable sensor is removed by the time that k of its errors in a row add up to `k * drift` and an allowance. The allowance is to the sensors' `wander` what the outlook's `error` is to their `noise`. In the example, a drift is 19 counts and the allowance is 47,361. This is for a drift during which there's no gap, and nothing is excluded or restored.
+- An error of the outlook's size gets an identifiable sensor removed in the batch that has it, or suspected if it has room for a strike. It gets a detectable one suspected or removed.
+- A drift gets an identifiable sensor removed, and a detectable one suspected or removed, in each batch that isn't ridden out and at which its total is more than the sensors' biases and wander could hide, if every stretch of it that ends there averages at least the outlook's size. It counts from no earlier than the last gap, the last restoration of a sensor in use, or the last fault that no one sensor explained.
+- However uneven a drift is, an identifiable sensor is removed by the time that k of its errors in a row add up to `k * drift` and an allowance. The allowance is to the sensors' `wander` what the outlook's `error` is to their `noise`. In the example, a drift is 19 counts and the allowance is 47,361. This is for a drift during which there's no gap, no glitch is ridden out, and nothing is excluded or restored.
 
 After a fault that no one sensor explains, the others only have to be good from then on, once its evidence is gone. Until then, the first two hold for a batch if the report before it called that sensor identifiable. A drift that isn't identified by then may have to wait, even for good.
 
-If the last report called a sensor identifiable, an error of its outlook's size in a full batch gets it removed, whatever faults were reported before. The others only have to have been good since the last report that had suspects.
+If the last report called a sensor identifiable, an error of its outlook's size in a full batch gets it removed, or suspected if it has room for a strike, whatever faults were reported before. The others only have to have been good since the last report that had suspects. If such errors go on in full batches, it's removed in the one after it runs out of room, so within `strikes` + 1. Every motion from the first of them is that of all the others, if they span all three axes.
 
-A drift of the second kind is also reported for as long as it lasts with no gap, whatever else has failed or is fading, if it's as large as the outlook would be with just the sensors that stay within their limits meanwhile. No check clears the evidence that decides whether a fault is reported, and a gap takes no more from it than a batch within the noise could. A broken equation among the sensors that were read always gives a suspect or a new removal.
+A drift of the second kind is also reported for as long as it lasts with no gap and no glitch ridden out, whatever else has failed or is fading, if it's as large as the outlook would be with just the sensors that stay within their limits meanwhile. No check clears the evidence that decides whether a fault is reported, and a gap takes no more from it than a batch within the noise could. A broken equation among the sensors that were read always gives a suspect or a new removal.
+
+**A glitch that's ridden out leaves no mark but on the strikes and their counts.**
+- Glitches are ridden out, and strikes are given, forgiven and cleared, by just the rules above. No sensor holds more than `strikes`.
+- Afterward the monitor has the same sensors in use, and the same evidence for them, as if that whole batch had been lost. Two such monitors give the same report for any batch that both ride out or neither does, and stay alike.
 
 **The motion comes from sensors that span all three axes.**
 - Every motion, even a degraded one, is worked out from a set of sensors in use that were read and span them, and no other sensor has any weight in it. It leaves the suspects out if the rest span them.
 - However many sensors are faulty, the batch is within the noise limit of every equation among that set, or would be without one sensor that still agrees with three of the others. Sensors that agree can still all be wrong.
 - There's always a motion if the healthy sensors span them. It's `degraded` only if there are suspects, and `checked` only if each sensor in use that was read could have a failure detected.
-- What a missing, excluded or removed sensor reads changes nothing in a report, or in the evidence for the sensors in use.
+- What a missing, excluded or removed sensor reads changes nothing in a report, in the strikes, or in the evidence for the sensors in use.
 
 **A check is bounded.** Given one reading for each sensor, and a `missing` set that has only the monitor's sensors, `check` never panics, overflows or allocates, and always ends. Its only long loops are over the equations, of which there are at most 70. Given a sensor's number, `outlook` never panics or overflows either.
 
@@ -112,7 +146,7 @@ A drift of the second kind is also reported for as long as it lasts with no gap,
 - The motion's value, which is compared with a weighted fit in floating point, and with an exact one for any noises. That includes the fallback to equal weights.
 - The volume of three directions, which decides whether they span all three axes.
 - That an outlook's sizes are no larger than they need be, and that an uneven drift is caught if it's only detectable, or averages exactly the outlook's size.
-- That a drift is still caught across gaps, and how much later.
+- That a drift is still caught across gaps and glitches that are ridden out, and how much later.
 - That the evidence of a passing fault fades, and how soon the suspects clear.
 - That other lasting faults stay reported, such as two drifts that are smaller than the outlook's size.
 - That some motion fits the readings if no equation is beyond its noise limit, and that being in every broken equation is the same as explaining the readings. Without drift limits, reports are compared with a model that uses no parity equations. With them, they're compared with one that keeps every reading in place of evidence.
