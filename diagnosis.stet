@@ -12,11 +12,11 @@ pub data Findings {
 pub type Diagnosis =
   | consistent
   | culprit(SensorSet)         // Just this one sensor is to blame.
-  | spared(SensorSet)          // The same, but lost readings keep it from being removed.
+  | spared(SensorSet)          // The same, but lost readings or a tolerance keep it in use.
   | unresolved(SensorSet)      // A fault in any one of these would explain the readings.
   | several_faults(SensorSet)  // No one sensor explains the readings, and these are suspected.
 
-pub fn Diagnosis.named(self) -> SensorSet {
+pub spec fn Diagnosis.named(self) -> SensorSet {
   match self {
     :consistent => SensorSet {}
     :culprit(named) | :spared(named) | :unresolved(named) | :several_faults(named) => named

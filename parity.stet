@@ -579,13 +579,13 @@ fn Monitor.tolerated_glitch(self, batch: Batch, missing: SensorSet) -> Diagnosis
     alone.overall().lone_sensors(batch, max_sensors),
   )
   diagnosis: Diagnosis = match findings.diagnosis() {
-    :consistent => return none
-    :culprit(culprit) | :spared(culprit) => :spared(culprit)
-    :unresolved(suspects) => :unresolved(suspects)
+    :culprit(culprit) => :spared(culprit)
     :several_faults(suspects) =>
       :several_faults(widen(@equations, present, suspects, findings.implicated, batch))
+    other => other
   }
 
+  :spared(own) | :unresolved(own) | :several_faults(own) = diagnosis else return none
   prove every id: SensorId {
     diagnosis.named().has(id) == is_named(alone.overall(), alone.lately(), id, batch)
   }
@@ -595,7 +595,7 @@ fn Monitor.tolerated_glitch(self, batch: Batch, missing: SensorSet) -> Diagnosis
     unresolved_fault_is_small(alone, batch, named)
   }
 
-  if @tally.has_room_for(diagnosis.named()) { diagnosis } else { none }
+  if @tally.has_room_for(own) { diagnosis } else { none }
 }
 
 // Diagnoses the batch, but spares a culprit that lost readings might have cleared. They could have
