@@ -201,6 +201,9 @@ inline fn Flight.check(edit self) -> Report {
     if not is_unexplained {
       floor = max(@blame_since, @full_since)
       stays_at_least_replay(before.lately(), @monitor.lately(), @history, @since, floor, @time)
+
+      // A full batch is never doubtful, so the firm evidence counts it too.
+      prove before.uncounted(batch, ignored) == missing
       stays_at_least_replay(before.firmly(), @monitor.firmly(), @history, @since, floor, @time)
     }
   }

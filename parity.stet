@@ -414,8 +414,9 @@ pub fn Monitor.check(edit self, readings: [i32], missing: SensorSet = SensorSet 
     :spared(sensors) | :unresolved(sensors) | :several_faults(sensors) => suspects = sensors
   }
 
-  // Only a sensor that's in use and was read can be a suspect.
   present = @present(missing)
+
+  // Only a sensor that's in use and was read can be a suspect.
   prove present.has_all(suspects)
   proof sets_are_equal(present.difference(suspects).union(suspects), present)
   proof only_sensors_are_in_use(self)
@@ -423,10 +424,6 @@ pub fn Monitor.check(edit self, readings: [i32], missing: SensorSet = SensorSet 
   proof sets_are_equal(@removed, (old @removed).union((old @in_use).difference(@in_use)))
   healthy = present.difference(suspects)
   @tally.record(healthy, suspects, rode_out)
-  prove if diagnosis is :unresolved(named) and @without(missing).are_identifiable(named) {
-    nearly_agree(@equations, present, batch)
-  }
-
   prove @plans[@in_use.bits].has_outlooks(@sensors.size, @equations, @in_use)
   Report {
     motion: @motion(diagnosis, batch, missing),
@@ -586,10 +583,6 @@ fn Monitor.tolerated_glitch(self, batch: Batch, missing: SensorSet) -> Diagnosis
   }
 
   :spared(own) | :unresolved(own) | :several_faults(own) = diagnosis else return none
-  prove every id: SensorId {
-    diagnosis.named().has(id) == is_named(alone.overall(), alone.lately(), id, batch)
-  }
-
   proof unnamed_nearly_agree(alone, batch, diagnosis.named())
   proof if diagnosis is :unresolved(named) and judged.are_identifiable(named) {
     unresolved_fault_is_small(alone, batch, named)

@@ -67,7 +67,11 @@ internal fn Flight.check_good_sensors(edit self, good: SensorSet) -> Report {
   )
   proof good_are_cleared(@monitor, @monitor.lately(), good, batch)
   proof gap_shows_no_more(@monitor, @history[@time].missing, batch)
-  @check()
+  report = @check()
+
+  // Without this step, the last claim takes a long search.
+  proof if report.removed == start.monitor.removed { sets_are_equal(@monitor.in_use, in_use) }
+  report
 }
 
 // The laws below hold of whatever an outlook promises, so this one says that it promises enough.
@@ -129,7 +133,6 @@ internal fn Flight.check_error(edit self, id: SensorId) -> Report {
     error_is_caught(self, id, outlook)
   }
 
-  proof full_batch_excludes_nobody(@monitor, @history[@time].missing)
   report = @check()
   proof identifiable_is_checked(@monitor.equations, @monitor.in_use, id)
   report
@@ -167,18 +170,12 @@ internal fn Flight.follow_jump(
   while @time < end {
     invariant start.time <= @time <= end and motions.size == @time - start.time
     invariant @monitor.strikes(id) == start.monitor.strikes(id) + motions.size
-    invariant @monitor.tally.tolerance == start.monitor.tally.tolerance
     invariant @history == start.history and @monitor.in_use == start.monitor.in_use
-    invariant @monitor.sensors == start.monitor.sensors
-      and @monitor.equations == start.monitor.equations
-    invariant @monitor.plans == start.monitor.plans
-      and @monitor.min_volume == start.monitor.min_volume
+
+    // A glitch that's ridden out doesn't undo what the last report promised.
     invariant @promised == start.promised
       and @since == start.since
       and @quiet_since == start.quiet_since
-    invariant every at, motion in motions {
-      start.monitor.is_motion_of(others, motion, pad(start.history[start.time + at].readings))
-    }
 
     prove @is_promised(id, @time + 1)
     report = @check_jump(id, size)
@@ -221,7 +218,6 @@ fn Flight.check_jump(edit self, id: SensorId, size: FaultSize) -> Report {
 
   missing = @history[@time].missing
   proof error_is_caught(self, id, :identifiable(size))
-  proof full_batch_excludes_nobody(@monitor, missing)
   report = @check()
   proof sets_are_equal(report.healthy, others)
   proof if not report.rode_out {
@@ -670,7 +666,6 @@ internal fn ride_out_or_lose(edit a: Monitor, edit b: Monitor, glitch: [i32], mi
 
   spec (was_a, was_b, batch) = (a, b, pad(glitch))
   all = SensorSet.first(glitch.size)
-  proof only_sensors_are_in_use(b)
   proof lost_batch_shows_nothing(b, batch, all)
   _ = a.check(glitch, missing)
   _ = b.check(glitch, all)

@@ -50,7 +50,6 @@ proof fn batch_alone_shows_no_more(monitor: Monitor, batch: Batch) {
   }
 
   only_contradictions_break(monitor, batch)
-  contradictions_break(monitor.overall(), monitor.in_use, batch)
 }
 
 proof fn lost_batch_shows_nothing(monitor: Monitor, batch: Batch, missing: SensorSet) {
@@ -125,7 +124,6 @@ proof fn error_is_caught(flight: Flight, id: SensorId, outlook: Outlook) {
 
   only_fault_explains(flight, id)
   only_contradictions_break(monitor, batch)
-  batch_alone_shows_no_more(monitor, batch)
   full_batch_excludes_nobody(monitor, flight.history[flight.time].missing)
   if outlook is :identifiable(size) | :detectable(size) {
     error_breaks_equations(flight, id, size.error)

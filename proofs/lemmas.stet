@@ -53,10 +53,6 @@ proof fn gap_shows_no_more(monitor: Monitor, missing: SensorSet, batch: Batch) {
   claim if monitor.overall().holds_among(monitor.in_use, batch) {
     not judged.overall().sees_fault(batch)
   }
-
-  prove every at in 0..monitor.equations.size {
-    if judged.overall().breaks(at, batch) { monitor.overall().breaks(at, batch) }
-  }
 }
 
 proof fn diagnosis_fits(ledger: Ledger, batch: Batch, findings: Findings) {
