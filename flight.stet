@@ -201,11 +201,15 @@ inline fn Flight.check(edit self) -> Report {
     if not is_unexplained {
       floor = max(@blame_since, @full_since)
       stays_at_least_replay(before.lately(), @monitor.lately(), @history, @since, floor, @time)
-
-      // A full batch is never doubtful, so the firm evidence counts it too.
-      prove before.uncounted(batch, ignored) == missing
       stays_at_least_replay(before.firmly(), @monitor.firmly(), @history, @since, floor, @time)
     }
+  }
+
+  // Otherwise the replay starts again. Without these steps, that takes a long search.
+  proof {
+    empty_replay_is_counted(@monitor.overall(), @history, @since, @time + 1)
+    empty_replay_is_counted(@monitor.lately(), @history, @since, @time + 1)
+    empty_replay_is_counted(@monitor.firmly(), @history, @since, @time + 1)
   }
 
   @time += 1

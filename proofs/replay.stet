@@ -173,6 +173,11 @@ proof fn stays_at_least_replay(
   claim after.is_at_least_replay(history, since, floor, time + 1)
 }
 
+proof fn empty_replay_is_counted(ledger: Ledger, history: [Sample], since: Since, time: Int) {
+  require ledger.evidence.size == ledger.equations.size
+  claim ledger.is_at_least_replay(history, since, time, time)
+}
+
 // Whether the second ledger is the first, with this sensor restored.
 spec fn Ledger.restarts(self, id: SensorId, after: Ledger) -> Bool {
   after.equations == @equations
