@@ -1,21 +1,23 @@
 # Notes
 
 ## Open questions about the spec
-None.
+Is it acceptable that narrowing a `wander` costs evidence? The ticket for changing limits says that the evidence is kept and judged by the new limits. But it also lets a run that spans the change use the wider `wander`, so that would remove good sensors, against rules 1, 2, 7 and 8. The rules win: narrowing a `wander` takes as much off the evidence as off its limit. Every narrowing does so, even if the same run has been through an earlier one, or no batch came under the wider `wander`. To take less, a check would have to keep each stretch's evidence apart.
 
 ## Rules that must always hold
-1. While every sensor stays within its declared limits, none is removed or suspected, whatever the craft does and whichever readings are lost. The limits cover the lost readings too.
+1. While every sensor stays within its declared limits, none is removed or suspected, whatever the craft does and whichever readings are lost. The limits cover the lost readings too. Each batch has the limits that were in force for it, and the errors of a run that spans a change may add up to each batch's own `bias`, plus the largest `wander` among them. Having no drift limit counts as a `bias` equal to the `noise`, and a `wander` of 0.
 2. A good sensor isn't removed for another's fault. That holds if only one sensor in use is at fault, and for any number of faults if the good sensors would span all three axes without any one of them.
 3. When two sensors explain a fault equally well, neither is singled out.
 4. The motion comes from sensors that were read and span all three axes, or else it's marked unavailable. A removed sensor or a missing reading has no effect on it. The sensors that it comes from agree, but for a fault in one that's too small to identify.
-5. A failure that's reported as identifiable is identified in a run of full batches, if it's as large as the report says and the other sensors have kept within their limits since the last report that had suspects. Identifying a drift may wait, even for good, on an old fault's evidence, so long as the drift is reported.
+5. A failure that's reported as identifiable is identified in a run of full batches, if it's as large as the report says and the other sensors have kept within their limits since the last report that had suspects. Identifying a drift may wait, even for good, on an old fault's evidence, so long as the drift is reported. This promise and rule 11's start afresh at a change of limits.
 6. Checking a batch takes bounded time, allocates nothing and can't overflow, whatever the readings are.
 7. After a fault that no one sensor explains, readings within the limits never get a sensor removed.
 8. If only one sensor is faulty after such a fault, no other is removed.
 9. Lost readings never weaken rules 2, 3, 7 and 8.
 10. A glitch that's ridden out leaves no mark but on the strikes and their counts. Those aside, the monitor goes on as if that whole batch had been lost, and it counts as such a batch for rules 5, 7 and 8.
 11. A lasting jump can't hide. Say that a report calls a sensor identifiable, and in the full batches that follow it's off by at least its outlook's error, while the others are as good as rule 5 asks. It's left out of the motion from the first of them, and is removed within `strikes` + 1.
-12. A tolerance never weakens the rules that keep a good sensor from being removed.
+12. A tolerance never weakens the rules that keep a good sensor from being removed. Nor does a change of limits.
+13. A refused change of limits, or one to the limits that the sensor already has, changes no later answer.
+14. A monitor whose limits are changed before its first batch answers just as one that was set up with them.
 
 ## Other rules
 - One large error is enough to remove a sensor, unless it's ridden out, and the sensor stays out until it's restored. A suspect is cleared as soon as the evidence fades.
@@ -32,6 +34,8 @@ None.
 - A glitch is ridden out if each of its own suspects holds fewer than the tolerance's `strikes`, and each then gets one. Its report is that of the batch alone, but it removes nobody and calls no failure identifiable. Any other glitch is judged with all of the evidence, and gives nobody a strike.
 - The report of a glitch that's ridden out doesn't count as "the last report with suspects" in any rule here.
 - A sensor loses one strike each time that it has been `healthy` in `calm` reports. That count starts again then, and at any report in which it's a suspect. It pauses while the sensor is missing or out of use. Putting a removed or excluded sensor back in use clears its strikes and its count.
+- A sensor's new limits apply at once to checks, outlooks and the fit's weights. Its direction, every status, the strikes and their counts stay as they are, so a removed or excluded sensor takes new limits and stays out.
+- A change of limits keeps the evidence, which is then judged by the new limits. But if it narrows a `wander`, each equation's evidence falls by as much as its limit does, to no less than 0. The new cap applies from the next batch that adds to it.
 - The fit weights each reading by one over the square of its sensor's noise, where 0 counts as 1, and is rounded to the nearest count.
-- Setup refuses more than eight sensors, sensors that don't span all three axes, and a sensor whose `bias + wander` is less than its `noise`.
+- Setup refuses more than eight sensors, sensors that don't span all three axes, and a sensor whose `bias + wander` is less than its `noise`. A change to such limits is refused with the same error.
 - A batch of the wrong size, a `calm` of 0, or a sensor's number that's out of range, even among the missing, is the caller's bug and panics.
