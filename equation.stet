@@ -23,9 +23,9 @@ pub data Equation {
 
   // The sensors' limits, each times the size of its weight. The residuals of good sensors stay
   // within these as their errors stay within their own.
-  noise_limit: Limit,
-  bias_limit: Limit,
-  wander_limit: Limit,
+  noise_limit: Limit = 0,
+  bias_limit: Limit = 0,
+  wander_limit: Limit = 0,
 }
 
 // The number of ways to choose four of `max_sensors`.
@@ -88,10 +88,20 @@ fn Equation.new(sensors: [Sensor], ids: Group, min_volume: MinVolume) -> Equatio
   ]
 
   var involved = SensorSet {}, exposed = SensorSet {}
-  var noise_limit: i128 = 0, bias_limit: i128 = 0, wander_limit: i128 = 0
   for term in terms {
     if term.weight != 0 { involved = involved.union(SensorSet.only(term.sensor)) }
     if is_solid(term.weight, min_volume) { exposed = exposed.union(SensorSet.only(term.sensor)) }
+  }
+
+  Equation { terms, involved, exposed }.with_limits(sensors)
+}
+
+// The same sum of readings, with the limits that these sensors give it.
+pub fn Equation.with_limits(self, sensors: [Sensor]) -> Equation {
+  require every term in @terms { term.sensor < sensors.size }
+
+  var noise_limit: i128 = 0, bias_limit: i128 = 0, wander_limit: i128 = 0
+  for term in @terms {
     size = i128(term.weight.abs())
     sensor = sensors[term.sensor]
     noise_limit += size * sensor.noise
@@ -99,7 +109,7 @@ fn Equation.new(sensors: [Sensor], ids: Group, min_volume: MinVolume) -> Equatio
     wander_limit += size * sensor.drift_limit().wander
   }
 
-  Equation { terms, involved, exposed, noise_limit, bias_limit, wander_limit }
+  Equation { ..self, noise_limit, bias_limit, wander_limit }
 }
 
 pub fn pad(readings: [i32]) -> Batch {

@@ -27,7 +27,7 @@ import ./outlook {
   breaks_all, drift_breaks, error_breaks, is_checked, is_identifiable, is_told_from,
   is_true_outlook, outlook_for, outweighs,
 }
-import ./plan { Plan }
+import ./plan { Plan, plan_subsets }
 import ./sensor
 import ./sensor_set
 import ./strikes { Standing, Tally, no_tolerance }
@@ -202,8 +202,7 @@ pub fn Monitor.new(
 
   // Such a sensor could be removed for a single reading that's within its noise limit.
   for id, declared in sensors {
-    drift = declared.drift_limit()
-    if drift.bias + drift.wander < declared.noise { fail :drift_limit_too_tight(id) }
+    if declared.is_too_tight() { fail :drift_limit_too_tight(id) }
   }
 
   equations = derive_equations(sensors, min_volume)
@@ -213,10 +212,7 @@ pub fn Monitor.new(
     noise_is_within_drift(equation, sensors)
   }
 
-  plans = List.filled_by(1 << sensors.size, bits => {
-    Plan.new(sensors, equations, SensorSet { bits: u8(bits) }, min_volume)
-  })
-
+  plans = plan_subsets(sensors, equations, min_volume)
   Monitor {
     sensors,
     min_volume,

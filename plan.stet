@@ -12,7 +12,17 @@ pub data Plan {
   unchecked: SensorSet,
 }
 
-pub fn Plan.new(
+// Returns a plan for each subset of the sensors, at the index of its bits.
+pub fn plan_subsets(sensors: [Sensor], equations: [Equation], min_volume: MinVolume) -> List<Plan> {
+  require sensors.size <= max_sensors
+  proved require every equation in equations { equation.is_well_formed() }
+
+  List.filled_by(1 << sensors.size, bits => {
+    Plan.new(sensors, equations, SensorSet { bits: u8(bits) }, min_volume)
+  })
+}
+
+fn Plan.new(
   sensors: [Sensor],
   equations: [Equation],
   in_use: SensorSet,

@@ -27,6 +27,9 @@ pub type Wander = Int where 0 <= it <= 1 << 56
 
 pub fn Sensor.drift_limit(self) -> DriftLimit { @drift else DriftLimit { bias: @noise, wander: 0 } }
 
+// Whether one reading could be within the noise, and yet beyond the drift limit.
+pub fn Sensor.is_too_tight(self) -> Bool { @drift_limit().bias + @drift_limit().wander < @noise }
+
 // Three directions at right angles enclose `unit_volume`, and three in a plane enclose nothing.
 pub const unit_volume = one * one * one
 pub type Volume = Int where -6 * unit_volume <= it <= 6 * unit_volume
