@@ -66,6 +66,27 @@ pub fn Evidence.set_back(edit self, equation: Equation) {
   self = Evidence { rise: at_least_zero(@rise - most), fall: at_least_zero(@fall - most) }
 }
 
+// Whether this evidence is all of the earlier evidence, but for what the wander limit has lost.
+pub spec fn Evidence.is_carried_from(
+  self,
+  earlier: Evidence,
+  was: Equation,
+  now: Equation,
+) -> Bool {
+  if now.wander_limit >= was.wander_limit { return self == earlier }
+  @rise == max(earlier.rise - was.wander_limit + now.wander_limit, 0)
+    and @fall == max(earlier.fall - was.wander_limit + now.wander_limit, 0)
+}
+
+// Allows for a change in the equation's limits. A run that has begun may still use a wander that's
+// now narrower, so each side keeps the room that it had below the limit.
+pub fn Evidence.carried_over(self, was: Equation, now: Equation) -> Evidence {
+  claim result.is_carried_from(self, was, now)
+
+  narrowing = at_least_zero(was.wander_limit - now.wander_limit)
+  Evidence { rise: at_least_zero(@rise - narrowing), fall: at_least_zero(@fall - narrowing) }
+}
+
 // Whether one more residual could break the equation without being beyond the noise.
 pub fn Evidence.is_near_limit(self, equation: Equation) -> Bool {
   max(@rise, @fall) + equation.noise_limit - equation.bias_limit > equation.wander_limit

@@ -2,7 +2,7 @@
 // rebuilds the motion from the rest.
 //
 // Make a Monitor from each sensor's direction and limits, and give it each batch of readings. All
-// of its arithmetic is on integers, and only `Monitor.new` allocates.
+// of its arithmetic is on integers, and only `Monitor.new` and `Monitor.set_limits` allocate.
 
 pub module
 
@@ -526,6 +526,38 @@ pub fn Monitor.restore(edit self, id: SensorId) {
     @firm[at] = Evidence {}
     @fresh[at] = Evidence {}
   }
+}
+
+// Gives a sensor new limits, which cover its readings from the next batch on. Every status and
+// strike stays as it is. So does the evidence, but for as much of it as a narrower wander takes off
+// its limit. This takes about as long as setup, and refuses the limits that setup would.
+pub fn Monitor.set_limits(edit self, id: SensorId, noise: u32, drift: DriftLimit?)
+    fails SetupError {
+  require id < @sensor_count()
+
+  var sensors = copy @sensors
+  sensors[id] = Sensor { ..sensors[id], noise, drift }
+  if sensors[id].is_too_tight() { fail :drift_limit_too_tight(id) }
+  if sensors == @sensors { return }
+
+  equations = @equations.map(equation => equation.with_limits(sensors))
+  self = Monitor {
+    ..self,
+    sensors,
+    equations,
+    plans: plan_subsets(sensors, equations, @min_volume),
+    evidence: carry_over(@evidence, @equations, equations),
+    recent: carry_over(@recent, @equations, equations),
+    firm: carry_over(@firm, @equations, equations),
+    fresh: carry_over(@fresh, @equations, equations),
+  }
+}
+
+// The evidence of each equation, once its limits have changed.
+fn carry_over(evidence: [Evidence], was: [Equation], now: [Equation]) -> List<Evidence> {
+  require was.size == evidence.size, now.size == evidence.size
+
+  List.filled_by(evidence.size, at => evidence[at].carried_over(was[at], now[at]))
 }
 
 // The sensors in use that have a reading.

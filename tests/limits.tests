@@ -1,0 +1,127 @@
+// Limits that change in flight, with the sensors of README.md's example.
+import parity { DriftLimit, FaultSize, Monitor, Report, Tolerance, Wander }
+import ./gaps { correct, with_errors }
+import ./glitch { ever_removed, is_all_clear, monitor_of, repeat, sensors_of }
+
+fn give(edit monitor: Monitor, id: Int, noise: u32, bias: u32, wander: Wander) {
+  monitor.set_limits(id, noise, DriftLimit { bias, wander })
+}
+
+fn give_all(edit monitor: Monitor, noise: u32, bias: u32, wander: Wander) {
+  for id in 0..6 { give(edit monitor, id, noise, bias, wander) }
+}
+
+fn are_all_clear(reports: [Report]) -> Bool { reports.all(report => is_all_clear(report, 6)) }
+
+// The same, for readings whose errors are large enough to move the motion.
+fn are_all_healthy(reports: [Report]) -> Bool {
+  reports.all(report => {
+    report.healthy.count() == 6
+      and report.identifiable.count() == 6
+      and report.motion is :checked(_)
+  })
+}
+
+// The number of the first report, counting from 1, that has a removed sensor.
+fn first_removal(reports: [Report]) -> Int? {
+  1 + try reports.find_where(report => not report.removed.is_empty())
+}
+
+test "a slew under wide limits costs no sensor, and the narrow ones are as sharp afterward" {
+  var monitor = monitor_of(6)
+  give_all(edit monitor, 250, 202, 5000)
+  expect monitor.outlook(2) == :identifiable(FaultSize { error: 2369, drift: 1914 })
+  expect are_all_healthy(repeat(edit monitor, with_errors([(2, 200)]), 2000))
+
+  give_all(edit monitor, 50, 2, 5000)
+  expect monitor.outlook(2) == :identifiable(FaultSize { error: 474, drift: 19 })
+  expect are_all_clear(repeat(edit monitor, correct, 100))
+  expect monitor.check(with_errors([(2, 500)])).removed.list() == [2]
+
+  var unchanged = monitor_of(6)
+  expect first_removal(repeat(edit unchanged, with_errors([(2, 200)]), 200)) == 140
+}
+
+test "the fit's weights go by the new noise at once" {
+  var monitor = monitor_of(6)
+  give(edit monitor, 5, 10_000, 2, 10_000)
+  expect is_all_clear(monitor.check([8507, 8507, 0, 0, 5257, 3743]), 6)
+}
+
+test "a drift that's building isn't forgotten" {
+  var monitor = monitor_of(6)
+  drifting = with_errors([(2, 25)])
+  before = repeat(edit monitor, drifting, 1000)
+  give_all(edit monitor, 80, 2, 5000)
+  after = repeat(edit monitor, drifting, 1100)
+  expect after[0].suspects.list() == [2]
+  expect first_removal(before + after) == 2031 and ever_removed(after) == [2]
+}
+
+test "the evidence is judged by a wider wander" {
+  var monitor = monitor_of(6)
+  drifting = with_errors([(2, 25)])
+  expect repeat(edit monitor, drifting, 1500)[1499].suspects.list() == [2]
+  give(edit monitor, 2, 50, 2, 50_000)
+  after = repeat(edit monitor, drifting, 2000)
+  expect are_all_healthy(after[..1])
+  expect after.find_where(report => not report.suspects.is_empty()) == 3195 - 1501
+}
+
+test "narrower limits catch a smaller error" {
+  var monitor = monitor_of(6)
+  give_all(edit monitor, 10, 2, 5000)
+  expect monitor.outlook(2) == :identifiable(FaultSize { error: 95, drift: 19 })
+  expect monitor.check(with_errors([(2, 100)])).removed.list() == [2]
+}
+
+test "limits that setup would refuse are refused, and the old ones stay" {
+  var monitor = monitor_of(6)
+  expect give(edit monitor, 2, 6000, 2, 5000) fails :drift_limit_too_tight(2)
+  expect monitor.outlook(2) == :identifiable(FaultSize { error: 474, drift: 19 })
+  expect monitor.check(with_errors([(2, 3000)])).removed.list() == [2]
+
+  expect give(edit monitor, 4, 5003, 2, 5000) fails :drift_limit_too_tight(4)
+  expect give(edit monitor, 4, 5002, 2, 5000) succeeds
+}
+
+test "a removed sensor takes new limits, and stays out" {
+  var monitor = monitor_of(6)
+  jumped = with_errors([(2, 3000)])
+  expect monitor.check(jumped).removed.list() == [2]
+  give(edit monitor, 2, 4000, 4000, 5000)
+  expect monitor.check(jumped).removed.list() == [2]
+  monitor.restore(2)
+  expect are_all_clear(repeat(edit monitor, jumped, 98))
+}
+
+test "a strike is forgiven just when it would have been" {
+  var monitor = Monitor.new(sensors_of(6), tolerance: Tolerance { strikes: 3, calm: 100 })
+  expect monitor.check(with_errors([(2, 3000)])).rode_out
+  _ = repeat(edit monitor, correct, 50)
+  give(edit monitor, 2, 60, 2, 5000)
+  _ = repeat(edit monitor, correct, 49)
+  expect monitor.strikes(2) == 1
+  _ = monitor.check(correct)
+  expect monitor.strikes(2) == 0
+}
+
+test "a sensor that used a wide wander isn't blamed for it under a narrow one, or under none" {
+  var monitor = monitor_of(6)
+  give(edit monitor, 2, 50, 2, 500_000)
+  leaning = with_errors([(2, each(50, -50))])
+  expect are_all_healthy(repeat(edit monitor, leaning, 10_000))
+
+  // It can use all of the new wander too, since the whole run is within the old one.
+  monitor.set_limits(2, 50, each(DriftLimit { bias: 2, wander: 5000 }, none))
+  expect are_all_healthy(repeat(edit monitor, leaning, 104))
+  expect are_all_clear(repeat(edit monitor, correct, 100))
+}
+
+test "a narrower wander doesn't delay a drift whose evidence is more than the difference" {
+  var monitor = monitor_of(6)
+  drifting = with_errors([(2, 25)])
+  before = repeat(edit monitor, drifting, 1000)
+  give_all(edit monitor, 50, 2, 4000)
+  expect first_removal(before + repeat(edit monitor, drifting, 1100)) == 2031
+}
