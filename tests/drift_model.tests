@@ -2,7 +2,7 @@
 // keeps every reading, and looks back through them for a run that good sensors couldn't give.
 import parity { DriftLimit, Sensor, SensorSet, Tolerance, one }
 import ./model { Verdict, expect_report, min_volume, slow_batch, suspects_of_several, without }
-import ./world { World, between, volume }
+import ./world { World, between, drift_of, volume }
 
 // A weighted sum of some sensors' readings in which the motion cancels.
 data Comparison {
@@ -53,17 +53,22 @@ fn compare(sensors: [Sensor], group: [Int]) -> Comparison? {
   }
 }
 
+// A change that took this much off a sensor's wander, just before a batch.
+data Narrowing { batch: Int, id: Int, amount: Int }
+
 data Model {
   sensors: List<Sensor>,
   comparisons: List<Comparison>,
   in_use: List<Int>,
   removed: List<Int> = [],
   history: List<List<i32>> = [],
-  missing: List<SensorSet> = [],  // For each batch, the readings that were lost.
-  doubtful: List<Int> = [],       // The batches that had a gap, and an error beyond the noise.
-  in_use_since: List<Int>,        // For each sensor, the batch at which it last came into use.
-  blame_since: Int = 0,           // The batch after the last fault that no one sensor explained.
-  quiet_since: Int = 0,           // The batch after the last one that had suspects.
+  missing: List<SensorSet> = [],    // For each batch, the readings that were lost.
+  limits: List<List<Sensor>> = [],  // For each batch, those that were in force.
+  narrowings: List<Narrowing> = [],
+  doubtful: List<Int> = [],  // The batches that had a gap, and an error beyond the noise.
+  in_use_since: List<Int>,   // For each sensor, the batch at which it last came into use.
+  blame_since: Int = 0,      // The batch after the last fault that no one sensor explained.
+  quiet_since: Int = 0,      // The batch after the last one that had suspects.
   tolerance: Tolerance,
   ridden_out: List<Int> = [],  // The glitches that were ridden out.
   strikes: List<Int>,
@@ -97,14 +102,21 @@ fn Model.restore(edit self, id: Int) {
   @times_healthy[id] = 0
 }
 
-fn Model.drift(self, id: Int) -> DriftLimit {
-  @sensors[id].drift else DriftLimit { bias: @sensors[id].noise, wander: 0 }
+fn Model.set_limits(edit self, id: Int, sensor: Sensor) {
+  amount = @drift(id).wander - drift_of(sensor).wander
+  if amount > 0 {
+    @narrowings.push(Narrowing { batch: @history.size, id, amount })
+  }
+
+  @sensors[id] = sensor
 }
+
+fn Model.drift(self, id: Int) -> DriftLimit { drift_of(@sensors[id]) }
 
 // The most by which a run of batches exceeds the biases, upward if the sign is 1 or downward if
 // it's -1. The run ends with the last batch, and starts no earlier than `since`. A batch
 // that lacks one of the readings, was ridden out or is to be ignored counts as far against the run
-// as the noise allows.
+// as the noise allows. So does whatever the wander was narrowed by during the run.
 fn Model.worst_run(
   self,
   comparison: Comparison,
@@ -113,20 +125,31 @@ fn Model.worst_run(
   ignored: [Int] = [],
 ) -> i128 {
   start = max(since, comparison.ids().map(id => @in_use_since[id]).max() else 0)
-  bias = comparison.most(id => @drift(id).bias)
-  noise = comparison.most(id => @sensors[id].noise)
   var excess: i128 = 0, worst: i128 = 0, ceiling = i128(1) << 120
   for from in reverse start..@history.size {
     is_lost = ignored.has(from)
       or @ridden_out.has(from)
       or comparison.weights.any(((id, _)) => @missing[from].has(id))
-    total = if is_lost { -noise } else { sign * comparison.total(id => @history[from][id]) }
-    excess += total - bias
-    worst = max(worst, min(excess, ceiling))
+    limits = @limits[from]
 
-    // Whatever came before counts for at most twice the wander.
-    ceiling = min(ceiling, excess + 2 * @wander(comparison))
-    if ceiling <= worst { break }
+    // Whatever came up to an earlier batch that was counted is worth at most twice its wander.
+    if not is_lost and from < @history.size - 1 {
+      ceiling = min(ceiling, excess + 2 * comparison.most(id => drift_of(limits[id]).wander))
+      if ceiling <= worst { break }
+    }
+
+    total = if is_lost {
+      -comparison.most(id => limits[id].noise)
+    } else {
+      sign * comparison.total(id => @history[from][id])
+    }
+
+    excess += total - comparison.most(id => drift_of(limits[id]).bias)
+    worst = max(worst, min(excess, ceiling))
+    for change in @narrowings {
+      if change.batch != from { continue }
+      excess -= comparison.most(id => if id == change.id { change.amount } else { 0 })
+    }
   }
 
   worst
@@ -195,6 +218,7 @@ fn Model.pattern(self, since: Int, ignored: [Int] = []) -> Pattern {
 fn Model.check(edit self, batch: [i32], missing: SensorSet) -> Verdict {
   @history.push(batch)
   @missing.push(missing)
+  @limits.push(@sensors)
   verdict = @ride_out(batch) else @judge(batch)
   for id in verdict.in_use {
     @times_healthy[id] = if verdict.suspects.has(id) { 0 } else { @times_healthy[id] + 1 }
@@ -270,7 +294,12 @@ fn Model.identifiable(self) -> List<Int> {
 }
 
 // About one batch in `gap_period` may lack readings.
-fn run_against_model(seed: u64, gap_period: Int? = none, is_tolerant: Bool = false) {
+fn run_against_model(
+  seed: u64,
+  gap_period: Int? = none,
+  is_tolerant: Bool = false,
+  has_changes: Bool = false,
+) {
   var world = World.new(seed)
   tolerance = if is_tolerant { world.tolerate() } else { Tolerance { strikes: 0, calm: 1 } }
   var model = Model.new(world.sensors, tolerance), offsets = List.filled(world.sensors.size, i32(0))
@@ -290,6 +319,11 @@ fn run_against_model(seed: u64, gap_period: Int? = none, is_tolerant: Bool = fal
       11..=30 => {
         world.monitor.restore(id)
         model.restore(id)
+      }
+      31..=50 if has_changes => for _ in 0..between(edit world.rng, 1, 3) {
+        changed = world.pick_sensor()
+        world.change_limits(changed)
+        model.set_limits(changed, world.sensors[changed])
       }
       else => {}
     }
@@ -317,6 +351,19 @@ test "each report is what the model concludes, whichever readings are lost" (see
 
 test "each report and strike is what the model concludes, with a tolerance" (seed: u64) {
   run_against_model(seed, gap_period: 1 + Int(seed % 20), is_tolerant: true)
+}
+
+test "each report and strike is what the model concludes, while limits change" (
+  seed: u64,
+  is_tolerant: Bool,
+) {
+  set_time_limit(120s)
+  run_against_model(
+    seed,
+    gap_period: 1 + Int(seed % 20),
+    is_tolerant: is_tolerant,
+    has_changes: true,
+  )
 }
 
 test "a small fault gives no motion if the sensors in use are in a plane" {

@@ -27,6 +27,10 @@ fn random_sensor(edit rng: Rng, may_limit_drift: Bool) -> Sensor {
   sensor
 }
 
+pub fn drift_of(sensor: Sensor) -> DriftLimit {
+  sensor.drift else DriftLimit { bias: sensor.noise, wander: 0 }
+}
+
 pub data World {
   rng: Rng,
   sensors: List<Sensor>,
@@ -56,6 +60,20 @@ pub fn World.tolerate(edit self) -> Tolerance {
 
   @monitor = Monitor.new(@sensors, tolerance: tolerance)
   tolerance
+}
+
+// Gives a sensor new limits, unless they're refused. Its noise or its drift limit may stay.
+pub fn World.change_limits(edit self, id: Int) {
+  (was, drawn) = (@sensors[id], random_sensor(edit @rng, may_limit_drift: true))
+  now = match @rng.below(4) {
+    0 => Sensor { ..was, noise: drawn.noise }
+    1 => Sensor { ..was, drift: drawn.drift }
+    else => Sensor { ..drawn, direction: was.direction }
+  }
+
+  @monitor.set_limits(id, now.noise, now.drift) catch :drift_limit_too_tight(_) { return }
+  @sensors[id] = now
+  @wandered[id] = min(@wandered[id], drift_of(now).wander)
 }
 
 pub fn World.pick_sensor(edit self) -> Int { @rng.below(@sensors.size) }
@@ -90,7 +108,7 @@ pub fn World.good_batch(edit self) -> List<i32> {
 fn World.next_error(edit self, id: Int) -> Int {
   if @rng.below(12) == 0 { @is_rising[id] = not @is_rising[id] }
   noise = Int(@sensors[id].noise)
-  drift = @sensors[id].drift else DriftLimit { bias: u32(noise), wander: 0 }
+  drift = drift_of(@sensors[id])
   bias = min(Int(drift.bias), noise)
   room = if @is_rising[id] { drift.wander - @wandered[id] } else { @wandered[id] }
   step = min(room, noise - bias)
