@@ -342,3 +342,21 @@ test "setup and the outlook take any directions with the largest limits" (
     expect report.identifiable.has(id) == (monitor.outlook(id) is :identifiable(_))
   }
 }
+
+test "limits can swing between the least and the largest, with any directions and readings" (
+  directions: [Direction; 8],
+  batches: [[i32; 8]; 4],
+) {
+  set_time_limit(120s)
+  var monitor = Monitor.new(with_noise(directions, 0), 16) catch :does_not_span { return }
+  widest = DriftLimit { bias: 0, wander: 1 << 56 }
+  for id in 0..2 {
+    monitor.set_limits(id, u32.max_value(), widest)
+    _ = monitor.check(batches[2 * id])
+    monitor.set_limits(id, 0, none)
+    _ = monitor.check(batches[2 * id + 1])
+  }
+
+  unchanged = Monitor.new(with_noise(directions, 0), 16)
+  expect monitor.equations == unchanged.equations and monitor.plans == unchanged.plans
+}

@@ -3,7 +3,7 @@ import parity { Monitor, Report, SensorSet, Tolerance }
 import ./world { World, between }
 
 // Readings with these drifts in them, and now and then a glitch in a few sensors.
-fn rough_batch(edit world: World, edit offsets: [i32]) -> List<i32> {
+pub fn rough_batch(edit world: World, edit offsets: [i32]) -> List<i32> {
   var batch = world.good_batch()
   match world.rng.below(30) {
     0 => offsets[world.pick_sensor()] = world.fault(5)
@@ -60,7 +60,7 @@ test "with 0 strikes, the calm makes no difference" (seed: u64, calm: parity.Cal
 }
 
 // Makes a sensor jump by its outlook's error, to either side, for as long as the monitor lets it.
-fn expect_jump_caught(take world: World, bad: Int, tolerance: Tolerance) {
+pub fn expect_jump_caught(take world: World, bad: Int, tolerance: Tolerance) {
   :identifiable(size) = world.monitor.outlook(bad) else panic("the report and the outlook differ")
   room = tolerance.strikes - world.monitor.strikes(bad)
   for at in 0..=room {
