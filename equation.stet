@@ -100,6 +100,8 @@ fn Equation.new(sensors: [Sensor], ids: Group, min_volume: MinVolume) -> Equatio
 pub fn Equation.with_limits(self, sensors: [Sensor]) -> Equation {
   require every term in @terms { term.sensor < sensors.size }
 
+  claim result.has_sum_of(self) and result.has_limits_of(sensors)
+
   var noise_limit: i128 = 0, bias_limit: i128 = 0, wander_limit: i128 = 0
   for term in @terms {
     size = i128(term.weight.abs())
@@ -140,11 +142,21 @@ pub spec fn Equation.is_parity_of(self, sensors: [Sensor]) -> Bool {
     and @terms.sum(term => term.weight * sensors[term.sensor].direction.x) == 0
     and @terms.sum(term => term.weight * sensors[term.sensor].direction.y) == 0
     and @terms.sum(term => term.weight * sensors[term.sensor].direction.z) == 0
+    and @has_limits_of(sensors)
+}
+
+pub spec fn Equation.has_limits_of(self, sensors: [Sensor]) -> Bool {
+  (every term in @terms { term.sensor < sensors.size })
     and @noise_limit == @terms.sum(term => term.weight.abs() * sensors[term.sensor].noise)
     and @bias_limit
       == @terms.sum(term => term.weight.abs() * sensors[term.sensor].drift_limit().bias)
     and @wander_limit
       == @terms.sum(term => term.weight.abs() * sensors[term.sensor].drift_limit().wander)
+}
+
+// Whether the two equations differ only in their limits.
+pub spec fn Equation.has_sum_of(self, other: Equation) -> Bool {
+  @terms == other.terms and @involved == other.involved and @exposed == other.exposed
 }
 
 // Whether the terms are of four different sensors, and only those with a weight are involved. The

@@ -20,6 +20,15 @@ spec fn Monitor.freshly(self) -> Ledger {
   Ledger { ..@overall(), evidence: if @has_stale_evidence { @fresh } else { @evidence } }
 }
 
+spec fn is_allowed(declared: Sensor) -> Bool {
+  declared.drift_limit().bias + declared.drift_limit().wander >= declared.noise
+}
+
+// Whether these are the same sensors, whatever their limits are.
+spec fn point_alike(a: [Sensor], b: [Sensor]) -> Bool {
+  a.size == b.size and every id in 0..a.size { a[id].direction == b[id].direction }
+}
+
 // The monitor as it would be if these sensors were excluded.
 spec fn Monitor.without(self, missing: SensorSet) -> Monitor {
   Monitor { ..self, in_use: @in_use.difference(missing) }
@@ -92,6 +101,18 @@ spec fn Ledger.becomes(self, batch: Batch, missing: SensorSet, next: [Evidence])
       } else if @in_use.has_all(equation.involved) {
         next[at].is_set_back_from(@evidence[at], equation)
       }
+    }
+}
+
+// Whether the next ledger is this one under new limits.
+spec fn Ledger.carries_to(self, next: Ledger) -> Bool {
+  next.in_use == @in_use
+    and next.equations.size == @equations.size
+    and next.evidence.size == @equations.size
+    and @evidence.size == @equations.size
+    and every at, equation in next.equations {
+      equation.has_sum_of(@equations[at])
+        and next.evidence[at].is_carried_from(@evidence[at], @equations[at], equation)
     }
 }
 

@@ -13,6 +13,7 @@ part proofs/agreement
 part proofs/catching
 part proofs/glitches
 part proofs/lemmas
+part proofs/limits
 part proofs/replay
 part proofs/twins
 
@@ -144,6 +145,7 @@ pub type Monitor {
   claim every equation in @equations {
     equation.noise_limit <= equation.bias_limit + equation.wander_limit
   }
+  claim every declared in @sensors { is_allowed(declared) }
   claim @plans.size == 1 << @sensors.size and @in_use.bits < @plans.size
   claim @in_use.intersection(@removed).is_empty()
   claim if @has_older_evidence {
@@ -176,9 +178,7 @@ pub fn Monitor.new(
   claim succeeds
     == (sensors.size <= max_sensors
       and has_solid_triple(sensors, SensorSet.first(sensors.size), min_volume)
-      and every declared in sensors {
-        declared.drift_limit().bias + declared.drift_limit().wander >= declared.noise
-      })
+      and every declared in sensors { is_allowed(declared) })
 
   // These give the proof in proved.stet its start.
   claim if succeeds {
@@ -535,12 +535,37 @@ pub fn Monitor.set_limits(edit self, id: SensorId, noise: u32, drift: DriftLimit
     fails SetupError {
   require id < @sensor_count()
 
+  // It refuses just what setup would. Neither that nor the same limits change anything.
+  spec declared = Sensor { direction: (old @sensors)[id].direction, noise, drift }
+  claim if is_allowed(declared) { succeeds } else { fails :drift_limit_too_tight(id) }
+  claim if fails or declared == (old @sensors)[id] { identical(self, old self) }
+  claim @sensors.size == old @sensors.size and every other, now in @sensors {
+    now == if succeeds and other == id { declared } else { (old @sensors)[other] }
+  }
+
+  // Every status and strike stays as it is.
+  claim identical(self, Monitor {
+    ..old self,
+    sensors: @sensors,
+    equations: @equations,
+    plans: @plans,
+    evidence: @evidence,
+    recent: @recent,
+    firm: @firm,
+    fresh: @fresh,
+  })
+
+  // So does the evidence, but for what a narrower wander takes.
+  claim (old self).overall().carries_to(@overall()) and (old self).lately().carries_to(@lately())
+  claim (old self).firmly().carries_to(@firmly()) and (old self).freshly().carries_to(@freshly())
+
   var sensors = copy @sensors
   sensors[id] = Sensor { ..sensors[id], noise, drift }
   if sensors[id].is_too_tight() { fail :drift_limit_too_tight(id) }
   if sensors == @sensors { return }
 
   equations = @equations.map(equation => equation.with_limits(sensors))
+  proof equations_still_fit(self, sensors, equations)
   self = Monitor {
     ..self,
     sensors,
@@ -556,6 +581,9 @@ pub fn Monitor.set_limits(edit self, id: SensorId, noise: u32, drift: DriftLimit
 // The evidence of each equation, once its limits have changed.
 fn carry_over(evidence: [Evidence], was: [Equation], now: [Equation]) -> List<Evidence> {
   require was.size == evidence.size, now.size == evidence.size
+
+  claim result.size == evidence.size
+  claim every at, carried in result { carried.is_carried_from(evidence[at], was[at], now[at]) }
 
   List.filled_by(evidence.size, at => evidence[at].carried_over(was[at], now[at]))
 }

@@ -4,10 +4,7 @@ part of parity
 // One reading that's within its sensor's noise is within its drift limit too, and so is a residual.
 proof fn noise_is_within_drift(equation: Equation, sensors: [Sensor]) {
   require equation.is_parity_of(sensors)
-  require every declared in sensors {
-    declared.drift_limit().bias + declared.drift_limit().wander >= declared.noise
-  }
-
+  require every declared in sensors { is_allowed(declared) }
   claim equation.noise_limit <= equation.bias_limit + equation.wander_limit
 
   t = equation.terms
