@@ -93,6 +93,9 @@ fn Equation.new(sensors: [Sensor], ids: Group, min_volume: MinVolume) -> Equatio
     if is_solid(term.weight, min_volume) { exposed = exposed.union(SensorSet.only(term.sensor)) }
   }
 
+  prove terms.sum(term => term.weight * sensors[term.sensor].direction.x) == 0
+  prove terms.sum(term => term.weight * sensors[term.sensor].direction.y) == 0
+  prove terms.sum(term => term.weight * sensors[term.sensor].direction.z) == 0
   Equation { terms, involved, exposed }.with_limits(sensors)
 }
 
@@ -146,6 +149,8 @@ pub spec fn Equation.is_parity_of(self, sensors: [Sensor]) -> Bool {
 }
 
 pub spec fn Equation.has_limits_of(self, sensors: [Sensor]) -> Bool {
+  opaque
+
   (every term in @terms { term.sensor < sensors.size })
     and @noise_limit == @terms.sum(term => term.weight.abs() * sensors[term.sensor].noise)
     and @bias_limit
@@ -220,5 +225,7 @@ pub spec fn has_every_group(
   sensors: [Sensor],
   min_volume: MinVolume,
 ) -> Bool {
+  opaque
+
   every ids: Group { has_group(equations, sensors, ids, min_volume) }
 }

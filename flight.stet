@@ -7,50 +7,94 @@ part of parity
 const whole_count = one * one
 
 // Every sensor has a reading, and so an error, even if it's one of those that go missing.
-data Sample { motion: [Int; 3], readings: List<i32>, missing: SensorSet }
+data Sample {
+  motion: [Int; 3],
+  readings: List<i32>,
+  missing: SensorSet,
+  sensors: List<Sensor>,  // With the limits that are in force for this batch.
+}
 
 // How far a reading is from an ideal sensor's.
-spec fn error(sensors: [Sensor], id: Int, sample: Sample) -> Int {
-  if not (0 <= id < sensors.size and id < sample.readings.size) { return 0 }
-  d = sensors[id].direction
+spec fn error(id: Int, sample: Sample) -> Int {
+  if not (0 <= id < sample.sensors.size and id < sample.readings.size) { return 0 }
+  d = sample.sensors[id].direction
   sample.readings[id] * whole_count
     - (d.x * sample.motion[0] + d.y * sample.motion[1] + d.z * sample.motion[2])
 }
 
+// A sensor's limits, in the units of an error.
+spec fn noise_of(sensors: [Sensor], id: Int) -> Int {
+  if 0 <= id < sensors.size { sensors[id].noise * whole_count } else { 0 }
+}
+
+spec fn bias_of(sensors: [Sensor], id: Int) -> Int {
+  if 0 <= id < sensors.size { sensors[id].drift_limit().bias * whole_count } else { 0 }
+}
+
+spec fn wander_of(sensors: [Sensor], id: Int) -> Int {
+  if 0 <= id < sensors.size { sensors[id].drift_limit().wander * whole_count } else { 0 }
+}
+
 // The sum of a sensor's errors in history[from..to].
-spec fn run_error(sensors: [Sensor], id: Int, history: [Sample], from: Int, to: Int) -> Int {
+spec fn run_error(id: Int, history: [Sample], from: Int, to: Int) -> Int {
   decreases to - from
 
   if not (0 <= from < to <= history.size) { return 0 }
-  error(sensors, id, history[from]) + run_error(sensors, id, history, from + 1, to)
+  error(id, history[from]) + run_error(id, history, from + 1, to)
+}
+
+// The sum of the biases that are in force for it there.
+spec fn run_bias(id: Int, history: [Sample], from: Int, to: Int) -> Int {
+  decreases to - from
+
+  if not (0 <= from < to <= history.size) { return 0 }
+  bias_of(history[from].sensors, id) + run_bias(id, history, from + 1, to)
+}
+
+// The largest wander that is.
+spec fn run_wander(id: Int, history: [Sample], from: Int, to: Int) -> Int {
+  decreases to - from
+
+  if not (0 <= from < to <= history.size) { return 0 }
+  max(wander_of(history[from].sensors, id), run_wander(id, history, from + 1, to))
+}
+
+spec fn is_within_noise(id: Int, history: [Sample], start: Int, end: Int) -> Bool {
+  0 <= start <= end <= history.size and every time in start..end {
+    error(id, history[time]).abs() <= noise_of(history[time].sensors, id)
+  }
 }
 
 // Whether a sensor stays within the limits that were declared for it, in history[start..end].
-spec fn is_good(sensors: [Sensor], id: Int, history: [Sample], start: Int, end: Int) -> Bool {
-  0 <= id < sensors.size
-    and 0 <= start <= end <= history.size
-    and (every time in start..end {
-      error(sensors, id, history[time]).abs() <= sensors[id].noise * whole_count
-    })
-    and if sensors[id].drift is some(limit) {
-      every from in start..end {
-        every to in from..=end {
-          run_error(sensors, id, history, from, to).abs()
-            <= ((to - from) * limit.bias + limit.wander) * whole_count
-        }
-      }
-    } else {
-      true
+spec fn is_good(id: Int, history: [Sample], start: Int, end: Int) -> Bool {
+  opaque
+
+  is_within_noise(id, history, start, end) and every from in start..end {
+    every to in from..=end {
+      run_error(id, history, from, to).abs()
+        <= run_bias(id, history, from, to) + run_wander(id, history, from, to)
     }
+  }
+}
+
+// Whether these sensors' limits are in force for all of history[start..end].
+spec fn has_limits(sensors: [Sensor], history: [Sample], start: Int, end: Int) -> Bool {
+  opaque
+
+  claim if result { 0 <= start <= end <= history.size }
+
+  0 <= start <= end <= history.size
+    and every time in start..end { history[time].sensors == sensors }
 }
 
 // The batch at which each sensor last came into use.
 type Since = [Size; max_sensors]
 
+const from_setup: Since = [0; max_sensors]
+
 // Whether each of these sensors is good up to `end`, from when it last came into use or from
 // `floor`, whichever is later.
 spec fn are_good_since(
-  sensors: [Sensor],
   good: SensorSet,
   history: [Sample],
   since: Since,
@@ -58,31 +102,34 @@ spec fn are_good_since(
   end: Int,
 ) -> Bool {
   every id: SensorId {
-    if good.has(id) { is_good(sensors, id, history, max(since[id], floor), end) }
+    if good.has(id) { is_good(id, history, max(since[id], floor), end) }
   }
 }
 
 spec fn is_complete(sensors: [Sensor], history: [Sample]) -> Bool {
   sensors.size <= max_sensors and every sample in history {
-    sample.readings.size == sensors.size and SensorSet.first(sensors.size).has_all(sample.missing)
+    point_alike(sample.sensors, sensors)
+      and sample.readings.size == sensors.size
+      and SensorSet.first(sensors.size).has_all(sample.missing)
   }
 }
 
 // A flight has a method for each call that changes a monitor. So what's proved of every Flight
-// holds after any mix of checks, exclusions and restorations, with any readings at all, and
-// whichever of them are lost. A glitch that's ridden out counts as a batch that was lost whole, so
-// "the last report" and "a gap" below go by that.
+// holds after any mix of checks, exclusions, restorations and changes of limits, with any readings
+// at all, and whichever of them are lost. A glitch that's ridden out counts as a batch that was
+// lost whole, so "the last report" and "a gap" below go by that.
 type Flight {
   monitor: Monitor,
   history: List<Sample>,  // Every batch, including those that are still to come.
   time: Size = 0,         // The next batch.
-  since: Since = [0; max_sensors],
-  promised: SensorSet = SensorSet {},  // What the last report called identifiable.
+  since: Since = from_setup,
+  // What the last report called identifiable, unless limits have changed since.
+  promised: SensorSet = SensorSet {},
 
   // The batch after the last report that had suspects.
   quiet_since: Size = 0,
 
-  // The batch after the last one that had a gap.
+  // The batch after the last one that had a gap, or after the last change of limits.
   full_since: Size = 0,
 
   // The batch after the last fault that no one sensor explained.
@@ -90,16 +137,17 @@ type Flight {
 }
   claim is_complete(@monitor.sensors, @history)
     and @blame_since <= @quiet_since <= @time <= @history.size
-    and @full_since <= @time
+    and has_limits(@monitor.sensors, @history, @full_since, @time)
   claim every id: SensorId { @since[id] <= @time }
   claim @promised.is_empty() or not @monitor.could_relapse()
 
-  // The evidence is no more than all of the readings since then add up to, lost or not.
-  claim @monitor.overall().is_at_most_replay(@history, @since, 0, @time)
-  claim @monitor.lately().is_at_most_replay(@history, @since, @blame_since, @time)
-  claim @monitor.freshly().is_at_most_replay(@history, @since, @quiet_since, @time)
+  // The evidence is no more than all of the errors since then add up to, lost or not.
+  claim @monitor.overall().is_at_most_replay(@monitor.sensors, @history, @since, 0, @time)
+  claim @monitor.lately().is_at_most_replay(@monitor.sensors, @history, @since, @blame_since, @time)
+  claim @monitor.freshly()
+    .is_at_most_replay(@monitor.sensors, @history, @since, @quiet_since, @time)
 
-  // It's at least what those since the last gap add up to.
+  // It's at least what the readings since the last gap or change add up to.
   claim @monitor.overall().is_at_least_replay(@history, @since, @full_since, @time)
   claim @monitor.lately()
     .is_at_least_replay(@history, @since, max(@blame_since, @full_since), @time)
@@ -133,17 +181,152 @@ internal fn Flight.restore(edit self, id: SensorId) {
     (after, history, since, time) = (@monitor, @history, @since, @time)
     (full, blame, quiet) = (@full_since, @blame_since, @quiet_since)
     both = max(blame, full)
-    replay_restarts(before.overall(), after.overall(), id, history, was_since, since, 0, time)
-    replay_restarts(before.overall(), after.overall(), id, history, was_since, since, full, time)
-    replay_restarts(before.lately(), after.lately(), id, history, was_since, since, blame, time)
-    replay_restarts(before.lately(), after.lately(), id, history, was_since, since, both, time)
-    replay_restarts(before.firmly(), after.firmly(), id, history, was_since, since, both, time)
-    replay_restarts(before.freshly(), after.freshly(), id, history, was_since, since, quiet, time)
+    replay_restarts(
+      before.sensors,
+      before.overall(),
+      after.overall(),
+      id,
+      history,
+      was_since,
+      since,
+      0,
+      time,
+    )
+    replay_restarts(
+      before.sensors,
+      before.overall(),
+      after.overall(),
+      id,
+      history,
+      was_since,
+      since,
+      full,
+      time,
+    )
+    replay_restarts(
+      before.sensors,
+      before.lately(),
+      after.lately(),
+      id,
+      history,
+      was_since,
+      since,
+      blame,
+      time,
+    )
+    replay_restarts(
+      before.sensors,
+      before.lately(),
+      after.lately(),
+      id,
+      history,
+      was_since,
+      since,
+      both,
+      time,
+    )
+    replay_restarts(
+      before.sensors,
+      before.firmly(),
+      after.firmly(),
+      id,
+      history,
+      was_since,
+      since,
+      both,
+      time,
+    )
+    replay_restarts(
+      before.sensors,
+      before.freshly(),
+      after.freshly(),
+      id,
+      history,
+      was_since,
+      since,
+      quiet,
+      time,
+    )
+  }
+}
+
+internal fn Flight.set_limits(edit self, id: SensorId, noise: u32, drift: DriftLimit?)
+    fails SetupError {
+  require id < @monitor.sensor_count()
+
+  spec start = old self
+  claim @time == start.time and @history == start.history
+  claim @monitor.in_use == start.monitor.in_use and @monitor.removed == start.monitor.removed
+  claim @monitor.min_volume == start.monitor.min_volume
+  claim @monitor.sensors.size == start.monitor.sensors.size
+    and every other, now in @monitor.sensors {
+      was = start.monitor.sensors[other]
+      now == if succeeds and other == id { Sensor { ..was, noise, drift } } else { was }
+    }
+
+  before = copy @monitor
+  @monitor.set_limits(id, noise, drift)
+  if @monitor.sensors[id] == before.sensors[id] { return }
+  proof {
+    (after, history, since, time) = (@monitor, @history, @since, @time)
+    (was, now) = (before.sensors, after.sensors)
+    replay_carries(was, now, id, before.overall(), after.overall(), history, since, 0, time)
+    replay_carries(
+      was,
+      now,
+      id,
+      before.lately(),
+      after.lately(),
+      history,
+      since,
+      @blame_since,
+      time,
+    )
+    replay_carries(
+      was,
+      now,
+      id,
+      before.freshly(),
+      after.freshly(),
+      history,
+      since,
+      @quiet_since,
+      time,
+    )
+    empty_replay_is_counted(after.overall(), history, since, time)
+    empty_replay_is_counted(after.lately(), history, since, time)
+    empty_replay_is_counted(after.firmly(), history, since, time)
+  }
+
+  // The promises to catch a fault start afresh.
+  @promised = SensorSet {}
+  @full_since = @time
+}
+
+// Whether there's a next batch, and the monitor has been given its limits.
+spec fn Flight.is_ready(self) -> Bool { has_limits(@monitor.sensors, @history, @time, @time + 1) }
+
+// Gives the monitor the next batch's limits.
+fn Flight.get_ready(edit self) fails SetupError {
+  proved require @time < @history.size
+
+  spec start = old self
+  claim if succeeds { @is_ready() }
+  claim @time == start.time and @history == start.history
+  claim @monitor.in_use == start.monitor.in_use and @monitor.removed == start.monitor.removed
+  claim @monitor.min_volume == start.monitor.min_volume
+
+  sensors = copy @history[@time].sensors
+  for id, declared in sensors {
+    invariant @time == start.time and @history == start.history
+    invariant every done in 0..id { @monitor.sensors[done] == sensors[done] }
+
+    @set_limits(id, declared.noise, declared.drift)
   }
 }
 
 inline fn Flight.check(edit self) -> Report {
-  require @time < @history.size
+  proved require @is_ready()
 
   spec before = @monitor
   spec batch = pad(@history[@time].readings)
@@ -153,6 +336,7 @@ inline fn Flight.check(edit self) -> Report {
   proof full_batch_excludes_nobody(before, missing)
   report = @monitor.check(@history[@time].readings, missing)
   proof stays_at_most_replay(
+    before,
     before.overall(),
     @monitor.overall(),
     batch,
@@ -164,6 +348,7 @@ inline fn Flight.check(edit self) -> Report {
   )
   proof if not is_unexplained {
     stays_at_most_replay(
+      before,
       before.lately(),
       @monitor.lately(),
       batch,
@@ -177,6 +362,7 @@ inline fn Flight.check(edit self) -> Report {
 
   proof if report.suspects.is_empty() or report.rode_out {
     stays_at_most_replay(
+      before,
       before.freshly(),
       @monitor.freshly(),
       batch,
@@ -207,6 +393,9 @@ inline fn Flight.check(edit self) -> Report {
 
   // Otherwise the replay starts again. Without these steps, that takes a long search.
   proof {
+    blank_is_at_most_replay(@monitor.lately(), before.sensors, @history, @since, @time + 1)
+    blank_is_at_most_replay(@monitor.freshly(), before.sensors, @history, @since, @time + 1)
+    limits_go_on(before.sensors, @history, @full_since, @time)
     empty_replay_is_counted(@monitor.overall(), @history, @since, @time + 1)
     empty_replay_is_counted(@monitor.lately(), @history, @since, @time + 1)
     empty_replay_is_counted(@monitor.firmly(), @history, @since, @time + 1)
@@ -223,9 +412,9 @@ inline fn Flight.check(edit self) -> Report {
 // Gives the monitor a glitch that it rides out, in place of the next batch. Sensors are good or not
 // by the history's readings, so such a glitch costs none of them what's proved of good sensors.
 internal fn Flight.ride_out(edit self, glitch: [i32], missing: SensorSet) {
-  require @time < @history.size, glitch.size == @monitor.sensor_count()
+  require glitch.size == @monitor.sensor_count()
   require SensorSet.first(glitch.size).has_all(missing)
-  proved require @monitor.rides_out(pad(glitch), missing)
+  proved require @is_ready() and @monitor.rides_out(pad(glitch), missing)
 
   claim @monitor.in_use == old @monitor.in_use and @monitor.removed == old @monitor.removed
 
@@ -234,9 +423,39 @@ internal fn Flight.ride_out(edit self, glitch: [i32], missing: SensorSet) {
   proof {
     (after, history, since, time) = (@monitor, @history, @since, @time)
     (blame, quiet) = (@blame_since, @quiet_since)
-    stays_at_most_replay(before.overall(), after.overall(), batch, all, history, since, 0, time)
-    stays_at_most_replay(before.lately(), after.lately(), batch, all, history, since, blame, time)
-    stays_at_most_replay(before.freshly(), after.freshly(), batch, all, history, since, quiet, time)
+    stays_at_most_replay(
+      before,
+      before.overall(),
+      after.overall(),
+      batch,
+      all,
+      history,
+      since,
+      0,
+      time,
+    )
+    stays_at_most_replay(
+      before,
+      before.lately(),
+      after.lately(),
+      batch,
+      all,
+      history,
+      since,
+      blame,
+      time,
+    )
+    stays_at_most_replay(
+      before,
+      before.freshly(),
+      after.freshly(),
+      batch,
+      all,
+      history,
+      since,
+      quiet,
+      time,
+    )
     lost_batch_brings_no_relapse(before, after, batch)
     sets_are_equal(after.removed, before.removed)
   }
@@ -247,7 +466,7 @@ internal fn Flight.ride_out(edit self, glitch: [i32], missing: SensorSet) {
 
 // Whether the next batch has a reading from each sensor in use.
 spec fn Flight.is_next_full(self) -> Bool {
-  @time < @history.size and not @monitor.has_gap(@history[@time].missing)
+  @is_ready() and not @monitor.has_gap(@history[@time].missing)
 }
 
 // Whether it also isn't a glitch that will be ridden out, so that all of it counts as evidence.
@@ -257,13 +476,12 @@ spec fn Flight.is_next_counted(self) -> Bool {
 
 // Whether these sensors are in use, and have been good ever since they came into use, up to `end`.
 spec fn Flight.are_good_throughout(self, good: SensorSet, end: Int) -> Bool {
-  @monitor.in_use.has_all(good) and are_good_since(@monitor.sensors, good, @history, @since, 0, end)
+  @monitor.in_use.has_all(good) and are_good_since(good, @history, @since, 0, end)
 }
 
 // The same, but forgiving whatever they did up to the last fault that no one sensor explained.
 spec fn Flight.are_good_lately(self, good: SensorSet, end: Int) -> Bool {
-  @monitor.in_use.has_all(good)
-    and are_good_since(@monitor.sensors, good, @history, @since, @blame_since, end)
+  @monitor.in_use.has_all(good) and are_good_since(good, @history, @since, @blame_since, end)
 }
 
 // Whether the other sensors in use are good up to `end`. What they did up to the last fault that no
@@ -284,8 +502,7 @@ spec fn Flight.are_others_good(self, id: SensorId, end: Int) -> Bool {
 // `end`, whatever they did up to the last report that had suspects.
 spec fn Flight.is_promised(self, id: SensorId, end: Int) -> Bool {
   others = @monitor.in_use.difference(SensorSet.only(id))
-  @promised.has(id)
-    and are_good_since(@monitor.sensors, others, @history, @since, @quiet_since, end)
+  @promised.has(id) and are_good_since(others, @history, @since, @quiet_since, end)
 }
 
 // A run of one sensor's errors that lean one way, starting at the batch `from`.
@@ -296,20 +513,13 @@ spec fn signed(is_up: Bool, n: Int) -> Int {
 }
 
 // How far the errors in history[from..to] add up to more than `rate` counts for each batch.
-spec fn Drift.surplus(
-  self,
-  sensors: [Sensor],
-  history: [Sample],
-  rate: Int,
-  from: Int,
-  to: Int,
-) -> Int {
-  signed(@is_up, run_error(sensors, @id, history, from, to)) - (to - from) * rate * whole_count
+spec fn Drift.surplus(self, history: [Sample], rate: Int, from: Int, to: Int) -> Int {
+  signed(@is_up, run_error(@id, history, from, to)) - (to - from) * rate * whole_count
 }
 
 // Whether every stretch of the drift that ends at `end` averages at least `rate`.
-spec fn Drift.keeps_up(self, sensors: [Sensor], history: [Sample], rate: Int, end: Int) -> Bool {
-  @from < end and every later in @from..end { @surplus(sensors, history, rate, later, end) >= 0 }
+spec fn Drift.keeps_up(self, history: [Sample], rate: Int, end: Int) -> Bool {
+  @from < end and every later in @from..end { @surplus(history, rate, later, end) >= 0 }
 }
 
 // Whether the drift's total up to `end` is more than the equation's other sensors could hide.
@@ -323,7 +533,7 @@ spec fn Drift.outlasts(
   length = end - @from
   @id < sensors.size
     and outweighs(
-      signed(@is_up, run_error(sensors, @id, history, @from, end)),
+      signed(@is_up, run_error(@id, history, @from, end)),
       equation.weight_of(@id),
       (length * equation.bias_limit + equation.wander_limit) * whole_count,
       run_limit(sensors[@id], length),
@@ -335,13 +545,14 @@ spec fn run_limit(declared: Sensor, length: Int) -> Int {
 }
 
 // Whether these sensors have been in use since the drift began, and up to the end of the next batch
-// it has had no gap, and has kept up this rate for long enough to outlast their wander.
+// it has had no gap or change of limits, and has kept up this rate for long enough to outlast their
+// wander.
 spec fn Flight.has_lasted(self, drift: Drift, among: SensorSet, rate: Int) -> Bool {
   @monitor.in_use.has_all(among)
     and @full_since <= drift.from
     and @is_next_counted()
     and (every id: SensorId { not among.has(id) or @since[id] <= drift.from })
-    and drift.keeps_up(@monitor.sensors, @history, rate, @time + 1)
+    and drift.keeps_up(@history, rate, @time + 1)
     and every equation in @monitor.equations {
       if equation.exposes(among, drift.id) {
         drift.outlasts(equation, @monitor.sensors, @history, @time + 1)

@@ -26,6 +26,8 @@ spec fn is_allowed(declared: Sensor) -> Bool {
 
 // Whether these are the same sensors, whatever their limits are.
 spec fn point_alike(a: [Sensor], b: [Sensor]) -> Bool {
+  opaque
+
   a.size == b.size and every id in 0..a.size { a[id].direction == b[id].direction }
 }
 

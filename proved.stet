@@ -4,7 +4,7 @@ part of parity
 
 spec fn are_good(sensors: [Sensor], good: SensorSet, history: [Sample]) -> Bool {
   every id: SensorId {
-    if good.has(id) { is_good(sensors, id, history, 0, history.size) }
+    if good.has(id) { id < sensors.size and is_good(id, history, 0, history.size) }
   }
 }
 
@@ -18,6 +18,8 @@ spec fn is_all_but_one(in_use: SensorSet, good: SensorSet) -> Bool {
 
 // Whether the good sensors would span all three axes without any one of them.
 spec fn has_spare(sensors: [Sensor], good: SensorSet, min_volume: MinVolume) -> Bool {
+  opaque
+
   every id: SensorId {
     if good.has(id) {
       has_solid_triple(sensors, good.difference(SensorSet.only(id)), min_volume)
@@ -26,9 +28,9 @@ spec fn has_spare(sensors: [Sensor], good: SensorSet, min_volume: MinVolume) -> 
 }
 
 // Checks the next batch of any flight. It doesn't matter what a sensor read before it was last
-// restored, or which readings have been lost.
+// restored, which readings have been lost, or how the limits have changed.
 internal fn Flight.check_good_sensors(edit self, good: SensorSet) -> Report {
-  require @time < @history.size
+  proved require @is_ready()
 
   spec start = old self
   spec in_use = start.monitor.in_use
@@ -98,11 +100,12 @@ internal fn outlook_in_use(monitor: Monitor, id: SensorId) -> Outlook {
 
 // Checks the next batch of any flight, in which one sensor may have a large error.
 internal fn Flight.check_error(edit self, id: SensorId) -> Report {
-  require @time < @history.size, id < @monitor.sensor_count()
+  require id < @monitor.sensor_count()
+  proved require @is_ready()
 
   spec start = old self
   spec outlook = start.monitor.outlook(id)
-  spec size_of_error = error(start.monitor.sensors, id, start.history[start.time]).abs()
+  spec size_of_error = error(id, start.history[start.time]).abs()
 
   // What a report calls identifiable has that outlook.
   claim if result.identifiable.has(id) { @monitor.outlook(id) is :identifiable(_) }
@@ -147,10 +150,11 @@ internal fn Flight.follow_jump(
   end: Size,
 ) -> List<Motion> {
   require @time <= end <= @history.size, id < @monitor.sensor_count()
+  proved require has_limits(@monitor.sensors, @history, @time, end)
   proved require @is_promised(id, end) and @monitor.outlook(id) == :identifiable(size)
   proved require every time in @time..end {
     not @monitor.has_gap(@history[time].missing)
-      and error(@monitor.sensors, id, @history[time]).abs() >= size.error * whole_count
+      and error(id, @history[time]).abs() >= size.error * whole_count
   }
 
   spec start = old self
@@ -196,7 +200,7 @@ fn Flight.check_jump(edit self, id: SensorId, size: FaultSize) -> Report {
     @monitor.in_use,
     id,
   )
-  proved require error(@monitor.sensors, id, @history[@time]).abs() >= size.error * whole_count
+  proved require error(id, @history[@time]).abs() >= size.error * whole_count
 
   spec start = old self
   spec others = start.monitor.in_use.difference(SensorSet.only(id))
@@ -218,7 +222,16 @@ fn Flight.check_jump(edit self, id: SensorId, size: FaultSize) -> Report {
 
   missing = @history[@time].missing
   proof error_is_caught(self, id, :identifiable(size))
+  proof unfold Flight.check
   report = @check()
+  prove start.monitor.in_use.has_all(@monitor.in_use)
+  prove report.rode_out == start.monitor.has_room(id)
+  prove every other: SensorId {
+    other == id or @monitor.in_use.has(other) == start.monitor.in_use.has(other)
+  }
+
+  prove every other: SensorId { other == id or not report.suspects.has(other) }
+  prove report.suspects.has(id) or not @monitor.in_use.has(id)
   proof sets_are_equal(report.healthy, others)
   proof if not report.rode_out {
     sets_are_equal(@monitor.present(missing), others)
@@ -230,7 +243,8 @@ fn Flight.check_jump(edit self, id: SensorId, size: FaultSize) -> Report {
 
 // Checks the next batch of any flight, in which one sensor may have been drifting.
 internal fn Flight.check_drift(edit self, drift: Drift) -> Report {
-  require @time < @history.size, drift.id < @monitor.sensor_count()
+  require drift.id < @monitor.sensor_count()
+  proved require @is_ready()
 
   spec start = old self
   spec id = drift.id
@@ -257,19 +271,13 @@ internal fn Flight.check_drift(edit self, drift: Drift) -> Report {
 // The same, but any number of other sensors may be faulty too, and only the good ones have to be
 // good, and only since the drift began.
 internal fn Flight.check_drift_among_faults(edit self, drift: Drift, good: SensorSet) -> Report {
-  require @time < @history.size, drift.id < @monitor.sensor_count()
+  require drift.id < @monitor.sensor_count()
+  proved require @is_ready()
 
   spec start = old self
   spec among = good.union(SensorSet.only(drift.id))
   spec outlook = outlook_for(start.monitor.sensors, start.monitor.equations, among, drift.id)
-  spec is_witnessed = are_good_since(
-    start.monitor.sensors,
-    good,
-    start.history,
-    start.since,
-    drift.from,
-    start.time + 1,
-  )
+  spec is_witnessed = are_good_since(good, start.history, start.since, drift.from, start.time + 1)
 
   // A drift that the good sensors alone would notice is reported for as long as it lasts.
   claim if is_witnessed
@@ -300,7 +308,8 @@ internal fn Flight.check_drift_among_faults(edit self, drift: Drift, good: Senso
 
 // Checks the batches of any flight up to `end`, or until the drifting sensor is removed. It is
 // removed if its errors add up to the outlook's drift for each batch and an allowance besides,
-// however unevenly they come, so long as those batches are full and none is ridden out.
+// however unevenly they come, so long as those batches are full, none is ridden out, and no
+// limits change.
 internal fn Flight.follow_drift(
   edit self,
   drift: Drift,
@@ -309,25 +318,33 @@ internal fn Flight.follow_drift(
   end: Size,
 ) {
   require drift.from == @time <= end <= @history.size, drift.id < @monitor.sensor_count()
+  proved require has_limits(@monitor.sensors, @history, @time, end)
   proved require @monitor.outlook(drift.id) == :identifiable(size)
   proved require every time in @time..end { not @monitor.has_gap(@history[time].missing) }
   proved require @are_others_lastingly_good(drift.id, end)
     and @monitor.is_allowance(drift.id, allowance)
-  proved require drift.surplus(@monitor.sensors, @history, size.drift, @time, end)
-    >= allowance * whole_count
+  proved require drift.surplus(@history, size.drift, @time, end) >= allowance * whole_count
 
   claim @time <= end
   claim @monitor.removed.has(drift.id) or (@time < end and not @is_next_counted())
 
   spec start = old self
-  spec sensors = start.monitor.sensors
   while @time < end {
     // So the batch that first reaches the allowance ends a stretch that has kept up the rate.
     invariant every earlier in drift.from..=@time {
-      drift.surplus(sensors, start.history, size.drift, drift.from, earlier)
-        < allowance * whole_count
+      drift.surplus(start.history, size.drift, drift.from, earlier) < allowance * whole_count
     }
 
+    invariant drift.from <= @time <= end and @history == start.history
+    invariant @since == start.since
+      and @blame_since == start.blame_since
+      and @full_since == start.full_since
+    invariant @monitor.sensors == start.monitor.sensors
+      and @monitor.equations == start.monitor.equations
+    invariant @monitor.in_use == start.monitor.in_use
+    invariant start.monitor.has_older_evidence or not @monitor.has_older_evidence
+
+    prove @is_ready()
     next = @history[@time]
     if @monitor.tolerated_glitch(pad(next.readings), next.missing) is not none { return }
 
@@ -336,13 +353,15 @@ internal fn Flight.follow_drift(
     proof first_surplus_has_lasted(self, drift, size, allowance)
     proof lasting_drift_is_caught(self, drift, :identifiable(size))
     proof lone_fault_spares_others(self, drift.id)
+    proof unfold Flight.check
     _ = @check()
     if @monitor.removed.has(drift.id) { return }
     proof sets_are_equal(@monitor.in_use, before.monitor.in_use)
   }
 }
 
-// Sets up a monitor, checks each batch of the history, and returns the last report.
+// Sets up a monitor, checks each batch of the history under its own limits, and returns the last
+// report.
 internal fn run(
   sensors: [Sensor],
   min_volume: MinVolume,
@@ -368,7 +387,7 @@ internal fn run(
   var flight = Flight.new(sensors, min_volume, tolerance, history), last: Report? = none
   for time in 0..history.size {
     invariant flight.time == time and flight.history == history
-    invariant flight.monitor.sensors == sensors and flight.monitor.min_volume == min_volume
+    invariant flight.monitor.min_volume == min_volume
     invariant all.has_all(flight.monitor.in_use)
     invariant if is_safe { flight.monitor.in_use.has_all(good) }
     invariant if good == all {
@@ -381,6 +400,10 @@ internal fn run(
 
     invariant if last is some(report) and is_safe { report.removed.intersection(good).is_empty() }
 
+    flight.get_ready()
+    prove point_alike(history[time].sensors, sensors)
+      and flight.monitor.sensors == history[time].sensors
+    proof spares_are_alike(sensors, flight.monitor.sensors, good, min_volume)
     proof good_in_part(sensors, good, history, flight.since, 0, time)
     proof good_in_part(sensors, good, history, flight.since, flight.blame_since, time)
     last = flight.check_good_sensors(good)
@@ -389,16 +412,60 @@ internal fn run(
   last
 }
 
+// Gives the monitor the limits of this batch of the history.
+fn adopt_limits(edit monitor: Monitor, history: [Sample], floor: ProofOnly<Int>, time: Int)
+    fails SetupError {
+  proved require is_complete(monitor.sensors, history) and 0 <= floor <= time < history.size
+
+  spec start = old monitor
+  spec since = from_setup
+  spec had_lately = start.lately().is_at_most_replay(start.sensors, history, since, floor, time)
+  spec had_firmly = start.firmly().is_at_most_replay(start.sensors, history, since, floor, time)
+  claim if succeeds {
+    monitor.sensors == history[time].sensors and is_complete(monitor.sensors, history)
+  }
+
+  claim monitor.in_use == start.in_use and monitor.removed == start.removed
+  claim monitor.min_volume == start.min_volume
+  claim if succeeds and had_lately {
+    monitor.lately().is_at_most_replay(monitor.sensors, history, since, floor, time)
+  }
+
+  claim if succeeds and had_firmly {
+    monitor.firmly().is_at_most_replay(monitor.sensors, history, since, floor, time)
+  }
+
+  for id, declared in history[time].sensors {
+    invariant point_alike(monitor.sensors, start.sensors)
+    invariant every done in 0..id { monitor.sensors[done] == history[time].sensors[done] }
+    invariant if had_lately {
+      monitor.lately().is_at_most_replay(monitor.sensors, history, since, floor, time)
+    }
+
+    invariant if had_firmly {
+      monitor.firmly().is_at_most_replay(monitor.sensors, history, since, floor, time)
+    }
+
+    spec before = monitor
+    monitor.set_limits(id, declared.noise, declared.drift)
+    proof {
+      (was, now) = (before.sensors, monitor.sensors)
+      replay_carries(was, now, id, before.lately(), monitor.lately(), history, since, floor, time)
+      replay_carries(was, now, id, before.firmly(), monitor.firmly(), history, since, floor, time)
+    }
+  }
+}
+
 // Checks a batch whose fault no one sensor explains and isn't ridden out, and then each batch of
-// the history. The monitor may have been through anything, and the good sensors need only be good
-// in the history.
+// the history under its own limits. The monitor may have been through anything, and the good
+// sensors need only be good in the history.
 internal fn run_after_unexplained_fault(
   edit monitor: Monitor,
   first: [i32],
   missing: SensorSet,
   history: [Sample],
   good: SensorSet,
-) {
+) fails SetupError {
   proved require first.size == monitor.sensors.size and SensorSet.first(first.size).has_all(missing)
   proved require monitor.finds_unexplained(pad(first), missing)
   proved require is_scene(monitor, good, history) and monitor.in_use.has_all(good)
@@ -416,28 +483,45 @@ internal fn run_after_unexplained_fault(
   }
 
   _ = monitor.check(first, missing)
-  spec since: Since = [0; max_sensors]
+  spec since = from_setup
   spec var floor = 0
   for time in 0..history.size {
     // The recent evidence is only of batches in which the good sensors were good.
-    invariant 0 <= floor <= time and monitor.lately().is_at_most_replay(history, since, floor, time)
+    invariant 0 <= floor <= time
+      and monitor.lately().is_at_most_replay(monitor.sensors, history, since, floor, time)
     invariant if is_safe { monitor.in_use.has_all(good) }
     invariant start.in_use.has_all(monitor.in_use)
     invariant if good == start.in_use { monitor.removed == start.removed }
+    invariant point_alike(monitor.sensors, start.sensors) and monitor.min_volume == start.min_volume
 
+    adopt_limits(edit monitor, history, proof_only(floor), time)
+    proof spares_are_alike(start.sensors, monitor.sensors, good, start.min_volume)
     spec before = monitor
     spec batch = pad(history[time].readings)
     proof good_in_part(monitor.sensors, good, history, since, floor, time)
     proof good_equations_hold(monitor, monitor.lately(), good, history, since, floor, time)
+    prove if good == start.in_use { is_all_but_one(monitor.in_use, good) } by {
+      prove good.union(SensorSet.only(0)).has_all(monitor.in_use)
+    }
+
     proof good_are_cleared(monitor, monitor.lately(), good, batch)
     lost = history[time].missing
     spec ignored = monitor.ignored(batch, lost)
     spec is_unexplained = monitor.finds_unexplained(batch, lost)
     proof full_batch_excludes_nobody(monitor, lost)
     _ = monitor.check(history[time].readings, lost)
-    proof if good == start.in_use { sets_are_equal(monitor.in_use, before.in_use) }
+    proof if good == start.in_use {
+      sets_are_equal(monitor.in_use, before.in_use)
+      sets_are_equal(monitor.removed, before.removed)
+    }
+
+    proof if is_unexplained {
+      blank_is_at_most_replay(monitor.lately(), monitor.sensors, history, since, time + 1)
+    }
+
     proof if not is_unexplained {
       stays_at_most_replay(
+        before,
         before.lately(),
         monitor.lately(),
         batch,
@@ -453,9 +537,10 @@ internal fn run_after_unexplained_fault(
   }
 }
 
-// Sets up a monitor, checks each batch of the history, and returns the sensors that were removed.
-// But where a glitch would make a doubtful batch or be ridden out, the monitor gets that instead. A
-// glitch can be in any number of sensors, and the good ones need only be good in the history.
+// Sets up a monitor, checks each batch of the history under its own limits, and returns the sensors
+// that were removed. But where a glitch would make a doubtful batch or be ridden out, the monitor
+// gets that instead. A glitch can be in any number of sensors, and the good ones need only be good
+// in the history.
 internal fn run_with_glitches(
   sensors: [Sensor],
   min_volume: MinVolume,
@@ -475,15 +560,19 @@ internal fn run_with_glitches(
   claim if succeeds and is_safe { result.intersection(good).is_empty() }
 
   var monitor = Monitor.new(sensors, min_volume, tolerance)
-  spec since: Since = [0; max_sensors]
+  spec since = from_setup
   spec var floor = 0
   for time in 0..history.size {
     // The firm evidence has nothing from the glitches.
-    invariant 0 <= floor <= time and monitor.firmly().is_at_most_replay(history, since, floor, time)
-    invariant monitor.sensors == sensors and monitor.min_volume == min_volume
+    invariant 0 <= floor <= time
+      and monitor.firmly().is_at_most_replay(monitor.sensors, history, since, floor, time)
+    invariant point_alike(monitor.sensors, sensors) and monitor.min_volume == min_volume
     invariant all.has_all(monitor.in_use)
     invariant if is_safe { monitor.in_use.has_all(good) }
 
+    adopt_limits(edit monitor, history, proof_only(floor), time)
+    prove monitor.firmly().is_at_most_replay(monitor.sensors, history, since, floor, time)
+    proof spares_are_alike(sensors, monitor.sensors, good, min_volume)
     lost = history[time].missing
     is_glitch = monitor.is_doubtful(pad(glitches[time]), lost)
       or monitor.tolerated_glitch(pad(glitches[time]), lost) is not none
@@ -498,8 +587,14 @@ internal fn run_with_glitches(
     proof good_are_cleared(monitor, monitor.firmly(), good, batch)
     proof full_batch_excludes_nobody(monitor, lost)
     _ = monitor.check(readings, lost)
+    prove monitor.sensors == before.sensors
+    proof if is_unexplained {
+      blank_is_at_most_replay(monitor.firmly(), monitor.sensors, history, since, time + 1)
+    }
+
     proof if not is_unexplained {
       stays_at_most_replay(
+        before,
         before.firmly(),
         monitor.firmly(),
         batch,

@@ -15,9 +15,10 @@ spec fn are_others_good(
     and equation.is_well_formed()
     and equation.involved.has(id)
     and id < sensors.size
-    and 0 <= start < end <= history.size
+    and start < end
+    and has_limits(sensors, history, start, end)
     and every term in equation.terms {
-      term.weight == 0 or term.sensor == id or is_good(sensors, term.sensor, history, start, end)
+      term.weight == 0 or term.sensor == id or is_good(term.sensor, history, start, end)
     }
 }
 
@@ -34,13 +35,13 @@ proof fn others_are_good(
 ) {
   require is_complete(sensors, history), equation.is_parity_of(sensors), equation.is_well_formed()
   require equation.involved.has(id), good.union(SensorSet.only(id)).has_all(equation.involved)
-  require are_good_since(sensors, good, history, since, floor, end)
-  require 0 <= floor <= from < end <= history.size
+  require are_good_since(good, history, since, floor, end)
+  require 0 <= floor <= from < end, has_limits(sensors, history, from, end)
   require every other: SensorId { not equation.involved.has(other) or since[other] <= from }
   claim are_others_good(equation, id, sensors, history, from, end)
 
   prove every term in equation.terms {
-    term.weight == 0 or term.sensor == id or is_good(sensors, term.sensor, history, from, end)
+    term.weight == 0 or term.sensor == id or is_good(term.sensor, history, from, end)
   }
 }
 
@@ -87,10 +88,6 @@ proof fn sum_is_near_own_term(
   }
 }
 
-spec fn noise_of(sensors: [Sensor], id: Int) -> Int {
-  if 0 <= id < sensors.size { sensors[id].noise * whole_count } else { 0 }
-}
-
 proof fn residual_is_near_error(
   equation: Equation,
   id: SensorId,
@@ -102,7 +99,7 @@ proof fn residual_is_near_error(
 
   spec weight = equation.weight_of(id)
   claim (
-    residual_at(equation, history, time) * whole_count - weight * error(sensors, id, history[time])
+    residual_at(equation, history, time) * whole_count - weight * error(id, history[time])
   ).abs() <= (equation.noise_limit - weight.abs() * sensors[id].noise) * whole_count
 
   sample = history[time]
@@ -110,11 +107,10 @@ proof fn residual_is_near_error(
   sum_is_near_own_term(
     equation,
     id,
-    other => error(sensors, other, sample),
+    other => error(other, sample),
     other => noise_of(sensors, other),
   )
-  prove equation.terms.sum(term => term.weight.abs() * noise_of(sensors, term.sensor))
-    == equation.noise_limit * whole_count
+  limits_add_up(equation, sensors)
 }
 
 proof fn error_breaks_equation(
@@ -127,30 +123,24 @@ proof fn error_breaks_equation(
 ) {
   require are_others_good(equation, id, sensors, history, time, time + 1)
   require error_breaks(size, sensors[id], equation, id)
-  require error(sensors, id, history[time]).abs() >= size * whole_count
+  require error(id, history[time]).abs() >= size * whole_count
   claim residual_at(equation, history, time).abs() > equation.noise_limit
 
   residual_is_near_error(equation, id, sensors, history, time)
-  mul_monotonic(
-    size * whole_count,
-    error(sensors, id, history[time]).abs(),
-    equation.weight_of(id).abs(),
-  )
+  mul_monotonic(size * whole_count, error(id, history[time]).abs(), equation.weight_of(id).abs())
 }
 
 proof fn others_are_good_freshly(flight: Flight, id: SensorId, end: Int) {
   require flight.are_others_good(id, end) or flight.is_promised(id, end), flight.time < end
 
   spec others = flight.monitor.in_use.difference(SensorSet.only(id))
-  claim are_good_since(
-    flight.monitor.sensors, others, flight.history, flight.since, flight.quiet_since, end,
-  )
+  claim are_good_since(others, flight.history, flight.since, flight.quiet_since, end)
 }
 
 proof fn error_breaks_equations(flight: Flight, id: SensorId, size: Int) {
-  require flight.time < flight.history.size, id < flight.monitor.sensors.size
+  require flight.is_ready(), id < flight.monitor.sensors.size
   require flight.are_others_good(id, flight.time + 1) or flight.is_promised(id, flight.time + 1)
-  require error(flight.monitor.sensors, id, flight.history[flight.time]).abs() >= size * whole_count
+  require error(id, flight.history[flight.time]).abs() >= size * whole_count
 
   spec monitor = flight.monitor
   spec others = monitor.in_use.difference(SensorSet.only(id))
@@ -187,7 +177,7 @@ proof fn stale_evidence_is_quiet(monitor: Monitor, batch: Batch) {
 }
 
 proof fn only_fault_explains(flight: Flight, id: SensorId) {
-  require flight.time < flight.history.size
+  require flight.is_ready()
   require flight.are_others_good(id, flight.time + 1) or flight.is_promised(id, flight.time + 1)
 
   spec monitor = flight.monitor
@@ -316,14 +306,13 @@ proof fn excess_is_near_drift(
   spec length = end - from
   spec weight = equation.weight_of(id).abs()
   claim excess(equation, history, raises(drift, equation), from, end) * whole_count
-    >= weight * signed(drift.is_up, run_error(sensors, id, history, from, end))
+    >= weight * signed(drift.is_up, run_error(id, history, from, end))
       + weight * run_limit(sensors[id], length)
       - (2 * length * equation.bias_limit + equation.wander_limit) * whole_count
 
   prove every term in equation.terms {
     if term.weight != 0 and term.sensor != id {
-      run_error(sensors, term.sensor, history, from, end).abs()
-        <= run_limit_of(sensors, term.sensor, length)
+      run_error(term.sensor, history, from, end).abs() <= run_limit_of(sensors, term.sensor, length)
     }
   } by {
     good_run_is_bounded(sensors, term.sensor, history, drift.from, from, end)
@@ -332,7 +321,7 @@ proof fn excess_is_near_drift(
   sum_is_near_own_term(
     equation,
     id,
-    other => run_error(sensors, other, history, from, end),
+    other => run_error(other, history, from, end),
     other => run_limit_of(sensors, other, length),
   )
   run_limits_add_up(equation, sensors, length)
@@ -366,11 +355,11 @@ proof fn stretch_keeps_evidence(
   require are_others_good(equation, drift.id, sensors, history, drift.from, end),
     drift.from <= from < end
   require drift_breaks(rate, sensors[drift.id], equation, drift.id)
-  require drift.surplus(sensors, history, rate, from, end) >= 0
+  require drift.surplus(history, rate, from, end) >= 0
   claim excess(equation, history, raises(drift, equation), from, end) > -equation.wander_limit
 
   (weight, own) = (equation.weight_of(drift.id), sensors[drift.id].drift_limit())
-  total = signed(drift.is_up, run_error(sensors, drift.id, history, from, end))
+  total = signed(drift.is_up, run_error(drift.id, history, from, end))
   excess_is_near_drift(equation, drift, sensors, history, from, end)
   rate_outweighs(total, rate, end - from, weight, equation.bias_limit, own.bias)
 }
@@ -388,7 +377,7 @@ proof fn drift_breaks_equation(
   require are_others_good(equation, drift.id, sensors, history, drift.from, time + 1)
   require start <= drift.from, has_counted(evidence, equation, history, start, time)
   require drift_breaks(rate, sensors[drift.id], equation, drift.id)
-  require drift.keeps_up(sensors, history, rate, time + 1),
+  require drift.keeps_up(history, rate, time + 1),
     drift.outlasts(equation, sensors, history, time + 1)
   claim evidence.is_broken_by(equation, equation.residual(pad(history[time].readings)))
 
@@ -416,19 +405,12 @@ proof fn drift_breaks_equations(
   among: SensorSet,
   rate: Int,
 ) {
-  require flight.time < flight.history.size, flight.has_lasted(drift, among, rate)
+  require flight.is_ready(), flight.has_lasted(drift, among, rate)
   require ledger.equations == flight.monitor.equations, ledger.in_use == flight.monitor.in_use
   require 0 <= floor <= drift.from,
     ledger.is_at_least_replay(flight.history, flight.since, floor, flight.time)
   require 0 <= good_floor <= drift.from, good.union(SensorSet.only(drift.id)).has_all(among)
-  require are_good_since(
-    flight.monitor.sensors,
-    good,
-    flight.history,
-    flight.since,
-    good_floor,
-    flight.time + 1,
-  )
+  require are_good_since(good, flight.history, flight.since, good_floor, flight.time + 1)
   require drift.id < flight.monitor.sensors.size
 
   spec sensors = flight.monitor.sensors
@@ -467,9 +449,7 @@ proof fn lasting_drift_is_caught(flight: Flight, drift: Drift, outlook: Outlook)
   spec monitor = flight.monitor
   spec id = drift.id
 
-  require flight.time < flight.history.size,
-    id < monitor.sensors.size,
-    flight.blame_since <= drift.from
+  require flight.is_ready(), id < monitor.sensors.size, flight.blame_since <= drift.from
   require flight.are_others_good(id, flight.time + 1)
   require is_true_outlook(outlook, monitor.sensors[id], monitor.equations, monitor.in_use, id)
 
@@ -519,7 +499,7 @@ proof fn lasting_drift_is_caught(flight: Flight, drift: Drift, outlook: Outlook)
 }
 
 proof fn lone_fault_spares_others(flight: Flight, id: SensorId) {
-  require flight.time < flight.history.size, flight.are_others_good(id, flight.time + 1)
+  require flight.is_ready(), flight.are_others_good(id, flight.time + 1)
 
   spec overall = flight.monitor.overall()
   spec batch = pad(flight.history[flight.time].readings)
@@ -531,7 +511,7 @@ proof fn lone_fault_spares_others(flight: Flight, id: SensorId) {
 
 proof fn others_stay_good(start: Flight, now: Flight, id: SensorId, end: Int) {
   require start.are_others_lastingly_good(id, end), now.time < end
-  require now.history == start.history, now.monitor.sensors == start.monitor.sensors
+  require now.history == start.history
   require now.monitor.in_use == start.monitor.in_use,
     now.since == start.since,
     now.blame_since == start.blame_since
@@ -539,20 +519,13 @@ proof fn others_stay_good(start: Flight, now: Flight, id: SensorId, end: Int) {
   claim now.are_others_good(id, now.time + 1)
 }
 
-proof fn run_error_splits(
-  sensors: [Sensor],
-  id: Int,
-  history: [Sample],
-  from: Int,
-  middle: Int,
-  to: Int,
-) {
+proof fn run_error_splits(id: Int, history: [Sample], from: Int, middle: Int, to: Int) {
   require 0 <= from <= middle <= to <= history.size
   decreases middle - from
-  claim run_error(sensors, id, history, from, to)
-    == run_error(sensors, id, history, from, middle) + run_error(sensors, id, history, middle, to)
+  claim run_error(id, history, from, to)
+    == run_error(id, history, from, middle) + run_error(id, history, middle, to)
 
-  if from < middle { run_error_splits(sensors, id, history, from + 1, middle, to) }
+  if from < middle { run_error_splits(id, history, from + 1, middle, to) }
 }
 
 proof fn surplus_outlasts(
@@ -572,10 +545,10 @@ proof fn surplus_outlasts(
     equation.wander_limit,
     sensors[drift.id].drift_limit().wander,
   )
-  require drift.surplus(sensors, history, rate, drift.from, end) >= allowance * whole_count
+  require drift.surplus(history, rate, drift.from, end) >= allowance * whole_count
   claim drift.outlasts(equation, sensors, history, end)
 
-  total = signed(drift.is_up, run_error(sensors, drift.id, history, drift.from, end))
+  total = signed(drift.is_up, run_error(drift.id, history, drift.from, end))
   rate_outweighs(
     total - allowance * whole_count,
     rate,
@@ -595,19 +568,18 @@ proof fn first_surplus_has_lasted(flight: Flight, drift: Drift, size: FaultSize,
   require flight.full_since <= drift.from, flight.is_next_counted()
   require breaks_all(size, monitor.sensors[drift.id], monitor.equations, monitor.in_use, drift.id)
   require every earlier in drift.from..end {
-    drift.surplus(monitor.sensors, flight.history, size.drift, drift.from, earlier)
-      < allowance * whole_count
+    drift.surplus(flight.history, size.drift, drift.from, earlier) < allowance * whole_count
   }
 
-  spec is_reached = drift.surplus(monitor.sensors, flight.history, size.drift, drift.from, end)
-    >= allowance * whole_count
+  spec is_reached =
+    drift.surplus(flight.history, size.drift, drift.from, end) >= allowance * whole_count
   claim if is_reached { flight.has_lasted(drift, monitor.in_use, size.drift) }
 
   if is_reached {
     prove every later in drift.from..end {
-      drift.surplus(monitor.sensors, flight.history, size.drift, later, end) >= 0
+      drift.surplus(flight.history, size.drift, later, end) >= 0
     } by {
-      run_error_splits(monitor.sensors, drift.id, flight.history, drift.from, later, end)
+      run_error_splits(drift.id, flight.history, drift.from, later, end)
     }
 
     prove every equation in monitor.equations {

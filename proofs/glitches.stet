@@ -95,7 +95,7 @@ proof fn error_is_caught(flight: Flight, id: SensorId, outlook: Outlook) {
   require flight.are_others_good(id, flight.time + 1) or flight.is_promised(id, flight.time + 1)
   require is_true_outlook(outlook, monitor.sensors[id], monitor.equations, monitor.in_use, id)
   require outlook is :identifiable(size) | :detectable(size)
-    and error(monitor.sensors, id, flight.history[flight.time]).abs() >= size.error * whole_count
+    and error(id, flight.history[flight.time]).abs() >= size.error * whole_count
 
   spec batch = pad(flight.history[flight.time].readings)
   spec alone = monitor.without_evidence()

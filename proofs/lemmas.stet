@@ -78,14 +78,8 @@ proof fn diagnosis_fits(ledger: Ledger, batch: Batch, findings: Findings) {
   }
 }
 
-spec fn run_residual(
-  equation: Equation,
-  sensors: [Sensor],
-  history: [Sample],
-  from: Int,
-  to: Int,
-) -> Int {
-  equation.terms.sum(term => term.weight * run_error(sensors, term.sensor, history, from, to))
+spec fn run_residual(equation: Equation, history: [Sample], from: Int, to: Int) -> Int {
+  equation.terms.sum(term => term.weight * run_error(term.sensor, history, from, to))
 }
 
 spec fn is_good_equation(
@@ -98,7 +92,7 @@ spec fn is_good_equation(
   is_complete(sensors, history)
     and equation.is_parity_of(sensors)
     and every term in equation.terms {
-      term.weight == 0 or is_good(sensors, term.sensor, history, start, end)
+      term.weight == 0 or is_good(term.sensor, history, start, end)
     }
 }
 
@@ -114,9 +108,10 @@ proof fn weighted_bound(weight: Int, value: Int, limit: Int) {
 
 proof fn term_error(term: Term, sensors: [Sensor], sample: Sample) {
   require term.sensor < sensors.size <= max_sensors, sample.readings.size == sensors.size
+  require point_alike(sample.sensors, sensors)
 
   spec d = sensors[term.sensor].direction
-  claim term.weight * error(sensors, term.sensor, sample)
+  claim term.weight * error(term.sensor, sample)
     == term.weight * pad(sample.readings)[term.sensor] * whole_count
       - term.weight * d.x * sample.motion[0]
       - term.weight * d.y * sample.motion[1]
@@ -126,8 +121,9 @@ proof fn term_error(term: Term, sensors: [Sensor], sample: Sample) {
 // The motion cancels, so a residual is the weighted sum of the errors.
 proof fn residual_is_errors(equation: Equation, sensors: [Sensor], sample: Sample) {
   require equation.is_parity_of(sensors), sample.readings.size == sensors.size <= max_sensors
+  require point_alike(sample.sensors, sensors)
   claim equation.residual(pad(sample.readings)) * whole_count
-    == equation.terms.sum(term => term.weight * error(sensors, term.sensor, sample))
+    == equation.terms.sum(term => term.weight * error(term.sensor, sample))
 
   term_error(equation.terms[0], sensors, sample)
   term_error(equation.terms[1], sensors, sample)
@@ -162,42 +158,47 @@ proof fn residual_is_errors(equation: Equation, sensors: [Sensor], sample: Sampl
   )
 }
 
+// An equation's limits, in the units of an error.
+proof fn limits_add_up(equation: Equation, sensors: [Sensor]) {
+  require equation.has_limits_of(sensors)
+
+  spec terms = equation.terms
+  claim terms.sum(term => term.weight.abs() * noise_of(sensors, term.sensor))
+    == equation.noise_limit * whole_count
+  claim terms.sum(term => term.weight.abs() * bias_of(sensors, term.sensor))
+    == equation.bias_limit * whole_count
+  claim terms.sum(term => term.weight.abs() * wander_of(sensors, term.sensor))
+    == equation.wander_limit * whole_count
+}
+
 proof fn residual_is_bounded(
   equation: Equation,
   sensors: [Sensor],
   history: [Sample],
   start: Int,
   time: Int,
-  end: Int,
 ) {
-  require is_good_equation(equation, sensors, history, start, end),
-    0 <= start <= time < end <= history.size
-  claim -equation.noise_limit
-    <= equation.residual(pad(history[time].readings))
-    <= equation.noise_limit
+  require is_complete(sensors, history), equation.is_parity_of(sensors)
+  require 0 <= start <= time, has_limits(sensors, history, time, time + 1)
+  require stays_within_noise(equation, history, start, time + 1)
+  claim residual_at(equation, history, time).abs() <= equation.noise_limit
 
-  residual_is_errors(equation, sensors, history[time])
-  t = equation.terms
-  weighted_bound(
-    t[0].weight,
-    error(sensors, t[0].sensor, history[time]),
-    sensors[t[0].sensor].noise * whole_count,
-  )
-  weighted_bound(
-    t[1].weight,
-    error(sensors, t[1].sensor, history[time]),
-    sensors[t[1].sensor].noise * whole_count,
-  )
-  weighted_bound(
-    t[2].weight,
-    error(sensors, t[2].sensor, history[time]),
-    sensors[t[2].sensor].noise * whole_count,
-  )
-  weighted_bound(
-    t[3].weight,
-    error(sensors, t[3].sensor, history[time]),
-    sensors[t[3].sensor].noise * whole_count,
-  )
+  (t, sample) = (equation.terms, history[time])
+  residual_is_errors(equation, sensors, sample)
+  limits_add_up(equation, sensors)
+  weighted_bound(t[0].weight, error(t[0].sensor, sample), noise_of(sensors, t[0].sensor))
+  weighted_bound(t[1].weight, error(t[1].sensor, sample), noise_of(sensors, t[1].sensor))
+  weighted_bound(t[2].weight, error(t[2].sensor, sample), noise_of(sensors, t[2].sensor))
+  weighted_bound(t[3].weight, error(t[3].sensor, sample), noise_of(sensors, t[3].sensor))
+}
+
+proof fn steady_limits_add_up(sensors: [Sensor], id: Int, history: [Sample], from: Int, to: Int) {
+  require 0 <= id < sensors.size, has_limits(sensors, history, from, to)
+  decreases to - from
+  claim run_bias(id, history, from, to) == (to - from) * bias_of(sensors, id)
+  claim run_wander(id, history, from, to) <= wander_of(sensors, id)
+
+  if from < to { steady_limits_add_up(sensors, id, history, from + 1, to) }
 }
 
 proof fn good_run_is_bounded(
@@ -208,68 +209,11 @@ proof fn good_run_is_bounded(
   from: Int,
   to: Int,
 ) {
-  require is_good(sensors, id, history, start, to), start <= from <= to
-  decreases to - from
-  claim run_error(sensors, id, history, from, to).abs() <= run_limit(sensors[id], to - from)
+  require is_good(id, history, start, to), start <= from < to
+  require 0 <= id < sensors.size, has_limits(sensors, history, from, to)
+  claim run_error(id, history, from, to).abs() <= run_limit(sensors[id], to - from)
 
-  if from < to {
-    good_run_is_bounded(sensors, id, history, start, from + 1, to)
-  }
-}
-
-proof fn term_is_bounded(
-  term: Term,
-  sensors: [Sensor],
-  history: [Sample],
-  start: Int,
-  from: Int,
-  to: Int,
-) {
-  require term.sensor < sensors.size, 0 <= start <= from <= to <= history.size
-  require term.weight == 0 or is_good(sensors, term.sensor, history, start, to)
-  claim (term.weight * run_error(sensors, term.sensor, history, from, to)).abs()
-    <= (
-      (to - from) * (term.weight.abs() * sensors[term.sensor].drift_limit().bias)
-        + term.weight.abs() * sensors[term.sensor].drift_limit().wander
-    ) * whole_count
-
-  if term.weight != 0 {
-    good_run_is_bounded(sensors, term.sensor, history, start, from, to)
-  }
-
-  weighted_bound(
-    term.weight,
-    run_error(sensors, term.sensor, history, from, to),
-    run_limit(sensors[term.sensor], to - from),
-  )
-}
-
-proof fn run_is_bounded(
-  equation: Equation,
-  sensors: [Sensor],
-  history: [Sample],
-  start: Int,
-  from: Int,
-  to: Int,
-) {
-  require is_good_equation(equation, sensors, history, start, to),
-    0 <= start <= from <= to <= history.size
-  claim run_residual(equation, sensors, history, from, to).abs()
-    <= ((to - from) * equation.bias_limit + equation.wander_limit) * whole_count
-
-  term_is_bounded(equation.terms[0], sensors, history, start, from, to)
-  term_is_bounded(equation.terms[1], sensors, history, start, from, to)
-  term_is_bounded(equation.terms[2], sensors, history, start, from, to)
-  term_is_bounded(equation.terms[3], sensors, history, start, from, to)
-  t = equation.terms
-  scales(
-    to - from,
-    t[0].weight.abs() * sensors[t[0].sensor].drift_limit().bias,
-    t[1].weight.abs() * sensors[t[1].sensor].drift_limit().bias,
-    t[2].weight.abs() * sensors[t[2].sensor].drift_limit().bias,
-    t[3].weight.abs() * sensors[t[3].sensor].drift_limit().bias,
-    equation.bias_limit,
-  )
+  steady_limits_add_up(sensors, id, history, from, to)
 }
 
 proof fn run_starts_with_residual(
@@ -282,9 +226,9 @@ proof fn run_starts_with_residual(
   require is_complete(sensors, history),
     equation.is_parity_of(sensors),
     0 <= time < to <= history.size
-  claim run_residual(equation, sensors, history, time, to)
+  claim run_residual(equation, history, time, to)
     == equation.residual(pad(history[time].readings)) * whole_count
-      + run_residual(equation, sensors, history, time + 1, to)
+      + run_residual(equation, history, time + 1, to)
 
   residual_is_errors(equation, sensors, history[time])
 }
@@ -303,7 +247,7 @@ proof fn excess_is_errors(
   decreases to - from
   claim (excess(equation, history, is_up, from, to) + (to - from) * equation.bias_limit)
       * whole_count
-    == signed(is_up, run_residual(equation, sensors, history, from, to))
+    == signed(is_up, run_residual(equation, history, from, to))
 
   if from < to {
     run_starts_with_residual(equation, sensors, history, from, to)
@@ -311,7 +255,40 @@ proof fn excess_is_errors(
   }
 }
 
-proof fn good_level_is_low(
+// What a good sensor has spent leaves room for the rest of any run, under that run's largest
+// wander.
+proof fn spent_stays_low(id: Int, history: [Sample], is_up: Bool, start: Int, time: Int, end: Int) {
+  require is_good(id, history, start, end), start <= time < end
+  decreases time - start
+  claim spent(id, history, is_up, start, time, wander_of(history[time].sensors, id))
+      + signed(is_up, run_error(id, history, time, end))
+    <= run_bias(id, history, time, end) + run_wander(id, history, time, end)
+
+  if start < time { spent_stays_low(id, history, is_up, start, time - 1, end) }
+}
+
+proof fn good_share_is_low(
+  term: Term,
+  sensors: [Sensor],
+  history: [Sample],
+  is_up: Bool,
+  start: Int,
+  time: Int,
+) {
+  require 0 <= start <= time, has_limits(sensors, history, time, time + 1)
+  require term.weight == 0 or is_good(term.sensor, history, start, time + 1)
+  claim share(term, sensors, history, is_up, start, time + 1)
+    <= term.weight.abs() * wander_of(sensors, term.sensor)
+
+  (id, leans_up) = (term.sensor, is_up == (term.weight > 0))
+  wander = wander_of(sensors, id)
+  if term.weight != 0 {
+    spent_stays_low(id, history, leans_up, start, time, time + 1)
+    mul_monotonic(spent(id, history, leans_up, start, time + 1, wander), wander, term.weight.abs())
+  }
+}
+
+proof fn good_shares_are_low(
   equation: Equation,
   sensors: [Sensor],
   history: [Sample],
@@ -319,19 +296,18 @@ proof fn good_level_is_low(
   start: Int,
   time: Int,
 ) {
-  require is_good_equation(equation, sensors, history, start, time + 1),
-    0 <= start <= time < history.size
-  claim level(equation, history, is_up, start, time) + step(equation, history, is_up, time)
-    <= equation.wander_limit
+  require is_good_equation(equation, sensors, history, start, time + 1)
+  require 0 <= start <= time, has_limits(sensors, history, time, time + 1)
+  claim shares(equation, sensors, history, is_up, start, time)
+      + step(equation, history, is_up, time) * whole_count
+    <= equation.wander_limit * whole_count
 
-  prove every from in start..=time + 1 {
-    excess(equation, history, is_up, from, time + 1) <= equation.wander_limit
-  } by {
-    run_is_bounded(equation, sensors, history, start, from, time + 1)
-    excess_is_errors(equation, sensors, history, is_up, from, time + 1)
-  }
-
-  level_stays_low(equation, history, is_up, start, time, time + 1)
+  shares_grow(equation, sensors, history, is_up, start, time)
+  limits_add_up(equation, sensors)
+  good_share_is_low(equation.terms[0], sensors, history, is_up, start, time)
+  good_share_is_low(equation.terms[1], sensors, history, is_up, start, time)
+  good_share_is_low(equation.terms[2], sensors, history, is_up, start, time)
+  good_share_is_low(equation.terms[3], sensors, history, is_up, start, time)
 }
 
 proof fn good_equation_holds(
@@ -342,19 +318,16 @@ proof fn good_equation_holds(
   start: Int,
   time: Int,
 ) {
-  require is_good_equation(equation, sensors, history, start, time + 1),
-    0 <= start <= time < history.size
-  require is_justified(evidence, equation, history, start, time)
+  require is_good_equation(equation, sensors, history, start, time + 1)
+  require 0 <= start <= time, has_limits(sensors, history, time, time + 1)
+  require is_justified(evidence, equation, sensors, history, start, time)
   claim not evidence.is_broken_by(equation, equation.residual(pad(history[time].readings)))
 
-  prove every earlier in start..=time {
-    residual_at(equation, history, earlier).abs() <= equation.noise_limit
-  } by {
-    residual_is_bounded(equation, sensors, history, start, earlier, time + 1)
-  }
+  prove stays_within_noise(equation, history, start, time)
 
-  good_level_is_low(equation, sensors, history, true, start, time)
-  good_level_is_low(equation, sensors, history, false, start, time)
+  residual_is_bounded(equation, sensors, history, start, time)
+  good_shares_are_low(equation, sensors, history, true, start, time)
+  good_shares_are_low(equation, sensors, history, false, start, time)
 }
 
 proof fn good_in_part(
@@ -367,7 +340,7 @@ proof fn good_in_part(
 ) {
   require are_good(sensors, good, history), 0 <= floor <= time < history.size
   require every id: SensorId { since[id] <= time }
-  claim are_good_since(sensors, good, history, since, floor, time + 1)
+  claim are_good_since(good, history, since, floor, time + 1)
 }
 
 proof fn equation_is_good(
@@ -382,7 +355,7 @@ proof fn equation_is_good(
   require is_complete(sensors, history),
     equation.is_parity_of(sensors),
     good.has_all(equation.involved)
-  require are_good_since(sensors, good, history, since, floor, time + 1), 0 <= floor <= time
+  require are_good_since(good, history, since, floor, time + 1), 0 <= floor <= time
   require every id: SensorId { since[id] <= time }
 
   spec start = start_of(equation, since, floor)
@@ -405,17 +378,16 @@ proof fn good_equations_hold(
   floor: Int,
   time: Int,
 ) {
-  require is_complete(monitor.sensors, history), 0 <= floor <= time < history.size
-  require every id: SensorId { since[id] <= time }
+  require is_complete(monitor.sensors, history),
+    has_limits(monitor.sensors, history, time, time + 1)
+  require 0 <= floor <= time, every id: SensorId { since[id] <= time }
   require ledger.equations == monitor.equations,
-    ledger.is_at_most_replay(history, since, floor, time)
+    ledger.is_at_most_replay(monitor.sensors, history, since, floor, time)
 
   spec batch = pad(history[time].readings)
-  claim if are_good_since(monitor.sensors, good, history, since, floor, time + 1) {
-    ledger.holds_among(good, batch)
-  }
+  claim if are_good_since(good, history, since, floor, time + 1) { ledger.holds_among(good, batch) }
 
-  if are_good_since(monitor.sensors, good, history, since, floor, time + 1) {
+  if are_good_since(good, history, since, floor, time + 1) {
     prove every at, equation in ledger.equations {
       if good.has_all(equation.involved) and ledger.in_use.has_all(equation.involved) {
         not ledger.breaks(at, batch)

@@ -39,24 +39,71 @@ spec fn start_of(equation: Equation, since: Since, floor: Int) -> Int {
   max(floor, max(first, max(term_since(t[2], since), term_since(t[3], since))))
 }
 
+// How much of this wander a sensor's errors in history[start..time] have spent, in one direction.
+// A run that has had a wider wander may use the difference first.
+spec fn spent(id: Int, history: [Sample], is_up: Bool, start: Int, time: Int, wander: Int) -> Int {
+  decreases time - start
+  claim result >= 0
+
+  if not (0 <= start < time <= history.size) { return 0 }
+  last = history[time - 1]
+  was = wander_of(last.sensors, id)
+  earlier = spent(id, history, is_up, start, time - 1, was)
+  max(
+    earlier + signed(is_up, error(id, last)) - bias_of(last.sensors, id) - max(was - wander, 0),
+    0,
+  )
+}
+
+// That sensor's share of one side of an equation's evidence.
+spec fn share(
+  term: Term,
+  sensors: [Sensor],
+  history: [Sample],
+  is_up: Bool,
+  start: Int,
+  time: Int,
+) -> Int {
+  opaque
+
+  claim result >= 0
+
+  wander = wander_of(sensors, term.sensor)
+  term.weight.abs() * spent(term.sensor, history, is_up == (term.weight > 0), start, time, wander)
+}
+
+spec fn shares(
+  equation: Equation,
+  sensors: [Sensor],
+  history: [Sample],
+  is_up: Bool,
+  start: Int,
+  time: Int,
+) -> Int {
+  equation.terms.sum(term => share(term, sensors, history, is_up, start, time))
+}
+
 spec fn stays_within_noise(equation: Equation, history: [Sample], start: Int, end: Int) -> Bool {
-  every time in start..end {
-    residual_at(equation, history, time).abs() <= equation.noise_limit
+  every term in equation.terms {
+    term.weight == 0 or is_within_noise(term.sensor, history, start, end)
   }
 }
 
-// Whether the evidence is no more than history[start..time] would leave if no reading were lost.
-// A lost residual that's beyond the noise might have taken more from it than its gap did.
+// Whether the evidence is no more than the errors in history[start..time] have spent, lost or not.
+// A lost error that's beyond the noise might have taken more from it than its gap did.
 spec fn is_justified(
   evidence: Evidence,
   equation: Equation,
+  sensors: [Sensor],
   history: [Sample],
   start: Int,
   time: Int,
 ) -> Bool {
+  opaque
+
   not stays_within_noise(equation, history, start, time)
-    or (evidence.rise <= level(equation, history, true, start, time)
-      and evidence.fall <= level(equation, history, false, start, time))
+    or (evidence.rise * whole_count <= shares(equation, sensors, history, true, start, time)
+      and evidence.fall * whole_count <= shares(equation, sensors, history, false, start, time))
 }
 
 // Whether the evidence is at least what history[start..time] leaves.
@@ -73,14 +120,24 @@ spec fn has_counted(
 
 spec fn Ledger.is_at_most_replay(
   self,
+  sensors: [Sensor],
   history: [Sample],
   since: Since,
   floor: Int,
   time: Int,
 ) -> Bool {
+  opaque
+
   @evidence.size == @equations.size and every at, equation in @equations {
     if @in_use.has_all(equation.involved) {
-      is_justified(@evidence[at], equation, history, start_of(equation, since, floor), time)
+      is_justified(
+        @evidence[at],
+        equation,
+        sensors,
+        history,
+        start_of(equation, since, floor),
+        time,
+      )
     }
   }
 }
@@ -92,6 +149,8 @@ spec fn Ledger.is_at_least_replay(
   floor: Int,
   time: Int,
 ) -> Bool {
+  opaque
+
   @evidence.size == @equations.size and every at, equation in @equations {
     if @in_use.has_all(equation.involved) {
       has_counted(@evidence[at], equation, history, start_of(equation, since, floor), time)
@@ -99,23 +158,80 @@ spec fn Ledger.is_at_least_replay(
   }
 }
 
+proof fn share_grows(
+  term: Term,
+  sensors: [Sensor],
+  history: [Sample],
+  is_up: Bool,
+  start: Int,
+  time: Int,
+) {
+  require 0 <= start <= time, has_limits(sensors, history, time, time + 1)
+  claim share(term, sensors, history, is_up, start, time + 1)
+    >= share(term, sensors, history, is_up, start, time)
+      + signed(is_up, term.weight * error(term.sensor, history[time]))
+      - term.weight.abs() * bias_of(sensors, term.sensor)
+
+  (id, leans_up) = (term.sensor, is_up == (term.weight > 0))
+  wander = wander_of(sensors, id)
+  mul_monotonic(
+    spent(id, history, leans_up, start, time, wander)
+      + signed(leans_up, error(id, history[time]))
+      - bias_of(sensors, id),
+    spent(id, history, leans_up, start, time + 1, wander),
+    term.weight.abs(),
+  )
+}
+
+proof fn shares_grow(
+  equation: Equation,
+  sensors: [Sensor],
+  history: [Sample],
+  is_up: Bool,
+  start: Int,
+  time: Int,
+) {
+  require is_complete(sensors, history), equation.is_parity_of(sensors)
+  require 0 <= start <= time, has_limits(sensors, history, time, time + 1)
+  claim shares(equation, sensors, history, is_up, start, time + 1)
+    >= shares(equation, sensors, history, is_up, start, time)
+      + step(equation, history, is_up, time) * whole_count
+
+  residual_is_errors(equation, sensors, history[time])
+  limits_add_up(equation, sensors)
+  share_grows(equation.terms[0], sensors, history, is_up, start, time)
+  share_grows(equation.terms[1], sensors, history, is_up, start, time)
+  share_grows(equation.terms[2], sensors, history, is_up, start, time)
+  share_grows(equation.terms[3], sensors, history, is_up, start, time)
+}
+
 proof fn stays_justified(
   before: Evidence,
   after: Evidence,
   equation: Equation,
+  sensors: [Sensor],
   history: [Sample],
   start: Int,
   time: Int,
 ) {
-  require 0 <= start <= time < history.size, history[time].readings.size <= max_sensors
-  require is_justified(before, equation, history, start, time)
+  require is_complete(sensors, history), equation.is_parity_of(sensors)
+  require 0 <= start <= time, has_limits(sensors, history, time, time + 1)
+  require is_justified(before, equation, sensors, history, start, time)
   require after.is_set_back_from(before, equation)
     or after.follows(before, equation, equation.residual(pad(history[time].readings)))
-  claim is_justified(after, equation, history, start, time + 1)
+  claim is_justified(after, equation, sensors, history, start, time + 1)
+
+  if stays_within_noise(equation, history, start, time + 1) {
+    prove stays_within_noise(equation, history, start, time)
+    residual_is_bounded(equation, sensors, history, start, time)
+    shares_grow(equation, sensors, history, true, start, time)
+    shares_grow(equation, sensors, history, false, start, time)
+  }
 }
 
 // The batch is the history's, unless all of its readings count as lost.
 proof fn stays_at_most_replay(
+  monitor: Monitor,
   before: Ledger,
   after: Ledger,
   batch: Batch,
@@ -125,20 +241,25 @@ proof fn stays_at_most_replay(
   floor: Int,
   time: Int,
 ) {
-  require 0 <= floor <= time < history.size, history[time].readings.size <= max_sensors
-  require every id: SensorId { since[id] <= time }
-  require every equation in before.equations { not equation.involved.is_empty() }
-  require before.is_at_most_replay(history, since, floor, time)
+  spec sensors = monitor.sensors
+
+  require is_complete(sensors, history), has_limits(sensors, history, time, time + 1)
+  require 0 <= floor <= time, every id: SensorId { since[id] <= time }
+  require before.equations == monitor.equations
+
+  require before.is_at_most_replay(sensors, history, since, floor, time)
   require batch == pad(history[time].readings) or missing == before.in_use
   require before.becomes(batch, missing, after.evidence)
   require after.equations == before.equations, before.in_use.has_all(after.in_use)
-  claim after.is_at_most_replay(history, since, floor, time + 1)
+
+  claim after.is_at_most_replay(sensors, history, since, floor, time + 1)
 
   prove every at, equation in after.equations {
     if before.in_use.has_all(equation.involved) {
       is_justified(
         after.evidence[at],
         equation,
+        sensors,
         history,
         start_of(equation, since, floor),
         time + 1,
@@ -149,6 +270,7 @@ proof fn stays_at_most_replay(
       before.evidence[at],
       after.evidence[at],
       equation,
+      sensors,
       history,
       start_of(equation, since, floor),
       time,
@@ -173,6 +295,19 @@ proof fn stays_at_least_replay(
   claim after.is_at_least_replay(history, since, floor, time + 1)
 }
 
+proof fn blank_is_at_most_replay(
+  ledger: Ledger,
+  sensors: [Sensor],
+  history: [Sample],
+  since: Since,
+  time: Int,
+) {
+  require ledger.evidence.size == ledger.equations.size
+  claim if ledger.is_blank() {
+    ledger.is_at_most_replay(sensors, history, since, time, time)
+  }
+}
+
 proof fn empty_replay_is_counted(ledger: Ledger, history: [Sample], since: Since, time: Int) {
   require ledger.evidence.size == ledger.equations.size
   claim ledger.is_at_least_replay(history, since, time, time)
@@ -192,6 +327,7 @@ spec fn Ledger.restarts(self, id: SensorId, after: Ledger) -> Bool {
 }
 
 proof fn replay_restarts(
+  sensors: [Sensor],
   before: Ledger,
   after: Ledger,
   id: SensorId,
@@ -206,8 +342,8 @@ proof fn replay_restarts(
     was_since[other] <= time and (other == id or since[other] == was_since[other])
   }
 
-  claim if before.is_at_most_replay(history, was_since, floor, time) {
-    after.is_at_most_replay(history, since, floor, time)
+  claim if before.is_at_most_replay(sensors, history, was_since, floor, time) {
+    after.is_at_most_replay(sensors, history, since, floor, time)
   }
 
   claim if before.is_at_least_replay(history, was_since, floor, time) {
@@ -217,29 +353,6 @@ proof fn replay_restarts(
   prove every equation in before.equations {
     start_of(equation, since, floor)
       == if equation.involved.has(id) { time } else { start_of(equation, was_since, floor) }
-  }
-}
-
-// If no run that ends at `end` passes the wander, nor does the evidence with the rest of that run.
-proof fn level_stays_low(
-  equation: Equation,
-  history: [Sample],
-  is_up: Bool,
-  start: Int,
-  time: Int,
-  end: Int,
-) {
-  require start <= time <= end
-  require every from in start..=end {
-    excess(equation, history, is_up, from, end) <= equation.wander_limit
-  }
-
-  decreases time - start
-  claim level(equation, history, is_up, start, time) + excess(equation, history, is_up, time, end)
-    <= equation.wander_limit
-
-  if start < time {
-    level_stays_low(equation, history, is_up, start, time - 1, end)
   }
 }
 
