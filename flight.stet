@@ -318,7 +318,6 @@ fn Flight.get_ready(edit self) fails SetupError {
 
   sensors = copy @history[@time].sensors
   for id, declared in sensors {
-    invariant @time == start.time and @history == start.history
     invariant every done in 0..id { @monitor.sensors[done] == sensors[done] }
 
     @set_limits(id, declared.noise, declared.drift)

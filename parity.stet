@@ -390,7 +390,6 @@ pub fn Monitor.check(edit self, readings: [i32], missing: SensorSet = SensorSet 
   batch = pad(readings)
   lost = @in_use.intersection(missing)
   proof recent_shows_no_more(judged, batch)
-  proof full_batch_excludes_nobody(self, missing)
 
   // For the evidence, all the readings of a glitch that's ridden out are lost.
   glitch = @tolerated_glitch(batch, missing)

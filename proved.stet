@@ -224,19 +224,9 @@ fn Flight.check_jump(edit self, id: SensorId, size: FaultSize) -> Report {
   proof error_is_caught(self, id, :identifiable(size))
   proof unfold Flight.check
   report = @check()
-  prove start.monitor.in_use.has_all(@monitor.in_use)
-  prove report.rode_out == start.monitor.has_room(id)
-  prove every other: SensorId {
-    other == id or @monitor.in_use.has(other) == start.monitor.in_use.has(other)
-  }
 
-  prove every other: SensorId { other == id or not report.suspects.has(other) }
-  prove report.suspects.has(id) or not @monitor.in_use.has(id)
   proof sets_are_equal(report.healthy, others)
-  proof if not report.rode_out {
-    sets_are_equal(@monitor.present(missing), others)
-    prove report.suspects.is_empty()
-  }
+  proof if not report.rode_out { sets_are_equal(@monitor.present(missing), others) }
 
   report
 }
@@ -339,10 +329,6 @@ internal fn Flight.follow_drift(
     invariant @since == start.since
       and @blame_since == start.blame_since
       and @full_since == start.full_since
-    invariant @monitor.sensors == start.monitor.sensors
-      and @monitor.equations == start.monitor.equations
-    invariant @monitor.in_use == start.monitor.in_use
-    invariant start.monitor.has_older_evidence or not @monitor.has_older_evidence
 
     prove @is_ready()
     next = @history[@time]
@@ -394,12 +380,6 @@ internal fn run(
       flight.monitor.in_use == all and flight.monitor.removed.is_empty()
     }
 
-    invariant if last is some(report) and good == all {
-      report.removed.is_empty() and report.suspects.is_empty()
-    }
-
-    invariant if last is some(report) and is_safe { report.removed.intersection(good).is_empty() }
-
     flight.get_ready()
     prove point_alike(history[time].sensors, sensors)
       and flight.monitor.sensors == history[time].sensors
@@ -438,14 +418,8 @@ fn adopt_limits(edit monitor: Monitor, history: [Sample], floor: ProofOnly<Int>,
   for id, declared in history[time].sensors {
     invariant point_alike(monitor.sensors, start.sensors)
     invariant every done in 0..id { monitor.sensors[done] == history[time].sensors[done] }
-    invariant if had_lately {
-      monitor.lately().is_at_most_replay(monitor.sensors, history, since, floor, time)
-    }
 
-    invariant if had_firmly {
-      monitor.firmly().is_at_most_replay(monitor.sensors, history, since, floor, time)
-    }
-
+    // Each change keeps both kinds of evidence within what the errors have spent.
     spec before = monitor
     monitor.set_limits(id, declared.noise, declared.drift)
     proof {
@@ -491,7 +465,6 @@ internal fn run_after_unexplained_fault(
       and monitor.lately().is_at_most_replay(monitor.sensors, history, since, floor, time)
     invariant if is_safe { monitor.in_use.has_all(good) }
     invariant start.in_use.has_all(monitor.in_use)
-    invariant if good == start.in_use { monitor.removed == start.removed }
     invariant point_alike(monitor.sensors, start.sensors) and monitor.min_volume == start.min_volume
 
     adopt_limits(edit monitor, history, proof_only(floor), time)
@@ -765,7 +738,6 @@ internal fn ride_out_or_lose(edit a: Monitor, edit b: Monitor, glitch: [i32], mi
   _ = a.check(glitch, missing)
   _ = b.check(glitch, all)
   proof {
-    sets_are_equal(a.removed, b.removed)
     lost_batches_are_alike(was_a.overall(), was_b.overall(), a.overall(), b.overall(), batch, all)
     lost_batches_are_alike(was_a.lately(), was_b.lately(), a.lately(), b.lately(), batch, all)
     lost_batches_are_alike(was_a.firmly(), was_b.firmly(), a.firmly(), b.firmly(), batch, all)

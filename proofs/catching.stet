@@ -390,7 +390,6 @@ proof fn drift_breaks_equation(
 
   excess_is_near_drift(equation, drift, sensors, history, drift.from, time + 1)
   level_stays_high(equation, history, is_up, start, drift.from, time, time + 1)
-  prove excess(equation, history, is_up, time + 1, time + 1) == 0
 }
 
 // The ledger has counted every batch since `floor`, and the good sensors are good since

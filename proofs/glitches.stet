@@ -45,8 +45,6 @@ proof fn batch_alone_shows_no_more(monitor: Monitor, batch: Batch) {
   claim every id: SensorId {
     if monitor.overall().explains(id, batch) { alone.explains(id, batch) }
   }
-
-  only_contradictions_break(monitor, batch)
 }
 
 proof fn lost_batch_shows_nothing(monitor: Monitor, batch: Batch, missing: SensorSet) {

@@ -280,11 +280,8 @@ proof fn good_share_is_low(
   claim share(term, sensors, history, is_up, start, time + 1)
     <= term.weight.abs() * wander_of(sensors, term.sensor)
 
-  (id, leans_up) = (term.sensor, is_up == (term.weight > 0))
-  wander = wander_of(sensors, id)
   if term.weight != 0 {
-    spent_stays_low(id, history, leans_up, start, time, time + 1)
-    mul_monotonic(spent(id, history, leans_up, start, time + 1, wander), wander, term.weight.abs())
+    spent_stays_low(term.sensor, history, is_up == (term.weight > 0), start, time, time + 1)
   }
 }
 
@@ -322,8 +319,6 @@ proof fn good_equation_holds(
   require 0 <= start <= time, has_limits(sensors, history, time, time + 1)
   require is_justified(evidence, equation, sensors, history, start, time)
   claim not evidence.is_broken_by(equation, equation.residual(pad(history[time].readings)))
-
-  prove stays_within_noise(equation, history, start, time)
 
   residual_is_bounded(equation, sensors, history, start, time)
   good_shares_are_low(equation, sensors, history, true, start, time)

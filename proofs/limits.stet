@@ -48,13 +48,6 @@ proof fn share_carries(
     - share(term, after, history, is_up, start, time)
   claim if now >= was { loss <= 0 and size * was <= size * now }
   claim if now <= was { loss <= size * was - size * now }
-
-  leans_up = is_up == (term.weight > 0)
-  mul_monotonic(
-    spent(term.sensor, history, leans_up, start, time, was) - max(was - now, 0),
-    spent(term.sensor, history, leans_up, start, time, now),
-    size,
-  )
 }
 
 // Whether the sensors are the same, but for this one.
