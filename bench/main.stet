@@ -1,4 +1,4 @@
-// Times setup and the check of one batch.
+// Times setup, a change of limits and the check of one batch.
 import parity { Direction, DriftLimit, Monitor, Sensor, SensorSet, Tolerance, one }
 import random
 import extra/timing
@@ -37,6 +37,12 @@ fn main() {
         timing.inputs([sensors]),
         declared => Monitor.new(declared).sensor_count(),
       )
+
+      var changing = Monitor.new(sensors)
+      bench.time("set limits {count}", timing.inputs([u32(250), 50]), noise => {
+        changing.set_limits(0, noise, sensors[0].drift)
+        changing.sensor_count()
+      })
 
       for (name, size) in [("good", 50), ("wild", 1 << 30)] {
         var monitor = Monitor.new(sensors)

@@ -125,3 +125,25 @@ test "a narrower wander doesn't delay a drift whose evidence is more than the di
   give_all(edit monitor, 50, 2, 4000)
   expect first_removal(before + repeat(edit monitor, drifting, 1100)) == 2031
 }
+
+// When a drift of 25 is removed, if the craft slews for this many batches after batch 1,000.
+fn removal_with_slew(length: Size, bias: u32, wander: Wander) -> Int? {
+  var monitor = monitor_of(6)
+  drifting = with_errors([(2, 25)])
+  var reports = repeat(edit monitor, drifting, 1000)
+  give_all(edit monitor, 250, bias, wander)
+  reports += repeat(edit monitor, drifting, length)
+  give_all(edit monitor, 50, 2, 5000)
+  first_removal(reports + repeat(edit monitor, drifting, 2100))
+}
+
+test "a stretch under a wide bias wears a drift's evidence away" {
+  expect removal_with_slew(0, 202, 5000) == 2031
+  expect removal_with_slew(10, 202, 5000) == 2843
+  expect removal_with_slew(13, 202, 5000) == 1013 + 2031
+}
+
+test "narrowing a wander costs a drift the evidence that the wider one could explain" {
+  expect removal_with_slew(each(0, 30), 2, 6000) == 2437
+  expect removal_with_slew(30, 2, 50_000) == 1030 + 2031
+}
