@@ -34,7 +34,7 @@ Is it acceptable that narrowing a `wander` costs evidence? The ticket for changi
 - A glitch is ridden out if each of its own suspects holds fewer than the tolerance's `strikes`, and each then gets one. Its report is that of the batch alone, but it removes nobody and calls no failure identifiable. Any other glitch is judged with all of the evidence, and gives nobody a strike.
 - The report of a glitch that's ridden out doesn't count as "the last report with suspects" in any rule here.
 - A sensor loses one strike each time that it has been `healthy` in `calm` reports. That count starts again then, and at any report in which it's a suspect. It pauses while the sensor is missing or out of use. Putting a removed or excluded sensor back in use clears its strikes and its count.
-- A sensor's new limits apply at once to checks, outlooks and the fit's weights. Its direction, every status, the strikes and their counts stay as they are, so a removed or excluded sensor takes new limits and stays out.
+- A sensor's new limits apply at once to checks, outlooks and the fit's weights. Its direction, the strikes and their counts stay as they are. A removed or excluded sensor takes new limits and stays out.
 - A change of limits keeps the evidence, which is then judged by the new limits. But if it narrows a `wander`, each equation's evidence falls by as much as its limit does, to no less than 0. The new cap applies from the next batch that adds to it.
 - The fit weights each reading by one over the square of its sensor's noise, where 0 counts as 1, and is rounded to the nearest count.
 - Setup refuses more than eight sensors, sensors that don't span all three axes, and a sensor whose `bias + wander` is less than its `noise`. A change to such limits is refused with the same error.

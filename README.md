@@ -37,7 +37,7 @@ removed [2], could still identify [0, 1, 3, 4, 5]
 demo/main.stet flies a longer mission, in which three gyros fail in turn.
 
 ## Declaring a sensor's limits
-Limits are in counts, the units of a reading, and cover all of a sensor's readings, even those that get lost. They have to cover every kind of error at the fastest motion that you expect, including rounding, scale and misalignment. A saturated sensor is a faulty one.
+Limits are in counts, the units of a reading, and cover all of a sensor's readings, even those that get lost. They have to cover every kind of error at the fastest motion that you expect while they're in force, including rounding, scale and misalignment. A saturated sensor is a faulty one.
 
 - `noise` is the most that one reading is off.
 - `drift` is optional, and is what lets the monitor find a fault that's smaller than the noise. It says that the errors of any k readings in a row add up to at most `k * bias + wander`. For independent noise of deviation σ, with a true offset that's m counts inside `bias`, a `wander` of 14σ²/m is exceeded about once in 10¹² readings. A larger one only makes the monitor slower to notice.
@@ -55,6 +55,7 @@ Limits are in counts, the units of a reading, and cover all of a sensor's readin
 | `strikes(id)` | How many strikes that sensor holds. |
 | `outlook(id)` | Whether that sensor's failure would be `identifiable`, only `detectable`, or `unchecked`, and how large an error or a drift is sure to be caught. |
 | `exclude(id)`, `restore(id)` | Take a sensor out of use, or put one back with no evidence or strikes against it. |
+| `set_limits(id, noise, drift)` | Gives a sensor a new `noise`, and a new drift limit or `none`, from the next batch on. |
 
 ## How it works
 Any four sensors give a parity equation: a weighted sum of their readings in which the motion cancels exactly. An equation breaks when one batch, or a run of them, is further from zero than the declared limits allow. The suspects are the sensors that are in every broken equation. One is removed once it's the only suspect, and no longer agrees with any three others that span all three axes.
@@ -69,7 +70,7 @@ A fault that no one sensor explains removes nobody, and its evidence can't remov
 
 Two faults that look like one in a third sensor can't be told from it, and can get that good sensor removed. With five sensors in use, two faults can give exactly those readings, from the start or after they've been reported, and the motion is then `checked` but wrong. Two slow drifts needn't match so closely, and about two times in three cost a good sensor. So can a drift that starts before an earlier one's evidence has faded. Waiting for more evidence would spare some of those sensors, but would identify every lone drift later, so the monitor doesn't. With six sensors, three faults can look like two in the same way, and then a degraded motion can be far off.
 
-On a server's Xeon, a check takes about 0.25 µs for six sensors and 1.1 µs for eight, with or without faults. It can take twice that while a fault's evidence is fading, three times if no one sensor explained the fault, and up to four if a large error came in a batch with a gap. A tolerance adds about 70% of an ordinary check. Setup takes 0.2 ms and 1.5 ms, or about twice that if the noises are all large and different. bench/main.stet measures these.
+On a server's Xeon, a check takes about 0.25 µs for six sensors and 1.1 µs for eight, with or without faults. It can take twice that while a fault's evidence is fading, three times if no one sensor explained the fault, and up to four if a large error came in a batch with a gap. A tolerance adds about 70% of an ordinary check. Setup takes 0.2 ms and 1.5 ms, or about twice that if the noises are all large and different, and so does a change of limits. bench/main.stet measures these.
 
 ## Lost readings
 A batch has a gap if a sensor in use is `missing` from it. Any number can be, and the next batch uses them again. Marking a removed or excluded sensor changes nothing.
@@ -106,8 +107,30 @@ A sensor loses one strike each time that it has been `healthy` in `calm` reports
 - A later removal. A sensor that jumps for good is removed up to `strikes` batches later. Meanwhile the motion is `degraded`, and no further failure is called identifiable.
 - A drift that frequent glitches can hide. Each glitch that's ridden out costs a drift as much as a gap, whichever sensor it's in, and nothing in it counts against the drift. In the example, with 3 and 100, a drift of 25 is removed at batch 2,142 if another sensor glitches in every 400 batches, and at 2,584 if one does in every 101. If the other five take turns to glitch in every 22, it's suspected but never removed. A `calm` of 20 lets them do so in every 9, and then it isn't even reported. A longer `calm` limits this, since in the long run a sensor can have only one glitch ridden out for each `calm` reports.
 
+## Flying a slew
+A gyro's errors grow while the craft slews. Widen its limits before the slew's first batch, and narrow them once the craft has settled, so that the monitor is as sharp as it can be at rest.
+
+```stet
+// At 1,000,000 counts, a scale error of 200 ppm is 200. It doesn't cancel, so it's in `bias` too.
+for id in 0..6 { monitor.set_limits(id, 250, DriftLimit { bias: 202, wander: 5000 }) }
+for readings in slew { steer(monitor.check(readings)) }
+for id in 0..6 { monitor.set_limits(id, 50, DriftLimit { bias: 2, wander: 5000 }) }
+```
+
+In the example, the outlook's error and drift are 2,369 and 1,914 during that slew, and 474 and 19 again after it.
+
+- Checks, outlooks and the fit's weights go by the new limits at once. The promises to catch a fault start afresh, so don't count on an earlier report's `identifiable`.
+- The errors of a run that spans a change may add up to each batch's own `bias`, plus the largest `wander` of any of its batches. Having no drift limit counts as a `bias` equal to the `noise`, and a `wander` of 0.
+- The evidence is kept, and is judged by the new limits. Strikes and their counts stay as they are. A removed or excluded sensor takes new limits too, and stays out.
+- Limits that setup would refuse fail with the same `SetupError`, and change nothing.
+- Each call allocates, and takes about as long as setup, so it doesn't belong in a check's time slot.
+
+**A stretch under a wide `bias` wears a drift's evidence away,** since each batch takes that `bias` off it. A drift of 25 is removed at batch 2,031 with no slew. Ten batches of the slew above, after batch 1,000, put that off to 2,843, and 13 wear all of its evidence away. So a slow drift is only caught if the craft rests for long enough between slews.
+
+**Narrowing a `wander` costs evidence too,** so leave it alone if you can. A good sensor may have used the wider one, so the evidence falls by as much as its limit does. That happens at each narrowing, even if no batch came under the wider `wander`. Going to 6,000 and back after batch 1,000 puts that drift's removal off to 2,437. Dropping a drift limit narrows its `wander` to 0.
+
 ## What's proved
-A good sensor is one that has kept within its limits since it last came into use, in its lost readings too. These hold for any motion, any tolerance and any length of run, with any lost readings and any calls of `exclude` and `restore` along the way, except where they say otherwise. Those that speak of a sensor's errors are in proved.stet, and are for true motions in steps of 2⁻²⁰ counts.
+A good sensor is one that has kept within its limits since it last came into use, in its lost readings too, and in runs that span a change of limits. These hold for any motion, any tolerance and any length of run, with any lost readings and any calls of `exclude`, `restore` and `set_limits` along the way, except where they say otherwise. Those that speak of a sensor's errors are in proved.stet, and are for true motions in steps of 2⁻²⁰ counts.
 
 In what's said of earlier batches, a glitch that was ridden out counts as a batch whose readings were all lost. So it's a gap, and isn't "the last report" or a fault that no one sensor explains. Any number of sensors can be wrong in it and still count as good afterward, so long as other readings in its place would have kept them good.
 
@@ -121,18 +144,23 @@ In what's said of earlier batches, a glitch that was ridden out counts as a batc
 
 **Faults are caught in full batches.** A sensor's outlook is at least `detectable` if the others in use span all three axes, and is `identifiable` if they would without any one of them. If those others are good, then:
 - An error of the outlook's size gets an identifiable sensor removed in the batch that has it, or suspected if it has room for a strike. It gets a detectable one suspected or removed.
-- A drift gets an identifiable sensor removed, and a detectable one suspected or removed, in each batch that isn't ridden out and at which its total is more than the sensors' biases and wander could hide, if every stretch of it that ends there averages at least the outlook's size. It counts from no earlier than the last gap, the last restoration of a sensor in use, or the last fault that no one sensor explained.
-- However uneven a drift is, an identifiable sensor is removed by the time that k of its errors in a row add up to `k * drift` and an allowance. The allowance is to the sensors' `wander` what the outlook's `error` is to their `noise`. In the example, a drift is 19 counts and the allowance is 47,361. This is for a drift during which there's no gap, no glitch is ridden out, and nothing is excluded or restored.
+- A drift gets an identifiable sensor removed, and a detectable one suspected or removed, in each batch that isn't ridden out and at which its total is more than the sensors' biases and wander could hide, if every stretch of it that ends there averages at least the outlook's size. It counts from no earlier than the last gap, the last change of limits, the last restoration of a sensor in use, or the last fault that no one sensor explained.
+- However uneven a drift is, an identifiable sensor is removed by the time that k of its errors in a row add up to `k * drift` and an allowance. The allowance is to the sensors' `wander` what the outlook's `error` is to their `noise`. In the example, a drift is 19 counts and the allowance is 47,361. This is for a drift during which there's no gap, no glitch is ridden out, no limits change, and nothing is excluded or restored.
 
-After a fault that no one sensor explains, the others only have to be good from then on, once its evidence is gone. Until then, the first two hold for a batch if the report before it called that sensor identifiable. A drift that isn't identified by then may have to wait, even for good.
+A change of limits ends what the last report promised, here and below. After a fault that no one sensor explains, the others only have to be good from then on, once its evidence is gone. Until then, the first two hold for a batch if the report before it called that sensor identifiable. A drift that isn't identified by then may have to wait, even for good.
 
-If the last report called a sensor identifiable, an error of its outlook's size in a full batch gets it removed, or suspected if it has room for a strike, whatever faults were reported before. The others only have to have been good since the last report that had suspects. If such errors go on in full batches, it's removed in the one after it runs out of room, so within `strikes` + 1. Every motion from the first of them is that of all the others, if they span all three axes.
+If the last report called a sensor identifiable, an error of its outlook's size in a full batch gets it removed, or suspected if it has room for a strike, whatever faults were reported before. The others only have to have been good since the last report that had suspects. If such errors go on in full batches under the same limits, it's removed in the one after it runs out of room, so within `strikes` + 1. Every motion from the first of them is that of all the others, if they span all three axes.
 
-A drift of the second kind is also reported for as long as it lasts with no gap and no glitch ridden out, whatever else has failed or is fading, if it's as large as the outlook would be with just the sensors that stay within their limits meanwhile. No check clears the evidence that decides whether a fault is reported, and a gap takes no more from it than a batch within the noise could. A broken equation among the sensors that were read always gives a suspect or a new removal.
+A drift of the second kind is also reported for as long as it lasts with no gap, no change of limits and no glitch ridden out, whatever else has failed or is fading, if it's as large as the outlook would be with just the sensors that stay within their limits meanwhile. No check clears the evidence that decides whether a fault is reported, and a gap takes no more from it than a batch within the noise could. A broken equation among the sensors that were read always gives a suspect or a new removal.
 
 **A glitch that's ridden out leaves no mark but on the strikes and their counts.**
 - Glitches are ridden out, and strikes are given, forgiven and cleared, by just the rules above. No sensor holds more than `strikes`.
 - Afterward the monitor has the same sensors in use, and the same evidence for them, as if that whole batch had been lost. Two such monitors give the same report for any batch that both ride out or neither does, and stay alike.
+
+**A change of limits leaves the rest alone.**
+- It's refused just if setup would refuse those limits. A refused change, or one to the same limits, leaves the monitor exactly as it was.
+- Otherwise that sensor gets the new limits, and every equation and outlook goes by them. No direction, strike or count changes, and the same sensors are in use, removed and excluded.
+- Each equation keeps all of its evidence, unless its `wander` is narrower, and then loses no more than the difference.
 
 **The motion comes from sensors that span all three axes.**
 - Every motion, even a degraded one, is worked out from a set of sensors in use that were read and span them, and no other sensor has any weight in it. It leaves the suspects out if the rest span them.
@@ -143,11 +171,12 @@ A drift of the second kind is also reported for as long as it lasts with no gap 
 **A check is bounded.** Given one reading for each sensor, and a `missing` set that has only the monitor's sensors, `check` never panics, overflows or allocates, and always ends. Its only long loops are over the equations, of which there are at most 70. Given a sensor's number, `outlook` never panics or overflows either.
 
 ## What's only tested
-- The motion's value, which is compared with a weighted fit in floating point, and with an exact one for any noises. That includes the fallback to equal weights.
+- The motion's value, which is compared with a weighted fit in floating point, and with an exact one for any noises. That includes the fallback to equal weights, and the weights after a change of limits.
 - The volume of three directions, which decides whether they span all three axes.
 - That an outlook's sizes are no larger than they need be, and that an uneven drift is caught if it's only detectable, or averages exactly the outlook's size.
-- That a drift is still caught across gaps and glitches that are ridden out, and how much later.
+- That a drift is still caught across gaps, glitches that are ridden out and changes of limits, and how much later.
+- That a monitor whose limits are changed before its first batch answers as one that was set up with them.
 - That the evidence of a passing fault fades, and how soon the suspects clear.
 - That other lasting faults stay reported, such as two drifts that are smaller than the outlook's size.
 - That some motion fits the readings if no equation is beyond its noise limit, and that being in every broken equation is the same as explaining the readings. Without drift limits, reports are compared with a model that uses no parity equations. With them, they're compared with one that keeps every reading in place of evidence.
-- `status`, and that `Monitor.new` doesn't overflow, which is also checked at run time.
+- `status`, and that `Monitor.new` and `set_limits` don't overflow, which is also checked at run time.

@@ -527,9 +527,9 @@ pub fn Monitor.restore(edit self, id: SensorId) {
   }
 }
 
-// Gives a sensor new limits, which cover its readings from the next batch on. Every status and
-// strike stays as it is. So does the evidence, but for as much of it as a narrower wander takes off
-// its limit. This takes about as long as setup, and refuses the limits that setup would.
+// Gives a sensor new limits, which cover its readings from the next batch on. The sensors in use
+// and their strikes stay as they are. So does the evidence, but for as much as a narrower wander
+// takes off its limit. This takes about as long as setup, and refuses the limits that setup would.
 pub fn Monitor.set_limits(edit self, id: SensorId, noise: u32, drift: DriftLimit?)
     fails SetupError {
   require id < @sensor_count()
@@ -542,7 +542,7 @@ pub fn Monitor.set_limits(edit self, id: SensorId, noise: u32, drift: DriftLimit
     now == if succeeds and other == id { declared } else { (old @sensors)[other] }
   }
 
-  // Every status and strike stays as it is.
+  // The sensors in use and their strikes stay as they are.
   claim identical(self, Monitor {
     ..old self,
     sensors: @sensors,
