@@ -130,28 +130,33 @@ In the example, the outlook's error and drift are 2,369 and 1,914 during that sl
 **Narrowing a `wander` costs evidence too,** so leave it alone if you can. A good sensor may have used the wider one, so the evidence falls by as much as its limit does. That happens at each narrowing, even if no batch came under the wider `wander`. Going to 6,000 and back after batch 1,000 puts that drift's removal off to 2,437. Dropping a drift limit narrows its `wander` to 0.
 
 ## What's proved
-A good sensor is one that has kept within its limits since it last came into use, in its lost readings too, and in runs that span a change of limits. These hold for any motion, any tolerance and any length of run, with any lost readings and any calls of `exclude`, `restore` and `set_limits` along the way, except where they say otherwise. Those that speak of a sensor's errors are in proved.stet, and are for true motions in steps of 2⁻²⁰ counts.
+These hold for any motion, any tolerance and any length of run, with any lost readings and any calls of `exclude`, `restore` and `set_limits` along the way, except where they say otherwise. Those that speak of a sensor's errors are in proved.stet, and are for true motions in steps of 2⁻²⁰ counts.
 
-In what's said of earlier batches, a glitch that was ridden out counts as a batch whose readings were all lost. So it's a gap, and isn't "the last report" or a fault that no one sensor explains. Any number of sensors can be wrong in it and still count as good afterward, so long as other readings in its place would have kept them good.
+- A sensor is *good* if it has kept within its limits since it last came into use, in its lost readings too, and in runs that span a change of limits. Any other is *faulty*, even if its fault has passed.
+- An *unexplained fault* is a batch that has broken equations, with no one sensor in all of them. Only equations among the sensors that were read count.
+- Once a glitch has been ridden out, it counts as a batch whose readings were all lost. So it's a gap, and is neither "the last report" nor an unexplained fault. The sensors that were wrong in it still count as good, so long as other readings in its place would have kept them good.
 
 **Good sensors are safe.**
 - While all the sensors in use are good, none is removed or suspected.
 - A good sensor is never removed if just one other in use is faulty. Nor is it if the good ones would span all three axes without any one of them, however many others are faulty. For six sensors of which any three span them, that covers any two faults.
-- After a batch whose fault no one sensor explains, going by the sensors that were read, and which isn't ridden out, that protection only needs them to keep within their limits from then on, whatever came before. So if all those in use do, nobody is removed.
+- After an unexplained fault, a sensor only has to be good from then on to be safe from removal in that way. So if all those in use are, nobody is removed.
 - If two sensors are each in every broken equation, both are suspects and nobody is removed.
 - A batch with a gap removes nobody, and nor does a glitch that's ridden out.
-- Nor does a batch with a gap cost a sensor its protection from removal later, if it shows an error beyond the noise. Any number of sensors can be wrong in it, so long as other readings in its place would have kept them good. This is for a run from setup in which nothing is excluded or restored.
+- A batch that has both a gap and an error beyond the noise doesn't make a sensor less safe from removal later. Any number can be wrong in it, so long as other readings in its place would have kept them good. This is for a run from setup in which nothing is excluded or restored.
 
-**Faults are caught in full batches.** A sensor's outlook is at least `detectable` if the others in use span all three axes, and is `identifiable` if they would without any one of them. If those others are good, then:
-- An error of the outlook's size gets an identifiable sensor removed in the batch that has it, or suspected if it has room for a strike. It gets a detectable one suspected or removed.
-- A drift gets an identifiable sensor removed, and a detectable one suspected or removed, in each batch that isn't ridden out and at which its total is more than the sensors' biases and wander could hide, if every stretch of it that ends there averages at least the outlook's size. It counts from no earlier than the last gap, the last change of limits, the last restoration of a sensor in use, or the last fault that no one sensor explained.
-- However uneven a drift is, an identifiable sensor is removed by the time that k of its errors in a row add up to `k * drift` and an allowance. The allowance is to the sensors' `wander` what the outlook's `error` is to their `noise`. In the example, a drift is 19 counts and the allowance is 47,361. This is for a drift during which there's no gap, no glitch is ridden out, no limits change, and nothing is excluded or restored.
+**Faults are caught in full batches.** A sensor's outlook is at least `detectable` if the others in use span all three axes, and is `identifiable` if they would without any one of them. The rules go by the outlook as it is at the time. If those others are good:
+- *A jump.* An error of the outlook's size gets an identifiable sensor removed in the batch that has it, or suspected if it has room for a strike. It gets a detectable one suspected or removed.
+- *A steady drift,* in which every stretch that ends at the latest batch averages at least the outlook's `drift`. Once its total is more than the sensors' biases and wander could hide, it gets an identifiable sensor removed, and a detectable one suspected or removed.
+- *An uneven drift.* An identifiable sensor is removed by the time that k of its errors in a row add up to `k * drift` plus an allowance. The allowance is worked out from the sensors' `wander` as the outlook's `error` is from their `noise`. In the example, `drift` is 19 counts and the allowance is 47,361.
 
-A change of limits ends what the last report promised, here and below. After a fault that no one sensor explains, the others only have to be good from then on, once its evidence is gone. Until then, the first two hold for a batch if the report before it called that sensor identifiable. A drift that isn't identified by then may have to wait, even for good.
+The rules for drifts, here and below, cover a run with no gap, no glitch that's ridden out, and no call of `set_limits`, `exclude` or `restore` that changes anything. **Nothing is proved of a drift across those, and frequent gaps, glitches or changes of limits can hide one for good.**
 
-If the last report called a sensor identifiable, an error of its outlook's size in a full batch gets it removed, or suspected if it has room for a strike, whatever faults were reported before. The others only have to have been good since the last report that had suspects. If such errors go on in full batches under the same limits, it's removed in the one after it runs out of room, so within `strikes` + 1. Every motion from the first of them is that of all the others, if they span all three axes.
-
-A drift of the second kind is also reported for as long as it lasts with no gap, no change of limits and no glitch ridden out, whatever else has failed or is fading, if it's as large as the outlook would be with just the sensors that stay within their limits meanwhile. No check clears the evidence that decides whether a fault is reported, and a gap takes no more from it than a batch within the noise could. A broken equation among the sensors that were read always gives a suspect or a new removal.
+**Some of that holds after other faults too.**
+- A report's `identifiable` holds whatever faults came before, if the others have been good since the last report that had suspects. A jump of the outlook's size in the next full batch gets that sensor removed, or suspected if it has room for a strike. **Don't count on that report after `set_limits`, `exclude` or `restore`.**
+- If that jump goes on in full batches, with none of those calls, the sensor is removed within `strikes` + 1 batches. Every motion from the first of them is that of all the others, if they span all three axes.
+- After an unexplained fault, the rules for catching faults only need the others to be good from then on, and a drift counts from then too. They apply once that fault's evidence is gone, which may be never. Until then, a jump or a steady drift is sure to be caught only if the last report called that sensor identifiable.
+- Whatever else has failed or is fading, a steady drift keeps some fault reported once the sensors that stay within their limits meanwhile would be sure to detect it by themselves.
+- A broken equation among the sensors that were read always gives a suspect or a new removal. No check clears the evidence that decides this, and a gap takes no more from it than a batch within the noise could.
 
 **A glitch that's ridden out leaves no mark but on the strikes and their counts.**
 - Glitches are ridden out, and strikes are given, forgiven and cleared, by just the rules above. No sensor holds more than `strikes`.
@@ -160,7 +165,7 @@ A drift of the second kind is also reported for as long as it lasts with no gap,
 **A change of limits leaves the rest alone.**
 - It's refused just if setup would refuse those limits. A refused change, or one to the same limits, leaves the monitor exactly as it was.
 - Otherwise that sensor gets the new limits, and every equation and outlook goes by them. No direction, strike or count changes, and the same sensors are in use, removed and excluded.
-- Each equation keeps all of its evidence, unless its `wander` is narrower, and then loses no more than the difference.
+- Each equation keeps all of its evidence, unless its `wander` is narrower, and then loses no more than the difference. It can lose that again at each narrowing.
 
 **The motion comes from sensors that span all three axes.**
 - Every motion, even a degraded one, is worked out from a set of sensors in use that were read and span them, and no other sensor has any weight in it. It leaves the suspects out if the rest span them.
@@ -174,7 +179,7 @@ A drift of the second kind is also reported for as long as it lasts with no gap,
 - The motion's value, which is compared with a weighted fit in floating point, and with an exact one for any noises. That includes the fallback to equal weights, and the weights after a change of limits.
 - The volume of three directions, which decides whether they span all three axes.
 - That an outlook's sizes are no larger than they need be, and that an uneven drift is caught if it's only detectable, or averages exactly the outlook's size.
-- That a drift is still caught across gaps, glitches that are ridden out and changes of limits, and how much later.
+- How much later a drift is caught, if at all, across gaps, glitches that are ridden out and changes of limits.
 - That a monitor whose limits are changed before its first batch answers as one that was set up with them.
 - That the evidence of a passing fault fades, and how soon the suspects clear.
 - That other lasting faults stay reported, such as two drifts that are smaller than the outlook's size.
