@@ -1,0 +1,83 @@
+// What becomes of a sensor under suspicion, with the sensors of README.md's example.
+import parity { Monitor, Report, Tolerance }
+import ./gaps { check_without, correct, with_errors }
+import ./glitch { is_true, monitor_of, repeat, sensors_of }
+
+fn with_four_in_use(take monitor: Monitor) -> Monitor {
+  monitor.exclude(4)
+  monitor.exclude(5)
+  monitor
+}
+
+fn has_no_motion(report: Report, suspects: [Int]) -> Bool {
+  report.suspects.list() == suspects and report.motion == :unavailable
+}
+
+fn is_true_unchecked(report: Report) -> Bool {
+  report.suspects.is_empty() and report.motion is :unchecked(m) and is_true(m)
+}
+
+fn is_true_degraded(report: Report, suspects: [Int]) -> Bool {
+  report.suspects.list() == suspects and report.motion is :degraded(m) and is_true(m)
+}
+
+test "lost readings don't clear four suspects, however long they last, and excluding one does" {
+  var monitor = with_four_in_use(monitor_of(6))
+  faulty = with_errors([(2, 1_000_000)])
+  expect repeat(edit monitor, faulty, 10).all(report => has_no_motion(report, [0, 1, 2, 3]))
+  for _ in 11..=1010 {
+    expect has_no_motion(check_without(edit monitor, faulty, [0]), [1, 2, 3])
+  }
+
+  expect has_no_motion(check_without(edit monitor, faulty, [0, 1, 2, 3]), [])
+  expect has_no_motion(check_without(edit monitor, faulty, [1]), [0, 2, 3])
+
+  monitor.exclude(2)
+  report = monitor.check(faulty)
+  expect report.healthy.list() == [0, 1, 3] and is_true_unchecked(report)
+}
+
+test "two suspects stay so when too few others are read, even after being missing themselves" {
+  var monitor = monitor_of(6)
+  faulty = with_errors([(0, 100_000), (1, 30_000)])
+  expect repeat(edit monitor, faulty, 10).all(report => is_true_degraded(report, [0, 1]))
+
+  report = check_without(edit monitor, faulty, [3, 4, 5])
+  expect has_no_motion(report, [0, 1]) and report.healthy.list() == [2]
+  expect is_true_unchecked(check_without(edit monitor, faulty, [0, 1, 5]))
+  expect check_without(edit monitor, faulty, [3, 4, 5]) == report
+}
+
+test "a report that calls a sensor healthy ends its suspicion" {
+  var monitor = with_four_in_use(monitor_of(6))
+  expect monitor.check(with_errors([(2, 1000)])).suspects.list() == [0, 1, 2, 3]
+  expect monitor.check(correct).healthy.list() == [0, 1, 2, 3]
+  expect is_true_unchecked(check_without(edit monitor, correct, [0]))
+}
+
+const tolerance = Tolerance { strikes: 3, calm: 100 }
+
+test "a glitch that's ridden out starts no suspicion" {
+  var monitor = with_four_in_use(Monitor.new(sensors_of(6), tolerance: tolerance))
+  expect monitor.check(with_errors([(2, 1_000_000)])).rode_out
+  expect is_true_unchecked(check_without(edit monitor, correct, [0]))
+}
+
+test "a glitch that's ridden out ends no suspicion, though it calls the sensor healthy" {
+  var monitor = Monitor.new(sensors_of(6), tolerance: tolerance)
+  drifting = with_errors([(2, 25)])
+  expect repeat(edit monitor, drifting, 1000)[999].suspects.list() == [2]
+  glitch = monitor.check(with_errors([(2, 25), (0, 1_000_000)]))
+  expect glitch.rode_out and glitch.suspects.list() == [0]
+  expect has_no_motion(check_without(edit monitor, drifting, [3, 4, 5]), [2])
+}
+
+test "excluding a sensor ends every suspicion only if it was in use" {
+  var monitor = with_four_in_use(monitor_of(6))
+  _ = monitor.check(with_errors([(2, 1000)]))
+  monitor.exclude(5)
+  monitor.restore(4)
+  expect has_no_motion(check_without(edit monitor, correct, [0, 4]), [1, 2, 3])
+  monitor.exclude(4)
+  expect is_true_unchecked(check_without(edit monitor, correct, [0]))
+}
