@@ -95,6 +95,10 @@ fn is_least_squares(motion: Vector, sensors: [Sensor], batch: [i32], ids: [Int])
   gaps.all(gap => gap.abs() <= 0.51)
 }
 
+pub fn spans(sensors: [Sensor], ids: [Int]) -> Bool {
+  not spanning_triples(sensors, ids).is_empty()
+}
+
 pub fn without(ids: [Int], left_out: [Int]) -> List<Int> { ids.filter(id => not left_out.has(id)) }
 
 // The groups of these sensors that one can be compared with. Each comes from three that enclose at
@@ -159,20 +163,20 @@ pub fn expect_report(report: Report, world: World, batch: [i32], verdict: Verdic
   expect report.healthy.union(report.suspects).list() == in_use
   expect report.suspects.list() == suspects
   cleared = without(in_use, suspects)
-  do_cleared_span = not spanning_triples(sensors, cleared).is_empty()
+  do_cleared_span = spans(sensors, cleared)
   var reduced = copy world.monitor
   for id in report.missing.list() { reduced.exclude(id) }
   is_small = has_explanation
     and not is_singled_out
     and not suspects.is_empty()
-    and not spanning_triples(sensors, in_use).is_empty()
+    and spans(sensors, in_use)
     and suspects.all(id => reduced.outlook(id) is :identifiable(_))
   match report.motion {
     :checked(motion) | :unchecked(motion) => {
       expect suspects.is_empty() and do_cleared_span
       expect is_least_squares(motion, sensors, batch, in_use)
       can_lose_any =
-        in_use.all(id => not spanning_triples(sensors, without(in_use, [id])).is_empty())
+        in_use.all(id => spans(sensors, without(in_use, [id])))
       expect (report.motion is :checked(_)) == can_lose_any
     }
     :degraded(motion) => {

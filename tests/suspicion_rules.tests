@@ -1,0 +1,55 @@
+// The harm that forgetting a suspect does, on random assemblies. These go by the reports alone.
+import parity { Report, SensorSet }
+import ./model { spans, without }
+import ./tolerance_rules { rough_batch }
+import ./world { World }
+
+// The sensors that are under suspicion after one more report.
+pub fn suspicion_after(report: Report, earlier: SensorSet) -> SensorSet {
+  if report.rode_out { return earlier }
+  earlier.difference(report.healthy).difference(report.removed).union(report.suspects)
+}
+
+test "a gap never lets a sensor under suspicion steer unchecked, or be far off unnoticed" (
+  seed: u64,
+  is_tolerant: Bool,
+) {
+  var world = World.new(seed)
+  if is_tolerant { _ = world.tolerate() }
+  var offsets = List.filled(world.sensors.size, i32(0)), suspected = SensorSet {}
+  for _ in 0..150 {
+    var batch = rough_batch(edit world, edit offsets)
+    missing = world.lose_some()
+    wild = world.pick_sensor()
+    is_wild = suspected.has(wild) and not missing.has(wild) and world.rng.below(4) == 0
+    if is_wild { batch[wild] += 1 << 29 }
+
+    report = world.check_without(batch, missing)
+    read = report.healthy.union(report.suspects).list()
+    if not report.missing.is_empty() and not report.rode_out {
+      if is_wild { expect report.suspects.has(wild) }
+      for id in read {
+        if not suspected.has(id) or spans(world.sensors, without(read, [id])) { continue }
+        expect report.suspects.has(id) and report.motion == :unavailable
+      }
+    }
+
+    suspected = suspicion_after(report, suspected)
+    world.monitor.restore(world.pick_sensor())
+  }
+}
+
+test "a suspect that's excluded leaves nobody suspected, whichever readings are lost" (seed: u64) {
+  var world = World.new(seed)
+  bad = world.pick_sensor()
+  for _ in 0..20 {
+    var batch = world.good_batch()
+    batch[bad] += world.fault(12)
+    _ = world.check_without(batch, world.lose_some())
+  }
+
+  world.monitor.exclude(bad)
+  for _ in 0..20 {
+    expect world.check_without(world.good_batch(), world.lose_some()).suspects.is_empty()
+  }
+}
