@@ -18,9 +18,11 @@ Is it acceptable that narrowing a `wander` costs evidence? The ticket for changi
 12. A tolerance never weakens the rules that keep a good sensor from being removed. Nor does a change of limits.
 13. A refused change of limits, or one to the limits that the sensor already has, changes no later answer.
 14. A monitor whose limits are changed before its first batch answers just as one that was set up with them.
+15. In a batch with a gap that isn't ridden out, a sensor under suspicion has no part in the motion unless the others that were read can check it.
 
 ## Other rules
-- One large error is enough to remove a sensor, unless it's ridden out, and the sensor stays out until it's restored. A suspect is cleared as soon as the evidence fades.
+- One large error is enough to remove a sensor, unless it's ridden out, and the sensor stays out until it's restored. A suspect is cleared as soon as the evidence fades, unless a rule below keeps it.
+- A sensor is under suspicion from a report that suspects it until one that calls it healthy. Removing any sensor, or excluding one that's in use, ends every suspicion. A glitch that's ridden out starts and ends none, and its report takes no account of them.
 - Evidence of drift is capped at twice its limit, so it fades in about `wander / bias` batches however long the fault lasted. With every `bias` at 0 it doesn't fade, and excluding and restoring a sensor clears only that of the equations which have that sensor.
 - After a fault that no one sensor explains, only the evidence that comes later can remove a sensor. The older evidence keeps the fault reported until it fades. Each batch in which no one sensor explains all of the evidence counts as such a fault, so a removal may have to wait for that.
 - Once one sensor would explain all of the evidence again, the suspects are those that explain the later part. If that part shows no fault, they're all the sensors in broken equations.
@@ -28,6 +30,7 @@ Is it acceptable that narrowing a `wander` costs evidence? The ticket for changi
 - When no one sensor explains a fault, nobody is removed. The suspects are then the sensors in broken equations that agree with no three others, if there are any and the rest agree in this batch but for a small fault in one. Otherwise they're all of those in broken equations.
 - While there are suspects, no further failure is reported as identifiable. Nor is one while evidence from up to the last report with suspects is so near a limit that one batch's noise could bring suspects back. With every `bias` at 0 that can last for good, even once the culprit is removed. `outlook` ignores both, and answers for a lone failure among the sensors in use.
 - A batch has a gap if a sensor in use has no reading in it. It's judged, and its motion is fitted and labeled, as if those sensors were excluded. But it calls no failure identifiable, and removes nobody: a sensor that would have been removed is a suspect, and is left out of the motion.
+- In a batch with a gap, a sensor under suspicion that was read also stays a suspect if the others that were read don't span all three axes. The motion is then unavailable, however long such gaps last. It's a report with suspects like any other, for the strikes' counts and for what's identifiable later.
 - Evidence survives a gap, or a glitch that's ridden out, even one that may be hiding several faults. Each equation that lacks a reading is set back by as much as a batch within the noise limits could set it back.
 - A batch with a gap that shows an error beyond the noise may hide a fault that no one sensor explains. Its evidence keeps the fault reported, but a sensor is only removed if it still would be had all of that batch's readings been lost. Until then it's a suspect, and is left out of the motion.
 - A glitch is a batch, with or without a gap, in which an equation among the sensors in use that were read is beyond its noise limit. Its own suspects are those that it would get with no earlier evidence, counting a sensor that it would have removed.

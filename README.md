@@ -62,6 +62,8 @@ Any four sensors give a parity equation: a weighted sum of their readings in whi
 
 Every motion is the least-squares fit in which each reading has a weight of one over the square of its sensor's `noise`, where a noise of 0 counts as 1. It's rounded to the nearest count. There's one fallback, for extreme noises on nearly flat directions: if those weights would let one count of some reading move the motion by 2²³ counts or more along an axis, that set of sensors is fitted with equal weights.
 
+A sensor is *under suspicion* from a report that suspects it until one that calls it healthy. Removing any sensor, or excluding one that's in use, ends every suspicion. A glitch that's ridden out starts and ends none.
+
 So six skewed sensors identify two failures in turn, and detect a third. If two fail at once, the motion comes from the other four where that's clear, and the two stay suspects until you exclude one.
 
 Suspects clear when their evidence fades, and never on a timer. That takes about `wander / bias` batches if the sensors' errors cancel. Noise can make it half as long again, a steady offset of half the `bias` can double it, and one of the whole `bias` can keep the suspects for good.
@@ -76,6 +78,8 @@ On a server's Xeon, a check takes about 0.25 µs for six sensors and 1.1 µs for
 A batch has a gap if a sensor in use is `missing` from it. Any number can be, and the next batch uses them again. Marking a removed or excluded sensor changes nothing.
 
 Such a batch is judged, and its motion is fitted and labeled, as if those sensors were excluded. But it calls no failure identifiable, and it removes nobody: a sensor that would have been removed is a suspect, and is left out of the motion. **So exclude a sensor that stays silent,** or no faulty one will ever be removed.
+
+A gap doesn't clear a sensor that's under suspicion unless the others that were read span all three axes, and so can check it. Otherwise it stays a suspect, and the motion is `unavailable`, however long such gaps last. Excluding a sensor that's in use ends that, even if it's the wrong one: with four suspects, exclude a good one, and the faulty one is `healthy` in an `unchecked` motion.
 
 Evidence survives a gap, but a gap costs a drift time. The lost errors might have canceled the others, so each equation that lacks a reading is set back as far as a batch within the noise limits could set it back. In the example, that costs a drift of 25 about 22 batches for each gap, whichever sensor is missing. It's removed at batch 2,031 with no gaps, and at 2,142 with one in every 400. With one in every 22 it's suspected but never removed, and if one in every 9 of its own readings is lost, it isn't even reported. Smaller drifts can afford fewer gaps.
 

@@ -15,11 +15,16 @@ pub type Diagnosis =
   | spared(SensorSet)          // The same, but lost readings or a tolerance keep it in use.
   | unresolved(SensorSet)      // A fault in any one of these would explain the readings.
   | several_faults(SensorSet)  // No one sensor explains the readings, and these are suspected.
+  | unverified(SensorSet)      // These are suspected, and lost readings leave one unchecked.
 
 pub spec fn Diagnosis.named(self) -> SensorSet {
   match self {
     :consistent => SensorSet {}
-    :culprit(named) | :spared(named) | :unresolved(named) | :several_faults(named) => named
+    :culprit(named)
+      | :spared(named)
+      | :unresolved(named)
+      | :several_faults(named)
+      | :unverified(named) => named
   }
 }
 
@@ -52,7 +57,7 @@ pub fn Findings.diagnosis(self) -> Diagnosis {
     :consistent => true
     :culprit(culprit) => culprit == @explaining
       and every id: SensorId { not (culprit.has(id) and @vouched_for.has(id)) }
-    :spared(_) => false
+    :spared(_) | :unverified(_) => false
     :unresolved(suspects) => suspects == @explaining and not suspects.is_empty()
     :several_faults(suspects) =>
       @explaining.is_empty() and @implicated.has_all(suspects) and not suspects.is_empty()

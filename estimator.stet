@@ -45,10 +45,9 @@ pub fn spans(sensors: [Sensor], chosen: SensorSet, min_volume: MinVolume) -> Boo
   for c in 0..sensors.size {
     for b in 0..c {
       for a in 0..b {
+        if not (chosen.has(a) and chosen.has(b) and chosen.has(c)) { continue }
         enclosed = volume(sensors[a].direction, sensors[b].direction, sensors[c].direction)
-        if chosen.has(a) and chosen.has(b) and chosen.has(c) and is_solid(enclosed, min_volume) {
-          return true
-        }
+        if is_solid(enclosed, min_volume) { return true }
       }
     }
   }

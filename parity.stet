@@ -114,6 +114,10 @@ pub type Monitor {
   removed: SensorSet = SensorSet {},
   tally: Tally,
 
+  // The sensors that a report has suspected, and that none has called healthy since. The report of
+  // a glitch that's ridden out doesn't count.
+  under_suspicion: SensorSet = SensorSet {},
+
   // A fault that no one sensor explains leaves evidence that fades unevenly, and so can come to
   // look like any one sensor's. So blame goes by the evidence since the last such fault. That's
   // only kept apart while it differs from the whole.
@@ -396,7 +400,7 @@ pub fn Monitor.check(edit self, readings: [i32], missing: SensorSet = SensorSet 
   rode_out = glitch is not none
   unread = if rode_out { @in_use } else { missing }
   proof lost_batch_shows_nothing(self, batch, @in_use)
-  judgment = @judge(batch, unread)
+  judgment = @keep_unverified(@judge(batch, unread), unread)
   @update_fresh(judgment, batch, unread)
   diagnosis = glitch else judgment
   var suspects = SensorSet {}
@@ -406,7 +410,8 @@ pub fn Monitor.check(edit self, readings: [i32], missing: SensorSet = SensorSet 
       @in_use = @in_use.difference(culprit)
       @removed = @removed.union(culprit)
     }
-    :spared(sensors) | :unresolved(sensors) | :several_faults(sensors) => suspects = sensors
+    :spared(sensors) | :unresolved(sensors) | :several_faults(sensors) | :unverified(sensors) =>
+      suspects = sensors
   }
 
   present = @present(missing)
@@ -419,6 +424,12 @@ pub fn Monitor.check(edit self, readings: [i32], missing: SensorSet = SensorSet 
   proof sets_are_equal(@removed, (old @removed).union((old @in_use).difference(@in_use)))
   healthy = present.difference(suspects)
   @tally.record(healthy, suspects, rode_out)
+
+  // A batch that removes a sensor has no gap and no suspects, so it ends every suspicion.
+  if not rode_out {
+    @under_suspicion = @under_suspicion.intersection(lost).union(suspects)
+  }
+
   prove @plans[@in_use.bits].has_outlooks(@sensors.size, @equations, @in_use)
   Report {
     motion: @motion(diagnosis, batch, missing),
@@ -455,7 +466,8 @@ pub fn Monitor.outlook(self, id: SensorId) -> Outlook {
 }
 
 // Stops using a sensor for a reason that the monitor can't see, such as a failed self-test or a
-// lasting silence. A sensor that has been removed stays removed.
+// lasting silence. That ends every suspicion, since this sensor may have been the cause. It does
+// nothing to a sensor that's out of use, so one that has been removed stays removed.
 pub fn Monitor.exclude(edit self, id: SensorId) {
   require id < @sensor_count()
 
@@ -464,7 +476,9 @@ pub fn Monitor.exclude(edit self, id: SensorId) {
     @in_use.has(other) == ((old @in_use).has(other) and other != id)
   }
 
+  if not @in_use.has(id) { return }
   @in_use = @in_use.difference(SensorSet.only(id))
+  @under_suspicion = SensorSet {}
 }
 
 // Puts a removed or excluded sensor back in use, and forgets its strikes and the evidence that
@@ -781,6 +795,19 @@ fn Monitor.diagnose(edit self, batch: Batch, missing: SensorSet) -> Diagnosis {
   if recent.implicated.is_empty() { :unresolved(findings.implicated) } else { recent.diagnosis() }
 }
 
+// In a batch with a gap, a sensor under suspicion stays a suspect unless the others can check it.
+fn Monitor.keep_unverified(self, diagnosis: Diagnosis, missing: SensorSet) -> Diagnosis {
+  present = @present(missing)
+  if present == @in_use { return diagnosis }
+  kept = @under_suspicion.intersection(@plans[present.bits].essential)
+  if kept.is_empty() { return diagnosis }
+  match diagnosis {
+    :spared(suspects) | :unresolved(suspects) | :several_faults(suspects) =>
+      :unverified(suspects.union(kept))
+    else => :unverified(kept)
+  }
+}
+
 // Whether the batch has a gap, and an error that's beyond the noise.
 fn Monitor.is_doubtful(self, batch: Batch, missing: SensorSet) -> Bool {
   claim result
@@ -851,7 +878,7 @@ fn Monitor.update_fresh(edit self, diagnosis: Diagnosis, batch: Batch, missing: 
     not @has_stale_evidence
   }
 
-  if diagnosis is :spared(_) | :unresolved(_) | :several_faults(_) {
+  if diagnosis is not :consistent | :culprit(_) {
     @fresh.fill(Evidence {})
     @has_stale_evidence = true
   } else if @has_stale_evidence {
@@ -1034,5 +1061,8 @@ inline fn Monitor.motion(self, diagnosis: Diagnosis, batch: Batch, missing: Sens
       if not is_small { return :unavailable }
       :degraded(plan.estimator?.motion(batch) else return :unavailable)
     }
+
+    // The rest don't span all three axes, and nothing limits that suspect's error.
+    :unverified(_) => :unavailable
   }
 }

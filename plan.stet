@@ -1,7 +1,7 @@
 // All that depends only on which sensors are in use. It's worked out beforehand for every subset,
 // so that the batch that removes a sensor takes no longer than any other.
 import ./equation { Equation }
-import ./estimator { Estimator, has_solid_triple }
+import ./estimator { Estimator, has_solid_triple, spans }
 import ./outlook { is_checked, is_identifiable, outlook_for }
 import ./sensor { MinVolume, Sensor }
 import ./sensor_set { SensorSet, max_sensors }
@@ -10,6 +10,7 @@ pub data Plan {
   estimator: Estimator?,  // This is none unless the sensors span all three axes.
   identifiable: SensorSet,
   unchecked: SensorSet,
+  essential: SensorSet = SensorSet {},  // Those without which the others don't span all three axes.
 }
 
 // Returns a plan for each subset of the sensors, at the index of its bits.
@@ -47,7 +48,25 @@ fn Plan.new(
     }
   }
 
-  Plan { estimator: Estimator.fit(sensors, in_use, min_volume), identifiable, unchecked }
+  Plan {
+    estimator: Estimator.fit(sensors, in_use, min_volume),
+    identifiable,
+    unchecked,
+    essential: find_essential(sensors, in_use, min_volume),
+  }
+}
+
+fn find_essential(sensors: [Sensor], in_use: SensorSet, min_volume: MinVolume) -> SensorSet {
+  require sensors.size <= max_sensors
+
+  var essential = SensorSet {}
+  for id in 0..max_sensors {
+    if in_use.has(id) and not spans(sensors, in_use.difference(SensorSet.only(id)), min_volume) {
+      essential = essential.union(SensorSet.only(id))
+    }
+  }
+
+  essential
 }
 
 // Whether the sets hold just the sensors whose outlooks they stand for.

@@ -1,7 +1,9 @@
 // Compares the monitor with a slow model that has drift limits. The model keeps no evidence. It
 // keeps every reading, and looks back through them for a run that good sensors couldn't give.
 import parity { DriftLimit, Sensor, SensorSet, Tolerance, one }
-import ./model { Verdict, expect_report, min_volume, slow_batch, suspects_of_several, without }
+import ./model {
+  Verdict, after_gap, expect_report, min_volume, slow_batch, suspects_of_several, without,
+}
 import ./world { World, between, drift_of, volume }
 
 // A weighted sum of some sensors' readings in which the motion cancels.
@@ -61,6 +63,7 @@ data Model {
   comparisons: List<Comparison>,
   in_use: List<Int>,
   removed: List<Int> = [],
+  suspected: List<Int> = [],  // The sensors that are under suspicion.
   history: List<List<i32>> = [],
   missing: List<SensorSet> = [],    // For each batch, the readings that were lost.
   limits: List<List<Sensor>> = [],  // For each batch, those that were in force.
@@ -91,7 +94,10 @@ fn Model.new(sensors: [Sensor], tolerance: Tolerance) -> Model {
   }
 }
 
-fn Model.exclude(edit self, id: Int) { @in_use = without(@in_use, [id]) }
+fn Model.exclude(edit self, id: Int) {
+  if @in_use.has(id) { @suspected = [] }
+  @in_use = without(@in_use, [id])
+}
 
 fn Model.restore(edit self, id: Int) {
   if @in_use.has(id) { return }
@@ -219,7 +225,7 @@ fn Model.check(edit self, batch: [i32], missing: SensorSet) -> Verdict {
   @history.push(batch)
   @missing.push(missing)
   @limits.push(@sensors)
-  verdict = @ride_out(batch) else @judge(batch)
+  verdict = @ride_out(batch) else @conclude(batch)
   for id in verdict.in_use {
     @times_healthy[id] = if verdict.suspects.has(id) { 0 } else { @times_healthy[id] + 1 }
     if @times_healthy[id] == @tolerance.calm {
@@ -249,6 +255,15 @@ fn Model.ride_out(edit self, batch: [i32]) -> Verdict? {
   Verdict { in_use: @read(), suspects, has_explanation, is_singled_out, rode_out: true }
 }
 
+// The verdict on a batch that isn't ridden out.
+fn Model.conclude(edit self, batch: [i32]) -> Verdict {
+  var verdict = @judge(batch)
+  if @read() != @in_use { verdict = after_gap(verdict, @sensors, @suspected) }
+  @suspected = without(@suspected, @read()) + verdict.suspects
+  if not verdict.suspects.is_empty() { @quiet_since = @history.size }
+  verdict
+}
+
 // Judges the last batch with all of the evidence.
 fn Model.judge(edit self, batch: [i32]) -> Verdict {
   if @read() != @in_use and @usable().any(comparison => @is_beyond_noise(comparison)) {
@@ -262,7 +277,6 @@ fn Model.judge(edit self, batch: [i32]) -> Verdict {
 
   if whole.in_all.is_empty() {
     @blame_since = @history.size
-    @quiet_since = @history.size
     alone = without(whole.in_some, whole.agreeing)
     suspects = suspects_of_several(@sensors, batch, @read(), whole.in_some, alone)
     return Verdict { in_use: @read(), suspects, has_explanation: false }
@@ -279,7 +293,6 @@ fn Model.judge(edit self, batch: [i32]) -> Verdict {
     suspects = []
   }
 
-  if not suspects.is_empty() { @quiet_since = @history.size }
   Verdict { in_use: @read(), suspects, has_explanation: true, is_singled_out }
 }
 

@@ -153,11 +153,20 @@ pub data Verdict {
   has_explanation: Bool,
   is_singled_out: Bool = false,  // Whether the suspect would be removed, but for lost readings.
   rode_out: Bool = false,
+  is_unverified: Bool = false,  // Whether a gap leaves a sensor under suspicion unchecked.
+}
+
+// The verdict on a batch with a gap that isn't ridden out, given who was under suspicion.
+pub fn after_gap(verdict: Verdict, sensors: [Sensor], suspected: [Int]) -> Verdict {
+  read = verdict.in_use
+  kept = read.filter(id => suspected.has(id) and not spans(sensors, without(read, [id])))
+  suspects = read.filter(id => verdict.suspects.has(id) or kept.has(id))
+  Verdict { ..verdict, suspects, is_unverified: not kept.is_empty() }
 }
 
 // Checks the report's statuses, and that it has the motion that they call for.
 pub fn expect_report(report: Report, world: World, batch: [i32], verdict: Verdict) {
-  Verdict { in_use, suspects, has_explanation, is_singled_out, rode_out } = verdict
+  Verdict { in_use, suspects, has_explanation, is_singled_out, rode_out, is_unverified } = verdict
   sensors = world.sensors
   expect report.rode_out == rode_out
   expect report.healthy.union(report.suspects).list() == in_use
@@ -168,6 +177,7 @@ pub fn expect_report(report: Report, world: World, batch: [i32], verdict: Verdic
   for id in report.missing.list() { reduced.exclude(id) }
   is_small = has_explanation
     and not is_singled_out
+    and not is_unverified
     and not suspects.is_empty()
     and spans(sensors, in_use)
     and suspects.all(id => reduced.outlook(id) is :identifiable(_))
@@ -175,8 +185,7 @@ pub fn expect_report(report: Report, world: World, batch: [i32], verdict: Verdic
     :checked(motion) | :unchecked(motion) => {
       expect suspects.is_empty() and do_cleared_span
       expect is_least_squares(motion, sensors, batch, in_use)
-      can_lose_any =
-        in_use.all(id => spans(sensors, without(in_use, [id])))
+      can_lose_any = in_use.all(id => spans(sensors, without(in_use, [id])))
       expect (report.motion is :checked(_)) == can_lose_any
     }
     :degraded(motion) => {
@@ -206,7 +215,7 @@ fn run_against_model(seed: u64, has_gaps: Bool, rides_out_all: Bool = false) {
     world.monitor = Monitor.new(sensors, tolerance: Tolerance { strikes: u32.max_value(), calm: 1 })
   }
 
-  var in_use = List.filled_by(sensors.size, id => id)
+  var in_use = List.filled_by(sensors.size, id => id), suspected = List<Int>()
   for _ in 0..6 {
     var batch = slow_batch(edit world)
     for _ in 0..between(edit world.rng, 0, 2) {
@@ -243,9 +252,15 @@ fn run_against_model(seed: u64, has_gaps: Bool, rides_out_all: Bool = false) {
     if is_singled_out and lost.is_empty() and not rode_out {
       in_use = without(in_use, suspects)
       suspects.clear()
+      suspected.clear()
     }
 
-    verdict = Verdict { in_use, suspects, has_explanation, is_singled_out, rode_out }
+    var verdict = Verdict { in_use, suspects, has_explanation, is_singled_out, rode_out }
+    if not rode_out {
+      if not lost.is_empty() { verdict = after_gap(verdict, sensors, suspected) }
+      suspected = without(suspected, in_use) + verdict.suspects
+    }
+
     expect_report(report, world, batch, verdict)
     in_use = (in_use + lost).sorted()
   }

@@ -1,5 +1,7 @@
 // The rules in NOTES.md, on random assemblies. Each test's seed gives it a new one.
 import parity { Outlook, SensorSet, Status }
+import ./model { spans, without }
+import ./suspicion_rules { suspicion_after }
 import ./world { World, between, volume }
 
 test "sensors within their limits are never removed or suspected" (seed: u64) {
@@ -230,6 +232,7 @@ test "a batch with a gap is judged as if those sensors were excluded, but remove
 ) {
   var world = World.new(seed)
   var offsets = List.filled(world.sensors.size, i32(0)), removed = SensorSet {}
+  var suspected = SensorSet {}
   for _ in 0..100 {
     if world.rng.below(20) == 0 { offsets[world.pick_sensor()] = world.fault(7) }
     var batch = world.good_batch(), twin = copy world.monitor
@@ -241,14 +244,23 @@ test "a batch with a gap is judged as if those sensors were excluded, but remove
       expected = twin.check(batch)
       culprit = expected.removed.difference(removed)
       expect report.removed == removed and report.identifiable.is_empty()
-      expect report.healthy == expected.healthy
-      expect report.suspects == expected.suspects.union(culprit)
+
+      // Unlike an exclusion, a gap doesn't clear a sensor that the others can't check.
+      read = report.healthy.union(report.suspects).list()
+      kept = SensorSet.of(read.filter(id => {
+        suspected.has(id) and not spans(world.sensors, without(read, [id]))
+      }))
+
+      expect report.healthy == expected.healthy.difference(kept)
+      expect report.suspects == expected.suspects.union(culprit).union(kept)
       expect report.motion == match expected.motion {
+        _ if not kept.is_empty() => :unavailable
         :checked(motion) | :unchecked(motion) if not culprit.is_empty() => :degraded(motion)
         else => expected.motion
       }
     }
 
     removed = report.removed
+    suspected = suspicion_after(report, suspected)
   }
 }
