@@ -1,7 +1,7 @@
 // What becomes of a sensor under suspicion, with the sensors of README.md's example.
-import parity { Monitor, Report, Tolerance }
+import parity { Monitor, Report, Sensor, Tolerance, Vector }
 import ./gaps { check_without, correct, with_errors }
-import ./glitch { is_true, monitor_of, repeat, sensors_of }
+import ./glitch { ever_removed, is_true, monitor_of, repeat, sensors_of }
 
 fn with_four_in_use(take monitor: Monitor) -> Monitor {
   monitor.exclude(4)
@@ -80,4 +80,33 @@ test "excluding a sensor ends every suspicion only if it was in use" {
   expect has_no_motion(check_without(edit monitor, correct, [0, 4]), [1, 2, 3])
   monitor.exclude(4)
   expect is_true_unchecked(check_without(edit monitor, correct, [0]))
+}
+
+test "a second failure doesn't clear a lasting suspect that a coarse sensor keeps in use" {
+  var sensors = sensors_of(6)
+  sensors[5] = Sensor { ..sensors[5], noise: 10_000, drift: none }
+  var monitor = Monitor.new(sensors)
+  first = repeat(edit monitor, with_errors([(2, 3000)]), 1000)
+  second = repeat(edit monitor, with_errors([(2, 3000), (0, 1_000_000)]), 1000)
+  expect first.all(report => is_true_degraded(report, [2]))
+  expect second.all(report => is_true_degraded(report, [0, 2]))
+  expect ever_removed(first + second) == []
+}
+
+// Returns the last report of a drift of 25 in sensor 2, and that of a failure in sensor 0 after it.
+fn fail_during_drift(batches: Size) -> (Report, Report) {
+  var monitor = monitor_of(6)
+  last = repeat(edit monitor, with_errors([(2, 25)]), batches)[batches - 1]
+  (last, monitor.check(with_errors([(2, 25), (0, 1_000_000)])))
+}
+
+test "a second failure doesn't clear a sensor that's suspected of drifting" {
+  (before, after) = fail_during_drift(1000)
+  expect before.suspects.list() == [2] and is_true_degraded(after, [0, 2])
+}
+
+test "a second failure keeps none of the earlier suspects if that would cost the motion" {
+  (before, after) = fail_during_drift(850)
+  expect before.suspects.list() == [1, 2, 3, 4] and after.suspects.list() == [0]
+  expect after.motion == :degraded(Vector { x: 13, y: 7, z: 10_005 })
 }
