@@ -1,8 +1,8 @@
 // The harm that forgetting a suspect does, on random assemblies. These go by the reports alone.
-import parity { Report, SensorSet }
+import parity { Report, SensorSet, Vector }
 import ./model { spans, without }
 import ./tolerance_rules { rough_batch }
-import ./world { World }
+import ./world { World, between, volume }
 
 // The sensors that are under suspicion after one more report.
 pub fn suspicion_after(report: Report, earlier: SensorSet) -> SensorSet {
@@ -51,5 +51,55 @@ test "a suspect that's excluded leaves nobody suspected, whichever readings are 
   world.monitor.exclude(bad)
   for _ in 0..20 {
     expect world.check_without(world.good_batch(), world.lose_some()).suspects.is_empty()
+  }
+}
+
+// Six or more sensors, of which any three span all three axes, and up to two are coarse.
+fn skewed_world(seed: u64) -> World {
+  var world = World.new(seed)
+  while world.sensors.size < 6 or has_flat_triple(world) {
+    world = World.new(u64(world.rng.below(1 << 40)))
+  }
+
+  for _ in 0..between(edit world.rng, 0, 2) {
+    world.monitor.set_limits(world.pick_sensor(), u32(1) << between(edit world.rng, 6, 12), none)
+  }
+
+  world
+}
+
+fn has_flat_triple(world: World) -> Bool {
+  d = world.sensors.map(sensor => sensor.direction)
+  for c in 0..d.size {
+    for b in 0..c {
+      if d[..b].any(a => volume(a, d[b], d[c]) < 0.02) { return true }
+    }
+  }
+
+  false
+}
+
+test "a lone suspect that's still wrong stays out of the motion when another sensor fails" (
+  seed: u64,
+) {
+  var world = skewed_world(seed)
+  count = world.sensors.size
+  (first, second) = (world.pick_sensor(), world.pick_sensor())
+  if first == second { return }
+
+  // The craft is at rest, and the first fault grows until its sensor is the only suspect.
+  var batch = List.filled(count, i32(0))
+  loop {
+    batch[first] += 1 + batch[first] / 8
+    report = world.monitor.check(batch)
+    if not report.removed.is_empty() { return }
+    if report.suspects == SensorSet.only(first) { break }
+  }
+
+  batch[second] = each(i32(1) << 29, -(i32(1) << 29))
+  for _ in 0..10 {
+    report = world.monitor.check(batch)
+    expect report.suspects == SensorSet.of([first, second])
+    expect report.motion == :degraded(Vector { x: 0, y: 0, z: 0 })
   }
 }
