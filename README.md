@@ -66,6 +66,10 @@ A sensor is *under suspicion* from a report that suspects it until one that call
 
 So six skewed sensors identify two failures in turn, and detect a third. If two fail at once, the motion comes from the other four where that's clear, and the two stay suspects until you exclude one.
 
+When no one sensor explains a fault, the suspects are those that agree with no three others, so long as the rest agree but for a small fault in one. If some broken equations have none of them, each sensor under suspicion that's in all of those stays a suspect too, unless the rest that were read then wouldn't span all three axes. So a second failure doesn't usually clear the first suspect.
+
+**Exclude a sensor that stays a suspect.** One coarse sensor lets a far larger fault in the others go unremoved, or count as small. In the example, give sensor 5 a `noise` of 10,000 and no drift limit, and an error of 3,000 in sensor 2 is only ever suspected. If that error and a failure in sensor 0 begin together, it isn't even that, and the `degraded` motion is off by 1,520.
+
 Suspects clear when their evidence fades, and never on a timer. That takes about `wander / bias` batches if the sensors' errors cancel. Noise can make it half as long again, a steady offset of half the `bias` can double it, and one of the whole `bias` can keep the suspects for good.
 
 A fault that no one sensor explains removes nobody, and its evidence can't remove anybody later. That evidence only keeps the fault reported until it fades. A sensor that stays faulty, or fails meanwhile, is removed on the evidence that comes afterward, though that may have to wait for the fading. If good sensors keep the old evidence over its limit, by staying at their whole `bias`, a drift is reported but never identified, even one that an earlier report called identifiable. A suspect isn't a culprit: while that evidence fades, even the only suspect may be a good sensor.

@@ -1,5 +1,5 @@
 // Matches the pattern of broken equations to a culprit.
-import ./equation { Equation }
+import ./equation { Equation, max_equations }
 import ./sensor_set { SensorId, SensorSet, max_sensors }
 
 // What the equations have shown about one batch.
@@ -8,6 +8,9 @@ pub data Findings {
   explaining: SensorSet,   // In every broken equation, so that its fault alone would explain them.
   vouched_for: SensorSet,  // Exposed in an equation that holds.
 }
+
+// Whether each equation is broken, at its position.
+pub type Breaks = [Bool; max_equations]
 
 pub type Diagnosis =
   | consistent

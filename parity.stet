@@ -17,7 +17,7 @@ part proofs/limits
 part proofs/replay
 part proofs/twins
 
-import ./diagnosis { Diagnosis, Findings }
+import ./diagnosis { Breaks, Diagnosis, Findings }
 import ./equation {
   Batch, Equation, Group, Term, are_solid, derive_equations, has_every_group, has_group,
   max_equations, pad,
@@ -770,7 +770,7 @@ fn Monitor.diagnose(edit self, batch: Batch, missing: SensorSet) -> Diagnosis {
   }
 
   proof recent_shows_no_more(judged, batch)
-  findings = examine(@equations, @in_use, missing, edit @evidence, batch)
+  (findings, breaks) = examine(@equations, @in_use, missing, edit @evidence, batch)
   diagnosis = findings.diagnosis()
   proof diagnosis_fits(overall, batch, findings)
   if diagnosis is :several_faults(suspects) {
@@ -780,19 +780,35 @@ fn Monitor.diagnose(edit self, batch: Batch, missing: SensorSet) -> Diagnosis {
       findings.implicated.difference(findings.vouched_for),
       overall.lone_sensors(batch, max_sensors),
     )
+    widened = widen(@equations, @present(missing), suspects, findings.implicated, batch)
     return :several_faults(
-      widen(@equations, @present(missing), suspects, findings.implicated, batch)
+      widened.union(@still_implicated(@present(missing).difference(widened), breaks))
     )
   }
 
   if not @has_older_evidence { return diagnosis }
-  recent = examine(@equations, @in_use, missing, edit @recent, batch)
+  (recent, _) = examine(@equations, @in_use, missing, edit @recent, batch)
   proof diagnosis_fits(lately, batch, recent)
   @has_older_evidence = not are_alike(@equations, @in_use, @evidence, @recent)
   if diagnosis is :consistent { return diagnosis }
 
   // Older evidence shows that there may still be a fault, but not whose it is.
   if recent.implicated.is_empty() { :unresolved(findings.implicated) } else { recent.diagnosis() }
+}
+
+// The sensors under suspicion that would explain the broken equations among the rest, which are
+// those that were read and aren't suspects. It's nobody if leaving them out would cost the motion.
+fn Monitor.still_implicated(self, rest: SensorSet, breaks: Breaks) -> SensorSet {
+  var kept = @under_suspicion.intersection(rest), is_any_broken = false
+  if kept.is_empty() { return kept }
+  for at, equation in @equations {
+    if not (breaks[at] and rest.has_all(equation.involved)) { continue }
+    kept = kept.intersection(equation.involved)
+    is_any_broken = true
+  }
+
+  can_spare = @plans[rest.difference(kept).bits].estimator is not none
+  if is_any_broken and can_spare { kept } else { SensorSet {} }
 }
 
 // In a batch with a gap, a sensor under suspicion stays a suspect unless the others can check it.
@@ -856,7 +872,7 @@ fn Monitor.update_firm(edit self, diagnosis: Diagnosis, batch: Batch, missing: S
 
   if diagnosis is :several_faults(_) { @has_doubtful_evidence = false }
   if not @has_doubtful_evidence { return false }
-  findings = examine(@equations, @in_use, missing, edit @firm, batch)
+  (findings, _) = examine(@equations, @in_use, missing, edit @firm, batch)
   recent = if @has_older_evidence { @recent[..] } else { @evidence[..] }
   @has_doubtful_evidence = not are_alike(@equations, @in_use, recent, @firm)
   diagnosis is :culprit(culprit) and findings.clears(culprit)
@@ -895,12 +911,12 @@ fn examine(
   missing: SensorSet,
   edit evidence: [Evidence],
   batch: Batch,
-) -> Findings {
-  require evidence.size == equations.size
+) -> (Findings, Breaks) {
+  require evidence.size == equations.size <= max_equations
   proved require every equation in equations { not equation.involved.is_empty() }
 
   spec ledger = Ledger { equations, in_use: in_use.difference(missing), evidence: old evidence }
-  claim ledger.finds(batch, result)
+  claim ledger.finds(batch, result.0)
   claim every at, equation in equations {
     if ledger.in_use.has_all(equation.involved) {
       evidence[at].follows((old evidence)[at], equation, equation.residual(batch))
@@ -912,7 +928,7 @@ fn examine(
   }
 
   present = in_use.difference(missing)
-  var findings = Findings.new(present)
+  var findings = Findings.new(present), breaks: Breaks = [false; max_equations]
   for at, equation in equations {
     invariant every later in at..evidence.size { evidence[later] == (old evidence)[later] }
     invariant every id: SensorId {
@@ -920,13 +936,15 @@ fn examine(
     }
 
     if present.has_all(equation.involved) {
-      findings.add(equation, evidence[at].add(equation, equation.residual(batch)))
+      is_broken = evidence[at].add(equation, equation.residual(batch))
+      findings.add(equation, is_broken)
+      if is_broken { breaks[at] = true }
     } else if in_use.has_all(equation.involved) {
       evidence[at].set_back(equation)
     }
   }
 
-  findings
+  (findings, breaks)
 }
 
 // The suspects of a fault that no one sensor explains. Faults that cancel in an equation vouch for

@@ -2,6 +2,9 @@ import random
 import ./layouts {
   cone, pairs, readings, six, with_drift, with_noise, with_noises, x_axis, y_axis, z_axis,
 }
+import ./tests/model { spans, without }
+import ./tests/suspicion_rules { suspicion_after }
+import ./tests/world { World }
 
 const turn = Vector { x: 2_000_000, y: -350_000, z: 41 }
 
@@ -359,4 +362,43 @@ test "limits can swing between the least and the largest, with any directions an
 
   unchanged = Monitor.new(with_noise(directions, 0), 16)
   expect monitor.equations == unchanged.equations and monitor.plans == unchanged.plans
+}
+
+test "a batch with a gap is judged as if those sensors were excluded, but removes nobody" (
+  seed: u64,
+) {
+  var world = World.new(seed)
+  var offsets = List.filled(world.sensors.size, i32(0)), removed = SensorSet {}
+  var suspected = SensorSet {}
+  for _ in 0..100 {
+    if world.rng.below(20) == 0 { offsets[world.pick_sensor()] = world.fault(7) }
+    var batch = world.good_batch(), twin = copy world.monitor
+    for id, offset in offsets { batch[id] += offset }
+    missing = world.lose_some()
+    report = world.check_without(batch, missing)
+    if not report.missing.is_empty() {
+      for id in missing.list() { twin.exclude(id) }
+
+      // Unlike an exclusion, a gap ends no suspicion, and keeps a suspect that it leaves unchecked.
+      twin.under_suspicion = suspected.difference(missing)
+      expected = twin.check(batch)
+      culprit = expected.removed.difference(removed)
+      expect report.removed == removed and report.identifiable.is_empty()
+      read = report.healthy.union(report.suspects).list()
+      kept = SensorSet.of(read.filter(id => {
+        suspected.has(id) and not spans(world.sensors, without(read, [id]))
+      }))
+
+      expect report.healthy == expected.healthy.difference(kept)
+      expect report.suspects == expected.suspects.union(culprit).union(kept)
+      expect report.motion == match expected.motion {
+        _ if not kept.is_empty() => :unavailable
+        :checked(motion) | :unchecked(motion) if not culprit.is_empty() => :degraded(motion)
+        else => expected.motion
+      }
+    }
+
+    removed = report.removed
+    suspected = suspicion_after(report, suspected)
+  }
 }

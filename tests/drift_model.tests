@@ -2,7 +2,8 @@
 // keeps every reading, and looks back through them for a run that good sensors couldn't give.
 import parity { DriftLimit, Sensor, SensorSet, Tolerance, one }
 import ./model {
-  Verdict, after_gap, expect_report, min_volume, slow_batch, suspects_of_several, without,
+  Verdict, after_gap, expect_report, min_volume, slow_batch, suspects_of_several,
+  with_earlier_suspects, without,
 }
 import ./world { World, between, drift_of, volume }
 
@@ -278,7 +279,16 @@ fn Model.judge(edit self, batch: [i32]) -> Verdict {
   if whole.in_all.is_empty() {
     @blame_since = @history.size
     alone = without(whole.in_some, whole.agreeing)
-    suspects = suspects_of_several(@sensors, batch, @read(), whole.in_some, alone)
+    var suspects = suspects_of_several(@sensors, batch, @read(), whole.in_some, alone)
+    left = @usable().filter(comparison => {
+      not comparison.ids().any(id => suspects.has(id)) and @is_beyond_limits(comparison, 0, [])
+    })
+
+    if not left.is_empty() {
+      in_all = @read().filter(id => left.all(comparison => comparison.ids().has(id)))
+      suspects = with_earlier_suspects(@sensors, @read(), suspects, @suspected, in_all)
+    }
+
     return Verdict { in_use: @read(), suspects, has_explanation: false }
   }
 

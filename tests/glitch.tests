@@ -143,13 +143,22 @@ test "while one of five sensors drifts after a glitch, no other is the only susp
   expect reports.all(report => report.suspects.count() != 1 or report.suspects.has(3))
 }
 
-// Sensor 1 is then the only one that agrees with no three others. It doesn't explain the fault.
+// Sensor 1 is then the only one that agrees with no three others. It doesn't explain the fault, so
+// sensor 0 stays a suspect too, unless excluding a spare has ended its suspicion.
 test "a glitch can leave a good sensor as the only suspect, which costs neither it nor the motion" {
-  var monitor = monitor_of(6)
-  _ = monitor.check([100_000, 8507, 1_000_000, 1_000_000, 5257, -5257])
+  is_forgotten = each(false, true)
+  var monitor = Monitor.new(sensors_of(6) + sensors_of(1))
+  monitor.exclude(6)
+  _ = monitor.check([100_000, 8507, 1_000_000, 1_000_000, 5257, -5257, 0])
   for batch in 2..=3500 {
-    report = monitor.check(correct + [-5257])
-    expect (report.suspects.list() == [1]) == (2164 <= batch <= 2280)
+    if is_forgotten and batch == 2164 {
+      monitor.restore(6)
+      monitor.exclude(6)
+    }
+
+    report = monitor.check(correct + [-5257, 0])
+    expect (report.suspects.list() == [1]) == (is_forgotten and 2164 <= batch <= 2280)
+    expect (report.suspects.list() == [0, 1]) == (batch < if is_forgotten { 2164 } else { 2281 })
     expect report.removed.is_empty()
     expect report.motion is :checked(m) | :degraded(m) and is_true(m)
   }

@@ -146,6 +146,19 @@ pub fn suspects_of_several(
   if is_enough { copy alone } else { copy implicated }
 }
 
+// Adds to those suspects each sensor under suspicion that's among the explanations of what they
+// leave unexplained, unless the rest then wouldn't span all three axes.
+pub fn with_earlier_suspects(
+  sensors: [Sensor],
+  read: [Int],
+  suspects: [Int],
+  suspected: [Int],
+  explanations: [Int],
+) -> List<Int> {
+  more = read.filter(id => suspects.has(id) or (suspected.has(id) and explanations.has(id)))
+  if spans(sensors, without(read, more)) { more } else { copy suspects }
+}
+
 // What a model makes of a batch. A fault has an explanation if one sensor could be its cause.
 pub data Verdict {
   in_use: List<Int>,  // This leaves out the sensors whose readings are missing.
@@ -243,6 +256,11 @@ fn run_against_model(seed: u64, has_gaps: Bool, rides_out_all: Bool = false) {
         implicated = in_use.filter(id => disagrees_with_three(sensors, batch, in_use, id))
         alone = implicated.filter(id => not agrees_with_three(sensors, batch, in_use, id))
         suspects = suspects_of_several(sensors, batch, in_use, implicated, alone)
+        rest = without(in_use, suspects)
+        if not agree(sensors, batch, rest) {
+          explanations = rest.filter(id => agree(sensors, batch, without(rest, [id])))
+          suspects = with_earlier_suspects(sensors, in_use, suspects, suspected, explanations)
+        }
       } else if suspects.size == 1 and not agrees_with_three(sensors, batch, in_use, suspects[0]) {
         is_singled_out = true
       }

@@ -1,7 +1,5 @@
 // The rules in NOTES.md, on random assemblies. Each test's seed gives it a new one.
 import parity { Outlook, SensorSet, Status }
-import ./model { spans, without }
-import ./suspicion_rules { suspicion_after }
 import ./world { World, between, volume }
 
 test "sensors within their limits are never removed or suspected" (seed: u64) {
@@ -224,43 +222,5 @@ test "whichever readings are lost, one bad sensor gets no other removed" (seed: 
     var batch = world.good_batch()
     batch[bad] += world.fault(2 + at / 8)
     expect SensorSet.only(bad).has_all(world.check_without(batch, world.lose_some()).removed)
-  }
-}
-
-test "a batch with a gap is judged as if those sensors were excluded, but removes nobody" (
-  seed: u64,
-) {
-  var world = World.new(seed)
-  var offsets = List.filled(world.sensors.size, i32(0)), removed = SensorSet {}
-  var suspected = SensorSet {}
-  for _ in 0..100 {
-    if world.rng.below(20) == 0 { offsets[world.pick_sensor()] = world.fault(7) }
-    var batch = world.good_batch(), twin = copy world.monitor
-    for id, offset in offsets { batch[id] += offset }
-    missing = world.lose_some()
-    report = world.check_without(batch, missing)
-    if not report.missing.is_empty() {
-      for id in missing.list() { twin.exclude(id) }
-      expected = twin.check(batch)
-      culprit = expected.removed.difference(removed)
-      expect report.removed == removed and report.identifiable.is_empty()
-
-      // Unlike an exclusion, a gap doesn't clear a sensor that the others can't check.
-      read = report.healthy.union(report.suspects).list()
-      kept = SensorSet.of(read.filter(id => {
-        suspected.has(id) and not spans(world.sensors, without(read, [id]))
-      }))
-
-      expect report.healthy == expected.healthy.difference(kept)
-      expect report.suspects == expected.suspects.union(culprit).union(kept)
-      expect report.motion == match expected.motion {
-        _ if not kept.is_empty() => :unavailable
-        :checked(motion) | :unchecked(motion) if not culprit.is_empty() => :degraded(motion)
-        else => expected.motion
-      }
-    }
-
-    removed = report.removed
-    suspected = suspicion_after(report, suspected)
   }
 }

@@ -82,15 +82,27 @@ test "excluding a sensor ends every suspicion only if it was in use" {
   expect is_true_unchecked(check_without(edit monitor, correct, [0]))
 }
 
-test "a second failure doesn't clear a lasting suspect that a coarse sensor keeps in use" {
+fn with_coarse_sensor() -> Monitor {
   var sensors = sensors_of(6)
   sensors[5] = Sensor { ..sensors[5], noise: 10_000, drift: none }
-  var monitor = Monitor.new(sensors)
+  Monitor.new(sensors)
+}
+
+test "a second failure doesn't clear a lasting suspect that a coarse sensor keeps in use" {
+  var monitor = with_coarse_sensor()
   first = repeat(edit monitor, with_errors([(2, 3000)]), 1000)
   second = repeat(edit monitor, with_errors([(2, 3000), (0, 1_000_000)]), 1000)
   expect first.all(report => is_true_degraded(report, [2]))
   expect second.all(report => is_true_degraded(report, [0, 2]))
   expect ever_removed(first + second) == []
+}
+
+// README.md gives this figure.
+test "with a coarse sensor, a fault that begins with a larger one counts as small" {
+  var monitor = with_coarse_sensor()
+  report = monitor.check(with_errors([(2, 3000), (0, 1_000_000)]))
+  expect report.suspects.list() == [0]
+  expect report.motion == :degraded(Vector { x: 1520, y: 1183, z: 10_151 })
 }
 
 // Returns the last report of a drift of 25 in sensor 2, and that of a failure in sensor 0 after it.
