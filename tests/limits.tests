@@ -144,6 +144,33 @@ test "a stretch under a wide bias wears a drift's evidence away" {
 }
 
 test "narrowing a wander costs a drift the evidence that the wider one could explain" {
-  expect removal_with_slew(each(0, 30), 2, 6000) == 2437
+  expect removal_with_slew(each(1, 30), 2, 6000) == 2437
   expect removal_with_slew(30, 2, 50_000) == 1030 + 2031
+}
+
+test "a slew that's called off costs a drift nothing" {
+  expect removal_with_slew(0, 2, 6000) == 2031
+
+  var monitor = monitor_of(6)
+  drifting = with_errors([(2, 25)])
+  before = repeat(edit monitor, drifting, 2000)
+  give_all(edit monitor, 50, 2, 50_000)
+  give_all(edit monitor, 50, 2, 5000)
+  after = repeat(edit monitor, drifting, 100)
+  expect after[0].suspects.list() == [2]
+  expect first_removal(before + after) == 2031 and ever_removed(after) == [2]
+}
+
+test "several changes between two batches cost a drift only what the last of them would" {
+  var monitor = monitor_of(6)
+  drifting = with_errors([(2, 25)])
+  var reports = repeat(edit monitor, drifting, 1000)
+  give_all(edit monitor, 50, 2, 6000)
+  reports += repeat(edit monitor, drifting, 10)
+  give_all(edit monitor, 50, 2, 50_000)
+  for id in 0..6 { monitor.set_limits(id, 50, none) }
+
+  give_all(edit monitor, 50, 2, 5000)
+  reports += repeat(edit monitor, drifting, 1500)
+  expect first_removal(reports) == 2437 and ever_removed(reports) == [2]
 }
