@@ -110,3 +110,34 @@ test "a monitor that's changed before its first batch answers as one set up that
     expect twin.check(batch) == world.monitor.check(batch)
   }
 }
+
+test "limits that are replaced before any batch change no later answer" (seed: u64) {
+  set_time_limit(120s)
+  var world = World.new(seed)
+  _ = world.tolerate()
+  var twin = copy world.monitor, offsets = List.filled(world.sensors.size, i32(0))
+  for _ in 0..6 {
+    // The twin gets the same exclusions and restorations, but only each sensor's last limits.
+    for _ in 0..between(edit world.rng, 1, 6) {
+      id = world.pick_sensor()
+      for _ in 0..between(edit world.rng, 0, 2) { world.change_limits(id) }
+
+      other = world.pick_sensor()
+      if world.rng.below(4) == 0 {
+        world.monitor.exclude(other)
+        twin.exclude(other)
+      }
+
+      world.monitor.restore(other)
+      twin.restore(other)
+    }
+
+    for id, sensor in world.sensors { twin.set_limits(id, sensor.noise, sensor.drift) }
+
+    offsets[world.pick_sensor()] = world.fault(4)
+    for _ in 0..between(edit world.rng, 1, 20) {
+      (batch, missing) = (rough_batch(edit world, edit offsets), world.lose_some())
+      expect twin.check(batch, missing) == world.monitor.check(batch, missing)
+    }
+  }
+}
