@@ -1,7 +1,7 @@
 # Notes
 
 ## Open questions about the spec
-Is it acceptable that narrowing a `wander` costs evidence? The ticket for changing limits says that the evidence is kept and judged by the new limits. But it also lets a run that spans the change use the wider `wander`, so that would remove good sensors, against rules 1, 2, 7 and 8. The rules win: narrowing a `wander` takes as much off the evidence as off its limit. Every narrowing does so, even if the same run has been through an earlier one, or no batch came under the wider `wander`. To take less, a check would have to keep each stretch's evidence apart.
+None.
 
 ## Rules that must always hold
 1. While every sensor stays within its declared limits, none is removed or suspected, whatever the craft does and whichever readings are lost. The limits cover the lost readings too. Each batch has the limits that were in force for it, and the errors of a run that spans a change may add up to each batch's own `bias`, plus the largest `wander` among them. Having no drift limit counts as a `bias` equal to the `noise`, and a `wander` of 0.
@@ -19,6 +19,7 @@ Is it acceptable that narrowing a `wander` costs evidence? The ticket for changi
 13. A refused change of limits, or one to the limits that the sensor already has, changes no later answer.
 14. A monitor whose limits are changed before its first batch answers just as one that was set up with them.
 15. In a batch with a gap that isn't ridden out, a sensor under suspicion has no part in the motion unless the others that were read can check it.
+16. Limits that are replaced before any batch change no later answer.
 
 ## Other rules
 - One large error is enough to remove a sensor, unless it's ridden out, and the sensor stays out until it's restored. A suspect is cleared as soon as the evidence fades, unless a rule below keeps it.
@@ -39,7 +40,7 @@ Is it acceptable that narrowing a `wander` costs evidence? The ticket for changi
 - The report of a glitch that's ridden out doesn't count as "the last report with suspects" in any rule here.
 - A sensor loses one strike each time that it has been `healthy` in `calm` reports. That count starts again then, and at any report in which it's a suspect. It pauses while the sensor is missing or out of use. Putting a removed or excluded sensor back in use clears its strikes and its count.
 - A sensor's new limits apply at once to checks, outlooks and the fit's weights. Its direction, the strikes and their counts stay as they are. A removed or excluded sensor takes new limits and stays out.
-- A change of limits keeps the evidence, which is then judged by the new limits. But if it narrows a `wander`, each equation's evidence falls by as much as its limit does, to no less than 0. The new cap applies from the next batch that adds to it.
+- A change of limits keeps the evidence, which is then judged by the new limits. But for each sensor whose `wander` is narrower than it was in the last batch, each equation's evidence falls by as much as that takes off its limit, to no less than 0. That happens every time, since a good sensor may have used the wider one. Any batch counts, even one that lacked that sensor's reading or was ridden out. The new cap applies from the next batch that adds to it.
 - The fit weights each reading by one over the square of its sensor's noise, where 0 counts as 1, and is rounded to the nearest count.
 - Setup refuses more than eight sensors, sensors that don't span all three axes, and a sensor whose `bias + wander` is less than its `noise`. A change to such limits is refused with the same error.
 - A batch of the wrong size, a `calm` of 0, or a sensor's number that's out of range, even among the missing, is the caller's bug and panics.

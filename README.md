@@ -130,12 +130,15 @@ In the example, the outlook's error and drift are 2,369 and 1,914 during that sl
 - Checks, outlooks and the fit's weights go by the new limits at once. The promises to catch a fault start afresh, so don't count on an earlier report's `identifiable`.
 - The errors of a run that spans a change may add up to each batch's own `bias`, plus the largest `wander` of any of its batches. Having no drift limit counts as a `bias` equal to the `noise`, and a `wander` of 0.
 - The evidence is kept, and is judged by the new limits. Strikes and their counts stay as they are. A removed or excluded sensor takes new limits too, and stays out.
+- Between two batches, only a sensor's last accepted limits count, so a slew that's called off costs nothing.
 - Limits that setup would refuse fail with the same `SetupError`, and change nothing.
 - Each call allocates, and takes about as long as setup, so it doesn't belong in a check's time slot.
 
 **A stretch under a wide `bias` wears a drift's evidence away,** since each batch takes that `bias` off it. A drift of 25 is removed at batch 2,031 with no slew. Ten batches of the slew above, after batch 1,000, put that off to 2,843, and 13 wear all of its evidence away. So a slow drift is only caught if the craft rests for long enough between slews.
 
-**Narrowing a `wander` costs evidence too,** so leave it alone if you can. A good sensor may have used the wider one, so the evidence falls by as much as its limit does. That happens at each narrowing, even if no batch came under the wider `wander`. Going to 6,000 and back after batch 1,000 puts that drift's removal off to 2,437. Dropping a drift limit narrows its `wander` to 0.
+**Narrowing a `wander` costs evidence too,** so leave it alone if you can. A good sensor may have used the wider one, so the evidence falls by as much as its limit does. That happens every time, once even one batch has come under the wider `wander`. Going to 6,000 for ten batches after batch 1,000 puts that drift's removal off to 2,437. Dropping a drift limit narrows its `wander` to 0.
+
+**Doing that often can hide a drift for good, so then declare the wider `wander` throughout.** With 6,000 for 10 batches in every 100, that drift is never even suspected. With 6,000 throughout, it's removed at batch 2,437.
 
 ## What's proved
 These hold for any motion, any tolerance and any length of run, with any lost readings and any calls of `exclude`, `restore` and `set_limits` along the way, except where they say otherwise. Those that speak of a sensor's errors are in proved.stet, and are for true motions in steps of 2⁻²⁰ counts.

@@ -117,6 +117,20 @@ pub fn Equation.with_limits(self, sensors: [Sensor]) -> Equation {
   Equation { ..self, noise_limit, bias_limit, wander_limit }
 }
 
+// What the wander limit loses to the sensors whose wander is narrower than it was. One that's wider
+// doesn't make up for that.
+pub fn Equation.narrowing(self, was: [Sensor], now: [Sensor]) -> Limit {
+  require every term in @terms { term.sensor < was.size and term.sensor < now.size }
+
+  var sum: i128 = 0
+  for term in @terms {
+    lost = was[term.sensor].drift_limit().wander - now[term.sensor].drift_limit().wander
+    sum += i128(term.weight.abs()) * max(lost, 0)
+  }
+
+  sum
+}
+
 pub fn pad(readings: [i32]) -> Batch {
   require readings.size <= max_sensors
 

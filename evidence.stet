@@ -1,5 +1,5 @@
 // Accumulates evidence of a drift that's too small to show in any one batch.
-import ./equation { Equation, Residual }
+import ./equation { Equation, Limit, Residual }
 
 // Up to twice an equation's wander limit.
 type Level = i128 where 0 <= it <= 1 << 122
@@ -67,23 +67,15 @@ pub fn Evidence.set_back(edit self, equation: Equation) {
 }
 
 // Whether this evidence is all of the earlier evidence, but for what the wander limit has lost.
-pub spec fn Evidence.is_carried_from(
-  self,
-  earlier: Evidence,
-  was: Equation,
-  now: Equation,
-) -> Bool {
-  if now.wander_limit >= was.wander_limit { return self == earlier }
-  @rise == max(earlier.rise - was.wander_limit + now.wander_limit, 0)
-    and @fall == max(earlier.fall - was.wander_limit + now.wander_limit, 0)
+pub spec fn Evidence.is_carried_from(self, earlier: Evidence, narrowing: Int) -> Bool {
+  @rise == max(earlier.rise - narrowing, 0) and @fall == max(earlier.fall - narrowing, 0)
 }
 
 // Allows for a change in the equation's limits. A run that has begun may still use a wander that's
 // now narrower, so each side keeps the room that it had below the limit.
-pub fn Evidence.carried_over(self, was: Equation, now: Equation) -> Evidence {
-  claim result.is_carried_from(self, was, now)
+pub fn Evidence.carried_over(self, narrowing: Limit) -> Evidence {
+  claim result.is_carried_from(self, narrowing)
 
-  narrowing = at_least_zero(was.wander_limit - now.wander_limit)
   Evidence { rise: at_least_zero(@rise - narrowing), fall: at_least_zero(@fall - narrowing) }
 }
 

@@ -47,6 +47,18 @@ spec fn Monitor.without_evidence(self) -> Monitor {
   }
 }
 
+// The monitor with the evidence that the last batch left, before any change of limits.
+spec fn Monitor.rewound(self) -> Monitor {
+  if not @has_new_limits { return self }
+  Monitor {
+    ..self,
+    evidence: @checkpoint.evidence,
+    recent: @checkpoint.recent,
+    firm: @checkpoint.firm,
+    fresh: @checkpoint.fresh,
+  }
+}
+
 // Whether the batch is a glitch, and each of its own suspects has room for a strike.
 spec fn Monitor.rides_out(self, batch: Batch, missing: SensorSet) -> Bool {
   opaque
@@ -106,16 +118,25 @@ spec fn Ledger.becomes(self, batch: Batch, missing: SensorSet, next: [Evidence])
     }
 }
 
-// Whether the next ledger is this one under new limits.
-spec fn Ledger.carries_to(self, next: Ledger) -> Bool {
+// Whether the next ledger is this one, once the sensors' limits have changed.
+spec fn Ledger.carries_to(self, next: Ledger, was: [Sensor], now: [Sensor]) -> Bool {
   next.in_use == @in_use
     and next.equations.size == @equations.size
     and next.evidence.size == @equations.size
     and @evidence.size == @equations.size
     and every at, equation in next.equations {
       equation.has_sum_of(@equations[at])
-        and next.evidence[at].is_carried_from(@evidence[at], @equations[at], equation)
+        and next.evidence[at].is_carried_from(@evidence[at], narrowing_of(equation, was, now))
     }
+}
+
+spec fn narrowing_of(equation: Equation, was: [Sensor], now: [Sensor]) -> Int {
+  equation.terms.sum(term => term.weight.abs() * lost_wander(term.sensor, was, now))
+}
+
+spec fn lost_wander(id: Int, was: [Sensor], now: [Sensor]) -> Int {
+  if not (0 <= id < min(was.size, now.size)) { return 0 }
+  max(was[id].drift_limit().wander - now[id].drift_limit().wander, 0)
 }
 
 spec fn Ledger.sees_fault(self, batch: Batch) -> Bool {

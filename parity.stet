@@ -19,7 +19,7 @@ part proofs/twins
 
 import ./diagnosis { Breaks, Diagnosis, Findings }
 import ./equation {
-  Batch, Equation, Group, Term, are_solid, derive_equations, has_every_group, has_group,
+  Batch, Equation, Group, Limit, Term, are_solid, derive_equations, has_every_group, has_group,
   max_equations, pad,
 }
 import ./estimator { has_solid_triple, others_have_no_effect }
@@ -104,6 +104,16 @@ SetupError is Shown {
   }
 }
 
+// The limits and each kind of evidence as the last batch left them, but for what has since been
+// cleared by restoring a sensor.
+data Checkpoint {
+  sensors: List<Sensor>,
+  evidence: List<Evidence>,
+  recent: List<Evidence>,
+  firm: List<Evidence>,
+  fresh: List<Evidence>,
+}
+
 pub type Monitor {
   sensors: List<Sensor>,
   min_volume: MinVolume,
@@ -135,12 +145,22 @@ pub type Monitor {
   // left. It too is only kept apart while it differs from the whole.
   fresh: List<Evidence>,
   has_stale_evidence: Bool = false,
+
+  // Limits that no batch came under must cost no evidence, so each change of limits starts from
+  // what the last batch left. That's only kept apart from the first change until the next batch.
+  checkpoint: Checkpoint,
+  has_new_limits: Bool = false,
 }
   where sensors.size <= max_sensors,
     evidence.size == equations.size,
     recent.size == equations.size,
     firm.size == equations.size,
-    fresh.size == equations.size
+    fresh.size == equations.size,
+    checkpoint.sensors.size == sensors.size,
+    checkpoint.evidence.size == equations.size,
+    checkpoint.recent.size == equations.size,
+    checkpoint.firm.size == equations.size,
+    checkpoint.fresh.size == equations.size
   claim @equations.size <= max_equations and has_every_group(@equations, @sensors, @min_volume)
   claim every equation in @equations {
     not equation.involved.is_empty() and equation.is_parity_of(@sensors)
@@ -217,17 +237,19 @@ pub fn Monitor.new(
   }
 
   plans = plan_subsets(sensors, equations, min_volume)
+  blank = List.filled(equations.size, Evidence {})
   Monitor {
     sensors,
     min_volume,
     equations,
-    evidence: List.filled(equations.size, Evidence {}),
+    evidence: blank,
     plans,
     in_use: all,
     tally: Tally.new(tolerance),
-    recent: List.filled(equations.size, Evidence {}),
-    firm: List.filled(equations.size, Evidence {}),
-    fresh: List.filled(equations.size, Evidence {}),
+    recent: blank,
+    firm: blank,
+    fresh: blank,
+    checkpoint: Checkpoint { sensors, evidence: blank, recent: blank, firm: blank, fresh: blank },
   }
 }
 
@@ -391,6 +413,7 @@ pub fn Monitor.check(edit self, readings: [i32], missing: SensorSet = SensorSet 
     has_stale_evidence: @has_stale_evidence,
   })
 
+  @has_new_limits = false
   batch = pad(readings)
   lost = @in_use.intersection(missing)
   proof recent_shows_no_more(judged, batch)
@@ -538,12 +561,17 @@ pub fn Monitor.restore(edit self, id: SensorId) {
     @recent[at] = Evidence {}
     @firm[at] = Evidence {}
     @fresh[at] = Evidence {}
+    @checkpoint.evidence[at] = Evidence {}
+    @checkpoint.recent[at] = Evidence {}
+    @checkpoint.firm[at] = Evidence {}
+    @checkpoint.fresh[at] = Evidence {}
   }
 }
 
 // Gives a sensor new limits, which cover its readings from the next batch on. The sensors in use
-// and their strikes stay as they are. So does the evidence, but for as much as a narrower wander
-// takes off its limit. This takes about as long as setup, and refuses the limits that setup would.
+// and their strikes stay as they are. So does the evidence, but for as much as a wander that's
+// narrower than in the last batch takes off its limit. This takes about as long as setup, and
+// refuses the limits that setup would.
 pub fn Monitor.set_limits(edit self, id: SensorId, noise: u32, drift: DriftLimit?)
     fails SetupError {
   require id < @sensor_count()
@@ -569,8 +597,14 @@ pub fn Monitor.set_limits(edit self, id: SensorId, noise: u32, drift: DriftLimit
   })
 
   // So does the evidence, but for what a narrower wander takes.
-  claim (old self).overall().carries_to(@overall()) and (old self).lately().carries_to(@lately())
-  claim (old self).firmly().carries_to(@firmly()) and (old self).freshly().carries_to(@freshly())
+  spec start = (old self).rewound()
+  spec was = (old self).last_batch().sensors
+  claim if succeeds and declared != (old @sensors)[id] {
+    start.overall().carries_to(@overall(), was, @sensors)
+      and start.lately().carries_to(@lately(), was, @sensors)
+      and start.firmly().carries_to(@firmly(), was, @sensors)
+      and start.freshly().carries_to(@freshly(), was, @sensors)
+  }
 
   var sensors = copy @sensors
   sensors[id] = Sensor { ..sensors[id], noise, drift }
@@ -579,26 +613,35 @@ pub fn Monitor.set_limits(edit self, id: SensorId, noise: u32, drift: DriftLimit
 
   equations = @equations.map(equation => equation.with_limits(sensors))
   proof equations_still_fit(self, sensors, equations)
+  last = @last_batch()
+  narrowings = equations.map(equation => equation.narrowing(last.sensors, sensors))
   self = Monitor {
     ..self,
     sensors,
     equations,
     plans: plan_subsets(sensors, equations, @min_volume),
-    evidence: carry_over(@evidence, @equations, equations),
-    recent: carry_over(@recent, @equations, equations),
-    firm: carry_over(@firm, @equations, equations),
-    fresh: carry_over(@fresh, @equations, equations),
+    evidence: carry_over(last.evidence, narrowings),
+    recent: carry_over(last.recent, narrowings),
+    firm: carry_over(last.firm, narrowings),
+    fresh: carry_over(last.fresh, narrowings),
+    checkpoint: last,
+    has_new_limits: true,
   }
 }
 
+fn Monitor.last_batch(self) -> Checkpoint {
+  if @has_new_limits { return @checkpoint }
+  Checkpoint { sensors: @sensors, evidence: @evidence, recent: @recent, firm: @firm, fresh: @fresh }
+}
+
 // The evidence of each equation, once its limits have changed.
-fn carry_over(evidence: [Evidence], was: [Equation], now: [Equation]) -> List<Evidence> {
-  require was.size == evidence.size, now.size == evidence.size
+fn carry_over(evidence: [Evidence], narrowings: [Limit]) -> List<Evidence> {
+  require narrowings.size == evidence.size
 
   claim result.size == evidence.size
-  claim every at, carried in result { carried.is_carried_from(evidence[at], was[at], now[at]) }
+  claim every at, carried in result { carried.is_carried_from(evidence[at], narrowings[at]) }
 
-  List.filled_by(evidence.size, at => evidence[at].carried_over(was[at], now[at]))
+  List.filled_by(evidence.size, at => evidence[at].carried_over(narrowings[at]))
 }
 
 // The sensors in use that have a reading.

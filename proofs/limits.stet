@@ -92,7 +92,7 @@ proof fn replay_carries(
   floor: Int,
   time: Int,
 ) {
-  require differ_only_in(was, now, id), before.carries_to(after)
+  require differ_only_in(was, now, id), before.carries_to(after, was, now)
   require every equation in before.equations { equation.has_limits_of(was) }
   require every equation in after.equations { equation.has_limits_of(now) }
   claim if before.is_at_most_replay(was, history, since, floor, time) {

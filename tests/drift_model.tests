@@ -56,9 +56,6 @@ fn compare(sensors: [Sensor], group: [Int]) -> Comparison? {
   }
 }
 
-// A change that took this much off a sensor's wander, just before a batch.
-data Narrowing { batch: Int, id: Int, amount: Int }
-
 data Model {
   sensors: List<Sensor>,
   comparisons: List<Comparison>,
@@ -68,11 +65,10 @@ data Model {
   history: List<List<i32>> = [],
   missing: List<SensorSet> = [],    // For each batch, the readings that were lost.
   limits: List<List<Sensor>> = [],  // For each batch, those that were in force.
-  narrowings: List<Narrowing> = [],
-  doubtful: List<Int> = [],  // The batches that had a gap, and an error beyond the noise.
-  in_use_since: List<Int>,   // For each sensor, the batch at which it last came into use.
-  blame_since: Int = 0,      // The batch after the last fault that no one sensor explained.
-  quiet_since: Int = 0,      // The batch after the last one that had suspects.
+  doubtful: List<Int> = [],         // The batches that had a gap, and an error beyond the noise.
+  in_use_since: List<Int>,          // For each sensor, the batch at which it last came into use.
+  blame_since: Int = 0,             // The batch after the last fault that no one sensor explained.
+  quiet_since: Int = 0,             // The batch after the last one that had suspects.
   tolerance: Tolerance,
   ridden_out: List<Int> = [],  // The glitches that were ridden out.
   strikes: List<Int>,
@@ -109,21 +105,14 @@ fn Model.restore(edit self, id: Int) {
   @times_healthy[id] = 0
 }
 
-fn Model.set_limits(edit self, id: Int, sensor: Sensor) {
-  amount = @drift(id).wander - drift_of(sensor).wander
-  if amount > 0 {
-    @narrowings.push(Narrowing { batch: @history.size, id, amount })
-  }
-
-  @sensors[id] = sensor
-}
+fn Model.set_limits(edit self, id: Int, sensor: Sensor) { @sensors[id] = sensor }
 
 fn Model.drift(self, id: Int) -> DriftLimit { drift_of(@sensors[id]) }
 
 // The most by which a run of batches exceeds the biases, upward if the sign is 1 or downward if
 // it's -1. The run ends with the last batch, and starts no earlier than `since`. A batch
 // that lacks one of the readings, was ridden out or is to be ignored counts as far against the run
-// as the noise allows. So does whatever the wander was narrowed by during the run.
+// as the noise allows. So does whatever a sensor's wander lost from one batch to the next.
 fn Model.worst_run(
   self,
   comparison: Comparison,
@@ -153,9 +142,10 @@ fn Model.worst_run(
 
     excess += total - comparison.most(id => drift_of(limits[id]).bias)
     worst = max(worst, min(excess, ceiling))
-    for change in @narrowings {
-      if change.batch != from { continue }
-      excess -= comparison.most(id => if id == change.id { change.amount } else { 0 })
+    if from > 0 {
+      excess -= comparison.most(id => {
+        max(drift_of(@limits[from - 1][id]).wander - drift_of(limits[id]).wander, 0)
+      })
     }
   }
 

@@ -174,3 +174,18 @@ test "several changes between two batches cost a drift only what the last of the
   reports += repeat(edit monitor, drifting, 1500)
   expect first_removal(reports) == 2437 and ever_removed(reports) == [2]
 }
+
+// README.md gives these figures.
+test "narrowing a wander often hides a drift, which the wider one throughout would catch" {
+  var monitor = monitor_of(6), steady = monitor_of(6)
+  drifting = with_errors([(2, 25)])
+  for _ in 0..40 {
+    expect are_all_healthy(repeat(edit monitor, drifting, 90))
+    give_all(edit monitor, 50, 2, 6000)
+    expect are_all_healthy(repeat(edit monitor, drifting, 10))
+    give_all(edit monitor, 50, 2, 5000)
+  }
+
+  give_all(edit steady, 50, 2, 6000)
+  expect first_removal(repeat(edit steady, drifting, 2500)) == 2437
+}
