@@ -42,6 +42,20 @@ Limits are in counts, the units of a reading, and cover all of a sensor's readin
 - `noise` is the most that one reading is off.
 - `drift` is optional, and is what lets the monitor find a fault that's smaller than the noise. It says that the errors of any k readings in a row add up to at most `k * bias + wander`. For independent noise of deviation σ, with a true offset that's m counts inside `bias`, a `wander` of 14σ²/m is exceeded about once in 10¹² readings. A larger one only makes the monitor slower to notice.
 
+## Choosing a layout and `min_volume`
+Three sensors count as spanning all three axes if their directions enclose at least `min_volume`, where three at right angles enclose `parity.one`. The default is 1% of that, which lets three nearly flat directions magnify an error about 100 times. Any three in the example enclose at least 47%, so it doesn't suffer from this. Other layouts can, in two ways:
+
+- **A `degraded` motion can be far worse than the fault,** since the suspects are left out whenever the rest span all three axes. Point sensor 5 along (750000, -250000, 500000), with errors of ±40, and a drift of 25 in sensor 2 gives motions that are off by nearly 1,900.
+- **One more sensor can make the others harder to remove,** since a sensor stays while it agrees with any three that span them. A seventh along (0, 1048104, 31443) raises the error that's sure to remove sensor 0 from 474 to 8,281, and the report still calls it identifiable.
+
+With `Monitor.new(sensors, min_volume: parity.one / 10)`, those come down to 20 and 780.
+
+**Choose `min_volume` by how much magnification you can bear,** which is about `parity.one / min_volume`. Work out the volume of each three of your directions, and put it above those that are too flat to steer by, and below those that you need after failures.
+
+**A larger one costs redundancy.** Three that enclose less give no motion and check no other sensor. So with sensors lost or out of use, the motion is `unchecked` or `unavailable` sooner, and fewer failures are identifiable. Fewer sets of good sensors are sure to be safe from several faults, too. Setup fails if no three enclose it.
+
+**Read each sensor's `outlook` before you trust a layout,** with all in use and with each excluded in turn. `report.identifiable` only says that a large enough fault would be identified. The outlook's `error` and `drift` say how large, and a coarse sensor raises them too.
+
 ## Calls
 | Call | What it does |
 |-|-|
@@ -74,7 +88,8 @@ Suspects clear when their evidence fades, and never on a timer. That takes about
 
 A fault that no one sensor explains removes nobody, and its evidence can't remove anybody later. That evidence only keeps the fault reported until it fades. A sensor that stays faulty, or fails meanwhile, is removed on the evidence that comes afterward, though that may have to wait for the fading. If good sensors keep the old evidence over its limit, by staying at their whole `bias`, a drift is reported but never identified, even one that an earlier report called identifiable. A suspect isn't a culprit: while that evidence fades, even the only suspect may be a good sensor.
 
-Two faults that look like one in a third sensor can't be told from it, and can get that good sensor removed. With five sensors in use, two faults can give exactly those readings, from the start or after they've been reported, and the motion is then `checked` but wrong. Two slow drifts needn't match so closely, and about two times in three cost a good sensor. So can a drift that starts before an earlier one's evidence has faded. Waiting for more evidence would spare some of those sensors, but would identify every lone drift later, so the monitor doesn't. With six sensors, three faults can look like two in the same way, and then a degraded motion can be far off.
+Two faults that look like one in a third sensor can't be told from it, and can get that good sensor removed. With five sensors in use, two faults can give exactly those readings, from the start or after they've been reported, and the motion is then `checked` but wrong. Two slow drifts needn't match so closely, and about two times in three cost a good sensor. So can a drift that starts before an earlier one's evidence has faded. Waiting for more evidence would spare some of those sensors, but would identify every lone drift later, so the monitor doesn't.
+**With six sensors, three faults can look like two, or like one.** If they look like two, a `degraded` motion can be far off. If they look like one, a good sensor is removed, and the motion is `checked` but wrong. That needs no coincidence: in the example, let sensors 0, 1 and 4 die and read 0 during the turn about z. The good sensor 5 is removed, and the motion is `checked` at (0, 0, 0). The readings can't settle that, so watch for dead sensors some other way, `exclude` them, and `restore` any that was removed in their place.
 
 On a server's Xeon, a check takes about 0.25 µs for six sensors and 1.1 µs for eight, with or without faults. It can take twice that while a fault's evidence is fading, three times if no one sensor explained the fault, and up to four if a large error came in a batch with a gap. A tolerance adds about 70% of an ordinary check. Setup takes 0.2 ms and 1.5 ms, or about twice that if the noises are all large and different, and so does a change of limits. bench/main.stet measures these.
 
