@@ -122,6 +122,8 @@ pub fn Equation.with_limits(self, sensors: [Sensor]) -> Equation {
 pub fn Equation.narrowing(self, was: [Sensor], now: [Sensor]) -> Limit {
   require every term in @terms { term.sensor < was.size and term.sensor < now.size }
 
+  claim result == @terms.sum(term => term.weight.abs() * lost_wander(term.sensor, was, now))
+
   var sum: i128 = 0
   for term in @terms {
     lost = was[term.sensor].drift_limit().wander - now[term.sensor].drift_limit().wander
@@ -171,6 +173,12 @@ pub spec fn Equation.has_limits_of(self, sensors: [Sensor]) -> Bool {
       == @terms.sum(term => term.weight.abs() * sensors[term.sensor].drift_limit().bias)
     and @wander_limit
       == @terms.sum(term => term.weight.abs() * sensors[term.sensor].drift_limit().wander)
+}
+
+// How much narrower a sensor's wander is than it was, or 0.
+pub spec fn lost_wander(id: Int, was: [Sensor], now: [Sensor]) -> Int {
+  if not (0 <= id < min(was.size, now.size)) { return 0 }
+  max(was[id].drift_limit().wander - now[id].drift_limit().wander, 0)
 }
 
 // Whether the two equations differ only in their limits.

@@ -140,12 +140,18 @@ type Flight {
     and has_limits(@monitor.sensors, @history, @full_since, @time)
   claim every id: SensorId { @since[id] <= @time }
   claim @promised.is_empty() or not @monitor.could_relapse()
+  claim is_suspicion_founded(@monitor, @history, @since, @time)
 
   // The evidence is no more than all of the errors since then add up to, lost or not.
   claim @monitor.overall().is_at_most_replay(@monitor.sensors, @history, @since, 0, @time)
   claim @monitor.lately().is_at_most_replay(@monitor.sensors, @history, @since, @blame_since, @time)
   claim @monitor.freshly()
     .is_at_most_replay(@monitor.sensors, @history, @since, @quiet_since, @time)
+
+  // So is what a change of limits starts from, under the last batch's limits.
+  claim if @monitor.has_new_limits {
+    is_checkpoint_justified(@monitor, @history, @since, @blame_since, @quiet_since, @time)
+  }
 
   // It's at least what the readings since the last gap or change add up to.
   claim @monitor.overall().is_at_least_replay(@history, @since, @full_since, @time)
@@ -247,6 +253,7 @@ internal fn Flight.restore(edit self, id: SensorId) {
       quiet,
       time,
     )
+    checkpoint_restarts(before, after, id, history, was_since, since, blame, quiet, time)
   }
 }
 
@@ -269,30 +276,10 @@ internal fn Flight.set_limits(edit self, id: SensorId, noise: u32, drift: DriftL
   if @monitor.sensors[id] == before.sensors[id] { return }
   proof {
     (after, history, since, time) = (@monitor, @history, @since, @time)
-    (was, now) = (before.sensors, after.sensors)
-    replay_carries(was, now, id, before.overall(), after.overall(), history, since, 0, time)
-    replay_carries(
-      was,
-      now,
-      id,
-      before.lately(),
-      after.lately(),
-      history,
-      since,
-      @blame_since,
-      time,
-    )
-    replay_carries(
-      was,
-      now,
-      id,
-      before.freshly(),
-      after.freshly(),
-      history,
-      since,
-      @quiet_since,
-      time,
-    )
+    (last, was, now) = (before.rewound(), before.last_batch().sensors, after.sensors)
+    replay_carries(was, now, last.overall(), after.overall(), history, since, 0, time)
+    replay_carries(was, now, last.lately(), after.lately(), history, since, @blame_since, time)
+    replay_carries(was, now, last.freshly(), after.freshly(), history, since, @quiet_since, time)
     empty_replay_is_counted(after.overall(), history, since, time)
     empty_replay_is_counted(after.lately(), history, since, time)
     empty_replay_is_counted(after.firmly(), history, since, time)
@@ -327,7 +314,7 @@ fn Flight.get_ready(edit self) fails SetupError {
 inline fn Flight.check(edit self) -> Report {
   proved require @is_ready()
 
-  spec before = @monitor
+  spec (flown, before) = (self, @monitor)
   spec batch = pad(@history[@time].readings)
   missing = @history[@time].missing
   spec ignored = before.ignored(batch, missing)
@@ -389,6 +376,8 @@ inline fn Flight.check(edit self) -> Report {
       stays_at_least_replay(before.firmly(), @monitor.firmly(), @history, @since, floor, @time)
     }
   }
+
+  proof suspicion_stays_founded(flown, @monitor)
 
   // Otherwise the replay starts again. Without these steps, that takes a long search.
   proof {
@@ -457,6 +446,7 @@ internal fn Flight.ride_out(edit self, glitch: [i32], missing: SensorSet) {
     )
     lost_batch_brings_no_relapse(before, after, batch)
     sets_are_equal(after.removed, before.removed)
+    were_good_before(all, history, since, time)
   }
 
   @time += 1

@@ -134,11 +134,6 @@ spec fn narrowing_of(equation: Equation, was: [Sensor], now: [Sensor]) -> Int {
   equation.terms.sum(term => term.weight.abs() * lost_wander(term.sensor, was, now))
 }
 
-spec fn lost_wander(id: Int, was: [Sensor], now: [Sensor]) -> Int {
-  if not (0 <= id < min(was.size, now.size)) { return 0 }
-  max(was[id].drift_limit().wander - now[id].drift_limit().wander, 0)
-}
-
 spec fn Ledger.sees_fault(self, batch: Batch) -> Bool {
   any at in 0..@equations.size { @breaks(at, batch) }
 }
@@ -184,7 +179,72 @@ spec fn Monitor.may_be_large(self, batch: Batch) -> Bool {
   @overall().is_unexplained(batch) or any id in 0..max_sensors { not @lately().clears(id, batch) }
 }
 
-// Whether the batch gets this sensor suspected or removed, by the rules in NOTES.md.
+// Whether the batch has a gap, and this sensor is under suspicion and was read, but the others that
+// were read don't span all three axes.
+spec fn Monitor.is_unverified(self, id: SensorId, missing: SensorSet) -> Bool {
+  @has_gap(missing)
+    and @under_suspicion.has(id)
+    and is_essential(id, @sensors, @present(missing), @min_volume)
+}
+
+spec fn Monitor.has_unverified(self, missing: SensorSet) -> Bool {
+  opaque
+
+  any id in 0..max_sensors { @is_unverified(id, missing) }
+}
+
+// The sensors under suspicion that stay suspects, because no one sensor explains the fault and
+// they're in every broken equation that has none of the other suspects.
+spec fn Monitor.lasting_suspects(self, batch: Batch) -> SensorSet {
+  opaque
+
+  claim @in_use.has_all(result)
+  claim result.is_empty() or @overall().is_unexplained(batch)
+
+  if not @overall().is_unexplained(batch) { return SensorSet {} }
+  @suspects_among(@in_use.difference(@overall().named_sensors(batch, max_sensors)), batch)
+}
+
+// Those that would explain a fault among the rest, if the others would span all three axes.
+spec fn Monitor.suspects_among(self, rest: SensorSet, batch: Batch) -> SensorSet {
+  opaque
+
+  claim rest.has_all(result)
+
+  ledger = Ledger { ..@overall(), in_use: rest }
+  kept = @under_suspicion.intersection(ledger.explaining_sensors(batch, max_sensors))
+  can_spare = has_solid_triple(@sensors, rest.difference(kept), @min_volume)
+  if ledger.sees_fault(batch) and can_spare { kept } else { SensorSet {} }
+}
+
+// Those of the first `count` sensors that this evidence by itself gets suspected or removed.
+spec fn Ledger.named_sensors(self, batch: Batch, count: SensorCount) -> SensorSet {
+  decreases count
+  claim every id: SensorId {
+    result.has(id) == (id < count and is_named(self, self, id, batch))
+  }
+
+  if count == 0 { return SensorSet {} }
+  earlier = @named_sensors(batch, count - 1)
+  if is_named(self, self, count - 1, batch) {
+    earlier.union(SensorSet.only(count - 1))
+  } else {
+    earlier
+  }
+}
+
+// Those of the first `count` sensors that are in every broken equation.
+spec fn Ledger.explaining_sensors(self, batch: Batch, count: SensorCount) -> SensorSet {
+  decreases count
+  claim every id: SensorId { result.has(id) == (id < count and @explains(id, batch)) }
+
+  if count == 0 { return SensorSet {} }
+  earlier = @explaining_sensors(batch, count - 1)
+  if @explains(count - 1, batch) { earlier.union(SensorSet.only(count - 1)) } else { earlier }
+}
+
+// Whether the evidence gets this sensor suspected or removed, by the rules in NOTES.md. That leaves
+// aside who was under suspicion.
 spec fn is_named(overall: Ledger, lately: Ledger, id: SensorId, batch: Batch) -> Bool {
   if overall.is_unexplained(batch) {
     alone = overall.lone_sensors(batch, max_sensors)
@@ -247,6 +307,25 @@ spec fn are_findings_alone(
       and findings.vouched_for.has(id) == any equation in equations {
         equation.exposes(chosen, id) and not contradicts(equation, chosen, batch)
       }
+  }
+}
+
+// Whether the findings have the sensors that are in some and in all of the broken equations among
+// the chosen sensors.
+spec fn are_findings_among(
+  equations: [Equation],
+  chosen: SensorSet,
+  breaks: Breaks,
+  findings: Findings,
+) -> Bool {
+  equations.size <= max_equations and every id: SensorId {
+    findings.implicated.has(id) == (any at, equation in equations {
+      breaks[at] and chosen.has_all(equation.involved) and equation.involved.has(id)
+    })
+      and findings.explaining.has(id)
+        == (chosen.has(id) and every at, equation in equations {
+          if breaks[at] and chosen.has_all(equation.involved) { equation.involved.has(id) }
+        })
   }
 }
 

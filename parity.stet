@@ -15,12 +15,13 @@ part proofs/glitches
 part proofs/lemmas
 part proofs/limits
 part proofs/replay
+part proofs/suspicion
 part proofs/twins
 
 import ./diagnosis { Breaks, Diagnosis, Findings }
 import ./equation {
   Batch, Equation, Group, Limit, Term, are_solid, derive_equations, has_every_group, has_group,
-  max_equations, pad,
+  lost_wander, max_equations, pad,
 }
 import ./estimator { has_solid_triple, others_have_no_effect }
 import ./evidence { Evidence }
@@ -28,7 +29,7 @@ import ./outlook {
   breaks_all, drift_breaks, error_breaks, is_checked, is_identifiable, is_told_from,
   is_true_outlook, outlook_for, outweighs,
 }
-import ./plan { Plan, plan_subsets }
+import ./plan { Plan, are_essential, is_essential, plan_subsets }
 import ./sensor
 import ./sensor_set
 import ./strikes { Standing, Tally, no_tolerance }
@@ -175,6 +176,9 @@ pub type Monitor {
   claim if @has_older_evidence {
     every at in 0..@equations.size { @recent[at].is_at_most(@evidence[at]) }
   }
+  claim every at in 0..@equations.size {
+    @checkpoint.recent[at].is_at_most(@checkpoint.evidence[at])
+  }
   claim every chosen: SensorSet {
     if chosen.bits < @plans.size {
       (@plans[chosen.bits].estimator is not none) == has_solid_triple(@sensors, chosen, @min_volume)
@@ -188,6 +192,11 @@ pub type Monitor {
   claim every chosen: SensorSet {
     if chosen.bits < @plans.size {
       @plans[chosen.bits].has_outlooks(@sensors.size, @equations, chosen)
+    }
+  }
+  claim every chosen: SensorSet {
+    if chosen.bits < @plans.size {
+      are_essential(@plans[chosen.bits].essential, @sensors, chosen, @min_volume)
     }
   }
 
@@ -219,6 +228,9 @@ pub fn Monitor.new(
   }
 
   claim if succeeds { result.tally == Tally.new(tolerance) }
+  claim if succeeds {
+    result.under_suspicion.is_empty() and not result.has_new_limits
+  }
 
   if sensors.size > max_sensors { fail :too_many_sensors }
   all = SensorSet.first(sensors.size)
@@ -277,6 +289,22 @@ pub fn Monitor.check(edit self, readings: [i32], missing: SensorSet = SensorSet 
     not result.suspects.is_empty() and @tally.tolerance.strikes > 0
   }
 
+  // A sensor is under suspicion from a report that suspects it until one that calls it healthy. A
+  // glitch that's ridden out changes none of that, and a removal ends it for all.
+  claim if result.rode_out {
+    @under_suspicion == old @under_suspicion
+  } else if @in_use == old @in_use {
+    @under_suspicion == (old @under_suspicion).difference(result.healthy).union(result.suspects)
+  } else {
+    @under_suspicion.is_empty()
+  }
+
+  // A gap gives no motion if it leaves a sensor under suspicion that the others can't check.
+  spec has_unverified = not result.rode_out and (old self).has_unverified(missing)
+  claim if has_unverified {
+    result.motion == :unavailable and not result.suspects.is_empty()
+  }
+
   // There's no motion unless the sensors that were read and remain in use span all three axes.
   claim result.motion == :unavailable or has_solid_triple(@sensors, @present(missing), @min_volume)
 
@@ -290,12 +318,12 @@ pub fn Monitor.check(edit self, readings: [i32], missing: SensorSet = SensorSet 
   claim @without(missing).is_right_motion(
     result.motion,
     result.suspects,
-    reported.may_be_large(pad(readings)),
+    has_unverified or reported.may_be_large(pad(readings)),
     pad(readings),
   )
 
   // However many sensors are faulty, those that the motion is fitted to are never far apart.
-  claim nearly_agree(@equations, result.healthy, pad(readings))
+  claim has_unverified or nearly_agree(@equations, result.healthy, pad(readings))
   claim if result.motion != :unavailable
       and not has_solid_triple(@sensors, result.healthy, @min_volume) {
     nearly_agree(@equations, @present(missing), pad(readings))
@@ -307,12 +335,22 @@ pub fn Monitor.check(edit self, readings: [i32], missing: SensorSet = SensorSet 
   claim result.missing == (old @in_use).intersection(missing)
   claim result.excluded == SensorSet.first(@sensors.size).difference(@in_use).difference(@removed)
 
-  // A fault is reported just when an equation is broken, however old the evidence is.
+  // A fault is reported just when an equation is broken, however old the evidence is, or a gap
+  // leaves a sensor under suspicion unchecked.
   spec overall = judged.overall()
   spec lately = judged.lately()
   spec firmly = judged.firmly()
   spec sees_fault = overall.sees_fault(pad(readings))
-  claim sees_fault != (result.suspects.is_empty() and @in_use == old @in_use)
+  claim if sees_fault { not result.suspects.is_empty() or @removed != old @removed }
+  claim sees_fault or has_unverified or (result.suspects.is_empty() and @in_use == old @in_use)
+
+  // Only a broken equation starts a suspicion.
+  claim if (old @under_suspicion).is_empty() and not sees_fault {
+    @under_suspicion.is_empty()
+      and result.suspects.is_empty()
+      and result.healthy == judged.in_use
+      and @removed == old @removed
+  }
 
   // A batch with a gap removes nobody, and nor does a glitch that's ridden out.
   claim if has_gap or result.rode_out { @in_use == old @in_use }
@@ -340,7 +378,11 @@ pub fn Monitor.check(edit self, readings: [i32], missing: SensorSet = SensorSet 
 
   claim every id: SensorId {
     result.suspects.has(id)
-      == (@in_use.has(id) and is_named(reported.overall(), reported.lately(), id, pad(readings)))
+      == (@in_use.has(id)
+        and (is_named(reported.overall(), reported.lately(), id, pad(readings))
+          or (not result.rode_out
+            and (judged.lasting_suspects(pad(readings)).has(id)
+              or (old self).is_unverified(id, missing)))))
   }
 
   // If two sensors explain the fault, both are suspects, and nobody is removed.
@@ -397,7 +439,7 @@ pub fn Monitor.check(edit self, readings: [i32], missing: SensorSet = SensorSet 
   }
 
   // These carry the proofs in proved.stet from one batch to the next.
-  claim (old @in_use).has_all(@in_use)
+  claim (old @in_use).has_all(@in_use) and (@in_use == old @in_use) == (@removed == old @removed)
   claim @removed == (old @removed).union((old @in_use).difference(@in_use))
   claim identical(self, Monitor {
     ..old self,
@@ -405,15 +447,16 @@ pub fn Monitor.check(edit self, readings: [i32], missing: SensorSet = SensorSet 
     in_use: @in_use,
     removed: @removed,
     tally: @tally,
+    under_suspicion: @under_suspicion,
     recent: @recent,
     has_older_evidence: @has_older_evidence,
     firm: @firm,
     has_doubtful_evidence: @has_doubtful_evidence,
     fresh: @fresh,
     has_stale_evidence: @has_stale_evidence,
+    has_new_limits: false,
   })
 
-  @has_new_limits = false
   batch = pad(readings)
   lost = @in_use.intersection(missing)
   proof recent_shows_no_more(judged, batch)
@@ -432,6 +475,7 @@ pub fn Monitor.check(edit self, readings: [i32], missing: SensorSet = SensorSet 
     :culprit(culprit) => {
       @in_use = @in_use.difference(culprit)
       @removed = @removed.union(culprit)
+      @under_suspicion = SensorSet {}
     }
     :spared(sensors) | :unresolved(sensors) | :several_faults(sensors) | :unverified(sensors) =>
       suspects = sensors
@@ -443,16 +487,16 @@ pub fn Monitor.check(edit self, readings: [i32], missing: SensorSet = SensorSet 
   prove present.has_all(suspects)
   proof sets_are_equal(present.difference(suspects).union(suspects), present)
   proof only_sensors_are_in_use(self)
+  proof if diagnosis is :consistent { sets_are_equal(present.difference(suspects), judged.in_use) }
   proof sets_are_equal(present.difference(suspects), judged.in_use.difference(diagnosis.named()))
   proof sets_are_equal(@removed, (old @removed).union((old @in_use).difference(@in_use)))
   healthy = present.difference(suspects)
   @tally.record(healthy, suspects, rode_out)
-
-  // A batch that removes a sensor has no gap and no suspects, so it ends every suspicion.
   if not rode_out {
-    @under_suspicion = @under_suspicion.intersection(lost).union(suspects)
+    @under_suspicion = @under_suspicion.difference(healthy).union(suspects)
   }
 
+  @has_new_limits = false
   prove @plans[@in_use.bits].has_outlooks(@sensors.size, @equations, @in_use)
   Report {
     motion: @motion(diagnosis, batch, missing),
@@ -494,7 +538,8 @@ pub fn Monitor.outlook(self, id: SensorId) -> Outlook {
 pub fn Monitor.exclude(edit self, id: SensorId) {
   require id < @sensor_count()
 
-  claim identical(self, Monitor { ..old self, in_use: @in_use })
+  claim identical(self, Monitor { ..old self, in_use: @in_use, under_suspicion: @under_suspicion })
+  claim if (old @in_use).has(id) { @under_suspicion.is_empty() } else { identical(self, old self) }
   claim every other: SensorId {
     @in_use.has(other) == ((old @in_use).has(other) and other != id)
   }
@@ -519,6 +564,7 @@ pub fn Monitor.restore(edit self, id: SensorId) {
     recent: @recent,
     firm: @firm,
     fresh: @fresh,
+    checkpoint: @checkpoint,
   })
 
   claim every other: SensorId {
@@ -548,6 +594,23 @@ pub fn Monitor.restore(edit self, id: SensorId) {
         and @recent[at] == (old @recent)[at]
         and @firm[at] == (old @firm)[at]
         and @fresh[at] == (old @fresh)[at]
+    }
+  }
+
+  // A later change of limits can't bring that evidence back.
+  spec was = old @checkpoint
+  claim @checkpoint.sensors == was.sensors
+  claim every at, equation in @equations {
+    if equation.involved.has(id) and not (old @in_use).has(id) {
+      @checkpoint.evidence[at] == Evidence {}
+        and @checkpoint.recent[at] == Evidence {}
+        and @checkpoint.firm[at] == Evidence {}
+        and @checkpoint.fresh[at] == Evidence {}
+    } else {
+      @checkpoint.evidence[at] == was.evidence[at]
+        and @checkpoint.recent[at] == was.recent[at]
+        and @checkpoint.firm[at] == was.firm[at]
+        and @checkpoint.fresh[at] == was.fresh[at]
     }
   }
 
@@ -594,11 +657,15 @@ pub fn Monitor.set_limits(edit self, id: SensorId, noise: u32, drift: DriftLimit
     recent: @recent,
     firm: @firm,
     fresh: @fresh,
+    checkpoint: @checkpoint,
+    has_new_limits: @has_new_limits,
   })
 
-  // So does the evidence, but for what a narrower wander takes.
+  // The evidence is what the last batch left, but for what a wander that's narrower than that
+  // batch's takes. So it doesn't depend on any limits that came in between.
   spec start = (old self).rewound()
   spec was = (old self).last_batch().sensors
+  claim @last_batch() == (old self).last_batch()
   claim if succeeds and declared != (old @sensors)[id] {
     start.overall().carries_to(@overall(), was, @sensors)
       and start.lately().carries_to(@lately(), was, @sensors)
@@ -631,7 +698,8 @@ pub fn Monitor.set_limits(edit self, id: SensorId, noise: u32, drift: DriftLimit
 
 fn Monitor.last_batch(self) -> Checkpoint {
   if @has_new_limits { return @checkpoint }
-  Checkpoint { sensors: @sensors, evidence: @evidence, recent: @recent, firm: @firm, fresh: @fresh }
+  recent = if @has_older_evidence { @recent[..] } else { @evidence[..] }
+  Checkpoint { sensors: @sensors, evidence: @evidence, recent, firm: @firm, fresh: @fresh }
 }
 
 // The evidence of each equation, once its limits have changed.
@@ -722,8 +790,10 @@ fn Monitor.judge(edit self, batch: Batch, missing: SensorSet) -> Diagnosis {
   claim (result is :consistent) == result.named().is_empty()
     and judged.in_use.has_all(result.named())
   claim (result is :culprit(_) | :spared(_) | :several_faults(_)) == judged.may_be_large(batch)
+  claim result is not :unverified(_)
   claim every id: SensorId {
-    result.named().has(id) == is_named(overall, lately, id, batch)
+    result.named().has(id)
+      == (is_named(overall, lately, id, batch) or judged.lasting_suspects(batch).has(id))
   }
 
   claim every id: SensorId {
@@ -758,7 +828,12 @@ fn Monitor.judge(edit self, batch: Batch, missing: SensorSet) -> Diagnosis {
   if is_doubtful { @keep_firm_apart() }
 
   diagnosis = @diagnose(batch, missing)
-  proof unnamed_nearly_agree(judged, batch, diagnosis.named())
+  proof if judged.lasting_suspects(batch).is_empty() {
+    unnamed_nearly_agree(judged, batch, diagnosis.named())
+  } else {
+    lasting_suspects_leave_no_fault(judged, batch, diagnosis.named())
+  }
+
   proof if diagnosis is :unresolved(named) and judged.are_identifiable(named) {
     unresolved_fault_is_small(judged, batch, named)
   }
@@ -779,7 +854,8 @@ fn Monitor.diagnose(edit self, batch: Batch, missing: SensorSet) -> Diagnosis {
     has_older_evidence: @has_older_evidence,
   })
 
-  claim (result is :consistent) != overall.sees_fault(batch) and result is not :spared(_)
+  claim (result is :consistent) != overall.sees_fault(batch)
+    and result is not :spared(_) | :unverified(_)
   claim (result is :several_faults(_)) == overall.is_unexplained(batch)
   claim if result is :culprit(named) | :unresolved(named) | :several_faults(named) {
     not named.is_empty() and judged.in_use.has_all(named) and every id: SensorId {
@@ -788,7 +864,8 @@ fn Monitor.diagnose(edit self, batch: Batch, missing: SensorSet) -> Diagnosis {
   }
 
   claim every id: SensorId {
-    result.named().has(id) == is_named(overall, lately, id, batch)
+    result.named().has(id)
+      == (is_named(overall, lately, id, batch) or judged.lasting_suspects(batch).has(id))
   }
 
   // A culprit is the only explanation, and no equation vouches for it.
@@ -824,9 +901,18 @@ fn Monitor.diagnose(edit self, batch: Batch, missing: SensorSet) -> Diagnosis {
       overall.lone_sensors(batch, max_sensors),
     )
     widened = widen(@equations, @present(missing), suspects, findings.implicated, batch)
-    return :several_faults(
-      widened.union(@still_implicated(@present(missing).difference(widened), breaks))
+    proof sets_are_equal(widened, overall.named_sensors(batch, max_sensors))
+    rest = @present(missing).difference(widened)
+    proof lasting_suspects_are_found(
+      judged,
+      rest,
+      batch,
+      breaks,
+      findings_among(@equations, rest, breaks),
     )
+    lasting = @still_implicated(rest, breaks)
+    prove lasting == judged.lasting_suspects(batch)
+    return :several_faults(widened.union(lasting))
   }
 
   if not @has_older_evidence { return diagnosis }
@@ -842,24 +928,57 @@ fn Monitor.diagnose(edit self, batch: Batch, missing: SensorSet) -> Diagnosis {
 // The sensors under suspicion that would explain the broken equations among the rest, which are
 // those that were read and aren't suspects. It's nobody if leaving them out would cost the motion.
 fn Monitor.still_implicated(self, rest: SensorSet, breaks: Breaks) -> SensorSet {
-  var kept = @under_suspicion.intersection(rest), is_any_broken = false
-  if kept.is_empty() { return kept }
-  for at, equation in @equations {
-    if not (breaks[at] and rest.has_all(equation.involved)) { continue }
-    kept = kept.intersection(equation.involved)
-    is_any_broken = true
+  proved require rest.bits < @plans.size
+
+  claim result == @kept_by(findings_among(@equations, rest, breaks), rest)
+
+  if @under_suspicion.intersection(rest).is_empty() { return SensorSet {} }
+  findings = findings_among(@equations, rest, breaks)
+  kept = @under_suspicion.intersection(findings.explaining)
+  can_spare = @plans[rest.difference(kept).bits].estimator is not none
+  if can_spare and not findings.implicated.is_empty() { kept } else { SensorSet {} }
+}
+
+// What the equations among the chosen sensors have shown.
+fn findings_among(equations: [Equation], chosen: SensorSet, breaks: Breaks) -> Findings {
+  require equations.size <= max_equations
+
+  claim are_findings_among(equations, chosen, breaks, result)
+
+  var findings = Findings.new(chosen)
+  for at, equation in equations {
+    invariant are_findings_among(equations[..at], chosen, breaks, findings)
+
+    if chosen.has_all(equation.involved) { findings.add(equation, breaks[at]) }
   }
 
-  can_spare = @plans[rest.difference(kept).bits].estimator is not none
-  if is_any_broken and can_spare { kept } else { SensorSet {} }
+  findings
 }
 
 // In a batch with a gap, a sensor under suspicion stays a suspect unless the others can check it.
 fn Monitor.keep_unverified(self, diagnosis: Diagnosis, missing: SensorSet) -> Diagnosis {
+  proved require diagnosis is not :unverified(_)
+  proved require not (@has_gap(missing) and diagnosis is :culprit(_))
+
+  claim if @has_unverified(missing) { result is :unverified(_) } else { result == diagnosis }
+  claim every id: SensorId {
+    result.named().has(id) == (diagnosis.named().has(id) or @is_unverified(id, missing))
+  }
+
+  claim if result is :unverified(suspects) {
+    @has_gap(missing)
+      and not suspects.is_empty()
+      and not @present(missing).is_empty()
+      and not has_solid_triple(@sensors, @present(missing).difference(suspects), @min_volume)
+  }
+
+  proof full_batch_excludes_nobody(self, missing)
   present = @present(missing)
+  prove are_essential(@plans[present.bits].essential, @sensors, present, @min_volume)
   if present == @in_use { return diagnosis }
   kept = @under_suspicion.intersection(@plans[present.bits].essential)
   if kept.is_empty() { return diagnosis }
+  proof rest_do_not_span(self, present, kept, diagnosis.named().union(kept))
   match diagnosis {
     :spared(suspects) | :unresolved(suspects) | :several_faults(suspects) =>
       :unverified(suspects.union(kept))
@@ -929,7 +1048,7 @@ fn Monitor.update_fresh(edit self, diagnosis: Diagnosis, batch: Batch, missing: 
     has_stale_evidence: @has_stale_evidence,
   })
 
-  claim if diagnosis is :spared(_) | :unresolved(_) | :several_faults(_) {
+  claim if diagnosis is not :consistent | :culprit(_) {
     @freshly().is_blank()
   } else if old @has_stale_evidence {
     (old self).freshly().becomes(batch, missing, @freshly().evidence)
@@ -960,6 +1079,7 @@ fn examine(
 
   spec ledger = Ledger { equations, in_use: in_use.difference(missing), evidence: old evidence }
   claim ledger.finds(batch, result.0)
+  claim every at in 0..equations.size { result.1[at] == ledger.breaks(at, batch) }
   claim every at, equation in equations {
     if ledger.in_use.has_all(equation.involved) {
       evidence[at].follows((old evidence)[at], equation, equation.residual(batch))
@@ -974,6 +1094,10 @@ fn examine(
   var findings = Findings.new(present), breaks: Breaks = [false; max_equations]
   for at, equation in equations {
     invariant every later in at..evidence.size { evidence[later] == (old evidence)[later] }
+    invariant every other in 0..equations.size {
+      breaks[other] == (other < at and ledger.breaks(other, batch))
+    }
+
     invariant every id: SensorId {
       findings.vouched_for.has(id) == any done in 0..at { ledger.vouches_at(done, id, batch) }
     }
@@ -1071,6 +1195,9 @@ fn Monitor.could_relapse(self) -> Bool {
 inline fn Monitor.motion(self, diagnosis: Diagnosis, batch: Batch, missing: SensorSet) -> Motion {
   proved require @present(missing).has_all(diagnosis.suspects())
   proved require diagnosis.suspects().is_empty() == (diagnosis is :consistent | :culprit(_))
+  proved require if diagnosis is :unverified(suspects) {
+    not has_solid_triple(@sensors, @present(missing).difference(suspects), @min_volume)
+  }
 
   spec judged = @without(missing)
   claim result == :unavailable or has_solid_triple(@sensors, judged.in_use, @min_volume)
@@ -1092,7 +1219,7 @@ inline fn Monitor.motion(self, diagnosis: Diagnosis, batch: Batch, missing: Sens
   claim judged.is_right_motion(
     result,
     diagnosis.suspects(),
-    diagnosis is :culprit(_) | :spared(_) | :several_faults(_),
+    diagnosis is not :consistent | :unresolved(_),
     batch,
   )
 

@@ -4,7 +4,7 @@ import ./equation { Equation }
 import ./estimator { Estimator, has_solid_triple, spans }
 import ./outlook { is_checked, is_identifiable, outlook_for }
 import ./sensor { MinVolume, Sensor }
-import ./sensor_set { SensorSet, max_sensors }
+import ./sensor_set { SensorId, SensorSet, max_sensors }
 
 pub data Plan {
   estimator: Estimator?,  // This is none unless the sensors span all three axes.
@@ -35,6 +35,7 @@ fn Plan.new(
   claim result.has_outlooks(sensors.size, equations, in_use)
   claim (result.estimator is not none) == has_solid_triple(sensors, in_use, min_volume)
   claim if result.estimator is some(estimator) { estimator.uses_only(in_use) }
+  claim are_essential(result.essential, sensors, in_use, min_volume)
 
   var identifiable = SensorSet {}, unchecked = SensorSet {}
   for id in 0..sensors.size {
@@ -59,14 +60,44 @@ fn Plan.new(
 fn find_essential(sensors: [Sensor], in_use: SensorSet, min_volume: MinVolume) -> SensorSet {
   require sensors.size <= max_sensors
 
+  claim are_essential(result, sensors, in_use, min_volume)
+
   var essential = SensorSet {}
   for id in 0..max_sensors {
+    invariant every other in 0..max_sensors {
+      essential.has(other) == (other < id and is_essential(other, sensors, in_use, min_volume))
+    }
+
     if in_use.has(id) and not spans(sensors, in_use.difference(SensorSet.only(id)), min_volume) {
       essential = essential.union(SensorSet.only(id))
     }
   }
 
   essential
+}
+
+// Whether the sensor is in use, and the others don't span all three axes.
+pub spec fn is_essential(
+  id: SensorId,
+  sensors: [Sensor],
+  in_use: SensorSet,
+  min_volume: MinVolume,
+) -> Bool {
+  in_use.has(id)
+    and not has_solid_triple(sensors, in_use.difference(SensorSet.only(id)), min_volume)
+}
+
+pub spec fn are_essential(
+  essential: SensorSet,
+  sensors: [Sensor],
+  in_use: SensorSet,
+  min_volume: MinVolume,
+) -> Bool {
+  opaque
+
+  every id in 0..max_sensors {
+    essential.has(id) == is_essential(id, sensors, in_use, min_volume)
+  }
 }
 
 // Whether the sets hold just the sensors whose outlooks they stand for.

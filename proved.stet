@@ -57,7 +57,7 @@ internal fn Flight.check_good_sensors(edit self, good: SensorSet) -> Report {
   claim if result.removed == start.monitor.removed { @monitor.in_use == in_use }
 
   spec batch = pad(@history[@time].readings)
-  proof good_equations_hold(@monitor, @monitor.overall(), good, @history, @since, 0, @time)
+  proof good_sensors_raise_no_suspicion(self)
   proof good_equations_hold(
     @monitor,
     @monitor.lately(),
@@ -68,11 +68,21 @@ internal fn Flight.check_good_sensors(edit self, good: SensorSet) -> Report {
     @time,
   )
   proof good_are_cleared(@monitor, @monitor.lately(), good, batch)
-  proof gap_shows_no_more(@monitor, @history[@time].missing, batch)
-  report = @check()
+  spec is_quiet = good == in_use and @are_good_throughout(good, @time + 1)
+  prove if is_quiet {
+    @monitor.under_suspicion.is_empty()
+      and not @monitor.without(@history[@time].missing).overall().sees_fault(batch)
+  }
 
-  // Without this step, the last claim takes a long search.
-  proof if report.removed == start.monitor.removed { sets_are_equal(@monitor.in_use, in_use) }
+  report = @check()
+  prove if is_quiet {
+    report.suspects.is_empty() and report.removed == start.monitor.removed
+  }
+
+  prove if is_quiet {
+    report.healthy == in_use.difference(start.history[start.time].missing)
+  }
+
   report
 }
 
@@ -291,6 +301,10 @@ internal fn Flight.check_drift_among_faults(edit self, drift: Drift, good: Senso
     )
     identifiable_is_checked(@monitor.equations, among, drift.id)
     prove @monitor.overall().sees_fault(pad(@history[@time].readings))
+    full_batch_excludes_nobody(@monitor, @history[@time].missing)
+    prove @monitor.without(@history[@time].missing)
+      .overall()
+      .sees_fault(pad(@history[@time].readings))
   }
 
   @check()
@@ -396,6 +410,7 @@ internal fn run(
 fn adopt_limits(edit monitor: Monitor, history: [Sample], floor: ProofOnly<Int>, time: Int)
     fails SetupError {
   proved require is_complete(monitor.sensors, history) and 0 <= floor <= time < history.size
+  proved require not monitor.has_new_limits
 
   spec start = old monitor
   spec since = from_setup
@@ -418,14 +433,24 @@ fn adopt_limits(edit monitor: Monitor, history: [Sample], floor: ProofOnly<Int>,
   for id, declared in history[time].sensors {
     invariant point_alike(monitor.sensors, start.sensors)
     invariant every done in 0..id { monitor.sensors[done] == history[time].sensors[done] }
+    invariant monitor.last_batch() == start.last_batch()
+    invariant if had_lately {
+      monitor.rewound().lately().is_at_most_replay(start.sensors, history, since, floor, time)
+        and monitor.lately().is_at_most_replay(monitor.sensors, history, since, floor, time)
+    }
+
+    invariant if had_firmly {
+      monitor.rewound().firmly().is_at_most_replay(start.sensors, history, since, floor, time)
+        and monitor.firmly().is_at_most_replay(monitor.sensors, history, since, floor, time)
+    }
 
     // Each change keeps both kinds of evidence within what the errors have spent.
     spec before = monitor
     monitor.set_limits(id, declared.noise, declared.drift)
-    proof {
-      (was, now) = (before.sensors, monitor.sensors)
-      replay_carries(was, now, id, before.lately(), monitor.lately(), history, since, floor, time)
-      replay_carries(was, now, id, before.firmly(), monitor.firmly(), history, since, floor, time)
+    proof if monitor.sensors[id] != before.sensors[id] {
+      (last, was, now) = (before.rewound(), start.sensors, monitor.sensors)
+      replay_carries(was, now, last.lately(), monitor.lately(), history, since, floor, time)
+      replay_carries(was, now, last.firmly(), monitor.firmly(), history, since, floor, time)
     }
   }
 }
@@ -464,7 +489,7 @@ internal fn run_after_unexplained_fault(
     invariant 0 <= floor <= time
       and monitor.lately().is_at_most_replay(monitor.sensors, history, since, floor, time)
     invariant if is_safe { monitor.in_use.has_all(good) }
-    invariant start.in_use.has_all(monitor.in_use)
+    invariant start.in_use.has_all(monitor.in_use) and not monitor.has_new_limits
     invariant point_alike(monitor.sensors, start.sensors) and monitor.min_volume == start.min_volume
 
     adopt_limits(edit monitor, history, proof_only(floor), time)
@@ -540,7 +565,7 @@ internal fn run_with_glitches(
     invariant 0 <= floor <= time
       and monitor.firmly().is_at_most_replay(monitor.sensors, history, since, floor, time)
     invariant point_alike(monitor.sensors, sensors) and monitor.min_volume == min_volume
-    invariant all.has_all(monitor.in_use)
+    invariant all.has_all(monitor.in_use) and not monitor.has_new_limits
     invariant if is_safe { monitor.in_use.has_all(good) }
 
     adopt_limits(edit monitor, history, proof_only(floor), time)
@@ -585,8 +610,9 @@ internal fn run_with_glitches(
   monitor.removed
 }
 
-// Whether two monitors differ only in their tallies, and in the evidence of equations that are out
-// of use. Restoring a sensor clears that before it's used again.
+// Whether two monitors differ only in their tallies, their checkpoints and the evidence of
+// equations that are out of use. A check drops the checkpoint, and restoring a sensor clears that
+// evidence before it's used again.
 spec fn are_twins(a: Monitor, b: Monitor) -> Bool {
   a.sensors == b.sensors
     and a.min_volume == b.min_volume
@@ -594,6 +620,7 @@ spec fn are_twins(a: Monitor, b: Monitor) -> Bool {
     and a.plans == b.plans
     and a.in_use == b.in_use
     and a.removed == b.removed
+    and a.under_suspicion == b.under_suspicion
     and a.overall().is_like(b.overall())
     and a.lately().is_like(b.lately())
     and a.firmly().is_like(b.firmly())
@@ -637,7 +664,7 @@ internal fn check_twins(
   spec may_be_large = if a.rides_out(pad(of_a), missing) {
     a.without(missing).without_evidence().may_be_large(pad(of_a))
   } else {
-    a.without(missing).may_be_large(pad(of_a))
+    a.has_unverified(missing) or a.without(missing).may_be_large(pad(of_a))
   }
 
   proof twins_ride_out_alike(a, b, pad(of_a), pad(of_b), missing)
@@ -667,9 +694,11 @@ internal fn check_twins(
     pad(of_a),
     pad(of_b),
   )
+  proof twins_suspect_alike(a, b, pad(of_a), pad(of_b), missing)
   (first, second) = (a.check(of_a, missing), b.check(of_b, missing))
   proof sets_are_equal(a.in_use, b.in_use)
   proof sets_are_equal(first.suspects, second.suspects)
+  proof sets_are_equal(a.under_suspicion, b.under_suspicion)
   proof twins_stay_alike(
     was_a.overall(),
     was_b.overall(),
@@ -735,8 +764,12 @@ internal fn ride_out_or_lose(edit a: Monitor, edit b: Monitor, glitch: [i32], mi
   spec (was_a, was_b, batch) = (a, b, pad(glitch))
   all = SensorSet.first(glitch.size)
   proof lost_batch_shows_nothing(b, batch, all)
+  prove every equation in a.equations { not equation.involved.is_empty() }
   _ = a.check(glitch, missing)
-  _ = b.check(glitch, all)
+  lost = b.check(glitch, all)
+  proof sets_are_equal(b.in_use, was_b.in_use)
+  prove lost.healthy.is_empty() and lost.suspects.is_empty()
+  proof sets_are_equal(b.under_suspicion, was_b.under_suspicion)
   proof {
     lost_batches_are_alike(was_a.overall(), was_b.overall(), a.overall(), b.overall(), batch, all)
     lost_batches_are_alike(was_a.lately(), was_b.lately(), a.lately(), b.lately(), batch, all)

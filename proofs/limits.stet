@@ -42,49 +42,45 @@ proof fn share_carries(
   start: Int,
   time: Int,
 ) {
-  spec (was, now) = (wander_of(before, term.sensor), wander_of(after, term.sensor))
-  spec size = term.weight.abs()
-  spec loss = share(term, before, history, is_up, start, time)
-    - share(term, after, history, is_up, start, time)
-  claim if now >= was { loss <= 0 and size * was <= size * now }
-  claim if now <= was { loss <= size * was - size * now }
-}
+  require before.size == after.size
+  claim share(term, after, history, is_up, start, time)
+    >= share(term, before, history, is_up, start, time)
+      - term.weight.abs() * lost_wander(term.sensor, before, after) * whole_count
 
-// Whether the sensors are the same, but for this one.
-spec fn differ_only_in(before: [Sensor], after: [Sensor], id: SensorId) -> Bool {
-  before.size == after.size
-    and every other in 0..before.size { other == id or after[other] == before[other] }
+  (id, leans_up) = (term.sensor, is_up == (term.weight > 0))
+  mul_monotonic(
+    spent(id, history, leans_up, start, time, wander_of(before, id))
+      - lost_wander(id, before, after) * whole_count,
+    spent(id, history, leans_up, start, time, wander_of(after, id)),
+    term.weight.abs(),
+  )
 }
 
 proof fn shares_carry(
-  was: Equation,
-  now: Equation,
+  equation: Equation,
   before: [Sensor],
   after: [Sensor],
-  id: SensorId,
   history: [Sample],
   is_up: Bool,
   start: Int,
   time: Int,
 ) {
-  require differ_only_in(before, after, id), now.has_sum_of(was)
-  require was.has_limits_of(before), now.has_limits_of(after)
-  claim shares(now, after, history, is_up, start, time)
-    >= shares(was, before, history, is_up, start, time)
-      - max(was.wander_limit - now.wander_limit, 0) * whole_count
+  require before.size == after.size
+  claim shares(equation, after, history, is_up, start, time)
+    >= shares(equation, before, history, is_up, start, time)
+      - narrowing_of(equation, before, after) * whole_count
 
-  limits_add_up(was, before)
-  limits_add_up(now, after)
-  share_carries(was.terms[0], before, after, history, is_up, start, time)
-  share_carries(was.terms[1], before, after, history, is_up, start, time)
-  share_carries(was.terms[2], before, after, history, is_up, start, time)
-  share_carries(was.terms[3], before, after, history, is_up, start, time)
+  share_carries(equation.terms[0], before, after, history, is_up, start, time)
+  share_carries(equation.terms[1], before, after, history, is_up, start, time)
+  share_carries(equation.terms[2], before, after, history, is_up, start, time)
+  share_carries(equation.terms[3], before, after, history, is_up, start, time)
 }
 
+// The evidence that's carried is justified by the new limits, and the checkpoint's still is by the
+// old ones.
 proof fn replay_carries(
   was: [Sensor],
   now: [Sensor],
-  id: SensorId,
   before: Ledger,
   after: Ledger,
   history: [Sample],
@@ -92,23 +88,80 @@ proof fn replay_carries(
   floor: Int,
   time: Int,
 ) {
-  require differ_only_in(was, now, id), before.carries_to(after, was, now)
-  require every equation in before.equations { equation.has_limits_of(was) }
-  require every equation in after.equations { equation.has_limits_of(now) }
+  require was.size == now.size, before.carries_to(after, was, now)
   claim if before.is_at_most_replay(was, history, since, floor, time) {
     after.is_at_most_replay(now, history, since, floor, time)
+      and Ledger { ..after, evidence: before.evidence }.is_at_most_replay(
+        was, history, since, floor, time,
+      )
   }
 
   prove every at, equation in after.equations {
     start = start_of(equation, since, floor)
     if is_justified(before.evidence[at], before.equations[at], was, history, start, time) {
       is_justified(after.evidence[at], equation, now, history, start, time)
+        and is_justified(before.evidence[at], equation, was, history, start, time)
     }
   } by {
     start = start_of(equation, since, floor)
-    shares_carry(before.equations[at], equation, was, now, id, history, true, start, time)
-    shares_carry(before.equations[at], equation, was, now, id, history, false, start, time)
+    shares_carry(equation, was, now, history, true, start, time)
+    shares_carry(equation, was, now, history, false, start, time)
   }
+}
+
+spec fn is_checkpoint_justified(
+  monitor: Monitor,
+  history: [Sample],
+  since: Since,
+  blame_since: Int,
+  quiet_since: Int,
+  time: Int,
+) -> Bool {
+  opaque
+
+  (last, was) = (monitor.rewound(), monitor.checkpoint.sensors)
+  last.overall().is_at_most_replay(was, history, since, 0, time)
+    and last.lately().is_at_most_replay(was, history, since, blame_since, time)
+    and last.freshly().is_at_most_replay(was, history, since, quiet_since, time)
+}
+
+proof fn checkpoint_restarts(
+  before: Monitor,
+  after: Monitor,
+  id: SensorId,
+  history: [Sample],
+  was_since: Since,
+  since: Since,
+  blame: Int,
+  quiet: Int,
+  time: Int,
+) {
+  spec (last, next, sensors) = (before.rewound(), after.rewound(), before.checkpoint.sensors)
+
+  require after.checkpoint.sensors == sensors, last.overall().restarts(id, next.overall())
+  require last.lately().restarts(id, next.lately()), last.freshly().restarts(id, next.freshly())
+  require 0 <= blame <= quiet <= time, since[id] == time
+  require every other: SensorId {
+    was_since[other] <= time and (other == id or since[other] == was_since[other])
+  }
+
+  claim if is_checkpoint_justified(before, history, was_since, blame, quiet, time) {
+    is_checkpoint_justified(after, history, since, blame, quiet, time)
+  }
+
+  replay_restarts(sensors, last.overall(), next.overall(), id, history, was_since, since, 0, time)
+  replay_restarts(sensors, last.lately(), next.lately(), id, history, was_since, since, blame, time)
+  replay_restarts(
+    sensors,
+    last.freshly(),
+    next.freshly(),
+    id,
+    history,
+    was_since,
+    since,
+    quiet,
+    time,
+  )
 }
 
 proof fn limits_go_on(sensors: [Sensor], history: [Sample], start: Int, time: Int) {

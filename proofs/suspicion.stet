@@ -1,0 +1,169 @@
+// The steps of the proofs about sensors that are under suspicion.
+part of parity
+
+// Those that `suspects_among` gives, by the findings among the rest.
+spec fn Monitor.kept_by(self, findings: Findings, rest: SensorSet) -> SensorSet {
+  kept = @under_suspicion.intersection(findings.explaining)
+  can_spare = has_solid_triple(@sensors, rest.difference(kept), @min_volume)
+  if can_spare and not findings.implicated.is_empty() { kept } else { SensorSet {} }
+}
+
+proof fn lasting_suspects_are_found(
+  monitor: Monitor,
+  rest: SensorSet,
+  batch: Batch,
+  breaks: Breaks,
+  findings: Findings,
+) {
+  require monitor.in_use.has_all(rest)
+  require every at in 0..monitor.equations.size {
+    breaks[at] == monitor.overall().breaks(at, batch)
+  }
+
+  require are_findings_among(monitor.equations, rest, breaks, findings)
+
+  claim monitor.suspects_among(rest, batch) == monitor.kept_by(findings, rest)
+
+  ledger = Ledger { ..monitor.overall(), in_use: rest }
+  prove every at, equation in monitor.equations {
+    ledger.breaks(at, batch) == (breaks[at] and rest.has_all(equation.involved))
+  }
+
+  prove ledger.sees_fault(batch) != findings.implicated.is_empty()
+  sets_are_equal(findings.explaining, ledger.explaining_sensors(batch, max_sensors))
+}
+
+// Each of them is in every broken equation that the other suspects leave.
+proof fn lasting_suspects_leave_no_fault(monitor: Monitor, batch: Batch, named: SensorSet) {
+  spec lasting = monitor.lasting_suspects(batch)
+
+  require not lasting.is_empty()
+  require every id: SensorId {
+    named.has(id) == (is_named(monitor.overall(), monitor.lately(), id, batch) or lasting.has(id))
+  }
+
+  claim nearly_agree(monitor.equations, monitor.in_use.difference(named), batch)
+
+  rest = monitor.in_use.difference(monitor.overall().named_sensors(batch, max_sensors))
+  ledger = Ledger { ..monitor.overall(), in_use: rest }
+  healthy = monitor.in_use.difference(named)
+  prove lasting == monitor.suspects_among(rest, batch)
+  prove every id: SensorId { not lasting.has(id) or ledger.explains(id, batch) }
+  prove rest.has_all(healthy)
+  contradictions_break(ledger, healthy, batch)
+  prove every equation in monitor.equations { not contradicts(equation, healthy, batch) }
+}
+
+proof fn rest_do_not_span(
+  monitor: Monitor,
+  present: SensorSet,
+  kept: SensorSet,
+  suspects: SensorSet,
+) {
+  spec (sensors, min_volume) = (monitor.sensors, monitor.min_volume)
+
+  require not kept.is_empty(), suspects.has_all(kept)
+  require every id in 0..max_sensors {
+    not kept.has(id) or is_essential(id, sensors, present, min_volume)
+  }
+
+  claim not has_solid_triple(sensors, present.difference(suspects), min_volume)
+
+  prove every id in 0..max_sensors {
+    if kept.has(id) {
+      not has_solid_triple(sensors, present.difference(suspects), min_volume)
+    }
+  } by {
+    more_sensors_still_span(
+      sensors,
+      present.difference(suspects),
+      present.difference(SensorSet.only(id)),
+      min_volume,
+    )
+  }
+}
+
+// Whether some sensor in use has been faulty, if anybody is under suspicion.
+spec fn is_suspicion_founded(monitor: Monitor, history: [Sample], since: Since, time: Int) -> Bool {
+  opaque
+
+  monitor.under_suspicion.is_empty() or not are_good_since(monitor.in_use, history, since, 0, time)
+}
+
+proof fn were_good_before(good: SensorSet, history: [Sample], since: Since, time: Int) {
+  require every id: SensorId { since[id] <= time }
+  claim if are_good_since(good, history, since, 0, time + 1) {
+    are_good_since(good, history, since, 0, time)
+  }
+}
+
+// While all the sensors in use are good, neither the evidence nor an old suspicion names one.
+proof fn good_sensors_raise_no_suspicion(flight: Flight) {
+  require flight.is_ready()
+
+  spec monitor = flight.monitor
+  spec sample = flight.history[flight.time]
+  claim if are_good_since(monitor.in_use, flight.history, flight.since, 0, flight.time + 1) {
+    monitor.under_suspicion.is_empty()
+      and not monitor.without(sample.missing).overall().sees_fault(pad(sample.readings))
+  }
+
+  were_good_before(monitor.in_use, flight.history, flight.since, flight.time)
+  good_equations_hold(
+    monitor,
+    monitor.overall(),
+    monitor.in_use,
+    flight.history,
+    flight.since,
+    0,
+    flight.time,
+  )
+  gap_shows_no_more(monitor, sample.missing, pad(sample.readings))
+}
+
+proof fn suspicion_stays_founded(flight: Flight, after: Monitor) {
+  spec before = flight.monitor
+
+  require flight.is_ready()
+  require after.under_suspicion.is_empty() or after.in_use == before.in_use
+  require after.under_suspicion.is_empty()
+    or not before.under_suspicion.is_empty()
+    or before.without(flight.history[flight.time].missing)
+      .overall()
+      .sees_fault(pad(flight.history[flight.time].readings))
+
+  claim is_suspicion_founded(after, flight.history, flight.since, flight.time + 1)
+
+  good_sensors_raise_no_suspicion(flight)
+}
+
+proof fn twins_suspect_alike(a: Monitor, b: Monitor, of_a: Batch, of_b: Batch, missing: SensorSet) {
+  require are_twins(a, b), agree_on(a.present(missing), of_a, of_b)
+
+  spec judged_a = a.without(missing)
+  spec judged_b = b.without(missing)
+  claim a.has_unverified(missing) == b.has_unverified(missing)
+  claim judged_a.lasting_suspects(of_a) == judged_b.lasting_suspects(of_b)
+
+  like_ledgers_agree(judged_a.overall(), judged_b.overall(), of_a, of_b)
+  like_ledgers_suspect_alike(judged_a.overall(), judged_b.overall(), of_a, of_b)
+  named = judged_a.overall().named_sensors(of_a, max_sensors)
+  sets_are_equal(named, judged_b.overall().named_sensors(of_b, max_sensors))
+  twins_keep_alike(judged_a, judged_b, judged_a.in_use.difference(named), of_a, of_b)
+}
+
+proof fn twins_keep_alike(a: Monitor, b: Monitor, rest: SensorSet, of_a: Batch, of_b: Batch) {
+  require a.overall().is_like(b.overall()), a.in_use.has_all(rest), agree_on(a.in_use, of_a, of_b)
+  require a.sensors == b.sensors,
+    a.min_volume == b.min_volume,
+    a.under_suspicion == b.under_suspicion
+  claim a.suspects_among(rest, of_a) == b.suspects_among(rest, of_b)
+
+  rest_a = Ledger { ..a.overall(), in_use: rest }
+  rest_b = Ledger { ..b.overall(), in_use: rest }
+  like_ledgers_agree(rest_a, rest_b, of_a, of_b)
+  sets_are_equal(
+    rest_a.explaining_sensors(of_a, max_sensors),
+    rest_b.explaining_sensors(of_b, max_sensors),
+  )
+}
