@@ -455,6 +455,37 @@ fn adopt_limits(edit monitor: Monitor, history: [Sample], floor: ProofOnly<Int>,
   }
 }
 
+data Change { id: SensorId, noise: u32, drift: DriftLimit? }
+
+// Tries any changes of limits between two batches. Each kind of evidence then goes by the limits of
+// the last batch and those that are now in force, and by none that came in between.
+internal fn change_limits(edit monitor: Monitor, changes: [Change]) {
+  require every change in changes { change.id < monitor.sensor_count() }
+  proved require not monitor.has_new_limits
+
+  spec start = old monitor
+  claim start.carries_to(monitor)
+
+  for change in changes {
+    invariant monitor.sensors.size == start.sensors.size
+      and monitor.last_batch() == start.last_batch()
+    invariant start.carries_to(monitor)
+
+    spec before = monitor
+    monitor.set_limits(change.id, change.noise, change.drift) catch _ { continue }
+    proof if monitor.sensors[change.id] != before.sensors[change.id] {
+      carrying_skips_changes(start, before, monitor)
+    }
+  }
+}
+
+spec fn Monitor.carries_to(self, next: Monitor) -> Bool {
+  @overall().carries_to(next.overall(), @sensors, next.sensors)
+    and @lately().carries_to(next.lately(), @sensors, next.sensors)
+    and @firmly().carries_to(next.firmly(), @sensors, next.sensors)
+    and @freshly().carries_to(next.freshly(), @sensors, next.sensors)
+}
+
 // Checks a batch whose fault no one sensor explains and isn't ridden out, and then each batch of
 // the history under its own limits. The monitor may have been through anything, and the good
 // sensors need only be good in the history.

@@ -164,6 +164,27 @@ proof fn checkpoint_restarts(
   )
 }
 
+proof fn carrying_skips_changes(start: Monitor, before: Monitor, after: Monitor) {
+  spec (last, was, now) = (before.rewound(), start.sensors, after.sensors)
+
+  require not start.has_new_limits, before.last_batch() == start.last_batch()
+  require start.overall().carries_to(before.overall(), was, before.sensors)
+  require before.has_older_evidence == start.has_older_evidence,
+    before.has_doubtful_evidence == start.has_doubtful_evidence,
+    before.has_stale_evidence == start.has_stale_evidence
+  require last.overall().carries_to(after.overall(), was, now),
+    last.lately().carries_to(after.lately(), was, now)
+  require last.firmly().carries_to(after.firmly(), was, now),
+    last.freshly().carries_to(after.freshly(), was, now)
+
+  claim start.carries_to(after)
+
+  prove last.evidence == start.evidence and last.lately().evidence == start.lately().evidence
+  prove last.firmly().evidence == start.firmly().evidence
+    and last.freshly().evidence == start.freshly().evidence
+  prove every at, equation in after.equations { equation.has_sum_of(start.equations[at]) }
+}
+
 proof fn limits_go_on(sensors: [Sensor], history: [Sample], start: Int, time: Int) {
   require has_limits(sensors, history, start, time), has_limits(sensors, history, time, time + 1)
   claim has_limits(sensors, history, start, time + 1)
