@@ -31,7 +31,7 @@ None.
 - When no one sensor explains a fault, nobody is removed. The suspects are then the sensors in broken equations that agree with no three others, if there are any and the rest agree in this batch but for a small fault in one. Otherwise they're all of those in broken equations.
 - If some broken equations then have none of those suspects, each sensor under suspicion that's in all of them stays a suspect too. If the rest that were read would then not span all three axes, that adds nobody. This rule and the one for a sensor under suspicion in a gap each start from the suspects that there would be without either.
 - While there are suspects, no further failure is reported as identifiable. Nor is one while evidence from up to the last report with suspects is so near a limit that one batch's noise could bring suspects back. With every `bias` at 0 that can last for good, even once the culprit is removed. `outlook` ignores both, and answers for a lone failure among the sensors in use.
-- A batch has a gap if a sensor in use has no reading in it. It's judged, and its motion is fitted and labeled, as if those sensors were excluded. But it calls no failure identifiable, and removes nobody: a sensor that would have been removed is a suspect, and is left out of the motion.
+- A batch has a gap if a sensor in use has no reading in it. It's judged, and its motion is fitted and labeled, as if those sensors were excluded. But it ends no suspicion by itself, calls no failure identifiable, and removes nobody: a sensor that would have been removed is a suspect, and is left out of the motion.
 - In a batch with a gap, a sensor under suspicion that was read also stays a suspect if the others that were read don't span all three axes. The motion is then unavailable, however long such gaps last. It's a report with suspects like any other, for the strikes' counts and for what's identifiable later.
 - Evidence survives a gap, or a glitch that's ridden out, even one that may be hiding several faults. Each equation that lacks a reading is set back by as much as a batch within the noise limits could set it back.
 - A batch with a gap that shows an error beyond the noise may hide a fault that no one sensor explains. Its evidence keeps the fault reported, but a sensor is only removed if it still would be had all of that batch's readings been lost. Until then it's a suspect, and is left out of the motion.

@@ -68,7 +68,7 @@ With `Monitor.new(sensors, min_volume: parity.one / 10)`, those come down to 20 
 | `report.rode_out` | Whether the batch was a glitch that was ridden out. |
 | `strikes(id)` | How many strikes that sensor holds. |
 | `outlook(id)` | Whether that sensor's failure would be `identifiable`, only `detectable`, or `unchecked`, and how large an error or a drift is sure to be caught. |
-| `exclude(id)`, `restore(id)` | Take a sensor out of use, or put one back with no evidence or strikes against it. |
+| `exclude(id)`, `restore(id)` | Take a sensor out of use, which ends every suspicion, or put one back with no evidence or strikes against it. |
 | `set_limits(id, noise, drift)` | Gives a sensor a new `noise`, and a new drift limit or `none`, from the next batch on. |
 
 ## How it works
@@ -84,7 +84,7 @@ When no one sensor explains a fault, the suspects are those that agree with no t
 
 **Exclude a sensor that stays a suspect.** One coarse sensor lets a far larger fault in the others go unremoved, or count as small. In the example, give sensor 5 a `noise` of 10,000 and no drift limit, and an error of 3,000 in sensor 2 is only ever suspected. If that error and a failure in sensor 0 begin together, it isn't even that, and the `degraded` motion is off by 1,520.
 
-Suspects clear when their evidence fades, and never on a timer. That takes about `wander / bias` batches if the sensors' errors cancel. Noise can make it half as long again, a steady offset of half the `bias` can double it, and one of the whole `bias` can keep the suspects for good.
+Suspects clear when their evidence fades and the others can check them, and never on a timer. That takes about `wander / bias` batches if the sensors' errors cancel. Noise can make it nearly twice as long, a steady offset of half the `bias` can double it, and one of the whole `bias` can keep the suspects for good.
 
 A fault that no one sensor explains removes nobody, and its evidence can't remove anybody later. That evidence only keeps the fault reported until it fades. A sensor that stays faulty, or fails meanwhile, is removed on the evidence that comes afterward, though that may have to wait for the fading. If good sensors keep the old evidence over its limit, by staying at their whole `bias`, a drift is reported but never identified, even one that an earlier report called identifiable. A suspect isn't a culprit: while that evidence fades, even the only suspect may be a good sensor.
 
@@ -96,11 +96,11 @@ On a server's Xeon, a check takes about 0.25 µs for six sensors and 1.1 µs for
 ## Lost readings
 A batch has a gap if a sensor in use is `missing` from it. Any number can be, and the next batch uses them again. Marking a removed or excluded sensor changes nothing.
 
-Such a batch is judged, and its motion is fitted and labeled, as if those sensors were excluded. But it calls no failure identifiable, and it removes nobody: a sensor that would have been removed is a suspect, and is left out of the motion. **So exclude a sensor that stays silent,** or no faulty one will ever be removed.
+Such a batch is judged, and its motion is fitted and labeled, as if those sensors were excluded. But it ends no suspicion by itself, it calls no failure identifiable, and it removes nobody: a sensor that would have been removed is a suspect, and is left out of the motion. **So exclude a sensor that stays silent,** or no faulty one will ever be removed.
 
 A gap doesn't clear a sensor that's under suspicion unless the others that were read span all three axes, and so can check it. Otherwise it stays a suspect, and the motion is `unavailable`, however long such gaps last. Excluding a sensor that's in use ends that, even if it's the wrong one: with four suspects, exclude a good one, and the faulty one is `healthy` in an `unchecked` motion.
 
-Evidence survives a gap, but a gap costs a drift time. The lost errors might have canceled the others, so each equation that lacks a reading is set back as far as a batch within the noise limits could set it back. In the example, that costs a drift of 25 about 22 batches for each gap, whichever sensor is missing. It's removed at batch 2,031 with no gaps, and at 2,142 with one in every 400. With one in every 22 it's suspected but never removed, and if one in every 9 of its own readings is lost, it isn't even reported. Smaller drifts can afford fewer gaps.
+Evidence survives a gap, but a gap costs a drift time. The lost errors might have canceled the others, so each equation that lacks a reading is set back as far as a batch within the noise limits could set it back. In the example, that costs a drift of 25 up to about 22 batches for each gap, even if another sensor is the one that's missing. It's removed at batch 2,031 with no gaps, and by 2,142 with one in every 400. With one in every 22 it can be suspected but never removed, and if one in every 9 of its own readings is lost, it isn't even reported. Smaller drifts can afford fewer gaps.
 
 An error beyond the noise in a batch with a gap may be several faults that the lost readings would have told apart. It's reported like any other, but toward a removal, all of that batch's readings count as lost. If the fault goes on, full batches identify it. The evidence from before that batch is kept, unless no one sensor explains the fault among those that were read. A fault that shows only in readings that were lost is never seen.
 
@@ -184,14 +184,19 @@ The rules for drifts, here and below, cover a run with no gap, no glitch that's 
 - Whatever else has failed or is fading, a steady drift keeps some fault reported once the sensors that stay within their limits meanwhile would be sure to detect it by themselves.
 - A broken equation among the sensors that were read always gives a suspect or a new removal. No check clears the evidence that decides this, and a gap takes no more from it than a batch within the noise could.
 
+**Suspects are remembered.**
+- Suspicions start and end by just the rules above.
+- In a batch with a gap that isn't ridden out, a sensor under suspicion that was read is a suspect, and there's no motion, unless the others that were read span all three axes.
+- In an unexplained fault, a sensor under suspicion stays a suspect if some broken equations have none of the other suspects, and it's in all of those. That's so long as the rest span all three axes without every such sensor. Otherwise, and in any other full batch, having been a suspect counts for nothing.
+
 **A glitch that's ridden out leaves no mark but on the strikes and their counts.**
 - Glitches are ridden out, and strikes are given, forgiven and cleared, by just the rules above. No sensor holds more than `strikes`.
-- Afterward the monitor has the same sensors in use, and the same evidence for them, as if that whole batch had been lost. Two such monitors give the same report for any batch that both ride out or neither does, and stay alike.
+- Afterward the monitor has the same sensors in use and under suspicion, and the same evidence for them, as if that whole batch had been lost. Two such monitors give the same report for any batch that both ride out or neither does, and stay alike.
 
 **A change of limits leaves the rest alone.**
 - It's refused just if setup would refuse those limits. A refused change, or one to the same limits, leaves the monitor exactly as it was.
-- Otherwise that sensor gets the new limits, and every equation and outlook goes by them. No direction, strike or count changes, and the same sensors are in use, removed and excluded.
-- Each equation keeps all of its evidence, unless its `wander` is narrower, and then loses no more than the difference. It can lose that again at each narrowing.
+- Otherwise that sensor gets the new limits, and every equation and outlook goes by them. No direction, strike or count changes, and the same sensors are in use, removed, excluded and under suspicion.
+- After any number of changes in a row since a batch, each equation has all of that batch's evidence, less what its limit loses to the sensors whose `wander` is now narrower than it was in that batch. Limits that came in between take none. It can lose that again after each batch under a wider `wander`.
 
 **The motion comes from sensors that span all three axes.**
 - Every motion, even a degraded one, is worked out from a set of sensors in use that were read and span them, and no other sensor has any weight in it. It leaves the suspects out if the rest span them.
@@ -206,7 +211,7 @@ The rules for drifts, here and below, cover a run with no gap, no glitch that's 
 - The volume of three directions, which decides whether they span all three axes.
 - That an outlook's sizes are no larger than they need be, and that an uneven drift is caught if it's only detectable, or averages exactly the outlook's size.
 - How much later a drift is caught, if at all, across gaps, glitches that are ridden out and changes of limits.
-- That a monitor whose limits are changed before its first batch answers as one that was set up with them.
+- That a monitor whose limits are changed before its first batch answers as one that was set up with them, and that limits which are replaced before any batch change no later answer. What they do to the evidence is proved, unless a sensor is excluded or restored in between.
 - That the evidence of a passing fault fades, and how soon the suspects clear.
 - That other lasting faults stay reported, such as two drifts that are smaller than the outlook's size.
 - That some motion fits the readings if no equation is beyond its noise limit, and that being in every broken equation is the same as explaining the readings. Without drift limits, reports are compared with a model that uses no parity equations. With them, they're compared with one that keeps every reading in place of evidence.

@@ -62,6 +62,8 @@ test "each gap costs a drift of 25 about 22 batches, so frequent ones hide it" {
     expect reports.find_where(report => report.removed.has(2)) == removed_at - 1
   }
 
+  expect repeat_with_gaps(drifting, 2142, missing: each(0..6), period: 400)[2141].removed.has(2)
+
   frequent = repeat_with_gaps(drifting, 20_000, missing: each(0, 2), period: 22)
   expect ever_removed(frequent) == [] and frequent[19_999].suspects.has(2)
   constant = repeat_with_gaps(drifting, 20_000, missing: 2, period: 9)
