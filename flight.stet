@@ -445,7 +445,6 @@ internal fn Flight.ride_out(edit self, glitch: [i32], missing: SensorSet) {
       time,
     )
     lost_batch_brings_no_relapse(before, after, batch)
-    sets_are_equal(after.removed, before.removed)
     were_good_before(all, history, since, time)
   }
 

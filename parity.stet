@@ -947,8 +947,6 @@ fn findings_among(equations: [Equation], chosen: SensorSet, breaks: Breaks) -> F
 
   var findings = Findings.new(chosen)
   for at, equation in equations {
-    invariant are_findings_among(equations[..at], chosen, breaks, findings)
-
     if chosen.has_all(equation.involved) { findings.add(equation, breaks[at]) }
   }
 

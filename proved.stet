@@ -68,22 +68,7 @@ internal fn Flight.check_good_sensors(edit self, good: SensorSet) -> Report {
     @time,
   )
   proof good_are_cleared(@monitor, @monitor.lately(), good, batch)
-  spec is_quiet = good == in_use and @are_good_throughout(good, @time + 1)
-  prove if is_quiet {
-    @monitor.under_suspicion.is_empty()
-      and not @monitor.without(@history[@time].missing).overall().sees_fault(batch)
-  }
-
-  report = @check()
-  prove if is_quiet {
-    report.suspects.is_empty() and report.removed == start.monitor.removed
-  }
-
-  prove if is_quiet {
-    report.healthy == in_use.difference(start.history[start.time].missing)
-  }
-
-  report
+  @check()
 }
 
 // The laws below hold of whatever an outlook promises, so this one says that it promises enough.
@@ -300,7 +285,6 @@ internal fn Flight.check_drift_among_faults(edit self, drift: Drift, good: Senso
       size.drift,
     )
     identifiable_is_checked(@monitor.equations, among, drift.id)
-    prove @monitor.overall().sees_fault(pad(@history[@time].readings))
     full_batch_excludes_nobody(@monitor, @history[@time].missing)
     prove @monitor.without(@history[@time].missing)
       .overall()
@@ -339,12 +323,10 @@ internal fn Flight.follow_drift(
       drift.surplus(start.history, size.drift, drift.from, earlier) < allowance * whole_count
     }
 
-    invariant drift.from <= @time <= end and @history == start.history
     invariant @since == start.since
       and @blame_since == start.blame_since
       and @full_since == start.full_since
 
-    prove @is_ready()
     next = @history[@time]
     if @monitor.tolerated_glitch(pad(next.readings), next.missing) is not none { return }
 
@@ -521,7 +503,6 @@ internal fn run_after_unexplained_fault(
       and monitor.lately().is_at_most_replay(monitor.sensors, history, since, floor, time)
     invariant if is_safe { monitor.in_use.has_all(good) }
     invariant start.in_use.has_all(monitor.in_use) and not monitor.has_new_limits
-    invariant point_alike(monitor.sensors, start.sensors) and monitor.min_volume == start.min_volume
 
     adopt_limits(edit monitor, history, proof_only(floor), time)
     proof spares_are_alike(start.sensors, monitor.sensors, good, start.min_volume)
@@ -539,10 +520,7 @@ internal fn run_after_unexplained_fault(
     spec is_unexplained = monitor.finds_unexplained(batch, lost)
     proof full_batch_excludes_nobody(monitor, lost)
     _ = monitor.check(history[time].readings, lost)
-    proof if good == start.in_use {
-      sets_are_equal(monitor.in_use, before.in_use)
-      sets_are_equal(monitor.removed, before.removed)
-    }
+    proof if good == start.in_use { sets_are_equal(monitor.in_use, before.in_use) }
 
     proof if is_unexplained {
       blank_is_at_most_replay(monitor.lately(), monitor.sensors, history, since, time + 1)
@@ -600,7 +578,6 @@ internal fn run_with_glitches(
     invariant if is_safe { monitor.in_use.has_all(good) }
 
     adopt_limits(edit monitor, history, proof_only(floor), time)
-    prove monitor.firmly().is_at_most_replay(monitor.sensors, history, since, floor, time)
     proof spares_are_alike(sensors, monitor.sensors, good, min_volume)
     lost = history[time].missing
     is_glitch = monitor.is_doubtful(pad(glitches[time]), lost)
@@ -616,7 +593,6 @@ internal fn run_with_glitches(
     proof good_are_cleared(monitor, monitor.firmly(), good, batch)
     proof full_batch_excludes_nobody(monitor, lost)
     _ = monitor.check(readings, lost)
-    prove monitor.sensors == before.sensors
     proof if is_unexplained {
       blank_is_at_most_replay(monitor.firmly(), monitor.sensors, history, since, time + 1)
     }

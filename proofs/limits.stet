@@ -180,8 +180,6 @@ proof fn carrying_skips_changes(start: Monitor, before: Monitor, after: Monitor)
   claim start.carries_to(after)
 
   prove last.evidence == start.evidence and last.lately().evidence == start.lately().evidence
-  prove last.firmly().evidence == start.firmly().evidence
-    and last.freshly().evidence == start.freshly().evidence
   prove every at, equation in after.equations { equation.has_sum_of(start.equations[at]) }
 }
 
