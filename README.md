@@ -187,7 +187,8 @@ The rules for drifts, here and below, cover a run with no gap, no glitch that's 
 **Suspects are remembered.**
 - Suspicions start and end by just the rules above.
 - In a batch with a gap that isn't ridden out, a sensor under suspicion that was read is a suspect, and there's no motion, unless the others that were read span all three axes.
-- In an unexplained fault, a sensor under suspicion stays a suspect if some broken equations have none of the other suspects, and it's in all of those. That's so long as the rest span all three axes without every such sensor. Otherwise, and in any other full batch, having been a suspect counts for nothing.
+- In an unexplained fault, a sensor under suspicion stays a suspect if some broken equations have none of the other suspects, and it's in all of those. That's so long as the rest span all three axes without every such sensor.
+- Apart from those two rules, being under suspicion makes nobody a suspect.
 
 **A glitch that's ridden out leaves no mark but on the strikes and their counts.**
 - Glitches are ridden out, and strikes are given, forgiven and cleared, by just the rules above. No sensor holds more than `strikes`.
