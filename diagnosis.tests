@@ -1,5 +1,5 @@
 import ./equation { derive_equations }
-import ./layouts { six, with_noise }
+import ./tests/helpers/layouts { six, with_noise }
 import ./sensor { one }
 
 // Diagnoses six skewed sensors, given which of their equations are broken.

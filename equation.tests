@@ -1,4 +1,4 @@
-import ./layouts { pairs, six, with_noise, x_axis, y_axis }
+import ./tests/helpers/layouts { pairs, six, with_noise, x_axis, y_axis }
 import ./sensor { Direction, one, unit_volume }
 
 fn derive(directions: [Direction], noise: u32) -> List<Equation> {

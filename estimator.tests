@@ -1,4 +1,4 @@
-import ./layouts { pairs, six, with_noise, with_noises, x_axis, y_axis, z_axis }
+import ./tests/helpers/layouts { pairs, six, with_noise, with_noises, x_axis, y_axis, z_axis }
 import ./sensor { one }
 
 fn fit(directions: [Direction], chosen: [Int]) -> Estimator? {

@@ -1,5 +1,5 @@
 import ./equation { derive_equations }
-import ./layouts { pairs, with_drift }
+import ./tests/helpers/layouts { pairs, with_drift }
 import ./sensor { DriftLimit, one, unit_volume }
 
 // Compares two parallel sensors. Their difference may be 20 once, and 2 a batch plus 100 in a run.

@@ -1,5 +1,5 @@
 import ./equation { derive_equations }
-import ./layouts { pairs, six, with_noise, x_axis, y_axis, z_axis }
+import ./tests/helpers/layouts { pairs, six, with_noise, x_axis, y_axis, z_axis }
 import ./sensor { Direction, one }
 
 fn outlook(directions: [Direction], in_use: SensorSet, id: SensorId) -> Outlook {

@@ -5,7 +5,7 @@ import ./model {
   Verdict, after_gap, expect_report, min_volume, slow_batch, suspects_of_several,
   with_earlier_suspects, without,
 }
-import ./world { World, between, drift_of, volume }
+import ./helpers/world { World, between, drift_of, volume }
 
 // A weighted sum of some sensors' readings in which the motion cancels.
 data Comparison {

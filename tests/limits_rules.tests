@@ -1,7 +1,7 @@
 // The rules in NOTES.md for a monitor whose limits change, on random assemblies.
 import parity { DriftLimit, Monitor, Sensor, SensorSet }
 import ./tolerance_rules { expect_jump_caught, rough_batch }
-import ./world { World, between, drift_of }
+import ./helpers/world { World, between, drift_of }
 
 // One reading's error, and the drift limit that was in force for it.
 data Past { error: Int, limit: DriftLimit }

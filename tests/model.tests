@@ -3,7 +3,7 @@
 // elimination.
 import big { Integer }
 import parity { Report, Monitor, Sensor, SensorSet, Tolerance, Vector, one }
-import ./world { World, between, determinant, floats, volume }
+import ./helpers/world { World, between, determinant, floats, volume }
 
 pub const min_volume = 10_485  // The default.
 

@@ -1,6 +1,6 @@
 // The rules in NOTES.md, on random assemblies. Each test's seed gives it a new one.
 import parity { Outlook, SensorSet, Status }
-import ./world { World, between, volume }
+import ./helpers/world { World, between, volume }
 
 test "sensors within their limits are never removed or suspected" (seed: u64) {
   var world = World.new(seed)

@@ -2,7 +2,7 @@
 import parity { Report, SensorSet, Vector }
 import ./model { spans, without }
 import ./tolerance_rules { rough_batch }
-import ./world { World, between, volume }
+import ./helpers/world { World, between, volume }
 
 // The sensors that are under suspicion after one more report.
 pub fn suspicion_after(report: Report, earlier: SensorSet) -> SensorSet {

@@ -1,6 +1,6 @@
 // The rules in NOTES.md for a monitor with a tolerance, on random assemblies.
 import parity { Monitor, Report, SensorSet, Tolerance }
-import ./world { World, between }
+import ./helpers/world { World, between }
 
 // Readings with these drifts in them, and now and then a glitch in a few sensors.
 pub fn rough_batch(edit world: World, edit offsets: [i32]) -> List<i32> {

@@ -1,6 +1,6 @@
 // Arrangements of sensors that the tests share.
-import ./estimator { Vector }
-import ./sensor { Direction, DriftLimit, Sensor, one }
+import ../../estimator { Vector }
+import ../../sensor { Direction, DriftLimit, Sensor, one }
 
 pub const x_axis = Direction { x: one, y: 0, z: 0 }
 pub const y_axis = Direction { x: 0, y: one, z: 0 }
