@@ -1,16 +1,12 @@
 import random
 import ./tests/helpers/layouts {
-  cone, pairs, readings, six, with_drift, with_noise, with_noises, x_axis, y_axis, z_axis,
+  cone, is_near, pairs, readings, six, with_drift, with_noise, with_noises, x_axis, y_axis, z_axis,
 }
 import ./tests/model { spans, without }
 import ./tests/suspicion_rules { suspicion_after }
 import ./tests/helpers/world { World }
 
 const turn = Vector { x: 2_000_000, y: -350_000, z: 41 }
-
-fn is_near(a: Vector, b: Vector, distance: Int) -> Bool {
-  [a.x - b.x, a.y - b.y, a.z - b.z].all(gap => gap.abs() <= distance)
-}
 
 test "setup refuses sensors that don't span space, or too many" {
   expect Monitor.new([]) fails :does_not_span

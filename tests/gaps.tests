@@ -1,22 +1,9 @@
 // Batches that lack readings, with the sensors of README.md's example.
-import parity { Monitor, Report, SensorSet }
+import parity { Report, SensorSet }
 import random
-import ./glitch { ever_removed, has_true_motion, is_all_clear, is_true, monitor_of, repeat }
-
-// The craft turns about z at 10,000 counts.
-pub const correct: List<i32> = [8507, 8507, 0, 0, 5257, -5257]
-
-pub fn with_errors(errors: [(Int, Int)]) -> List<i32> {
-  var batch = copy correct
-  for (id, error) in errors { batch[id] += i32(error) }
-  batch
-}
-
-// Checks a batch with nonsense in place of the readings that are missing.
-pub fn check_without(edit monitor: Monitor, batch: [i32], missing: [Int]) -> Report {
-  readings =
-    List.filled_by(batch.size, id => if missing.has(id) { i32(777_777) } else { batch[id] })
-  monitor.check(readings, missing: SensorSet.of(missing))
+import ./helpers/example {
+  check_without, correct, ever_removed, is_all_clear, is_true, is_true_checked, monitor_of, repeat,
+  with_errors,
 }
 
 // Checks the same batch many times. One reading is missing whenever the batch's number, counting
@@ -36,7 +23,7 @@ test "the motion comes from the readings that arrive, and the next batch uses th
   var monitor = monitor_of(6)
   gaps: List<List<Int>> = [[2], [0, 1, 2], [0, 1, 2, 3], [0, 1, 2, 3, 4, 5]]
   reports = gaps.map(missing => check_without(edit monitor, correct, missing))
-  expect has_true_motion(reports[0])
+  expect is_true_checked(reports[0])
   expect reports[1].motion is :unchecked(motion) and is_true(motion)
   expect reports[2].motion == :unavailable and reports[3].motion == :unavailable
   for at, report in reports {
@@ -101,7 +88,7 @@ test "a batch with a gap only suspects a culprit, and the next full one removes 
 
   second = monitor.check(faulty)
   expect second.removed.list() == [2] and second.healthy.list() == [0, 1, 3, 4, 5]
-  expect has_true_motion(second)
+  expect is_true_checked(second)
 }
 
 test "the errors that arrive needn't cancel" {
@@ -121,7 +108,7 @@ test "marking a removed sensor as missing changes nothing" {
   expect monitor.check(with_errors([(2, 3000)])).removed.list() == [2]
   report = check_without(edit monitor, with_errors([(4, 4000)]), [2])
   expect report.removed.list() == [2, 4] and report.status(2) == :removed
-  expect report.missing.is_empty() and has_true_motion(report)
+  expect report.missing.is_empty() and is_true_checked(report)
 }
 
 test "marking an excluded sensor as missing changes nothing" {

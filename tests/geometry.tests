@@ -1,7 +1,9 @@
 // The figures in README.md's warnings about what readings can't settle, and about flat directions.
 import parity { Direction, Monitor, Report, Sensor, Vector, one }
-import ./gaps { check_without, correct, with_errors }
-import ./glitch { monitor_of, sensors_of }
+import ./helpers/example {
+  check_without, correct, monitor_of, sensors_of, true_motion, with_errors,
+}
+import ./helpers/layouts { is_near }
 
 const tenth = one / 10
 
@@ -44,8 +46,7 @@ test "three nearly flat directions spoil a degraded motion, unless min_volume is
     == :degraded(Vector { x: -1169, y: -1891, z: 10_723 })
 
   for report in fly_moved(Monitor.new(with_last_moved(), tenth)) {
-    expect report.motion is :checked(m) | :degraded(m)
-      and [m.x, m.y, m.z - 10_000].all(gap => gap.abs() <= 20)
+    expect report.motion is :checked(m) | :degraded(m) and is_near(m, true_motion, 20)
   }
 }
 

@@ -1,53 +1,21 @@
 // What follows a passing fault, mostly one that no one sensor explains, with the sensors of
 // README.md's example.
-import parity { Direction, DriftLimit, Monitor, Report, Sensor, SensorSet, Vector }
+import parity { Monitor, Report, SensorSet }
 import random
+import ./helpers/example {
+  correct, ever_removed, has_no_motion, is_all_clear, is_true, is_true_checked, monitor_of, repeat,
+  sensors_of,
+}
 
-const directions: List<Direction> = [
-  Direction { x: 551_270, y: 0, z: 891_972 },
-  Direction { x: -551_270, y: 0, z: 891_972 },
-  Direction { x: 891_972, y: 551_270, z: 0 },
-  Direction { x: 891_972, y: -551_270, z: 0 },
-  Direction { x: 0, y: 891_972, z: 551_270 },
-  Direction { x: 0, y: 891_972, z: -551_270 },
-]
-
-// The craft turns about z at 10,000 counts.
-const correct: List<i32> = [8507, 8507, 0, 0, 5257]
+// Sensors 0 and 2 are wild, among five.
 const glitch: List<i32> = [1_000_000, 8507, 1_000_000, 0, 5257]
 
-pub fn sensors_of(count: Size) -> List<Sensor> {
-  drift = DriftLimit { bias: 2, wander: 5000 }
-  directions[..count].map(direction => Sensor { direction, noise: 50, drift })
-}
-
-pub fn monitor_of(count: Size) -> Monitor { Monitor.new(sensors_of(count)) }
-
-pub fn repeat(edit monitor: Monitor, batch: [i32], times: Size) -> List<Report> {
-  List.filled_by(times, _ => monitor.check(batch))
-}
-
-pub fn ever_removed(reports: [Report]) -> List<Int> {
-  SensorSet.first(6).list().filter(id => reports.any(report => report.removed.has(id)))
-}
-
-pub fn is_true(m: Vector) -> Bool { [m.x, m.y, m.z - 10_000].all(gap => gap.abs() <= 1) }
-
-pub fn has_true_motion(report: Report) -> Bool { report.motion is :checked(m) and is_true(m) }
-
-pub fn is_all_clear(report: Report, count: Size) -> Bool {
-  all = SensorSet.first(count)
-  report.healthy == all and report.identifiable == all and has_true_motion(report)
-}
-
-fn suspects_all_five(report: Report) -> Bool {
-  report.suspects == SensorSet.first(5) and report.motion == :unavailable
-}
+fn suspects_all_five(report: Report) -> Bool { has_no_motion(report, [0, 1, 2, 3, 4]) }
 
 test "a passing glitch in two of five sensors removes nobody, and the suspects clear" {
   var monitor = monitor_of(5)
   first = each(glitch, [108_507, 8507, 0, 99_000, 5257])
-  reports = [monitor.check(first)] + repeat(edit monitor, correct, 10_000)
+  reports = [monitor.check(first)] + repeat(edit monitor, correct[..5], 10_000)
   expect suspects_all_five(reports[0])
   expect ever_removed(reports) == []
   expect reports[3499..].all(report => is_all_clear(report, 5))
@@ -55,27 +23,27 @@ test "a passing glitch in two of five sensors removes nobody, and the suspects c
 
 test "a passing glitch after a removal removes nobody else" {
   var monitor = monitor_of(6)
-  expect monitor.check(correct + [30_000]).removed.list() == [5]
+  expect monitor.check(correct[..5] + [30_000]).removed.list() == [5]
   _ = monitor.check(glitch + [30_000])
-  expect ever_removed(repeat(edit monitor, correct + [30_000], 10_000)) == [5]
+  expect ever_removed(repeat(edit monitor, correct[..5] + [30_000], 10_000)) == [5]
 }
 
 test "a passing glitch in three of six sensors removes nobody, and the suspects clear" {
   var monitor = monitor_of(6)
   first = monitor.check([100_000, 8507, 1_000_000, 1_000_000, 5257, -5257])
-  reports = [first] + repeat(edit monitor, correct + [-5257], 10_000)
+  reports = [first] + repeat(edit monitor, correct, 10_000)
   expect ever_removed(reports) == []
   expect reports[3499..].all(report => is_all_clear(report, 6))
 }
 
 test "a sensor that drifts or sticks after a glitch is the only one removed" {
   (bad, reading) = each((3, i32(25)), (2, i32(1_000_000)))
-  var monitor = monitor_of(5), batch = copy correct
+  var monitor = monitor_of(5), batch = copy correct[..5]
   batch[bad] = reading
   reports = [monitor.check(glitch)] + repeat(edit monitor, batch, 10_000)
   expect ever_removed(reports) == [bad]
   last = reports[10_000]
-  expect last.status(bad) == :removed and last.healthy.count() == 4 and has_true_motion(last)
+  expect last.status(bad) == :removed and last.healthy.count() == 4 and is_true_checked(last)
 }
 
 test "a glitch that lasts is reported for as long as it lasts" {
@@ -85,15 +53,15 @@ test "a glitch that lasts is reported for as long as it lasts" {
 
 test "once a glitch has faded, one large error removes a sensor at once" {
   var monitor = monitor_of(5)
-  expect ever_removed([monitor.check(glitch)] + repeat(edit monitor, correct, 4999)) == []
+  expect ever_removed([monitor.check(glitch)] + repeat(edit monitor, correct[..5], 4999)) == []
   report = monitor.check([8507, 9507, 0, 0, 5257])
-  expect report.removed.list() == [1] and has_true_motion(report)
+  expect report.removed.list() == [1] and is_true_checked(report)
 }
 
 test "as a glitch fades, no failure is called identifiable until it would be identified" {
   var monitor = monitor_of(5)
   var report = monitor.check(glitch)
-  while report.identifiable.is_empty() { report = monitor.check(correct) }
+  while report.identifiable.is_empty() { report = monitor.check(correct[..5]) }
   expect report.identifiable == SensorSet.first(5)
 
   // The other sensors' noise adds to what's left of the glitch's evidence.
@@ -156,7 +124,7 @@ test "a glitch can leave a good sensor as the only suspect, which costs neither 
       monitor.exclude(6)
     }
 
-    report = monitor.check(correct + [-5257, 0])
+    report = monitor.check(correct + [0])
     expect (report.suspects.list() == [1]) == (is_forgotten and 2164 <= batch <= 2280)
     expect (report.suspects.list() == [0, 1]) == (batch < if is_forgotten { 2164 } else { 2281 })
     expect report.removed.is_empty()
@@ -171,7 +139,7 @@ test "two drifts below the noise are reported while they last, and remove nobody
   first = reports.find_where(report => not report.suspects.is_empty()) else panic("it's missed")
   expect reports[first..].all(report => not report.suspects.is_empty())
 
-  later = repeat(edit monitor, correct + [-5257], 3500)
+  later = repeat(edit monitor, correct, 3500)
   expect ever_removed(later) == [] and is_all_clear(later[3499], 6)
 }
 
@@ -181,7 +149,7 @@ test "noisy runs lose no sensor to a glitch, and get their motion back" {
 
   // The noise adds up in the evidence too, so it can take longer than `wander / bias` to fade.
   for _ in 0..5000 {
-    last = monitor.check(correct.map(reading => reading + i32(rng.below(50) - rng.below(50))))
+    last = monitor.check(correct[..5].map(reading => reading + i32(rng.below(50) - rng.below(50))))
   }
 
   expect last.healthy == SensorSet.first(5) and last.motion is :checked(_)
@@ -191,7 +159,7 @@ test "excluding one of two suspects gets the other removed only if its fault goe
   var monitor = monitor_of(6)
   expect monitor.check(glitch + [-5257]).suspects.list() == [0, 2]
   monitor.exclude(0)
-  expect ever_removed(repeat(edit monitor, correct + [-5257], 100)) == []
+  expect ever_removed(repeat(edit monitor, correct, 100)) == []
   expect monitor.check(glitch + [-5257]).removed.list() == [2]
 }
 

@@ -1,14 +1,8 @@
 // Limits that change in flight, with the sensors of README.md's example.
-import parity { DriftLimit, FaultSize, Monitor, Report, Tolerance, Wander }
-import ./gaps { correct, with_errors }
-import ./glitch { ever_removed, is_all_clear, monitor_of, repeat, sensors_of }
-
-fn give(edit monitor: Monitor, id: Int, noise: u32, bias: u32, wander: Wander) {
-  monitor.set_limits(id, noise, DriftLimit { bias, wander })
-}
-
-fn give_all(edit monitor: Monitor, noise: u32, bias: u32, wander: Wander) {
-  for id in 0..6 { give(edit monitor, id, noise, bias, wander) }
+import parity { DriftLimit, FaultSize, Report, Wander }
+import ./helpers/example {
+  correct, ever_removed, first_removal, give, give_all, is_all_clear, monitor_of, repeat, tolerant,
+  with_errors,
 }
 
 fn are_all_clear(reports: [Report]) -> Bool { reports.all(report => is_all_clear(report, 6)) }
@@ -20,11 +14,6 @@ fn are_all_healthy(reports: [Report]) -> Bool {
       and report.identifiable.count() == 6
       and report.motion is :checked(_)
   })
-}
-
-// The number of the first report, counting from 1, that has a removed sensor.
-fn first_removal(reports: [Report]) -> Int? {
-  1 + try reports.find_where(report => not report.removed.is_empty())
 }
 
 test "a slew under wide limits costs no sensor, and the narrow ones are as sharp afterward" {
@@ -96,7 +85,7 @@ test "a removed sensor takes new limits, and stays out" {
 }
 
 test "a strike is forgiven just when it would have been" {
-  var monitor = Monitor.new(sensors_of(6), tolerance: Tolerance { strikes: 3, calm: 100 })
+  var monitor = tolerant()
   expect monitor.check(with_errors([(2, 3000)])).rode_out
   _ = repeat(edit monitor, correct, 50)
   give(edit monitor, 2, 60, 2, 5000)

@@ -1,24 +1,8 @@
 // What becomes of a sensor under suspicion, with the sensors of README.md's example.
-import parity { Monitor, Report, Sensor, Tolerance, Vector }
-import ./gaps { check_without, correct, with_errors }
-import ./glitch { ever_removed, is_true, monitor_of, repeat, sensors_of }
-
-fn with_four_in_use(take monitor: Monitor) -> Monitor {
-  monitor.exclude(4)
-  monitor.exclude(5)
-  monitor
-}
-
-fn has_no_motion(report: Report, suspects: [Int]) -> Bool {
-  report.suspects.list() == suspects and report.motion == :unavailable
-}
-
-fn is_true_unchecked(report: Report) -> Bool {
-  report.suspects.is_empty() and report.motion is :unchecked(m) and is_true(m)
-}
-
-fn is_true_degraded(report: Report, suspects: [Int]) -> Bool {
-  report.suspects.list() == suspects and report.motion is :degraded(m) and is_true(m)
+import parity { Monitor, Report, Sensor, Vector }
+import ./helpers/example {
+  check_without, correct, ever_removed, has_no_motion, is_true_degraded, is_true_unchecked,
+  monitor_of, repeat, sensors_of, tolerant, with_errors, with_four_in_use,
 }
 
 test "lost readings don't clear four suspects, however long they last, and excluding one does" {
@@ -55,16 +39,14 @@ test "a report that calls a sensor healthy ends its suspicion" {
   expect is_true_unchecked(check_without(edit monitor, correct, [0]))
 }
 
-const tolerance = Tolerance { strikes: 3, calm: 100 }
-
 test "a glitch that's ridden out starts no suspicion" {
-  var monitor = with_four_in_use(Monitor.new(sensors_of(6), tolerance: tolerance))
+  var monitor = with_four_in_use(tolerant())
   expect monitor.check(with_errors([(2, 1_000_000)])).rode_out
   expect is_true_unchecked(check_without(edit monitor, correct, [0]))
 }
 
 test "a glitch that's ridden out ends no suspicion, though it calls the sensor healthy" {
-  var monitor = Monitor.new(sensors_of(6), tolerance: tolerance)
+  var monitor = tolerant()
   drifting = with_errors([(2, 25)])
   expect repeat(edit monitor, drifting, 1000)[999].suspects.list() == [2]
   glitch = monitor.check(with_errors([(2, 25), (0, 1_000_000)]))

@@ -1,26 +1,17 @@
 // Glitches that are ridden out, with the sensors of README.md's example.
-import parity { Monitor, Report, SensorSet, Tolerance }
+import parity { Report, SensorSet }
 import random
-import ./gaps { check_without, correct, with_errors }
-import ./glitch { ever_removed, has_true_motion, is_all_clear, is_true, repeat, sensors_of }
-
-fn tolerant(strikes: u32 = 3) -> Monitor {
-  Monitor.new(sensors_of(6), tolerance: Tolerance { strikes, calm: 100 })
-}
-
-fn all_strikes(monitor: Monitor) -> List<u32> { List.filled_by(6, id => monitor.strikes(id)) }
-
-fn has_degraded_true_motion(report: Report) -> Bool {
-  report.motion is :degraded(motion) and is_true(motion)
+import ./helpers/example {
+  all_strikes, check_without, correct, ever_removed, is_all_clear, is_true_checked,
+  is_true_degraded, repeat, tolerant, with_errors,
 }
 
 // Whether the report rode out a glitch with just these suspects, and has the true motion.
 fn rides_out(report: Report, suspects: [Int]) -> Bool {
   report.rode_out
-    and report.suspects == SensorSet.of(suspects)
     and report.removed.is_empty()
     and report.identifiable.is_empty()
-    and has_degraded_true_motion(report)
+    and is_true_degraded(report, suspects)
 }
 
 const spike: List<i32> = [8507, 8507, 3000, 0, 5257, -5257]
@@ -38,7 +29,7 @@ test "one spike is ridden out, and is forgiven after a calm" {
 test "with 0 strikes, one spike removes its sensor" {
   var monitor = tolerant(strikes: 0)
   report = monitor.check(spike)
-  expect report.removed.list() == [2] and not report.rode_out and has_true_motion(report)
+  expect report.removed.list() == [2] and not report.rode_out and is_true_checked(report)
   expect all_strikes(monitor) == [0; 6]
 }
 
@@ -46,7 +37,7 @@ test "a jump that lasts is removed once its sensor holds all its strikes" {
   var monitor = tolerant()
   expect repeat(edit monitor, spike, 3).all(report => rides_out(report, [2]))
   fourth = monitor.check(spike)
-  expect not fourth.rode_out and fourth.removed.list() == [2] and has_true_motion(fourth)
+  expect not fourth.rode_out and fourth.removed.list() == [2] and is_true_checked(fourth)
   expect all_strikes(monitor) == [0, 0, 3, 0, 0, 0]
 
   monitor.restore(2)
@@ -70,7 +61,7 @@ test "among four sensors, a glitch gives each a strike and costs one motion" {
   expect all_strikes(monitor) == [0, 0, 1, 1, 1, 1]
 
   second = monitor.check(correct)
-  expect second.healthy.list() == [2, 3, 4, 5] and has_true_motion(second)
+  expect second.healthy.list() == [2, 3, 4, 5] and is_true_checked(second)
 }
 
 test "spikes with a whole calm between them never add up" {
@@ -128,8 +119,8 @@ test "a glitch is judged with all of the evidence if any of its suspects has no 
   expect rides_out(monitor.check(with_errors([(4, 4000)])), [4])
 
   fifth = monitor.check(with_errors([(2, 3000), (4, 40_000)]))
-  expect not fifth.rode_out and fifth.suspects.list() == [2, 4] and fifth.removed.is_empty()
-  expect has_degraded_true_motion(fifth) and all_strikes(monitor) == [0, 0, 3, 0, 1, 0]
+  expect not fifth.rode_out and fifth.removed.is_empty()
+  expect is_true_degraded(fifth, [2, 4]) and all_strikes(monitor) == [0, 0, 3, 0, 1, 0]
   expect monitor.check(correct).suspects == SensorSet.first(6)
 }
 
@@ -149,7 +140,7 @@ test "a sensor keeps its strikes while it's in use or excluded, until it's put b
 
 // Sensor 2 drifts by 25, and the other five take turns to glitch, one in every `period` batches.
 fn drift_among_glitches(period: Int, calm: u32) -> List<Report> {
-  var monitor = Monitor.new(sensors_of(6), tolerance: Tolerance { strikes: 3, calm })
+  var monitor = tolerant(calm: calm)
   List.filled_by(20_000, at => {
     glitch = if (at + 1) % period == 0 { 4000 } else { 0 }
     monitor.check(with_errors([(2, 25), ([0, 1, 3, 4, 5][at / period % 5], glitch)]))
@@ -168,7 +159,7 @@ test "each glitch that's ridden out costs a drift what a gap does, so frequent o
 }
 
 test "with a calm of 1, a sensor that's wrong in every other batch is never removed" {
-  var monitor = Monitor.new(sensors_of(6), tolerance: Tolerance { strikes: 1, calm: 1 })
+  var monitor = tolerant(strikes: 1, calm: 1)
   for _ in 0..5000 {
     expect rides_out(monitor.check(spike), [2]) and is_all_clear(monitor.check(correct), 6)
   }

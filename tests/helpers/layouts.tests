@@ -1,6 +1,5 @@
-// Arrangements of sensors that the tests share.
-import ../../estimator { Vector }
-import ../../sensor { Direction, DriftLimit, Sensor, one }
+// Arrangements of sensors, and what they read.
+import parity { Direction, DriftLimit, Sensor, Vector, one }
 
 pub const x_axis = Direction { x: one, y: 0, z: 0 }
 pub const y_axis = Direction { x: 0, y: one, z: 0 }
@@ -50,4 +49,8 @@ pub fn readings(directions: [Direction], motion: Vector, errors: [Int]) -> List<
     ideal = (d.x * motion.x + d.y * motion.y + d.z * motion.z + one / 2).floor_div(one)
     i32(ideal + errors[id])
   })
+}
+
+pub fn is_near(a: Vector, b: Vector, distance: Int) -> Bool {
+  [a.x - b.x, a.y - b.y, a.z - b.z].all(gap => gap.abs() <= distance)
 }
