@@ -3,7 +3,7 @@ import ./tests/helpers/layouts {
   cone, is_near, pairs, readings, six, with_drift, with_noise, with_noises, x_axis, y_axis, z_axis,
 }
 import ./tests/model { spans, without }
-import ./tests/suspicion_rules { suspicion_after }
+import ./tests/helpers/rules { suspicion_after }
 import ./tests/helpers/world { World }
 
 const turn = Vector { x: 2_000_000, y: -350_000, z: 41 }

@@ -2,8 +2,8 @@
 // keeps every reading, and looks back through them for a run that good sensors couldn't give.
 import parity { DriftLimit, Sensor, SensorSet, Tolerance, one }
 import ./model {
-  Verdict, after_gap, expect_report, min_volume, slow_batch, suspects_of_several,
-  with_earlier_suspects, without,
+  Verdict, after_gap, expect_report, min_volume, suspects_of_several, with_earlier_suspects,
+  without,
 }
 import ./helpers/world { World, between, drift_of, volume }
 
@@ -317,7 +317,7 @@ fn run_against_model(
   tolerance = if is_tolerant { world.tolerate() } else { Tolerance { strikes: 0, calm: 1 } }
   var model = Model.new(world.sensors, tolerance), offsets = List.filled(world.sensors.size, i32(0))
   for _ in 0..120 {
-    var batch = slow_batch(edit world)
+    var batch = world.slow_batch()
     id = world.pick_sensor()
     match world.rng.below(100) {
       0..=3 => offsets[id] = world.fault(5)

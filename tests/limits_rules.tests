@@ -1,6 +1,6 @@
 // The rules in NOTES.md for a monitor whose limits change, on random assemblies.
 import parity { DriftLimit, Monitor, Sensor, SensorSet }
-import ./tolerance_rules { expect_jump_caught, rough_batch }
+import ./helpers/rules { expect_jump_caught }
 import ./helpers/world { World, between, drift_of }
 
 // One reading's error, and the drift limit that was in force for it.
@@ -89,7 +89,7 @@ test "a refused change, or one to the same limits, changes no later answer" (see
       else => expect twin.set_limits(id, 9, DriftLimit { bias: 3, wander: 5 }) fails _
     }
 
-    batch = rough_batch(edit world, edit offsets)
+    batch = world.rough_batch(edit offsets)
     expect twin.check(batch) == world.monitor.check(batch)
     expect twin.outlook(id) == world.monitor.outlook(id)
     expect twin.strikes(id) == world.monitor.strikes(id)
@@ -106,7 +106,7 @@ test "a monitor that's changed before its first batch answers as one set up that
   for _ in 0..60 {
     id = world.pick_sensor()
     expect twin.outlook(id) == world.monitor.outlook(id)
-    batch = rough_batch(edit world, edit offsets)
+    batch = world.rough_batch(edit offsets)
     expect twin.check(batch) == world.monitor.check(batch)
   }
 }
@@ -136,7 +136,7 @@ test "limits that are replaced before any batch change no later answer" (seed: u
 
     offsets[world.pick_sensor()] = world.fault(4)
     for _ in 0..between(edit world.rng, 1, 20) {
-      (batch, missing) = (rough_batch(edit world, edit offsets), world.lose_some())
+      (batch, missing) = (world.rough_batch(edit offsets), world.lose_some())
       expect twin.check(batch, missing) == world.monitor.check(batch, missing)
     }
   }

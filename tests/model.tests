@@ -214,13 +214,6 @@ pub fn expect_report(report: Report, world: World, batch: [i32], verdict: Verdic
   }
 }
 
-// The motion is small, so that floats are precise enough to check it.
-pub fn slow_batch(edit world: World) -> List<i32> {
-  var batch = world.good_batch()
-  for id in 0..batch.size { batch[id] -= i32(world.ideal(id) - world.ideal(id) / 4096) }
-  batch
-}
-
 fn run_against_model(seed: u64, has_gaps: Bool, rides_out_all: Bool = false) {
   var world = World.new(seed, may_limit_drift: false)
   sensors = copy world.sensors
@@ -230,7 +223,7 @@ fn run_against_model(seed: u64, has_gaps: Bool, rides_out_all: Bool = false) {
 
   var in_use = List.filled_by(sensors.size, id => id), suspected = List<Int>()
   for _ in 0..6 {
-    var batch = slow_batch(edit world)
+    var batch = world.slow_batch()
     for _ in 0..between(edit world.rng, 0, 2) {
       bad = world.pick_sensor()
       batch[bad] += world.fault(11)

@@ -62,8 +62,7 @@ fn try_outlook(edit world: World, is_negative: Bool) -> (Outlook, Status?) {
 // The outlook doesn't count on an equation from three sensors that are nearly in a plane, so with
 // those the monitor can do better than it promised.
 fn has_thin_triple(world: World) -> Bool {
-  d = world.sensors.map(sensor => sensor.direction)
-  d.any(a => d.any(b => d.any(c => 1e-12 < volume(a, b, c) < solid)))
+  world.volumes().any(enclosed => 1e-12 < enclosed < solid)
 }
 
 test "an error of the size in the outlook is caught at once" (seed: u64, is_negative: Bool) {

@@ -1,14 +1,8 @@
 // The harm that forgetting a suspect does, on random assemblies. These go by the reports alone.
-import parity { Report, SensorSet, Vector }
+import parity { SensorSet, Vector }
+import ./helpers/rules { suspicion_after }
+import ./helpers/world { World, between }
 import ./model { spans, without }
-import ./tolerance_rules { rough_batch }
-import ./helpers/world { World, between, volume }
-
-// The sensors that are under suspicion after one more report.
-pub fn suspicion_after(report: Report, earlier: SensorSet) -> SensorSet {
-  if report.rode_out { return earlier }
-  earlier.difference(report.healthy).difference(report.removed).union(report.suspects)
-}
 
 test "a gap never lets a sensor under suspicion steer unchecked, or be far off unnoticed" (
   seed: u64,
@@ -18,7 +12,7 @@ test "a gap never lets a sensor under suspicion steer unchecked, or be far off u
   if is_tolerant { _ = world.tolerate() }
   var offsets = List.filled(world.sensors.size, i32(0)), suspected = SensorSet {}
   for _ in 0..150 {
-    var batch = rough_batch(edit world, edit offsets)
+    var batch = world.rough_batch(edit offsets)
     missing = world.lose_some()
     wild = world.pick_sensor()
     is_wild = suspected.has(wild) and not missing.has(wild) and world.rng.below(4) == 0
@@ -57,7 +51,7 @@ test "a suspect that's excluded leaves nobody suspected, whichever readings are 
 // Six or more sensors, of which any three span all three axes, and up to two are coarse.
 fn skewed_world(seed: u64) -> World {
   var world = World.new(seed)
-  while world.sensors.size < 6 or has_flat_triple(world) {
+  while world.sensors.size < 6 or world.volumes().any(enclosed => enclosed < 0.02) {
     world = World.new(u64(world.rng.below(1 << 40)))
   }
 
@@ -66,17 +60,6 @@ fn skewed_world(seed: u64) -> World {
   }
 
   world
-}
-
-fn has_flat_triple(world: World) -> Bool {
-  d = world.sensors.map(sensor => sensor.direction)
-  for c in 0..d.size {
-    for b in 0..c {
-      if d[..b].any(a => volume(a, d[b], d[c]) < 0.02) { return true }
-    }
-  }
-
-  false
 }
 
 test "a lone suspect that's still wrong stays out of the motion when another sensor fails" (

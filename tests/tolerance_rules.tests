@@ -1,22 +1,7 @@
 // The rules in NOTES.md for a monitor with a tolerance, on random assemblies.
 import parity { Monitor, Report, SensorSet, Tolerance }
+import ./helpers/rules { expect_jump_caught }
 import ./helpers/world { World, between }
-
-// Readings with these drifts in them, and now and then a glitch in a few sensors.
-pub fn rough_batch(edit world: World, edit offsets: [i32]) -> List<i32> {
-  var batch = world.good_batch()
-  match world.rng.below(30) {
-    0 => offsets[world.pick_sensor()] = world.fault(5)
-    1 => offsets.fill(0)
-    2..=6 => for _ in 0..between(edit world.rng, 1, 3) {
-      batch[world.pick_sensor()] += world.fault(20)
-    }
-    else => {}
-  }
-
-  for id, offset in offsets { batch[id] += offset }
-  batch
-}
 
 test "a monitor goes on as one with no tolerance would, if it lost each glitch that's ridden out" (
   seed: u64,
@@ -38,7 +23,7 @@ test "a monitor goes on as one with no tolerance would, if it lost each glitch t
       else => {}
     }
 
-    batch = rough_batch(edit world, edit offsets)
+    batch = world.rough_batch(edit offsets)
     missing = if world.rng.below(4) == 0 { world.lose_some() } else { SensorSet {} }
     report = world.check_without(batch, missing)
     if report.rode_out {
@@ -54,29 +39,9 @@ test "with 0 strikes, the calm makes no difference" (seed: u64, calm: parity.Cal
   var offsets = List.filled(world.sensors.size, i32(0))
   var twin = Monitor.new(world.sensors, tolerance: Tolerance { strikes: 0, calm })
   for _ in 0..100 {
-    batch = rough_batch(edit world, edit offsets)
+    batch = world.rough_batch(edit offsets)
     expect twin.check(batch) == world.monitor.check(batch)
   }
-}
-
-// Makes a sensor jump by its outlook's error, to either side, for as long as the monitor lets it.
-pub fn expect_jump_caught(take world: World, bad: Int, tolerance: Tolerance) {
-  :identifiable(size) = world.monitor.outlook(bad) else panic("the report and the outlook differ")
-  room = tolerance.strikes - world.monitor.strikes(bad)
-  for at in 0..=room {
-    var batch = world.good_batch()
-    batch[bad] =
-      i32(world.ideal(bad) + if world.rng.below(2) == 0 { -size.error } else { size.error })
-    var without_bad = copy world.monitor
-    without_bad.exclude(bad)
-    report = world.monitor.check(batch)
-    expect report.status(bad) == if at < room { :suspect } else { :removed }
-    expect vector_of(report) == vector_of(without_bad.check(batch))
-  }
-}
-
-fn vector_of(report: Report) -> parity.Vector? {
-  if report.motion is :checked(m) | :unchecked(m) | :degraded(m) { m } else { none }
 }
 
 test "a lasting jump is left out at once and removed in time, whatever came before" (seed: u64) {
@@ -86,7 +51,7 @@ test "a lasting jump is left out at once and removed in time, whatever came befo
 
   var is_reported = false
   for _ in 0..200 {
-    report = world.monitor.check(rough_batch(edit world, edit offsets))
+    report = world.monitor.check(world.rough_batch(edit offsets))
     is_reported = not report.suspects.is_empty() and not report.rode_out and world.rng.below(3) == 0
     if is_reported { break }
     world.monitor.restore(world.pick_sensor())

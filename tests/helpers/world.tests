@@ -117,10 +117,44 @@ fn World.next_error(edit self, id: Int) -> Int {
   sign * (bias + step)
 }
 
+// Readings with these drifts in them, and now and then a glitch in a few sensors.
+pub fn World.rough_batch(edit self, edit offsets: [i32]) -> List<i32> {
+  var batch = @good_batch()
+  match @rng.below(30) {
+    0 => offsets[@pick_sensor()] = @fault(5)
+    1 => offsets.fill(0)
+    2..=6 => for _ in 0..between(edit @rng, 1, 3) { batch[@pick_sensor()] += @fault(20) }
+    else => {}
+  }
+
+  for id, offset in offsets { batch[id] += offset }
+  batch
+}
+
+// Good readings of a motion that's small, so that floats are precise enough to check it.
+pub fn World.slow_batch(edit self) -> List<i32> {
+  var batch = @good_batch()
+  for id in 0..batch.size { batch[id] -= i32(@ideal(id) - @ideal(id) / 4096) }
+  batch
+}
+
 // A fault of any order of size up to the given number of bits.
 pub fn World.fault(edit self, bits: Int) -> i32 {
   size = 1 << between(edit @rng, 2, bits)
   i32(between(edit @rng, -size, size))
+}
+
+// The volume that each three of the sensors enclose.
+pub fn World.volumes(self) -> List<F64> {
+  d = @sensors.map(sensor => sensor.direction)
+  var volumes = List<F64>()
+  for c in 0..d.size {
+    for b in 0..c {
+      for a in 0..b { volumes.push(volume(d[a], d[b], d[c])) }
+    }
+  }
+
+  volumes
 }
 
 pub fn floats(d: Direction) -> [F64; 3] {
