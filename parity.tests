@@ -1,8 +1,8 @@
 import random
+import ./tests/helpers/agreement { spans, without }
 import ./tests/helpers/layouts {
   cone, is_near, pairs, readings, six, with_drift, with_noise, with_noises, x_axis, y_axis, z_axis,
 }
-import ./tests/model { spans, without }
 import ./tests/helpers/rules { suspicion_after }
 import ./tests/helpers/world { World }
 

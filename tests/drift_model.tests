@@ -1,9 +1,9 @@
 // Compares the monitor with a slow model that has drift limits. The model keeps no evidence. It
 // keeps every reading, and looks back through them for a run that good sensors couldn't give.
 import parity { DriftLimit, Sensor, SensorSet, Tolerance, one }
-import ./model {
-  Verdict, after_gap, expect_report, min_volume, suspects_of_several, with_earlier_suspects,
-  without,
+import ./helpers/agreement { min_volume, without }
+import ./helpers/verdict {
+  Verdict, after_gap, expect_report, suspects_of_several, with_earlier_suspects,
 }
 import ./helpers/world { World, between, drift_of, volume }
 

@@ -1,8 +1,8 @@
 // The harm that forgetting a suspect does, on random assemblies. These go by the reports alone.
 import parity { SensorSet, Vector }
+import ./helpers/agreement { spans, without }
 import ./helpers/rules { suspicion_after }
 import ./helpers/world { World, between }
-import ./model { spans, without }
 
 test "a gap never lets a sensor under suspicion steer unchecked, or be far off unnoticed" (
   seed: u64,

@@ -1,5 +1,5 @@
 // What follows a passing fault, mostly one that no one sensor explains, with the sensors of
-// README.md's example.
+// README.md's example. These monitors have no tolerance: tolerance.tests rides glitches out.
 import parity { Monitor, Report, SensorSet }
 import random
 import ./helpers/example {
