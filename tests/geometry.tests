@@ -1,5 +1,5 @@
-// The figures in README.md's warnings about what readings can't settle, and about flat directions.
-import parity { Direction, Monitor, Report, Sensor, Vector, one }
+// What the sensors' directions decide. README.md's warnings give most of these figures.
+import parity { Direction, FaultSize, Monitor, Report, Sensor, Vector, one }
 import ./helpers/example {
   check_without, correct, monitor_of, sensors_of, true_motion, with_errors,
 }
@@ -68,4 +68,15 @@ test "any three of the example's sensors enclose at least 47% of a unit" {
 
     expect is_any_flat == (percent == 48)
   }
+}
+
+test "a sensor with a shorter direction gives fewer counts, and is judged in its own" {
+  var monitor = Monitor.new(sensors_of(5) + [pointing(Direction { x: 0, y: 445_986, z: -275_635 })])
+  expect monitor.outlook(5) == :identifiable(FaultSize { error: 262, drift: 11 })
+  expect monitor.outlook(2) == :identifiable(FaultSize { error: 636, drift: 26 })
+
+  halved = monitor.check(correct[..5] + [-2629])
+  expect halved.healthy.count() == 6 and halved.motion == :checked(true_motion)
+  whole = monitor.check(correct)
+  expect whole.removed.list() == [5] and whole.motion == :checked(true_motion)
 }

@@ -1,8 +1,8 @@
 // Limits that change in flight, with the sensors of README.md's example.
-import parity { DriftLimit, FaultSize, Report, Wander }
+import parity { DriftLimit, FaultSize, Monitor, Report, SensorSet, Wander }
 import ./helpers/example {
-  correct, ever_removed, first_removal, give, give_all, is_all_clear, monitor_of, repeat, tolerant,
-  with_errors,
+  check_without, correct, ever_removed, first_removal, give, give_all, is_all_clear, monitor_of,
+  repeat, tolerant, with_errors,
 }
 
 fn are_all_clear(reports: [Report]) -> Bool { reports.all(report => is_all_clear(report, 6)) }
@@ -177,4 +177,77 @@ test "narrowing a wander often hides a drift, which the wider one throughout wou
 
   give_all(edit steady, 50, 2, 6000)
   expect first_removal(repeat(edit steady, drifting, 2500)) == 2437
+}
+
+// When a drift of 25 is removed, if batch 1,001 is this one and has this wander.
+fn removal_with_odd_batch(
+  take monitor: Monitor,
+  batch: [i32],
+  missing: [Int],
+  wander: Wander,
+) -> Int? {
+  drifting = with_errors([(2, 25)])
+  var reports = repeat(edit monitor, drifting, 1000)
+  give_all(edit monitor, 50, 2, wander)
+  reports.push(check_without(edit monitor, batch, missing))
+  expect reports[1000].rode_out == missing.is_empty()
+
+  give_all(edit monitor, 50, 2, 5000)
+  reports += repeat(edit monitor, drifting, 1500)
+  expect ever_removed(reports) == [2]
+  first_removal(reports)
+}
+
+test "a batch that's lost or ridden out still counts as one under a wider wander" {
+  all = SensorSet.first(6).list()
+  expect removal_with_odd_batch(monitor_of(6), correct, all, 6000) == 2459
+  expect removal_with_odd_batch(monitor_of(6), correct, all, 5000) == 2053
+  expect removal_with_odd_batch(tolerant(), with_errors([(2, 25), (4, 4000)]), [], 6000) == 2459
+}
+
+test "narrowing the others' wander doesn't make up for widening a drifting sensor's" {
+  var monitor = monitor_of(6)
+  drifting = with_errors([(2, 25)])
+  before = repeat(edit monitor, drifting, 1000)
+  give_all(edit monitor, 50, 2, each(4000, 5000))
+  give(edit monitor, 2, 50, 2, 9000)
+  after = repeat(edit monitor, drifting, 1400)
+  expect after.find_where(report => not report.suspects.is_empty()) == 1054 - 1001
+  expect first_removal(before + after) == 2341 and ever_removed(after) == [2]
+}
+
+test "a change of limits doesn't bring back the evidence that restoring a sensor cleared" {
+  var monitor = monitor_of(6)
+  drifting = with_errors([(2, 25)])
+  before = repeat(edit monitor, drifting, 2000)
+  give(edit monitor, 0, 60, 2, 5000)
+  monitor.exclude(2)
+  monitor.restore(2)
+  give(edit monitor, 0, 50, 2, 5000)
+  after = repeat(edit monitor, drifting, 2100)
+  expect after.find_where(report => not report.suspects.is_empty()) == 2845 - 2001
+  expect first_removal(before + after) == 4031 and ever_removed(after) == [2]
+}
+
+test "a narrower wander doesn't hasten a removal that waits on large errors in gaps" {
+  var monitor = monitor_of(6)
+  faulty = with_errors([(2, 200)])
+  var reports = List.filled_by(300, _ => check_without(edit monitor, faulty, [0]))
+  reports += repeat(edit monitor, faulty, 100)
+  give_all(edit monitor, 50, 2, each(5000, 4000))
+  reports += repeat(edit monitor, faulty, 40)
+  expect reports[138..439].all(report => report.suspects.list() == [2])
+  expect first_removal(reports) == 440 and ever_removed(reports) == [2]
+}
+
+test "a narrower wander shortens a removal's wait for an unexplained fault to fade" {
+  (wander, removed_at) = each((5000, 4596), (4000, 4209))
+  var monitor = monitor_of(6)
+  monitor.exclude(5)
+  drifting = with_errors([(3, 25)])
+  var reports = repeat(edit monitor, with_errors([(0, 1_000_000), (2, 1_000_000)]), 1)
+  reports += repeat(edit monitor, drifting, 1000)
+  give_all(edit monitor, 50, 2, wander)
+  reports += repeat(edit monitor, drifting, 4999)
+  expect first_removal(reports) == removed_at and ever_removed(reports) == [3]
 }

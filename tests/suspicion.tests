@@ -39,6 +39,21 @@ test "a report that calls a sensor healthy ends its suspicion" {
   expect is_true_unchecked(check_without(edit monitor, correct, [0]))
 }
 
+test "wider limits end a suspicion only once a full batch can check the suspects" {
+  var monitor = with_four_in_use(monitor_of(6))
+  faulty = with_errors([(2, 1000)])
+  expect monitor.check(faulty).suspects.list() == [0, 1, 2, 3]
+  for id in 0..6 { monitor.set_limits(id, 2000, none) }
+
+  expect has_no_motion(check_without(edit monitor, faulty, [0]), [1, 2, 3])
+  full = monitor.check(faulty)
+  expect full.healthy.list() == [0, 1, 2, 3]
+  expect full.motion == :checked(Vector { x: 425, y: 951, z: 10_001 })
+  last = check_without(edit monitor, faulty, [0])
+  expect last.suspects.is_empty()
+    and last.motion == :unchecked(Vector { x: 588, y: 951, z: 10_364 })
+}
+
 test "a glitch that's ridden out starts no suspicion" {
   var monitor = with_four_in_use(tolerant())
   expect monitor.check(with_errors([(2, 1_000_000)])).rode_out

@@ -2,8 +2,8 @@
 import parity { Report, SensorSet }
 import random
 import ./helpers/example {
-  all_strikes, check_without, correct, ever_removed, is_all_clear, is_true_checked,
-  is_true_degraded, repeat, tolerant, with_errors,
+  all_strikes, check_without, correct, ever_removed, has_no_motion, is_all_clear, is_true_checked,
+  is_true_degraded, repeat, tolerant, with_errors, with_four_in_use,
 }
 
 // Whether the report rode out a glitch with just these suspects, and has the true motion.
@@ -111,6 +111,20 @@ test "a glitch with a gap is ridden out, and a missing sensor's count pauses" {
 
   _ = monitor.check(correct)
   expect monitor.strikes(2) == 0
+}
+
+test "suspects that a gap leaves unchecked earn no calm until a full batch clears them" {
+  var monitor = with_four_in_use(tolerant())
+  glitches = repeat(edit monitor, with_errors([(2, 1000)]), 4)
+  expect glitches.map(report => report.rode_out) == [true, true, true, false]
+  for _ in 5..=204 {
+    expect has_no_motion(check_without(edit monitor, correct, [0]), [1, 2, 3])
+  }
+
+  for batch in 205..=304 {
+    expect monitor.check(correct).healthy.list() == [0, 1, 2, 3]
+    expect all_strikes(monitor)[..4].all(held => held == if batch < 304 { 3 } else { 2 })
+  }
 }
 
 test "a glitch is judged with all of the evidence if any of its suspects has no room" {
