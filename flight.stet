@@ -477,7 +477,7 @@ spec fn Flight.are_good_lately(self, good: SensorSet, end: Int) -> Bool {
 spec fn Flight.are_others_lastingly_good(self, id: SensorId, end: Int) -> Bool {
   others = @monitor.in_use.difference(SensorSet.only(id))
   @are_good_throughout(others, end)
-    or (@are_good_lately(others, end) and not @monitor.has_older_evidence)
+    or (@are_good_lately(others, end) and not @monitor.dossier.since_unexplained.is_apart)
 }
 
 // For the next batch, it's also forgiven if the last report promised to identify this one's fault.

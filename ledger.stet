@@ -1,24 +1,59 @@
 // The claims in parity.stet are written in terms of these definitions, which are never compiled.
 part of parity
 
-// The equations and the sensors in use, with all of the evidence or its recent, firm or fresh part.
+// The equations and the sensors in use, with one kind of evidence.
 spec data Ledger { equations: [Equation], in_use: SensorSet, evidence: [Evidence] }
 
-spec fn Monitor.overall(self) -> Ledger {
-  Ledger { equations: @equations, in_use: @in_use, evidence: @evidence }
+// The kinds of evidence, by the names that a Dossier gives them.
+type Kind = whole | since_unexplained | firm | since_suspects
+
+spec fn Dossier.of(self, kind: Kind) -> [Evidence] {
+  match kind {
+    :firm if @firm.is_apart => @firm.evidence
+    :firm | :since_unexplained if @since_unexplained.is_apart => @since_unexplained.evidence
+    :since_suspects if @since_suspects.is_apart => @since_suspects.evidence
+    else => @whole
+  }
 }
 
-spec fn Monitor.lately(self) -> Ledger {
-  Ledger { ..@overall(), evidence: if @has_older_evidence { @recent } else { @evidence } }
+// Which excerpts are kept apart.
+spec fn Dossier.apart(self) -> (Bool, Bool, Bool) {
+  (@since_unexplained.is_apart, @firm.is_apart, @since_suspects.is_apart)
 }
 
-spec fn Monitor.firmly(self) -> Ledger {
-  Ledger { ..@overall(), evidence: if @has_doubtful_evidence { @firm } else { @lately().evidence } }
+// Whether the evidence since the last unexplained fault is no more than the whole.
+spec fn Dossier.is_nested(self) -> Bool {
+  if @since_unexplained.is_apart {
+    every at in 0..@whole.size { @since_unexplained.evidence[at].is_at_most(@whole[at]) }
+  } else {
+    true
+  }
 }
 
-spec fn Monitor.freshly(self) -> Ledger {
-  Ledger { ..@overall(), evidence: if @has_stale_evidence { @fresh } else { @evidence } }
+// Whether this is the earlier dossier, with no evidence in the equations that have this sensor.
+spec fn Dossier.is_cleared_from(
+  self,
+  earlier: Dossier,
+  equations: [Equation],
+  id: SensorId,
+) -> Bool {
+  @apart() == earlier.apart()
+    and @whole.size == earlier.whole.size == equations.size
+    and every kind: Kind {
+      every at, equation in equations {
+        @of(kind)[at] == if equation.involved.has(id) { Evidence {} } else { earlier.of(kind)[at] }
+      }
+    }
 }
+
+spec fn Monitor.ledger(self, kind: Kind) -> Ledger {
+  Ledger { equations: @equations, in_use: @in_use, evidence: @dossier.of(kind) }
+}
+
+spec fn Monitor.overall(self) -> Ledger { @ledger(:whole) }
+spec fn Monitor.lately(self) -> Ledger { @ledger(:since_unexplained) }
+spec fn Monitor.firmly(self) -> Ledger { @ledger(:firm) }
+spec fn Monitor.freshly(self) -> Ledger { @ledger(:since_suspects) }
 
 spec fn is_allowed(declared: Sensor) -> Bool {
   declared.drift_limit().bias + declared.drift_limit().wander >= declared.noise
@@ -38,25 +73,18 @@ spec fn Monitor.without(self, missing: SensorSet) -> Monitor {
 
 // The monitor as it would be with no earlier evidence.
 spec fn Monitor.without_evidence(self) -> Monitor {
+  whole = @dossier.whole.map(_ => Evidence {})
+  blank = Excerpt { evidence: whole }
   Monitor {
     ..self,
-    evidence: @evidence.map(_ => Evidence {}),
-    has_older_evidence: false,
-    has_doubtful_evidence: false,
-    has_stale_evidence: false,
+    dossier: Dossier { whole, since_unexplained: blank, firm: blank, since_suspects: blank },
+    has_new_limits: false,
   }
 }
 
 // The monitor with the evidence that the last batch left, before any change of limits.
 spec fn Monitor.rewound(self) -> Monitor {
-  if not @has_new_limits { return self }
-  Monitor {
-    ..self,
-    evidence: @checkpoint.evidence,
-    recent: @checkpoint.recent,
-    firm: @checkpoint.firm,
-    fresh: @checkpoint.fresh,
-  }
+  if @has_new_limits { Monitor { ..self, dossier: @checkpoint.dossier } } else { self }
 }
 
 // Whether the batch is a glitch, and each of its own suspects has room for a strike.

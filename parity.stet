@@ -6,6 +6,7 @@
 
 pub module
 
+part dossier
 part flight
 part ledger
 part proved
@@ -105,22 +106,16 @@ SetupError is Shown {
   }
 }
 
-// The limits and each kind of evidence as the last batch left them, but for what has since been
-// cleared by restoring a sensor.
-data Checkpoint {
-  sensors: List<Sensor>,
-  evidence: List<Evidence>,
-  recent: List<Evidence>,
-  firm: List<Evidence>,
-  fresh: List<Evidence>,
-}
+// The limits and the evidence as the last batch left them, but for what has since been cleared by
+// restoring a sensor.
+data Checkpoint { sensors: List<Sensor>, dossier: Dossier }
 
 pub type Monitor {
   sensors: List<Sensor>,
   min_volume: MinVolume,
   equations: List<Equation>,
-  evidence: List<Evidence>,  // One for each equation.
-  plans: List<Plan>,         // One for each subset of the sensors, at the index of its bits.
+  dossier: Dossier,
+  plans: List<Plan>,  // One for each subset of the sensors, at the index of its bits.
   in_use: SensorSet,
   removed: SensorSet = SensorSet {},
   tally: Tally,
@@ -129,39 +124,15 @@ pub type Monitor {
   // a glitch that's ridden out doesn't count.
   under_suspicion: SensorSet = SensorSet {},
 
-  // A fault that no one sensor explains leaves evidence that fades unevenly, and so can come to
-  // look like any one sensor's. So blame goes by the evidence since the last such fault. That's
-  // only kept apart while it differs from the whole.
-  recent: List<Evidence>,
-  has_older_evidence: Bool = false,
-
-  // A large error in a batch with a gap may be such a fault too, though the readings that would
-  // show it were lost. So a removal also has to follow from the firm evidence, which counts all of
-  // that batch's readings as lost. It's only kept apart while it differs from the recent evidence.
-  firm: List<Evidence>,
-  has_doubtful_evidence: Bool = false,
-
-  // What's left of any fault that had suspects can break an equation again, and get in the way of
-  // identifying the next one. The evidence since the last report with suspects shows where some is
-  // left. It too is only kept apart while it differs from the whole.
-  fresh: List<Evidence>,
-  has_stale_evidence: Bool = false,
-
   // Limits that no batch came under must cost no evidence, so each change of limits starts from
   // what the last batch left. That's only kept apart from the first change until the next batch.
   checkpoint: Checkpoint,
   has_new_limits: Bool = false,
 }
   where sensors.size <= max_sensors,
-    evidence.size == equations.size,
-    recent.size == equations.size,
-    firm.size == equations.size,
-    fresh.size == equations.size,
+    dossier.whole.size == equations.size,
     checkpoint.sensors.size == sensors.size,
-    checkpoint.evidence.size == equations.size,
-    checkpoint.recent.size == equations.size,
-    checkpoint.firm.size == equations.size,
-    checkpoint.fresh.size == equations.size
+    checkpoint.dossier.whole.size == equations.size
   claim @equations.size <= max_equations and has_every_group(@equations, @sensors, @min_volume)
   claim every equation in @equations {
     not equation.involved.is_empty() and equation.is_parity_of(@sensors)
@@ -173,12 +144,8 @@ pub type Monitor {
   claim every declared in @sensors { is_allowed(declared) }
   claim @plans.size == 1 << @sensors.size and @in_use.bits < @plans.size
   claim @in_use.intersection(@removed).is_empty()
-  claim if @has_older_evidence {
-    every at in 0..@equations.size { @recent[at].is_at_most(@evidence[at]) }
-  }
-  claim every at in 0..@equations.size {
-    @checkpoint.recent[at].is_at_most(@checkpoint.evidence[at])
-  }
+  claim @dossier.is_nested() and @checkpoint.dossier.is_nested()
+  claim if @has_new_limits { @checkpoint.dossier.apart() == @dossier.apart() }
   claim every chosen: SensorSet {
     if chosen.bits < @plans.size {
       (@plans[chosen.bits].estimator is not none) == has_solid_triple(@sensors, chosen, @min_volume)
@@ -222,9 +189,8 @@ pub fn Monitor.new(
     result.removed.is_empty() and result.min_volume == min_volume
   }
 
-  claim if succeeds { not result.has_older_evidence and result.lately().is_blank() }
   claim if succeeds {
-    not result.has_doubtful_evidence and not result.has_stale_evidence
+    result.dossier.apart() == (false, false, false) and result.overall().is_blank()
   }
 
   claim if succeeds { result.tally == Tally.new(tolerance) }
@@ -249,19 +215,16 @@ pub fn Monitor.new(
   }
 
   plans = plan_subsets(sensors, equations, min_volume)
-  blank = List.filled(equations.size, Evidence {})
+  dossier = Dossier.new(equations.size)
   Monitor {
     sensors,
     min_volume,
     equations,
-    evidence: blank,
+    dossier,
     plans,
     in_use: all,
     tally: Tally.new(tolerance),
-    recent: blank,
-    firm: blank,
-    fresh: blank,
-    checkpoint: Checkpoint { sensors, evidence: blank, recent: blank, firm: blank, fresh: blank },
+    checkpoint: Checkpoint { sensors, dossier },
   }
 }
 
@@ -410,7 +373,7 @@ pub fn Monitor.check(edit self, readings: [i32], missing: SensorSet = SensorSet 
   // it. From here on, a glitch that's ridden out counts as a batch whose readings were all lost.
   spec ignored = (old self).ignored(pad(readings), missing)
   spec is_unexplained = (old self).finds_unexplained(pad(readings), missing)
-  claim (old self).overall().becomes(pad(readings), ignored, @evidence)
+  claim (old self).overall().becomes(pad(readings), ignored, @dossier.whole)
 
   // A fault that no one sensor explains removes nobody, and clears the recent evidence. Any other
   // batch adds to that too, and makes none of it older.
@@ -418,7 +381,7 @@ pub fn Monitor.check(edit self, readings: [i32], missing: SensorSet = SensorSet 
     @in_use == old @in_use and @lately().is_blank()
   } else {
     (old self).lately().becomes(pad(readings), ignored, @lately().evidence)
-      and (old @has_older_evidence or not @has_older_evidence)
+      and (old @dossier.since_unexplained.is_apart or not @dossier.since_unexplained.is_apart)
   }
 
   // The firm evidence does the same, but takes nothing from a doubtful batch.
@@ -433,7 +396,7 @@ pub fn Monitor.check(edit self, readings: [i32], missing: SensorSet = SensorSet 
   // it stale.
   claim if result.suspects.is_empty() or result.rode_out {
     (old self).freshly().becomes(pad(readings), ignored, @freshly().evidence)
-      and (old @has_stale_evidence or not @has_stale_evidence)
+      and (old @dossier.since_suspects.is_apart or not @dossier.since_suspects.is_apart)
   } else {
     @freshly().is_blank()
   }
@@ -443,17 +406,11 @@ pub fn Monitor.check(edit self, readings: [i32], missing: SensorSet = SensorSet 
   claim @removed == (old @removed).union((old @in_use).difference(@in_use))
   claim identical(self, Monitor {
     ..old self,
-    evidence: @evidence,
+    dossier: @dossier,
     in_use: @in_use,
     removed: @removed,
     tally: @tally,
     under_suspicion: @under_suspicion,
-    recent: @recent,
-    has_older_evidence: @has_older_evidence,
-    firm: @firm,
-    has_doubtful_evidence: @has_doubtful_evidence,
-    fresh: @fresh,
-    has_stale_evidence: @has_stale_evidence,
     has_new_limits: false,
   })
 
@@ -560,10 +517,7 @@ pub fn Monitor.restore(edit self, id: SensorId) {
     in_use: @in_use,
     removed: @removed,
     tally: @tally,
-    evidence: @evidence,
-    recent: @recent,
-    firm: @firm,
-    fresh: @fresh,
+    dossier: @dossier,
     checkpoint: @checkpoint,
   })
 
@@ -583,35 +537,11 @@ pub fn Monitor.restore(edit self, id: SensorId) {
   }
 
   // The evidence of equations that leave it out is kept, so no other sensor's fault is forgotten.
-  claim every at, equation in @equations {
-    if equation.involved.has(id) and not (old @in_use).has(id) {
-      @evidence[at] == Evidence {}
-        and @recent[at] == Evidence {}
-        and @firm[at] == Evidence {}
-        and @fresh[at] == Evidence {}
-    } else {
-      @evidence[at] == (old @evidence)[at]
-        and @recent[at] == (old @recent)[at]
-        and @firm[at] == (old @firm)[at]
-        and @fresh[at] == (old @fresh)[at]
-    }
-  }
-
-  // A later change of limits can't bring that evidence back.
-  spec was = old @checkpoint
-  claim @checkpoint.sensors == was.sensors
-  claim every at, equation in @equations {
-    if equation.involved.has(id) and not (old @in_use).has(id) {
-      @checkpoint.evidence[at] == Evidence {}
-        and @checkpoint.recent[at] == Evidence {}
-        and @checkpoint.firm[at] == Evidence {}
-        and @checkpoint.fresh[at] == Evidence {}
-    } else {
-      @checkpoint.evidence[at] == was.evidence[at]
-        and @checkpoint.recent[at] == was.recent[at]
-        and @checkpoint.firm[at] == was.firm[at]
-        and @checkpoint.fresh[at] == was.fresh[at]
-    }
+  // The rest is cleared, and a later change of limits can't bring it back.
+  claim if not (old @in_use).has(id) {
+    @dossier.is_cleared_from(old @dossier, @equations, id)
+      and @checkpoint.dossier.is_cleared_from(old @checkpoint.dossier, @equations, id)
+      and @checkpoint.sensors == old @checkpoint.sensors
   }
 
   if @in_use.has(id) { return }
@@ -620,14 +550,8 @@ pub fn Monitor.restore(edit self, id: SensorId) {
   @tally.clear(id)
   for at, equation in @equations {
     if not equation.involved.has(id) { continue }
-    @evidence[at] = Evidence {}
-    @recent[at] = Evidence {}
-    @firm[at] = Evidence {}
-    @fresh[at] = Evidence {}
-    @checkpoint.evidence[at] = Evidence {}
-    @checkpoint.recent[at] = Evidence {}
-    @checkpoint.firm[at] = Evidence {}
-    @checkpoint.fresh[at] = Evidence {}
+    @dossier.clear(at)
+    @checkpoint.dossier.clear(at)
   }
 }
 
@@ -653,10 +577,7 @@ pub fn Monitor.set_limits(edit self, id: SensorId, noise: u32, drift: DriftLimit
     sensors: @sensors,
     equations: @equations,
     plans: @plans,
-    evidence: @evidence,
-    recent: @recent,
-    firm: @firm,
-    fresh: @fresh,
+    dossier: @dossier,
     checkpoint: @checkpoint,
     has_new_limits: @has_new_limits,
   })
@@ -665,7 +586,7 @@ pub fn Monitor.set_limits(edit self, id: SensorId, noise: u32, drift: DriftLimit
   // batch's takes. So it doesn't depend on any limits that came in between.
   spec start = (old self).rewound()
   spec was = (old self).last_batch().sensors
-  claim @last_batch() == (old self).last_batch()
+  claim @last_batch() == (old self).last_batch() and @dossier.apart() == (old @dossier).apart()
   claim if succeeds and declared != (old @sensors)[id] {
     start.overall().carries_to(@overall(), was, @sensors)
       and start.lately().carries_to(@lately(), was, @sensors)
@@ -687,29 +608,14 @@ pub fn Monitor.set_limits(edit self, id: SensorId, noise: u32, drift: DriftLimit
     sensors,
     equations,
     plans: plan_subsets(sensors, equations, @min_volume),
-    evidence: carry_over(last.evidence, narrowings),
-    recent: carry_over(last.recent, narrowings),
-    firm: carry_over(last.firm, narrowings),
-    fresh: carry_over(last.fresh, narrowings),
+    dossier: last.dossier.carried_over(narrowings),
     checkpoint: last,
     has_new_limits: true,
   }
 }
 
 fn Monitor.last_batch(self) -> Checkpoint {
-  if @has_new_limits { return @checkpoint }
-  recent = if @has_older_evidence { @recent[..] } else { @evidence[..] }
-  Checkpoint { sensors: @sensors, evidence: @evidence, recent, firm: @firm, fresh: @fresh }
-}
-
-// The evidence of each equation, once its limits have changed.
-fn carry_over(evidence: [Evidence], narrowings: [Limit]) -> List<Evidence> {
-  require narrowings.size == evidence.size
-
-  claim result.size == evidence.size
-  claim every at, carried in result { carried.is_carried_from(evidence[at], narrowings[at]) }
-
-  List.filled_by(evidence.size, at => evidence[at].carried_over(narrowings[at]))
+  if @has_new_limits { @checkpoint } else { Checkpoint { sensors: @sensors, dossier: @dossier } }
 }
 
 // The sensors in use that have a reading.
@@ -777,14 +683,7 @@ fn Monitor.judge(edit self, batch: Batch, missing: SensorSet) -> Diagnosis {
   spec judged = (old self).without(missing)
   spec overall = judged.overall()
   spec lately = judged.lately()
-  claim identical(self, Monitor {
-    ..old self,
-    evidence: @evidence,
-    recent: @recent,
-    has_older_evidence: @has_older_evidence,
-    firm: @firm,
-    has_doubtful_evidence: @has_doubtful_evidence,
-  })
+  claim identical(self, Monitor { ..old self, dossier: @dossier })
 
   claim (result is :consistent) != overall.sees_fault(batch)
   claim (result is :consistent) == result.named().is_empty()
@@ -813,19 +712,21 @@ fn Monitor.judge(edit self, batch: Batch, missing: SensorSet) -> Diagnosis {
     nearly_agree(@equations, judged.in_use, batch)
   }
 
-  claim (old self).overall().becomes(batch, missing, @evidence)
+  claim (old self).overall().becomes(batch, missing, @dossier.whole)
   claim if overall.is_unexplained(batch) {
     @lately().is_blank() and @firmly().is_blank()
   } else {
     (old self).lately().becomes(batch, missing, @lately().evidence)
       and (old self).firmly()
         .becomes(batch, (old self).uncounted(batch, missing), @firmly().evidence)
-      and (old @has_older_evidence or not @has_older_evidence)
+      and (old @dossier.since_unexplained.is_apart or not @dossier.since_unexplained.is_apart)
   }
 
   proof full_batch_excludes_nobody(self, missing)
   is_doubtful = @is_doubtful(batch, missing)
-  if is_doubtful { @keep_firm_apart() }
+  if is_doubtful {
+    @dossier.firm.set_apart(@dossier.since_unexplained.or_base(@dossier.whole))
+  }
 
   diagnosis = @diagnose(batch, missing)
   proof if judged.lasting_suspects(batch).is_empty() {
@@ -847,12 +748,7 @@ fn Monitor.diagnose(edit self, batch: Batch, missing: SensorSet) -> Diagnosis {
   spec judged = (old self).without(missing)
   spec overall = judged.overall()
   spec lately = judged.lately()
-  claim identical(self, Monitor {
-    ..old self,
-    evidence: @evidence,
-    recent: @recent,
-    has_older_evidence: @has_older_evidence,
-  })
+  claim identical(self, Monitor { ..old self, dossier: @dossier })
 
   claim (result is :consistent) != overall.sees_fault(batch)
     and result is not :spared(_) | :unverified(_)
@@ -881,21 +777,20 @@ fn Monitor.diagnose(edit self, batch: Batch, missing: SensorSet) -> Diagnosis {
       or (result is :culprit(culprit) and culprit.has(id))
   }
 
-  claim (old self).overall().becomes(batch, missing, @evidence)
+  claim (old self).overall().becomes(batch, missing, @dossier.whole)
   claim if result is :several_faults(_) {
     @lately().is_blank()
   } else {
     (old self).lately().becomes(batch, missing, @lately().evidence)
-      and (old @has_older_evidence or not @has_older_evidence)
+      and (old @dossier.since_unexplained.is_apart or not @dossier.since_unexplained.is_apart)
   }
 
   proof recent_shows_no_more(judged, batch)
-  (findings, breaks) = examine(@equations, @in_use, missing, edit @evidence, batch)
+  (findings, breaks) = examine(@equations, @in_use, missing, edit @dossier.whole, batch)
   diagnosis = findings.diagnosis()
   proof diagnosis_fits(overall, batch, findings)
   if diagnosis is :several_faults(suspects) {
-    @recent.fill(Evidence {})
-    @has_older_evidence = true
+    @dossier.since_unexplained.restart()
     proof sets_are_equal(
       findings.implicated.difference(findings.vouched_for),
       overall.lone_sensors(batch, max_sensors),
@@ -915,14 +810,13 @@ fn Monitor.diagnose(edit self, batch: Batch, missing: SensorSet) -> Diagnosis {
     return :several_faults(widened.union(lasting))
   }
 
-  if not @has_older_evidence { return diagnosis }
-  (recent, _) = examine(@equations, @in_use, missing, edit @recent, batch)
-  proof diagnosis_fits(lately, batch, recent)
-  @has_older_evidence = not are_alike(@equations, @in_use, @evidence, @recent)
+  later = @dossier.since_unexplained.add_batch(@dossier.whole, @equations, @in_use, missing, batch)
+    else return diagnosis
+  proof diagnosis_fits(lately, batch, later)
   if diagnosis is :consistent { return diagnosis }
 
   // Older evidence shows that there may still be a fault, but not whose it is.
-  if recent.implicated.is_empty() { :unresolved(findings.implicated) } else { recent.diagnosis() }
+  if later.implicated.is_empty() { :unresolved(findings.implicated) } else { later.diagnosis() }
 }
 
 // The sensors under suspicion that would explain the broken equations among the rest, which are
@@ -996,120 +890,47 @@ fn Monitor.is_doubtful(self, batch: Batch, missing: SensorSet) -> Bool {
   })
 }
 
-fn Monitor.keep_firm_apart(edit self) {
-  claim identical(self, Monitor { ..old self, firm: @firm, has_doubtful_evidence: true })
-  claim @firm == (old self).firmly().evidence
-
-  if @has_doubtful_evidence { return }
-  for at in 0..@firm.size {
-    @firm[at] = if @has_older_evidence { @recent[at] } else { @evidence[at] }
-  }
-
-  @has_doubtful_evidence = true
-}
-
 // Returns whether the firm evidence clears the diagnosis's culprit. The recent evidence has to have
 // the batch in it already.
 fn Monitor.update_firm(edit self, diagnosis: Diagnosis, batch: Batch, missing: SensorSet) -> Bool {
   spec firmly = (old self).firmly()
-  claim identical(self, Monitor {
-    ..old self,
-    firm: @firm,
-    has_doubtful_evidence: @has_doubtful_evidence,
-  })
+  claim identical(self, Monitor { ..old self, dossier: @dossier })
 
-  claim if old @has_doubtful_evidence and diagnosis is not :several_faults(_) {
+  claim if old @dossier.firm.is_apart and diagnosis is not :several_faults(_) {
     firmly.becomes(batch, missing, @firmly().evidence)
   } else {
-    not @has_doubtful_evidence and not result
+    not @dossier.firm.is_apart and not result
   }
 
   claim every id: SensorId {
-    if old @has_doubtful_evidence and diagnosis is :culprit(culprit) and culprit.is_only(id) {
+    if old @dossier.firm.is_apart and diagnosis is :culprit(culprit) and culprit.is_only(id) {
       result == (old self).without(missing).firmly().clears(id, batch)
     }
   }
 
-  if diagnosis is :several_faults(_) { @has_doubtful_evidence = false }
-  if not @has_doubtful_evidence { return false }
-  (findings, _) = examine(@equations, @in_use, missing, edit @firm, batch)
-  recent = if @has_older_evidence { @recent[..] } else { @evidence[..] }
-  @has_doubtful_evidence = not are_alike(@equations, @in_use, recent, @firm)
+  if diagnosis is :several_faults(_) { @dossier.firm.is_apart = false }
+  base = @dossier.since_unexplained.or_base(@dossier.whole)
+  findings = @dossier.firm.add_batch(base, @equations, @in_use, missing, batch) else return false
   diagnosis is :culprit(culprit) and findings.clears(culprit)
 }
 
 // The whole evidence has to have the batch in it already.
 fn Monitor.update_fresh(edit self, diagnosis: Diagnosis, batch: Batch, missing: SensorSet) {
-  claim identical(self, Monitor {
-    ..old self,
-    fresh: @fresh,
-    has_stale_evidence: @has_stale_evidence,
-  })
+  claim identical(self, Monitor { ..old self, dossier: @dossier })
 
   claim if diagnosis is not :consistent | :culprit(_) {
     @freshly().is_blank()
-  } else if old @has_stale_evidence {
+  } else if old @dossier.since_suspects.is_apart {
     (old self).freshly().becomes(batch, missing, @freshly().evidence)
   } else {
-    not @has_stale_evidence
+    not @dossier.since_suspects.is_apart
   }
 
   if diagnosis is not :consistent | :culprit(_) {
-    @fresh.fill(Evidence {})
-    @has_stale_evidence = true
-  } else if @has_stale_evidence {
-    _ = examine(@equations, @in_use, missing, edit @fresh, batch)
-    @has_stale_evidence = not are_alike(@equations, @in_use, @evidence, @fresh)
+    @dossier.since_suspects.restart()
+  } else {
+    _ = @dossier.since_suspects.add_batch(@dossier.whole, @equations, @in_use, missing, batch)
   }
-}
-
-// Adds the batch to the evidence of each equation whose sensors are all in use, or sets it back if
-// one of them is missing.
-fn examine(
-  equations: [Equation],
-  in_use: SensorSet,
-  missing: SensorSet,
-  edit evidence: [Evidence],
-  batch: Batch,
-) -> (Findings, Breaks) {
-  require evidence.size == equations.size <= max_equations
-  proved require every equation in equations { not equation.involved.is_empty() }
-
-  spec ledger = Ledger { equations, in_use: in_use.difference(missing), evidence: old evidence }
-  claim ledger.finds(batch, result.0)
-  claim every at in 0..equations.size { result.1[at] == ledger.breaks(at, batch) }
-  claim every at, equation in equations {
-    if ledger.in_use.has_all(equation.involved) {
-      evidence[at].follows((old evidence)[at], equation, equation.residual(batch))
-    } else if in_use.has_all(equation.involved) {
-      evidence[at].is_set_back_from((old evidence)[at], equation)
-    } else {
-      evidence[at] == (old evidence)[at]
-    }
-  }
-
-  present = in_use.difference(missing)
-  var findings = Findings.new(present), breaks: Breaks = [false; max_equations]
-  for at, equation in equations {
-    invariant every later in at..evidence.size { evidence[later] == (old evidence)[later] }
-    invariant every other in 0..equations.size {
-      breaks[other] == (other < at and ledger.breaks(other, batch))
-    }
-
-    invariant every id: SensorId {
-      findings.vouched_for.has(id) == any done in 0..at { ledger.vouches_at(done, id, batch) }
-    }
-
-    if present.has_all(equation.involved) {
-      is_broken = evidence[at].add(equation, equation.residual(batch))
-      findings.add(equation, is_broken)
-      if is_broken { breaks[at] = true }
-    } else if in_use.has_all(equation.involved) {
-      evidence[at].set_back(equation)
-    }
-  }
-
-  (findings, breaks)
 }
 
 // The suspects of a fault that no one sensor explains. Faults that cancel in an equation vouch for
@@ -1156,38 +977,7 @@ fn examine_alone(equations: [Equation], chosen: SensorSet, batch: Batch) -> Find
   findings
 }
 
-// Whether the evidence is the same for each equation whose sensors are all in use.
-fn are_alike(equations: [Equation], in_use: SensorSet, a: [Evidence], b: [Evidence]) -> Bool {
-  require a.size == equations.size, b.size == equations.size
-
-  claim result == every at, equation in equations {
-    if in_use.has_all(equation.involved) { a[at] == b[at] }
-  }
-
-  for at, equation in equations {
-    if in_use.has_all(equation.involved) and a[at] != b[at] { return false }
-  }
-
-  true
-}
-
-// Whether stale evidence is so near a limit that good readings could break an equation again.
-fn Monitor.could_relapse(self) -> Bool {
-  claim result
-    == (@has_stale_evidence and any at, equation in @equations {
-      @in_use.has_all(equation.involved)
-        and @evidence[at] != @fresh[at]
-        and @evidence[at].is_near_limit(equation)
-    })
-
-  if not @has_stale_evidence { return false }
-  for at, equation in @equations {
-    if not @in_use.has_all(equation.involved) { continue }
-    if @evidence[at] != @fresh[at] and @evidence[at].is_near_limit(equation) { return true }
-  }
-
-  false
-}
+fn Monitor.could_relapse(self) -> Bool { @dossier.could_relapse(@equations, @in_use) }
 
 // Left to itself, the compiler makes this a call, which adds about 100 instructions to a check.
 inline fn Monitor.motion(self, diagnosis: Diagnosis, batch: Batch, missing: SensorSet) -> Motion {

@@ -310,15 +310,19 @@ test "restoring a suspect doesn't wipe the evidence against it" {
   expect monitor.check([0; 6]).suspects.list() == [0, 1]
 }
 
+fn kept_apart(monitor: Monitor) -> (Bool, Bool) {
+  (monitor.dossier.since_unexplained.is_apart, monitor.dossier.since_suspects.is_apart)
+}
+
 test "once older evidence has faded, a check goes back to one pass over the equations" {
   var monitor = Monitor.new(with_drift(six, 10, steady))
   expect monitor.check([0, 0, 0, 0, 0, 9000]).removed.list() == [5]
-  expect not monitor.has_older_evidence and not monitor.has_stale_evidence
+  expect kept_apart(monitor) == (false, false)
   _ = monitor.check([9000, 0, 0, -4000, 0, 0])
-  expect monitor.has_older_evidence and monitor.has_stale_evidence
+  expect kept_apart(monitor) == (true, true)
 
   for _ in 0..400 { _ = monitor.check([0; 6]) }
-  expect not monitor.has_older_evidence and not monitor.has_stale_evidence
+  expect kept_apart(monitor) == (false, false)
 }
 
 test "a setup error says what's wrong" {

@@ -514,7 +514,8 @@ proof fn others_stay_good(start: Flight, now: Flight, id: SensorId, end: Int) {
   require now.monitor.in_use == start.monitor.in_use,
     now.since == start.since,
     now.blame_since == start.blame_since
-  require start.monitor.has_older_evidence or not now.monitor.has_older_evidence
+  require start.monitor.dossier.since_unexplained.is_apart
+    or not now.monitor.dossier.since_unexplained.is_apart
   claim now.are_others_good(id, now.time + 1)
 }
 

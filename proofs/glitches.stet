@@ -79,9 +79,9 @@ proof fn fault_has_a_name(ledger: Ledger, batch: Batch) {
 // Setting evidence back brings none of it nearer to its limit, and makes none of it stale.
 proof fn lost_batch_brings_no_relapse(before: Monitor, after: Monitor, batch: Batch) {
   require after.equations == before.equations, after.in_use == before.in_use
-  require before.overall().becomes(batch, before.in_use, after.evidence)
+  require before.overall().becomes(batch, before.in_use, after.dossier.whole)
   require before.freshly().becomes(batch, before.in_use, after.freshly().evidence)
-  require before.has_stale_evidence or not after.has_stale_evidence
+  require before.dossier.since_suspects.is_apart or not after.dossier.since_suspects.is_apart
   claim before.could_relapse() or not after.could_relapse()
 }
 

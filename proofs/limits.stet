@@ -169,9 +169,6 @@ proof fn carrying_skips_changes(start: Monitor, before: Monitor, after: Monitor)
 
   require not start.has_new_limits, before.last_batch() == start.last_batch()
   require start.overall().carries_to(before.overall(), was, before.sensors)
-  require before.has_older_evidence == start.has_older_evidence,
-    before.has_doubtful_evidence == start.has_doubtful_evidence,
-    before.has_stale_evidence == start.has_stale_evidence
   require last.overall().carries_to(after.overall(), was, now),
     last.lately().carries_to(after.lately(), was, now)
   require last.firmly().carries_to(after.firmly(), was, now),
@@ -179,7 +176,7 @@ proof fn carrying_skips_changes(start: Monitor, before: Monitor, after: Monitor)
 
   claim start.carries_to(after)
 
-  prove last.evidence == start.evidence and last.lately().evidence == start.lately().evidence
+  prove last.dossier == start.dossier
   prove every at, equation in after.equations { equation.has_sum_of(start.equations[at]) }
 }
 
