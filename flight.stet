@@ -143,9 +143,10 @@ type Flight {
   claim is_suspicion_founded(@monitor, @history, @since, @time)
 
   // The evidence is no more than all of the errors since then add up to, lost or not.
-  claim @monitor.overall().is_at_most_replay(@monitor.sensors, @history, @since, 0, @time)
-  claim @monitor.lately().is_at_most_replay(@monitor.sensors, @history, @since, @blame_since, @time)
-  claim @monitor.freshly()
+  claim @monitor.ledger(:whole).is_at_most_replay(@monitor.sensors, @history, @since, 0, @time)
+  claim @monitor.ledger(:since_unexplained)
+    .is_at_most_replay(@monitor.sensors, @history, @since, @blame_since, @time)
+  claim @monitor.ledger(:since_suspects)
     .is_at_most_replay(@monitor.sensors, @history, @since, @quiet_since, @time)
 
   // So is what a change of limits starts from, under the last batch's limits.
@@ -154,10 +155,10 @@ type Flight {
   }
 
   // It's at least what the readings since the last gap or change add up to.
-  claim @monitor.overall().is_at_least_replay(@history, @since, @full_since, @time)
-  claim @monitor.lately()
+  claim @monitor.ledger(:whole).is_at_least_replay(@history, @since, @full_since, @time)
+  claim @monitor.ledger(:since_unexplained)
     .is_at_least_replay(@history, @since, max(@blame_since, @full_since), @time)
-  claim @monitor.firmly()
+  claim @monitor.ledger(:firm)
     .is_at_least_replay(@history, @since, max(@blame_since, @full_since), @time)
 
 fn Flight.new(
@@ -189,8 +190,8 @@ internal fn Flight.restore(edit self, id: SensorId) {
     both = max(blame, full)
     replay_restarts(
       before.sensors,
-      before.overall(),
-      after.overall(),
+      before.ledger(:whole),
+      after.ledger(:whole),
       id,
       history,
       was_since,
@@ -200,8 +201,8 @@ internal fn Flight.restore(edit self, id: SensorId) {
     )
     replay_restarts(
       before.sensors,
-      before.overall(),
-      after.overall(),
+      before.ledger(:whole),
+      after.ledger(:whole),
       id,
       history,
       was_since,
@@ -211,8 +212,8 @@ internal fn Flight.restore(edit self, id: SensorId) {
     )
     replay_restarts(
       before.sensors,
-      before.lately(),
-      after.lately(),
+      before.ledger(:since_unexplained),
+      after.ledger(:since_unexplained),
       id,
       history,
       was_since,
@@ -222,8 +223,8 @@ internal fn Flight.restore(edit self, id: SensorId) {
     )
     replay_restarts(
       before.sensors,
-      before.lately(),
-      after.lately(),
+      before.ledger(:since_unexplained),
+      after.ledger(:since_unexplained),
       id,
       history,
       was_since,
@@ -233,8 +234,8 @@ internal fn Flight.restore(edit self, id: SensorId) {
     )
     replay_restarts(
       before.sensors,
-      before.firmly(),
-      after.firmly(),
+      before.ledger(:firm),
+      after.ledger(:firm),
       id,
       history,
       was_since,
@@ -244,8 +245,8 @@ internal fn Flight.restore(edit self, id: SensorId) {
     )
     replay_restarts(
       before.sensors,
-      before.freshly(),
-      after.freshly(),
+      before.ledger(:since_suspects),
+      after.ledger(:since_suspects),
       id,
       history,
       was_since,
@@ -277,12 +278,30 @@ internal fn Flight.set_limits(edit self, id: SensorId, noise: u32, drift: DriftL
   proof {
     (after, history, since, time) = (@monitor, @history, @since, @time)
     (last, was, now) = (before.rewound(), before.last_batch().sensors, after.sensors)
-    replay_carries(was, now, last.overall(), after.overall(), history, since, 0, time)
-    replay_carries(was, now, last.lately(), after.lately(), history, since, @blame_since, time)
-    replay_carries(was, now, last.freshly(), after.freshly(), history, since, @quiet_since, time)
-    empty_replay_is_counted(after.overall(), history, since, time)
-    empty_replay_is_counted(after.lately(), history, since, time)
-    empty_replay_is_counted(after.firmly(), history, since, time)
+    replay_carries(was, now, last.ledger(:whole), after.ledger(:whole), history, since, 0, time)
+    replay_carries(
+      was,
+      now,
+      last.ledger(:since_unexplained),
+      after.ledger(:since_unexplained),
+      history,
+      since,
+      @blame_since,
+      time,
+    )
+    replay_carries(
+      was,
+      now,
+      last.ledger(:since_suspects),
+      after.ledger(:since_suspects),
+      history,
+      since,
+      @quiet_since,
+      time,
+    )
+    empty_replay_is_counted(after.ledger(:whole), history, since, time)
+    empty_replay_is_counted(after.ledger(:since_unexplained), history, since, time)
+    empty_replay_is_counted(after.ledger(:firm), history, since, time)
   }
 
   // The promises to catch a fault start afresh.
@@ -323,8 +342,8 @@ inline fn Flight.check(edit self) -> Report {
   report = @monitor.check(@history[@time].readings, missing)
   proof stays_at_most_replay(
     before,
-    before.overall(),
-    @monitor.overall(),
+    before.ledger(:whole),
+    @monitor.ledger(:whole),
     batch,
     ignored,
     @history,
@@ -335,8 +354,8 @@ inline fn Flight.check(edit self) -> Report {
   proof if not is_unexplained {
     stays_at_most_replay(
       before,
-      before.lately(),
-      @monitor.lately(),
+      before.ledger(:since_unexplained),
+      @monitor.ledger(:since_unexplained),
       batch,
       ignored,
       @history,
@@ -349,8 +368,8 @@ inline fn Flight.check(edit self) -> Report {
   proof if report.suspects.is_empty() or report.rode_out {
     stays_at_most_replay(
       before,
-      before.freshly(),
-      @monitor.freshly(),
+      before.ledger(:since_suspects),
+      @monitor.ledger(:since_suspects),
       batch,
       ignored,
       @history,
@@ -363,8 +382,8 @@ inline fn Flight.check(edit self) -> Report {
   proof if report.rode_out { lost_batch_brings_no_relapse(before, @monitor, batch) }
   proof if report.missing.is_empty() and not report.rode_out {
     stays_at_least_replay(
-      before.overall(),
-      @monitor.overall(),
+      before.ledger(:whole),
+      @monitor.ledger(:whole),
       @history,
       @since,
       @full_since,
@@ -372,8 +391,22 @@ inline fn Flight.check(edit self) -> Report {
     )
     if not is_unexplained {
       floor = max(@blame_since, @full_since)
-      stays_at_least_replay(before.lately(), @monitor.lately(), @history, @since, floor, @time)
-      stays_at_least_replay(before.firmly(), @monitor.firmly(), @history, @since, floor, @time)
+      stays_at_least_replay(
+        before.ledger(:since_unexplained),
+        @monitor.ledger(:since_unexplained),
+        @history,
+        @since,
+        floor,
+        @time,
+      )
+      stays_at_least_replay(
+        before.ledger(:firm),
+        @monitor.ledger(:firm),
+        @history,
+        @since,
+        floor,
+        @time,
+      )
     }
   }
 
@@ -381,12 +414,24 @@ inline fn Flight.check(edit self) -> Report {
 
   // Otherwise the replay starts again. Without these steps, that takes a long search.
   proof {
-    blank_is_at_most_replay(@monitor.lately(), before.sensors, @history, @since, @time + 1)
-    blank_is_at_most_replay(@monitor.freshly(), before.sensors, @history, @since, @time + 1)
+    blank_is_at_most_replay(
+      @monitor.ledger(:since_unexplained),
+      before.sensors,
+      @history,
+      @since,
+      @time + 1,
+    )
+    blank_is_at_most_replay(
+      @monitor.ledger(:since_suspects),
+      before.sensors,
+      @history,
+      @since,
+      @time + 1,
+    )
     limits_go_on(before.sensors, @history, @full_since, @time)
-    empty_replay_is_counted(@monitor.overall(), @history, @since, @time + 1)
-    empty_replay_is_counted(@monitor.lately(), @history, @since, @time + 1)
-    empty_replay_is_counted(@monitor.firmly(), @history, @since, @time + 1)
+    empty_replay_is_counted(@monitor.ledger(:whole), @history, @since, @time + 1)
+    empty_replay_is_counted(@monitor.ledger(:since_unexplained), @history, @since, @time + 1)
+    empty_replay_is_counted(@monitor.ledger(:firm), @history, @since, @time + 1)
   }
 
   @time += 1
@@ -413,8 +458,8 @@ internal fn Flight.ride_out(edit self, glitch: [i32], missing: SensorSet) {
     (blame, quiet) = (@blame_since, @quiet_since)
     stays_at_most_replay(
       before,
-      before.overall(),
-      after.overall(),
+      before.ledger(:whole),
+      after.ledger(:whole),
       batch,
       all,
       history,
@@ -424,8 +469,8 @@ internal fn Flight.ride_out(edit self, glitch: [i32], missing: SensorSet) {
     )
     stays_at_most_replay(
       before,
-      before.lately(),
-      after.lately(),
+      before.ledger(:since_unexplained),
+      after.ledger(:since_unexplained),
       batch,
       all,
       history,
@@ -435,8 +480,8 @@ internal fn Flight.ride_out(edit self, glitch: [i32], missing: SensorSet) {
     )
     stays_at_most_replay(
       before,
-      before.freshly(),
-      after.freshly(),
+      before.ledger(:since_suspects),
+      after.ledger(:since_suspects),
       batch,
       all,
       history,
@@ -468,7 +513,7 @@ spec fn Flight.are_good_throughout(self, good: SensorSet, end: Int) -> Bool {
 }
 
 // The same, but forgiving whatever they did up to the last fault that no one sensor explained.
-spec fn Flight.are_good_lately(self, good: SensorSet, end: Int) -> Bool {
+spec fn Flight.are_good_since_unexplained(self, good: SensorSet, end: Int) -> Bool {
   @monitor.in_use.has_all(good) and are_good_since(good, @history, @since, @blame_since, end)
 }
 
@@ -477,13 +522,15 @@ spec fn Flight.are_good_lately(self, good: SensorSet, end: Int) -> Bool {
 spec fn Flight.are_others_lastingly_good(self, id: SensorId, end: Int) -> Bool {
   others = @monitor.in_use.difference(SensorSet.only(id))
   @are_good_throughout(others, end)
-    or (@are_good_lately(others, end) and not @monitor.dossier.since_unexplained.is_apart)
+    or (@are_good_since_unexplained(others, end)
+      and not @monitor.dossier.since_unexplained.is_apart)
 }
 
 // For the next batch, it's also forgiven if the last report promised to identify this one's fault.
 spec fn Flight.are_others_good(self, id: SensorId, end: Int) -> Bool {
   others = @monitor.in_use.difference(SensorSet.only(id))
-  @are_others_lastingly_good(id, end) or (@are_good_lately(others, end) and @promised.has(id))
+  @are_others_lastingly_good(id, end)
+    or (@are_good_since_unexplained(others, end) and @promised.has(id))
 }
 
 // Whether the last report called this sensor identifiable, and the others in use are good up to

@@ -50,11 +50,6 @@ spec fn Monitor.ledger(self, kind: Kind) -> Ledger {
   Ledger { equations: @equations, in_use: @in_use, evidence: @dossier.of(kind) }
 }
 
-spec fn Monitor.overall(self) -> Ledger { @ledger(:whole) }
-spec fn Monitor.lately(self) -> Ledger { @ledger(:since_unexplained) }
-spec fn Monitor.firmly(self) -> Ledger { @ledger(:firm) }
-spec fn Monitor.freshly(self) -> Ledger { @ledger(:since_suspects) }
-
 spec fn is_allowed(declared: Sensor) -> Bool {
   declared.drift_limit().bias + declared.drift_limit().wander >= declared.noise
 }
@@ -91,7 +86,7 @@ spec fn Monitor.rewound(self) -> Monitor {
 spec fn Monitor.rides_out(self, batch: Batch, missing: SensorSet) -> Bool {
   opaque
 
-  alone = @without(missing).without_evidence().overall()
+  alone = @without(missing).without_evidence().ledger(:whole)
   (any equation in @equations { contradicts(equation, @present(missing), batch) })
     and every id in 0..max_sensors {
       if is_named(alone, alone, id, batch) { @has_room(id) }
@@ -109,7 +104,7 @@ spec fn Monitor.ignored(self, batch: Batch, missing: SensorSet) -> SensorSet {
 
 // Whether the batch isn't ridden out, and no one sensor that was read explains the evidence.
 spec fn Monitor.finds_unexplained(self, batch: Batch, missing: SensorSet) -> Bool {
-  not @rides_out(batch, missing) and @without(missing).overall().is_unexplained(batch)
+  not @rides_out(batch, missing) and @without(missing).ledger(:whole).is_unexplained(batch)
 }
 
 // Whether a batch that lacks these readings lacks one from a sensor in use.
@@ -204,7 +199,8 @@ spec fn Ledger.clears(self, id: SensorId, batch: Batch) -> Bool {
 
 // Whether the fault could be of any size, since no one sensor explains it or one is singled out.
 spec fn Monitor.may_be_large(self, batch: Batch) -> Bool {
-  @overall().is_unexplained(batch) or any id in 0..max_sensors { not @lately().clears(id, batch) }
+  @ledger(:whole).is_unexplained(batch)
+    or any id in 0..max_sensors { not @ledger(:since_unexplained).clears(id, batch) }
 }
 
 // Whether the batch has a gap, and this sensor is under suspicion and was read, but the others that
@@ -227,10 +223,10 @@ spec fn Monitor.lasting_suspects(self, batch: Batch) -> SensorSet {
   opaque
 
   claim @in_use.has_all(result)
-  claim result.is_empty() or @overall().is_unexplained(batch)
+  claim result.is_empty() or @ledger(:whole).is_unexplained(batch)
 
-  if not @overall().is_unexplained(batch) { return SensorSet {} }
-  @suspects_among(@in_use.difference(@overall().named_sensors(batch, max_sensors)), batch)
+  if not @ledger(:whole).is_unexplained(batch) { return SensorSet {} }
+  @suspects_among(@in_use.difference(@ledger(:whole).named_sensors(batch, max_sensors)), batch)
 }
 
 // Those that would explain a fault among the rest, if the others would span all three axes.
@@ -239,7 +235,7 @@ spec fn Monitor.suspects_among(self, rest: SensorSet, batch: Batch) -> SensorSet
 
   claim rest.has_all(result)
 
-  ledger = Ledger { ..@overall(), in_use: rest }
+  ledger = Ledger { ..@ledger(:whole), in_use: rest }
   kept = @under_suspicion.intersection(ledger.explaining_sensors(batch, max_sensors))
   can_spare = has_solid_triple(@sensors, rest.difference(kept), @min_volume)
   if ledger.sees_fault(batch) and can_spare { kept } else { SensorSet {} }
@@ -273,16 +269,16 @@ spec fn Ledger.explaining_sensors(self, batch: Batch, count: SensorCount) -> Sen
 
 // Whether the evidence gets this sensor suspected or removed, by the rules in NOTES.md. That leaves
 // aside who was under suspicion.
-spec fn is_named(overall: Ledger, lately: Ledger, id: SensorId, batch: Batch) -> Bool {
-  if overall.is_unexplained(batch) {
-    alone = overall.lone_sensors(batch, max_sensors)
-    is_enough = not alone.is_empty()
-      and nearly_agree(overall.equations, overall.in_use.difference(alone), batch)
-    if is_enough { alone.has(id) } else { overall.implicates(id, batch) }
-  } else if lately.sees_fault(batch) {
-    lately.explains(id, batch)
+spec fn is_named(whole: Ledger, since_unexplained: Ledger, id: SensorId, batch: Batch) -> Bool {
+  if whole.is_unexplained(batch) {
+    alone = whole.lone_sensors(batch, max_sensors)
+    is_enough =
+      not alone.is_empty() and nearly_agree(whole.equations, whole.in_use.difference(alone), batch)
+    if is_enough { alone.has(id) } else { whole.implicates(id, batch) }
+  } else if since_unexplained.sees_fault(batch) {
+    since_unexplained.explains(id, batch)
   } else {
-    overall.implicates(id, batch)
+    whole.implicates(id, batch)
   }
 }
 

@@ -190,7 +190,7 @@ pub fn Monitor.new(
   }
 
   claim if succeeds {
-    result.dossier.apart() == (false, false, false) and result.overall().is_blank()
+    result.dossier.apart() == (false, false, false) and result.ledger(:whole).is_blank()
   }
 
   claim if succeeds { result.tally == Tally.new(tolerance) }
@@ -300,10 +300,10 @@ pub fn Monitor.check(edit self, readings: [i32], missing: SensorSet = SensorSet 
 
   // A fault is reported just when an equation is broken, however old the evidence is, or a gap
   // leaves a sensor under suspicion unchecked.
-  spec overall = judged.overall()
-  spec lately = judged.lately()
-  spec firmly = judged.firmly()
-  spec sees_fault = overall.sees_fault(pad(readings))
+  spec whole = judged.ledger(:whole)
+  spec since_unexplained = judged.ledger(:since_unexplained)
+  spec firm = judged.ledger(:firm)
+  spec sees_fault = whole.sees_fault(pad(readings))
   claim if sees_fault { not result.suspects.is_empty() or @removed != old @removed }
   claim sees_fault or has_unverified or (result.suspects.is_empty() and @in_use == old @in_use)
 
@@ -319,11 +319,11 @@ pub fn Monitor.check(edit self, readings: [i32], missing: SensorSet = SensorSet 
   claim if has_gap or result.rode_out { @in_use == old @in_use }
 
   // A sensor stays in use if another explains the fault, or if it agrees with three others, whether
-  // by all of the evidence, or by the recent or the firm evidence alone.
+  // by all of the evidence, by that since the last unexplained fault, or by the firm evidence.
   claim every id: SensorId {
-    if overall.clears(id, pad(readings))
-        or lately.clears(id, pad(readings))
-        or firmly.clears(id, pad(readings)) {
+    if whole.clears(id, pad(readings))
+        or since_unexplained.clears(id, pad(readings))
+        or firm.clears(id, pad(readings)) {
       @in_use.has(id) == (old @in_use).has(id)
     }
   }
@@ -332,9 +332,9 @@ pub fn Monitor.check(edit self, readings: [i32], missing: SensorSet = SensorSet 
   claim every id: SensorId {
     if not (has_gap
         or result.rode_out
-        or overall.is_unexplained(pad(readings))
-        or lately.clears(id, pad(readings))
-        or firmly.clears(id, pad(readings))) {
+        or whole.is_unexplained(pad(readings))
+        or since_unexplained.clears(id, pad(readings))
+        or firm.clears(id, pad(readings))) {
       not @in_use.has(id)
     }
   }
@@ -342,7 +342,12 @@ pub fn Monitor.check(edit self, readings: [i32], missing: SensorSet = SensorSet 
   claim every id: SensorId {
     result.suspects.has(id)
       == (@in_use.has(id)
-        and (is_named(reported.overall(), reported.lately(), id, pad(readings))
+        and (is_named(
+          reported.ledger(:whole),
+          reported.ledger(:since_unexplained),
+          id,
+          pad(readings),
+        )
           or (not result.rode_out
             and (judged.lasting_suspects(pad(readings)).has(id)
               or (old self).is_unverified(id, missing)))))
@@ -353,8 +358,8 @@ pub fn Monitor.check(edit self, readings: [i32], missing: SensorSet = SensorSet 
     every b: SensorId {
       if sees_fault
           and a != b
-          and overall.explains(a, pad(readings))
-          and overall.explains(b, pad(readings)) {
+          and whole.explains(a, pad(readings))
+          and whole.explains(b, pad(readings)) {
         result.suspects.has(a) and result.suspects.has(b) and @in_use == old @in_use
       }
     }
@@ -373,32 +378,34 @@ pub fn Monitor.check(edit self, readings: [i32], missing: SensorSet = SensorSet 
   // it. From here on, a glitch that's ridden out counts as a batch whose readings were all lost.
   spec ignored = (old self).ignored(pad(readings), missing)
   spec is_unexplained = (old self).finds_unexplained(pad(readings), missing)
-  claim (old self).overall().becomes(pad(readings), ignored, @dossier.whole)
+  claim (old self).ledger(:whole).becomes(pad(readings), ignored, @dossier.whole)
 
-  // A fault that no one sensor explains removes nobody, and clears the recent evidence. Any other
-  // batch adds to that too, and makes none of it older.
+  // A fault that no one sensor explains removes nobody, and starts `since_unexplained` again.
+  // Any other batch adds to that too, and doesn't set it apart.
   claim if is_unexplained {
-    @in_use == old @in_use and @lately().is_blank()
+    @in_use == old @in_use and @ledger(:since_unexplained).is_blank()
   } else {
-    (old self).lately().becomes(pad(readings), ignored, @lately().evidence)
+    (old self).ledger(:since_unexplained)
+        .becomes(pad(readings), ignored, @ledger(:since_unexplained).evidence)
       and (old @dossier.since_unexplained.is_apart or not @dossier.since_unexplained.is_apart)
   }
 
   // The firm evidence does the same, but takes nothing from a doubtful batch.
   spec uncounted = (old self).uncounted(pad(readings), ignored)
   claim if is_unexplained {
-    @firmly().is_blank()
+    @ledger(:firm).is_blank()
   } else {
-    (old self).firmly().becomes(pad(readings), uncounted, @firmly().evidence)
+    (old self).ledger(:firm).becomes(pad(readings), uncounted, @ledger(:firm).evidence)
   }
 
-  // A report with suspects clears the fresh evidence. Any other adds to that too, and makes none of
-  // it stale.
+  // A report with suspects starts `since_suspects` again. Any other adds to that too, and doesn't
+  // set it apart.
   claim if result.suspects.is_empty() or result.rode_out {
-    (old self).freshly().becomes(pad(readings), ignored, @freshly().evidence)
+    (old self).ledger(:since_suspects)
+        .becomes(pad(readings), ignored, @ledger(:since_suspects).evidence)
       and (old @dossier.since_suspects.is_apart or not @dossier.since_suspects.is_apart)
   } else {
-    @freshly().is_blank()
+    @ledger(:since_suspects).is_blank()
   }
 
   // These carry the proofs in proved.stet from one batch to the next.
@@ -416,7 +423,7 @@ pub fn Monitor.check(edit self, readings: [i32], missing: SensorSet = SensorSet 
 
   batch = pad(readings)
   lost = @in_use.intersection(missing)
-  proof recent_shows_no_more(judged, batch)
+  proof excerpt_shows_no_more(judged, batch)
 
   // For the evidence, all the readings of a glitch that's ridden out are lost.
   glitch = @tolerated_glitch(batch, missing)
@@ -424,7 +431,7 @@ pub fn Monitor.check(edit self, readings: [i32], missing: SensorSet = SensorSet 
   unread = if rode_out { @in_use } else { missing }
   proof lost_batch_shows_nothing(self, batch, @in_use)
   judgment = @keep_unverified(@judge(batch, unread), unread)
-  @update_fresh(judgment, batch, unread)
+  @update_since_suspects(judgment, batch, unread)
   diagnosis = glitch else judgment
   var suspects = SensorSet {}
   match diagnosis {
@@ -588,10 +595,7 @@ pub fn Monitor.set_limits(edit self, id: SensorId, noise: u32, drift: DriftLimit
   spec was = (old self).last_batch().sensors
   claim @last_batch() == (old self).last_batch() and @dossier.apart() == (old @dossier).apart()
   claim if succeeds and declared != (old @sensors)[id] {
-    start.overall().carries_to(@overall(), was, @sensors)
-      and start.lately().carries_to(@lately(), was, @sensors)
-      and start.firmly().carries_to(@firmly(), was, @sensors)
-      and start.freshly().carries_to(@freshly(), was, @sensors)
+    every kind: Kind { start.ledger(kind).carries_to(@ledger(kind), was, @sensors) }
   }
 
   var sensors = copy @sensors
@@ -631,14 +635,15 @@ fn Monitor.tolerated_glitch(self, batch: Batch, missing: SensorSet) -> Diagnosis
       and not diagnosis.named().is_empty()
       and judged.in_use.has_all(diagnosis.named())
       and @tally.has_room_for(diagnosis.named())
-      and judged.overall().sees_fault(batch)
+      and judged.ledger(:whole).sees_fault(batch)
       and (diagnosis is :spared(_) | :several_faults(_)) == alone.may_be_large(batch)
   }
 
   claim if result is some(diagnosis) {
     every id: SensorId {
-      diagnosis.named().has(id) == is_named(alone.overall(), alone.lately(), id, batch)
-        and (diagnosis.named().has(id) or not judged.overall().explains(id, batch))
+      diagnosis.named().has(id)
+          == is_named(alone.ledger(:whole), alone.ledger(:since_unexplained), id, batch)
+        and (diagnosis.named().has(id) or not judged.ledger(:whole).explains(id, batch))
     }
   }
 
@@ -651,15 +656,15 @@ fn Monitor.tolerated_glitch(self, batch: Batch, missing: SensorSet) -> Diagnosis
   }
 
   proof batch_alone_shows_no_more(judged, batch)
-  proof fault_has_a_name(alone.overall(), batch)
+  proof fault_has_a_name(alone.ledger(:whole), batch)
   if @tally.tolerance.strikes == 0 { return none }
   present = @present(missing)
   findings = examine_alone(@equations, present, batch)
   proof batch_alone_finds(judged, batch, findings)
-  proof diagnosis_fits(alone.overall(), batch, findings)
+  proof diagnosis_fits(alone.ledger(:whole), batch, findings)
   proof sets_are_equal(
     findings.implicated.difference(findings.vouched_for),
-    alone.overall().lone_sensors(batch, max_sensors),
+    alone.ledger(:whole).lone_sensors(batch, max_sensors),
   )
   diagnosis: Diagnosis = match findings.diagnosis() {
     :culprit(culprit) => :spared(culprit)
@@ -681,30 +686,30 @@ fn Monitor.tolerated_glitch(self, batch: Batch, missing: SensorSet) -> Diagnosis
 // vouched for it, or shown that there are several faults.
 fn Monitor.judge(edit self, batch: Batch, missing: SensorSet) -> Diagnosis {
   spec judged = (old self).without(missing)
-  spec overall = judged.overall()
-  spec lately = judged.lately()
+  spec whole = judged.ledger(:whole)
+  spec since_unexplained = judged.ledger(:since_unexplained)
   claim identical(self, Monitor { ..old self, dossier: @dossier })
 
-  claim (result is :consistent) != overall.sees_fault(batch)
+  claim (result is :consistent) != whole.sees_fault(batch)
   claim (result is :consistent) == result.named().is_empty()
     and judged.in_use.has_all(result.named())
   claim (result is :culprit(_) | :spared(_) | :several_faults(_)) == judged.may_be_large(batch)
   claim result is not :unverified(_)
   claim every id: SensorId {
     result.named().has(id)
-      == (is_named(overall, lately, id, batch) or judged.lasting_suspects(batch).has(id))
+      == (is_named(whole, since_unexplained, id, batch) or judged.lasting_suspects(batch).has(id))
   }
 
   claim every id: SensorId {
     (result is :culprit(culprit) and culprit.has(id))
       != ((old self).has_gap(missing)
-        or overall.is_unexplained(batch)
-        or lately.clears(id, batch)
-        or judged.firmly().clears(id, batch))
+        or whole.is_unexplained(batch)
+        or since_unexplained.clears(id, batch)
+        or judged.ledger(:firm).clears(id, batch))
   }
 
   claim every id: SensorId {
-    if overall.sees_fault(batch) and overall.explains(id, batch) { result.named().has(id) }
+    if whole.sees_fault(batch) and whole.explains(id, batch) { result.named().has(id) }
   }
 
   claim nearly_agree(@equations, judged.in_use.difference(result.named()), batch)
@@ -712,13 +717,14 @@ fn Monitor.judge(edit self, batch: Batch, missing: SensorSet) -> Diagnosis {
     nearly_agree(@equations, judged.in_use, batch)
   }
 
-  claim (old self).overall().becomes(batch, missing, @dossier.whole)
-  claim if overall.is_unexplained(batch) {
-    @lately().is_blank() and @firmly().is_blank()
+  claim (old self).ledger(:whole).becomes(batch, missing, @dossier.whole)
+  claim if whole.is_unexplained(batch) {
+    @ledger(:since_unexplained).is_blank() and @ledger(:firm).is_blank()
   } else {
-    (old self).lately().becomes(batch, missing, @lately().evidence)
-      and (old self).firmly()
-        .becomes(batch, (old self).uncounted(batch, missing), @firmly().evidence)
+    (old self).ledger(:since_unexplained)
+        .becomes(batch, missing, @ledger(:since_unexplained).evidence)
+      and (old self).ledger(:firm)
+        .becomes(batch, (old self).uncounted(batch, missing), @ledger(:firm).evidence)
       and (old @dossier.since_unexplained.is_apart or not @dossier.since_unexplained.is_apart)
   }
 
@@ -746,57 +752,60 @@ fn Monitor.judge(edit self, batch: Batch, missing: SensorSet) -> Diagnosis {
 
 fn Monitor.diagnose(edit self, batch: Batch, missing: SensorSet) -> Diagnosis {
   spec judged = (old self).without(missing)
-  spec overall = judged.overall()
-  spec lately = judged.lately()
+  spec whole = judged.ledger(:whole)
+  spec since_unexplained = judged.ledger(:since_unexplained)
   claim identical(self, Monitor { ..old self, dossier: @dossier })
 
-  claim (result is :consistent) != overall.sees_fault(batch)
+  claim (result is :consistent) != whole.sees_fault(batch)
     and result is not :spared(_) | :unverified(_)
-  claim (result is :several_faults(_)) == overall.is_unexplained(batch)
+  claim (result is :several_faults(_)) == whole.is_unexplained(batch)
   claim if result is :culprit(named) | :unresolved(named) | :several_faults(named) {
     not named.is_empty() and judged.in_use.has_all(named) and every id: SensorId {
-      if overall.explains(id, batch) { named.has(id) }
+      if whole.explains(id, batch) { named.has(id) }
     }
   }
 
   claim every id: SensorId {
     result.named().has(id)
-      == (is_named(overall, lately, id, batch) or judged.lasting_suspects(batch).has(id))
+      == (is_named(whole, since_unexplained, id, batch) or judged.lasting_suspects(batch).has(id))
   }
 
   // A culprit is the only explanation, and no equation vouches for it.
   claim if result is :culprit(culprit) {
     every id: SensorId {
-      if culprit.has(id) { culprit.is_only(id) and not lately.clears(id, batch) }
+      if culprit.has(id) {
+        culprit.is_only(id) and not since_unexplained.clears(id, batch)
+      }
     }
   }
 
   claim every id: SensorId {
-    overall.is_unexplained(batch)
-      or lately.clears(id, batch)
+    whole.is_unexplained(batch)
+      or since_unexplained.clears(id, batch)
       or (result is :culprit(culprit) and culprit.has(id))
   }
 
-  claim (old self).overall().becomes(batch, missing, @dossier.whole)
+  claim (old self).ledger(:whole).becomes(batch, missing, @dossier.whole)
   claim if result is :several_faults(_) {
-    @lately().is_blank()
+    @ledger(:since_unexplained).is_blank()
   } else {
-    (old self).lately().becomes(batch, missing, @lately().evidence)
+    (old self).ledger(:since_unexplained)
+        .becomes(batch, missing, @ledger(:since_unexplained).evidence)
       and (old @dossier.since_unexplained.is_apart or not @dossier.since_unexplained.is_apart)
   }
 
-  proof recent_shows_no_more(judged, batch)
+  proof excerpt_shows_no_more(judged, batch)
   (findings, breaks) = examine(@equations, @in_use, missing, edit @dossier.whole, batch)
   diagnosis = findings.diagnosis()
-  proof diagnosis_fits(overall, batch, findings)
+  proof diagnosis_fits(whole, batch, findings)
   if diagnosis is :several_faults(suspects) {
     @dossier.since_unexplained.restart()
     proof sets_are_equal(
       findings.implicated.difference(findings.vouched_for),
-      overall.lone_sensors(batch, max_sensors),
+      whole.lone_sensors(batch, max_sensors),
     )
     widened = widen(@equations, @present(missing), suspects, findings.implicated, batch)
-    proof sets_are_equal(widened, overall.named_sensors(batch, max_sensors))
+    proof sets_are_equal(widened, whole.named_sensors(batch, max_sensors))
     rest = @present(missing).difference(widened)
     proof lasting_suspects_are_found(
       judged,
@@ -812,7 +821,7 @@ fn Monitor.diagnose(edit self, batch: Batch, missing: SensorSet) -> Diagnosis {
 
   later = @dossier.since_unexplained.add_batch(@dossier.whole, @equations, @in_use, missing, batch)
     else return diagnosis
-  proof diagnosis_fits(lately, batch, later)
+  proof diagnosis_fits(since_unexplained, batch, later)
   if diagnosis is :consistent { return diagnosis }
 
   // Older evidence shows that there may still be a fault, but not whose it is.
@@ -890,21 +899,21 @@ fn Monitor.is_doubtful(self, batch: Batch, missing: SensorSet) -> Bool {
   })
 }
 
-// Returns whether the firm evidence clears the diagnosis's culprit. The recent evidence has to have
+// Returns whether the firm evidence clears the diagnosis's culprit. Its base has to have
 // the batch in it already.
 fn Monitor.update_firm(edit self, diagnosis: Diagnosis, batch: Batch, missing: SensorSet) -> Bool {
-  spec firmly = (old self).firmly()
+  spec firm = (old self).ledger(:firm)
   claim identical(self, Monitor { ..old self, dossier: @dossier })
 
   claim if old @dossier.firm.is_apart and diagnosis is not :several_faults(_) {
-    firmly.becomes(batch, missing, @firmly().evidence)
+    firm.becomes(batch, missing, @ledger(:firm).evidence)
   } else {
     not @dossier.firm.is_apart and not result
   }
 
   claim every id: SensorId {
     if old @dossier.firm.is_apart and diagnosis is :culprit(culprit) and culprit.is_only(id) {
-      result == (old self).without(missing).firmly().clears(id, batch)
+      result == (old self).without(missing).ledger(:firm).clears(id, batch)
     }
   }
 
@@ -915,13 +924,18 @@ fn Monitor.update_firm(edit self, diagnosis: Diagnosis, batch: Batch, missing: S
 }
 
 // The whole evidence has to have the batch in it already.
-fn Monitor.update_fresh(edit self, diagnosis: Diagnosis, batch: Batch, missing: SensorSet) {
+fn Monitor.update_since_suspects(
+  edit self,
+  diagnosis: Diagnosis,
+  batch: Batch,
+  missing: SensorSet,
+) {
   claim identical(self, Monitor { ..old self, dossier: @dossier })
 
   claim if diagnosis is not :consistent | :culprit(_) {
-    @freshly().is_blank()
+    @ledger(:since_suspects).is_blank()
   } else if old @dossier.since_suspects.is_apart {
-    (old self).freshly().becomes(batch, missing, @freshly().evidence)
+    (old self).ledger(:since_suspects).becomes(batch, missing, @ledger(:since_suspects).evidence)
   } else {
     not @dossier.since_suspects.is_apart
   }

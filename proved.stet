@@ -43,7 +43,7 @@ internal fn Flight.check_good_sensors(edit self, good: SensorSet) -> Report {
   }
 
   // No good one is removed if there's at most one other in use, or the good ones have one to spare.
-  claim if start.are_good_lately(good, @time)
+  claim if start.are_good_since_unexplained(good, @time)
       and (is_all_but_one(in_use, good)
         or has_spare(start.monitor.sensors, good, start.monitor.min_volume)) {
     @monitor.in_use.has_all(good) and result.removed.intersection(good).is_empty()
@@ -60,14 +60,14 @@ internal fn Flight.check_good_sensors(edit self, good: SensorSet) -> Report {
   proof good_sensors_raise_no_suspicion(self)
   proof good_equations_hold(
     @monitor,
-    @monitor.lately(),
+    @monitor.ledger(:since_unexplained),
     good,
     @history,
     @since,
     @blame_since,
     @time,
   )
-  proof good_are_cleared(@monitor, @monitor.lately(), good, batch)
+  proof good_are_cleared(@monitor, @monitor.ledger(:since_unexplained), good, batch)
   @check()
 }
 
@@ -276,7 +276,7 @@ internal fn Flight.check_drift_among_faults(edit self, drift: Drift, good: Senso
       and @has_lasted(drift, among, size.drift) {
     drift_breaks_equations(
       self,
-      @monitor.overall(),
+      @monitor.ledger(:whole),
       @full_since,
       drift,
       good,
@@ -287,7 +287,7 @@ internal fn Flight.check_drift_among_faults(edit self, drift: Drift, good: Senso
     identifiable_is_checked(@monitor.equations, among, drift.id)
     full_batch_excludes_nobody(@monitor, @history[@time].missing)
     prove @monitor.without(@history[@time].missing)
-      .overall()
+      .ledger(:whole)
       .sees_fault(pad(@history[@time].readings))
   }
 
@@ -396,34 +396,39 @@ fn adopt_limits(edit monitor: Monitor, history: [Sample], floor: ProofOnly<Int>,
 
   spec start = old monitor
   spec since = from_setup
-  spec had_lately = start.lately().is_at_most_replay(start.sensors, history, since, floor, time)
-  spec had_firmly = start.firmly().is_at_most_replay(start.sensors, history, since, floor, time)
+  spec had_since_unexplained =
+    start.ledger(:since_unexplained).is_at_most_replay(start.sensors, history, since, floor, time)
+  spec had_firm = start.ledger(:firm).is_at_most_replay(start.sensors, history, since, floor, time)
   claim if succeeds {
     monitor.sensors == history[time].sensors and is_complete(monitor.sensors, history)
   }
 
   claim monitor.in_use == start.in_use and monitor.removed == start.removed
   claim monitor.min_volume == start.min_volume
-  claim if succeeds and had_lately {
-    monitor.lately().is_at_most_replay(monitor.sensors, history, since, floor, time)
+  claim if succeeds and had_since_unexplained {
+    monitor.ledger(:since_unexplained)
+      .is_at_most_replay(monitor.sensors, history, since, floor, time)
   }
 
-  claim if succeeds and had_firmly {
-    monitor.firmly().is_at_most_replay(monitor.sensors, history, since, floor, time)
+  claim if succeeds and had_firm {
+    monitor.ledger(:firm).is_at_most_replay(monitor.sensors, history, since, floor, time)
   }
 
   for id, declared in history[time].sensors {
     invariant point_alike(monitor.sensors, start.sensors)
     invariant every done in 0..id { monitor.sensors[done] == history[time].sensors[done] }
     invariant monitor.last_batch() == start.last_batch()
-    invariant if had_lately {
-      monitor.rewound().lately().is_at_most_replay(start.sensors, history, since, floor, time)
-        and monitor.lately().is_at_most_replay(monitor.sensors, history, since, floor, time)
+    invariant if had_since_unexplained {
+      monitor.rewound()
+          .ledger(:since_unexplained)
+          .is_at_most_replay(start.sensors, history, since, floor, time)
+        and monitor.ledger(:since_unexplained)
+          .is_at_most_replay(monitor.sensors, history, since, floor, time)
     }
 
-    invariant if had_firmly {
-      monitor.rewound().firmly().is_at_most_replay(start.sensors, history, since, floor, time)
-        and monitor.firmly().is_at_most_replay(monitor.sensors, history, since, floor, time)
+    invariant if had_firm {
+      monitor.rewound().ledger(:firm).is_at_most_replay(start.sensors, history, since, floor, time)
+        and monitor.ledger(:firm).is_at_most_replay(monitor.sensors, history, since, floor, time)
     }
 
     // Each change keeps both kinds of evidence within what the errors have spent.
@@ -431,8 +436,26 @@ fn adopt_limits(edit monitor: Monitor, history: [Sample], floor: ProofOnly<Int>,
     monitor.set_limits(id, declared.noise, declared.drift)
     proof if monitor.sensors[id] != before.sensors[id] {
       (last, was, now) = (before.rewound(), start.sensors, monitor.sensors)
-      replay_carries(was, now, last.lately(), monitor.lately(), history, since, floor, time)
-      replay_carries(was, now, last.firmly(), monitor.firmly(), history, since, floor, time)
+      replay_carries(
+        was,
+        now,
+        last.ledger(:since_unexplained),
+        monitor.ledger(:since_unexplained),
+        history,
+        since,
+        floor,
+        time,
+      )
+      replay_carries(
+        was,
+        now,
+        last.ledger(:firm),
+        monitor.ledger(:firm),
+        history,
+        since,
+        floor,
+        time,
+      )
     }
   }
 }
@@ -462,10 +485,9 @@ internal fn change_limits(edit monitor: Monitor, changes: [Change]) {
 }
 
 spec fn Monitor.carries_to(self, next: Monitor) -> Bool {
-  @overall().carries_to(next.overall(), @sensors, next.sensors)
-    and @lately().carries_to(next.lately(), @sensors, next.sensors)
-    and @firmly().carries_to(next.firmly(), @sensors, next.sensors)
-    and @freshly().carries_to(next.freshly(), @sensors, next.sensors)
+  every kind: Kind {
+    @ledger(kind).carries_to(next.ledger(kind), @sensors, next.sensors)
+  }
 }
 
 // Checks a batch whose fault no one sensor explains and isn't ridden out, and then each batch of
@@ -498,9 +520,10 @@ internal fn run_after_unexplained_fault(
   spec since = from_setup
   spec var floor = 0
   for time in 0..history.size {
-    // The recent evidence is only of batches in which the good sensors were good.
+    // Since the last unexplained fault, the good sensors have been good in every batch.
     invariant 0 <= floor <= time
-      and monitor.lately().is_at_most_replay(monitor.sensors, history, since, floor, time)
+      and monitor.ledger(:since_unexplained)
+        .is_at_most_replay(monitor.sensors, history, since, floor, time)
     invariant if is_safe { monitor.in_use.has_all(good) }
     invariant start.in_use.has_all(monitor.in_use) and not monitor.has_new_limits
 
@@ -509,12 +532,20 @@ internal fn run_after_unexplained_fault(
     spec before = monitor
     spec batch = pad(history[time].readings)
     proof good_in_part(monitor.sensors, good, history, since, floor, time)
-    proof good_equations_hold(monitor, monitor.lately(), good, history, since, floor, time)
+    proof good_equations_hold(
+      monitor,
+      monitor.ledger(:since_unexplained),
+      good,
+      history,
+      since,
+      floor,
+      time,
+    )
     prove if good == start.in_use { is_all_but_one(monitor.in_use, good) } by {
       prove good.union(SensorSet.only(0)).has_all(monitor.in_use)
     }
 
-    proof good_are_cleared(monitor, monitor.lately(), good, batch)
+    proof good_are_cleared(monitor, monitor.ledger(:since_unexplained), good, batch)
     lost = history[time].missing
     spec ignored = monitor.ignored(batch, lost)
     spec is_unexplained = monitor.finds_unexplained(batch, lost)
@@ -523,14 +554,20 @@ internal fn run_after_unexplained_fault(
     proof if good == start.in_use { sets_are_equal(monitor.in_use, before.in_use) }
 
     proof if is_unexplained {
-      blank_is_at_most_replay(monitor.lately(), monitor.sensors, history, since, time + 1)
+      blank_is_at_most_replay(
+        monitor.ledger(:since_unexplained),
+        monitor.sensors,
+        history,
+        since,
+        time + 1,
+      )
     }
 
     proof if not is_unexplained {
       stays_at_most_replay(
         before,
-        before.lately(),
-        monitor.lately(),
+        before.ledger(:since_unexplained),
+        monitor.ledger(:since_unexplained),
         batch,
         ignored,
         history,
@@ -572,7 +609,7 @@ internal fn run_with_glitches(
   for time in 0..history.size {
     // The firm evidence has nothing from the glitches.
     invariant 0 <= floor <= time
-      and monitor.firmly().is_at_most_replay(monitor.sensors, history, since, floor, time)
+      and monitor.ledger(:firm).is_at_most_replay(monitor.sensors, history, since, floor, time)
     invariant point_alike(monitor.sensors, sensors) and monitor.min_volume == min_volume
     invariant all.has_all(monitor.in_use) and not monitor.has_new_limits
     invariant if is_safe { monitor.in_use.has_all(good) }
@@ -589,19 +626,19 @@ internal fn run_with_glitches(
     spec is_unexplained = monitor.finds_unexplained(batch, lost)
     spec uncounted = monitor.uncounted(batch, ignored)
     proof good_in_part(sensors, good, history, since, floor, time)
-    proof good_equations_hold(monitor, monitor.firmly(), good, history, since, floor, time)
-    proof good_are_cleared(monitor, monitor.firmly(), good, batch)
+    proof good_equations_hold(monitor, monitor.ledger(:firm), good, history, since, floor, time)
+    proof good_are_cleared(monitor, monitor.ledger(:firm), good, batch)
     proof full_batch_excludes_nobody(monitor, lost)
     _ = monitor.check(readings, lost)
     proof if is_unexplained {
-      blank_is_at_most_replay(monitor.firmly(), monitor.sensors, history, since, time + 1)
+      blank_is_at_most_replay(monitor.ledger(:firm), monitor.sensors, history, since, time + 1)
     }
 
     proof if not is_unexplained {
       stays_at_most_replay(
         before,
-        before.firmly(),
-        monitor.firmly(),
+        before.ledger(:firm),
+        monitor.ledger(:firm),
         batch,
         uncounted,
         history,
@@ -628,10 +665,7 @@ spec fn are_twins(a: Monitor, b: Monitor) -> Bool {
     and a.in_use == b.in_use
     and a.removed == b.removed
     and a.under_suspicion == b.under_suspicion
-    and a.overall().is_like(b.overall())
-    and a.lately().is_like(b.lately())
-    and a.firmly().is_like(b.firmly())
-    and a.freshly().is_like(b.freshly())
+    and every kind: Kind { a.ledger(kind).is_like(b.ledger(kind)) }
 }
 
 spec fn Ledger.is_like(self, other: Ledger) -> Bool {
@@ -678,26 +712,26 @@ internal fn check_twins(
   proof twins_are_judged_alike(a, b, pad(of_a), pad(of_b), ignored)
   proof twins_are_judged_alike(a, b, pad(of_a), pad(of_b), missing)
   proof like_ledgers_agree(
-    a.without(missing).overall(),
-    b.without(missing).overall(),
+    a.without(missing).ledger(:whole),
+    b.without(missing).ledger(:whole),
     pad(of_a),
     pad(of_b),
   )
   proof like_ledgers_agree(
-    a.without(missing).lately(),
-    b.without(missing).lately(),
+    a.without(missing).ledger(:since_unexplained),
+    b.without(missing).ledger(:since_unexplained),
     pad(of_a),
     pad(of_b),
   )
   proof like_ledgers_agree(
-    a.without(missing).firmly(),
-    b.without(missing).firmly(),
+    a.without(missing).ledger(:firm),
+    b.without(missing).ledger(:firm),
     pad(of_a),
     pad(of_b),
   )
   proof like_ledgers_suspect_alike(
-    a.without(missing).overall(),
-    b.without(missing).overall(),
+    a.without(missing).ledger(:whole),
+    b.without(missing).ledger(:whole),
     pad(of_a),
     pad(of_b),
   )
@@ -707,43 +741,43 @@ internal fn check_twins(
   proof sets_are_equal(first.suspects, second.suspects)
   proof sets_are_equal(a.under_suspicion, b.under_suspicion)
   proof twins_stay_alike(
-    was_a.overall(),
-    was_b.overall(),
-    a.overall(),
-    b.overall(),
+    was_a.ledger(:whole),
+    was_b.ledger(:whole),
+    a.ledger(:whole),
+    b.ledger(:whole),
     pad(of_a),
     pad(of_b),
     ignored,
   )
   proof twins_stay_alike(
-    was_a.lately(),
-    was_b.lately(),
-    a.lately(),
-    b.lately(),
+    was_a.ledger(:since_unexplained),
+    was_b.ledger(:since_unexplained),
+    a.ledger(:since_unexplained),
+    b.ledger(:since_unexplained),
     pad(of_a),
     pad(of_b),
     ignored,
   )
   proof twins_stay_alike(
-    was_a.firmly(),
-    was_b.firmly(),
-    a.firmly(),
-    b.firmly(),
+    was_a.ledger(:firm),
+    was_b.ledger(:firm),
+    a.ledger(:firm),
+    b.ledger(:firm),
     pad(of_a),
     pad(of_b),
     was_a.uncounted(pad(of_a), ignored),
   )
   proof twins_stay_alike(
-    was_a.freshly(),
-    was_b.freshly(),
-    a.freshly(),
-    b.freshly(),
+    was_a.ledger(:since_suspects),
+    was_b.ledger(:since_suspects),
+    a.ledger(:since_suspects),
+    b.ledger(:since_suspects),
     pad(of_a),
     pad(of_b),
     ignored,
   )
-  prove a.lately().is_like(b.lately())
-  prove a.firmly().is_like(b.firmly())
+  prove a.ledger(:since_unexplained).is_like(b.ledger(:since_unexplained))
+  prove a.ledger(:firm).is_like(b.ledger(:firm))
   proof twins_relapse_alike(a, b)
   proof twins_are_judged_alike(a, b, pad(of_a), pad(of_b), missing)
   proof sets_are_equal(first.identifiable, second.identifiable)
@@ -778,9 +812,37 @@ internal fn ride_out_or_lose(edit a: Monitor, edit b: Monitor, glitch: [i32], mi
   prove lost.healthy.is_empty() and lost.suspects.is_empty()
   proof sets_are_equal(b.under_suspicion, was_b.under_suspicion)
   proof {
-    lost_batches_are_alike(was_a.overall(), was_b.overall(), a.overall(), b.overall(), batch, all)
-    lost_batches_are_alike(was_a.lately(), was_b.lately(), a.lately(), b.lately(), batch, all)
-    lost_batches_are_alike(was_a.firmly(), was_b.firmly(), a.firmly(), b.firmly(), batch, all)
-    lost_batches_are_alike(was_a.freshly(), was_b.freshly(), a.freshly(), b.freshly(), batch, all)
+    lost_batches_are_alike(
+      was_a.ledger(:whole),
+      was_b.ledger(:whole),
+      a.ledger(:whole),
+      b.ledger(:whole),
+      batch,
+      all,
+    )
+    lost_batches_are_alike(
+      was_a.ledger(:since_unexplained),
+      was_b.ledger(:since_unexplained),
+      a.ledger(:since_unexplained),
+      b.ledger(:since_unexplained),
+      batch,
+      all,
+    )
+    lost_batches_are_alike(
+      was_a.ledger(:firm),
+      was_b.ledger(:firm),
+      a.ledger(:firm),
+      b.ledger(:firm),
+      batch,
+      all,
+    )
+    lost_batches_are_alike(
+      was_a.ledger(:since_suspects),
+      was_b.ledger(:since_suspects),
+      a.ledger(:since_suspects),
+      b.ledger(:since_suspects),
+      batch,
+      all,
+    )
   }
 }

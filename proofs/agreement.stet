@@ -10,18 +10,20 @@ proof fn contradictions_break(ledger: Ledger, chosen: SensorSet, batch: Batch) {
 }
 
 proof fn unnamed_nearly_agree(monitor: Monitor, batch: Batch, named: SensorSet) {
-  spec (overall, lately) = (monitor.overall(), monitor.lately())
+  spec (whole, since_unexplained) = (monitor.ledger(:whole), monitor.ledger(:since_unexplained))
   spec rest = monitor.in_use.difference(named)
 
-  require every id: SensorId { named.has(id) == is_named(overall, lately, id, batch) }
+  require every id: SensorId {
+    named.has(id) == is_named(whole, since_unexplained, id, batch)
+  }
 
   claim nearly_agree(monitor.equations, rest, batch)
 
-  recent_shows_no_more(monitor, batch)
-  contradictions_break(overall, rest, batch)
-  contradictions_break(lately, rest, batch)
-  alone = overall.lone_sensors(batch, max_sensors)
-  if overall.is_unexplained(batch)
+  excerpt_shows_no_more(monitor, batch)
+  contradictions_break(whole, rest, batch)
+  contradictions_break(since_unexplained, rest, batch)
+  alone = whole.lone_sensors(batch, max_sensors)
+  if whole.is_unexplained(batch)
       and not alone.is_empty()
       and nearly_agree(monitor.equations, monitor.in_use.difference(alone), batch) {
     sets_are_equal(named, alone)
@@ -31,23 +33,24 @@ proof fn unnamed_nearly_agree(monitor: Monitor, batch: Batch, named: SensorSet) 
 }
 
 proof fn unresolved_fault_is_small(monitor: Monitor, batch: Batch, suspects: SensorSet) {
-  spec (overall, lately) = (monitor.overall(), monitor.lately())
+  spec (whole, since_unexplained) = (monitor.ledger(:whole), monitor.ledger(:since_unexplained))
 
-  require not overall.is_unexplained(batch),
+  require not whole.is_unexplained(batch),
     not suspects.is_empty(),
     monitor.are_identifiable(suspects)
   require every id: SensorId {
-    suspects.has(id) == is_named(overall, lately, id, batch) and lately.clears(id, batch)
+    suspects.has(id) == is_named(whole, since_unexplained, id, batch)
+      and since_unexplained.clears(id, batch)
   }
 
   claim nearly_agree(monitor.equations, monitor.in_use, batch)
 
-  contradictions_break(lately, monitor.in_use, batch)
-  if lately.sees_fault(batch) {
+  contradictions_break(since_unexplained, monitor.in_use, batch)
+  if since_unexplained.sees_fault(batch) {
     prove every id: SensorId {
       if suspects.has(id) { is_small_fault(monitor.equations, monitor.in_use, id, batch) }
     } by {
-      suspect_is_vouched_for(lately, id, batch)
+      suspect_is_vouched_for(since_unexplained, id, batch)
     }
   }
 }

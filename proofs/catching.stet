@@ -130,7 +130,7 @@ proof fn error_breaks_equation(
   mul_monotonic(size * whole_count, error(id, history[time]).abs(), equation.weight_of(id).abs())
 }
 
-proof fn others_are_good_freshly(flight: Flight, id: SensorId, end: Int) {
+proof fn others_are_good_since_suspects(flight: Flight, id: SensorId, end: Int) {
   require flight.are_others_good(id, end) or flight.is_promised(id, end), flight.time < end
 
   spec others = flight.monitor.in_use.difference(SensorSet.only(id))
@@ -148,11 +148,11 @@ proof fn error_breaks_equations(flight: Flight, id: SensorId, size: Int) {
     if equation.exposes(monitor.in_use, id)
         and error_breaks(size, monitor.sensors[id], equation, id) {
       contradicts(equation, monitor.in_use, pad(flight.history[flight.time].readings))
-        and monitor.lately().breaks(at, pad(flight.history[flight.time].readings))
-        and monitor.firmly().breaks(at, pad(flight.history[flight.time].readings))
+        and monitor.ledger(:since_unexplained).breaks(at, pad(flight.history[flight.time].readings))
+        and monitor.ledger(:firm).breaks(at, pad(flight.history[flight.time].readings))
     }
   } by {
-    others_are_good_freshly(flight, id, flight.time + 1)
+    others_are_good_since_suspects(flight, id, flight.time + 1)
     others_are_good(
       equation,
       id,
@@ -168,11 +168,13 @@ proof fn error_breaks_equations(flight: Flight, id: SensorId, size: Int) {
   }
 }
 
-// Stale evidence that isn't near its limit breaks no equation that the fresh evidence doesn't.
-proof fn stale_evidence_is_quiet(monitor: Monitor, batch: Batch) {
+// Evidence from up to the last report with suspects breaks no equation unless it's near its limit.
+proof fn older_evidence_is_quiet(monitor: Monitor, batch: Batch) {
   require not monitor.could_relapse()
   claim every at in 0..monitor.equations.size {
-    if monitor.overall().breaks(at, batch) { monitor.freshly().breaks(at, batch) }
+    if monitor.ledger(:whole).breaks(at, batch) {
+      monitor.ledger(:since_suspects).breaks(at, batch)
+    }
   }
 }
 
@@ -182,13 +184,13 @@ proof fn only_fault_explains(flight: Flight, id: SensorId) {
 
   spec monitor = flight.monitor
   spec batch = pad(flight.history[flight.time].readings)
-  claim if monitor.overall().sees_fault(batch) { monitor.overall().explains(id, batch) }
+  claim if monitor.ledger(:whole).sees_fault(batch) { monitor.ledger(:whole).explains(id, batch) }
 
   others = monitor.in_use.difference(SensorSet.only(id))
   if flight.are_good_throughout(others, flight.time + 1) {
     good_equations_hold(
       monitor,
-      monitor.overall(),
+      monitor.ledger(:whole),
       others,
       flight.history,
       flight.since,
@@ -198,7 +200,7 @@ proof fn only_fault_explains(flight: Flight, id: SensorId) {
   } else if flight.are_others_lastingly_good(id, flight.time + 1) {
     good_equations_hold(
       monitor,
-      monitor.lately(),
+      monitor.ledger(:since_unexplained),
       others,
       flight.history,
       flight.since,
@@ -206,10 +208,10 @@ proof fn only_fault_explains(flight: Flight, id: SensorId) {
       flight.time,
     )
   } else {
-    others_are_good_freshly(flight, id, flight.time + 1)
+    others_are_good_since_suspects(flight, id, flight.time + 1)
     good_equations_hold(
       monitor,
-      monitor.freshly(),
+      monitor.ledger(:since_suspects),
       others,
       flight.history,
       flight.since,
@@ -218,19 +220,19 @@ proof fn only_fault_explains(flight: Flight, id: SensorId) {
     )
 
     // This is why a report promises nothing while an old fault could relapse.
-    stale_evidence_is_quiet(monitor, batch)
+    older_evidence_is_quiet(monitor, batch)
   }
 
-  bad_sensor_explains(monitor.overall(), others, id, batch)
+  bad_sensor_explains(monitor.ledger(:whole), others, id, batch)
 }
 
 proof fn broken_equations_name(monitor: Monitor, id: SensorId, batch: Batch) {
-  require monitor.lately().sees_fault(batch)
-  require if monitor.overall().sees_fault(batch) { monitor.overall().explains(id, batch) }
-  claim is_named(monitor.overall(), monitor.lately(), id, batch)
-  claim not monitor.overall().is_unexplained(batch) and monitor.in_use.has(id)
+  require monitor.ledger(:since_unexplained).sees_fault(batch)
+  require if monitor.ledger(:whole).sees_fault(batch) { monitor.ledger(:whole).explains(id, batch) }
+  claim is_named(monitor.ledger(:whole), monitor.ledger(:since_unexplained), id, batch)
+  claim not monitor.ledger(:whole).is_unexplained(batch) and monitor.in_use.has(id)
 
-  recent_shows_no_more(monitor, batch)
+  excerpt_shows_no_more(monitor, batch)
 }
 
 proof fn identifiable_is_checked(equations: [Equation], in_use: SensorSet, id: SensorId) {
@@ -456,10 +458,11 @@ proof fn lasting_drift_is_caught(flight: Flight, drift: Drift, outlook: Outlook)
   claim if outlook is :identifiable(size) | :detectable(size)
       and flight.has_lasted(drift, monitor.in_use, size.drift) {
     monitor.in_use.has(id)
-      and is_named(monitor.overall(), monitor.lately(), id, batch)
-      and not monitor.overall().is_unexplained(batch)
+      and is_named(monitor.ledger(:whole), monitor.ledger(:since_unexplained), id, batch)
+      and not monitor.ledger(:whole).is_unexplained(batch)
       and (outlook is :detectable(_)
-        or not (monitor.lately().clears(id, batch) or monitor.firmly().clears(id, batch)))
+        or not (monitor.ledger(:since_unexplained).clears(id, batch)
+          or monitor.ledger(:firm).clears(id, batch)))
   }
 
   if outlook is :identifiable(size) | :detectable(size)
@@ -470,7 +473,7 @@ proof fn lasting_drift_is_caught(flight: Flight, drift: Drift, outlook: Outlook)
     floor = max(blame, flight.full_since)
     drift_breaks_equations(
       flight,
-      monitor.lately(),
+      monitor.ledger(:since_unexplained),
       floor,
       drift,
       others,
@@ -480,7 +483,7 @@ proof fn lasting_drift_is_caught(flight: Flight, drift: Drift, outlook: Outlook)
     )
     drift_breaks_equations(
       flight,
-      monitor.firmly(),
+      monitor.ledger(:firm),
       floor,
       drift,
       others,
@@ -489,8 +492,8 @@ proof fn lasting_drift_is_caught(flight: Flight, drift: Drift, outlook: Outlook)
       size.drift,
     )
     if outlook is :identifiable(_) {
-      broken_equations_single_out(monitor.lately(), id, batch)
-      broken_equations_single_out(monitor.firmly(), id, batch)
+      broken_equations_single_out(monitor.ledger(:since_unexplained), id, batch)
+      broken_equations_single_out(monitor.ledger(:firm), id, batch)
     }
 
     broken_equations_name(monitor, id, batch)
@@ -500,10 +503,10 @@ proof fn lasting_drift_is_caught(flight: Flight, drift: Drift, outlook: Outlook)
 proof fn lone_fault_spares_others(flight: Flight, id: SensorId) {
   require flight.is_ready(), flight.are_others_good(id, flight.time + 1)
 
-  spec overall = flight.monitor.overall()
+  spec whole = flight.monitor.ledger(:whole)
   spec batch = pad(flight.history[flight.time].readings)
-  claim not overall.is_unexplained(batch)
-  claim every other: SensorId { other == id or overall.clears(other, batch) }
+  claim not whole.is_unexplained(batch)
+  claim every other: SensorId { other == id or whole.clears(other, batch) }
 
   only_fault_explains(flight, id)
 }

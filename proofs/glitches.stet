@@ -25,31 +25,31 @@ proof fn term_is_within_drift(size: Int, declared: Sensor) {
 // So with no evidence, a batch breaks just the equations in which it's beyond the noise.
 proof fn only_contradictions_break(monitor: Monitor, batch: Batch) {
   claim every at, equation in monitor.equations {
-    monitor.without_evidence().overall().breaks(at, batch)
+    monitor.without_evidence().ledger(:whole).breaks(at, batch)
       == contradicts(equation, monitor.in_use, batch)
   }
 }
 
 proof fn batch_alone_finds(monitor: Monitor, batch: Batch, findings: Findings) {
   require are_findings_alone(monitor.equations, monitor.in_use, batch, findings)
-  claim monitor.without_evidence().overall().finds(batch, findings)
+  claim monitor.without_evidence().ledger(:whole).finds(batch, findings)
 
   only_contradictions_break(monitor, batch)
 }
 
 proof fn batch_alone_shows_no_more(monitor: Monitor, batch: Batch) {
-  spec alone = monitor.without_evidence().overall()
+  spec alone = monitor.without_evidence().ledger(:whole)
   claim alone.sees_fault(batch)
     == any equation in monitor.equations { contradicts(equation, monitor.in_use, batch) }
-  claim if alone.sees_fault(batch) { monitor.overall().sees_fault(batch) }
+  claim if alone.sees_fault(batch) { monitor.ledger(:whole).sees_fault(batch) }
   claim every id: SensorId {
-    if monitor.overall().explains(id, batch) { alone.explains(id, batch) }
+    if monitor.ledger(:whole).explains(id, batch) { alone.explains(id, batch) }
   }
 }
 
 proof fn lost_batch_shows_nothing(monitor: Monitor, batch: Batch, missing: SensorSet) {
   require missing.has_all(monitor.in_use)
-  claim not monitor.without(missing).overall().sees_fault(batch)
+  claim not monitor.without(missing).ledger(:whole).sees_fault(batch)
   claim not monitor.is_doubtful(batch, missing) and not monitor.rides_out(batch, missing)
 }
 
@@ -76,11 +76,12 @@ proof fn fault_has_a_name(ledger: Ledger, batch: Batch) {
   }
 }
 
-// Setting evidence back brings none of it nearer to its limit, and makes none of it stale.
+// Setting evidence back brings none of it nearer to its limit, and sets none of it apart.
 proof fn lost_batch_brings_no_relapse(before: Monitor, after: Monitor, batch: Batch) {
   require after.equations == before.equations, after.in_use == before.in_use
-  require before.overall().becomes(batch, before.in_use, after.dossier.whole)
-  require before.freshly().becomes(batch, before.in_use, after.freshly().evidence)
+  require before.ledger(:whole).becomes(batch, before.in_use, after.dossier.whole)
+  require before.ledger(:since_suspects)
+    .becomes(batch, before.in_use, after.ledger(:since_suspects).evidence)
   require before.dossier.since_suspects.is_apart or not after.dossier.since_suspects.is_apart
   claim before.could_relapse() or not after.could_relapse()
 }
@@ -97,19 +98,20 @@ proof fn error_is_caught(flight: Flight, id: SensorId, outlook: Outlook) {
 
   spec batch = pad(flight.history[flight.time].readings)
   spec alone = monitor.without_evidence()
-  claim monitor.in_use.has(id) and not monitor.overall().is_unexplained(batch)
-  claim is_named(monitor.overall(), monitor.lately(), id, batch)
-  claim is_named(alone.overall(), alone.lately(), id, batch)
+  claim monitor.in_use.has(id) and not monitor.ledger(:whole).is_unexplained(batch)
+  claim is_named(monitor.ledger(:whole), monitor.ledger(:since_unexplained), id, batch)
+  claim is_named(alone.ledger(:whole), alone.ledger(:since_unexplained), id, batch)
   claim if outlook is :identifiable(_) {
-    not (monitor.lately().clears(id, batch) or monitor.firmly().clears(id, batch))
+    not (monitor.ledger(:since_unexplained).clears(id, batch)
+      or monitor.ledger(:firm).clears(id, batch))
   }
 
   claim if outlook is :identifiable(_) {
     alone.may_be_large(batch) and every other: SensorId {
       other == id
-        or (monitor.overall().clears(other, batch)
-          and not is_named(monitor.overall(), monitor.lately(), other, batch)
-          and not is_named(alone.overall(), alone.lately(), other, batch))
+        or (monitor.ledger(:whole).clears(other, batch)
+          and not is_named(monitor.ledger(:whole), monitor.ledger(:since_unexplained), other, batch)
+          and not is_named(alone.ledger(:whole), alone.ledger(:since_unexplained), other, batch))
     }
   }
 
@@ -125,9 +127,9 @@ proof fn error_is_caught(flight: Flight, id: SensorId, outlook: Outlook) {
   }
 
   if outlook is :identifiable(_) {
-    broken_equations_single_out(monitor.lately(), id, batch)
-    broken_equations_single_out(monitor.firmly(), id, batch)
-    broken_equations_single_out(alone.overall(), id, batch)
+    broken_equations_single_out(monitor.ledger(:since_unexplained), id, batch)
+    broken_equations_single_out(monitor.ledger(:firm), id, batch)
+    broken_equations_single_out(alone.ledger(:whole), id, batch)
   }
 
   broken_equations_name(monitor, id, batch)

@@ -3,26 +3,26 @@
 // vouches for each good sensor, or the one bad sensor is in every equation that does break.
 part of parity
 
-// Recent evidence is part of the whole, so it breaks no equation that the whole doesn't.
-proof fn recent_shows_no_more(monitor: Monitor, batch: Batch) {
-  spec overall = monitor.overall()
-  spec lately = monitor.lately()
-  claim if lately.sees_fault(batch) { overall.sees_fault(batch) }
-  claim if lately.is_unexplained(batch) { overall.is_unexplained(batch) }
+// The evidence since the last unexplained fault breaks no equation that the whole doesn't.
+proof fn excerpt_shows_no_more(monitor: Monitor, batch: Batch) {
+  spec whole = monitor.ledger(:whole)
+  spec since_unexplained = monitor.ledger(:since_unexplained)
+  claim if since_unexplained.sees_fault(batch) { whole.sees_fault(batch) }
+  claim if since_unexplained.is_unexplained(batch) { whole.is_unexplained(batch) }
   claim every id: SensorId {
-    if overall.explains(id, batch) { lately.explains(id, batch) }
+    if whole.explains(id, batch) { since_unexplained.explains(id, batch) }
   }
 
   claim every id: SensorId {
-    if overall.vouches_for(id, batch) { lately.vouches_for(id, batch) }
+    if whole.vouches_for(id, batch) { since_unexplained.vouches_for(id, batch) }
   }
 
   claim every id: SensorId {
-    if overall.clears(id, batch) { lately.clears(id, batch) }
+    if whole.clears(id, batch) { since_unexplained.clears(id, batch) }
   }
 
   prove every at in 0..monitor.equations.size {
-    if lately.breaks(at, batch) { overall.breaks(at, batch) }
+    if since_unexplained.breaks(at, batch) { whole.breaks(at, batch) }
   }
 }
 
@@ -50,8 +50,8 @@ proof fn more_sensors_still_span(
 // An equation that holds among all the sensors in use still does if some are missing.
 proof fn gap_shows_no_more(monitor: Monitor, missing: SensorSet, batch: Batch) {
   spec judged = monitor.without(missing)
-  claim if monitor.overall().holds_among(monitor.in_use, batch) {
-    not judged.overall().sees_fault(batch)
+  claim if monitor.ledger(:whole).holds_among(monitor.in_use, batch) {
+    not judged.ledger(:whole).sees_fault(batch)
   }
 }
 

@@ -120,9 +120,9 @@ spec fn is_checkpoint_justified(
   opaque
 
   (last, was) = (monitor.rewound(), monitor.checkpoint.sensors)
-  last.overall().is_at_most_replay(was, history, since, 0, time)
-    and last.lately().is_at_most_replay(was, history, since, blame_since, time)
-    and last.freshly().is_at_most_replay(was, history, since, quiet_since, time)
+  last.ledger(:whole).is_at_most_replay(was, history, since, 0, time)
+    and last.ledger(:since_unexplained).is_at_most_replay(was, history, since, blame_since, time)
+    and last.ledger(:since_suspects).is_at_most_replay(was, history, since, quiet_since, time)
 }
 
 proof fn checkpoint_restarts(
@@ -138,8 +138,9 @@ proof fn checkpoint_restarts(
 ) {
   spec (last, next, sensors) = (before.rewound(), after.rewound(), before.checkpoint.sensors)
 
-  require after.checkpoint.sensors == sensors, last.overall().restarts(id, next.overall())
-  require last.lately().restarts(id, next.lately()), last.freshly().restarts(id, next.freshly())
+  require after.checkpoint.sensors == sensors, last.ledger(:whole).restarts(id, next.ledger(:whole))
+  require last.ledger(:since_unexplained).restarts(id, next.ledger(:since_unexplained)),
+    last.ledger(:since_suspects).restarts(id, next.ledger(:since_suspects))
   require 0 <= blame <= quiet <= time, since[id] == time
   require every other: SensorId {
     was_since[other] <= time and (other == id or since[other] == was_since[other])
@@ -149,12 +150,32 @@ proof fn checkpoint_restarts(
     is_checkpoint_justified(after, history, since, blame, quiet, time)
   }
 
-  replay_restarts(sensors, last.overall(), next.overall(), id, history, was_since, since, 0, time)
-  replay_restarts(sensors, last.lately(), next.lately(), id, history, was_since, since, blame, time)
   replay_restarts(
     sensors,
-    last.freshly(),
-    next.freshly(),
+    last.ledger(:whole),
+    next.ledger(:whole),
+    id,
+    history,
+    was_since,
+    since,
+    0,
+    time,
+  )
+  replay_restarts(
+    sensors,
+    last.ledger(:since_unexplained),
+    next.ledger(:since_unexplained),
+    id,
+    history,
+    was_since,
+    since,
+    blame,
+    time,
+  )
+  replay_restarts(
+    sensors,
+    last.ledger(:since_suspects),
+    next.ledger(:since_suspects),
     id,
     history,
     was_since,
@@ -168,11 +189,8 @@ proof fn carrying_skips_changes(start: Monitor, before: Monitor, after: Monitor)
   spec (last, was, now) = (before.rewound(), start.sensors, after.sensors)
 
   require not start.has_new_limits, before.last_batch() == start.last_batch()
-  require start.overall().carries_to(before.overall(), was, before.sensors)
-  require last.overall().carries_to(after.overall(), was, now),
-    last.lately().carries_to(after.lately(), was, now)
-  require last.firmly().carries_to(after.firmly(), was, now),
-    last.freshly().carries_to(after.freshly(), was, now)
+  require start.ledger(:whole).carries_to(before.ledger(:whole), was, before.sensors)
+  require every kind: Kind { last.ledger(kind).carries_to(after.ledger(kind), was, now) }
 
   claim start.carries_to(after)
 

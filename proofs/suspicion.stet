@@ -17,14 +17,14 @@ proof fn lasting_suspects_are_found(
 ) {
   require monitor.in_use.has_all(rest)
   require every at in 0..monitor.equations.size {
-    breaks[at] == monitor.overall().breaks(at, batch)
+    breaks[at] == monitor.ledger(:whole).breaks(at, batch)
   }
 
   require are_findings_among(monitor.equations, rest, breaks, findings)
 
   claim monitor.suspects_among(rest, batch) == monitor.kept_by(findings, rest)
 
-  ledger = Ledger { ..monitor.overall(), in_use: rest }
+  ledger = Ledger { ..monitor.ledger(:whole), in_use: rest }
   prove every at, equation in monitor.equations {
     ledger.breaks(at, batch) == (breaks[at] and rest.has_all(equation.involved))
   }
@@ -39,13 +39,15 @@ proof fn lasting_suspects_leave_no_fault(monitor: Monitor, batch: Batch, named: 
 
   require not lasting.is_empty()
   require every id: SensorId {
-    named.has(id) == (is_named(monitor.overall(), monitor.lately(), id, batch) or lasting.has(id))
+    named.has(id)
+      == (is_named(monitor.ledger(:whole), monitor.ledger(:since_unexplained), id, batch)
+        or lasting.has(id))
   }
 
   claim nearly_agree(monitor.equations, monitor.in_use.difference(named), batch)
 
-  rest = monitor.in_use.difference(monitor.overall().named_sensors(batch, max_sensors))
-  ledger = Ledger { ..monitor.overall(), in_use: rest }
+  rest = monitor.in_use.difference(monitor.ledger(:whole).named_sensors(batch, max_sensors))
+  ledger = Ledger { ..monitor.ledger(:whole), in_use: rest }
   healthy = monitor.in_use.difference(named)
   prove lasting == monitor.suspects_among(rest, batch)
   prove every id: SensorId { not lasting.has(id) or ledger.explains(id, batch) }
@@ -105,13 +107,13 @@ proof fn good_sensors_raise_no_suspicion(flight: Flight) {
   spec sample = flight.history[flight.time]
   claim if are_good_since(monitor.in_use, flight.history, flight.since, 0, flight.time + 1) {
     monitor.under_suspicion.is_empty()
-      and not monitor.without(sample.missing).overall().sees_fault(pad(sample.readings))
+      and not monitor.without(sample.missing).ledger(:whole).sees_fault(pad(sample.readings))
   }
 
   were_good_before(monitor.in_use, flight.history, flight.since, flight.time)
   good_equations_hold(
     monitor,
-    monitor.overall(),
+    monitor.ledger(:whole),
     monitor.in_use,
     flight.history,
     flight.since,
@@ -129,7 +131,7 @@ proof fn suspicion_stays_founded(flight: Flight, after: Monitor) {
   require after.under_suspicion.is_empty()
     or not before.under_suspicion.is_empty()
     or before.without(flight.history[flight.time].missing)
-      .overall()
+      .ledger(:whole)
       .sees_fault(pad(flight.history[flight.time].readings))
 
   claim is_suspicion_founded(after, flight.history, flight.since, flight.time + 1)
@@ -145,22 +147,24 @@ proof fn twins_suspect_alike(a: Monitor, b: Monitor, of_a: Batch, of_b: Batch, m
   claim a.has_unverified(missing) == b.has_unverified(missing)
   claim judged_a.lasting_suspects(of_a) == judged_b.lasting_suspects(of_b)
 
-  like_ledgers_agree(judged_a.overall(), judged_b.overall(), of_a, of_b)
-  like_ledgers_suspect_alike(judged_a.overall(), judged_b.overall(), of_a, of_b)
-  named = judged_a.overall().named_sensors(of_a, max_sensors)
-  sets_are_equal(named, judged_b.overall().named_sensors(of_b, max_sensors))
+  like_ledgers_agree(judged_a.ledger(:whole), judged_b.ledger(:whole), of_a, of_b)
+  like_ledgers_suspect_alike(judged_a.ledger(:whole), judged_b.ledger(:whole), of_a, of_b)
+  named = judged_a.ledger(:whole).named_sensors(of_a, max_sensors)
+  sets_are_equal(named, judged_b.ledger(:whole).named_sensors(of_b, max_sensors))
   twins_keep_alike(judged_a, judged_b, judged_a.in_use.difference(named), of_a, of_b)
 }
 
 proof fn twins_keep_alike(a: Monitor, b: Monitor, rest: SensorSet, of_a: Batch, of_b: Batch) {
-  require a.overall().is_like(b.overall()), a.in_use.has_all(rest), agree_on(a.in_use, of_a, of_b)
+  require a.ledger(:whole).is_like(b.ledger(:whole)),
+    a.in_use.has_all(rest),
+    agree_on(a.in_use, of_a, of_b)
   require a.sensors == b.sensors,
     a.min_volume == b.min_volume,
     a.under_suspicion == b.under_suspicion
   claim a.suspects_among(rest, of_a) == b.suspects_among(rest, of_b)
 
-  rest_a = Ledger { ..a.overall(), in_use: rest }
-  rest_b = Ledger { ..b.overall(), in_use: rest }
+  rest_a = Ledger { ..a.ledger(:whole), in_use: rest }
+  rest_b = Ledger { ..b.ledger(:whole), in_use: rest }
   like_ledgers_agree(rest_a, rest_b, of_a, of_b)
   sets_are_equal(
     rest_a.explaining_sensors(of_a, max_sensors),

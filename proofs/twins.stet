@@ -60,8 +60,13 @@ proof fn twins_are_judged_alike(
   claim a.is_doubtful(of_a, missing) == b.is_doubtful(of_b, missing)
   claim judged_a.may_be_large(of_a) == judged_b.may_be_large(of_b)
 
-  like_ledgers_agree(judged_a.overall(), judged_b.overall(), of_a, of_b)
-  like_ledgers_agree(judged_a.lately(), judged_b.lately(), of_a, of_b)
+  like_ledgers_agree(judged_a.ledger(:whole), judged_b.ledger(:whole), of_a, of_b)
+  like_ledgers_agree(
+    judged_a.ledger(:since_unexplained),
+    judged_b.ledger(:since_unexplained),
+    of_a,
+    of_b,
+  )
 }
 
 proof fn twins_stay_alike(
@@ -132,12 +137,12 @@ proof fn twins_ride_out_alike(
   spec alone_b = b.without(missing).without_evidence()
   claim alone_a.may_be_large(of_a) == alone_b.may_be_large(of_b)
   claim every id: SensorId {
-    is_named(alone_a.overall(), alone_a.lately(), id, of_a)
-      == is_named(alone_b.overall(), alone_b.lately(), id, of_b)
+    is_named(alone_a.ledger(:whole), alone_a.ledger(:since_unexplained), id, of_a)
+      == is_named(alone_b.ledger(:whole), alone_b.ledger(:since_unexplained), id, of_b)
   }
 
   claim if a.tally == b.tally { a.rides_out(of_a, missing) == b.rides_out(of_b, missing) }
 
-  like_ledgers_agree(alone_a.overall(), alone_b.overall(), of_a, of_b)
-  like_ledgers_suspect_alike(alone_a.overall(), alone_b.overall(), of_a, of_b)
+  like_ledgers_agree(alone_a.ledger(:whole), alone_b.ledger(:whole), of_a, of_b)
+  like_ledgers_suspect_alike(alone_a.ledger(:whole), alone_b.ledger(:whole), of_a, of_b)
 }
