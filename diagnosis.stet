@@ -1,110 +1,115 @@
-// Matches the pattern of broken equations to a culprit.
-import ./equation { Equation, max_equations }
-import ./sensor_set { SensorId, SensorSet, max_sensors }
+// Chooses a batch's suspects, and any sensor to remove. Nothing here changes the monitor.
+part of parity
 
-// What the equations have shown about one batch.
-pub data Findings {
-  implicated: SensorSet,   // In some broken equation.
-  explaining: SensorSet,   // In every broken equation, so that its fault alone would explain them.
-  vouched_for: SensorSet,  // Exposed in an equation that holds.
+// What a monitor makes of one batch. It never has both a culprit and suspects.
+data Diagnosis {
+  culprit: SensorSet = SensorSet {},  // The one sensor that's to be removed, or nobody.
+  suspects: SensorSet = SensorSet {},
+  may_be_large: Bool,  // Whether nothing limits the size of their fault.
 }
 
-// Whether each equation is broken, at its position.
-pub type Breaks = [Bool; max_equations]
+// Diagnoses a batch that isn't ridden out, from what each kind of evidence has found in it.
+fn Monitor.diagnose(
+  self,
+  testimony: Testimony,
+  batch: Batch,
+  missing: SensorSet,
+  before: ProofOnly<Monitor>,
+) -> Diagnosis {
+  proved require identical(self, Monitor { ..before, dossier: @dossier, has_new_limits: false })
+  proved require before.testifies(testimony, batch, missing)
 
-pub type Diagnosis =
-  | consistent
-  | culprit(SensorSet)         // Just this one sensor is to blame.
-  | spared(SensorSet)          // The same, but lost readings or a tolerance keep it in use.
-  | unresolved(SensorSet)      // A fault in any one of these would explain the readings.
-  | several_faults(SensorSet)  // No one sensor explains the readings, and these are suspected.
-  | unverified(SensorSet)      // These are suspected, and lost readings leave one unchecked.
+  claim before.is_diagnosis(result, batch, missing)
 
-pub spec fn Diagnosis.named(self) -> SensorSet {
-  match self {
-    :consistent => SensorSet {}
-    :culprit(named)
-      | :spared(named)
-      | :unresolved(named)
-      | :several_faults(named)
-      | :unverified(named) => named
+  proof testimony_is_true(before, self, testimony, batch, missing)
+  Testimony { whole, since_unexplained, firm, breaks } = testimony
+  present = @present(missing)
+  has_gap = present != @in_use
+
+  // 1. The evidence names the first suspects.
+  named = find_named(@equations, present, whole, since_unexplained, batch)
+
+  // 2. One that it singles out is removed, unless readings that were lost in this batch or in a
+  // doubtful one might have vouched for it, or shown that there are several faults.
+  is_singled_out = not whole.is_unexplained() and since_unexplained.singles_out()
+  if is_singled_out and not has_gap and not firm.clears(named) {
+    return Diagnosis { culprit: named, may_be_large: true }
   }
-}
 
-pub spec fn Diagnosis.suspects(self) -> SensorSet {
-  if self is :culprit(_) { SensorSet {} } else { @named() }
-}
-
-pub fn Findings.new(in_use: SensorSet) -> Findings {
-  Findings { implicated: SensorSet {}, explaining: in_use, vouched_for: SensorSet {} }
-}
-
-pub fn Findings.add(edit self, equation: Equation, is_broken: Bool) {
-  if is_broken {
-    @implicated = @implicated.union(equation.involved)
-    @explaining = @explaining.intersection(equation.involved)
+  // 3. A second failure doesn't clear a sensor under suspicion whose fault still shows.
+  lasting = if whole.is_unexplained() {
+    @find_lasting(present.difference(named), breaks)
   } else {
-    @vouched_for = @vouched_for.union(equation.exposed)
+    SensorSet {}
+  }
+
+  // 4. Nor does a gap clear one that the others can't check.
+  unverified = if has_gap { @find_unverified(present) } else { SensorSet {} }
+
+  Diagnosis {
+    suspects: named.union(lasting).union(unverified),
+    may_be_large: whole.is_unexplained() or is_singled_out or not unverified.is_empty(),
   }
 }
 
-// Whether there's no fault, an equation vouches for the culprit, or another sensor would explain
-// it.
-pub fn Findings.clears(self, culprit: SensorSet) -> Bool {
-  @implicated.is_empty() or @vouched_for.has_all(culprit) or not culprit.has_all(@explaining)
+// Returns none unless the batch is a glitch that's to be ridden out. Its suspects are just those of
+// step 1 above, with no earlier evidence.
+fn Monitor.diagnose_glitch(self, batch: Batch, missing: SensorSet) -> Diagnosis? {
+  claim (result is not none) == @rides_out(batch, missing)
+  claim if result is some(diagnosis) { @is_glitch_diagnosis(diagnosis, batch, missing) }
+
+  proof glitch_has_a_name(@without(missing), batch)
+  if @tally.tolerance.strikes == 0 { return none }
+  present = @present(missing)
+  alone = Findings.of_batch_alone(@equations, present, batch)
+  proof batch_alone_is_true(@without(missing), batch, alone)
+  if not alone.sees_fault() { return none }
+
+  suspects = find_named(@equations, present, alone, alone, batch)
+  if not @tally.has_room_for(suspects) { return none }
+  Diagnosis { suspects, may_be_large: alone.is_unexplained() or alone.singles_out() }
 }
 
-pub fn Findings.diagnosis(self) -> Diagnosis {
-  claim (result is :consistent) == @implicated.is_empty()
-  claim match result {
-    :consistent => true
-    :culprit(culprit) => culprit == @explaining
-      and every id: SensorId { not (culprit.has(id) and @vouched_for.has(id)) }
-    :spared(_) | :unverified(_) => false
-    :unresolved(suspects) => suspects == @explaining and not suspects.is_empty()
-    :several_faults(suspects) =>
-      @explaining.is_empty() and @implicated.has_all(suspects) and not suspects.is_empty()
+// The sensors that the evidence points to, leaving aside who was under suspicion.
+fn find_named(
+  equations: [Equation],
+  present: SensorSet,
+  whole: Findings,
+  since_unexplained: Findings,
+  batch: Batch,
+) -> SensorSet {
+  proved require every equation in equations {
+    not equation.involved.is_empty() and equation.is_well_formed()
   }
 
-  claim if result is :several_faults(suspects) {
-    suspects
-      == if @vouched_for.has_all(@implicated) {
-        @implicated
-      } else {
-        @implicated.difference(@vouched_for)
-      }
+  if whole.is_unexplained() {
+    // Faults that cancel in an equation vouch for each other. So the sensors that agree with no
+    // three others are only enough if there are some, and the rest are close.
+    lone = whole.implicated.difference(whole.vouched_for)
+    is_enough = not lone.is_empty() and are_close(equations, present.difference(lone), batch)
+    return if is_enough { lone } else { whole.implicated }
   }
 
-  // A sensor that's the only explanation isn't left unresolved, unless an equation vouches for it.
-  claim if result is :unresolved(suspects) {
-    every id: SensorId {
-      if suspects.has(id) {
-        @vouched_for.has(id) or any other in 0..max_sensors { other != id and suspects.has(other) }
-      }
-    }
-  }
+  // Evidence from up to an unexplained fault shows that there may still be one, but not whose it
+  // is.
+  if since_unexplained.sees_fault() { since_unexplained.explaining } else { whole.implicated }
+}
 
-  claim if result is :culprit(culprit) {
-    every a: SensorId {
-      every b: SensorId {
-        if culprit.has(a) and culprit.has(b) { a == b }
-      }
-    }
-  }
+// The sensors under suspicion that would explain the broken equations among the rest, which are
+// those that were read and weren't named. It's nobody if leaving them out would cost the motion.
+fn Monitor.find_lasting(self, rest: SensorSet, breaks: Breaks) -> SensorSet {
+  proved require rest.bits < @plans.size
 
-  if @implicated.is_empty() { return :consistent }
-  if @explaining.is_empty() {
-    // If every sensor agrees with some others, two faults may be canceling, so that clears nobody.
-    alone = @implicated.difference(@vouched_for)
-    return :several_faults(if alone.is_empty() { @implicated } else { alone })
-  }
+  if @under_suspicion.intersection(rest).is_empty() { return SensorSet {} }
+  findings = Findings.among(@equations, rest, breaks)
+  lasting = @under_suspicion.intersection(findings.explaining)
+  can_spare = @plans[rest.difference(lasting).bits].estimator is not none
+  if can_spare and findings.sees_fault() { lasting } else { SensorSet {} }
+}
 
-  // Being the only explanation isn't enough, since small faults in two sensors can look like one in
-  // a third. That third sensor still agrees with the other good ones, so an equation vouches for
-  // it.
-  if @explaining.count() == 1 and not @vouched_for.has_all(@explaining) {
-    :culprit(@explaining)
-  } else {
-    :unresolved(@explaining)
-  }
+// The sensors under suspicion that were read, and without which the rest don't span all three axes.
+fn Monitor.find_unverified(self, present: SensorSet) -> SensorSet {
+  proved require present.bits < @plans.size
+
+  @under_suspicion.intersection(@plans[present.bits].essential)
 }

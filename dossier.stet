@@ -29,6 +29,79 @@ type Dossier {
 // rest of the time the base stands in for it, and its own list means nothing.
 data Excerpt { evidence: List<Evidence>, is_apart: Bool = false }
 
+// What one batch has shown, by each kind of evidence that a diagnosis goes by.
+data Testimony {
+  whole: Findings,
+  since_unexplained: Findings,
+  firm: Findings,
+  breaks: Breaks,  // By the whole evidence.
+}
+
+// Adds a batch to each kind of evidence but `since_suspects`, which has to wait for the diagnosis.
+// The `lost` readings are those that aren't to count, whether or not they arrived.
+fn Monitor.add_evidence(edit self, batch: Batch, lost: SensorSet) -> Testimony {
+  spec before = old self
+  claim identical(self, Monitor { ..before, dossier: @dossier, has_new_limits: false })
+  claim @dossier.since_suspects == before.dossier.since_suspects
+  claim before.testifies(result, batch, lost)
+  claim before.passes_evidence_to(self, batch, lost)
+
+  proof excerpt_shows_no_more(@without(lost), batch)
+  is_doubtful = @is_doubtful(batch, lost)
+  @has_new_limits = false
+  edit dossier = @dossier
+  if is_doubtful {
+    dossier.firm.set_apart(dossier.since_unexplained.or_base(dossier.whole))
+  }
+
+  (whole, breaks) = add_to_each(edit dossier.whole, @equations, @in_use, lost, batch)
+  if whole.is_unexplained() {
+    dossier.since_unexplained.restart()
+    dossier.firm.is_apart = false
+    return Testimony { whole, since_unexplained: whole, firm: whole, breaks }
+  }
+
+  since_unexplained =
+    dossier.since_unexplained.add_batch(dossier.whole, @equations, @in_use, lost, batch) else whole
+  base = dossier.since_unexplained.or_base(dossier.whole)
+  uncounted = if is_doubtful { @in_use } else { lost }
+  firm = dossier.firm.add_batch(base, @equations, @in_use, uncounted, batch) else since_unexplained
+  Testimony { whole, since_unexplained, firm, breaks }
+}
+
+// Whether the batch has a gap, and an error that's beyond the noise.
+fn Monitor.is_doubtful(self, batch: Batch, lost: SensorSet) -> Bool {
+  claim result
+    == (@has_gap(lost)
+      and any equation in @equations { contradicts(equation, @present(lost), batch) })
+
+  present = @present(lost)
+  present != @in_use and @equations.any(equation => {
+    present.has_all(equation.involved) and equation.residual(batch).abs() > equation.noise_limit
+  })
+}
+
+// Whether evidence from up to the last report with suspects is so near a limit that good readings
+// could break an equation again.
+fn Monitor.could_relapse(self) -> Bool {
+  spec all = @dossier.of(:whole)
+  spec later = @dossier.of(:since_suspects)
+  claim result == any at, equation in @equations {
+    @in_use.has_all(equation.involved) and all[at] != later[at] and all[at].is_near_limit(equation)
+  }
+
+  Dossier { whole, since_suspects, .. } = @dossier
+  if not since_suspects.is_apart { return false }
+  for at, equation in @equations {
+    if not @in_use.has_all(equation.involved) { continue }
+    if whole[at] != since_suspects.evidence[at] and whole[at].is_near_limit(equation) {
+      return true
+    }
+  }
+
+  false
+}
+
 fn Dossier.new(equation_count: Size) -> Dossier {
   whole = List.filled(equation_count, Evidence {})
   blank = Excerpt { evidence: whole }
@@ -55,29 +128,6 @@ fn Dossier.carried_over(self, narrowings: [Limit]) -> Dossier {
     firm: @firm.carried_over(narrowings),
     since_suspects: @since_suspects.carried_over(narrowings),
   }
-}
-
-// Whether evidence from up to the last report with suspects is so near a limit that good readings
-// could break an equation again.
-fn Dossier.could_relapse(self, equations: [Equation], in_use: SensorSet) -> Bool {
-  require equations.size == @whole.size
-
-  claim result
-    == (@since_suspects.is_apart and any at, equation in equations {
-      in_use.has_all(equation.involved)
-        and @whole[at] != @since_suspects.evidence[at]
-        and @whole[at].is_near_limit(equation)
-    })
-
-  if not @since_suspects.is_apart { return false }
-  for at, equation in equations {
-    if not in_use.has_all(equation.involved) { continue }
-    if @whole[at] != @since_suspects.evidence[at] and @whole[at].is_near_limit(equation) {
-      return true
-    }
-  }
-
-  false
 }
 
 // Its own evidence while it's kept apart, and otherwise its base's.
@@ -125,7 +175,7 @@ fn Excerpt.add_batch(
   }
 
   if not @is_apart { return none }
-  (findings, _) = examine(equations, in_use, lost, edit @evidence, batch)
+  (findings, _) = add_to_each(edit @evidence, equations, in_use, lost, batch)
   @is_apart = not are_alike(equations, in_use, base, @evidence)
   findings
 }
@@ -146,18 +196,18 @@ fn carry_over(evidence: [Evidence], narrowings: [Limit]) -> List<Evidence> {
 }
 
 // Adds the batch to the evidence of each equation whose sensors are all in use, or sets it back if
-// one of them is missing.
-fn examine(
+// one of their readings is lost.
+fn add_to_each(
+  edit evidence: [Evidence],
   equations: [Equation],
   in_use: SensorSet,
-  missing: SensorSet,
-  edit evidence: [Evidence],
+  lost: SensorSet,
   batch: Batch,
 ) -> (Findings, Breaks) {
   require evidence.size == equations.size <= max_equations
   proved require every equation in equations { not equation.involved.is_empty() }
 
-  spec ledger = Ledger { equations, in_use: in_use.difference(missing), evidence: old evidence }
+  spec ledger = Ledger { equations, in_use: in_use.difference(lost), evidence: old evidence }
   claim ledger.finds(batch, result.0)
   claim every at in 0..equations.size { result.1[at] == ledger.breaks(at, batch) }
   claim every at, equation in equations {
@@ -170,7 +220,7 @@ fn examine(
     }
   }
 
-  present = in_use.difference(missing)
+  present = in_use.difference(lost)
   var findings = Findings.new(present), breaks: Breaks = [false; max_equations]
   for at, equation in equations {
     invariant every later in at..evidence.size { evidence[later] == (old evidence)[later] }

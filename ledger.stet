@@ -218,27 +218,23 @@ spec fn Monitor.has_unverified(self, missing: SensorSet) -> Bool {
 }
 
 // The sensors under suspicion that stay suspects, because no one sensor explains the fault and
-// they're in every broken equation that has none of the other suspects.
+// they're in every broken equation that has none of the other suspects. It's nobody unless the
+// others would span all three axes.
 spec fn Monitor.lasting_suspects(self, batch: Batch) -> SensorSet {
   opaque
 
   claim @in_use.has_all(result)
   claim result.is_empty() or @ledger(:whole).is_unexplained(batch)
 
-  if not @ledger(:whole).is_unexplained(batch) { return SensorSet {} }
-  @suspects_among(@in_use.difference(@ledger(:whole).named_sensors(batch, max_sensors)), batch)
-}
-
-// Those that would explain a fault among the rest, if the others would span all three axes.
-spec fn Monitor.suspects_among(self, rest: SensorSet, batch: Batch) -> SensorSet {
-  opaque
-
-  claim rest.has_all(result)
-
-  ledger = Ledger { ..@ledger(:whole), in_use: rest }
-  kept = @under_suspicion.intersection(ledger.explaining_sensors(batch, max_sensors))
-  can_spare = has_solid_triple(@sensors, rest.difference(kept), @min_volume)
-  if ledger.sees_fault(batch) and can_spare { kept } else { SensorSet {} }
+  whole = @ledger(:whole)
+  rest = Ledger { ..whole, in_use: @in_use.difference(whole.named_sensors(batch, max_sensors)) }
+  lasting = @under_suspicion.intersection(rest.explaining_sensors(batch, max_sensors))
+  can_spare = has_solid_triple(@sensors, rest.in_use.difference(lasting), @min_volume)
+  if whole.is_unexplained(batch) and rest.sees_fault(batch) and can_spare {
+    lasting
+  } else {
+    SensorSet {}
+  }
 }
 
 // Those of the first `count` sensors that this evidence by itself gets suspected or removed.
@@ -308,71 +304,67 @@ spec fn Ledger.finds(self, batch: Batch, findings: Findings) -> Bool {
     }
 }
 
-// Whether this batch alone breaks an equation that has only the chosen sensors.
-spec fn contradicts(equation: Equation, chosen: SensorSet, batch: Batch) -> Bool {
-  chosen.has_all(equation.involved) and equation.residual(batch).abs() > equation.noise_limit
+// Whether this is what each kind of evidence finds in a batch that lacks these readings.
+spec fn Monitor.testifies(self, testimony: Testimony, batch: Batch, lost: SensorSet) -> Bool {
+  judged = @without(lost)
+  whole = judged.ledger(:whole)
+  whole.finds(batch, testimony.whole)
+    and @equations.size <= max_equations
+    and (every at in 0..@equations.size { testimony.breaks[at] == whole.breaks(at, batch) })
+    and (whole.is_unexplained(batch)
+      or (judged.ledger(:since_unexplained).finds(batch, testimony.since_unexplained)
+        and (@has_gap(lost) or judged.ledger(:firm).finds(batch, testimony.firm))))
 }
 
-// Whether these are the findings that the batch gives among the chosen sensors, by the noise alone.
-spec fn are_findings_alone(
-  equations: [Equation],
-  chosen: SensorSet,
-  batch: Batch,
-  findings: Findings,
-) -> Bool {
-  every id: SensorId {
-    findings.implicated.has(id) == (any equation in equations {
-      contradicts(equation, chosen, batch) and equation.involved.has(id)
+// Whether the next monitor has what such a batch makes of each kind of evidence but
+// `since_suspects`. A fault that no one sensor explains starts the excerpts again. Any other batch
+// adds to them too, but the firm evidence takes nothing from a doubtful one.
+spec fn Monitor.passes_evidence_to(self, next: Monitor, batch: Batch, lost: SensorSet) -> Bool {
+  @ledger(:whole).becomes(batch, lost, next.dossier.of(:whole))
+    and if @without(lost).ledger(:whole).is_unexplained(batch) {
+      next.ledger(:since_unexplained).is_blank() and next.ledger(:firm).is_blank()
+    } else {
+      @ledger(:since_unexplained).becomes(batch, lost, next.dossier.of(:since_unexplained))
+        and @ledger(:firm).becomes(batch, @uncounted(batch, lost), next.dossier.of(:firm))
+        and (@dossier.since_unexplained.is_apart or not next.dossier.since_unexplained.is_apart)
+    }
+}
+
+// Whether the diagnosis is the one that README.md calls for, of a batch that isn't ridden out.
+spec fn Monitor.is_diagnosis(self, diagnosis: Diagnosis, batch: Batch, missing: SensorSet) -> Bool {
+  judged = @without(missing)
+  (whole, since_unexplained) = (judged.ledger(:whole), judged.ledger(:since_unexplained))
+  Diagnosis { culprit, suspects, may_be_large } = diagnosis
+  (culprit.is_empty() or suspects.is_empty())
+    and may_be_large == (@has_unverified(missing) or judged.may_be_large(batch))
+    and (every id: SensorId {
+      (culprit.has(id) or suspects.has(id))
+        == (is_named(whole, since_unexplained, id, batch)
+          or judged.lasting_suspects(batch).has(id)
+          or @is_unverified(id, missing))
     })
-      and findings.explaining.has(id)
-        == (chosen.has(id) and every equation in equations {
-          if contradicts(equation, chosen, batch) { equation.involved.has(id) }
-        })
-      and findings.vouched_for.has(id) == any equation in equations {
-        equation.exposes(chosen, id) and not contradicts(equation, chosen, batch)
-      }
-  }
+    and every id: SensorId {
+      culprit.has(id)
+        != (@has_gap(missing)
+          or whole.is_unexplained(batch)
+          or since_unexplained.clears(id, batch)
+          or judged.ledger(:firm).clears(id, batch))
+    }
 }
 
-// Whether the findings have the sensors that are in some and in all of the broken equations among
-// the chosen sensors.
-spec fn are_findings_among(
-  equations: [Equation],
-  chosen: SensorSet,
-  breaks: Breaks,
-  findings: Findings,
-) -> Bool {
-  equations.size <= max_equations and every id: SensorId {
-    findings.implicated.has(id) == (any at, equation in equations {
-      breaks[at] and chosen.has_all(equation.involved) and equation.involved.has(id)
-    })
-      and findings.explaining.has(id)
-        == (chosen.has(id) and every at, equation in equations {
-          if breaks[at] and chosen.has_all(equation.involved) { equation.involved.has(id) }
-        })
-  }
-}
-
-// Whether the chosen sensors' readings agree, or else would without one that still agrees with
-// three of the others. That one is then off by less than its outlook's error.
-spec fn nearly_agree(equations: [Equation], chosen: SensorSet, batch: Batch) -> Bool {
-  opaque
-
-  (every equation in equations { not contradicts(equation, chosen, batch) })
-    or any id in 0..max_sensors { is_small_fault(equations, chosen, id, batch) }
-}
-
-spec fn is_small_fault(
-  equations: [Equation],
-  chosen: SensorSet,
-  id: SensorId,
+// The same, of one that is.
+spec fn Monitor.is_glitch_diagnosis(
+  self,
+  diagnosis: Diagnosis,
   batch: Batch,
+  missing: SensorSet,
 ) -> Bool {
-  (every equation in equations {
-    if contradicts(equation, chosen, batch) { equation.involved.has(id) }
-  })
-    and any equation in equations {
-      equation.exposes(chosen, id) and not contradicts(equation, chosen, batch)
+  alone = @without(missing).without_evidence()
+  diagnosis.culprit.is_empty()
+    and diagnosis.may_be_large == alone.may_be_large(batch)
+    and every id: SensorId {
+      diagnosis.suspects.has(id)
+        == is_named(alone.ledger(:whole), alone.ledger(:since_unexplained), id, batch)
     }
 }
 

@@ -6,12 +6,14 @@
 
 pub module
 
+part diagnosis
 part dossier
 part flight
 part ledger
 part proved
 part proofs/agreement
 part proofs/catching
+part proofs/diagnosing
 part proofs/glitches
 part proofs/lemmas
 part proofs/limits
@@ -19,13 +21,16 @@ part proofs/replay
 part proofs/suspicion
 part proofs/twins
 
-import ./diagnosis { Breaks, Diagnosis, Findings }
 import ./equation {
   Batch, Equation, Group, Limit, Term, are_solid, derive_equations, has_every_group, has_group,
   lost_wander, max_equations, pad,
 }
 import ./estimator { has_solid_triple, others_have_no_effect }
 import ./evidence { Evidence }
+import ./findings {
+  Breaks, Findings, are_close, are_findings_alone, are_findings_among, contradicts, is_small_fault,
+  nearly_agree,
+}
 import ./outlook {
   breaks_all, drift_breaks, error_breaks, is_checked, is_identifiable, is_told_from,
   is_true_outlook, outlook_for, outweighs,
@@ -422,37 +427,35 @@ pub fn Monitor.check(edit self, readings: [i32], missing: SensorSet = SensorSet 
   })
 
   batch = pad(readings)
-  lost = @in_use.intersection(missing)
-  proof excerpt_shows_no_more(judged, batch)
+  glitch = @diagnose_glitch(batch, missing)
+  rode_out = glitch is not none
 
   // For the evidence, all the readings of a glitch that's ridden out are lost.
-  glitch = @tolerated_glitch(batch, missing)
-  rode_out = glitch is not none
-  unread = if rode_out { @in_use } else { missing }
+  lost = if rode_out { @in_use } else { missing }
   proof lost_batch_shows_nothing(self, batch, @in_use)
-  judgment = @keep_unverified(@judge(batch, unread), unread)
-  @update_since_suspects(judgment, batch, unread)
-  diagnosis = glitch else judgment
-  var suspects = SensorSet {}
-  match diagnosis {
-    :consistent => {}
-    :culprit(culprit) => {
-      @in_use = @in_use.difference(culprit)
-      @removed = @removed.union(culprit)
-      @under_suspicion = SensorSet {}
-    }
-    :spared(sensors) | :unresolved(sensors) | :several_faults(sensors) | :unverified(sensors) =>
-      suspects = sensors
+  testimony = @add_evidence(batch, lost)
+  diagnosis = glitch else @diagnose(testimony, batch, missing, proof_only(old self))
+  proof diagnosis_is_sound(old self, diagnosis, batch, missing)
+  Diagnosis { culprit, suspects, .. } = diagnosis
+  if rode_out or suspects.is_empty() {
+    _ = @dossier.since_suspects.add_batch(@dossier.whole, @equations, @in_use, lost, batch)
+  } else {
+    @dossier.since_suspects.restart()
+  }
+
+  if not culprit.is_empty() {
+    @in_use = @in_use.difference(culprit)
+    @removed = @removed.union(culprit)
+    @under_suspicion = SensorSet {}
   }
 
   present = @present(missing)
-
-  // Only a sensor that's in use and was read can be a suspect.
-  prove present.has_all(suspects)
   proof sets_are_equal(present.difference(suspects).union(suspects), present)
   proof only_sensors_are_in_use(self)
-  proof if diagnosis is :consistent { sets_are_equal(present.difference(suspects), judged.in_use) }
-  proof sets_are_equal(present.difference(suspects), judged.in_use.difference(diagnosis.named()))
+  proof sets_are_equal(
+    present.difference(suspects),
+    judged.in_use.difference(suspects.union(culprit)),
+  )
   proof sets_are_equal(@removed, (old @removed).union((old @in_use).difference(@in_use)))
   healthy = present.difference(suspects)
   @tally.record(healthy, suspects, rode_out)
@@ -460,16 +463,15 @@ pub fn Monitor.check(edit self, readings: [i32], missing: SensorSet = SensorSet 
     @under_suspicion = @under_suspicion.difference(healthy).union(suspects)
   }
 
-  @has_new_limits = false
   prove @plans[@in_use.bits].has_outlooks(@sensors.size, @equations, @in_use)
   Report {
     motion: @motion(diagnosis, batch, missing),
     healthy,
     suspects,
-    missing: lost,
+    missing: @in_use.intersection(missing),
     removed: @removed,
     excluded: SensorSet.first(@sensors.size).difference(@in_use).difference(@removed),
-    identifiable: if suspects.is_empty() and lost.is_empty() and not @could_relapse() {
+    identifiable: if suspects.is_empty() and present == @in_use and not @could_relapse() {
       @plans[@in_use.bits].identifiable
     } else {
       SensorSet {}
@@ -625,434 +627,43 @@ fn Monitor.last_batch(self) -> Checkpoint {
 // The sensors in use that have a reading.
 fn Monitor.present(self, missing: SensorSet) -> SensorSet { @in_use.difference(missing) }
 
-// Diagnoses the batch alone, if it's a glitch that's to be ridden out. That spares any culprit.
-fn Monitor.tolerated_glitch(self, batch: Batch, missing: SensorSet) -> Diagnosis? {
-  spec judged = @without(missing)
-  spec alone = judged.without_evidence()
-  claim (result is not none) == @rides_out(batch, missing)
-  claim if result is some(diagnosis) {
-    diagnosis is :spared(_) | :unresolved(_) | :several_faults(_)
-      and not diagnosis.named().is_empty()
-      and judged.in_use.has_all(diagnosis.named())
-      and @tally.has_room_for(diagnosis.named())
-      and judged.ledger(:whole).sees_fault(batch)
-      and (diagnosis is :spared(_) | :several_faults(_)) == alone.may_be_large(batch)
-  }
-
-  claim if result is some(diagnosis) {
-    every id: SensorId {
-      diagnosis.named().has(id)
-          == is_named(alone.ledger(:whole), alone.ledger(:since_unexplained), id, batch)
-        and (diagnosis.named().has(id) or not judged.ledger(:whole).explains(id, batch))
-    }
-  }
-
-  claim if result is some(diagnosis) {
-    nearly_agree(@equations, judged.in_use.difference(diagnosis.named()), batch)
-  }
-
-  claim if result is some(:unresolved(named)) and judged.are_identifiable(named) {
-    nearly_agree(@equations, judged.in_use, batch)
-  }
-
-  proof batch_alone_shows_no_more(judged, batch)
-  proof fault_has_a_name(alone.ledger(:whole), batch)
-  if @tally.tolerance.strikes == 0 { return none }
-  present = @present(missing)
-  findings = examine_alone(@equations, present, batch)
-  proof batch_alone_finds(judged, batch, findings)
-  proof diagnosis_fits(alone.ledger(:whole), batch, findings)
-  proof sets_are_equal(
-    findings.implicated.difference(findings.vouched_for),
-    alone.ledger(:whole).lone_sensors(batch, max_sensors),
-  )
-  diagnosis: Diagnosis = match findings.diagnosis() {
-    :culprit(culprit) => :spared(culprit)
-    :several_faults(suspects) =>
-      :several_faults(widen(@equations, present, suspects, findings.implicated, batch))
-    other => other
-  }
-
-  :spared(own) | :unresolved(own) | :several_faults(own) = diagnosis else return none
-  proof unnamed_nearly_agree(alone, batch, diagnosis.named())
-  proof if diagnosis is :unresolved(named) and judged.are_identifiable(named) {
-    unresolved_fault_is_small(alone, batch, named)
-  }
-
-  if @tally.has_room_for(own) { diagnosis } else { none }
-}
-
-// Diagnoses the batch, but spares a culprit that lost readings might have cleared. They could have
-// vouched for it, or shown that there are several faults.
-fn Monitor.judge(edit self, batch: Batch, missing: SensorSet) -> Diagnosis {
-  spec judged = (old self).without(missing)
-  spec whole = judged.ledger(:whole)
-  spec since_unexplained = judged.ledger(:since_unexplained)
-  claim identical(self, Monitor { ..old self, dossier: @dossier })
-
-  claim (result is :consistent) != whole.sees_fault(batch)
-  claim (result is :consistent) == result.named().is_empty()
-    and judged.in_use.has_all(result.named())
-  claim (result is :culprit(_) | :spared(_) | :several_faults(_)) == judged.may_be_large(batch)
-  claim result is not :unverified(_)
-  claim every id: SensorId {
-    result.named().has(id)
-      == (is_named(whole, since_unexplained, id, batch) or judged.lasting_suspects(batch).has(id))
-  }
-
-  claim every id: SensorId {
-    (result is :culprit(culprit) and culprit.has(id))
-      != ((old self).has_gap(missing)
-        or whole.is_unexplained(batch)
-        or since_unexplained.clears(id, batch)
-        or judged.ledger(:firm).clears(id, batch))
-  }
-
-  claim every id: SensorId {
-    if whole.sees_fault(batch) and whole.explains(id, batch) { result.named().has(id) }
-  }
-
-  claim nearly_agree(@equations, judged.in_use.difference(result.named()), batch)
-  claim if result is :unresolved(named) and judged.are_identifiable(named) {
-    nearly_agree(@equations, judged.in_use, batch)
-  }
-
-  claim (old self).ledger(:whole).becomes(batch, missing, @dossier.whole)
-  claim if whole.is_unexplained(batch) {
-    @ledger(:since_unexplained).is_blank() and @ledger(:firm).is_blank()
-  } else {
-    (old self).ledger(:since_unexplained)
-        .becomes(batch, missing, @ledger(:since_unexplained).evidence)
-      and (old self).ledger(:firm)
-        .becomes(batch, (old self).uncounted(batch, missing), @ledger(:firm).evidence)
-      and (old @dossier.since_unexplained.is_apart or not @dossier.since_unexplained.is_apart)
-  }
-
-  proof full_batch_excludes_nobody(self, missing)
-  is_doubtful = @is_doubtful(batch, missing)
-  if is_doubtful {
-    @dossier.firm.set_apart(@dossier.since_unexplained.or_base(@dossier.whole))
-  }
-
-  diagnosis = @diagnose(batch, missing)
-  proof if judged.lasting_suspects(batch).is_empty() {
-    unnamed_nearly_agree(judged, batch, diagnosis.named())
-  } else {
-    lasting_suspects_leave_no_fault(judged, batch, diagnosis.named())
-  }
-
-  proof if diagnosis is :unresolved(named) and judged.are_identifiable(named) {
-    unresolved_fault_is_small(judged, batch, named)
-  }
-
-  is_cleared = @update_firm(diagnosis, batch, if is_doubtful { @in_use } else { missing })
-  :culprit(culprit) = diagnosis else return diagnosis
-  if is_cleared or @present(missing) != @in_use { :spared(culprit) } else { diagnosis }
-}
-
-fn Monitor.diagnose(edit self, batch: Batch, missing: SensorSet) -> Diagnosis {
-  spec judged = (old self).without(missing)
-  spec whole = judged.ledger(:whole)
-  spec since_unexplained = judged.ledger(:since_unexplained)
-  claim identical(self, Monitor { ..old self, dossier: @dossier })
-
-  claim (result is :consistent) != whole.sees_fault(batch)
-    and result is not :spared(_) | :unverified(_)
-  claim (result is :several_faults(_)) == whole.is_unexplained(batch)
-  claim if result is :culprit(named) | :unresolved(named) | :several_faults(named) {
-    not named.is_empty() and judged.in_use.has_all(named) and every id: SensorId {
-      if whole.explains(id, batch) { named.has(id) }
-    }
-  }
-
-  claim every id: SensorId {
-    result.named().has(id)
-      == (is_named(whole, since_unexplained, id, batch) or judged.lasting_suspects(batch).has(id))
-  }
-
-  // A culprit is the only explanation, and no equation vouches for it.
-  claim if result is :culprit(culprit) {
-    every id: SensorId {
-      if culprit.has(id) {
-        culprit.is_only(id) and not since_unexplained.clears(id, batch)
-      }
-    }
-  }
-
-  claim every id: SensorId {
-    whole.is_unexplained(batch)
-      or since_unexplained.clears(id, batch)
-      or (result is :culprit(culprit) and culprit.has(id))
-  }
-
-  claim (old self).ledger(:whole).becomes(batch, missing, @dossier.whole)
-  claim if result is :several_faults(_) {
-    @ledger(:since_unexplained).is_blank()
-  } else {
-    (old self).ledger(:since_unexplained)
-        .becomes(batch, missing, @ledger(:since_unexplained).evidence)
-      and (old @dossier.since_unexplained.is_apart or not @dossier.since_unexplained.is_apart)
-  }
-
-  proof excerpt_shows_no_more(judged, batch)
-  (findings, breaks) = examine(@equations, @in_use, missing, edit @dossier.whole, batch)
-  diagnosis = findings.diagnosis()
-  proof diagnosis_fits(whole, batch, findings)
-  if diagnosis is :several_faults(suspects) {
-    @dossier.since_unexplained.restart()
-    proof sets_are_equal(
-      findings.implicated.difference(findings.vouched_for),
-      whole.lone_sensors(batch, max_sensors),
-    )
-    widened = widen(@equations, @present(missing), suspects, findings.implicated, batch)
-    proof sets_are_equal(widened, whole.named_sensors(batch, max_sensors))
-    rest = @present(missing).difference(widened)
-    proof lasting_suspects_are_found(
-      judged,
-      rest,
-      batch,
-      breaks,
-      findings_among(@equations, rest, breaks),
-    )
-    lasting = @still_implicated(rest, breaks)
-    prove lasting == judged.lasting_suspects(batch)
-    return :several_faults(widened.union(lasting))
-  }
-
-  later = @dossier.since_unexplained.add_batch(@dossier.whole, @equations, @in_use, missing, batch)
-    else return diagnosis
-  proof diagnosis_fits(since_unexplained, batch, later)
-  if diagnosis is :consistent { return diagnosis }
-
-  // Older evidence shows that there may still be a fault, but not whose it is.
-  if later.implicated.is_empty() { :unresolved(findings.implicated) } else { later.diagnosis() }
-}
-
-// The sensors under suspicion that would explain the broken equations among the rest, which are
-// those that were read and aren't suspects. It's nobody if leaving them out would cost the motion.
-fn Monitor.still_implicated(self, rest: SensorSet, breaks: Breaks) -> SensorSet {
-  proved require rest.bits < @plans.size
-
-  claim result == @kept_by(findings_among(@equations, rest, breaks), rest)
-
-  if @under_suspicion.intersection(rest).is_empty() { return SensorSet {} }
-  findings = findings_among(@equations, rest, breaks)
-  kept = @under_suspicion.intersection(findings.explaining)
-  can_spare = @plans[rest.difference(kept).bits].estimator is not none
-  if can_spare and not findings.implicated.is_empty() { kept } else { SensorSet {} }
-}
-
-// What the equations among the chosen sensors have shown.
-fn findings_among(equations: [Equation], chosen: SensorSet, breaks: Breaks) -> Findings {
-  require equations.size <= max_equations
-
-  claim are_findings_among(equations, chosen, breaks, result)
-
-  var findings = Findings.new(chosen)
-  for at, equation in equations {
-    if chosen.has_all(equation.involved) { findings.add(equation, breaks[at]) }
-  }
-
-  findings
-}
-
-// In a batch with a gap, a sensor under suspicion stays a suspect unless the others can check it.
-fn Monitor.keep_unverified(self, diagnosis: Diagnosis, missing: SensorSet) -> Diagnosis {
-  proved require diagnosis is not :unverified(_)
-  proved require not (@has_gap(missing) and diagnosis is :culprit(_))
-
-  claim if @has_unverified(missing) { result is :unverified(_) } else { result == diagnosis }
-  claim every id: SensorId {
-    result.named().has(id) == (diagnosis.named().has(id) or @is_unverified(id, missing))
-  }
-
-  claim if result is :unverified(suspects) {
-    @has_gap(missing)
-      and not suspects.is_empty()
-      and not @present(missing).is_empty()
-      and not has_solid_triple(@sensors, @present(missing).difference(suspects), @min_volume)
-  }
-
-  proof full_batch_excludes_nobody(self, missing)
-  present = @present(missing)
-  prove are_essential(@plans[present.bits].essential, @sensors, present, @min_volume)
-  if present == @in_use { return diagnosis }
-  kept = @under_suspicion.intersection(@plans[present.bits].essential)
-  if kept.is_empty() { return diagnosis }
-  proof rest_do_not_span(self, present, kept, diagnosis.named().union(kept))
-  match diagnosis {
-    :spared(suspects) | :unresolved(suspects) | :several_faults(suspects) =>
-      :unverified(suspects.union(kept))
-    else => :unverified(kept)
-  }
-}
-
-// Whether the batch has a gap, and an error that's beyond the noise.
-fn Monitor.is_doubtful(self, batch: Batch, missing: SensorSet) -> Bool {
-  claim result
-    == (@has_gap(missing)
-      and any equation in @equations { contradicts(equation, @present(missing), batch) })
-
-  present = @present(missing)
-  present != @in_use and @equations.any(equation => {
-    present.has_all(equation.involved) and equation.residual(batch).abs() > equation.noise_limit
-  })
-}
-
-// Returns whether the firm evidence clears the diagnosis's culprit. Its base has to have
-// the batch in it already.
-fn Monitor.update_firm(edit self, diagnosis: Diagnosis, batch: Batch, missing: SensorSet) -> Bool {
-  spec firm = (old self).ledger(:firm)
-  claim identical(self, Monitor { ..old self, dossier: @dossier })
-
-  claim if old @dossier.firm.is_apart and diagnosis is not :several_faults(_) {
-    firm.becomes(batch, missing, @ledger(:firm).evidence)
-  } else {
-    not @dossier.firm.is_apart and not result
-  }
-
-  claim every id: SensorId {
-    if old @dossier.firm.is_apart and diagnosis is :culprit(culprit) and culprit.is_only(id) {
-      result == (old self).without(missing).ledger(:firm).clears(id, batch)
-    }
-  }
-
-  if diagnosis is :several_faults(_) { @dossier.firm.is_apart = false }
-  base = @dossier.since_unexplained.or_base(@dossier.whole)
-  findings = @dossier.firm.add_batch(base, @equations, @in_use, missing, batch) else return false
-  diagnosis is :culprit(culprit) and findings.clears(culprit)
-}
-
-// The whole evidence has to have the batch in it already.
-fn Monitor.update_since_suspects(
-  edit self,
-  diagnosis: Diagnosis,
-  batch: Batch,
-  missing: SensorSet,
-) {
-  claim identical(self, Monitor { ..old self, dossier: @dossier })
-
-  claim if diagnosis is not :consistent | :culprit(_) {
-    @ledger(:since_suspects).is_blank()
-  } else if old @dossier.since_suspects.is_apart {
-    (old self).ledger(:since_suspects).becomes(batch, missing, @ledger(:since_suspects).evidence)
-  } else {
-    not @dossier.since_suspects.is_apart
-  }
-
-  if diagnosis is not :consistent | :culprit(_) {
-    @dossier.since_suspects.restart()
-  } else {
-    _ = @dossier.since_suspects.add_batch(@dossier.whole, @equations, @in_use, missing, batch)
-  }
-}
-
-// The suspects of a fault that no one sensor explains. Faults that cancel in an equation vouch for
-// each other, so if the rest are still far apart, it's every sensor that's implicated.
-fn widen(
-  equations: [Equation],
-  present: SensorSet,
-  suspects: SensorSet,
-  implicated: SensorSet,
-  batch: Batch,
-) -> SensorSet {
-  proved require every equation in equations {
-    not equation.involved.is_empty() and equation.is_well_formed()
-  }
-
-  if are_close(equations, present.difference(suspects), batch) { suspects } else { implicated }
-}
-
-// Whether the chosen sensors agree in this batch, but for at most a small fault in one of them.
-fn are_close(equations: [Equation], chosen: SensorSet, batch: Batch) -> Bool {
-  proved require every equation in equations {
-    not equation.involved.is_empty() and equation.is_well_formed()
-  }
-
-  claim result == nearly_agree(equations, chosen, batch)
-
-  findings = examine_alone(equations, chosen, batch)
-  findings.implicated.is_empty()
-    or not findings.explaining.intersection(findings.vouched_for).is_empty()
-}
-
-// What the batch shows about the chosen sensors, with no earlier evidence.
-fn examine_alone(equations: [Equation], chosen: SensorSet, batch: Batch) -> Findings {
-  claim are_findings_alone(equations, chosen, batch, result)
-
-  var findings = Findings.new(chosen)
-  for at, equation in equations {
-    invariant are_findings_alone(equations[..at], chosen, batch, findings)
-
-    if not chosen.has_all(equation.involved) { continue }
-    findings.add(equation, equation.residual(batch).abs() > equation.noise_limit)
-  }
-
-  findings
-}
-
-fn Monitor.could_relapse(self) -> Bool { @dossier.could_relapse(@equations, @in_use) }
-
 // Left to itself, the compiler makes this a call, which adds about 100 instructions to a check.
 inline fn Monitor.motion(self, diagnosis: Diagnosis, batch: Batch, missing: SensorSet) -> Motion {
-  proved require @present(missing).has_all(diagnosis.suspects())
-  proved require diagnosis.suspects().is_empty() == (diagnosis is :consistent | :culprit(_))
-  proved require if diagnosis is :unverified(suspects) {
-    not has_solid_triple(@sensors, @present(missing).difference(suspects), @min_volume)
-  }
-
   spec judged = @without(missing)
+  spec healthy = judged.in_use.difference(diagnosis.suspects)
+  claim judged.is_right_motion(result, diagnosis.suspects, diagnosis.may_be_large, batch)
   claim result == :unavailable or has_solid_triple(@sensors, judged.in_use, @min_volume)
-  claim if diagnosis is :consistent | :culprit(_)
+  claim if diagnosis.suspects.is_empty()
       and has_solid_triple(@sensors, judged.in_use, @min_volume) {
     result != :unavailable
   }
 
   // A suspect only has a part in the motion if its fault must be small.
-  claim if result != :unavailable
-      and not has_solid_triple(
-        @sensors,
-        judged.in_use.difference(diagnosis.suspects()),
-        @min_volume,
-      ) {
-    diagnosis is :unresolved(named) and judged.are_identifiable(named)
+  claim if result != :unavailable and not has_solid_triple(@sensors, healthy, @min_volume) {
+    not diagnosis.suspects.is_empty()
+      and not diagnosis.may_be_large
+      and judged.are_identifiable(diagnosis.suspects)
   }
 
-  claim judged.is_right_motion(
-    result,
-    diagnosis.suspects(),
-    diagnosis is not :consistent | :unresolved(_),
-    batch,
-  )
-
+  Diagnosis { suspects, may_be_large, .. } = diagnosis
   present = @present(missing)
   plan = @plans[present.bits]
-  proof more_sensors_still_span(
-    @sensors,
-    present.difference(diagnosis.suspects()),
-    present,
-    @min_volume,
-  )
+  proof more_sensors_still_span(@sensors, healthy, present, @min_volume)
   prove plan.has_outlooks(@sensors.size, @equations, present)
-  match diagnosis {
-    // Every broken equation involved the culprit, so the sensors that are left agree.
-    :consistent | :culprit(_) => {
-      motion = plan.estimator?.motion(batch) else return :unavailable
-      if plan.unchecked.is_empty() { :checked(motion) } else { :unchecked(motion) }
-    }
-    :spared(suspects) | :unresolved(suspects) | :several_faults(suspects) => {
-      if @plans[present.difference(suspects).bits].estimator is some(cleared) {
-        return :degraded(cleared.motion(batch))
-      }
 
-      // A large fault in one identifiable sensor would have been identified, so this one is small.
-      // Any other suspect could be wrong by any amount.
-      is_small = diagnosis is :unresolved(_) and plan.identifiable.has_all(suspects)
-      if not is_small { return :unavailable }
-      :degraded(plan.estimator?.motion(batch) else return :unavailable)
-    }
-
-    // The rest don't span all three axes, and nothing limits that suspect's error.
-    :unverified(_) => :unavailable
+  // Every broken equation involved any culprit, so the sensors that are left agree.
+  if suspects.is_empty() {
+    motion = plan.estimator?.motion(batch) else return :unavailable
+    return if plan.unchecked.is_empty() { :checked(motion) } else { :unchecked(motion) }
   }
+
+  if @plans[present.difference(suspects).bits].estimator is some(cleared) {
+    return :degraded(cleared.motion(batch))
+  }
+
+  // A large fault in one identifiable sensor would have been identified, so this one is small. Any
+  // other suspect could be wrong by any amount.
+  is_small = not may_be_large and plan.identifiable.has_all(suspects)
+  if not is_small { return :unavailable }
+  :degraded(plan.estimator?.motion(batch) else return :unavailable)
 }

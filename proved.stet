@@ -328,7 +328,7 @@ internal fn Flight.follow_drift(
       and @full_since == start.full_since
 
     next = @history[@time]
-    if @monitor.tolerated_glitch(pad(next.readings), next.missing) is not none { return }
+    if @monitor.diagnose_glitch(pad(next.readings), next.missing) is not none { return }
 
     spec before = self
     proof others_stay_good(start, self, drift.id, end)
@@ -618,7 +618,7 @@ internal fn run_with_glitches(
     proof spares_are_alike(sensors, monitor.sensors, good, min_volume)
     lost = history[time].missing
     is_glitch = monitor.is_doubtful(pad(glitches[time]), lost)
-      or monitor.tolerated_glitch(pad(glitches[time]), lost) is not none
+      or monitor.diagnose_glitch(pad(glitches[time]), lost) is not none
     readings = if is_glitch { glitches[time][..] } else { history[time].readings[..] }
     spec before = monitor
     spec batch = pad(readings)

@@ -30,13 +30,6 @@ proof fn only_contradictions_break(monitor: Monitor, batch: Batch) {
   }
 }
 
-proof fn batch_alone_finds(monitor: Monitor, batch: Batch, findings: Findings) {
-  require are_findings_alone(monitor.equations, monitor.in_use, batch, findings)
-  claim monitor.without_evidence().ledger(:whole).finds(batch, findings)
-
-  only_contradictions_break(monitor, batch)
-}
-
 proof fn batch_alone_shows_no_more(monitor: Monitor, batch: Batch) {
   spec alone = monitor.without_evidence().ledger(:whole)
   claim alone.sees_fault(batch)
@@ -67,13 +60,6 @@ proof fn lost_batches_are_alike(
   require next_a.in_use == a.in_use, next_b.in_use == a.in_use
   require a.becomes(batch, a.in_use, next_a.evidence), b.becomes(batch, missing, next_b.evidence)
   claim next_a.is_like(next_b)
-}
-
-proof fn fault_has_a_name(ledger: Ledger, batch: Batch) {
-  require every equation in ledger.equations { not equation.involved.is_empty() }
-  claim if ledger.sees_fault(batch) {
-    any id in 0..max_sensors { is_named(ledger, ledger, id, batch) }
-  }
 }
 
 // Setting evidence back brings none of it nearer to its limit, and sets none of it apart.

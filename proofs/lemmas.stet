@@ -55,29 +55,6 @@ proof fn gap_shows_no_more(monitor: Monitor, missing: SensorSet, batch: Batch) {
   }
 }
 
-proof fn diagnosis_fits(ledger: Ledger, batch: Batch, findings: Findings) {
-  require ledger.finds(batch, findings)
-
-  claim (findings.diagnosis() is :several_faults(_)) == ledger.is_unexplained(batch)
-  claim if findings.diagnosis() is :culprit(culprit) {
-    every id: SensorId {
-      if culprit.has(id) { not ledger.clears(id, batch) }
-    }
-  }
-
-  claim every id: SensorId {
-    ledger.is_unexplained(batch)
-      or ledger.clears(id, batch)
-      or (findings.diagnosis() is :culprit(culprit) and culprit.has(id))
-  }
-
-  claim if not ledger.is_unexplained(batch) {
-    every id: SensorId {
-      findings.diagnosis().named().has(id) == is_named(ledger, ledger, id, batch)
-    }
-  }
-}
-
 spec fn run_residual(equation: Equation, history: [Sample], from: Int, to: Int) -> Int {
   equation.terms.sum(term => term.weight * run_error(term.sensor, history, from, to))
 }

@@ -1,38 +1,6 @@
 // The steps of the proofs about sensors that are under suspicion.
 part of parity
 
-// Those that `suspects_among` gives, by the findings among the rest.
-spec fn Monitor.kept_by(self, findings: Findings, rest: SensorSet) -> SensorSet {
-  kept = @under_suspicion.intersection(findings.explaining)
-  can_spare = has_solid_triple(@sensors, rest.difference(kept), @min_volume)
-  if can_spare and not findings.implicated.is_empty() { kept } else { SensorSet {} }
-}
-
-proof fn lasting_suspects_are_found(
-  monitor: Monitor,
-  rest: SensorSet,
-  batch: Batch,
-  breaks: Breaks,
-  findings: Findings,
-) {
-  require monitor.in_use.has_all(rest)
-  require every at in 0..monitor.equations.size {
-    breaks[at] == monitor.ledger(:whole).breaks(at, batch)
-  }
-
-  require are_findings_among(monitor.equations, rest, breaks, findings)
-
-  claim monitor.suspects_among(rest, batch) == monitor.kept_by(findings, rest)
-
-  ledger = Ledger { ..monitor.ledger(:whole), in_use: rest }
-  prove every at, equation in monitor.equations {
-    ledger.breaks(at, batch) == (breaks[at] and rest.has_all(equation.involved))
-  }
-
-  prove ledger.sees_fault(batch) != findings.implicated.is_empty()
-  sets_are_equal(findings.explaining, ledger.explaining_sensors(batch, max_sensors))
-}
-
 // Each of them is in every broken equation that the other suspects leave.
 proof fn lasting_suspects_leave_no_fault(monitor: Monitor, batch: Batch, named: SensorSet) {
   spec lasting = monitor.lasting_suspects(batch)
@@ -49,30 +17,23 @@ proof fn lasting_suspects_leave_no_fault(monitor: Monitor, batch: Batch, named: 
   rest = monitor.in_use.difference(monitor.ledger(:whole).named_sensors(batch, max_sensors))
   ledger = Ledger { ..monitor.ledger(:whole), in_use: rest }
   healthy = monitor.in_use.difference(named)
-  prove lasting == monitor.suspects_among(rest, batch)
   prove every id: SensorId { not lasting.has(id) or ledger.explains(id, batch) }
   prove rest.has_all(healthy)
   contradictions_break(ledger, healthy, batch)
   prove every equation in monitor.equations { not contradicts(equation, healthy, batch) }
 }
 
-proof fn rest_do_not_span(
-  monitor: Monitor,
-  present: SensorSet,
-  kept: SensorSet,
-  suspects: SensorSet,
-) {
-  spec (sensors, min_volume) = (monitor.sensors, monitor.min_volume)
+proof fn rest_do_not_span(monitor: Monitor, missing: SensorSet, suspects: SensorSet) {
+  spec (sensors, min_volume, present) =
+    (monitor.sensors, monitor.min_volume, monitor.present(missing))
 
-  require not kept.is_empty(), suspects.has_all(kept)
-  require every id in 0..max_sensors {
-    not kept.has(id) or is_essential(id, sensors, present, min_volume)
-  }
+  require monitor.has_unverified(missing)
+  require every id in 0..max_sensors { not monitor.is_unverified(id, missing) or suspects.has(id) }
 
   claim not has_solid_triple(sensors, present.difference(suspects), min_volume)
 
   prove every id in 0..max_sensors {
-    if kept.has(id) {
+    if monitor.is_unverified(id, missing) {
       not has_solid_triple(sensors, present.difference(suspects), min_volume)
     }
   } by {
@@ -151,20 +112,8 @@ proof fn twins_suspect_alike(a: Monitor, b: Monitor, of_a: Batch, of_b: Batch, m
   like_ledgers_suspect_alike(judged_a.ledger(:whole), judged_b.ledger(:whole), of_a, of_b)
   named = judged_a.ledger(:whole).named_sensors(of_a, max_sensors)
   sets_are_equal(named, judged_b.ledger(:whole).named_sensors(of_b, max_sensors))
-  twins_keep_alike(judged_a, judged_b, judged_a.in_use.difference(named), of_a, of_b)
-}
-
-proof fn twins_keep_alike(a: Monitor, b: Monitor, rest: SensorSet, of_a: Batch, of_b: Batch) {
-  require a.ledger(:whole).is_like(b.ledger(:whole)),
-    a.in_use.has_all(rest),
-    agree_on(a.in_use, of_a, of_b)
-  require a.sensors == b.sensors,
-    a.min_volume == b.min_volume,
-    a.under_suspicion == b.under_suspicion
-  claim a.suspects_among(rest, of_a) == b.suspects_among(rest, of_b)
-
-  rest_a = Ledger { ..a.ledger(:whole), in_use: rest }
-  rest_b = Ledger { ..b.ledger(:whole), in_use: rest }
+  rest_a = Ledger { ..judged_a.ledger(:whole), in_use: judged_a.in_use.difference(named) }
+  rest_b = Ledger { ..judged_b.ledger(:whole), in_use: rest_a.in_use }
   like_ledgers_agree(rest_a, rest_b, of_a, of_b)
   sets_are_equal(
     rest_a.explaining_sensors(of_a, max_sensors),
