@@ -336,7 +336,7 @@ inline fn Flight.check(edit self) -> Report {
   spec (flown, before) = (self, @monitor)
   spec batch = pad(@history[@time].readings)
   missing = @history[@time].missing
-  spec ignored = before.ignored(batch, missing)
+  spec lost = before.lost(batch, missing)
   spec is_unexplained = before.finds_unexplained(batch, missing)
   proof full_batch_excludes_nobody(before, missing)
   report = @monitor.check(@history[@time].readings, missing)
@@ -345,7 +345,7 @@ inline fn Flight.check(edit self) -> Report {
     before.ledger(:whole),
     @monitor.ledger(:whole),
     batch,
-    ignored,
+    lost,
     @history,
     @since,
     0,
@@ -357,7 +357,7 @@ inline fn Flight.check(edit self) -> Report {
       before.ledger(:since_unexplained),
       @monitor.ledger(:since_unexplained),
       batch,
-      ignored,
+      lost,
       @history,
       @since,
       @blame_since,
@@ -371,7 +371,7 @@ inline fn Flight.check(edit self) -> Report {
       before.ledger(:since_suspects),
       @monitor.ledger(:since_suspects),
       batch,
-      ignored,
+      lost,
       @history,
       @since,
       @quiet_since,

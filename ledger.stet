@@ -1,4 +1,5 @@
-// The claims in parity.stet are written in terms of these definitions, which are never compiled.
+// The terms that a monitor's claims are written in, which are never compiled. They're kept apart
+// from the code that they check, however alike the two look.
 part of parity
 
 // The equations and the sensors in use, with one kind of evidence.
@@ -98,7 +99,7 @@ spec fn Monitor.has_room(self, id: SensorId) -> Bool {
 }
 
 // The sensors whose readings in this batch all of the evidence counts as lost.
-spec fn Monitor.ignored(self, batch: Batch, missing: SensorSet) -> SensorSet {
+spec fn Monitor.lost(self, batch: Batch, missing: SensorSet) -> SensorSet {
   if @rides_out(batch, missing) { @in_use } else { missing }
 }
 
@@ -113,8 +114,8 @@ spec fn Monitor.has_gap(self, missing: SensorSet) -> Bool {
 }
 
 // The sensors whose readings in this batch the firm evidence counts as lost.
-spec fn Monitor.uncounted(self, batch: Batch, missing: SensorSet) -> SensorSet {
-  if @is_doubtful(batch, missing) { @in_use } else { missing }
+spec fn Monitor.uncounted(self, batch: Batch, lost: SensorSet) -> SensorSet {
+  if @is_doubtful(batch, lost) { @in_use } else { lost }
 }
 
 spec fn Ledger.is_blank(self) -> Bool {
@@ -129,11 +130,11 @@ spec fn Ledger.breaks(self, at: Int, batch: Batch) -> Bool {
 }
 
 // Whether the batch turns the evidence of each equation that's in use into the next evidence.
-spec fn Ledger.becomes(self, batch: Batch, missing: SensorSet, next: [Evidence]) -> Bool {
+spec fn Ledger.becomes(self, batch: Batch, lost: SensorSet, next: [Evidence]) -> Bool {
   @evidence.size == @equations.size
     and next.size == @equations.size
     and every at, equation in @equations {
-      if @in_use.difference(missing).has_all(equation.involved) {
+      if @in_use.difference(lost).has_all(equation.involved) {
         next[at].follows(@evidence[at], equation, equation.residual(batch))
       } else if @in_use.has_all(equation.involved) {
         next[at].is_set_back_from(@evidence[at], equation)

@@ -10,6 +10,7 @@ part diagnosis
 part dossier
 part flight
 part ledger
+part promises
 part proved
 part proofs/agreement
 part proofs/catching
@@ -185,23 +186,7 @@ pub fn Monitor.new(
       and has_solid_triple(sensors, SensorSet.first(sensors.size), min_volume)
       and every declared in sensors { is_allowed(declared) })
 
-  // These give the proof in proved.stet its start.
-  claim if succeeds {
-    result.sensors == sensors and result.in_use == SensorSet.first(sensors.size)
-  }
-
-  claim if succeeds {
-    result.removed.is_empty() and result.min_volume == min_volume
-  }
-
-  claim if succeeds {
-    result.dossier.apart() == (false, false, false) and result.ledger(:whole).is_blank()
-  }
-
-  claim if succeeds { result.tally == Tally.new(tolerance) }
-  claim if succeeds {
-    result.under_suspicion.is_empty() and not result.has_new_limits
-  }
+  claim if succeeds { result.is_new(sensors, min_volume, tolerance) }
 
   if sensors.size > max_sensors { fail :too_many_sensors }
   all = SensorSet.first(sensors.size)
@@ -244,187 +229,29 @@ pub fn Monitor.check(edit self, readings: [i32], missing: SensorSet = SensorSet 
   claim never allocates
   claim terminates
 
-  // The batch is judged as if the missing sensors were excluded.
-  spec judged = (old self).without(missing)
-  spec has_gap = (old self).has_gap(missing)
+  // promises.stet has each of these in full.
+  spec call = Check { before: old self, batch: pad(readings), missing, report: result }
+  claim call.gives_each_sensor_one_status(self)
 
-  // A glitch is ridden out just if its own suspects have room for a strike, and then it's reported
-  // as if there were no earlier evidence.
-  spec reported = if result.rode_out { judged.without_evidence() } else { judged }
-  claim result.rode_out == (old self).rides_out(pad(readings), missing)
-  claim @tally.follows(old @tally, result.healthy, result.suspects, result.rode_out)
-  claim if result.rode_out {
-    not result.suspects.is_empty() and @tally.tolerance.strikes > 0
-  }
-
-  // A sensor is under suspicion from a report that suspects it until one that calls it healthy. A
-  // glitch that's ridden out changes none of that, and a removal ends it for all.
-  claim if result.rode_out {
-    @under_suspicion == old @under_suspicion
-  } else if @in_use == old @in_use {
-    @under_suspicion == (old @under_suspicion).difference(result.healthy).union(result.suspects)
-  } else {
-    @under_suspicion.is_empty()
-  }
-
-  // A gap gives no motion if it leaves a sensor under suspicion that the others can't check.
-  spec has_unverified = not result.rode_out and (old self).has_unverified(missing)
-  claim if has_unverified {
-    result.motion == :unavailable and not result.suspects.is_empty()
-  }
-
-  // There's no motion unless the sensors that were read and remain in use span all three axes.
-  claim result.motion == :unavailable or has_solid_triple(@sensors, @present(missing), @min_volume)
-
-  // If they do span them, only an unresolved fault can withhold it.
-  claim if result.suspects.is_empty()
-      and has_solid_triple(@sensors, @present(missing), @min_volume) {
-    result.motion != :unavailable
-  }
-
-  // The motion is fitted to sensors that span all three axes themselves, and is rightly labeled.
-  claim @without(missing).is_right_motion(
-    result.motion,
-    result.suspects,
-    has_unverified or reported.may_be_large(pad(readings)),
-    pad(readings),
-  )
-
-  // However many sensors are faulty, those that the motion is fitted to are never far apart.
-  claim has_unverified or nearly_agree(@equations, result.healthy, pad(readings))
-  claim if result.motion != :unavailable
-      and not has_solid_triple(@sensors, result.healthy, @min_volume) {
-    nearly_agree(@equations, @present(missing), pad(readings))
-  }
-
-  // Each sensor has one status.
-  claim result.healthy.union(result.suspects) == @present(missing) and result.removed == @removed
-  claim result.healthy == @present(missing).difference(result.suspects)
-  claim result.missing == (old @in_use).intersection(missing)
-  claim result.excluded == SensorSet.first(@sensors.size).difference(@in_use).difference(@removed)
-
-  // A fault is reported just when an equation is broken, however old the evidence is, or a gap
-  // leaves a sensor under suspicion unchecked.
-  spec whole = judged.ledger(:whole)
-  spec since_unexplained = judged.ledger(:since_unexplained)
-  spec firm = judged.ledger(:firm)
-  spec sees_fault = whole.sees_fault(pad(readings))
-  claim if sees_fault { not result.suspects.is_empty() or @removed != old @removed }
-  claim sees_fault or has_unverified or (result.suspects.is_empty() and @in_use == old @in_use)
-
-  // Only a broken equation starts a suspicion.
-  claim if (old @under_suspicion).is_empty() and not sees_fault {
-    @under_suspicion.is_empty()
-      and result.suspects.is_empty()
-      and result.healthy == judged.in_use
-      and @removed == old @removed
-  }
-
-  // A batch with a gap removes nobody, and nor does a glitch that's ridden out.
-  claim if has_gap or result.rode_out { @in_use == old @in_use }
-
-  // A sensor stays in use if another explains the fault, or if it agrees with three others, whether
-  // by all of the evidence, by that since the last unexplained fault, or by the firm evidence.
-  claim every id: SensorId {
-    if whole.clears(id, pad(readings))
-        or since_unexplained.clears(id, pad(readings))
-        or firm.clears(id, pad(readings)) {
-      @in_use.has(id) == (old @in_use).has(id)
-    }
-  }
-
-  // Any other is removed, unless no one sensor explains all of the evidence.
-  claim every id: SensorId {
-    if not (has_gap
-        or result.rode_out
-        or whole.is_unexplained(pad(readings))
-        or since_unexplained.clears(id, pad(readings))
-        or firm.clears(id, pad(readings))) {
-      not @in_use.has(id)
-    }
-  }
-
-  claim every id: SensorId {
-    result.suspects.has(id)
-      == (@in_use.has(id)
-        and (is_named(
-          reported.ledger(:whole),
-          reported.ledger(:since_unexplained),
-          id,
-          pad(readings),
-        )
-          or (not result.rode_out
-            and (judged.lasting_suspects(pad(readings)).has(id)
-              or (old self).is_unverified(id, missing)))))
-  }
+  // A fault is reported just when an equation is broken, or a gap leaves a suspect unchecked.
+  claim call.reports_just_the_faults(self)
+  claim call.suspects_by_the_rules(self) and call.removes_by_the_rules(self)
+  claim call.remembers_suspects(self) and call.starts_no_groundless_suspicion(self)
 
   // If two sensors explain the fault, both are suspects, and nobody is removed.
-  claim every a: SensorId {
-    every b: SensorId {
-      if sees_fault
-          and a != b
-          and whole.explains(a, pad(readings))
-          and whole.explains(b, pad(readings)) {
-        result.suspects.has(a) and result.suspects.has(b) and @in_use == old @in_use
-      }
-    }
-  }
+  claim call.leaves_ties_unsettled(self)
 
-  claim every id: SensorId {
-    result.identifiable.has(id)
-      == (result.suspects.is_empty()
-        and not has_gap
-        and not @could_relapse()
-        and @in_use.has(id)
-        and is_identifiable(@equations, @in_use, id))
-  }
+  // A glitch is ridden out just if its own suspects have room for a strike.
+  claim call.rides_out_by_the_rules(self)
 
-  // Every batch adds to the whole evidence, or sets back what it lacks a reading for. None clears
-  // it. From here on, a glitch that's ridden out counts as a batch whose readings were all lost.
-  spec ignored = (old self).ignored(pad(readings), missing)
-  spec is_unexplained = (old self).finds_unexplained(pad(readings), missing)
-  claim (old self).ledger(:whole).becomes(pad(readings), ignored, @dossier.whole)
+  // The motion is rightly labeled, and comes from sensors that span all three axes. However many
+  // are faulty, those that it comes from are never far apart.
+  claim call.withholds_motion_rightly(self) and call.fits_motion_rightly(self)
+  claim call.fits_sensors_that_agree(self)
+  claim call.says_what_is_identifiable(self)
 
-  // A fault that no one sensor explains removes nobody, and starts `since_unexplained` again.
-  // Any other batch adds to that too, and doesn't set it apart.
-  claim if is_unexplained {
-    @in_use == old @in_use and @ledger(:since_unexplained).is_blank()
-  } else {
-    (old self).ledger(:since_unexplained)
-        .becomes(pad(readings), ignored, @ledger(:since_unexplained).evidence)
-      and (old @dossier.since_unexplained.is_apart or not @dossier.since_unexplained.is_apart)
-  }
-
-  // The firm evidence does the same, but takes nothing from a doubtful batch.
-  spec uncounted = (old self).uncounted(pad(readings), ignored)
-  claim if is_unexplained {
-    @ledger(:firm).is_blank()
-  } else {
-    (old self).ledger(:firm).becomes(pad(readings), uncounted, @ledger(:firm).evidence)
-  }
-
-  // A report with suspects starts `since_suspects` again. Any other adds to that too, and doesn't
-  // set it apart.
-  claim if result.suspects.is_empty() or result.rode_out {
-    (old self).ledger(:since_suspects)
-        .becomes(pad(readings), ignored, @ledger(:since_suspects).evidence)
-      and (old @dossier.since_suspects.is_apart or not @dossier.since_suspects.is_apart)
-  } else {
-    @ledger(:since_suspects).is_blank()
-  }
-
-  // These carry the proofs in proved.stet from one batch to the next.
-  claim (old @in_use).has_all(@in_use) and (@in_use == old @in_use) == (@removed == old @removed)
-  claim @removed == (old @removed).union((old @in_use).difference(@in_use))
-  claim identical(self, Monitor {
-    ..old self,
-    dossier: @dossier,
-    in_use: @in_use,
-    removed: @removed,
-    tally: @tally,
-    under_suspicion: @under_suspicion,
-    has_new_limits: false,
-  })
+  // Only the proofs of later batches need this.
+  claim call.keeps_the_evidence(self) and call.changes_nothing_else(self)
 
   batch = pad(readings)
   glitch = @diagnose_glitch(batch, missing)
@@ -454,7 +281,7 @@ pub fn Monitor.check(edit self, readings: [i32], missing: SensorSet = SensorSet 
   proof only_sensors_are_in_use(self)
   proof sets_are_equal(
     present.difference(suspects),
-    judged.in_use.difference(suspects.union(culprit)),
+    (old self).present(missing).difference(suspects.union(culprit)),
   )
   proof sets_are_equal(@removed, (old @removed).union((old @in_use).difference(@in_use)))
   healthy = present.difference(suspects)

@@ -496,12 +496,13 @@ spec fn Monitor.carries_to(self, next: Monitor) -> Bool {
 internal fn run_after_unexplained_fault(
   edit monitor: Monitor,
   first: [i32],
-  missing: SensorSet,
+  first_missing: SensorSet,
   history: [Sample],
   good: SensorSet,
 ) fails SetupError {
-  proved require first.size == monitor.sensors.size and SensorSet.first(first.size).has_all(missing)
-  proved require monitor.finds_unexplained(pad(first), missing)
+  proved require first.size == monitor.sensors.size
+    and SensorSet.first(first.size).has_all(first_missing)
+  proved require monitor.finds_unexplained(pad(first), first_missing)
   proved require is_scene(monitor, good, history) and monitor.in_use.has_all(good)
 
   spec start = old monitor
@@ -516,7 +517,7 @@ internal fn run_after_unexplained_fault(
     monitor.in_use.has_all(good) and monitor.removed.intersection(good).is_empty()
   }
 
-  _ = monitor.check(first, missing)
+  _ = monitor.check(first, first_missing)
   spec since = from_setup
   spec var floor = 0
   for time in 0..history.size {
@@ -546,11 +547,11 @@ internal fn run_after_unexplained_fault(
     }
 
     proof good_are_cleared(monitor, monitor.ledger(:since_unexplained), good, batch)
-    lost = history[time].missing
-    spec ignored = monitor.ignored(batch, lost)
-    spec is_unexplained = monitor.finds_unexplained(batch, lost)
-    proof full_batch_excludes_nobody(monitor, lost)
-    _ = monitor.check(history[time].readings, lost)
+    missing = history[time].missing
+    spec lost = monitor.lost(batch, missing)
+    spec is_unexplained = monitor.finds_unexplained(batch, missing)
+    proof full_batch_excludes_nobody(monitor, missing)
+    _ = monitor.check(history[time].readings, missing)
     proof if good == start.in_use { sets_are_equal(monitor.in_use, before.in_use) }
 
     proof if is_unexplained {
@@ -569,7 +570,7 @@ internal fn run_after_unexplained_fault(
         before.ledger(:since_unexplained),
         monitor.ledger(:since_unexplained),
         batch,
-        ignored,
+        lost,
         history,
         since,
         floor,
@@ -616,20 +617,20 @@ internal fn run_with_glitches(
 
     adopt_limits(edit monitor, history, proof_only(floor), time)
     proof spares_are_alike(sensors, monitor.sensors, good, min_volume)
-    lost = history[time].missing
-    is_glitch = monitor.is_doubtful(pad(glitches[time]), lost)
-      or monitor.diagnose_glitch(pad(glitches[time]), lost) is not none
+    missing = history[time].missing
+    is_glitch = monitor.is_doubtful(pad(glitches[time]), missing)
+      or monitor.diagnose_glitch(pad(glitches[time]), missing) is not none
     readings = if is_glitch { glitches[time][..] } else { history[time].readings[..] }
     spec before = monitor
     spec batch = pad(readings)
-    spec ignored = monitor.ignored(batch, lost)
-    spec is_unexplained = monitor.finds_unexplained(batch, lost)
-    spec uncounted = monitor.uncounted(batch, ignored)
+    spec lost = monitor.lost(batch, missing)
+    spec is_unexplained = monitor.finds_unexplained(batch, missing)
+    spec uncounted = monitor.uncounted(batch, lost)
     proof good_in_part(sensors, good, history, since, floor, time)
     proof good_equations_hold(monitor, monitor.ledger(:firm), good, history, since, floor, time)
     proof good_are_cleared(monitor, monitor.ledger(:firm), good, batch)
-    proof full_batch_excludes_nobody(monitor, lost)
-    _ = monitor.check(readings, lost)
+    proof full_batch_excludes_nobody(monitor, missing)
+    _ = monitor.check(readings, missing)
     proof if is_unexplained {
       blank_is_at_most_replay(monitor.ledger(:firm), monitor.sensors, history, since, time + 1)
     }
@@ -701,7 +702,7 @@ internal fn check_twins(
   claim if old a.tally == old b.tally { a.tally == b.tally }
 
   spec (was_a, was_b) = (a, b)
-  spec ignored = a.ignored(pad(of_a), missing)
+  spec lost = a.lost(pad(of_a), missing)
   spec may_be_large = if a.rides_out(pad(of_a), missing) {
     a.without(missing).without_evidence().may_be_large(pad(of_a))
   } else {
@@ -709,7 +710,7 @@ internal fn check_twins(
   }
 
   proof twins_ride_out_alike(a, b, pad(of_a), pad(of_b), missing)
-  proof twins_are_judged_alike(a, b, pad(of_a), pad(of_b), ignored)
+  proof twins_are_judged_alike(a, b, pad(of_a), pad(of_b), lost)
   proof twins_are_judged_alike(a, b, pad(of_a), pad(of_b), missing)
   proof like_ledgers_agree(
     a.without(missing).ledger(:whole),
@@ -747,7 +748,7 @@ internal fn check_twins(
     b.ledger(:whole),
     pad(of_a),
     pad(of_b),
-    ignored,
+    lost,
   )
   proof twins_stay_alike(
     was_a.ledger(:since_unexplained),
@@ -756,7 +757,7 @@ internal fn check_twins(
     b.ledger(:since_unexplained),
     pad(of_a),
     pad(of_b),
-    ignored,
+    lost,
   )
   proof twins_stay_alike(
     was_a.ledger(:firm),
@@ -765,7 +766,7 @@ internal fn check_twins(
     b.ledger(:firm),
     pad(of_a),
     pad(of_b),
-    was_a.uncounted(pad(of_a), ignored),
+    was_a.uncounted(pad(of_a), lost),
   )
   proof twins_stay_alike(
     was_a.ledger(:since_suspects),
@@ -774,7 +775,7 @@ internal fn check_twins(
     b.ledger(:since_suspects),
     pad(of_a),
     pad(of_b),
-    ignored,
+    lost,
   )
   prove a.ledger(:since_unexplained).is_like(b.ledger(:since_unexplained))
   prove a.ledger(:firm).is_like(b.ledger(:firm))
