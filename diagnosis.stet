@@ -9,7 +9,8 @@ data Diagnosis {
 }
 
 // Diagnoses a batch that isn't ridden out, from what each kind of evidence has found in it.
-fn Monitor.diagnose(
+// It's inline for speed.
+inline fn Monitor.diagnose(
   self,
   testimony: Testimony,
   batch: Batch,

@@ -12,6 +12,7 @@ part flight
 part ledger
 part promises
 part proved
+part report
 part proofs/agreement
 part proofs/catching
 part proofs/diagnosing
@@ -263,48 +264,10 @@ pub fn Monitor.check(edit self, readings: [i32], missing: SensorSet = SensorSet 
   testimony = @add_evidence(batch, lost)
   diagnosis = glitch else @diagnose(testimony, batch, missing, proof_only(old self))
   proof diagnosis_is_sound(old self, diagnosis, batch, missing)
-  Diagnosis { culprit, suspects, .. } = diagnosis
-  if rode_out or suspects.is_empty() {
-    _ = @dossier.since_suspects.add_batch(@dossier.whole, @equations, @in_use, lost, batch)
-  } else {
-    @dossier.since_suspects.restart()
-  }
-
-  if not culprit.is_empty() {
-    @in_use = @in_use.difference(culprit)
-    @removed = @removed.union(culprit)
-    @under_suspicion = SensorSet {}
-  }
-
-  present = @present(missing)
-  proof sets_are_equal(present.difference(suspects).union(suspects), present)
-  proof only_sensors_are_in_use(self)
-  proof sets_are_equal(
-    present.difference(suspects),
-    (old self).present(missing).difference(suspects.union(culprit)),
-  )
-  proof sets_are_equal(@removed, (old @removed).union((old @in_use).difference(@in_use)))
-  healthy = present.difference(suspects)
-  @tally.record(healthy, suspects, rode_out)
-  if not rode_out {
-    @under_suspicion = @under_suspicion.difference(healthy).union(suspects)
-  }
-
-  prove @plans[@in_use.bits].has_outlooks(@sensors.size, @equations, @in_use)
-  Report {
-    motion: @motion(diagnosis, batch, missing),
-    healthy,
-    suspects,
-    missing: @in_use.intersection(missing),
-    removed: @removed,
-    excluded: SensorSet.first(@sensors.size).difference(@in_use).difference(@removed),
-    identifiable: if suspects.is_empty() and present == @in_use and not @could_relapse() {
-      @plans[@in_use.bits].identifiable
-    } else {
-      SensorSet {}
-    },
-    rode_out,
-  }
+  @update_since_suspects(not rode_out and not diagnosis.suspects.is_empty(), batch, lost)
+  @act_on(diagnosis, missing, rode_out)
+  proof statuses_add_up(old self, self, diagnosis, missing)
+  @report(diagnosis, batch, missing, rode_out)
 }
 
 // How many strikes this sensor holds.
@@ -453,44 +416,3 @@ fn Monitor.last_batch(self) -> Checkpoint {
 
 // The sensors in use that have a reading.
 fn Monitor.present(self, missing: SensorSet) -> SensorSet { @in_use.difference(missing) }
-
-// Left to itself, the compiler makes this a call, which adds about 100 instructions to a check.
-inline fn Monitor.motion(self, diagnosis: Diagnosis, batch: Batch, missing: SensorSet) -> Motion {
-  spec judged = @without(missing)
-  spec healthy = judged.in_use.difference(diagnosis.suspects)
-  claim judged.is_right_motion(result, diagnosis.suspects, diagnosis.may_be_large, batch)
-  claim result == :unavailable or has_solid_triple(@sensors, judged.in_use, @min_volume)
-  claim if diagnosis.suspects.is_empty()
-      and has_solid_triple(@sensors, judged.in_use, @min_volume) {
-    result != :unavailable
-  }
-
-  // A suspect only has a part in the motion if its fault must be small.
-  claim if result != :unavailable and not has_solid_triple(@sensors, healthy, @min_volume) {
-    not diagnosis.suspects.is_empty()
-      and not diagnosis.may_be_large
-      and judged.are_identifiable(diagnosis.suspects)
-  }
-
-  Diagnosis { suspects, may_be_large, .. } = diagnosis
-  present = @present(missing)
-  plan = @plans[present.bits]
-  proof more_sensors_still_span(@sensors, healthy, present, @min_volume)
-  prove plan.has_outlooks(@sensors.size, @equations, present)
-
-  // Every broken equation involved any culprit, so the sensors that are left agree.
-  if suspects.is_empty() {
-    motion = plan.estimator?.motion(batch) else return :unavailable
-    return if plan.unchecked.is_empty() { :checked(motion) } else { :unchecked(motion) }
-  }
-
-  if @plans[present.difference(suspects).bits].estimator is some(cleared) {
-    return :degraded(cleared.motion(batch))
-  }
-
-  // A large fault in one identifiable sensor would have been identified, so this one is small. Any
-  // other suspect could be wrong by any amount.
-  is_small = not may_be_large and plan.identifiable.has_all(suspects)
-  if not is_small { return :unavailable }
-  :degraded(plan.estimator?.motion(batch) else return :unavailable)
-}

@@ -217,3 +217,26 @@ proof fn diagnosis_is_sound(
     unresolved_fault_is_small(reported, batch, suspects)
   }
 }
+
+proof fn statuses_add_up(
+  before: Monitor,
+  after: Monitor,
+  diagnosis: Diagnosis,
+  missing: SensorSet,
+) {
+  spec (culprit, suspects) = (diagnosis.culprit, diagnosis.suspects)
+
+  require before.present(missing).has_all(suspects.union(culprit)),
+    culprit.is_empty() or suspects.is_empty()
+  require after.in_use == before.in_use.difference(culprit),
+    after.removed == before.removed.union(culprit)
+
+  spec healthy = after.present(missing).difference(suspects)
+  claim healthy.union(suspects) == after.present(missing)
+  claim healthy == before.present(missing).difference(suspects.union(culprit))
+  claim after.removed == before.removed.union(before.in_use.difference(after.in_use))
+  claim after.in_use.intersection(missing) == before.in_use.intersection(missing)
+  claim (after.in_use == before.in_use) == culprit.is_empty()
+  claim (after.removed == before.removed) == culprit.is_empty()
+  claim every id: SensorId { not after.in_use.has(id) or id < after.sensors.size }
+}

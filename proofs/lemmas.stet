@@ -31,10 +31,6 @@ proof fn full_batch_excludes_nobody(monitor: Monitor, missing: SensorSet) {
   claim if not monitor.has_gap(missing) { identical(monitor.without(missing), monitor) }
 }
 
-proof fn only_sensors_are_in_use(monitor: Monitor) {
-  claim every id: SensorId { not monitor.in_use.has(id) or id < monitor.sensors.size }
-}
-
 proof fn more_sensors_still_span(
   sensors: [Sensor],
   some_of: SensorSet,
