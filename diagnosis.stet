@@ -21,6 +21,9 @@ inline fn Monitor.diagnose(
   proved require before.testifies(testimony, batch, missing)
 
   claim before.is_diagnosis(result, batch, missing)
+  claim before.is_sound(result, before.has_unverified(missing), batch, missing) by {
+    diagnosis_is_sound(before, result, batch, missing)
+  }
 
   proof testimony_is_true(before, self, testimony, batch, missing)
   Testimony { whole, since_unexplained, firm, breaks } = testimony
@@ -57,9 +60,16 @@ inline fn Monitor.diagnose(
 // step 1 above, with no earlier evidence.
 fn Monitor.diagnose_glitch(self, batch: Batch, missing: SensorSet) -> Diagnosis? {
   claim (result is not none) == @rides_out(batch, missing)
-  claim if result is some(diagnosis) { @is_glitch_diagnosis(diagnosis, batch, missing) }
+  claim if result is some(diagnosis) {
+    @is_glitch_diagnosis(diagnosis, batch, missing) and @tally.has_room_for(diagnosis.suspects)
+  }
 
-  proof glitch_has_a_name(@without(missing), batch)
+  claim if result is some(diagnosis) { @is_sound(diagnosis, false, batch, missing) } by {
+    if result is some(diagnosis) { glitch_diagnosis_is_sound(self, diagnosis, batch, missing) }
+  }
+
+  proof batch_alone_shows_no_more(@without(missing), batch)
+  proof named_are_at_fault(@without(missing).without_evidence(), batch)
   if @tally.tolerance.strikes == 0 { return none }
   present = @present(missing)
   alone = Findings.of_batch_alone(@equations, present, batch)

@@ -64,6 +64,7 @@ inline fn Monitor.add_evidence(edit self, batch: Batch, lost: SensorSet) -> Test
 
   since_unexplained =
     dossier.since_unexplained.add_batch(dossier.whole, @equations, @in_use, lost, batch) else whole
+  proof stays_nested(before, dossier, batch, lost)
   base = dossier.since_unexplained.or_base(dossier.whole)
   uncounted = if is_doubtful { @in_use } else { lost }
   firm = dossier.firm.add_batch(base, @equations, @in_use, uncounted, batch) else since_unexplained
@@ -77,6 +78,22 @@ inline fn Monitor.update_since_suspects(
   batch: Batch,
   lost: SensorSet,
 ) {
+  proved require not @has_new_limits
+
+  spec before = old self
+  claim identical(self, Monitor {
+    ..before,
+    dossier: Dossier { ..before.dossier, since_suspects: @dossier.since_suspects },
+  })
+
+  claim if has_suspects {
+    @ledger(:since_suspects).is_blank()
+  } else if before.dossier.since_suspects.is_apart {
+    before.ledger(:since_suspects).becomes(batch, lost, @dossier.of(:since_suspects))
+  } else {
+    not @dossier.since_suspects.is_apart
+  }
+
   if has_suspects {
     @dossier.since_suspects.restart()
   } else {
@@ -188,6 +205,7 @@ inline fn Excerpt.add_batch(
     some(findings) => old @is_apart
       and Ledger { ..was, in_use: in_use.difference(lost) }.finds(batch, findings)
       and was.becomes(batch, lost, @or_base(base))
+      and was.leaves_the_rest(@evidence)
   }
 
   if not @is_apart { return none }

@@ -142,6 +142,15 @@ spec fn Ledger.becomes(self, batch: Batch, lost: SensorSet, next: [Evidence]) ->
     }
 }
 
+// Whether the next evidence is the same as this for each equation that's out of use.
+spec fn Ledger.leaves_the_rest(self, next: [Evidence]) -> Bool {
+  @evidence.size == @equations.size
+    and next.size == @equations.size
+    and every at, equation in @equations {
+      @in_use.has_all(equation.involved) or next[at] == @evidence[at]
+    }
+}
+
 // Whether the next ledger is this one, once the sensors' limits have changed.
 spec fn Ledger.carries_to(self, next: Ledger, was: [Sensor], now: [Sensor]) -> Bool {
   next.in_use == @in_use
@@ -362,6 +371,7 @@ spec fn Monitor.is_glitch_diagnosis(
 ) -> Bool {
   alone = @without(missing).without_evidence()
   diagnosis.culprit.is_empty()
+    and not diagnosis.suspects.is_empty()
     and diagnosis.may_be_large == alone.may_be_large(batch)
     and every id: SensorId {
       diagnosis.suspects.has(id)

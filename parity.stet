@@ -15,6 +15,7 @@ part proved
 part report
 part proofs/agreement
 part proofs/catching
+part proofs/checking
 part proofs/diagnosing
 part proofs/glitches
 part proofs/lemmas
@@ -263,11 +264,11 @@ pub fn Monitor.check(edit self, readings: [i32], missing: SensorSet = SensorSet 
   proof lost_batch_shows_nothing(self, batch, @in_use)
   testimony = @add_evidence(batch, lost)
   diagnosis = glitch else @diagnose(testimony, batch, missing, proof_only(old self))
-  proof diagnosis_is_sound(old self, diagnosis, batch, missing)
   @update_since_suspects(not rode_out and not diagnosis.suspects.is_empty(), batch, lost)
   @act_on(diagnosis, missing, rode_out)
-  proof statuses_add_up(old self, self, diagnosis, missing)
-  @report(diagnosis, batch, missing, rode_out)
+  report = @report(diagnosis, batch, missing, rode_out)
+  proof promises_are_kept(Check { before: old self, batch, missing, report }, self, diagnosis)
+  report
 }
 
 // How many strikes this sensor holds.

@@ -702,96 +702,13 @@ internal fn check_twins(
   claim if old a.tally == old b.tally { a.tally == b.tally }
 
   spec (was_a, was_b) = (a, b)
-  spec lost = a.lost(pad(of_a), missing)
-  spec may_be_large = if a.rides_out(pad(of_a), missing) {
-    a.without(missing).without_evidence().may_be_large(pad(of_a))
-  } else {
-    a.has_unverified(missing) or a.without(missing).may_be_large(pad(of_a))
-  }
-
   proof twins_ride_out_alike(a, b, pad(of_a), pad(of_b), missing)
-  proof twins_are_judged_alike(a, b, pad(of_a), pad(of_b), lost)
-  proof twins_are_judged_alike(a, b, pad(of_a), pad(of_b), missing)
-  proof like_ledgers_agree(
-    a.without(missing).ledger(:whole),
-    b.without(missing).ledger(:whole),
-    pad(of_a),
-    pad(of_b),
-  )
-  proof like_ledgers_agree(
-    a.without(missing).ledger(:since_unexplained),
-    b.without(missing).ledger(:since_unexplained),
-    pad(of_a),
-    pad(of_b),
-  )
-  proof like_ledgers_agree(
-    a.without(missing).ledger(:firm),
-    b.without(missing).ledger(:firm),
-    pad(of_a),
-    pad(of_b),
-  )
-  proof like_ledgers_suspect_alike(
-    a.without(missing).ledger(:whole),
-    b.without(missing).ledger(:whole),
-    pad(of_a),
-    pad(of_b),
-  )
-  proof twins_suspect_alike(a, b, pad(of_a), pad(of_b), missing)
   (first, second) = (a.check(of_a, missing), b.check(of_b, missing))
-  proof sets_are_equal(a.in_use, b.in_use)
-  proof sets_are_equal(first.suspects, second.suspects)
-  proof sets_are_equal(a.under_suspicion, b.under_suspicion)
-  proof twins_stay_alike(
-    was_a.ledger(:whole),
-    was_b.ledger(:whole),
-    a.ledger(:whole),
-    b.ledger(:whole),
-    pad(of_a),
-    pad(of_b),
-    lost,
-  )
-  proof twins_stay_alike(
-    was_a.ledger(:since_unexplained),
-    was_b.ledger(:since_unexplained),
-    a.ledger(:since_unexplained),
-    b.ledger(:since_unexplained),
-    pad(of_a),
-    pad(of_b),
-    lost,
-  )
-  proof twins_stay_alike(
-    was_a.ledger(:firm),
-    was_b.ledger(:firm),
-    a.ledger(:firm),
-    b.ledger(:firm),
-    pad(of_a),
-    pad(of_b),
-    was_a.uncounted(pad(of_a), lost),
-  )
-  proof twins_stay_alike(
-    was_a.ledger(:since_suspects),
-    was_b.ledger(:since_suspects),
-    a.ledger(:since_suspects),
-    b.ledger(:since_suspects),
-    pad(of_a),
-    pad(of_b),
-    lost,
-  )
-  prove a.ledger(:since_unexplained).is_like(b.ledger(:since_unexplained))
-  prove a.ledger(:firm).is_like(b.ledger(:firm))
-  proof twins_relapse_alike(a, b)
-  proof twins_are_judged_alike(a, b, pad(of_a), pad(of_b), missing)
-  proof sets_are_equal(first.identifiable, second.identifiable)
-  proof twins_move_alike(
-    a.without(missing),
-    b.without(missing),
-    first.motion,
-    second.motion,
-    first.suspects,
-    may_be_large,
-    pad(of_a),
-    pad(of_b),
-  )
+  spec call_a = Check { before: was_a, batch: pad(of_a), missing, report: first }
+  spec call_b = Check { before: was_b, batch: pad(of_b), missing, report: second }
+  proof twins_blame_alike(call_a, call_b, a, b)
+  proof twins_stay_twins(call_a, call_b, a, b)
+  proof twins_report_alike(call_a, call_b, a, b)
   (first, second)
 }
 
@@ -812,36 +729,12 @@ internal fn ride_out_or_lose(edit a: Monitor, edit b: Monitor, glitch: [i32], mi
   proof sets_are_equal(b.in_use, was_b.in_use)
   prove lost.healthy.is_empty() and lost.suspects.is_empty()
   proof sets_are_equal(b.under_suspicion, was_b.under_suspicion)
-  proof {
+  prove every kind: Kind { a.ledger(kind).is_like(b.ledger(kind)) } by {
     lost_batches_are_alike(
-      was_a.ledger(:whole),
-      was_b.ledger(:whole),
-      a.ledger(:whole),
-      b.ledger(:whole),
-      batch,
-      all,
-    )
-    lost_batches_are_alike(
-      was_a.ledger(:since_unexplained),
-      was_b.ledger(:since_unexplained),
-      a.ledger(:since_unexplained),
-      b.ledger(:since_unexplained),
-      batch,
-      all,
-    )
-    lost_batches_are_alike(
-      was_a.ledger(:firm),
-      was_b.ledger(:firm),
-      a.ledger(:firm),
-      b.ledger(:firm),
-      batch,
-      all,
-    )
-    lost_batches_are_alike(
-      was_a.ledger(:since_suspects),
-      was_b.ledger(:since_suspects),
-      a.ledger(:since_suspects),
-      b.ledger(:since_suspects),
+      was_a.ledger(kind),
+      was_b.ledger(kind),
+      a.ledger(kind),
+      b.ledger(kind),
       batch,
       all,
     )

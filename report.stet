@@ -6,6 +6,15 @@ fn Monitor.act_on(edit self, diagnosis: Diagnosis, missing: SensorSet, rode_out:
   proved require @in_use.has_all(diagnosis.culprit)
   proved require not rode_out or @tally.has_room_for(diagnosis.suspects)
 
+  claim (old self).acts_on(diagnosis, self, missing, rode_out)
+  claim identical(self, Monitor {
+    ..old self,
+    in_use: @in_use,
+    removed: @removed,
+    tally: @tally,
+    under_suspicion: @under_suspicion,
+  })
+
   Diagnosis { culprit, suspects, .. } = diagnosis
   if not culprit.is_empty() {
     @in_use = @in_use.difference(culprit)
@@ -28,9 +37,13 @@ inline fn Monitor.report(
   missing: SensorSet,
   rode_out: Bool,
 ) -> Report {
+  proved require @present(missing).has_all(diagnosis.suspects)
+
+  claim @is_report(result, diagnosis, batch, missing) and result.rode_out == rode_out
+
   present = @present(missing)
   is_settled = diagnosis.suspects.is_empty() and present == @in_use and not @could_relapse()
-  prove @plans[@in_use.bits].has_outlooks(@sensors.size, @equations, @in_use)
+  proof plan_has_outlooks(self)
   Report {
     motion: @motion(diagnosis, batch, missing),
     healthy: present.difference(diagnosis.suspects),
@@ -45,27 +58,16 @@ inline fn Monitor.report(
 
 // Left to itself, the compiler makes this a call, which adds about 100 instructions to a check.
 inline fn Monitor.motion(self, diagnosis: Diagnosis, batch: Batch, missing: SensorSet) -> Motion {
-  spec judged = @without(missing)
-  spec healthy = judged.in_use.difference(diagnosis.suspects)
-  claim judged.is_right_motion(result, diagnosis.suspects, diagnosis.may_be_large, batch)
-  claim result == :unavailable or has_solid_triple(@sensors, judged.in_use, @min_volume)
-  claim if diagnosis.suspects.is_empty()
-      and has_solid_triple(@sensors, judged.in_use, @min_volume) {
-    result != :unavailable
-  }
+  proved require @present(missing).has_all(diagnosis.suspects)
 
-  // A suspect only has a part in the motion if its fault must be small.
-  claim if result != :unavailable and not has_solid_triple(@sensors, healthy, @min_volume) {
-    not diagnosis.suspects.is_empty()
-      and not diagnosis.may_be_large
-      and judged.are_identifiable(diagnosis.suspects)
-  }
+  spec judged = @without(missing)
+  claim judged.is_right_motion(result, diagnosis.suspects, diagnosis.may_be_large, batch)
 
   Diagnosis { suspects, may_be_large, .. } = diagnosis
   present = @present(missing)
   plan = @plans[present.bits]
-  proof more_sensors_still_span(@sensors, healthy, present, @min_volume)
-  prove plan.has_outlooks(@sensors.size, @equations, present)
+  proof more_sensors_still_span(@sensors, present.difference(suspects), present, @min_volume)
+  proof plan_has_outlooks(judged)
 
   // Every broken equation involved any culprit, so the sensors that are left agree.
   if suspects.is_empty() {

@@ -38,6 +38,28 @@ proof fn named_are_found(
   findings_are_true(all, batch, whole)
 }
 
+proof fn rest_is_examined(
+  whole: Ledger,
+  rest: SensorSet,
+  batch: Batch,
+  breaks: Breaks,
+  findings: Findings,
+) {
+  require whole.in_use.has_all(rest), are_findings_among(whole.equations, rest, breaks, findings)
+  require every equation in whole.equations { not equation.involved.is_empty() }
+  require every at in 0..whole.equations.size { breaks[at] == whole.breaks(at, batch) }
+
+  spec ledger = Ledger { ..whole, in_use: rest }
+  claim findings.sees_fault() == ledger.sees_fault(batch)
+  claim findings.explaining == ledger.explaining_sensors(batch, max_sensors)
+
+  prove every at, equation in whole.equations {
+    ledger.breaks(at, batch) == (breaks[at] and rest.has_all(equation.involved))
+  }
+
+  sets_are_equal(findings.explaining, ledger.explaining_sensors(batch, max_sensors))
+}
+
 // The monitor `now` has had the batch added to its evidence, and the judged one hasn't.
 proof fn lasting_are_found(
   judged: Monitor,
@@ -58,14 +80,16 @@ proof fn lasting_are_found(
   claim now.find_lasting(rest, breaks) == judged.lasting_suspects(batch)
 
   sets_are_equal(named, whole.named_sensors(batch, max_sensors))
-  ledger = Ledger { ..whole, in_use: rest }
-  findings = Findings.among(judged.equations, rest, breaks)
-  prove every at, equation in judged.equations {
-    ledger.breaks(at, batch) == (breaks[at] and rest.has_all(equation.involved))
-  }
-
-  prove ledger.sees_fault(batch) == findings.sees_fault()
-  sets_are_equal(findings.explaining, ledger.explaining_sensors(batch, max_sensors))
+  findings = Findings.among(now.equations, rest, breaks)
+  rest_is_examined(whole, rest, batch, breaks, findings)
+  lasting = now.under_suspicion.intersection(findings.explaining)
+  prove rest.difference(lasting).bits < now.plans.size
+  can_spare = has_solid_triple(now.sensors, rest.difference(lasting), now.min_volume)
+  prove (now.plans[rest.difference(lasting).bits].estimator is not none) == can_spare
+  if now.under_suspicion.intersection(rest).is_empty() { sets_are_equal(lasting, SensorSet {}) }
+  expected = if can_spare and findings.sees_fault() { lasting } else { SensorSet {} }
+  prove judged.lasting_suspects(batch) == expected
+  prove now.find_lasting(rest, breaks) == expected
 }
 
 // Each step of `diagnose` finds the sensors that its rule names.
@@ -135,15 +159,47 @@ proof fn batch_alone_is_true(monitor: Monitor, batch: Batch, findings: Findings)
   named_are_found(alone, findings, findings, batch)
 }
 
-proof fn glitch_has_a_name(monitor: Monitor, batch: Batch) {
-  spec alone = monitor.without_evidence().ledger(:whole)
-  claim alone.sees_fault(batch)
-    == any equation in monitor.equations { contradicts(equation, monitor.in_use, batch) }
-  claim if alone.sees_fault(batch) {
-    any id in 0..max_sensors { is_named(alone, alone, id, batch) }
+// What `check` needs to know of a diagnosis, besides the rules that it follows.
+spec fn Monitor.is_sound(
+  self,
+  diagnosis: Diagnosis,
+  has_unverified: Bool,
+  batch: Batch,
+  missing: SensorSet,
+) -> Bool {
+  judged = @without(missing)
+  whole = judged.ledger(:whole)
+  Diagnosis { culprit, suspects, may_be_large } = diagnosis
+  blamed = suspects.union(culprit)
+  healthy = judged.in_use.difference(blamed)
+  is_small = not suspects.is_empty() and not may_be_large and judged.are_identifiable(suspects)
+  judged.in_use.has_all(blamed)
+    and blamed.is_empty() != (whole.sees_fault(batch) or has_unverified)
+    and (every id: SensorId {
+      if whole.sees_fault(batch) and whole.explains(id, batch) { blamed.has(id) }
+    })
+    and (every id: SensorId { not (culprit.has(id) and whole.clears(id, batch)) })
+    and (not is_small or nearly_agree(@equations, judged.in_use, batch))
+    and if has_unverified {
+      culprit.is_empty() and not has_solid_triple(@sensors, healthy, @min_volume)
+    } else {
+      nearly_agree(@equations, healthy, batch)
+    }
+}
+
+proof fn named_are_at_fault(monitor: Monitor, batch: Batch) {
+  spec whole = monitor.ledger(:whole)
+  spec later = monitor.ledger(:since_unexplained)
+  claim whole.sees_fault(batch) == any id in 0..max_sensors { is_named(whole, later, id, batch) }
+  claim every id: SensorId {
+    if is_named(whole, later, id, batch) { monitor.in_use.has(id) }
   }
 
-  only_contradictions_break(monitor, batch)
+  claim every id: SensorId {
+    if whole.sees_fault(batch) and whole.explains(id, batch) { is_named(whole, later, id, batch) }
+  }
+
+  excerpt_shows_no_more(monitor, batch)
 }
 
 proof fn diagnosis_is_sound(
@@ -152,91 +208,48 @@ proof fn diagnosis_is_sound(
   batch: Batch,
   missing: SensorSet,
 ) {
-  spec rides_out = monitor.rides_out(batch, missing)
+  require monitor.is_diagnosis(diagnosis, batch, missing)
+  claim monitor.is_sound(diagnosis, monitor.has_unverified(missing), batch, missing)
 
-  require if rides_out {
-    monitor.is_glitch_diagnosis(diagnosis, batch, missing)
-  } else {
-    monitor.is_diagnosis(diagnosis, batch, missing)
-  }
-
-  spec judged = monitor.without(missing)
-  spec whole = judged.ledger(:whole)
-  spec suspects = diagnosis.suspects
-  spec blamed = suspects.union(diagnosis.culprit)
-  spec has_unverified = not rides_out and monitor.has_unverified(missing)
-  claim judged.in_use.has_all(blamed)
-  claim blamed.is_empty() != (whole.sees_fault(batch) or has_unverified)
-  claim if rides_out {
-    whole.sees_fault(batch)
-      and monitor.tally.has_room_for(suspects)
-      and monitor.tally.tolerance.strikes > 0
-  }
-
-  claim every id: SensorId {
-    if whole.sees_fault(batch) and whole.explains(id, batch) { blamed.has(id) }
-  }
-
-  claim every id: SensorId {
-    if whole.clears(id, batch) { not diagnosis.culprit.has(id) }
-  }
-
-  claim if has_unverified {
-    diagnosis.culprit.is_empty()
-      and not has_solid_triple(
-        monitor.sensors,
-        judged.in_use.difference(suspects),
-        monitor.min_volume,
-      )
-  } else {
-    nearly_agree(monitor.equations, judged.in_use.difference(blamed), batch)
-  }
-
-  claim if not suspects.is_empty()
-      and not diagnosis.may_be_large
-      and judged.are_identifiable(suspects) {
-    nearly_agree(monitor.equations, judged.in_use, batch)
-  }
-
+  Diagnosis { culprit, suspects, may_be_large } = diagnosis
+  (judged, blamed) = (monitor.without(missing), suspects.union(culprit))
   excerpt_shows_no_more(judged, batch)
-  reported = if rides_out { judged.without_evidence() } else { judged }
-  if rides_out {
-    batch_alone_shows_no_more(judged, batch)
-    glitch_has_a_name(judged, batch)
-  }
-
-  if has_unverified {
-    rest_do_not_span(monitor, missing, suspects)
-  } else if rides_out or judged.lasting_suspects(batch).is_empty() {
-    unnamed_nearly_agree(reported, batch, blamed)
+  named_are_at_fault(judged, batch)
+  if monitor.has_unverified(missing) {
+    prove culprit.is_empty()
+    rest_do_not_span(monitor, missing, blamed)
   } else {
-    lasting_suspects_leave_no_fault(judged, batch, blamed)
-  }
+    prove every id: SensorId { not monitor.is_unverified(id, missing) }
+    if judged.lasting_suspects(batch).is_empty() {
+      unnamed_nearly_agree(judged, batch, blamed)
+    } else {
+      lasting_suspects_leave_no_fault(judged, batch, blamed)
+    }
 
-  if not suspects.is_empty() and not diagnosis.may_be_large and judged.are_identifiable(suspects) {
-    unresolved_fault_is_small(reported, batch, suspects)
+    if not suspects.is_empty() and not may_be_large and judged.are_identifiable(suspects) {
+      unresolved_fault_is_small(judged, batch, suspects)
+    }
   }
 }
 
-proof fn statuses_add_up(
-  before: Monitor,
-  after: Monitor,
+proof fn glitch_diagnosis_is_sound(
+  monitor: Monitor,
   diagnosis: Diagnosis,
+  batch: Batch,
   missing: SensorSet,
 ) {
-  spec (culprit, suspects) = (diagnosis.culprit, diagnosis.suspects)
+  spec judged = monitor.without(missing)
+  spec alone = judged.without_evidence()
 
-  require before.present(missing).has_all(suspects.union(culprit)),
-    culprit.is_empty() or suspects.is_empty()
-  require after.in_use == before.in_use.difference(culprit),
-    after.removed == before.removed.union(culprit)
+  require monitor.is_glitch_diagnosis(diagnosis, batch, missing)
 
-  spec healthy = after.present(missing).difference(suspects)
-  claim healthy.union(suspects) == after.present(missing)
-  claim healthy == before.present(missing).difference(suspects.union(culprit))
-  claim after.removed == before.removed.union(before.in_use.difference(after.in_use))
-  claim after.in_use.intersection(missing) == before.in_use.intersection(missing)
-  claim (after.in_use == before.in_use) == culprit.is_empty()
-  claim (after.removed == before.removed) == culprit.is_empty()
-  claim every id: SensorId { not after.in_use.has(id) or id < after.sensors.size }
+  claim monitor.is_sound(diagnosis, false, batch, missing)
+
+  Diagnosis { culprit, suspects, may_be_large } = diagnosis
+  batch_alone_shows_no_more(judged, batch)
+  named_are_at_fault(alone, batch)
+  unnamed_nearly_agree(alone, batch, suspects.union(culprit))
+  if not may_be_large and judged.are_identifiable(suspects) {
+    unresolved_fault_is_small(alone, batch, suspects)
+  }
 }

@@ -26,6 +26,18 @@ proof fn excerpt_shows_no_more(monitor: Monitor, batch: Batch) {
   }
 }
 
+proof fn stays_nested(before: Monitor, next: Dossier, batch: Batch, lost: SensorSet) {
+  spec (whole, later) = (before.ledger(:whole), before.ledger(:since_unexplained))
+
+  require whole.becomes(batch, lost, next.whole), whole.leaves_the_rest(next.whole)
+  require if next.since_unexplained.is_apart {
+    later.becomes(batch, lost, next.since_unexplained.evidence)
+      and later.leaves_the_rest(next.since_unexplained.evidence)
+  }
+
+  claim next.is_nested()
+}
+
 proof fn full_batch_excludes_nobody(monitor: Monitor, missing: SensorSet) {
   claim monitor.has_gap(missing) == (monitor.present(missing) != monitor.in_use)
   claim if not monitor.has_gap(missing) { identical(monitor.without(missing), monitor) }

@@ -59,7 +59,21 @@ proof fn twins_are_judged_alike(
   claim are_twins(judged_a, judged_b)
   claim a.is_doubtful(of_a, missing) == b.is_doubtful(of_b, missing)
   claim judged_a.may_be_large(of_a) == judged_b.may_be_large(of_b)
+  claim judged_a.ledger(:whole).is_unexplained(of_a) == judged_b.ledger(:whole).is_unexplained(of_b)
+  claim every kind: Kind {
+    every id: SensorId {
+      judged_a.ledger(kind).clears(id, of_a) == judged_b.ledger(kind).clears(id, of_b)
+    }
+  } by {
+    like_ledgers_agree(judged_a.ledger(kind), judged_b.ledger(kind), of_a, of_b)
+  }
 
+  claim every id: SensorId {
+    is_named(judged_a.ledger(:whole), judged_a.ledger(:since_unexplained), id, of_a)
+      == is_named(judged_b.ledger(:whole), judged_b.ledger(:since_unexplained), id, of_b)
+  }
+
+  like_ledgers_suspect_alike(judged_a.ledger(:whole), judged_b.ledger(:whole), of_a, of_b)
   like_ledgers_agree(judged_a.ledger(:whole), judged_b.ledger(:whole), of_a, of_b)
   like_ledgers_agree(
     judged_a.ledger(:since_unexplained),
@@ -69,7 +83,7 @@ proof fn twins_are_judged_alike(
   )
 }
 
-proof fn twins_stay_alike(
+proof fn like_ledgers_stay_alike(
   a: Ledger,
   b: Ledger,
   next_a: Ledger,
@@ -82,6 +96,8 @@ proof fn twins_stay_alike(
   require every equation in a.equations { equation.is_well_formed() }
   require next_a.equations == a.equations, next_b.equations == a.equations
   require next_a.in_use == next_b.in_use, a.in_use.has_all(next_a.in_use)
+  require next_a.evidence.size == a.equations.size, next_b.evidence.size == a.equations.size
+  claim if next_a.is_blank() and next_b.is_blank() { next_a.is_like(next_b) }
   claim if a.becomes(of_a, missing, next_a.evidence) and b.becomes(of_b, missing, next_b.evidence) {
     next_a.is_like(next_b)
   }
@@ -145,4 +161,75 @@ proof fn twins_ride_out_alike(
 
   like_ledgers_agree(alone_a.ledger(:whole), alone_b.ledger(:whole), of_a, of_b)
   like_ledgers_suspect_alike(alone_a.ledger(:whole), alone_b.ledger(:whole), of_a, of_b)
+}
+
+// Whether twins were given the same readings, and both rode the batch out or neither did.
+spec fn are_twin_checks(a: Check, b: Check, next_a: Monitor, next_b: Monitor) -> Bool {
+  are_twins(a.before, b.before)
+    and a.missing == b.missing
+    and agree_on(a.before.present(a.missing), a.batch, b.batch)
+    and a.report.rode_out == b.report.rode_out
+    and a.changes_nothing_else(next_a)
+    and b.changes_nothing_else(next_b)
+}
+
+proof fn twins_blame_alike(a: Check, b: Check, next_a: Monitor, next_b: Monitor) {
+  require are_twin_checks(a, b, next_a, next_b)
+  require a.removes_by_the_rules(next_a), b.removes_by_the_rules(next_b)
+  require a.suspects_by_the_rules(next_a), b.suspects_by_the_rules(next_b)
+
+  claim next_a.in_use == next_b.in_use and a.report.suspects == b.report.suspects
+
+  twins_are_judged_alike(a.before, b.before, a.batch, b.batch, a.missing)
+  twins_ride_out_alike(a.before, b.before, a.batch, b.batch, a.missing)
+  twins_suspect_alike(a.before, b.before, a.batch, b.batch, a.missing)
+  sets_are_equal(next_a.in_use, next_b.in_use)
+  sets_are_equal(a.report.suspects, b.report.suspects)
+}
+
+proof fn twins_stay_twins(a: Check, b: Check, next_a: Monitor, next_b: Monitor) {
+  require are_twin_checks(a, b, next_a, next_b)
+  require next_a.in_use == next_b.in_use, a.report.suspects == b.report.suspects
+  require a.report.healthy == b.report.healthy
+  require a.rides_out_by_the_rules(next_a), b.rides_out_by_the_rules(next_b)
+  require a.keeps_the_evidence(next_a), b.keeps_the_evidence(next_b)
+  require a.remembers_suspects(next_a), b.remembers_suspects(next_b)
+
+  claim are_twins(next_a, next_b)
+
+  lost = a.before.lost(a.batch, a.missing)
+  twins_are_judged_alike(a.before, b.before, a.batch, b.batch, lost)
+  prove every kind: Kind { next_a.ledger(kind).is_like(next_b.ledger(kind)) } by {
+    (was_a, was_b) = (a.before.ledger(kind), b.before.ledger(kind))
+    (now_a, now_b) = (next_a.ledger(kind), next_b.ledger(kind))
+    uncounted = if kind == :firm { a.before.uncounted(a.batch, lost) } else { lost }
+    like_ledgers_stay_alike(was_a, was_b, now_a, now_b, a.batch, b.batch, uncounted)
+    cases kind
+  }
+}
+
+proof fn twins_report_alike(a: Check, b: Check, next_a: Monitor, next_b: Monitor) {
+  require are_twin_checks(a, b, next_a, next_b), are_twins(next_a, next_b)
+  require a.report.suspects == b.report.suspects
+  require a.says_what_is_identifiable(next_a), b.says_what_is_identifiable(next_b)
+  require a.fits_motion_rightly(next_a), b.fits_motion_rightly(next_b)
+
+  claim a.report.identifiable == b.report.identifiable and a.report.motion == b.report.motion
+
+  twins_relapse_alike(next_a, next_b)
+  sets_are_equal(a.report.identifiable, b.report.identifiable)
+  twins_are_judged_alike(a.before, b.before, a.batch, b.batch, a.missing)
+  twins_ride_out_alike(a.before, b.before, a.batch, b.batch, a.missing)
+  twins_suspect_alike(a.before, b.before, a.batch, b.batch, a.missing)
+  twins_are_judged_alike(next_a, next_b, a.batch, b.batch, a.missing)
+  twins_move_alike(
+    next_a.without(a.missing),
+    next_b.without(a.missing),
+    a.report.motion,
+    b.report.motion,
+    a.report.suspects,
+    a.has_unverified() or a.reported().may_be_large(a.batch),
+    a.batch,
+    b.batch,
+  )
 }
