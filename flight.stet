@@ -142,24 +142,24 @@ type Flight {
   claim @promised.is_empty() or not @monitor.could_relapse()
   claim is_suspicion_founded(@monitor, @history, @since, @time)
 
-  // The evidence is no more than all of the errors since then add up to, lost or not.
-  claim @monitor.ledger(:whole).is_at_most_replay(@monitor.sensors, @history, @since, 0, @time)
-  claim @monitor.ledger(:since_unexplained)
-    .is_at_most_replay(@monitor.sensors, @history, @since, @blame_since, @time)
-  claim @monitor.ledger(:since_suspects)
-    .is_at_most_replay(@monitor.sensors, @history, @since, @quiet_since, @time)
+  // Each kind of evidence is no more than the errors of its batches add up to, lost or not.
+  claim @past().justifies(@monitor, @monitor.sensors)
 
   // So is what a change of limits starts from, under the last batch's limits.
-  claim if @monitor.has_new_limits {
-    is_checkpoint_justified(@monitor, @history, @since, @blame_since, @quiet_since, @time)
-  }
+  claim if @monitor.has_new_limits { @past().justifies_checkpoint(@monitor) }
 
-  // It's at least what the readings since the last gap or change add up to.
-  claim @monitor.ledger(:whole).is_at_least_replay(@history, @since, @full_since, @time)
-  claim @monitor.ledger(:since_unexplained)
-    .is_at_least_replay(@history, @since, max(@blame_since, @full_since), @time)
-  claim @monitor.ledger(:firm)
-    .is_at_least_replay(@history, @since, max(@blame_since, @full_since), @time)
+  // It's at least what their readings since the last gap or change add up to.
+  claim @past().is_counted_by(@monitor, @full_since)
+
+spec fn Flight.past(self) -> Past {
+  Past {
+    history: @history,
+    since: @since,
+    blame_since: @blame_since,
+    quiet_since: @quiet_since,
+    time: @time,
+  }
+}
 
 fn Flight.new(
   sensors: [Sensor],
@@ -175,87 +175,19 @@ fn Flight.new(
 internal fn Flight.exclude(edit self, id: SensorId) {
   require id < @monitor.sensor_count()
 
+  spec start = self
   @monitor.exclude(id)
+  proof excluding_keeps_replays(start, @monitor)
 }
 
 internal fn Flight.restore(edit self, id: SensorId) {
   require id < @monitor.sensor_count()
 
-  spec (before, was_since) = (@monitor, @since)
+  // The equations that have this sensor lose their evidence, and their replays start again.
+  spec start = self
   if not @monitor.in_use.has(id) { @since[id] = @time }
   @monitor.restore(id)
-  proof if not before.in_use.has(id) {
-    (after, history, since, time) = (@monitor, @history, @since, @time)
-    (full, blame, quiet) = (@full_since, @blame_since, @quiet_since)
-    both = max(blame, full)
-    replay_restarts(
-      before.sensors,
-      before.ledger(:whole),
-      after.ledger(:whole),
-      id,
-      history,
-      was_since,
-      since,
-      0,
-      time,
-    )
-    replay_restarts(
-      before.sensors,
-      before.ledger(:whole),
-      after.ledger(:whole),
-      id,
-      history,
-      was_since,
-      since,
-      full,
-      time,
-    )
-    replay_restarts(
-      before.sensors,
-      before.ledger(:since_unexplained),
-      after.ledger(:since_unexplained),
-      id,
-      history,
-      was_since,
-      since,
-      blame,
-      time,
-    )
-    replay_restarts(
-      before.sensors,
-      before.ledger(:since_unexplained),
-      after.ledger(:since_unexplained),
-      id,
-      history,
-      was_since,
-      since,
-      both,
-      time,
-    )
-    replay_restarts(
-      before.sensors,
-      before.ledger(:firm),
-      after.ledger(:firm),
-      id,
-      history,
-      was_since,
-      since,
-      both,
-      time,
-    )
-    replay_restarts(
-      before.sensors,
-      before.ledger(:since_suspects),
-      after.ledger(:since_suspects),
-      id,
-      history,
-      was_since,
-      since,
-      quiet,
-      time,
-    )
-    checkpoint_restarts(before, after, id, history, was_since, since, blame, quiet, time)
-  }
+  proof if not start.monitor.in_use.has(id) { restoring_keeps_replays(start, @monitor, @since, id) }
 }
 
 internal fn Flight.set_limits(edit self, id: SensorId, noise: u32, drift: DriftLimit?)
@@ -272,37 +204,10 @@ internal fn Flight.set_limits(edit self, id: SensorId, noise: u32, drift: DriftL
       now == if succeeds and other == id { Sensor { ..was, noise, drift } } else { was }
     }
 
-  before = copy @monitor
+  earlier = @monitor.sensors[id]
   @monitor.set_limits(id, noise, drift)
-  if @monitor.sensors[id] == before.sensors[id] { return }
-  proof {
-    (after, history, since, time) = (@monitor, @history, @since, @time)
-    (last, was, now) = (before.rewound(), before.last_batch().sensors, after.sensors)
-    replay_carries(was, now, last.ledger(:whole), after.ledger(:whole), history, since, 0, time)
-    replay_carries(
-      was,
-      now,
-      last.ledger(:since_unexplained),
-      after.ledger(:since_unexplained),
-      history,
-      since,
-      @blame_since,
-      time,
-    )
-    replay_carries(
-      was,
-      now,
-      last.ledger(:since_suspects),
-      after.ledger(:since_suspects),
-      history,
-      since,
-      @quiet_since,
-      time,
-    )
-    empty_replay_is_counted(after.ledger(:whole), history, since, time)
-    empty_replay_is_counted(after.ledger(:since_unexplained), history, since, time)
-    empty_replay_is_counted(after.ledger(:firm), history, since, time)
-  }
+  if @monitor.sensors[id] == earlier { return }
+  proof new_limits_keep_replays(start, @monitor)
 
   // The promises to catch a fault start afresh.
   @promised = SensorSet {}
@@ -333,106 +238,19 @@ fn Flight.get_ready(edit self) fails SetupError {
 inline fn Flight.check(edit self) -> Report {
   proved require @is_ready()
 
-  spec (flown, before) = (self, @monitor)
-  spec batch = pad(@history[@time].readings)
   missing = @history[@time].missing
-  spec lost = before.lost(batch, missing)
-  spec is_unexplained = before.finds_unexplained(batch, missing)
-  proof full_batch_excludes_nobody(before, missing)
+  spec (start, batch) = (self, pad(@history[@time].readings))
+  spec is_unexplained = @monitor.finds_unexplained(batch, missing)
+  proof full_batch_excludes_nobody(@monitor, missing)
   report = @monitor.check(@history[@time].readings, missing)
-  proof stays_at_most_replay(
-    before,
-    before.ledger(:whole),
-    @monitor.ledger(:whole),
-    batch,
-    lost,
-    @history,
-    @since,
-    0,
-    @time,
+  proof checking_keeps_replays(
+    start,
+    Check { before: start.monitor, batch, missing, report },
+    @monitor,
   )
-  proof if not is_unexplained {
-    stays_at_most_replay(
-      before,
-      before.ledger(:since_unexplained),
-      @monitor.ledger(:since_unexplained),
-      batch,
-      lost,
-      @history,
-      @since,
-      @blame_since,
-      @time,
-    )
-  }
-
-  proof if report.suspects.is_empty() or report.rode_out {
-    stays_at_most_replay(
-      before,
-      before.ledger(:since_suspects),
-      @monitor.ledger(:since_suspects),
-      batch,
-      lost,
-      @history,
-      @since,
-      @quiet_since,
-      @time,
-    )
-  }
-
-  proof if report.rode_out { lost_batch_brings_no_relapse(before, @monitor, batch) }
-  proof if report.missing.is_empty() and not report.rode_out {
-    stays_at_least_replay(
-      before.ledger(:whole),
-      @monitor.ledger(:whole),
-      @history,
-      @since,
-      @full_since,
-      @time,
-    )
-    if not is_unexplained {
-      floor = max(@blame_since, @full_since)
-      stays_at_least_replay(
-        before.ledger(:since_unexplained),
-        @monitor.ledger(:since_unexplained),
-        @history,
-        @since,
-        floor,
-        @time,
-      )
-      stays_at_least_replay(
-        before.ledger(:firm),
-        @monitor.ledger(:firm),
-        @history,
-        @since,
-        floor,
-        @time,
-      )
-    }
-  }
-
-  proof suspicion_stays_founded(flown, @monitor)
-
-  // Otherwise the replay starts again. Without these steps, that takes a long search.
-  proof {
-    blank_is_at_most_replay(
-      @monitor.ledger(:since_unexplained),
-      before.sensors,
-      @history,
-      @since,
-      @time + 1,
-    )
-    blank_is_at_most_replay(
-      @monitor.ledger(:since_suspects),
-      before.sensors,
-      @history,
-      @since,
-      @time + 1,
-    )
-    limits_go_on(before.sensors, @history, @full_since, @time)
-    empty_replay_is_counted(@monitor.ledger(:whole), @history, @since, @time + 1)
-    empty_replay_is_counted(@monitor.ledger(:since_unexplained), @history, @since, @time + 1)
-    empty_replay_is_counted(@monitor.ledger(:firm), @history, @since, @time + 1)
-  }
+  proof if report.rode_out { lost_batch_brings_no_relapse(start.monitor, @monitor, batch) }
+  proof suspicion_stays_founded(start, @monitor)
+  proof limits_go_on(@monitor.sensors, @history, @full_since, @time)
 
   @time += 1
   if not report.rode_out { @promised = report.identifiable }
@@ -451,47 +269,15 @@ internal fn Flight.ride_out(edit self, glitch: [i32], missing: SensorSet) {
 
   claim @monitor.in_use == old @monitor.in_use and @monitor.removed == old @monitor.removed
 
-  spec (before, batch, all) = (@monitor, pad(glitch), @monitor.in_use)
-  _ = @monitor.check(glitch, missing)
-  proof {
-    (after, history, since, time) = (@monitor, @history, @since, @time)
-    (blame, quiet) = (@blame_since, @quiet_since)
-    stays_at_most_replay(
-      before,
-      before.ledger(:whole),
-      after.ledger(:whole),
-      batch,
-      all,
-      history,
-      since,
-      0,
-      time,
-    )
-    stays_at_most_replay(
-      before,
-      before.ledger(:since_unexplained),
-      after.ledger(:since_unexplained),
-      batch,
-      all,
-      history,
-      since,
-      blame,
-      time,
-    )
-    stays_at_most_replay(
-      before,
-      before.ledger(:since_suspects),
-      after.ledger(:since_suspects),
-      batch,
-      all,
-      history,
-      since,
-      quiet,
-      time,
-    )
-    lost_batch_brings_no_relapse(before, after, batch)
-    were_good_before(all, history, since, time)
-  }
+  spec (start, batch) = (self, pad(glitch))
+  report = @monitor.check(glitch, missing)
+  proof checking_keeps_replays(
+    start,
+    Check { before: start.monitor, batch, missing, report },
+    @monitor,
+  )
+  proof lost_batch_brings_no_relapse(start.monitor, @monitor, batch)
+  proof were_good_before(@monitor.in_use, @history, @since, @time)
 
   @time += 1
   @full_since = @time

@@ -17,6 +17,7 @@ part proofs/agreement
 part proofs/catching
 part proofs/checking
 part proofs/diagnosing
+part proofs/flying
 part proofs/glitches
 part proofs/lemmas
 part proofs/limits

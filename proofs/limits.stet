@@ -109,82 +109,6 @@ proof fn replay_carries(
   }
 }
 
-spec fn is_checkpoint_justified(
-  monitor: Monitor,
-  history: [Sample],
-  since: Since,
-  blame_since: Int,
-  quiet_since: Int,
-  time: Int,
-) -> Bool {
-  opaque
-
-  (last, was) = (monitor.rewound(), monitor.checkpoint.sensors)
-  last.ledger(:whole).is_at_most_replay(was, history, since, 0, time)
-    and last.ledger(:since_unexplained).is_at_most_replay(was, history, since, blame_since, time)
-    and last.ledger(:since_suspects).is_at_most_replay(was, history, since, quiet_since, time)
-}
-
-proof fn checkpoint_restarts(
-  before: Monitor,
-  after: Monitor,
-  id: SensorId,
-  history: [Sample],
-  was_since: Since,
-  since: Since,
-  blame: Int,
-  quiet: Int,
-  time: Int,
-) {
-  spec (last, next, sensors) = (before.rewound(), after.rewound(), before.checkpoint.sensors)
-
-  require after.checkpoint.sensors == sensors, last.ledger(:whole).restarts(id, next.ledger(:whole))
-  require last.ledger(:since_unexplained).restarts(id, next.ledger(:since_unexplained)),
-    last.ledger(:since_suspects).restarts(id, next.ledger(:since_suspects))
-  require 0 <= blame <= quiet <= time, since[id] == time
-  require every other: SensorId {
-    was_since[other] <= time and (other == id or since[other] == was_since[other])
-  }
-
-  claim if is_checkpoint_justified(before, history, was_since, blame, quiet, time) {
-    is_checkpoint_justified(after, history, since, blame, quiet, time)
-  }
-
-  replay_restarts(
-    sensors,
-    last.ledger(:whole),
-    next.ledger(:whole),
-    id,
-    history,
-    was_since,
-    since,
-    0,
-    time,
-  )
-  replay_restarts(
-    sensors,
-    last.ledger(:since_unexplained),
-    next.ledger(:since_unexplained),
-    id,
-    history,
-    was_since,
-    since,
-    blame,
-    time,
-  )
-  replay_restarts(
-    sensors,
-    last.ledger(:since_suspects),
-    next.ledger(:since_suspects),
-    id,
-    history,
-    was_since,
-    since,
-    quiet,
-    time,
-  )
-}
-
 proof fn carrying_skips_changes(start: Monitor, before: Monitor, after: Monitor) {
   spec (last, was, now) = (before.rewound(), start.sensors, after.sensors)
 

@@ -313,6 +313,28 @@ proof fn empty_replay_is_counted(ledger: Ledger, history: [Sample], since: Since
   claim ledger.is_at_least_replay(history, since, time, time)
 }
 
+// What holds of the equations in use still does when there are fewer of them.
+proof fn replay_narrows(
+  sensors: [Sensor],
+  before: Ledger,
+  after: Ledger,
+  history: [Sample],
+  since: Since,
+  floor: Int,
+  time: Int,
+) {
+  require after.equations == before.equations, after.evidence == before.evidence
+  require before.in_use.has_all(after.in_use)
+
+  claim if before.is_at_most_replay(sensors, history, since, floor, time) {
+    after.is_at_most_replay(sensors, history, since, floor, time)
+  }
+
+  claim if before.is_at_least_replay(history, since, floor, time) {
+    after.is_at_least_replay(history, since, floor, time)
+  }
+}
+
 // Whether the second ledger is the first, with this sensor restored.
 spec fn Ledger.restarts(self, id: SensorId, after: Ledger) -> Bool {
   after.equations == @equations
