@@ -22,6 +22,7 @@ part proofs/glitches
 part proofs/lemmas
 part proofs/limits
 part proofs/replay
+part proofs/running
 part proofs/suspicion
 part proofs/twins
 

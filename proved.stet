@@ -388,78 +388,6 @@ internal fn run(
   last
 }
 
-// Gives the monitor the limits of this batch of the history.
-fn adopt_limits(edit monitor: Monitor, history: [Sample], floor: ProofOnly<Int>, time: Int)
-    fails SetupError {
-  proved require is_complete(monitor.sensors, history) and 0 <= floor <= time < history.size
-  proved require not monitor.has_new_limits
-
-  spec start = old monitor
-  spec since = from_setup
-  spec had_since_unexplained =
-    start.ledger(:since_unexplained).is_at_most_replay(start.sensors, history, since, floor, time)
-  spec had_firm = start.ledger(:firm).is_at_most_replay(start.sensors, history, since, floor, time)
-  claim if succeeds {
-    monitor.sensors == history[time].sensors and is_complete(monitor.sensors, history)
-  }
-
-  claim monitor.in_use == start.in_use and monitor.removed == start.removed
-  claim monitor.min_volume == start.min_volume
-  claim if succeeds and had_since_unexplained {
-    monitor.ledger(:since_unexplained)
-      .is_at_most_replay(monitor.sensors, history, since, floor, time)
-  }
-
-  claim if succeeds and had_firm {
-    monitor.ledger(:firm).is_at_most_replay(monitor.sensors, history, since, floor, time)
-  }
-
-  for id, declared in history[time].sensors {
-    invariant point_alike(monitor.sensors, start.sensors)
-    invariant every done in 0..id { monitor.sensors[done] == history[time].sensors[done] }
-    invariant monitor.last_batch() == start.last_batch()
-    invariant if had_since_unexplained {
-      monitor.rewound()
-          .ledger(:since_unexplained)
-          .is_at_most_replay(start.sensors, history, since, floor, time)
-        and monitor.ledger(:since_unexplained)
-          .is_at_most_replay(monitor.sensors, history, since, floor, time)
-    }
-
-    invariant if had_firm {
-      monitor.rewound().ledger(:firm).is_at_most_replay(start.sensors, history, since, floor, time)
-        and monitor.ledger(:firm).is_at_most_replay(monitor.sensors, history, since, floor, time)
-    }
-
-    // Each change keeps both kinds of evidence within what the errors have spent.
-    spec before = monitor
-    monitor.set_limits(id, declared.noise, declared.drift)
-    proof if monitor.sensors[id] != before.sensors[id] {
-      (last, was, now) = (before.rewound(), start.sensors, monitor.sensors)
-      replay_carries(
-        was,
-        now,
-        last.ledger(:since_unexplained),
-        monitor.ledger(:since_unexplained),
-        history,
-        since,
-        floor,
-        time,
-      )
-      replay_carries(
-        was,
-        now,
-        last.ledger(:firm),
-        monitor.ledger(:firm),
-        history,
-        since,
-        floor,
-        time,
-      )
-    }
-  }
-}
-
 data Change { id: SensorId, noise: u32, drift: DriftLimit? }
 
 // Tries any changes of limits between two batches. Each kind of evidence then goes by the limits of
@@ -518,68 +446,12 @@ internal fn run_after_unexplained_fault(
   }
 
   _ = monitor.check(first, first_missing)
-  spec since = from_setup
-  spec var floor = 0
-  for time in 0..history.size {
-    // Since the last unexplained fault, the good sensors have been good in every batch.
-    invariant 0 <= floor <= time
-      and monitor.ledger(:since_unexplained)
-        .is_at_most_replay(monitor.sensors, history, since, floor, time)
-    invariant if is_safe { monitor.in_use.has_all(good) }
-    invariant start.in_use.has_all(monitor.in_use) and not monitor.has_new_limits
-
-    adopt_limits(edit monitor, history, proof_only(floor), time)
-    proof spares_are_alike(start.sensors, monitor.sensors, good, start.min_volume)
-    spec before = monitor
-    spec batch = pad(history[time].readings)
-    proof good_in_part(monitor.sensors, good, history, since, floor, time)
-    proof good_equations_hold(
-      monitor,
-      monitor.ledger(:since_unexplained),
-      good,
-      history,
-      since,
-      floor,
-      time,
-    )
-    prove if good == start.in_use { is_all_but_one(monitor.in_use, good) } by {
-      prove good.union(SensorSet.only(0)).has_all(monitor.in_use)
-    }
-
-    proof good_are_cleared(monitor, monitor.ledger(:since_unexplained), good, batch)
-    missing = history[time].missing
-    spec lost = monitor.lost(batch, missing)
-    spec is_unexplained = monitor.finds_unexplained(batch, missing)
-    proof full_batch_excludes_nobody(monitor, missing)
-    _ = monitor.check(history[time].readings, missing)
-    proof if good == start.in_use { sets_are_equal(monitor.in_use, before.in_use) }
-
-    proof if is_unexplained {
-      blank_is_at_most_replay(
-        monitor.ledger(:since_unexplained),
-        monitor.sensors,
-        history,
-        since,
-        time + 1,
-      )
-    }
-
-    proof if not is_unexplained {
-      stays_at_most_replay(
-        before,
-        before.ledger(:since_unexplained),
-        monitor.ledger(:since_unexplained),
-        batch,
-        lost,
-        history,
-        since,
-        floor,
-        time,
-      )
-    }
-
-    spec floor = if is_unexplained { time + 1 } else { floor }
-  }
+  run_from_blank(
+    edit monitor,
+    history,
+    glitches: history.map(sample => sample.readings),
+    good: good,
+  )
 }
 
 // Sets up a monitor, checks each batch of the history under its own limits, and returns the sensors
@@ -605,53 +477,7 @@ internal fn run_with_glitches(
   claim if succeeds and is_safe { result.intersection(good).is_empty() }
 
   var monitor = Monitor.new(sensors, min_volume, tolerance)
-  spec since = from_setup
-  spec var floor = 0
-  for time in 0..history.size {
-    // The firm evidence has nothing from the glitches.
-    invariant 0 <= floor <= time
-      and monitor.ledger(:firm).is_at_most_replay(monitor.sensors, history, since, floor, time)
-    invariant point_alike(monitor.sensors, sensors) and monitor.min_volume == min_volume
-    invariant all.has_all(monitor.in_use) and not monitor.has_new_limits
-    invariant if is_safe { monitor.in_use.has_all(good) }
-
-    adopt_limits(edit monitor, history, proof_only(floor), time)
-    proof spares_are_alike(sensors, monitor.sensors, good, min_volume)
-    missing = history[time].missing
-    is_glitch = monitor.is_doubtful(pad(glitches[time]), missing)
-      or monitor.diagnose_glitch(pad(glitches[time]), missing) is not none
-    readings = if is_glitch { glitches[time][..] } else { history[time].readings[..] }
-    spec before = monitor
-    spec batch = pad(readings)
-    spec lost = monitor.lost(batch, missing)
-    spec is_unexplained = monitor.finds_unexplained(batch, missing)
-    spec uncounted = monitor.uncounted(batch, lost)
-    proof good_in_part(sensors, good, history, since, floor, time)
-    proof good_equations_hold(monitor, monitor.ledger(:firm), good, history, since, floor, time)
-    proof good_are_cleared(monitor, monitor.ledger(:firm), good, batch)
-    proof full_batch_excludes_nobody(monitor, missing)
-    _ = monitor.check(readings, missing)
-    proof if is_unexplained {
-      blank_is_at_most_replay(monitor.ledger(:firm), monitor.sensors, history, since, time + 1)
-    }
-
-    proof if not is_unexplained {
-      stays_at_most_replay(
-        before,
-        before.ledger(:firm),
-        monitor.ledger(:firm),
-        batch,
-        uncounted,
-        history,
-        since,
-        floor,
-        time,
-      )
-    }
-
-    spec floor = if is_unexplained { time + 1 } else { floor }
-  }
-
+  run_from_blank(edit monitor, history, glitches, good)
   monitor.removed
 }
 
