@@ -23,6 +23,7 @@ part proofs/lemmas
 part proofs/limits
 part proofs/replay
 part proofs/running
+part proofs/safety
 part proofs/suspicion
 part proofs/twins
 
@@ -42,7 +43,7 @@ import ./outlook {
 }
 import ./plan { Plan, are_essential, is_essential, plan_subsets }
 import ./sensor
-import ./sensor_set
+import ./sensor_set { sets_are_equal }
 import ./strikes { Standing, Tally, no_tolerance }
 
 // The length of a unit direction.

@@ -1,6 +1,16 @@
-// Proves that good sensors are safe and that faults are caught, from the sensors' true errors and
-// the craft's true motion, which flight.stet defines. Only proofs use this file.
+// The laws that go beyond the claims of any one call. Each is the claims of a function that makes
+// the real calls, and that only proofs use. flight.stet defines the sensors' true errors and the
+// craft's true motion, and the steps of the proofs are in proofs/.
+//
+// 1. Good sensors are safe: check_good_sensors, run, run_after_unexplained_fault and
+//    run_with_glitches.
+// 2. Faults are caught: outlook_in_use, check_error, follow_jump, check_drift,
+//    check_drift_among_faults and follow_drift.
+// 3. Limits that no batch came under cost no evidence: change_limits.
+// 4. Twins stay twins, whatever is ignored or ridden out: check_twins and ride_out_or_lose.
 part of parity
+
+// 1. Good sensors are safe.
 
 spec fn are_good(sensors: [Sensor], good: SensorSet, history: [Sample]) -> Bool {
   every id: SensorId {
@@ -58,18 +68,121 @@ internal fn Flight.check_good_sensors(edit self, good: SensorSet) -> Report {
 
   spec batch = pad(@history[@time].readings)
   proof good_sensors_raise_no_suspicion(self)
-  proof good_equations_hold(
-    @monitor,
-    @monitor.ledger(:since_unexplained),
-    good,
-    @history,
-    @since,
-    @blame_since,
-    @time,
-  )
+  proof good_equations_hold_in(self, :since_unexplained, good)
   proof good_are_cleared(@monitor, @monitor.ledger(:since_unexplained), good, batch)
   @check()
 }
+
+// Sets up a monitor, checks each batch of the history under its own limits, and returns the last
+// report.
+internal fn run(
+  sensors: [Sensor],
+  min_volume: MinVolume,
+  tolerance: Tolerance,
+  history: [Sample],
+  good: SensorSet,
+) -> Report? fails SetupError {
+  proved require is_complete(sensors, history) and are_good(sensors, good, history)
+
+  spec all = SensorSet.first(sensors.size)
+  spec is_safe = is_all_but_one(all, good) or has_spare(sensors, good, min_volume)
+
+  // If all the sensors are good, none is removed or suspected.
+  claim if succeeds and result is some(report) and good == all {
+    report.removed.is_empty() and report.suspects.is_empty()
+  }
+
+  // No good one is removed if there's just one other sensor, or the good ones have one to spare.
+  claim if succeeds and result is some(report) and is_safe {
+    report.removed.intersection(good).is_empty()
+  }
+
+  var flight = Flight.new(sensors, min_volume, tolerance, history), last: Report? = none
+  for time in 0..history.size {
+    invariant flight.time == time and flight.history == history
+    invariant flight.monitor.min_volume == min_volume
+    invariant all.has_all(flight.monitor.in_use)
+    invariant if is_safe { flight.monitor.in_use.has_all(good) }
+    invariant if good == all {
+      flight.monitor.in_use == all and flight.monitor.removed.is_empty()
+    }
+
+    flight.get_ready()
+    prove point_alike(history[time].sensors, sensors)
+      and flight.monitor.sensors == history[time].sensors
+    proof spares_are_alike(sensors, flight.monitor.sensors, good, min_volume)
+    proof good_in_part(sensors, good, history, flight.since, 0, time)
+    proof good_in_part(sensors, good, history, flight.since, flight.blame_since, time)
+    last = flight.check_good_sensors(good)
+  }
+
+  last
+}
+
+// Checks a batch whose fault no one sensor explains and isn't ridden out, and then each batch of
+// the history under its own limits. The monitor may have been through anything, and the good
+// sensors need only be good in the history.
+internal fn run_after_unexplained_fault(
+  edit monitor: Monitor,
+  first: [i32],
+  first_missing: SensorSet,
+  history: [Sample],
+  good: SensorSet,
+) fails SetupError {
+  proved require first.size == monitor.sensors.size
+    and SensorSet.first(first.size).has_all(first_missing)
+  proved require monitor.finds_unexplained(pad(first), first_missing)
+  proved require is_scene(monitor, good, history) and monitor.in_use.has_all(good)
+
+  spec start = old monitor
+  spec is_safe =
+    is_all_but_one(start.in_use, good) or has_spare(start.sensors, good, start.min_volume)
+
+  // If all the sensors in use are good from then on, nobody is removed.
+  claim if good == start.in_use { monitor.removed == start.removed }
+
+  // No good one is removed if there's just one other in use, or the good ones have one to spare.
+  claim if is_safe {
+    monitor.in_use.has_all(good) and monitor.removed.intersection(good).is_empty()
+  }
+
+  _ = monitor.check(first, first_missing)
+  run_from_blank(
+    edit monitor,
+    history,
+    glitches: history.map(sample => sample.readings),
+    good: good,
+  )
+}
+
+// Sets up a monitor, checks each batch of the history under its own limits, and returns the sensors
+// that were removed. But where a glitch would make a doubtful batch or be ridden out, the monitor
+// gets that instead. A glitch can be in any number of sensors, and the good ones need only be good
+// in the history.
+internal fn run_with_glitches(
+  sensors: [Sensor],
+  min_volume: MinVolume,
+  tolerance: Tolerance,
+  history: [Sample],
+  glitches: [List<i32>],
+  good: SensorSet,
+) -> SensorSet fails SetupError {
+  proved require is_complete(sensors, history) and are_good(sensors, good, history)
+  proved require glitches.size == history.size
+    and every glitch in glitches { glitch.size == sensors.size }
+
+  spec all = SensorSet.first(sensors.size)
+  spec is_safe = is_all_but_one(all, good) or has_spare(sensors, good, min_volume)
+
+  // No good one is removed if there's at most one other sensor, or the good ones have one to spare.
+  claim if succeeds and is_safe { result.intersection(good).is_empty() }
+
+  var monitor = Monitor.new(sensors, min_volume, tolerance)
+  run_from_blank(edit monitor, history, glitches, good)
+  monitor.removed
+}
+
+// 2. Faults are caught.
 
 // The laws below hold of whatever an outlook promises, so this one says that it promises enough.
 internal fn outlook_in_use(monitor: Monitor, id: SensorId) -> Outlook {
@@ -185,47 +298,6 @@ internal fn Flight.follow_jump(
   motions
 }
 
-// One batch of that jump.
-fn Flight.check_jump(edit self, id: SensorId, size: FaultSize) -> Report {
-  proved require @is_next_full() and id < @monitor.sensors.size and @is_promised(id, @time + 1)
-  proved require is_true_outlook(
-    :identifiable(size),
-    @monitor.sensors[id],
-    @monitor.equations,
-    @monitor.in_use,
-    id,
-  )
-  proved require error(id, @history[@time]).abs() >= size.error * whole_count
-
-  spec start = old self
-  spec others = start.monitor.in_use.difference(SensorSet.only(id))
-  claim result.healthy == others and result.rode_out == start.monitor.has_room(id)
-  claim start.monitor.is_motion_of(others, result.motion, pad(start.history[start.time].readings))
-  claim if result.rode_out {
-    @monitor.strikes(id) == start.monitor.strikes(id) + 1
-      and @monitor.in_use == start.monitor.in_use
-      and @promised == start.promised
-      and @quiet_since == start.quiet_since
-  } else {
-    @monitor.removed.has(id)
-  }
-
-  claim @time == start.time + 1 and @history == start.history and @since == start.since
-  claim @monitor.tally.tolerance == start.monitor.tally.tolerance
-  claim @monitor.sensors == start.monitor.sensors and @monitor.equations == start.monitor.equations
-  claim @monitor.plans == start.monitor.plans and @monitor.min_volume == start.monitor.min_volume
-
-  missing = @history[@time].missing
-  proof error_is_caught(self, id, :identifiable(size))
-  proof unfold Flight.check
-  report = @check()
-
-  proof sets_are_equal(report.healthy, others)
-  proof if not report.rode_out { sets_are_equal(@monitor.present(missing), others) }
-
-  report
-}
-
 // Checks the next batch of any flight, in which one sensor may have been drifting.
 internal fn Flight.check_drift(edit self, drift: Drift) -> Report {
   require drift.id < @monitor.sensor_count()
@@ -274,21 +346,7 @@ internal fn Flight.check_drift_among_faults(edit self, drift: Drift, good: Senso
   proof if is_witnessed
       and outlook is :identifiable(size) | :detectable(size)
       and @has_lasted(drift, among, size.drift) {
-    drift_breaks_equations(
-      self,
-      @monitor.ledger(:whole),
-      @full_since,
-      drift,
-      good,
-      drift.from,
-      among,
-      size.drift,
-    )
-    identifiable_is_checked(@monitor.equations, among, drift.id)
-    full_batch_excludes_nobody(@monitor, @history[@time].missing)
-    prove @monitor.without(@history[@time].missing)
-      .ledger(:whole)
-      .sees_fault(pad(@history[@time].readings))
+    witnessed_drift_is_seen(self, drift, good, outlook)
   }
 
   @check()
@@ -342,51 +400,7 @@ internal fn Flight.follow_drift(
   }
 }
 
-// Sets up a monitor, checks each batch of the history under its own limits, and returns the last
-// report.
-internal fn run(
-  sensors: [Sensor],
-  min_volume: MinVolume,
-  tolerance: Tolerance,
-  history: [Sample],
-  good: SensorSet,
-) -> Report? fails SetupError {
-  proved require is_complete(sensors, history) and are_good(sensors, good, history)
-
-  spec all = SensorSet.first(sensors.size)
-  spec is_safe = is_all_but_one(all, good) or has_spare(sensors, good, min_volume)
-
-  // If all the sensors are good, none is removed or suspected.
-  claim if succeeds and result is some(report) and good == all {
-    report.removed.is_empty() and report.suspects.is_empty()
-  }
-
-  // No good one is removed if there's just one other sensor, or the good ones have one to spare.
-  claim if succeeds and result is some(report) and is_safe {
-    report.removed.intersection(good).is_empty()
-  }
-
-  var flight = Flight.new(sensors, min_volume, tolerance, history), last: Report? = none
-  for time in 0..history.size {
-    invariant flight.time == time and flight.history == history
-    invariant flight.monitor.min_volume == min_volume
-    invariant all.has_all(flight.monitor.in_use)
-    invariant if is_safe { flight.monitor.in_use.has_all(good) }
-    invariant if good == all {
-      flight.monitor.in_use == all and flight.monitor.removed.is_empty()
-    }
-
-    flight.get_ready()
-    prove point_alike(history[time].sensors, sensors)
-      and flight.monitor.sensors == history[time].sensors
-    proof spares_are_alike(sensors, flight.monitor.sensors, good, min_volume)
-    proof good_in_part(sensors, good, history, flight.since, 0, time)
-    proof good_in_part(sensors, good, history, flight.since, flight.blame_since, time)
-    last = flight.check_good_sensors(good)
-  }
-
-  last
-}
+// 3. Limits that no batch came under cost no evidence.
 
 data Change { id: SensorId, noise: u32, drift: DriftLimit? }
 
@@ -418,68 +432,7 @@ spec fn Monitor.carries_to(self, next: Monitor) -> Bool {
   }
 }
 
-// Checks a batch whose fault no one sensor explains and isn't ridden out, and then each batch of
-// the history under its own limits. The monitor may have been through anything, and the good
-// sensors need only be good in the history.
-internal fn run_after_unexplained_fault(
-  edit monitor: Monitor,
-  first: [i32],
-  first_missing: SensorSet,
-  history: [Sample],
-  good: SensorSet,
-) fails SetupError {
-  proved require first.size == monitor.sensors.size
-    and SensorSet.first(first.size).has_all(first_missing)
-  proved require monitor.finds_unexplained(pad(first), first_missing)
-  proved require is_scene(monitor, good, history) and monitor.in_use.has_all(good)
-
-  spec start = old monitor
-  spec is_safe =
-    is_all_but_one(start.in_use, good) or has_spare(start.sensors, good, start.min_volume)
-
-  // If all the sensors in use are good from then on, nobody is removed.
-  claim if good == start.in_use { monitor.removed == start.removed }
-
-  // No good one is removed if there's just one other in use, or the good ones have one to spare.
-  claim if is_safe {
-    monitor.in_use.has_all(good) and monitor.removed.intersection(good).is_empty()
-  }
-
-  _ = monitor.check(first, first_missing)
-  run_from_blank(
-    edit monitor,
-    history,
-    glitches: history.map(sample => sample.readings),
-    good: good,
-  )
-}
-
-// Sets up a monitor, checks each batch of the history under its own limits, and returns the sensors
-// that were removed. But where a glitch would make a doubtful batch or be ridden out, the monitor
-// gets that instead. A glitch can be in any number of sensors, and the good ones need only be good
-// in the history.
-internal fn run_with_glitches(
-  sensors: [Sensor],
-  min_volume: MinVolume,
-  tolerance: Tolerance,
-  history: [Sample],
-  glitches: [List<i32>],
-  good: SensorSet,
-) -> SensorSet fails SetupError {
-  proved require is_complete(sensors, history) and are_good(sensors, good, history)
-  proved require glitches.size == history.size
-    and every glitch in glitches { glitch.size == sensors.size }
-
-  spec all = SensorSet.first(sensors.size)
-  spec is_safe = is_all_but_one(all, good) or has_spare(sensors, good, min_volume)
-
-  // No good one is removed if there's at most one other sensor, or the good ones have one to spare.
-  claim if succeeds and is_safe { result.intersection(good).is_empty() }
-
-  var monitor = Monitor.new(sensors, min_volume, tolerance)
-  run_from_blank(edit monitor, history, glitches, good)
-  monitor.removed
-}
+// 4. Twins stay twins.
 
 // Whether two monitors differ only in their tallies, their checkpoints and the evidence of
 // equations that are out of use. A check drops the checkpoint, and restoring a sensor clears that
@@ -556,13 +509,7 @@ internal fn ride_out_or_lose(edit a: Monitor, edit b: Monitor, glitch: [i32], mi
   prove lost.healthy.is_empty() and lost.suspects.is_empty()
   proof sets_are_equal(b.under_suspicion, was_b.under_suspicion)
   prove every kind: Kind { a.ledger(kind).is_like(b.ledger(kind)) } by {
-    lost_batches_are_alike(
-      was_a.ledger(kind),
-      was_b.ledger(kind),
-      a.ledger(kind),
-      b.ledger(kind),
-      batch,
-      all,
-    )
+    (from_a, from_b) = (was_a.ledger(kind), was_b.ledger(kind))
+    lost_batches_are_alike(from_a, from_b, a.ledger(kind), b.ledger(kind), batch, all)
   }
 }

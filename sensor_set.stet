@@ -75,6 +75,11 @@ pub fn SensorSet.list(self) -> List<SensorId> {
   ids
 }
 
+pub proof fn sets_are_equal(a: SensorSet, b: SensorSet) {
+  require every id: SensorId { a.has(id) == b.has(id) }
+  claim a == b
+}
+
 SensorSet is Shown {
   fn text(self) -> Text { "{@list()}" }
 }

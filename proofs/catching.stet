@@ -188,36 +188,12 @@ proof fn only_fault_explains(flight: Flight, id: SensorId) {
 
   others = monitor.in_use.difference(SensorSet.only(id))
   if flight.are_good_throughout(others, flight.time + 1) {
-    good_equations_hold(
-      monitor,
-      monitor.ledger(:whole),
-      others,
-      flight.history,
-      flight.since,
-      0,
-      flight.time,
-    )
+    good_equations_hold_in(flight, :whole, others)
   } else if flight.are_others_lastingly_good(id, flight.time + 1) {
-    good_equations_hold(
-      monitor,
-      monitor.ledger(:since_unexplained),
-      others,
-      flight.history,
-      flight.since,
-      flight.blame_since,
-      flight.time,
-    )
+    good_equations_hold_in(flight, :since_unexplained, others)
   } else {
     others_are_good_since_suspects(flight, id, flight.time + 1)
-    good_equations_hold(
-      monitor,
-      monitor.ledger(:since_suspects),
-      others,
-      flight.history,
-      flight.since,
-      flight.quiet_since,
-      flight.time,
-    )
+    good_equations_hold_in(flight, :since_suspects, others)
 
     // This is why a report promises nothing while an old fault could relapse.
     older_evidence_is_quiet(monitor, batch)
@@ -233,6 +209,97 @@ proof fn broken_equations_name(monitor: Monitor, id: SensorId, batch: Batch) {
   claim not monitor.ledger(:whole).is_unexplained(batch) and monitor.in_use.has(id)
 
   excerpt_shows_no_more(monitor, batch)
+}
+
+// A large error is the fault of its sensor alone, with or without the earlier evidence.
+proof fn error_is_caught(flight: Flight, id: SensorId, outlook: Outlook) {
+  spec monitor = flight.monitor
+
+  require flight.is_next_full(), id < monitor.sensors.size
+  require flight.are_others_good(id, flight.time + 1) or flight.is_promised(id, flight.time + 1)
+  require is_true_outlook(outlook, monitor.sensors[id], monitor.equations, monitor.in_use, id)
+  require outlook is :identifiable(size) | :detectable(size)
+    and error(id, flight.history[flight.time]).abs() >= size.error * whole_count
+
+  spec batch = pad(flight.history[flight.time].readings)
+  spec alone = monitor.without_evidence()
+  claim monitor.in_use.has(id) and not monitor.ledger(:whole).is_unexplained(batch)
+  claim is_named(monitor.ledger(:whole), monitor.ledger(:since_unexplained), id, batch)
+  claim is_named(alone.ledger(:whole), alone.ledger(:since_unexplained), id, batch)
+  claim if outlook is :identifiable(_) {
+    not (monitor.ledger(:since_unexplained).clears(id, batch)
+      or monitor.ledger(:firm).clears(id, batch))
+  }
+
+  claim if outlook is :identifiable(_) {
+    alone.may_be_large(batch) and every other: SensorId {
+      other == id
+        or (monitor.ledger(:whole).clears(other, batch)
+          and not is_named(monitor.ledger(:whole), monitor.ledger(:since_unexplained), other, batch)
+          and not is_named(alone.ledger(:whole), alone.ledger(:since_unexplained), other, batch))
+    }
+  }
+
+  claim if outlook is :identifiable(_) {
+    monitor.rides_out(batch, flight.history[flight.time].missing) == monitor.has_room(id)
+  }
+
+  only_fault_explains(flight, id)
+  only_contradictions_break(monitor, batch)
+  full_batch_excludes_nobody(monitor, flight.history[flight.time].missing)
+  if outlook is :identifiable(size) | :detectable(size) {
+    error_breaks_equations(flight, id, size.error)
+  }
+
+  if outlook is :identifiable(_) {
+    broken_equations_single_out(monitor.ledger(:since_unexplained), id, batch)
+    broken_equations_single_out(monitor.ledger(:firm), id, batch)
+    broken_equations_single_out(alone.ledger(:whole), id, batch)
+  }
+
+  broken_equations_name(monitor, id, batch)
+  broken_equations_name(alone, id, batch)
+}
+
+// One batch of the jump that `Flight.follow_jump` follows.
+fn Flight.check_jump(edit self, id: SensorId, size: FaultSize) -> Report {
+  proved require @is_next_full() and id < @monitor.sensors.size and @is_promised(id, @time + 1)
+  proved require is_true_outlook(
+    :identifiable(size),
+    @monitor.sensors[id],
+    @monitor.equations,
+    @monitor.in_use,
+    id,
+  )
+  proved require error(id, @history[@time]).abs() >= size.error * whole_count
+
+  spec start = old self
+  spec others = start.monitor.in_use.difference(SensorSet.only(id))
+  claim result.healthy == others and result.rode_out == start.monitor.has_room(id)
+  claim start.monitor.is_motion_of(others, result.motion, pad(start.history[start.time].readings))
+  claim if result.rode_out {
+    @monitor.strikes(id) == start.monitor.strikes(id) + 1
+      and @monitor.in_use == start.monitor.in_use
+      and @promised == start.promised
+      and @quiet_since == start.quiet_since
+  } else {
+    @monitor.removed.has(id)
+  }
+
+  claim @time == start.time + 1 and @history == start.history and @since == start.since
+  claim @monitor.tally.tolerance == start.monitor.tally.tolerance
+  claim @monitor.sensors == start.monitor.sensors and @monitor.equations == start.monitor.equations
+  claim @monitor.plans == start.monitor.plans and @monitor.min_volume == start.monitor.min_volume
+
+  missing = @history[@time].missing
+  proof error_is_caught(self, id, :identifiable(size))
+  proof unfold Flight.check
+  report = @check()
+
+  proof sets_are_equal(report.healthy, others)
+  proof if not report.rode_out { sets_are_equal(@monitor.present(missing), others) }
+
+  report
 }
 
 proof fn identifiable_is_checked(equations: [Equation], in_use: SensorSet, id: SensorId) {
@@ -394,12 +461,10 @@ proof fn drift_breaks_equation(
   level_stays_high(equation, history, is_up, start, drift.from, time, time + 1)
 }
 
-// The ledger has counted every batch since `floor`, and the good sensors are good since
-// `good_floor`.
+// This kind of evidence covers all of the drift, and the good sensors are good since `good_floor`.
 proof fn drift_breaks_equations(
   flight: Flight,
-  ledger: Ledger,
-  floor: Int,
+  kind: Kind,
   drift: Drift,
   good: SensorSet,
   good_floor: Int,
@@ -407,13 +472,13 @@ proof fn drift_breaks_equations(
   rate: Int,
 ) {
   require flight.is_ready(), flight.has_lasted(drift, among, rate)
-  require ledger.equations == flight.monitor.equations, ledger.in_use == flight.monitor.in_use
-  require 0 <= floor <= drift.from,
-    ledger.is_at_least_replay(flight.history, flight.since, floor, flight.time)
+  require flight.past().floor(kind) <= drift.from
   require 0 <= good_floor <= drift.from, good.union(SensorSet.only(drift.id)).has_all(among)
   require are_good_since(good, flight.history, flight.since, good_floor, flight.time + 1)
   require drift.id < flight.monitor.sensors.size
 
+  spec ledger = flight.monitor.ledger(kind)
+  spec floor = max(flight.past().floor(kind), flight.full_since)
   spec sensors = flight.monitor.sensors
   spec history = flight.history
   claim every at, equation in ledger.equations {
@@ -470,27 +535,8 @@ proof fn lasting_drift_is_caught(flight: Flight, drift: Drift, outlook: Outlook)
     others = monitor.in_use.difference(SensorSet.only(id))
     only_fault_explains(flight, id)
     (blame, in_use) = (flight.blame_since, monitor.in_use)
-    floor = max(blame, flight.full_since)
-    drift_breaks_equations(
-      flight,
-      monitor.ledger(:since_unexplained),
-      floor,
-      drift,
-      others,
-      blame,
-      in_use,
-      size.drift,
-    )
-    drift_breaks_equations(
-      flight,
-      monitor.ledger(:firm),
-      floor,
-      drift,
-      others,
-      blame,
-      in_use,
-      size.drift,
-    )
+    drift_breaks_equations(flight, :since_unexplained, drift, others, blame, in_use, size.drift)
+    drift_breaks_equations(flight, :firm, drift, others, blame, in_use, size.drift)
     if outlook is :identifiable(_) {
       broken_equations_single_out(monitor.ledger(:since_unexplained), id, batch)
       broken_equations_single_out(monitor.ledger(:firm), id, batch)
@@ -498,6 +544,27 @@ proof fn lasting_drift_is_caught(flight: Flight, drift: Drift, outlook: Outlook)
 
     broken_equations_name(monitor, id, batch)
   }
+}
+
+proof fn witnessed_drift_is_seen(flight: Flight, drift: Drift, good: SensorSet, outlook: Outlook) {
+  spec (monitor, id) = (flight.monitor, drift.id)
+  spec among = good.union(SensorSet.only(id))
+
+  require flight.is_ready(), id < monitor.sensors.size
+  require is_true_outlook(outlook, monitor.sensors[id], monitor.equations, among, id)
+  require outlook is :identifiable(size) | :detectable(size)
+    and flight.has_lasted(drift, among, size.drift)
+  require are_good_since(good, flight.history, flight.since, drift.from, flight.time + 1)
+
+  spec next = flight.history[flight.time]
+  claim monitor.without(next.missing).ledger(:whole).sees_fault(pad(next.readings))
+
+  if outlook is :identifiable(size) | :detectable(size) {
+    drift_breaks_equations(flight, :whole, drift, good, drift.from, among, size.drift)
+  }
+
+  identifiable_is_checked(monitor.equations, among, id)
+  full_batch_excludes_nobody(monitor, next.missing)
 }
 
 proof fn lone_fault_spares_others(flight: Flight, id: SensorId) {

@@ -72,15 +72,7 @@ proof fn good_sensors_raise_no_suspicion(flight: Flight) {
   }
 
   were_good_before(monitor.in_use, flight.history, flight.since, flight.time)
-  good_equations_hold(
-    monitor,
-    monitor.ledger(:whole),
-    monitor.in_use,
-    flight.history,
-    flight.since,
-    0,
-    flight.time,
-  )
+  good_equations_hold_in(flight, :whole, monitor.in_use)
   gap_shows_no_more(monitor, sample.missing, pad(sample.readings))
 }
 
@@ -98,25 +90,4 @@ proof fn suspicion_stays_founded(flight: Flight, after: Monitor) {
   claim is_suspicion_founded(after, flight.history, flight.since, flight.time + 1)
 
   good_sensors_raise_no_suspicion(flight)
-}
-
-proof fn twins_suspect_alike(a: Monitor, b: Monitor, of_a: Batch, of_b: Batch, missing: SensorSet) {
-  require are_twins(a, b), agree_on(a.present(missing), of_a, of_b)
-
-  spec judged_a = a.without(missing)
-  spec judged_b = b.without(missing)
-  claim a.has_unverified(missing) == b.has_unverified(missing)
-  claim judged_a.lasting_suspects(of_a) == judged_b.lasting_suspects(of_b)
-
-  like_ledgers_agree(judged_a.ledger(:whole), judged_b.ledger(:whole), of_a, of_b)
-  like_ledgers_suspect_alike(judged_a.ledger(:whole), judged_b.ledger(:whole), of_a, of_b)
-  named = judged_a.ledger(:whole).named_sensors(of_a, max_sensors)
-  sets_are_equal(named, judged_b.ledger(:whole).named_sensors(of_b, max_sensors))
-  rest_a = Ledger { ..judged_a.ledger(:whole), in_use: judged_a.in_use.difference(named) }
-  rest_b = Ledger { ..judged_b.ledger(:whole), in_use: rest_a.in_use }
-  like_ledgers_agree(rest_a, rest_b, of_a, of_b)
-  sets_are_equal(
-    rest_a.explaining_sensors(of_a, max_sensors),
-    rest_b.explaining_sensors(of_b, max_sensors),
-  )
 }

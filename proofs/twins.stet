@@ -1,10 +1,6 @@
-// The steps of the proof that sensors which are missing or out of use have no effect.
+// The steps of the laws about twins: neither the sensors that are missing or out of use, nor a
+// glitch that's ridden out, can tell them apart.
 part of parity
-
-proof fn sets_are_equal(a: SensorSet, b: SensorSet) {
-  require every id: SensorId { a.has(id) == b.has(id) }
-  claim a == b
-}
 
 proof fn residuals_agree(equation: Equation, in_use: SensorSet, a: Batch, b: Batch) {
   require equation.is_well_formed(), in_use.has_all(equation.involved), agree_on(in_use, a, b)
@@ -110,6 +106,27 @@ proof fn like_ledgers_stay_alike(
   }
 }
 
+proof fn twins_suspect_alike(a: Monitor, b: Monitor, of_a: Batch, of_b: Batch, missing: SensorSet) {
+  require are_twins(a, b), agree_on(a.present(missing), of_a, of_b)
+
+  spec judged_a = a.without(missing)
+  spec judged_b = b.without(missing)
+  claim a.has_unverified(missing) == b.has_unverified(missing)
+  claim judged_a.lasting_suspects(of_a) == judged_b.lasting_suspects(of_b)
+
+  like_ledgers_agree(judged_a.ledger(:whole), judged_b.ledger(:whole), of_a, of_b)
+  like_ledgers_suspect_alike(judged_a.ledger(:whole), judged_b.ledger(:whole), of_a, of_b)
+  named = judged_a.ledger(:whole).named_sensors(of_a, max_sensors)
+  sets_are_equal(named, judged_b.ledger(:whole).named_sensors(of_b, max_sensors))
+  rest_a = Ledger { ..judged_a.ledger(:whole), in_use: judged_a.in_use.difference(named) }
+  rest_b = Ledger { ..judged_b.ledger(:whole), in_use: rest_a.in_use }
+  like_ledgers_agree(rest_a, rest_b, of_a, of_b)
+  sets_are_equal(
+    rest_a.explaining_sensors(of_a, max_sensors),
+    rest_b.explaining_sensors(of_b, max_sensors),
+  )
+}
+
 proof fn twins_relapse_alike(a: Monitor, b: Monitor) {
   require are_twins(a, b)
   claim a.could_relapse() == b.could_relapse()
@@ -161,6 +178,22 @@ proof fn twins_ride_out_alike(
 
   like_ledgers_agree(alone_a.ledger(:whole), alone_b.ledger(:whole), of_a, of_b)
   like_ledgers_suspect_alike(alone_a.ledger(:whole), alone_b.ledger(:whole), of_a, of_b)
+}
+
+proof fn lost_batches_are_alike(
+  a: Ledger,
+  b: Ledger,
+  next_a: Ledger,
+  next_b: Ledger,
+  batch: Batch,
+  missing: SensorSet,
+) {
+  require a.is_like(b), missing.has_all(a.in_use)
+  require every equation in a.equations { not equation.involved.is_empty() }
+  require next_a.equations == a.equations, next_b.equations == a.equations
+  require next_a.in_use == a.in_use, next_b.in_use == a.in_use
+  require a.becomes(batch, a.in_use, next_a.evidence), b.becomes(batch, missing, next_b.evidence)
+  claim next_a.is_like(next_b)
 }
 
 // Whether twins were given the same readings, and both rode the batch out or neither did.
