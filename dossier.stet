@@ -49,7 +49,7 @@ inline fn Monitor.add_evidence(edit self, batch: Batch, lost: SensorSet) -> Test
 
   proof excerpt_shows_no_more(@without(lost), batch)
   is_doubtful = @is_doubtful(batch, lost)
-  @has_new_limits = false
+  @has_new_limits = false  // Any batch makes the checkpoint out of date.
   edit dossier = @dossier
   if is_doubtful {
     dossier.firm.set_apart(dossier.since_unexplained.or_base(dossier.whole))
@@ -107,6 +107,7 @@ fn Monitor.is_doubtful(self, batch: Batch, lost: SensorSet) -> Bool {
     == (@has_gap(lost)
       and any equation in @equations { contradicts(equation, @present(lost), batch) })
 
+  // With no readings there's no error, so a glitch that's ridden out can skip the loop.
   present = @present(lost)
   if present == @in_use or present.is_empty() { return false }
   @equations.any(equation => {

@@ -6,13 +6,16 @@
 
 pub module
 
-part diagnosis
+// A check adds its batch to the evidence, diagnoses it, and then acts on that and reports it.
 part dossier
-part flight
+part diagnosis
+part report
+
+// These are only for claims and proofs.
 part ledger
 part promises
+part flight
 part proved
-part report
 part proofs/agreement
 part proofs/catching
 part proofs/checking
