@@ -273,8 +273,8 @@ spec fn Ledger.explaining_sensors(self, batch: Batch, count: SensorCount) -> Sen
   if @explains(count - 1, batch) { earlier.union(SensorSet.only(count - 1)) } else { earlier }
 }
 
-// Whether the evidence gets this sensor suspected or removed, by the rules in NOTES.md. That leaves
-// aside who was under suspicion.
+// Whether the evidence gets this sensor suspected or removed, by the rules in README.md and
+// NOTES.md. That leaves aside who was under suspicion.
 spec fn is_named(whole: Ledger, since_unexplained: Ledger, id: SensorId, batch: Batch) -> Bool {
   if whole.is_unexplained(batch) {
     alone = whole.lone_sensors(batch, max_sensors)
@@ -340,7 +340,7 @@ spec fn Monitor.passes_evidence_to(self, next: Monitor, batch: Batch, lost: Sens
     }
 }
 
-// Whether the diagnosis is the one that README.md calls for, of a batch that isn't ridden out.
+// Whether the diagnosis is the one that the rules call for, of a batch that isn't ridden out.
 spec fn Monitor.is_diagnosis(self, diagnosis: Diagnosis, batch: Batch, missing: SensorSet) -> Bool {
   judged = @without(missing)
   (whole, since_unexplained) = (judged.ledger(:whole), judged.ledger(:since_unexplained))
@@ -406,7 +406,7 @@ spec fn Monitor.are_identifiable(self, chosen: SensorSet) -> Bool {
   }
 }
 
-// Whether this is the motion that NOTES.md calls for, given the suspects.
+// Whether this is the motion that README.md and NOTES.md call for, given the suspects.
 spec fn Monitor.is_right_motion(
   self,
   motion: Motion,

@@ -77,7 +77,7 @@ pub fn Tally.clear(edit self, id: SensorId) {
   @standings[id] = Standing {}
 }
 
-// Whether this is what NOTES.md says that one more report makes of the earlier tally.
+// Whether this is what one more report makes of the earlier tally, by README.md and NOTES.md.
 pub spec fn Tally.follows(
   self,
   earlier: Tally,

@@ -211,7 +211,7 @@ fn Model.pattern(self, since: Int, ignored: [Int] = []) -> Pattern {
   }
 }
 
-// This follows the rules in NOTES.md.
+// This follows the rules in README.md and NOTES.md.
 fn Model.check(edit self, batch: [i32], missing: SensorSet) -> Verdict {
   @history.push(batch)
   @missing.push(missing)

@@ -91,7 +91,7 @@ test "as one sensor's drift fades, no failure is called identifiable until it wo
   }
 }
 
-// This is the wait that rule 5 allows.
+// This is the wait that NOTES.md's rule 4 allows.
 test "a drift is only reported if good sensors keep a glitch's evidence from fading" {
   var monitor = monitor_of(5)
   var report = monitor.check([1_000_000, 0, 1_000_000, 0, 0])
