@@ -194,7 +194,9 @@ pub fn Monitor.new(
       and has_solid_triple(sensors, SensorSet.first(sensors.size), min_volume)
       and every declared in sensors { is_allowed(declared) })
 
-  claim if succeeds { result.is_new(sensors, min_volume, tolerance) }
+  // The sensors have a claim of their own, so that a caller's guards can use it.
+  claim if succeeds { result.sensors == sensors }
+  claim if succeeds { result.is_new(min_volume, tolerance) }
 
   if sensors.size > max_sensors { fail :too_many_sensors }
   all = SensorSet.first(sensors.size)
@@ -373,7 +375,10 @@ pub fn Monitor.set_limits(edit self, id: SensorId, noise: u32, drift: DriftLimit
   spec declared = Sensor { direction: (old @sensors)[id].direction, noise, drift }
   claim if is_allowed(declared) { succeeds } else { fails :drift_limit_too_tight(id) }
   claim if fails or declared == (old @sensors)[id] { identical(self, old self) }
-  claim @sensors.size == old @sensors.size and every other, now in @sensors {
+
+  // The size has a claim of its own, so that a caller's guards can use it.
+  claim @sensors.size == old @sensors.size
+  claim every other, now in @sensors {
     now == if succeeds and other == id { declared } else { (old @sensors)[other] }
   }
 

@@ -159,16 +159,10 @@ spec fn Check.says_what_is_identifiable(self, after: Monitor) -> Bool {
 // The rest is bookkeeping, which gives the laws in proved.stet their start and carries them from
 // one batch to the next.
 
-spec fn Monitor.is_new(
-  self,
-  sensors: [Sensor],
-  min_volume: MinVolume,
-  tolerance: Tolerance,
-) -> Bool {
-  @sensors == sensors
-    and @min_volume == min_volume
+spec fn Monitor.is_new(self, min_volume: MinVolume, tolerance: Tolerance) -> Bool {
+  @min_volume == min_volume
     and @tally == Tally.new(tolerance)
-    and @in_use == SensorSet.first(sensors.size)
+    and @in_use == SensorSet.first(@sensors.size)
     and @removed.is_empty()
     and @under_suspicion.is_empty()
     and @dossier.apart() == (false, false, false)
