@@ -414,6 +414,7 @@ internal fn change_limits(edit monitor: Monitor, changes: [Change]) {
   claim start.carries_to(monitor)
 
   for change in changes {
+    // Every change starts from the same checkpoint, so none builds on the one before it.
     invariant monitor.sensors.size == start.sensors.size
       and monitor.last_batch() == start.last_batch()
     invariant start.carries_to(monitor)

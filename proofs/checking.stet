@@ -129,6 +129,5 @@ proof fn plan_has_outlooks(monitor: Monitor) {
       == (monitor.in_use.has(id) and is_identifiable(monitor.equations, monitor.in_use, id))
   }
 
-  prove plan.has_outlooks(monitor.sensors.size, monitor.equations, monitor.in_use)
   prove every id: SensorId { not monitor.in_use.has(id) or id < monitor.sensors.size }
 }

@@ -83,13 +83,7 @@ proof fn lasting_are_found(
   findings = Findings.among(now.equations, rest, breaks)
   rest_is_examined(whole, rest, batch, breaks, findings)
   lasting = now.under_suspicion.intersection(findings.explaining)
-  prove rest.difference(lasting).bits < now.plans.size
-  can_spare = has_solid_triple(now.sensors, rest.difference(lasting), now.min_volume)
-  prove (now.plans[rest.difference(lasting).bits].estimator is not none) == can_spare
   if now.under_suspicion.intersection(rest).is_empty() { sets_are_equal(lasting, SensorSet {}) }
-  expected = if can_spare and findings.sees_fault() { lasting } else { SensorSet {} }
-  prove judged.lasting_suspects(batch) == expected
-  prove now.find_lasting(rest, breaks) == expected
 }
 
 // Each step of `diagnose` finds the sensors that its rule names.
@@ -156,7 +150,6 @@ proof fn batch_alone_is_true(monitor: Monitor, batch: Batch, findings: Findings)
 
   only_contradictions_break(monitor, batch)
   findings_are_true(ledger, batch, findings)
-  named_are_found(alone, findings, findings, batch)
 }
 
 // What `check` needs to know of a diagnosis, besides the rules that it follows.

@@ -54,12 +54,10 @@ proof fn excluding_keeps_replays(flight: Flight, after: Monitor) {
   } by {
     (was, now, floor) = (before.ledger(kind), after.ledger(kind), past.floor(kind))
     replay_narrows(after.sensors, was, now, history, since, floor, time)
-    replay_narrows(after.sensors, was, now, history, since, max(floor, flight.full_since), time)
   }
 
   if after.has_new_limits {
     sensors = after.checkpoint.sensors
-    prove past.justifies(before.rewound(), sensors)
     prove every kind: Kind {
       after.rewound()
         .ledger(kind)
@@ -158,7 +156,6 @@ proof fn new_limits_keep_replays(flight: Flight, after: Monitor) {
   claim past.is_counted_by(after, past.time)
 
   Past { history, since, time, .. } = past
-  prove past.justifies(last, was)
   prove every kind: Kind {
     after.ledger(kind).is_at_most_replay(after.sensors, history, since, past.floor(kind), time)
       and after.rewound()
@@ -203,7 +200,6 @@ proof fn checking_keeps_replays(flight: Flight, call: Check, after: Monitor) {
 
   (history, since) = (flight.history, flight.since)
   full_batch_excludes_nobody(before, call.missing)
-  lost_batch_shows_nothing(before, batch, before.in_use)
   prove every kind: Kind {
     after.ledger(kind).is_at_most_replay(before.sensors, history, since, next.floor(kind), time)
       and after.ledger(kind)
@@ -221,7 +217,5 @@ proof fn checking_keeps_replays(flight: Flight, call: Check, after: Monitor) {
         stays_at_least_replay(was, now, history, since, max(floor, full_since), flight.time)
       }
     }
-
-    cases kind
   }
 }

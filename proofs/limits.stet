@@ -117,9 +117,6 @@ proof fn carrying_skips_changes(start: Monitor, before: Monitor, after: Monitor)
   require every kind: Kind { last.ledger(kind).carries_to(after.ledger(kind), was, now) }
 
   claim start.carries_to(after)
-
-  prove last.dossier == start.dossier
-  prove every at, equation in after.equations { equation.has_sum_of(start.equations[at]) }
 }
 
 proof fn limits_go_on(sensors: [Sensor], history: [Sample], start: Int, time: Int) {

@@ -26,7 +26,6 @@ fn run_from_blank(edit monitor: Monitor, history: [Sample], glitches: [List<i32>
     invariant point_alike(monitor.sensors, start.sensors) and monitor.min_volume == start.min_volume
     invariant start.in_use.has_all(monitor.in_use) and not monitor.has_new_limits
     invariant if is_safe { monitor.in_use.has_all(good) }
-    invariant if good == start.in_use { monitor.removed == start.removed }
 
     adopt_limits(edit monitor, history, proof_only(floor), time)
     missing = history[time].missing
@@ -39,7 +38,6 @@ fn run_from_blank(edit monitor: Monitor, history: [Sample], glitches: [List<i32>
     proof spares_are_alike(start.sensors, monitor.sensors, good, start.min_volume)
     prove if good == start.in_use { is_all_but_one(monitor.in_use, good) and is_safe } by {
       prove good.union(SensorSet.only(0)).has_all(start.in_use)
-      prove good.union(SensorSet.only(0)).has_all(monitor.in_use)
     }
 
     proof good_in_part(start.sensors, good, history, since, floor, time)

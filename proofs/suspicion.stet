@@ -18,7 +18,6 @@ proof fn lasting_suspects_leave_no_fault(monitor: Monitor, batch: Batch, named: 
   ledger = Ledger { ..monitor.ledger(:whole), in_use: rest }
   healthy = monitor.in_use.difference(named)
   prove every id: SensorId { not lasting.has(id) or ledger.explains(id, batch) }
-  prove rest.has_all(healthy)
   contradictions_break(ledger, healthy, batch)
   prove every equation in monitor.equations { not contradicts(equation, healthy, batch) }
 }

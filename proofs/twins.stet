@@ -237,7 +237,6 @@ proof fn twins_stay_twins(a: Check, b: Check, next_a: Monitor, next_b: Monitor) 
     (now_a, now_b) = (next_a.ledger(kind), next_b.ledger(kind))
     uncounted = if kind == :firm { a.before.uncounted(a.batch, lost) } else { lost }
     like_ledgers_stay_alike(was_a, was_b, now_a, now_b, a.batch, b.batch, uncounted)
-    cases kind
   }
 }
 
