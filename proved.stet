@@ -66,19 +66,8 @@ internal fn Flight.check_good_sensors(edit self, good: SensorSet) -> Report {
   claim in_use.has_all(@monitor.in_use) and result.removed == @monitor.removed
   claim if result.removed == start.monitor.removed { @monitor.in_use == in_use }
 
-  spec batch = pad(@history[@time].readings)
   proof good_sensors_raise_no_suspicion(self)
-  proof good_equations_hold_in(self, :since_unexplained, good)
-  proof good_are_cleared(@monitor, @monitor.ledger(:since_unexplained), good, batch)
-
-  // So each good sensor is cleared. Without this step, the proof takes a long search.
-  prove if @are_good_since_unexplained(good, @time + 1)
-      and (is_all_but_one(in_use, good) or has_spare(@monitor.sensors, good, @monitor.min_volume)) {
-    every id: SensorId {
-      not good.has(id) or @monitor.ledger(:since_unexplained).clears(id, batch)
-    }
-  }
-
+  proof good_sensors_are_kept(self, good)
   @check()
 }
 

@@ -366,6 +366,25 @@ proof fn good_are_cleared(monitor: Monitor, ledger: Ledger, good: SensorSet, bat
   }
 }
 
+// So the flight's next batch clears each of them, unless it has a gap and can remove nobody.
+proof fn good_sensors_are_kept(flight: Flight, good: SensorSet) {
+  require flight.is_ready()
+
+  spec monitor = flight.monitor
+  spec next = flight.history[flight.time]
+  spec judged = monitor.without(next.missing).ledger(:since_unexplained)
+  claim if flight.are_good_since_unexplained(good, flight.time + 1)
+      and (is_all_but_one(monitor.in_use, good)
+        or has_spare(monitor.sensors, good, monitor.min_volume))
+      and not monitor.has_gap(next.missing) {
+    every id: SensorId { not good.has(id) or judged.clears(id, pad(next.readings)) }
+  }
+
+  full_batch_excludes_nobody(monitor, next.missing)
+  good_equations_hold_in(flight, :since_unexplained, good)
+  good_are_cleared(monitor, monitor.ledger(:since_unexplained), good, pad(next.readings))
+}
+
 proof fn bad_sensor_explains(ledger: Ledger, good: SensorSet, bad: SensorId, batch: Batch) {
   require good.union(SensorSet.only(bad)).has_all(ledger.in_use), ledger.holds_among(good, batch)
 
